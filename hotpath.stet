@@ -7,28 +7,41 @@ pub module
 
 import ./internal/profile { Pending, Profile }
 import ./internal/settings as config
+import ./internal/version as versions
 
+pub type Positive = config.Positive
+
+pub type Assumption<Kind: Key + Copy + Owned> = versions.Assumption<Kind>
 pub type Settings = config.Settings
 pub type Tier = config.Tier
-pub type Version = profile.Version
+pub type Version<Kind: Key + Copy + Owned> = versions.Version<Kind>
 
 // How much one use does, such as the number of rows that a query reads.
 pub type Work = u32 where it >= 1
 
 // Asks for a version to be prepared. Hand it back to `finish` or `abandon`, since the item gets no
 // other request until then.
-pub type Request<Item: Key + Copy + Owned> {
+pub type Request<Item: Key + Copy + Owned, Kind: Key + Copy + Owned> {
   pub readonly item: Item,
-  pub readonly version: Version,
+  pub readonly version: Version<Kind>,
   id: Int,
 }
 
 // What to do about one use.
-pub data Advice<Item: Key + Copy + Owned> {
+pub data Advice<Item: Key + Copy + Owned, Kind: Key + Copy + Owned> {
   // The tier to run this use at, where 0 is the plain form.
   tier: Int,
-  request: Request<Item>?,
+  // Whether this use broke the installed version, which can now be freed.
+  is_demoted: Bool,
+  request: Request<Item, Kind>?,
 }
+
+// What to do with a finished preparation.
+pub type Outcome =
+  // Use it from now on, in place of the item's earlier version.
+  | installed
+  // Throw it away, since an assumption broke while it was being prepared.
+  | stale
 
 // The request has already been finished or abandoned.
 pub data NotPending {}
@@ -37,34 +50,40 @@ NotPending is Shown {
   fn text(self) -> Text { "that preparation isn't pending" }
 }
 
-pub type Policy<Item: Key + Copy + Owned> {
+// An Item names something that's run, and a Kind describes one of its inputs.
+pub type Policy<Item: Key + Copy + Owned, Kind: Key + Copy + Owned> {
   pub readonly settings: Settings,
-  profiles: Map<Item, Profile>,
+  profiles: Map<Item, Profile<Kind>>,
   // The number of uses so far. A request has the number of the use that made it as its id.
   uses: Int,
 }
 
-pub fn Policy.new(take settings: Settings) -> Policy<Item> {
+pub fn Policy.new(take settings: Settings) -> Policy<Item, Kind> {
   Policy { settings, profiles: Map(), uses: 0 }
 }
 
-// Reports a use that's about to run.
-pub fn Policy.record_use(edit self, item: read Item, work: Work = 1) -> Advice<Item> {
+// Reports a use that's about to run, with the kind of each of its inputs.
+pub fn Policy.record_use(
+  edit self,
+  item: read Item,
+  kinds: [Kind],
+  work: Work = 1,
+) -> Advice<Item, Kind> {
   @uses += 1
   edit used = @profiles.get_or_insert_by(item, () => Profile.new(@settings))
-  used.add_work(work)
+  is_demoted = used.record_use(kinds, work)
   tier = used.tier()
-  Advice { tier, request: @promote(item) }
+  Advice { tier, is_demoted, request: @promote(item) }
 }
 
-// Asks for the highest tier that would repay its preparation, if there is one.
-fn Policy.promote(edit self, item: read Item) -> Request<Item>? {
+// Asks for the highest tier that would repay its preparation, if there is one. That may be the
+// item's own tier, with more assumptions.
+fn Policy.promote(edit self, item: read Item) -> Request<Item, Kind>? {
   edit candidate = @profiles[item]
   if candidate.pending is not none { return none }
-  for tier in reverse candidate.tier() + 1..=@settings.tiers.size {
-    if not candidate.would_repay(tier, @settings) { continue }
-    version = Version { tier }
-    candidate.begin(Pending { id: @uses, version })
+  for tier in reverse max(candidate.tier(), 1)..=@settings.tiers.size {
+    version = candidate.repaying_version(tier, @settings) else continue
+    candidate.begin(@uses, version)
     return Request { item, version, id: @uses }
   }
 
@@ -72,22 +91,38 @@ fn Policy.promote(edit self, item: read Item) -> Request<Item>? {
 }
 
 // Reports that a preparation is ready, and what it cost.
-pub fn Policy.finish(edit self, request: Request<Item>, cost: Size) fails NotPending {
-  if not @is_pending(request) { fail NotPending {} }
-  @profiles[request.item].finish(request.version, cost)
+pub fn Policy.finish(edit self, request: Request<Item, Kind>, cost: Size) -> Outcome
+    fails NotPending {
+  is_stale = @pending_for(request)?.is_stale else fail NotPending {}
+  edit prepared = @profiles[request.item]
+  prepared.finish(request.version.tier, cost)
+  if is_stale { return :stale }
+  prepared.install(request.version)
+  :installed
 }
 
 // Reports that a preparation failed or was canceled, and what had been spent on it.
-pub fn Policy.abandon(edit self, request: Request<Item>, cost: Size = 0) fails NotPending {
+pub fn Policy.abandon(edit self, request: Request<Item, Kind>, cost: Size = 0) fails NotPending {
   if not @is_pending(request) { fail NotPending {} }
   @profiles[request.item].abandon(request.version.tier, cost)
 }
 
 // The version that an item runs, or none if it runs in its plain form.
-pub fn Policy.installed(self, item: read Item) -> Version? { (try @profiles.get(item)).installed }
+pub fn Policy.installed(self, item: read Item) -> Version<Kind>? {
+  (try @profiles.get(item)).installed
+}
 
 // Whether a request has yet to be finished or abandoned.
-pub fn Policy.is_pending(self, request: Request<Item>) -> Bool {
-  known = @profiles.get(request.item) else return false
-  known.pending is some(pending) and pending.id == request.id and pending.version == request.version
+pub fn Policy.is_pending(self, request: Request<Item, Kind>) -> Bool {
+  @pending_for(request) is not none
+}
+
+// Whether a request is pending and hasn't gone stale. A slow preparation can ask, and stop early.
+pub fn Policy.is_wanted(self, request: Request<Item, Kind>) -> Bool {
+  @pending_for(request) is some(pending) and not pending.is_stale
+}
+
+fn Policy.pending_for(self, request: Request<Item, Kind>) -> read Pending<Kind>? {
+  pending = try (try @profiles.get(request.item)).pending
+  if pending.id == request.id and pending.version == request.version { pending } else { none }
 }

@@ -1,52 +1,78 @@
 // All that the policy knows about one item.
+import ./inputs { Inputs }
 import ./settings { Settings }
-
-// A faster form of an item.
-pub data Version { tier: Int }
+import ./version { Assumption, Version }
 
 // A preparation that has been asked for, and hasn't been finished or abandoned.
-pub data Pending { id: Int, version: Version }
+pub data Pending<Kind: Key + Copy + Owned> {
+  id: Int,
+  version: Version<Kind>,
+  // A stale preparation can't be installed. It stays pending, since its work may still be running.
+  is_stale: Bool = false,
+}
 
 // What the next preparation at one tier is expected to take.
 pub data Estimate { cost: i128 }
 
-pub type Profile {
+pub type Profile<Kind: Key + Copy + Owned> {
   // The work since the last request, so that no use pays for two preparations.
   pub readonly credit: i128 = 0,
   pub readonly estimates: List<Estimate>,
-  pub readonly installed: Version? = none,
-  pub readonly pending: Pending? = none,
+  pub readonly inputs: Inputs<Kind>,
+  pub readonly installed: Version<Kind>? = none,
+  pub readonly pending: Pending<Kind>? = none,
 }
 
-pub fn Profile.new(settings: Settings) -> Profile {
-  Profile { estimates: settings.tiers.map(tier => Estimate { cost: tier.cost }) }
+pub fn Profile.new(settings: Settings) -> Profile<Kind> {
+  estimates = settings.tiers.map(tier => Estimate { cost: tier.cost })
+  Profile { estimates, inputs: Inputs.new() }
 }
 
 pub fn Profile.tier(self) -> Int { @installed?.tier else 0 }
 
-pub fn Profile.add_work(edit self, work: u32) { @credit += work }
-
-// What a version at this tier would save over the installed one, for each unit of work.
-fn Profile.gain(self, tier: Int, settings: Settings) -> i128 {
-  current = if @tier() == 0 { 0 } else { settings.tiers[@tier() - 1].saving }
-  i128(settings.tiers[tier - 1].saving) - current
+// Takes in one use, and returns whether it cost the item its installed version.
+pub fn Profile.record_use(edit self, kinds: [Kind], work: u32) -> Bool {
+  @credit += work
+  @inputs.observe(kinds)
+  @break_assumptions(assumption => not assumption.holds_for(kinds))
 }
 
-// The work to come is expected to equal the work since the last request.
-pub fn Profile.would_repay(self, tier: Int, settings: Settings) -> Bool {
-  gain = @gain(tier, settings)
-  gain > 0 and gain * @credit >= @estimates[tier - 1].cost
+// Gives up on each version that has a broken assumption. Returns whether one was installed.
+fn Profile.break_assumptions(edit self, is_broken: pure fn(Assumption<Kind>) -> Bool) -> Bool {
+  if edit @pending is some(pending) and pending.version.assumptions.any(is_broken) {
+    pending.is_stale = true
+  }
+
+  is_demoted = @installed is some(version) and version.assumptions.any(is_broken)
+  if is_demoted { @installed = none }
+  is_demoted
 }
 
-pub fn Profile.begin(edit self, take pending: Pending) {
-  @pending = pending
+// What the installed version saves over the plain form, for each unit of work.
+fn Profile.saving(self, settings: Settings) -> i128 {
+  version = @installed else return 0
+  settings.tiers[version.tier - 1].saving_with(version.assumptions.size)
+}
+
+// The version to ask for at this tier, if it would repay its preparation. The work to come is
+// expected to equal the work since the last request.
+pub fn Profile.repaying_version(self, tier: Int, settings: Settings) -> Version<Kind>? {
+  form = settings.tiers[tier - 1]
+  if form.specializes() and not @inputs.are_known(settings) { return none }
+  assumption_count = if form.specializes() { @inputs.proposal_size(settings) } else { 0 }
+  gain = form.saving_with(assumption_count) - @saving(settings)
+  if gain <= 0 or gain * @credit < @estimates[tier - 1].cost { return none }
+  Version { tier, assumptions: if form.specializes() { @inputs.proposal(settings) } else { [] } }
+}
+
+pub fn Profile.begin(edit self, id: Int, take version: Version<Kind>) {
+  @pending = Pending { id, version }
   @credit = 0
 }
 
-pub fn Profile.finish(edit self, take version: Version, cost: Size) {
+pub fn Profile.finish(edit self, tier: Int, cost: Size) {
   @pending = none
-  @estimates[version.tier - 1] = Estimate { cost }
-  @installed = version
+  @estimates[tier - 1] = Estimate { cost }
 }
 
 // What was wasted is added to the tier's price, so a tier that keeps failing is tried ever less.
@@ -54,3 +80,5 @@ pub fn Profile.abandon(edit self, tier: Int, wasted: Size) {
   @pending = none
   @estimates[tier - 1].cost += wasted
 }
+
+pub fn Profile.install(edit self, take version: Version<Kind>) { @installed = version }

@@ -1,15 +1,28 @@
 // What the user tells the policy once, when it's made.
 
+pub type Positive = Int where it >= 1
+
 // One faster form that an item can take. Savings and costs share a unit of the user's choice, such
 // as nanoseconds.
 pub data Tier {
-  // What the form saves over the plain one, for each unit of work.
+  // What the form saves over the plain one, for each unit of work, with no assumptions.
   saving: u32,
+  // What each assumption adds to that. If it's 0, this tier is given no assumptions.
+  saving_per_assumption: u32 = 0,
   // What a preparation is expected to cost, until one has been reported for the item.
   cost: Size,
+}
+
+pub fn Tier.specializes(self) -> Bool { @saving_per_assumption > 0 }
+
+// What a version at this tier saves over the plain form, for each unit of work.
+pub fn Tier.saving_with(self, assumption_count: Size) -> i128 {
+  i128(@saving_per_assumption) * assumption_count + @saving
 }
 
 pub data Settings {
   // From the slowest to the fastest. The first is tier 1, since tier 0 is an item's plain form.
   tiers: List<Tier>,
+  // For how many uses in a row an input has to keep its kind before that's assumed.
+  stable_uses: Positive = 20,
 }

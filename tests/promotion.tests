@@ -1,7 +1,7 @@
 import hotpath { NotPending, Policy, Settings, Tier }
-import ./helpers { next_request, use_quietly }
+import ./helpers { TestPolicy, next_request, use_quietly }
 
-fn two_tiers() -> Policy<Text> {
+fn two_tiers() -> TestPolicy {
   Policy.new(Settings { tiers: [Tier { saving: 10, cost: 95 }, Tier { saving: 15, cost: 1000 }] })
 }
 
@@ -10,14 +10,14 @@ test "an item climbs a tier when its savings over the installed one repay the co
   (uses, first) = next_request(edit policy, "a")
   expect uses == 10 and first.item == "a" and first.version.tier == 1
   expect policy.installed("a") is none
-  policy.finish(first, 95)
+  expect policy.finish(first, 95) is :installed
   expect policy.installed("a") == first.version
 
   (more_uses, second) = next_request(edit policy, "a")
   expect more_uses == 200 and second.version.tier == 2
-  expect policy.record_use("a").tier == 1
-  policy.finish(second, 1000)
-  expect policy.record_use("a").tier == 2
+  expect policy.record_use("a", []).tier == 1
+  expect policy.finish(second, 1000) is :installed
+  expect policy.record_use("a", []).tier == 2
   use_quietly(edit policy, "a", 1000)
 }
 
@@ -30,13 +30,13 @@ test "items earn their promotions separately" {
 
 test "a heavy use can skip a tier" {
   var policy = two_tiers()
-  expect policy.record_use("a", work: 66).request?.version.tier == 1
-  expect policy.record_use("b", work: 67).request?.version.tier == 2
+  expect policy.record_use("a", [], work: 66).request?.version.tier == 1
+  expect policy.record_use("b", [], work: 67).request?.version.tier == 2
 }
 
 test "a tier that saves nothing is never asked for, even if it's free" {
   tiers: List<Tier> = each([], [Tier { saving: 0, cost: 0 }])
-  var policy = Policy<Text>.new(Settings { tiers })
+  var policy = TestPolicy.new(Settings { tiers })
   use_quietly(edit policy, "a", 100)
 }
 
@@ -54,12 +54,12 @@ test "a request is answered once, and can't answer for a later one" {
   (_, second) = next_request(edit policy, "a")
   expect policy.finish(first, 1) fails NotPending {}
   expect policy.abandon(first) fails NotPending {}
-  policy.finish(second, 1)
+  expect policy.finish(second, 1) is :installed
   expect policy.finish(second, 1) fails NotPending {}
 }
 
 test "a preparation that keeps failing is tried ever less often" {
-  var policy = Policy<Text>.new(Settings { tiers: [Tier { saving: 10, cost: 100 }] })
+  var policy = TestPolicy.new(Settings { tiers: [Tier { saving: 10, cost: 100 }] })
   for expected in [10, 20, 30] {
     (uses, request) = next_request(edit policy, "a")
     expect uses == expected

@@ -1,0 +1,58 @@
+// What one item's inputs have been like, and so what's worth assuming about them.
+import ./settings { Settings }
+import ./version { Assumption }
+
+// An input has had this kind in each of the latest `length` uses.
+type Streak<Kind: Key + Copy + Owned> { kind: Kind, length: Int }
+
+pub type Inputs<Kind: Key + Copy + Owned> {
+  uses: Int = 0,
+  // One for each input of the latest use.
+  streaks: List<Streak<Kind>> = [],
+}
+
+pub fn Inputs.new() -> Inputs<Kind> { Inputs {} }
+
+pub fn Inputs.observe(edit self, kinds: [Kind]) {
+  @uses += 1
+  @streaks.truncate(kinds.size)
+  for input, kind in kinds {
+    if input == @streaks.size {
+      @streaks.push(Streak { kind, length: 1 })
+    } else if @streaks[input].kind == kind {
+      @streaks[input].length += 1
+    } else {
+      @streaks[input] = Streak { kind, length: 1 }
+    }
+  }
+}
+
+// Whether there have been enough uses to tell which inputs are stable. Specializing any sooner
+// would pay for a version with no assumptions, and soon after for one with them.
+pub fn Inputs.are_known(self, settings: Settings) -> Bool { @uses >= settings.stable_uses }
+
+fn Inputs.is_worth_assuming(self, input: Size, settings: Settings) -> Bool {
+  @streaks[input].length >= settings.stable_uses
+}
+
+// The size of `proposal`, for the many uses that don't need the list itself.
+pub fn Inputs.proposal_size(self, settings: Settings) -> Size {
+  var size = 0
+  for input in 0..@streaks.size {
+    if @is_worth_assuming(input, settings) { size += 1 }
+  }
+
+  size
+}
+
+// The assumptions that a version should be given now.
+pub fn Inputs.proposal(self, settings: Settings) -> List<Assumption<Kind>> {
+  var assumptions = List<Assumption<Kind>>()
+  for input, streak in @streaks {
+    if @is_worth_assuming(input, settings) {
+      assumptions.push(Assumption { input, kind: streak.kind })
+    }
+  }
+
+  assumptions
+}

@@ -1,0 +1,15 @@
+// The faster forms of an item, and what they take for granted.
+
+// That the input at a position, counted from 0, is of a kind.
+pub data Assumption<Kind: Key + Copy + Owned> { input: Size, kind: Kind }
+
+// An input that's missing breaks an assumption, just as one of another kind does.
+pub fn Assumption.holds_for(self, kinds: [Kind]) -> Bool {
+  @input < kinds.size and kinds[@input] == @kind
+}
+
+pub data Version<Kind: Key + Copy + Owned> {
+  tier: Int,
+  // In the order of their inputs, with at most one for each.
+  assumptions: List<Assumption<Kind>>,
+}
