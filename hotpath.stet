@@ -112,6 +112,13 @@ pub fn Policy.installed(self, item: read Item) -> Version<Kind>? {
   (try @profiles.get(item)).installed
 }
 
+// How many times an assumption has broken while a version of this item relied on it, whether that
+// was installed or still being prepared.
+pub fn Policy.failures(self, item: read Item, assumption: Assumption<Kind>) -> Int {
+  known = @profiles.get(item) else return 0
+  known.failures.count(assumption)
+}
+
 // Whether a request has yet to be finished or abandoned.
 pub fn Policy.is_pending(self, request: Request<Item, Kind>) -> Bool {
   @pending_for(request) is not none

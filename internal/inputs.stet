@@ -1,4 +1,5 @@
 // What one item's inputs have been like, and so what's worth assuming about them.
+import ./failures { Failures }
 import ./settings { Settings }
 import ./version { Assumption }
 
@@ -31,25 +32,36 @@ pub fn Inputs.observe(edit self, kinds: [Kind]) {
 // would pay for a version with no assumptions, and soon after for one with them.
 pub fn Inputs.are_known(self, settings: Settings) -> Bool { @uses >= settings.stable_uses }
 
-fn Inputs.is_worth_assuming(self, input: Size, settings: Settings) -> Bool {
-  @streaks[input].length >= settings.stable_uses
+fn Inputs.is_worth_assuming(
+  self,
+  input: Size,
+  failures: Failures<Kind>,
+  settings: Settings,
+) -> Bool {
+  streak = @streaks[input]
+  streak.length >= settings.stable_uses
+    and failures.allow(Assumption { input, kind: streak.kind }, streak.length, settings)
 }
 
 // The size of `proposal`, for the many uses that don't need the list itself.
-pub fn Inputs.proposal_size(self, settings: Settings) -> Size {
+pub fn Inputs.proposal_size(self, failures: Failures<Kind>, settings: Settings) -> Size {
   var size = 0
   for input in 0..@streaks.size {
-    if @is_worth_assuming(input, settings) { size += 1 }
+    if @is_worth_assuming(input, failures, settings) { size += 1 }
   }
 
   size
 }
 
 // The assumptions that a version should be given now.
-pub fn Inputs.proposal(self, settings: Settings) -> List<Assumption<Kind>> {
+pub fn Inputs.proposal(
+  self,
+  failures: Failures<Kind>,
+  settings: Settings,
+) -> List<Assumption<Kind>> {
   var assumptions = List<Assumption<Kind>>()
   for input, streak in @streaks {
-    if @is_worth_assuming(input, settings) {
+    if @is_worth_assuming(input, failures, settings) {
       assumptions.push(Assumption { input, kind: streak.kind })
     }
   }

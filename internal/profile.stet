@@ -1,4 +1,5 @@
 // All that the policy knows about one item.
+import ./failures { Failures }
 import ./inputs { Inputs }
 import ./settings { Settings }
 import ./version { Assumption, Version }
@@ -19,13 +20,14 @@ pub type Profile<Kind: Key + Copy + Owned> {
   pub readonly credit: i128 = 0,
   pub readonly estimates: List<Estimate>,
   pub readonly inputs: Inputs<Kind>,
+  pub readonly failures: Failures<Kind>,
   pub readonly installed: Version<Kind>? = none,
   pub readonly pending: Pending<Kind>? = none,
 }
 
 pub fn Profile.new(settings: Settings) -> Profile<Kind> {
   estimates = settings.tiers.map(tier => Estimate { cost: tier.cost })
-  Profile { estimates, inputs: Inputs.new() }
+  Profile { estimates, inputs: Inputs.new(), failures: Failures.new() }
 }
 
 pub fn Profile.tier(self) -> Int { @installed?.tier else 0 }
@@ -39,12 +41,23 @@ pub fn Profile.record_use(edit self, kinds: [Kind], work: u32) -> Bool {
 
 // Gives up on each version that has a broken assumption. Returns whether one was installed.
 fn Profile.break_assumptions(edit self, is_broken: pure fn(Assumption<Kind>) -> Bool) -> Bool {
-  if edit @pending is some(pending) and pending.version.assumptions.any(is_broken) {
-    pending.is_stale = true
+  // An assumption fails once, even if both versions have it.
+  var broken = Set<Assumption<Kind>>()
+  is_demoted = @installed is some(version) and version.add_broken(edit broken, is_broken)
+  is_spoiled = @pending is some(pending)
+    and not pending.is_stale
+    and pending.version.add_broken(edit broken, is_broken)
+  if not is_demoted and not is_spoiled { return false }
+
+  @failures.add_all(broken)
+  if is_demoted and @installed.take() is some(lost) { @failures.retreat_from(lost, broken) }
+  if is_spoiled and edit @pending is some(spoiled) {
+    spoiled.is_stale = true
+    @failures.retreat_from(spoiled.version, broken)
   }
 
-  is_demoted = @installed is some(version) and version.assumptions.any(is_broken)
-  if is_demoted { @installed = none }
+  // If only an upgrade within a tier broke, then the more general version is installed already.
+  @failures.recover_at(@tier())
   is_demoted
 }
 
@@ -59,10 +72,13 @@ fn Profile.saving(self, settings: Settings) -> i128 {
 pub fn Profile.repaying_version(self, tier: Int, settings: Settings) -> Version<Kind>? {
   form = settings.tiers[tier - 1]
   if form.specializes() and not @inputs.are_known(settings) { return none }
-  assumption_count = if form.specializes() { @inputs.proposal_size(settings) } else { 0 }
+  assumption_count = if form.specializes() { @inputs.proposal_size(@failures, settings) } else { 0 }
   gain = form.saving_with(assumption_count) - @saving(settings)
   if gain <= 0 or gain * @credit < @estimates[tier - 1].cost { return none }
-  Version { tier, assumptions: if form.specializes() { @inputs.proposal(settings) } else { [] } }
+  Version {
+    tier,
+    assumptions: if form.specializes() { @inputs.proposal(@failures, settings) } else { [] },
+  }
 }
 
 pub fn Profile.begin(edit self, id: Int, take version: Version<Kind>) {
@@ -81,4 +97,7 @@ pub fn Profile.abandon(edit self, tier: Int, wasted: Size) {
   @estimates[tier - 1].cost += wasted
 }
 
-pub fn Profile.install(edit self, take version: Version<Kind>) { @installed = version }
+pub fn Profile.install(edit self, take version: Version<Kind>) {
+  @failures.recover_at(version.tier)
+  @installed = version
+}

@@ -25,4 +25,6 @@ pub data Settings {
   tiers: List<Tier>,
   // For how many uses in a row an input has to keep its kind before that's assumed.
   stable_uses: Positive = 20,
+  // How many times an assumption may fail before it's never proposed for that item again.
+  failure_limit: Positive = 3,
 }

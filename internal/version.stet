@@ -13,3 +13,20 @@ pub data Version<Kind: Key + Copy + Owned> {
   // In the order of their inputs, with at most one for each.
   assumptions: List<Assumption<Kind>>,
 }
+
+// Adds this version's broken assumptions to a set, and returns whether it has any.
+pub fn Version.add_broken(
+  self,
+  edit broken: Set<Assumption<Kind>>,
+  is_broken: pure fn(Assumption<Kind>) -> Bool,
+) -> Bool {
+  var has_any = false
+  for assumption in @assumptions {
+    if is_broken(assumption) {
+      broken.add(assumption)
+      has_any = true
+    }
+  }
+
+  has_any
+}

@@ -1,0 +1,52 @@
+// The assumptions that have failed for one item, and what that rules out.
+import ./settings { Settings }
+import ./version { Assumption, Version }
+
+// Until the item is back at this tier, its versions may only have these assumptions.
+type Retreat<Kind: Key + Copy + Owned> { tier: Int, allowed: Set<Assumption<Kind>> }
+
+pub type Failures<Kind: Key + Copy + Owned> {
+  by_assumption: Map<Assumption<Kind>, Int> = Map(),
+  // The same failures, whatever kind was assumed.
+  by_input: Map<Size, Int> = Map(),
+  retreat: Retreat<Kind>? = none,
+}
+
+pub fn Failures.new() -> Failures<Kind> { Failures {} }
+
+pub fn Failures.count(self, assumption: Assumption<Kind>) -> Int {
+  @by_assumption.get(assumption) else 0
+}
+
+// Whether an assumption may be proposed, now that it has held for `streak` uses in a row.
+pub fn Failures.allow(self, assumption: Assumption<Kind>, streak: Int, settings: Settings) -> Bool {
+  if @count(assumption) >= settings.failure_limit { return false }
+  if @retreat is some(retreat) and not retreat.allowed.has(assumption) { return false }
+
+  // Each failure doubles the wait for the whole input. The limit alone would never stop an input
+  // that keeps moving on to new kinds.
+  (streak >> (@by_input.get(assumption.input) else 0)) >= settings.stable_uses
+}
+
+pub fn Failures.add_all(edit self, broken: Set<Assumption<Kind>>) {
+  for assumption in broken {
+    @by_assumption.increment(assumption)
+    @by_input.increment(assumption.input)
+  }
+}
+
+// Limits the next versions to what's left of one that has broken.
+pub fn Failures.retreat_from(edit self, version: Version<Kind>, broken: Set<Assumption<Kind>>) {
+  var allowed = Set<Assumption<Kind>>()
+  for assumption in version.assumptions {
+    is_ruled_out = @retreat is some(earlier) and not earlier.allowed.has(assumption)
+    if not is_ruled_out and not broken.has(assumption) { allowed.add(assumption) }
+  }
+
+  @retreat = Retreat { tier: max(version.tier, @retreat?.tier else 0), allowed }
+}
+
+// Ends the retreat, if the item now has a version at the tier that broke or a higher one.
+pub fn Failures.recover_at(edit self, tier: Int) {
+  if @retreat is some(retreat) and tier >= retreat.tier { @retreat = none }
+}
