@@ -42,6 +42,8 @@ pub type Outcome =
   | installed
   // Throw it away, since an assumption broke while it was being prepared.
   | stale
+  // Throw it away, since it doesn't fit the budget.
+  | no_room
 
 // The request has already been finished or abandoned.
 pub data NotPending {}
@@ -53,13 +55,15 @@ NotPending is Shown {
 // An Item names something that's run, and a Kind describes one of its inputs.
 pub type Policy<Item: Key + Copy + Owned, Kind: Key + Copy + Owned> {
   pub readonly settings: Settings,
+  // How much of the budget the installed versions take up.
+  pub readonly total_size: Size,
   profiles: Map<Item, Profile<Kind>>,
   // The number of uses so far. A request has the number of the use that made it as its id.
   uses: Int,
 }
 
 pub fn Policy.new(take settings: Settings) -> Policy<Item, Kind> {
-  Policy { settings, profiles: Map(), uses: 0 }
+  Policy { settings, total_size: 0, profiles: Map(), uses: 0 }
 }
 
 // Reports a use that's about to run, with the kind of each of its inputs.
@@ -71,18 +75,22 @@ pub fn Policy.record_use(
 ) -> Advice<Item, Kind> {
   @uses += 1
   edit used = @profiles.get_or_insert_by(item, () => Profile.new(@settings))
+  size = used.size
   is_demoted = used.record_use(kinds, work)
+  if is_demoted { @total_size -= size }
   tier = used.tier()
   Advice { tier, is_demoted, request: @promote(item) }
 }
 
-// Asks for the highest tier that would repay its preparation, if there is one. That may be the
-// item's own tier, with more assumptions.
+// Asks for the highest tier that would repay its preparation and is expected to fit. That may be
+// the item's own tier, with more assumptions.
 fn Policy.promote(edit self, item: read Item) -> Request<Item, Kind>? {
   edit candidate = @profiles[item]
   if candidate.pending is not none { return none }
   for tier in reverse max(candidate.tier(), 1)..=@settings.tiers.size {
     version = candidate.repaying_version(tier, @settings) else continue
+    size = candidate.estimates[tier - 1].size
+    if @total_size - candidate.size + size > @settings.size_budget { continue }
     candidate.begin(@uses, version)
     return Request { item, version, id: @uses }
   }
@@ -90,14 +98,17 @@ fn Policy.promote(edit self, item: read Item) -> Request<Item, Kind>? {
   none
 }
 
-// Reports that a preparation is ready, and what it cost.
-pub fn Policy.finish(edit self, request: Request<Item, Kind>, cost: Size) -> Outcome
+// Reports that a preparation is ready, with what it cost and its size.
+pub fn Policy.finish(edit self, request: Request<Item, Kind>, cost: Size, size: Size) -> Outcome
     fails NotPending {
   is_stale = @pending_for(request)?.is_stale else fail NotPending {}
   edit prepared = @profiles[request.item]
-  prepared.finish(request.version.tier, cost)
+  prepared.finish(request.version.tier, cost, size)
   if is_stale { return :stale }
-  prepared.install(request.version)
+  total_size = @total_size - prepared.size + size
+  if total_size > @settings.size_budget { return :no_room }
+  prepared.install(request.version, size)
+  @total_size = total_size
   :installed
 }
 
@@ -111,6 +122,9 @@ pub fn Policy.abandon(edit self, request: Request<Item, Kind>, cost: Size = 0) f
 pub fn Policy.installed(self, item: read Item) -> Version<Kind>? {
   (try @profiles.get(item)).installed
 }
+
+// The size that was reported for an item's installed version, or 0 if it has none.
+pub fn Policy.installed_size(self, item: read Item) -> Size { @profiles.get(item)?.size else 0 }
 
 // How many times an assumption has broken while a version of this item relied on it, whether that
 // was installed or still being prepared.

@@ -13,7 +13,7 @@ pub data Pending<Kind: Key + Copy + Owned> {
 }
 
 // What the next preparation at one tier is expected to take.
-pub data Estimate { cost: i128 }
+pub data Estimate { cost: i128, size: Size }
 
 pub type Profile<Kind: Key + Copy + Owned> {
   // The work since the last request, so that no use pays for two preparations.
@@ -22,11 +22,13 @@ pub type Profile<Kind: Key + Copy + Owned> {
   pub readonly inputs: Inputs<Kind>,
   pub readonly failures: Failures<Kind>,
   pub readonly installed: Version<Kind>? = none,
+  // The size of the installed version, or 0 if there's none.
+  pub readonly size: Size = 0,
   pub readonly pending: Pending<Kind>? = none,
 }
 
 pub fn Profile.new(settings: Settings) -> Profile<Kind> {
-  estimates = settings.tiers.map(tier => Estimate { cost: tier.cost })
+  estimates = settings.tiers.map(tier => Estimate { cost: tier.cost, size: tier.size })
   Profile { estimates, inputs: Inputs.new(), failures: Failures.new() }
 }
 
@@ -50,7 +52,7 @@ fn Profile.break_assumptions(edit self, is_broken: pure fn(Assumption<Kind>) -> 
   if not is_demoted and not is_spoiled { return false }
 
   @failures.add_all(broken)
-  if is_demoted and @installed.take() is some(lost) { @failures.retreat_from(lost, broken) }
+  if is_demoted and @uninstall() is some(lost) { @failures.retreat_from(lost, broken) }
   if is_spoiled and edit @pending is some(spoiled) {
     spoiled.is_stale = true
     @failures.retreat_from(spoiled.version, broken)
@@ -86,9 +88,9 @@ pub fn Profile.begin(edit self, id: Int, take version: Version<Kind>) {
   @credit = 0
 }
 
-pub fn Profile.finish(edit self, tier: Int, cost: Size) {
+pub fn Profile.finish(edit self, tier: Int, cost: Size, size: Size) {
   @pending = none
-  @estimates[tier - 1] = Estimate { cost }
+  @estimates[tier - 1] = Estimate { cost, size }
 }
 
 // What was wasted is added to the tier's price, so a tier that keeps failing is tried ever less.
@@ -97,7 +99,13 @@ pub fn Profile.abandon(edit self, tier: Int, wasted: Size) {
   @estimates[tier - 1].cost += wasted
 }
 
-pub fn Profile.install(edit self, take version: Version<Kind>) {
+pub fn Profile.install(edit self, take version: Version<Kind>, size: Size) {
   @failures.recover_at(version.tier)
   @installed = version
+  @size = size
+}
+
+pub fn Profile.uninstall(edit self) -> ignorable Version<Kind>? {
+  @size = 0
+  @installed.take()
 }

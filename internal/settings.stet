@@ -11,6 +11,8 @@ pub data Tier {
   saving_per_assumption: u32 = 0,
   // What a preparation is expected to cost, until one has been reported for the item.
   cost: Size,
+  // How large a version is expected to be, in the budget's unit, until one has been reported.
+  size: Size,
 }
 
 pub fn Tier.specializes(self) -> Bool { @saving_per_assumption > 0 }
@@ -23,6 +25,8 @@ pub fn Tier.saving_with(self, assumption_count: Size) -> i128 {
 pub data Settings {
   // From the slowest to the fastest. The first is tier 1, since tier 0 is an item's plain form.
   tiers: List<Tier>,
+  // The most that the sizes of all installed versions may add up to.
+  size_budget: Size,
   // For how many uses in a row an input has to keep its kind before that's assumed.
   stable_uses: Positive = 20,
   // How many times an assumption may fail before it's never proposed for that item again.

@@ -1,10 +1,10 @@
 import hotpath { Settings, Tier }
 import ./helpers { Kind, TestPolicy, assume, next_request, promote, use_quietly }
 
-const specialized = Tier { saving: 10, saving_per_assumption: 5, cost: 100 }
+const specialized = Tier { saving: 10, saving_per_assumption: 5, cost: 100, size: 1 }
 
 fn one_tier() -> TestPolicy {
-  TestPolicy.new(Settings { tiers: [specialized], stable_uses: 4 })
+  TestPolicy.new(Settings { size_budget: 10, tiers: [specialized], stable_uses: 4 })
 }
 
 test "only the inputs that keep their kind are assumed, and they add to the savings" {
@@ -18,7 +18,12 @@ test "only the inputs that keep their kind are assumed, and they add to the savi
 }
 
 test "a tier that doesn't specialize gets no assumptions, and survives any input" {
-  var policy = TestPolicy.new(Settings { tiers: [Tier { saving: 1, cost: 50 }], stable_uses: 4 })
+  var policy = TestPolicy.new(Settings {
+    size_budget: 10,
+    tiers: [Tier { saving: 1, cost: 50, size: 1 }],
+    stable_uses: 4,
+  })
+
   expect promote(edit policy, "a", [:int]).assumptions == []
   expect policy.record_use("a", [:text]).tier == 1
 }
@@ -65,17 +70,21 @@ test "a preparation stays stale even if its assumption holds again when it finis
   use_quietly(edit policy, "a", 1, [:text])
   use_quietly(edit policy, "a", 100, [:int])
   expect policy.is_pending(request) and not policy.is_wanted(request)
-  expect policy.finish(request, 100) is :stale
+  expect policy.finish(request, 100, 1) is :stale
   expect policy.installed("a") is none
 }
 
 test "a stale preparation leaves the installed version alone, and its cost is remembered" {
-  var policy =
-    TestPolicy.new(Settings { tiers: [Tier { saving: 5, cost: 5 }, specialized], stable_uses: 4 })
+  var policy = TestPolicy.new(Settings {
+    size_budget: 10,
+    tiers: [Tier { saving: 5, cost: 5, size: 1 }, specialized],
+    stable_uses: 4,
+  })
+
   general = promote(edit policy, "a", [:int])
   (_, request) = next_request(edit policy, "a", [:int])
   expect policy.record_use("a", []).tier == 1
-  expect policy.finish(request, 500) is :stale
+  expect policy.finish(request, 500, 1) is :stale
   expect policy.installed("a") == general
   expect next_request(edit policy, "a").0 == 99
 }

@@ -1,11 +1,11 @@
 import hotpath { Policy, Settings, Tier }
 import ./helpers { TestPolicy, assume, next_request, promote, use_quietly }
 
-const general = Tier { saving: 5, cost: 10 }
-const specialized = Tier { saving: 10, saving_per_assumption: 5, cost: 200 }
+const general = Tier { saving: 5, cost: 10, size: 1 }
+const specialized = Tier { saving: 10, saving_per_assumption: 5, cost: 200, size: 1 }
 
 fn with_tiers(tiers: List<Tier>) -> TestPolicy {
-  TestPolicy.new(Settings { tiers, stable_uses: 4, failure_limit: 2 })
+  TestPolicy.new(Settings { size_budget: 10, tiers, stable_uses: 4, failure_limit: 2 })
 }
 
 test "the next version only has what's left of the broken one" {
@@ -49,7 +49,7 @@ test "a stale preparation counts one failure, however often its assumption break
   (_, request) = next_request(edit policy, "a", [:int])
   use_quietly(edit policy, "a", 5, [:text])
   expect policy.failures("a", assume(0, :int)) == 1
-  expect policy.finish(request, 200) is :stale
+  expect policy.finish(request, 200, 1) is :stale
   expect promote(edit policy, "a", [:int]).assumptions == []
 }
 
@@ -59,7 +59,7 @@ test "an assumption that two versions share fails once, and takes both with it" 
   (_, upgrade) = next_request(edit policy, "a", [:int, :text])
   expect policy.record_use("a", [:float, :text]).is_demoted
   expect policy.failures("a", assume(0, :int)) == 1
-  expect policy.finish(upgrade, 200) is :stale
+  expect policy.finish(upgrade, 200, 1) is :stale
   expect promote(edit policy, "a", [:int, :text]).assumptions == []
 }
 
@@ -68,17 +68,18 @@ test "a broken upgrade leaves the more general version installed, and is tried a
   first = promote(edit policy, "a", [:int])
   (_, upgrade) = next_request(edit policy, "a", [:int, :text])
   expect not policy.record_use("a", [:int, :float]).is_demoted
-  expect policy.finish(upgrade, 200) is :stale and policy.installed("a") == first
+  expect policy.finish(upgrade, 200, 1) is :stale and policy.installed("a") == first
   expect promote(edit policy, "a", [:int, :text]) == upgrade.version
 }
 
 test "an input that keeps moving on to new kinds is soon left alone" {
   tier = Tier { ..specialized, cost: 1 }
-  var policy = Policy<Int, Int>.new(Settings { tiers: [tier], stable_uses: 4 }), demotions = 0
+  var policy = Policy<Int, Int>.new(Settings { size_budget: 10, tiers: [tier], stable_uses: 4 })
+  var demotions = 0
   for use in 0..10_000 {
     advice = policy.record_use(0, [use / 100])
     if advice.is_demoted { demotions += 1 }
-    if advice.request is some(request) { _ = policy.finish(request, 1) }
+    if advice.request is some(request) { _ = policy.finish(request, 1, 1) }
   }
 
   // It waits for 4, 8, 16, 32 and 64 uses, and no kind lasts for 128.

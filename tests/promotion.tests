@@ -2,7 +2,10 @@ import hotpath { NotPending, Policy, Settings, Tier }
 import ./helpers { TestPolicy, next_request, use_quietly }
 
 fn two_tiers() -> TestPolicy {
-  Policy.new(Settings { tiers: [Tier { saving: 10, cost: 95 }, Tier { saving: 15, cost: 1000 }] })
+  Policy.new(Settings {
+    size_budget: 10,
+    tiers: [Tier { saving: 10, cost: 95, size: 1 }, Tier { saving: 15, cost: 1000, size: 1 }],
+  })
 }
 
 test "an item climbs a tier when its savings over the installed one repay the cost" {
@@ -10,13 +13,13 @@ test "an item climbs a tier when its savings over the installed one repay the co
   (uses, first) = next_request(edit policy, "a")
   expect uses == 10 and first.item == "a" and first.version.tier == 1
   expect policy.installed("a") is none
-  expect policy.finish(first, 95) is :installed
+  expect policy.finish(first, 95, 1) is :installed
   expect policy.installed("a") == first.version
 
   (more_uses, second) = next_request(edit policy, "a")
   expect more_uses == 200 and second.version.tier == 2
   expect policy.record_use("a", []).tier == 1
-  expect policy.finish(second, 1000) is :installed
+  expect policy.finish(second, 1000, 1) is :installed
   expect policy.record_use("a", []).tier == 2
   use_quietly(edit policy, "a", 1000)
 }
@@ -35,8 +38,8 @@ test "a heavy use can skip a tier" {
 }
 
 test "a tier that saves nothing is never asked for, even if it's free" {
-  tiers: List<Tier> = each([], [Tier { saving: 0, cost: 0 }])
-  var policy = TestPolicy.new(Settings { tiers })
+  tiers: List<Tier> = each([], [Tier { saving: 0, cost: 0, size: 1 }])
+  var policy = TestPolicy.new(Settings { size_budget: 10, tiers })
   use_quietly(edit policy, "a", 100)
 }
 
@@ -52,14 +55,15 @@ test "a request is answered once, and can't answer for a later one" {
   (_, first) = next_request(edit policy, "a")
   policy.abandon(first)
   (_, second) = next_request(edit policy, "a")
-  expect policy.finish(first, 1) fails NotPending {}
+  expect policy.finish(first, 1, 1) fails NotPending {}
   expect policy.abandon(first) fails NotPending {}
-  expect policy.finish(second, 1) is :installed
-  expect policy.finish(second, 1) fails NotPending {}
+  expect policy.finish(second, 1, 1) is :installed
+  expect policy.finish(second, 1, 1) fails NotPending {}
 }
 
 test "a preparation that keeps failing is tried ever less often" {
-  var policy = TestPolicy.new(Settings { tiers: [Tier { saving: 10, cost: 100 }] })
+  var policy =
+    TestPolicy.new(Settings { size_budget: 10, tiers: [Tier { saving: 10, cost: 100, size: 1 }] })
   for expected in [10, 20, 30] {
     (uses, request) = next_request(edit policy, "a")
     expect uses == expected
