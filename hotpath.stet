@@ -79,7 +79,15 @@ pub fn Policy.record_use(
   is_demoted = used.record_use(kinds, work)
   if is_demoted { @total_size -= size }
   tier = used.tier()
-  Advice { tier, is_demoted, request: @promote(item) }
+  request = @promote(item)
+  if @uses % @settings.half_life == 0 { @cool() }
+  Advice { tier, is_demoted, request }
+}
+
+// Halves the weight of all past work, and forgets the items that have nothing left to remember.
+fn Policy.cool(edit self) {
+  for _, edit known in @profiles { known.cool() }
+  @profiles.retain((_, known) => not known.can_be_forgotten())
 }
 
 // Asks for the highest tier that would repay its preparation and is expected to fit. That may be
@@ -125,6 +133,9 @@ pub fn Policy.installed(self, item: read Item) -> Version<Kind>? {
 
 // The size that was reported for an item's installed version, or 0 if it has none.
 pub fn Policy.installed_size(self, item: read Item) -> Size { @profiles.get(item)?.size else 0 }
+
+// How many items the policy is keeping anything in memory for.
+pub fn Policy.item_count(self) -> Size { @profiles.size }
 
 // How many times an assumption has broken while a version of this item relied on it, whether that
 // was installed or still being prepared.

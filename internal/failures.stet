@@ -14,6 +14,8 @@ pub type Failures<Kind: Key + Copy + Owned> {
 
 pub fn Failures.new() -> Failures<Kind> { Failures {} }
 
+pub fn Failures.is_empty(self) -> Bool { @by_assumption.is_empty() }
+
 pub fn Failures.count(self, assumption: Assumption<Kind>) -> Int {
   @by_assumption.get(assumption) else 0
 }

@@ -16,7 +16,9 @@ pub data Pending<Kind: Key + Copy + Owned> {
 pub data Estimate { cost: i128, size: Size }
 
 pub type Profile<Kind: Key + Copy + Owned> {
-  // The work since the last request, so that no use pays for two preparations.
+  // The item's recent work.
+  pub readonly heat: i128 = 0,
+  // The part of that since the last request, so that no use pays for two preparations.
   pub readonly credit: i128 = 0,
   pub readonly estimates: List<Estimate>,
   pub readonly inputs: Inputs<Kind>,
@@ -36,6 +38,7 @@ pub fn Profile.tier(self) -> Int { @installed?.tier else 0 }
 
 // Takes in one use, and returns whether it cost the item its installed version.
 pub fn Profile.record_use(edit self, kinds: [Kind], work: u32) -> Bool {
+  @heat += work
   @credit += work
   @inputs.observe(kinds)
   @break_assumptions(assumption => not assumption.holds_for(kinds))
@@ -61,6 +64,16 @@ fn Profile.break_assumptions(edit self, is_broken: pure fn(Assumption<Kind>) -> 
   // If only an upgrade within a tier broke, then the more general version is installed already.
   @failures.recover_at(@tier())
   is_demoted
+}
+
+pub fn Profile.cool(edit self) {
+  @heat /= 2
+  @credit /= 2
+}
+
+// Failures are never forgotten, or an assumption could come back after reaching its limit.
+pub fn Profile.can_be_forgotten(self) -> Bool {
+  @heat == 0 and @installed is none and @pending is none and @failures.is_empty()
 }
 
 // What the installed version saves over the plain form, for each unit of work.

@@ -31,4 +31,6 @@ pub data Settings {
   stable_uses: Positive = 20,
   // How many times an assumption may fail before it's never proposed for that item again.
   failure_limit: Positive = 3,
+  // Each time this many uses have been reported, of all items together, past work counts for half.
+  half_life: Positive = 100_000,
 }
