@@ -5,7 +5,8 @@
 
 pub module
 
-import ./internal/profile { Pending, Profile }
+import ./internal/profile { Installed, Pending, Profile }
+import ./internal/ranking { Bid, Ranking }
 import ./internal/settings as config
 import ./internal/version as versions
 
@@ -37,12 +38,13 @@ pub data Advice<Item: Key + Copy + Owned, Kind: Key + Copy + Owned> {
 }
 
 // What to do with a finished preparation.
-pub type Outcome =
-  // Use it from now on, in place of the item's earlier version.
-  | installed
+pub type Outcome<Item: Key + Copy + Owned> =
+  // Use it from now on, in place of the item's earlier version. The items in the list were
+  // evicted to make room, so their versions can be freed.
+  | installed(List<Item>)
   // Throw it away, since an assumption broke while it was being prepared.
   | stale
-  // Throw it away, since it doesn't fit the budget.
+  // Throw it away, since there's no room for it, or it's worth less than what it would evict.
   | no_room
 
 // The request has already been finished or abandoned.
@@ -58,12 +60,13 @@ pub type Policy<Item: Key + Copy + Owned, Kind: Key + Copy + Owned> {
   // How much of the budget the installed versions take up.
   pub readonly total_size: Size,
   profiles: Map<Item, Profile<Kind>>,
+  ranking: Ranking<Item>,
   // The number of uses so far. A request has the number of the use that made it as its id.
   uses: Int,
 }
 
 pub fn Policy.new(take settings: Settings) -> Policy<Item, Kind> {
-  Policy { settings, total_size: 0, profiles: Map(), uses: 0 }
+  Policy { settings, total_size: 0, profiles: Map(), ranking: Ranking.new(), uses: 0 }
 }
 
 // Reports a use that's about to run, with the kind of each of its inputs.
@@ -75,7 +78,7 @@ pub fn Policy.record_use(
 ) -> Advice<Item, Kind> {
   @uses += 1
   edit used = @profiles.get_or_insert_by(item, () => Profile.new(@settings))
-  size = used.size
+  size = used.size()
   is_demoted = used.record_use(kinds, work)
   if is_demoted { @total_size -= size }
   tier = used.tier()
@@ -88,36 +91,81 @@ pub fn Policy.record_use(
 fn Policy.cool(edit self) {
   for _, edit known in @profiles { known.cool() }
   @profiles.retain((_, known) => not known.can_be_forgotten())
+  @ranking = Ranking.of(@profiles, @settings)
 }
 
-// Asks for the highest tier that would repay its preparation and is expected to fit. That may be
-// the item's own tier, with more assumptions.
+// Asks for the highest tier that would repay its preparation and can expect to find room. That may
+// be the item's own tier, with more assumptions.
 fn Policy.promote(edit self, item: read Item) -> Request<Item, Kind>? {
-  edit candidate = @profiles[item]
-  if candidate.pending is not none { return none }
-  for tier in reverse max(candidate.tier(), 1)..=@settings.tiers.size {
-    version = candidate.repaying_version(tier, @settings) else continue
-    size = candidate.estimates[tier - 1].size
-    if @total_size - candidate.size + size > @settings.size_budget { continue }
-    candidate.begin(@uses, version)
+  if @profiles[item].pending is not none { return none }
+  for tier in reverse max(@profiles[item].tier(), 1)..=@settings.tiers.size {
+    gain = @profiles[item].repaying_gain(tier, @settings) else continue
+    if not @expects_room(item, tier, gain) { continue }
+    edit promoted = @profiles[item]
+    version = promoted.next_version(tier, @settings)
+    promoted.begin(@uses, version)
     return Request { item, version, id: @uses }
   }
 
   none
 }
 
+// Whether a version would fit, or else would repay both its preparation and what it evicts. Nothing
+// is evicted yet, since the preparation may never be installed.
+fn Policy.expects_room(edit self, item: read Item, tier: Int, gain: i128) -> Bool {
+  estimate = @profiles[item].estimates[tier - 1]
+  room = @shortfall(item, estimate.size)
+  if room <= 0 { return true }
+  heat = @profiles[item].heat
+  if estimate.size > @settings.size_budget or heat < estimate.bid_heat { return false }
+
+  bid = Bid { item, room, worth: gain * heat - estimate.cost }
+  has_won = @ranking.victims(bid, @profiles, @settings) is not none
+  if not has_won { @profiles[item].postpone_bid(tier) }
+  has_won
+}
+
+// How far over the budget it would go to give an item a version of this size in place of its own.
+fn Policy.shortfall(self, item: read Item, size: Size) -> Int {
+  @total_size - @installed_size(item) + size - @settings.size_budget
+}
+
 // Reports that a preparation is ready, with what it cost and its size.
-pub fn Policy.finish(edit self, request: Request<Item, Kind>, cost: Size, size: Size) -> Outcome
-    fails NotPending {
+pub fn Policy.finish(
+  edit self,
+  request: Request<Item, Kind>,
+  cost: Size,
+  size: Size,
+) -> Outcome<Item> fails NotPending {
   is_stale = @pending_for(request)?.is_stale else fail NotPending {}
-  edit prepared = @profiles[request.item]
-  prepared.finish(request.version.tier, cost, size)
+  Request { item, version, id } = request
+  @profiles[item].finish(version.tier, cost, size)
   if is_stale { return :stale }
-  total_size = @total_size - prepared.size + size
-  if total_size > @settings.size_budget { return :no_room }
-  prepared.install(request.version, size)
-  @total_size = total_size
-  :installed
+
+  evicted = @make_room(item, version, size) else return :no_room
+  edit prepared = @profiles[item]
+  @total_size += size - prepared.size()
+  prepared.install(Installed { id, version, size })
+  @ranking.add(item, prepared, @settings)
+  :installed(evicted)
+}
+
+// Evicts what it takes to fit a version, and returns those items. It evicts none if they're worth
+// as much as the version would gain. The preparation's cost is spent by now, so it doesn't count.
+fn Policy.make_room(edit self, item: read Item, version: Version<Kind>, size: Size) -> List<Item>? {
+  room = @shortfall(item, size)
+  if room <= 0 { return [] }
+
+  bidder = @profiles[item]
+  worth = bidder.gain(version.tier, version.assumptions.size, @settings) * bidder.heat
+  victims = try @ranking.victims(Bid { item, room, worth }, @profiles, @settings)
+  for victim in victims {
+    edit evicted = @profiles[victim]
+    @total_size -= evicted.size()
+    evicted.uninstall()
+  }
+
+  victims
 }
 
 // Reports that a preparation failed or was canceled, and what had been spent on it.
@@ -128,11 +176,11 @@ pub fn Policy.abandon(edit self, request: Request<Item, Kind>, cost: Size = 0) f
 
 // The version that an item runs, or none if it runs in its plain form.
 pub fn Policy.installed(self, item: read Item) -> Version<Kind>? {
-  (try @profiles.get(item)).installed
+  (try @profiles.get(item)).installed?.version
 }
 
 // The size that was reported for an item's installed version, or 0 if it has none.
-pub fn Policy.installed_size(self, item: read Item) -> Size { @profiles.get(item)?.size else 0 }
+pub fn Policy.installed_size(self, item: read Item) -> Size { @profiles.get(item)?.size() else 0 }
 
 // How many items the policy is keeping anything in memory for.
 pub fn Policy.item_count(self) -> Size { @profiles.size }

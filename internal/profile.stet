@@ -12,8 +12,16 @@ pub data Pending<Kind: Key + Copy + Owned> {
   is_stale: Bool = false,
 }
 
+// It keeps the id of the request that it was prepared for.
+pub data Installed<Kind: Key + Copy + Owned> { id: Int, version: Version<Kind>, size: Size }
+
 // What the next preparation at one tier is expected to take.
-pub data Estimate { cost: i128, size: Size }
+pub data Estimate {
+  cost: i128,
+  size: Size,
+  // The heat that the item needs before it bids again for room that it was refused.
+  bid_heat: i128 = 0,
+}
 
 pub type Profile<Kind: Key + Copy + Owned> {
   // The item's recent work.
@@ -23,9 +31,7 @@ pub type Profile<Kind: Key + Copy + Owned> {
   pub readonly estimates: List<Estimate>,
   pub readonly inputs: Inputs<Kind>,
   pub readonly failures: Failures<Kind>,
-  pub readonly installed: Version<Kind>? = none,
-  // The size of the installed version, or 0 if there's none.
-  pub readonly size: Size = 0,
+  pub readonly installed: Installed<Kind>? = none,
   pub readonly pending: Pending<Kind>? = none,
 }
 
@@ -34,7 +40,9 @@ pub fn Profile.new(settings: Settings) -> Profile<Kind> {
   Profile { estimates, inputs: Inputs.new(), failures: Failures.new() }
 }
 
-pub fn Profile.tier(self) -> Int { @installed?.tier else 0 }
+pub fn Profile.tier(self) -> Int { @installed?.version.tier else 0 }
+
+pub fn Profile.size(self) -> Size { @installed?.size else 0 }
 
 // Takes in one use, and returns whether it cost the item its installed version.
 pub fn Profile.record_use(edit self, kinds: [Kind], work: u32) -> Bool {
@@ -48,14 +56,15 @@ pub fn Profile.record_use(edit self, kinds: [Kind], work: u32) -> Bool {
 fn Profile.break_assumptions(edit self, is_broken: pure fn(Assumption<Kind>) -> Bool) -> Bool {
   // An assumption fails once, even if both versions have it.
   var broken = Set<Assumption<Kind>>()
-  is_demoted = @installed is some(version) and version.add_broken(edit broken, is_broken)
+  is_demoted =
+    @installed is some(installed) and installed.version.add_broken(edit broken, is_broken)
   is_spoiled = @pending is some(pending)
     and not pending.is_stale
     and pending.version.add_broken(edit broken, is_broken)
   if not is_demoted and not is_spoiled { return false }
 
   @failures.add_all(broken)
-  if is_demoted and @uninstall() is some(lost) { @failures.retreat_from(lost, broken) }
+  if is_demoted and @uninstall() is some(lost) { @failures.retreat_from(lost.version, broken) }
   if is_spoiled and edit @pending is some(spoiled) {
     spoiled.is_stale = true
     @failures.retreat_from(spoiled.version, broken)
@@ -69,6 +78,7 @@ fn Profile.break_assumptions(edit self, is_broken: pure fn(Assumption<Kind>) -> 
 pub fn Profile.cool(edit self) {
   @heat /= 2
   @credit /= 2
+  for edit estimate in @estimates { estimate.bid_heat = 0 }
 }
 
 // Failures are never forgotten, or an assumption could come back after reaching its limit.
@@ -78,22 +88,39 @@ pub fn Profile.can_be_forgotten(self) -> Bool {
 
 // What the installed version saves over the plain form, for each unit of work.
 fn Profile.saving(self, settings: Settings) -> i128 {
-  version = @installed else return 0
+  version = (@installed else return 0).version
   settings.tiers[version.tier - 1].saving_with(version.assumptions.size)
 }
 
-// The version to ask for at this tier, if it would repay its preparation. The work to come is
-// expected to equal the work since the last request.
-pub fn Profile.repaying_version(self, tier: Int, settings: Settings) -> Version<Kind>? {
-  form = settings.tiers[tier - 1]
-  if form.specializes() and not @inputs.are_known(settings) { return none }
-  assumption_count = if form.specializes() { @inputs.proposal_size(@failures, settings) } else { 0 }
-  gain = form.saving_with(assumption_count) - @saving(settings)
-  if gain <= 0 or gain * @credit < @estimates[tier - 1].cost { return none }
+// What the installed version is expected to save, if the work to come equals the recent work.
+pub fn Profile.worth(self, settings: Settings) -> i128 { @saving(settings) * @heat }
+
+// What another version would save over the installed one, for each unit of work.
+pub fn Profile.gain(self, tier: Int, assumption_count: Size, settings: Settings) -> i128 {
+  settings.tiers[tier - 1].saving_with(assumption_count) - @saving(settings)
+}
+
+// The gain of `next_version`, if the work since the last request would have repaid preparing it.
+pub fn Profile.repaying_gain(self, tier: Int, settings: Settings) -> i128? {
+  specializes = settings.tiers[tier - 1].specializes()
+  if specializes and not @inputs.are_known(settings) { return none }
+  assumption_count = if specializes { @inputs.proposal_size(@failures, settings) } else { 0 }
+  gain = @gain(tier, assumption_count, settings)
+  if gain > 0 and gain * @credit >= @estimates[tier - 1].cost { gain } else { none }
+}
+
+// The version that the item would get at this tier.
+pub fn Profile.next_version(self, tier: Int, settings: Settings) -> Version<Kind> {
+  specializes = settings.tiers[tier - 1].specializes()
   Version {
     tier,
-    assumptions: if form.specializes() { @inputs.proposal(@failures, settings) } else { [] },
+    assumptions: if specializes { @inputs.proposal(@failures, settings) } else { [] },
   }
+}
+
+// A bid can look at every installed version, so one that lost isn't repeated on each use.
+pub fn Profile.postpone_bid(edit self, tier: Int) {
+  @estimates[tier - 1].bid_heat = @heat + @heat / 8
 }
 
 pub fn Profile.begin(edit self, id: Int, take version: Version<Kind>) {
@@ -112,13 +139,9 @@ pub fn Profile.abandon(edit self, tier: Int, wasted: Size) {
   @estimates[tier - 1].cost += wasted
 }
 
-pub fn Profile.install(edit self, take version: Version<Kind>, size: Size) {
-  @failures.recover_at(version.tier)
-  @installed = version
-  @size = size
+pub fn Profile.install(edit self, take installed: Installed<Kind>) {
+  @failures.recover_at(installed.version.tier)
+  @installed = installed
 }
 
-pub fn Profile.uninstall(edit self) -> ignorable Version<Kind>? {
-  @size = 0
-  @installed.take()
-}
+pub fn Profile.uninstall(edit self) -> ignorable Installed<Kind>? { @installed.take() }

@@ -27,7 +27,7 @@ test "two pending preparations can't both have the last of the room" {
   var policy = with_budget(7)
   (_, first) = next_request(edit policy, "a")
   (_, second) = next_request(edit policy, "b")
-  expect policy.finish(second, 100, 4) is :installed
+  expect policy.finish(second, 100, 4) is :installed([])
   expect policy.finish(first, 100, 4) is :no_room
 }
 

@@ -25,7 +25,7 @@ pub fn use_quietly(edit policy: TestPolicy, item: Text, times: Int, kinds: [Kind
 pub fn promote(edit policy: TestPolicy, item: Text, kinds: [Kind] = []) -> ignorable Version<Kind> {
   (_, request) = next_request(edit policy, item, kinds)
   tier = policy.settings.tiers[request.version.tier - 1]
-  expect policy.finish(request, tier.cost, tier.size) is :installed
+  expect policy.finish(request, tier.cost, tier.size) is :installed([])
   request.version
 }
 

@@ -13,13 +13,13 @@ test "an item climbs a tier when its savings over the installed one repay the co
   (uses, first) = next_request(edit policy, "a")
   expect uses == 10 and first.item == "a" and first.version.tier == 1
   expect policy.installed("a") is none
-  expect policy.finish(first, 95, 1) is :installed
+  expect policy.finish(first, 95, 1) is :installed([])
   expect policy.installed("a") == first.version
 
   (more_uses, second) = next_request(edit policy, "a")
   expect more_uses == 200 and second.version.tier == 2
   expect policy.record_use("a", []).tier == 1
-  expect policy.finish(second, 1000, 1) is :installed
+  expect policy.finish(second, 1000, 1) is :installed([])
   expect policy.record_use("a", []).tier == 2
   use_quietly(edit policy, "a", 1000)
 }
@@ -57,7 +57,7 @@ test "a request is answered once, and can't answer for a later one" {
   (_, second) = next_request(edit policy, "a")
   expect policy.finish(first, 1, 1) fails NotPending {}
   expect policy.abandon(first) fails NotPending {}
-  expect policy.finish(second, 1, 1) is :installed
+  expect policy.finish(second, 1, 1) is :installed([])
   expect policy.finish(second, 1, 1) fails NotPending {}
 }
 

@@ -1,0 +1,93 @@
+// The order in which installed versions are evicted: those that save the least for their size go
+// first, and of two that tie, the one that was asked for earlier.
+//
+// A use doesn't update the ranking, which would slow every one down. Uses only add to a version's
+// worth, so a rank that's out of date is too low, and is corrected when it comes to the front.
+// Cooling lowers every worth, so the ranking has to be rebuilt after it.
+import ./profile { Profile }
+import ./settings { Settings }
+
+type Rank<Item: Key + Copy + Owned> { item: Item, id: Int, worth: i128, size: Size }
+
+fn Rank.density(self) -> F64 { F64(@worth) / F64(@size) }
+
+fn goes_first<Item: Key + Copy + Owned>(a: Rank<Item>, b: Rank<Item>) -> Bool {
+  if a.density() == b.density() { a.id < b.id } else { a.density() < b.density() }
+}
+
+// A version that takes no room has no rank, since evicting it would free nothing.
+fn rank_of<Item: Key + Copy + Owned, Kind: Key + Copy + Owned>(
+  item: read Item,
+  known: Profile<Kind>,
+  settings: Settings,
+) -> Rank<Item>? {
+  installed = try known.installed
+  if installed.size == 0 { return none }
+  Rank { item, id: installed.id, worth: known.worth(settings), size: installed.size }
+}
+
+// It may also hold ranks of versions that are gone, until they come to the front.
+pub type Ranking<Item: Key + Copy + Owned> { ranks: Heap<Rank<Item>> }
+
+pub fn Ranking.new() -> Ranking<Item> { Ranking { ranks: Heap() } }
+
+pub fn Ranking.of<Item: Key + Copy + Owned, Kind: Key + Copy + Owned>(
+  profiles: Map<Item, Profile<Kind>>,
+  settings: Settings,
+) -> Ranking<Item> {
+  ranks = profiles.filter_map((item, known) => rank_of(item, known, settings))
+  Ranking { ranks: Heap.of(ranks, goes_first) }
+}
+
+// Ranks a version that has just been installed.
+pub fn Ranking.add<Item: Key + Copy + Owned, Kind: Key + Copy + Owned>(
+  edit self,
+  item: read Item,
+  known: Profile<Kind>,
+  settings: Settings,
+) {
+  if rank_of(item, known, settings) is some(rank) { @ranks.push(rank, goes_first) }
+}
+
+// A new version's bid for room that other items have.
+pub data Bid<Item: Key + Copy + Owned> { item: read Item, room: Int, worth: i128 }
+
+// The items whose versions would have to go to make the room, if together they're worth less than
+// the bid. It evicts nothing.
+pub fn Ranking.victims<Item: Key + Copy + Owned, Kind: Key + Copy + Owned>(
+  edit self,
+  bid: Bid<Item>,
+  profiles: Map<Item, Profile<Kind>>,
+  settings: Settings,
+) -> List<Item>? {
+  var popped = List<Rank<Item>>(), victims = List<Item>(), freed = 0, lost: i128 = 0
+  while freed < bid.room and lost < bid.worth {
+    rank = @pop(profiles, settings) else break
+    if rank.item != bid.item {
+      victims.push(rank.item)
+      freed += rank.size
+      lost += rank.worth
+    }
+
+    popped.push(rank)
+  }
+
+  for rank in take popped { @ranks.push(rank, goes_first) }
+  if freed >= bid.room and lost < bid.worth { victims } else { none }
+}
+
+// Takes out the first rank, as things stand now.
+fn Ranking.pop<Item: Key + Copy + Owned, Kind: Key + Copy + Owned>(
+  edit self,
+  profiles: Map<Item, Profile<Kind>>,
+  settings: Settings,
+) -> Rank<Item>? {
+  loop {
+    stored = try @ranks.pop(goes_first)
+    known = profiles.get(stored.item) else continue
+    current = rank_of(stored.item, known, settings) else continue
+    if current.id != stored.id { continue }
+    if current.worth == stored.worth { return current }
+    @ranks.push(current, goes_first)
+  }
+}

@@ -1,0 +1,70 @@
+import hotpath { Settings, Tier }
+import ./helpers { TestPolicy, next_request, promote, use_quietly }
+
+const only_tier = Tier { saving: 10, cost: 100, size: 4 }
+
+fn with_budget(size_budget: Size, half_life: Int = 100_000) -> TestPolicy {
+  TestPolicy.new(Settings { tiers: [only_tier], size_budget, half_life })
+}
+
+// Gives an item a version, and then enough uses to reach this heat.
+fn install(edit policy: TestPolicy, item: Text, size: Size, heat: Int) {
+  (uses, request) = next_request(edit policy, item)
+  expect policy.finish(request, 100, size) is :installed([])
+  use_quietly(edit policy, item, heat - uses)
+}
+
+test "a hotter item evicts a colder one, once it repays that as well as its preparation" {
+  var policy = with_budget(8)
+  install(edit policy, "hot", 4, heat: 500)
+  install(edit policy, "cold", 4, heat: 20)
+  expect policy.record_use("new", [], work: 30).request is none
+
+  // Having lost a bid at 30, it waits until it's an eighth hotter.
+  (uses, request) = next_request(edit policy, "new")
+  expect uses == 3 and policy.installed("cold") is not none
+  expect policy.finish(request, 100, 4) is :installed(["cold"])
+  expect policy.installed("cold") is none and policy.total_size == 8
+}
+
+test "what saves the least for its size goes first, and only until there's room" {
+  var policy = with_budget(12)
+  install(edit policy, "weightless", 0, heat: 10)
+  install(edit policy, "large", 6, heat: 30)
+  install(edit policy, "small", 1, heat: 10)
+  install(edit policy, "dense", 1, heat: 20)
+  request = policy.record_use("new", [], work: 1000).request else panic("it fits")
+  expect policy.finish(request, 100, 11) is :installed(["large", "small"])
+}
+
+test "nothing is evicted for a version that then doesn't get in" {
+  var policy = with_budget(4)
+  install(edit policy, "old", 4, heat: 10)
+  (_, request) = next_request(edit policy, "new")
+
+  // The old item heats up during the preparation, or the new one is over the whole budget.
+  (uses, size) = each((100, 4), (0, 5))
+  use_quietly(edit policy, "old", uses)
+  expect policy.finish(request, 100, Size(size)) is :no_room
+  expect policy.installed("old") is not none and policy.total_size == 4
+}
+
+test "two items that are as hot as each other don't keep swapping places" {
+  var policy = with_budget(4, half_life: 101)
+  promote(edit policy, "a")
+  for _ in 0..1000 {
+    use_quietly(edit policy, "b", 1)
+    use_quietly(edit policy, "a", 1)
+  }
+}
+
+test "an item that was once very hot gives way after it has cooled" {
+  var policy = with_budget(4, half_life: 100)
+  promote(edit policy, "old")
+  _ = policy.record_use("old", [], work: 100_000)
+  (uses, request) = next_request(edit policy, "new")
+
+  // It takes ten half-lives to bring the old heat below 100.
+  expect (11 + uses) / 100 == 10
+  expect policy.finish(request, 100, 4) is :installed(["old"])
+}
