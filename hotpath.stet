@@ -54,6 +54,13 @@ NotPending is Shown {
   fn text(self) -> Text { "that preparation isn't pending" }
 }
 
+// The settings have no tier with this number.
+pub data NoSuchTier { tier: Int }
+
+NoSuchTier is Shown {
+  fn text(self) -> Text { "there's no tier {@tier} to prepare" }
+}
+
 // An Item names something that's run, and a Kind describes one of its inputs.
 pub type Policy<Item: Key + Copy + Owned, Kind: Key + Copy + Owned> {
   pub readonly settings: Settings,
@@ -172,6 +179,32 @@ fn Policy.make_room(edit self, item: read Item, version: Version<Kind>, size: Si
 pub fn Policy.abandon(edit self, request: Request<Item, Kind>, cost: Size = 0) fails NotPending {
   if not @is_pending(request) { fail NotPending {} }
   @profiles[request.item].abandon(request.version.tier, cost)
+}
+
+// Reports that an assumption broke other than at the start of a use, as when a schema changes or a
+// guard fails partway through a run. Returns whether that demoted the item.
+pub fn Policy.record_break(edit self, item: read Item, assumption: Assumption<Kind>) -> Bool {
+  edit known = @profiles.get(item) else return false
+  size = known.size()
+  is_demoted = known.record_break(assumption)
+  if is_demoted { @total_size -= size }
+  is_demoted
+}
+
+// Reports that an item was deleted or rewritten. It loses its version, a pending preparation goes
+// stale, and it has to earn its tiers again. Its failures still count.
+pub fn Policy.retire(edit self, item: read Item) {
+  edit known = @profiles.get(item) else return
+  @total_size -= known.size()
+  known.retire(@settings)
+}
+
+// Says what one item's next preparation at a tier is expected to cost and how large it will be, in
+// place of the tier's own figures. The item then stays in memory until it's retired.
+pub fn Policy.set_estimate(edit self, item: read Item, tier: Int, cost: Size, size: Size)
+    fails NoSuchTier {
+  if not (1 <= tier <= @settings.tiers.size) { fail NoSuchTier { tier } }
+  @profiles.get_or_insert_by(item, () => Profile.new(@settings)).set_estimate(tier, cost, size)
 }
 
 // The version that an item runs, or none if it runs in its plain form.

@@ -28,6 +28,13 @@ pub fn Inputs.observe(edit self, kinds: [Kind]) {
   }
 }
 
+// Starts an input's streak again, if it's of the kind that was assumed.
+pub fn Inputs.interrupt(edit self, assumption: Assumption<Kind>) {
+  if edit @streaks.get(assumption.input) is some(streak) and streak.kind == assumption.kind {
+    streak.length = 0
+  }
+}
+
 // Whether there have been enough uses to tell which inputs are stable. Specializing any sooner
 // would pay for a version with no assumptions, and soon after for one with them.
 pub fn Inputs.are_known(self, settings: Settings) -> Bool { @uses >= settings.stable_uses }

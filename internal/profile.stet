@@ -29,6 +29,8 @@ pub type Profile<Kind: Key + Copy + Owned> {
   // The part of that since the last request, so that no use pays for two preparations.
   pub readonly credit: i128 = 0,
   pub readonly estimates: List<Estimate>,
+  // Whether the user gave any of those, in which case they outlast the item's heat.
+  has_given_estimate: Bool = false,
   pub readonly inputs: Inputs<Kind>,
   pub readonly failures: Failures<Kind>,
   pub readonly installed: Installed<Kind>? = none,
@@ -50,6 +52,12 @@ pub fn Profile.record_use(edit self, kinds: [Kind], work: u32) -> Bool {
   @credit += work
   @inputs.observe(kinds)
   @break_assumptions(assumption => not assumption.holds_for(kinds))
+}
+
+// Returns whether it cost the item its installed version.
+pub fn Profile.record_break(edit self, broken: Assumption<Kind>) -> Bool {
+  @inputs.interrupt(broken)
+  @break_assumptions(assumption => assumption == broken)
 }
 
 // Gives up on each version that has a broken assumption. Returns whether one was installed.
@@ -83,7 +91,22 @@ pub fn Profile.cool(edit self) {
 
 // Failures are never forgotten, or an assumption could come back after reaching its limit.
 pub fn Profile.can_be_forgotten(self) -> Bool {
-  @heat == 0 and @installed is none and @pending is none and @failures.is_empty()
+  @heat == 0
+    and @installed is none
+    and @pending is none
+    and @failures.is_empty()
+    and not @has_given_estimate
+}
+
+// Starts the item afresh, except for its failures and a pending preparation, which goes stale.
+pub fn Profile.retire(edit self, settings: Settings) {
+  if edit @pending is some(pending) { pending.is_stale = true }
+  self = Profile { ..Profile<Kind>.new(settings), failures: @failures, pending: @pending }
+}
+
+pub fn Profile.set_estimate(edit self, tier: Int, cost: Size, size: Size) {
+  @estimates[tier - 1] = Estimate { cost, size }
+  @has_given_estimate = true
 }
 
 // What the installed version saves over the plain form, for each unit of work.
