@@ -1,0 +1,68 @@
+// Runs large workloads through the built package, checks its answers and prints the time per use.
+import hotpath { Policy, Settings, Tier }
+import random
+
+const tiers: List<Tier> = [
+  Tier { saving: 10, cost: 100, size: 1 },
+  Tier { saving: 20, saving_per_assumption: 5, cost: 2000, size: 8 },
+]
+
+// Reports a use, and installs at once whatever is asked for. Returns how many items that evicted.
+fn run(edit policy: Policy<Int, Int>, item: Int, kinds: [Int]) -> ignorable Int {
+  request = policy.record_use(item, kinds).request else return 0
+  tier = tiers[request.version.tier - 1]
+  :installed(evicted) = policy.finish(request, tier.cost, tier.size) else {
+    panic("a version that was as large as expected wasn't installed")
+  }
+
+  if policy.total_size > policy.settings.size_budget { panic("the budget was exceeded") }
+  evicted.size
+}
+
+fn time<E>(name: Str, uses: Int, workload: fn(Int) fails E) fails E {
+  start = Clock.monotonic()
+  for use in 0..uses { workload(use) }
+  Console.print("{name}: {(Clock.monotonic() - start).micros() * 1000 / uses} ns a use")
+}
+
+fn a_few_hot_items() {
+  var policy = Policy<Int, Int>.new(Settings { tiers, size_budget: 1000 })
+  time("100 hot items", 5_000_000, use => { run(edit policy, use % 100, [1, 2, 3]) })
+  if policy.total_size != 800 { panic("an item didn't reach the top tier") }
+}
+
+fn items_that_are_seen_once() {
+  var policy = Policy<Int, Int>.new(Settings { tiers, size_budget: 1000 })
+  time("items that are seen once", 2_000_000, use => { run(edit policy, use, [1, 2, 3]) })
+  if policy.item_count() > policy.settings.half_life { panic("cold items piled up") }
+}
+
+// The popular items drift, and their inputs sometimes change.
+fn a_full_budget() {
+  var policy = Policy<Int, Int>.new(Settings { tiers, size_budget: 10_000, half_life: 1_000_000 })
+  var rng = random.new(1), evictions = 0
+  time("100,000 items and a full budget", 5_000_000, use => {
+    item = use / 1000 + rng.below(1 + rng.below(1 + rng.below(100_000)))
+    evictions += run(edit policy, item, [1, 2, if rng.below(1000) == 0 { 4 } else { 3 }])
+  })
+
+  if evictions < 1000 { panic("the budget wasn't contested") }
+}
+
+fn many_inputs() {
+  var policy = Policy<Int, Int>.new(Settings { tiers, size_budget: 1000 })
+  var kinds = List.filled(100_000, 0)
+  time("100,000 inputs", 600, use => {
+    if use == 100 { kinds[0] = 1 }
+    run(edit policy, 0, kinds)
+  })
+
+  if policy.installed(0)?.assumptions.size != 100_000 { panic("it wasn't specialized again") }
+}
+
+fn main() {
+  a_few_hot_items()
+  items_that_are_seen_once()
+  a_full_budget()
+  many_inputs()
+}
