@@ -104,17 +104,18 @@ fn Policy.cool(edit self) {
 // Asks for the highest tier that would repay its preparation and can expect to find room. That may
 // be the item's own tier, with more assumptions.
 fn Policy.promote(edit self, item: read Item) -> Request<Item, Kind>? {
-  if @profiles[item].pending is not none { return none }
-  for tier in reverse max(@profiles[item].tier(), 1)..=@settings.tiers.size {
-    gain = @profiles[item].repaying_gain(tier, @settings) else continue
-    if not @expects_room(item, tier, gain) { continue }
-    edit promoted = @profiles[item]
-    version = promoted.next_version(tier, @settings)
-    promoted.begin(@uses, version)
-    return Request { item, version, id: @uses }
-  }
+  var highest = @settings.tiers.size
+  loop {
+    (tier, gain) = try @profiles[item].best_offer(highest, @settings)
+    if @expects_room(item, tier, gain) {
+      edit promoted = @profiles[item]
+      version = promoted.next_version(tier, @settings)
+      promoted.begin(@uses, version)
+      return Request { item, version, id: @uses }
+    }
 
-  none
+    highest = tier - 1
+  }
 }
 
 // Whether a version would fit, or else would repay both its preparation and what it evicts. Nothing

@@ -123,8 +123,19 @@ pub fn Profile.gain(self, tier: Int, assumption_count: Size, settings: Settings)
   settings.tiers[tier - 1].saving_with(assumption_count) - @saving(settings)
 }
 
+// The highest tier up to `highest` that would repay its preparation, and its gain. There's none
+// while a preparation is pending.
+pub fn Profile.best_offer(self, highest: Int, settings: Settings) -> (Int, i128)? {
+  if @pending is not none { return none }
+  for tier in reverse max(@tier(), 1)..=highest {
+    if @repaying_gain(tier, settings) is some(gain) { return (tier, gain) }
+  }
+
+  none
+}
+
 // The gain of `next_version`, if the work since the last request would have repaid preparing it.
-pub fn Profile.repaying_gain(self, tier: Int, settings: Settings) -> i128? {
+fn Profile.repaying_gain(self, tier: Int, settings: Settings) -> i128? {
   specializes = settings.tiers[tier - 1].specializes()
   if specializes and not @inputs.are_known(settings) { return none }
   assumption_count = if specializes { @inputs.proposal_size(@failures, settings) } else { 0 }
