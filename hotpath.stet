@@ -6,7 +6,7 @@
 pub module
 
 import ./internal/profile { Installed, Pending, Profile }
-import ./internal/ranking { Bid, Ranking }
+import ./internal/ranking { Bid, Ranking, size_of }
 import ./internal/settings as config
 import ./internal/version as versions
 
@@ -71,6 +71,9 @@ pub type Policy<Item: Key + Copy + Owned, Kind: Key + Copy + Owned> {
   // The number of uses so far. A request has the number of the use that made it as its id.
   uses: Int,
 }
+  // Installed versions fit the size budget.
+  claim @total_size == @profiles.values().sum(known => known.size())
+  claim @total_size <= @settings.size_budget
 
 pub fn Policy.new(take settings: Settings) -> Policy<Item, Kind> {
   Policy { settings, total_size: 0, profiles: Map(), ranking: Ranking.new(), uses: 0 }
@@ -161,13 +164,22 @@ pub fn Policy.finish(
 // Evicts what it takes to fit a version, and returns those items. It evicts none if they're worth
 // as much as the version would gain. The preparation's cost is spent by now, so it doesn't count.
 fn Policy.make_room(edit self, item: read Item, version: Version<Kind>, size: Size) -> List<Item>? {
+  claim if result is not none { @shortfall(item, size) <= 0 }
+
   room = @shortfall(item, size)
   if room <= 0 { return [] }
 
   bidder = @profiles[item]
   worth = bidder.gain(version.tier, version.assumptions.size, @settings) * bidder.heat
   victims = try @ranking.victims(Bid { item, room, worth }, @profiles, @settings)
-  for victim in victims {
+  spec was = @profiles
+  for at, victim in victims {
+    invariant @total_size == @profiles.values().sum(known => known.size())
+    invariant @total_size == old @total_size - size_of(victims[..at], was)
+    invariant every other: Item {
+      victims[..at].has(other) or identical(@profiles.get(other), was.get(other))
+    }
+
     edit evicted = @profiles[victim]
     @total_size -= evicted.size()
     evicted.uninstall()

@@ -60,11 +60,19 @@ pub fn Ranking.victims<Item: Key + Copy + Owned, Kind: Key + Copy + Owned>(
   profiles: Map<Item, Profile<Kind>>,
   settings: Settings,
 ) -> List<Item>? {
-  var popped = List<Rank<Item>>(), victims = List<Item>(), freed = 0, lost: i128 = 0
+  // The budget relies on these, and they hold whatever is in the ranking.
+  claim if result is some(items) {
+    size_of(items, profiles) >= bid.room and not items.has(bid.item) and every j in 0..items.size {
+      every i in 0..j { items[i] != items[j] }
+    }
+  }
+
+  var popped = List<Rank<Item>>(), victims = Set<Item>(), freed = 0, lost: i128 = 0
   while freed < bid.room and lost < bid.worth {
+    invariant freed == size_of(victims.keys(), profiles) and not victims.has(bid.item)
+
     rank = @pop(profiles, settings) else break
-    if rank.item != bid.item {
-      victims.push(rank.item)
+    if rank.item != bid.item and victims.add(rank.item) {
       freed += rank.size
       lost += rank.worth
     }
@@ -73,7 +81,7 @@ pub fn Ranking.victims<Item: Key + Copy + Owned, Kind: Key + Copy + Owned>(
   }
 
   for rank in take popped { @ranks.push(rank, goes_first) }
-  if freed >= bid.room and lost < bid.worth { victims } else { none }
+  if freed >= bid.room and lost < bid.worth { victims.keys() } else { none }
 }
 
 // Takes out the first rank, as things stand now.
@@ -82,6 +90,8 @@ fn Ranking.pop<Item: Key + Copy + Owned, Kind: Key + Copy + Owned>(
   profiles: Map<Item, Profile<Kind>>,
   settings: Settings,
 ) -> Rank<Item>? {
+  claim if result is some(rank) { profiles.get(rank.item)?.size() == rank.size }
+
   loop {
     stored = try @ranks.pop(goes_first)
     known = profiles.get(stored.item) else continue
@@ -90,4 +100,12 @@ fn Ranking.pop<Item: Key + Copy + Owned, Kind: Key + Copy + Owned>(
     if current.worth == stored.worth { return current }
     @ranks.push(current, goes_first)
   }
+}
+
+// The room that these items' versions take up.
+pub spec fn size_of<Item: Key + Copy + Owned, Kind: Key + Copy + Owned>(
+  items: [Item],
+  profiles: Map<Item, Profile<Kind>>,
+) -> Int {
+  items.sum(item => profiles.get(item)?.size() else 0)
 }
