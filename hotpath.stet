@@ -74,6 +74,17 @@ pub type Policy<Item: Key + Copy + Owned, Kind: Key + Copy + Owned> {
   // Installed versions fit the size budget.
   claim @total_size == @profiles.values().sum(known => known.size())
   claim @total_size <= @settings.size_budget
+  // No id is used twice.
+  claim every _, known in @profiles {
+    known.pending is none or (known.pending is some(pending) and pending.id <= @uses)
+  }
+  claim every pub method { @uses >= old @uses and @settings == old @settings }
+  // A request is pending until it's answered.
+  claim every pub method except [finish, abandon] { @keeps_pending(old self) }
+  // A request that's no longer wanted is never wanted again.
+  claim every pub method { @revives_nothing(old self) }
+  // Nothing but `finish` installs a version.
+  claim every pub method except [finish] { @installs_nothing(old self) }
 
 pub fn Policy.new(take settings: Settings) -> Policy<Item, Kind> {
   Policy { settings, total_size: 0, profiles: Map(), ranking: Ranking.new(), uses: 0 }
@@ -86,6 +97,32 @@ pub fn Policy.record_use(
   kinds: [Kind],
   work: Work = 1,
 ) -> Advice<Item, Kind> {
+  // The use runs at the tier of the installed version, whose assumptions all hold for it.
+  claim result.tier == (@installed(item)?.tier else 0)
+  claim if (old self).installed(item) is some(version) {
+    result.is_demoted == not version.holds_for(kinds)
+      and result.is_demoted == (@installed(item) is none)
+  } else {
+    not result.is_demoted
+  }
+
+  // A preparation goes stale exactly when a use of its item breaks one of its assumptions.
+  claim every request: Request<Item, Kind> {
+    if (old self).is_wanted(request) {
+      @is_wanted(request) == (request.item != item or request.version.holds_for(kinds))
+    }
+  }
+
+  // An item is only given a request when it has none pending.
+  claim if result.request is some(request) {
+    request.item == item
+      and @is_wanted(request)
+      and request.version.holds_for(kinds)
+      and every other: Request<Item, Kind> {
+        other.item != item or not (old self).is_pending(other)
+      }
+  }
+
   @uses += 1
   edit used = @profiles.get_or_insert_by(item, () => Profile.new(@settings))
   size = used.size()
@@ -99,6 +136,14 @@ pub fn Policy.record_use(
 
 // Halves the weight of all past work, and forgets the items that have nothing left to remember.
 fn Policy.cool(edit self) {
+  claim every item: Item {
+    if @profiles.get(item) is some(now) {
+      (old @profiles).get(item) is some(was) and now.agrees_with(was)
+    } else if (old @profiles).get(item) is some(was) {
+      was.installed is none and was.pending is none and was.failures.is_empty()
+    }
+  }
+
   for _, edit known in @profiles { known.cool() }
   @profiles.retain((_, known) => not known.can_be_forgotten())
   @ranking = Ranking.of(@profiles, @settings)
@@ -107,8 +152,29 @@ fn Policy.cool(edit self) {
 // Asks for the highest tier that would repay its preparation and can expect to find room. That may
 // be the item's own tier, with more assumptions.
 fn Policy.promote(edit self, item: read Item) -> Request<Item, Kind>? {
+  proved require @profiles.has(item)
+  spec was = old @profiles[item]
+  claim @changes_only(old self, item)
+  claim identical(@profiles[item].installed, was.installed)
+    and identical(@profiles[item].failures, was.failures)
+  claim if result is some(request) {
+    was.pending is none
+      and request.item == item
+      and request.id == @uses
+      and @profiles[item].pending is some(pending)
+      and pending.id == @uses
+      and not pending.is_stale
+      and identical(pending.version, request.version)
+      and every assumption in request.version.assumptions { was.inputs.bear_out(assumption) }
+  } else {
+    identical(@profiles[item].pending, was.pending)
+  }
+
   var highest = @settings.tiers.size
   loop {
+    invariant @changes_only(old self, item) and @profiles[item].agrees_with(was)
+    invariant identical(@profiles[item].inputs, was.inputs)
+
     (tier, gain) = try @profiles[item].best_offer(highest, @settings)
     if @expects_room(item, tier, gain) {
       edit promoted = @profiles[item]
@@ -148,6 +214,22 @@ pub fn Policy.finish(
   cost: Size,
   size: Size,
 ) -> Outcome<Item> fails NotPending {
+  claim fails == not (old self).is_pending(request)
+  claim if fails { identical(self, old self) }
+  claim if succeeds { (result is :stale) == not (old self).is_wanted(request) }
+  claim @answers_only(old self, request)
+  claim if succeeds and result is :installed(evicted) {
+    @installed(request.item) == request.version
+      and @installed_size(request.item) == size
+      and every other: Item {
+        other == request.item
+          or @installed(other)
+            == if evicted.has(other) { none } else { (old self).installed(other) }
+      }
+  } else {
+    every item: Item { @installed(item) == (old self).installed(item) }
+  }
+
   is_stale = @pending_for(request)?.is_stale else fail NotPending {}
   Request { item, version, id } = request
   @profiles[item].finish(version.tier, cost, size)
@@ -165,6 +247,11 @@ pub fn Policy.finish(
 // as much as the version would gain. The preparation's cost is spent by now, so it doesn't count.
 fn Policy.make_room(edit self, item: read Item, version: Version<Kind>, size: Size) -> List<Item>? {
   claim if result is not none { @shortfall(item, size) <= 0 }
+  claim if result is some(victims) {
+    not victims.has(item) and @evicts_only(old self, victims)
+  } else {
+    identical(@profiles, old @profiles)
+  }
 
   room = @shortfall(item, size)
   if room <= 0 { return [] }
@@ -176,6 +263,7 @@ fn Policy.make_room(edit self, item: read Item, version: Version<Kind>, size: Si
   for at, victim in victims {
     invariant @total_size == @profiles.values().sum(known => known.size())
     invariant @total_size == old @total_size - size_of(victims[..at], was)
+    invariant @evicts_only(old self, victims[..at])
     invariant every other: Item {
       victims[..at].has(other) or identical(@profiles.get(other), was.get(other))
     }
@@ -190,6 +278,9 @@ fn Policy.make_room(edit self, item: read Item, version: Version<Kind>, size: Si
 
 // Reports that a preparation failed or was canceled, and what had been spent on it.
 pub fn Policy.abandon(edit self, request: Request<Item, Kind>, cost: Size = 0) fails NotPending {
+  claim fails == not (old self).is_pending(request)
+  claim @answers_only(old self, request)
+
   if not @is_pending(request) { fail NotPending {} }
   @profiles[request.item].abandon(request.version.tier, cost)
 }
@@ -197,6 +288,15 @@ pub fn Policy.abandon(edit self, request: Request<Item, Kind>, cost: Size = 0) f
 // Reports that an assumption broke other than at the start of a use, as when a schema changes or a
 // guard fails partway through a run. Returns whether that demoted the item.
 pub fn Policy.record_break(edit self, item: read Item, assumption: Assumption<Kind>) -> Bool {
+  claim result
+    == ((old self).installed(item) is some(version) and version.assumptions.has(assumption))
+  claim if result { @installed(item) is none }
+  claim every request: Request<Item, Kind> {
+    if request.item == item and request.version.assumptions.has(assumption) {
+      not @is_wanted(request)
+    }
+  }
+
   edit known = @profiles.get(item) else return false
   size = known.size()
   is_demoted = known.record_break(assumption)
@@ -207,6 +307,9 @@ pub fn Policy.record_break(edit self, item: read Item, assumption: Assumption<Ki
 // Reports that an item was deleted or rewritten. It loses its version, a pending preparation goes
 // stale, and it has to earn its tiers again. Its failures still count.
 pub fn Policy.retire(edit self, item: read Item) {
+  claim @installed(item) is none
+  claim every request: Request<Item, Kind> { request.item != item or not @is_wanted(request) }
+
   edit known = @profiles.get(item) else return
   @total_size -= known.size()
   known.retire(@settings)
@@ -251,4 +354,58 @@ pub fn Policy.is_wanted(self, request: Request<Item, Kind>) -> Bool {
 fn Policy.pending_for(self, request: Request<Item, Kind>) -> read Pending<Kind>? {
   pending = try (try @profiles.get(request.item)).pending
   if pending.id == request.id and pending.version == request.version { pending } else { none }
+}
+
+// The claims above are written in terms of these definitions, which are never compiled.
+
+// Whether a request has been made, and has since gone stale or been answered.
+pub spec fn Policy.is_over(self, request: Request<Item, Kind>) -> Bool {
+  request.id <= @uses and not @is_wanted(request)
+}
+
+spec fn Policy.keeps_pending(self, before: Policy<Item, Kind>) -> Bool {
+  every request: Request<Item, Kind> {
+    if before.is_pending(request) { @is_pending(request) }
+  }
+}
+
+spec fn Policy.answers_only(
+  self,
+  before: Policy<Item, Kind>,
+  answered: Request<Item, Kind>,
+) -> Bool {
+  every request: Request<Item, Kind> {
+    @is_pending(request) == (before.is_pending(request) and request != answered)
+  }
+}
+
+spec fn Policy.revives_nothing(self, before: Policy<Item, Kind>) -> Bool {
+  every request: Request<Item, Kind> {
+    if before.is_over(request) { @is_over(request) }
+  }
+}
+
+spec fn Policy.installs_nothing(self, before: Policy<Item, Kind>) -> Bool {
+  every item: Item {
+    @installed(item) is none or @installed(item) == before.installed(item)
+  }
+}
+
+spec fn Policy.changes_only(self, before: Policy<Item, Kind>, item: read Item) -> Bool {
+  @profiles.has(item) and every other: Item {
+    other == item or identical(@profiles.get(other), before.profiles.get(other))
+  }
+}
+
+spec fn Policy.evicts_only(self, before: Policy<Item, Kind>, victims: [Item]) -> Bool {
+  every item: Item {
+    if before.profiles.get(item) is some(was) {
+      @profiles.get(item) is some(now)
+        and identical(now.pending, was.pending)
+        and identical(now.failures, was.failures)
+        and identical(now.installed, if victims.has(item) { none } else { was.installed })
+    } else {
+      not @profiles.has(item)
+    }
+  }
 }

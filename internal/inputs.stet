@@ -15,9 +15,14 @@ pub type Inputs<Kind: Key + Copy + Owned> {
 pub fn Inputs.new() -> Inputs<Kind> { Inputs {} }
 
 pub fn Inputs.observe(edit self, kinds: [Kind]) {
+  claim @latest_are(kinds)
+
   @uses += 1
   @streaks.truncate(kinds.size)
   for input, kind in kinds {
+    invariant input <= @streaks.size <= kinds.size
+    invariant every done in 0..input { @streaks[done].kind == kinds[done] }
+
     if input == @streaks.size {
       @streaks.push(Streak { kind, length: 1 })
     } else if @streaks[input].kind == kind {
@@ -66,6 +71,8 @@ pub fn Inputs.proposal(
   failures: Failures<Kind>,
   settings: Settings,
 ) -> List<Assumption<Kind>> {
+  claim every assumption in result { @bear_out(assumption) }
+
   var assumptions = List<Assumption<Kind>>()
   for input, streak in @streaks {
     if @is_worth_assuming(input, failures, settings) {
@@ -74,4 +81,14 @@ pub fn Inputs.proposal(
   }
 
   assumptions
+}
+
+// Whether these are the kinds of the latest use.
+pub spec fn Inputs.latest_are(self, kinds: [Kind]) -> Bool {
+  @streaks.size == kinds.size and every input, streak in @streaks { streak.kind == kinds[input] }
+}
+
+// Whether an assumption held in the latest use.
+pub spec fn Inputs.bear_out(self, assumption: Assumption<Kind>) -> Bool {
+  assumption.input < @streaks.size and @streaks[assumption.input].kind == assumption.kind
 }

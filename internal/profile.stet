@@ -48,6 +48,18 @@ pub fn Profile.size(self) -> Size { @installed?.size else 0 }
 
 // Takes in one use, and returns whether it cost the item its installed version.
 pub fn Profile.record_use(edit self, kinds: [Kind], work: u32) -> Bool {
+  claim @inputs.latest_are(kinds)
+  claim result == (old @installed is some(installed) and not installed.version.holds_for(kinds))
+  claim identical(@installed, if result { none } else { old @installed })
+  claim if old @pending is some(was) {
+    @pending is some(now)
+      and now.id == was.id
+      and identical(now.version, was.version)
+      and now.is_stale == (was.is_stale or not was.version.holds_for(kinds))
+  } else {
+    @pending is none
+  }
+
   @heat += work
   @credit += work
   @inputs.observe(kinds)
@@ -179,3 +191,10 @@ pub fn Profile.install(edit self, take installed: Installed<Kind>) {
 }
 
 pub fn Profile.uninstall(edit self) -> ignorable Installed<Kind>? { @installed.take() }
+
+// Whether a change left alone all that the policy's rules are about.
+pub spec fn Profile.agrees_with(self, before: Profile<Kind>) -> Bool {
+  identical(@installed, before.installed)
+    and identical(@pending, before.pending)
+    and identical(@failures, before.failures)
+}

@@ -20,6 +20,8 @@ pub fn Version.add_broken(
   edit broken: Set<Assumption<Kind>>,
   is_broken: pure fn(Assumption<Kind>) -> Bool,
 ) -> Bool {
+  claim result == any assumption in @assumptions { is_broken(assumption) }
+
   var has_any = false
   for assumption in @assumptions {
     if is_broken(assumption) {
@@ -29,4 +31,10 @@ pub fn Version.add_broken(
   }
 
   has_any
+}
+
+pub spec fn Version.holds_for(self, kinds: [Kind]) -> Bool {
+  every assumption in @assumptions {
+    assumption.input < kinds.size and kinds[assumption.input] == assumption.kind
+  }
 }
