@@ -83,6 +83,8 @@ pub type Policy<Item: Key + Copy + Owned, Kind: Key + Copy + Owned> {
   claim every pub method except [finish, abandon] { @keeps_pending(old self) }
   // A request that's no longer wanted is never wanted again.
   claim every pub method { @revives_nothing(old self) }
+  // No failure is forgotten.
+  claim every pub method { @keeps_failures(old self) }
   // Nothing but `finish` installs a version.
   claim every pub method except [finish] { @installs_nothing(old self) }
 
@@ -121,6 +123,24 @@ pub fn Policy.record_use(
       and every other: Request<Item, Kind> {
         other.item != item or not (old self).is_pending(other)
       }
+  }
+
+  // Each assumption that's relied on and breaks has failed once more.
+  claim every assumption: Assumption<Kind> {
+    @failures(item, assumption)
+      == (old self).failures(item, assumption)
+        + if (old self).relies_on(item, assumption) and not assumption.holds_for(kinds) {
+          1
+        } else {
+          0
+        }
+  }
+
+  // An assumption that has reached its limit isn't proposed.
+  claim if result.request is some(request) {
+    every assumption in request.version.assumptions {
+      @failures(item, assumption) < @settings.failure_limit
+    }
   }
 
   @uses += 1
@@ -165,7 +185,9 @@ fn Policy.promote(edit self, item: read Item) -> Request<Item, Kind>? {
       and pending.id == @uses
       and not pending.is_stale
       and identical(pending.version, request.version)
-      and every assumption in request.version.assumptions { was.inputs.bear_out(assumption) }
+      and every assumption in request.version.assumptions {
+        was.inputs.bear_out(assumption) and was.failures.count(assumption) < @settings.failure_limit
+      }
   } else {
     identical(@profiles[item].pending, was.pending)
   }
@@ -297,6 +319,10 @@ pub fn Policy.record_break(edit self, item: read Item, assumption: Assumption<Ki
     }
   }
 
+  claim @failures(item, assumption)
+    == (old self).failures(item, assumption)
+      + if (old self).relies_on(item, assumption) { 1 } else { 0 }
+
   edit known = @profiles.get(item) else return false
   size = known.size()
   is_demoted = known.record_break(assumption)
@@ -361,6 +387,18 @@ fn Policy.pending_for(self, request: Request<Item, Kind>) -> read Pending<Kind>?
 // Whether a request has been made, and has since gone stale or been answered.
 pub spec fn Policy.is_over(self, request: Request<Item, Kind>) -> Bool {
   request.id <= @uses and not @is_wanted(request)
+}
+
+spec fn Policy.relies_on(self, item: read Item, assumption: Assumption<Kind>) -> Bool {
+  @profiles.get(item) is some(known) and known.relies_on(assumption)
+}
+
+spec fn Policy.keeps_failures(self, before: Policy<Item, Kind>) -> Bool {
+  every item: Item {
+    every assumption: Assumption<Kind> {
+      @failures(item, assumption) >= before.failures(item, assumption)
+    }
+  }
 }
 
 spec fn Policy.keeps_pending(self, before: Policy<Item, Kind>) -> Bool {

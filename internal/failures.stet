@@ -31,9 +31,13 @@ pub fn Failures.allow(self, assumption: Assumption<Kind>, streak: Int, settings:
 }
 
 pub fn Failures.add_all(edit self, broken: Set<Assumption<Kind>>) {
+  claim every assumption: Assumption<Kind> {
+    @count(assumption) == (old self).count(assumption) + if broken.has(assumption) { 1 } else { 0 }
+  }
+
   for assumption in broken {
-    @by_assumption.increment(assumption)
-    @by_input.increment(assumption.input)
+    @by_assumption.get_or_insert(assumption, 0) += 1
+    @by_input.get_or_insert(assumption.input, 0) += 1
   }
 }
 

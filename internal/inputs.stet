@@ -71,7 +71,9 @@ pub fn Inputs.proposal(
   failures: Failures<Kind>,
   settings: Settings,
 ) -> List<Assumption<Kind>> {
-  claim every assumption in result { @bear_out(assumption) }
+  claim every assumption in result {
+    @bear_out(assumption) and failures.count(assumption) < settings.failure_limit
+  }
 
   var assumptions = List<Assumption<Kind>>()
   for input, streak in @streaks {

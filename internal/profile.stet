@@ -60,6 +60,12 @@ pub fn Profile.record_use(edit self, kinds: [Kind], work: u32) -> Bool {
     @pending is none
   }
 
+  claim every assumption: Assumption<Kind> {
+    @failures.count(assumption)
+      == (old @failures).count(assumption)
+        + if (old self).relies_on(assumption) and not assumption.holds_for(kinds) { 1 } else { 0 }
+  }
+
   @heat += work
   @credit += work
   @inputs.observe(kinds)
@@ -68,6 +74,12 @@ pub fn Profile.record_use(edit self, kinds: [Kind], work: u32) -> Bool {
 
 // Returns whether it cost the item its installed version.
 pub fn Profile.record_break(edit self, broken: Assumption<Kind>) -> Bool {
+  claim every assumption: Assumption<Kind> {
+    @failures.count(assumption)
+      == (old @failures).count(assumption)
+        + if (old self).relies_on(assumption) and assumption == broken { 1 } else { 0 }
+  }
+
   @inputs.interrupt(broken)
   @break_assumptions(assumption => assumption == broken)
 }
@@ -197,4 +209,12 @@ pub spec fn Profile.agrees_with(self, before: Profile<Kind>) -> Bool {
   identical(@installed, before.installed)
     and identical(@pending, before.pending)
     and identical(@failures, before.failures)
+}
+
+// Whether the installed version has an assumption, or a preparation that's still wanted does.
+pub spec fn Profile.relies_on(self, assumption: Assumption<Kind>) -> Bool {
+  (@installed is some(installed) and installed.version.assumptions.has(assumption))
+    or (@pending is some(pending)
+      and not pending.is_stale
+      and pending.version.assumptions.has(assumption))
 }

@@ -21,6 +21,10 @@ pub fn Version.add_broken(
   is_broken: pure fn(Assumption<Kind>) -> Bool,
 ) -> Bool {
   claim result == any assumption in @assumptions { is_broken(assumption) }
+  claim every assumption: Assumption<Kind> {
+    broken.has(assumption)
+      == ((old broken).has(assumption) or (@assumptions.has(assumption) and is_broken(assumption)))
+  }
 
   var has_any = false
   for assumption in @assumptions {
