@@ -85,6 +85,8 @@ pub type Policy<Item: Key + Copy + Owned, Kind: Key + Copy + Owned> {
   claim every pub method { @revives_nothing(old self) }
   // No failure is forgotten.
   claim every pub method { @keeps_failures(old self) }
+  // What a break rules out stays so, until the item is back at the tier that broke.
+  claim every pub method { @keeps_retreats(old self) }
   // Nothing but `finish` installs a version.
   claim every pub method except [finish] { @installs_nothing(old self) }
 
@@ -143,6 +145,20 @@ pub fn Policy.record_use(
     }
   }
 
+  // A demotion rules out all but the lost version's other assumptions, and none of that is
+  // proposed.
+  claim if result.is_demoted and (old self).installed(item) is some(lost) {
+    every assumption: Assumption<Kind> {
+      if not (lost.assumptions.has(assumption) and assumption.holds_for(kinds)) {
+        @rules_out(item, assumption, lost.tier)
+      }
+    }
+  }
+
+  claim if result.request is some(request) {
+    every assumption in request.version.assumptions { not @rules_out(item, assumption, 1) }
+  }
+
   @uses += 1
   edit used = @profiles.get_or_insert_by(item, () => Profile.new(@settings))
   size = used.size()
@@ -186,7 +202,9 @@ fn Policy.promote(edit self, item: read Item) -> Request<Item, Kind>? {
       and not pending.is_stale
       and identical(pending.version, request.version)
       and every assumption in request.version.assumptions {
-        was.inputs.bear_out(assumption) and was.failures.count(assumption) < @settings.failure_limit
+        was.inputs.bear_out(assumption)
+          and was.failures.count(assumption) < @settings.failure_limit
+          and not was.failures.rules_out(assumption, 1)
       }
   } else {
     identical(@profiles[item].pending, was.pending)
@@ -323,6 +341,14 @@ pub fn Policy.record_break(edit self, item: read Item, assumption: Assumption<Ki
     == (old self).failures(item, assumption)
       + if (old self).relies_on(item, assumption) { 1 } else { 0 }
 
+  claim if result and (old self).installed(item) is some(lost) {
+    every other: Assumption<Kind> {
+      if other == assumption or not lost.assumptions.has(other) {
+        @rules_out(item, other, lost.tier)
+      }
+    }
+  }
+
   edit known = @profiles.get(item) else return false
   size = known.size()
   is_demoted = known.record_break(assumption)
@@ -397,6 +423,22 @@ spec fn Policy.keeps_failures(self, before: Policy<Item, Kind>) -> Bool {
   every item: Item {
     every assumption: Assumption<Kind> {
       @failures(item, assumption) >= before.failures(item, assumption)
+    }
+  }
+}
+
+spec fn Policy.rules_out(self, item: read Item, assumption: Assumption<Kind>, tier: Int) -> Bool {
+  @profiles.get(item) is some(known) and known.failures.rules_out(assumption, tier)
+}
+
+spec fn Policy.keeps_retreats(self, before: Policy<Item, Kind>) -> Bool {
+  every item: Item {
+    every assumption: Assumption<Kind> {
+      every tier: Int {
+        if before.rules_out(item, assumption, tier) and (@installed(item)?.tier else 0) < tier {
+          @rules_out(item, assumption, tier)
+        }
+      }
     }
   }
 }

@@ -14,7 +14,7 @@ pub type Failures<Kind: Key + Copy + Owned> {
 
 pub fn Failures.new() -> Failures<Kind> { Failures {} }
 
-pub fn Failures.is_empty(self) -> Bool { @by_assumption.is_empty() }
+pub fn Failures.is_empty(self) -> Bool { @by_assumption.is_empty() and @retreat is none }
 
 pub fn Failures.count(self, assumption: Assumption<Kind>) -> Int {
   @by_assumption.get(assumption) else 0
@@ -43,6 +43,13 @@ pub fn Failures.add_all(edit self, broken: Set<Assumption<Kind>>) {
 
 // Limits the next versions to what's left of one that has broken.
 pub fn Failures.retreat_from(edit self, version: Version<Kind>, broken: Set<Assumption<Kind>>) {
+  claim @is_as_strict_as(old self)
+  claim every assumption: Assumption<Kind> {
+    if broken.has(assumption) or not version.assumptions.has(assumption) {
+      @rules_out(assumption, version.tier)
+    }
+  }
+
   var allowed = Set<Assumption<Kind>>()
   for assumption in version.assumptions {
     is_ruled_out = @retreat is some(earlier) and not earlier.allowed.has(assumption)
@@ -55,4 +62,26 @@ pub fn Failures.retreat_from(edit self, version: Version<Kind>, broken: Set<Assu
 // Ends the retreat, if the item now has a version at the tier that broke or a higher one.
 pub fn Failures.recover_at(edit self, tier: Int) {
   if @retreat is some(retreat) and tier >= retreat.tier { @retreat = none }
+}
+
+// Whether an assumption can't be proposed until the item has a version at this tier or higher.
+pub spec fn Failures.rules_out(self, assumption: Assumption<Kind>, tier: Int) -> Bool {
+  @retreat is some(retreat) and tier <= retreat.tier and not retreat.allowed.has(assumption)
+}
+
+spec fn Failures.is_as_strict_as(self, before: Failures<Kind>) -> Bool {
+  every assumption: Assumption<Kind> {
+    every tier: Int {
+      if before.rules_out(assumption, tier) { @rules_out(assumption, tier) }
+    }
+  }
+}
+
+// Whether all that was ruled out still is, unless an item at `reached` is past that.
+pub spec fn Failures.keeps_retreat(self, before: Failures<Kind>, reached: Int) -> Bool {
+  every assumption: Assumption<Kind> {
+    every tier: Int {
+      if before.rules_out(assumption, tier) and reached < tier { @rules_out(assumption, tier) }
+    }
+  }
 }

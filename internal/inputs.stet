@@ -75,6 +75,8 @@ pub fn Inputs.proposal(
     @bear_out(assumption) and failures.count(assumption) < settings.failure_limit
   }
 
+  claim every assumption in result { not failures.rules_out(assumption, 1) }
+
   var assumptions = List<Assumption<Kind>>()
   for input, streak in @streaks {
     if @is_worth_assuming(input, failures, settings) {

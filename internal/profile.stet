@@ -66,6 +66,15 @@ pub fn Profile.record_use(edit self, kinds: [Kind], work: u32) -> Bool {
         + if (old self).relies_on(assumption) and not assumption.holds_for(kinds) { 1 } else { 0 }
   }
 
+  claim @failures.keeps_retreat(old @failures, @tier())
+  claim if result and old @installed is some(lost) {
+    every assumption: Assumption<Kind> {
+      if not (lost.version.assumptions.has(assumption) and assumption.holds_for(kinds)) {
+        @failures.rules_out(assumption, lost.version.tier)
+      }
+    }
+  }
+
   @heat += work
   @credit += work
   @inputs.observe(kinds)
@@ -78,6 +87,15 @@ pub fn Profile.record_break(edit self, broken: Assumption<Kind>) -> Bool {
     @failures.count(assumption)
       == (old @failures).count(assumption)
         + if (old self).relies_on(assumption) and assumption == broken { 1 } else { 0 }
+  }
+
+  claim @failures.keeps_retreat(old @failures, @tier())
+  claim if result and old @installed is some(lost) {
+    every assumption: Assumption<Kind> {
+      if assumption == broken or not lost.version.assumptions.has(assumption) {
+        @failures.rules_out(assumption, lost.version.tier)
+      }
+    }
   }
 
   @inputs.interrupt(broken)

@@ -1,4 +1,5 @@
 // The faster forms of an item, and what they take for granted.
+import ./settings { Positive }
 
 // That the input at a position, counted from 0, is of a kind.
 pub data Assumption<Kind: Key + Copy + Owned> { input: Size, kind: Kind }
@@ -9,7 +10,7 @@ pub fn Assumption.holds_for(self, kinds: [Kind]) -> Bool {
 }
 
 pub data Version<Kind: Key + Copy + Owned> {
-  tier: Int,
+  tier: Positive,
   // In the order of their inputs, with at most one for each.
   assumptions: List<Assumption<Kind>>,
 }
