@@ -159,14 +159,39 @@ pub fn Policy.record_use(
     every assumption in request.version.assumptions { not @rules_out(item, assumption, 1) }
   }
 
+  // A version is only asked for if it's faster, and the work since the last request repays it.
+  claim if result.request is some(request) {
+    is_repaid(
+      @settings,
+      request.version,
+      @installed(item),
+      (old self).credit(item) + work,
+      (old self).price(item, request.version.tier),
+    ) and @credit(item) == 0
+  }
+
   @uses += 1
   edit used = @profiles.get_or_insert_by(item, () => Profile.new(@settings))
   size = used.size()
   is_demoted = used.record_use(kinds, work)
   if is_demoted { @total_size -= size }
   tier = used.tier()
+  prove @credit(item) == (old self).credit(item) + work
+  prove every each: Int { @price(item, each) == (old self).price(item, each) }
+  spec running = @installed(item)
   request = @promote(item)
+  prove if request is some(asked) {
+    is_repaid(
+      @settings,
+      asked.version,
+      running,
+      (old self).credit(item) + work,
+      (old self).price(item, asked.version.tier),
+    )
+  }
+
   if @uses % @settings.half_life == 0 { @cool() }
+  prove identical(@installed(item), running)
   Advice { tier, is_demoted, request }
 }
 
@@ -174,13 +199,28 @@ pub fn Policy.record_use(
 fn Policy.cool(edit self) {
   claim every item: Item {
     if @profiles.get(item) is some(now) {
-      (old @profiles).get(item) is some(was) and now.agrees_with(was)
+      (old @profiles).get(item) is some(was)
+        and now.agrees_with(was)
+        and (was.credit != 0 or now.credit == 0)
     } else if (old @profiles).get(item) is some(was) {
       was.installed is none and was.pending is none and was.failures.is_empty()
     }
   }
 
-  for _, edit known in @profiles { known.cool() }
+  for _, edit known in @profiles {
+    invariant every item: Item {
+      if (old @profiles).get(item) is some(was) {
+        @profiles.get(item) is some(now)
+          and now.agrees_with(was)
+          and (was.credit != 0 or now.credit == 0)
+      } else {
+        not @profiles.has(item)
+      }
+    }
+
+    known.cool()
+  }
+
   @profiles.retain((_, known) => not known.can_be_forgotten())
   @ranking = Ranking.of(@profiles, @settings)
 }
@@ -210,10 +250,21 @@ fn Policy.promote(edit self, item: read Item) -> Request<Item, Kind>? {
     identical(@profiles[item].pending, was.pending)
   }
 
+  claim if result is some(request) {
+    is_repaid(
+      @settings,
+      request.version,
+      was.installed?.version,
+      was.credit,
+      (old self).price(item, request.version.tier),
+    ) and @credit(item) == 0
+  }
+
   var highest = @settings.tiers.size
   loop {
     invariant @changes_only(old self, item) and @profiles[item].agrees_with(was)
-    invariant identical(@profiles[item].inputs, was.inputs)
+    invariant identical(@profiles[item].inputs, was.inputs) and @profiles[item].credit == was.credit
+    invariant every tier: Int { @price(item, tier) == (old self).price(item, tier) }
 
     (tier, gain) = try @profiles[item].best_offer(highest, @settings)
     if @expects_room(item, tier, gain) {
@@ -441,6 +492,33 @@ spec fn Policy.keeps_retreats(self, before: Policy<Item, Kind>) -> Bool {
       }
     }
   }
+}
+
+spec fn Policy.credit(self, item: read Item) -> Int { @profiles.get(item)?.credit else 0 }
+
+// What an item's next preparation at a tier is expected to cost.
+spec fn Policy.price(self, item: read Item, tier: Int) -> Int {
+  if tier < 1 { return 0 }
+  known = @profiles.get(item) else return @settings.tiers.get(tier - 1)?.cost else 0
+  known.estimates.get(tier - 1)?.cost else 0
+}
+
+spec fn saving<Kind: Key + Copy + Owned>(settings: Settings, version: Version<Kind>?) -> Int {
+  some(present) = version else return 0
+  tier = settings.tiers.get(present.tier - 1) else return 0
+  tier.saving + tier.saving_per_assumption * present.assumptions.size
+}
+
+spec fn is_repaid<Kind: Key + Copy + Owned>(
+  settings: Settings,
+  next: Version<Kind>,
+  installed: Version<Kind>?,
+  work: Int,
+  cost: Int,
+) -> Bool {
+  opaque
+  gain = saving(settings, next) - saving(settings, installed)
+  gain > 0 and gain * work >= cost
 }
 
 spec fn Policy.keeps_pending(self, before: Policy<Item, Kind>) -> Bool {

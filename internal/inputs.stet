@@ -57,8 +57,12 @@ fn Inputs.is_worth_assuming(
 
 // The size of `proposal`, for the many uses that don't need the list itself.
 pub fn Inputs.proposal_size(self, failures: Failures<Kind>, settings: Settings) -> Size {
+  claim result == @count_worth_assuming(@streaks.size, failures, settings)
+
   var size = 0
   for input in 0..@streaks.size {
+    invariant size == @count_worth_assuming(input, failures, settings)
+
     if @is_worth_assuming(input, failures, settings) { size += 1 }
   }
 
@@ -76,9 +80,12 @@ pub fn Inputs.proposal(
   }
 
   claim every assumption in result { not failures.rules_out(assumption, 1) }
+  claim result.size == @count_worth_assuming(@streaks.size, failures, settings)
 
   var assumptions = List<Assumption<Kind>>()
   for input, streak in @streaks {
+    invariant assumptions.size == @count_worth_assuming(input, failures, settings)
+
     if @is_worth_assuming(input, failures, settings) {
       assumptions.push(Assumption { input, kind: streak.kind })
     }
@@ -95,4 +102,15 @@ pub spec fn Inputs.latest_are(self, kinds: [Kind]) -> Bool {
 // Whether an assumption held in the latest use.
 pub spec fn Inputs.bear_out(self, assumption: Assumption<Kind>) -> Bool {
   assumption.input < @streaks.size and @streaks[assumption.input].kind == assumption.kind
+}
+
+pub spec fn Inputs.count_worth_assuming(
+  self,
+  end: Int,
+  failures: Failures<Kind>,
+  settings: Settings,
+) -> Int {
+  range_list(0, end).count(
+    input => 0 <= input < @streaks.size and @is_worth_assuming(Size(input), failures, settings)
+  )
 }

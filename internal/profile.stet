@@ -75,6 +75,8 @@ pub fn Profile.record_use(edit self, kinds: [Kind], work: u32) -> Bool {
     }
   }
 
+  claim @credit == old @credit + work and identical(@estimates, old @estimates)
+
   @heat += work
   @credit += work
   @inputs.observe(kinds)
@@ -126,6 +128,8 @@ fn Profile.break_assumptions(edit self, is_broken: pure fn(Assumption<Kind>) -> 
 }
 
 pub fn Profile.cool(edit self) {
+  claim @agrees_with(old self) and @credit == old @credit / 2
+
   @heat /= 2
   @credit /= 2
   for edit estimate in @estimates { estimate.bid_heat = 0 }
