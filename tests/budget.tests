@@ -56,3 +56,17 @@ test "a demotion frees its room" {
   expect policy.record_use("a", [:text]).is_demoted and policy.total_size == 0
   promote(edit policy, "b")
 }
+
+test "the largest savings, work, costs and sizes don't overflow" {
+  (most, largest) = (u32.max_value(), Size(1 << 56))
+  tier = Tier { saving: most, saving_per_assumption: most, cost: largest, size: largest }
+  var policy = with_budget(largest, [tier])
+  for _ in 0..500 {
+    request = policy.record_use("a", [:int, :text], most).request else panic("one use repays it")
+    policy.abandon(request, largest)
+  }
+
+  last = policy.record_use("a", [:int, :text], most).request else panic("one use repays it")
+  expect policy.finish(last, largest, largest) is :installed([])
+  expect policy.total_size == largest
+}
