@@ -267,9 +267,18 @@ fn Policy.promote(edit self, item: read Item) -> Request<Item, Kind>? {
     invariant every tier: Int { @price(item, tier) == (old self).price(item, tier) }
 
     (tier, gain) = try @profiles[item].best_offer(highest, @settings)
+    prove gain > 0 and gain * was.credit >= (old self).price(item, tier)
     if @expects_room(item, tier, gain) {
       edit promoted = @profiles[item]
       version = promoted.next_version(tier, @settings)
+      prove gain == saving(@settings, some(version)) - saving(@settings, was.installed?.version)
+      prove is_repaid(
+        @settings,
+        version,
+        was.installed?.version,
+        was.credit,
+        (old self).price(item, tier),
+      )
       promoted.begin(@uses, version)
       return Request { item, version, id: @uses }
     }
@@ -281,6 +290,12 @@ fn Policy.promote(edit self, item: read Item) -> Request<Item, Kind>? {
 // Whether a version would fit, or else would repay both its preparation and what it evicts. Nothing
 // is evicted yet, since the preparation may never be installed.
 fn Policy.expects_room(edit self, item: read Item, tier: Int, gain: i128) -> Bool {
+  proved require @profiles.has(item)
+  spec was = old @profiles[item]
+  claim @changes_only(old self, item) and @profiles[item].agrees_with(was)
+  claim identical(@profiles[item].inputs, was.inputs) and @profiles[item].credit == was.credit
+  claim every each: Int { @price(item, each) == (old self).price(item, each) }
+
   estimate = @profiles[item].estimates[tier - 1]
   room = @shortfall(item, estimate.size)
   if room <= 0 { return true }
