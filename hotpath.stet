@@ -367,7 +367,6 @@ fn Policy.make_room(edit self, item: read Item, version: Version<Kind>, size: Si
   victims = try @ranking.victims(Bid { item, room, worth }, @profiles, @settings)
   spec was = @profiles
   for at, victim in victims {
-    invariant @total_size == @profiles.values().sum(known => known.size())
     invariant @total_size == old @total_size - size_of(victims[..at], was)
     invariant @evicts_only(old self, victims[..at])
     invariant every other: Item {

@@ -21,7 +21,6 @@ pub fn Inputs.observe(edit self, kinds: [Kind]) {
   @streaks.truncate(kinds.size)
   for input, kind in kinds {
     invariant input <= @streaks.size <= kinds.size
-    invariant every done in 0..input { @streaks[done].kind == kinds[done] }
 
     if input == @streaks.size {
       @streaks.push(Streak { kind, length: 1 })
@@ -61,8 +60,6 @@ pub fn Inputs.proposal_size(self, failures: Failures<Kind>, settings: Settings) 
 
   var size = 0
   for input in 0..@streaks.size {
-    invariant size == @count_worth_assuming(input, failures, settings)
-
     if @is_worth_assuming(input, failures, settings) { size += 1 }
   }
 
