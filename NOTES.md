@@ -13,3 +13,21 @@
 5. I'm never told to run a version on input that breaks its assumptions.
 6. I'm only asked for a preparation when its expected savings repay its cost.
 7. After an assumption breaks, the version that I'm asked for in its place is more general.
+
+## Other rules
+- An input that's missing from a use breaks an assumption about it. An extra input breaks nothing.
+- An assumption also fails if it breaks during a preparation, and the next request is then more general too. One that both the installed and the pending version have fails once. A preparation that's already stale adds no more failures.
+- If only an upgrade within a tier breaks, the installed version counts as the more general one.
+- If the more general version would never repay its cost, it isn't asked for, and the broken assumption stays ruled out.
+- A reported break of an assumption that no version has isn't a failure, but that input has to become stable again.
+- A tier that specializes isn't asked for until the item has had `stable_uses` uses.
+- An item can skip tiers, and can be prepared again at its own tier with more assumptions. It's never asked to move down. A version with no gain is never asked for, so tiers that are out of order aren't refused.
+- The cost and size given to `finish` become the item's estimates for that tier, whatever the outcome. So a tier that proved larger than the whole budget isn't tried again until the item is given a new estimate, retired or forgotten.
+- The cost given to `abandon` is added to the item's expected cost for that tier.
+- A request reserves no room, and nothing is evicted until `finish` installs the version. An upgrade can use the room of the version that it replaces.
+- A request that needs room has to repay its preparation as well as what it would evict. At `finish`, the preparation's cost no longer counts.
+- Of two versions that save as much for their size, the one that was asked for earlier is evicted first. One of size 0 is never evicted, and an eviction isn't a failure.
+- An item that was refused a request for lack of room doesn't try to evict for that tier again until its recent work has grown by an eighth, or the half-life ends. It can take free room at once.
+- When a half-life ends, an item is forgotten if it has no work left, no version, no pending preparation, no failure and no estimate from `set_estimate`.
+- A retired item keeps its failures. To start one afresh, give it a new key.
+- A saving and a use's work are each below 2^32, and a cost or a size is at most 2^56, so that their products can't overflow.

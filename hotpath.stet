@@ -10,9 +10,8 @@ import ./internal/ranking { Bid, Ranking, size_of }
 import ./internal/settings as config
 import ./internal/version as versions
 
-pub type Positive = config.Positive
-
 pub type Assumption<Kind: Key + Copy + Owned> = versions.Assumption<Kind>
+pub type Positive = config.Positive
 pub type Settings = config.Settings
 pub type Tier = config.Tier
 pub type Version<Kind: Key + Copy + Owned> = versions.Version<Kind>
@@ -42,7 +41,7 @@ pub type Outcome<Item: Key + Copy + Owned> =
   // Use it from now on, in place of the item's earlier version. The items in the list were
   // evicted to make room, so their versions can be freed.
   | installed(List<Item>)
-  // Throw it away, since an assumption broke while it was being prepared.
+  // Throw it away, since an assumption broke or the item was retired while it was being prepared.
   | stale
   // Throw it away, since there's no room for it, or it's worth less than what it would evict.
   | no_room
