@@ -90,6 +90,8 @@ pub type Policy<Item: Key + Copy + Owned, Kind: Key + Copy + Owned> {
   claim every pub method except [finish] { @installs_nothing(old self) }
 
 pub fn Policy.new(take settings: Settings) -> Policy<Item, Kind> {
+  claim result.settings == old settings and result.item_count() == 0
+
   Policy { settings, total_size: 0, profiles: Map(), ranking: Ranking.new(), uses: 0 }
 }
 
@@ -328,11 +330,14 @@ pub fn Policy.finish(
       and @installed_size(request.item) == size
       and every other: Item {
         other == request.item
-          or @installed(other)
-            == if evicted.has(other) { none } else { (old self).installed(other) }
+          or if evicted.has(other) {
+            @installed(other) is none
+          } else {
+            @keeps_version(old self, other)
+          }
       }
   } else {
-    every item: Item { @installed(item) == (old self).installed(item) }
+    every item: Item { @keeps_version(old self, item) }
   }
 
   is_stale = @pending_for(request)?.is_stale else fail NotPending {}
@@ -556,10 +561,13 @@ spec fn Policy.revives_nothing(self, before: Policy<Item, Kind>) -> Bool {
   }
 }
 
+spec fn Policy.keeps_version(self, before: Policy<Item, Kind>, item: read Item) -> Bool {
+  @installed(item) == before.installed(item)
+    and @installed_size(item) == before.installed_size(item)
+}
+
 spec fn Policy.installs_nothing(self, before: Policy<Item, Kind>) -> Bool {
-  every item: Item {
-    @installed(item) is none or @installed(item) == before.installed(item)
-  }
+  every item: Item { @installed(item) is none or @keeps_version(before, item) }
 }
 
 spec fn Policy.changes_only(self, before: Policy<Item, Kind>, item: read Item) -> Bool {
