@@ -46,7 +46,6 @@ fn Run.answer(edit self, edit rng: random.Rng) {
   if @open.is_empty() { return }
   request = @open.remove(rng.below(@open.size))
   (cost, size) = (rng.below(40), rng.below(8))
-  expect @policy.is_wanted(request) == (@model.items[request.item].pending?.is_stale == false)
   if rng.below(8) == 0 {
     @policy.abandon(request, cost)
     @model.abandon(request.item, cost)
@@ -66,12 +65,28 @@ fn Run.answer(edit self, edit rng: random.Rng) {
 fn Run.compare(edit self) {
   expect @policy.total_size == @model.total_size() and @policy.item_count() == @model.items.size
   expect @policy.total_size <= @model.settings.size_budget
-  for item, expected in @model.items {
-    expect @policy.installed(item) == expected.installed?.version
+  for request in @open {
+    expect @policy.is_pending(request)
+    expect @policy.is_wanted(request) == (@model.items[request.item].pending?.is_stale == false)
+  }
+
+  // This includes the items that the model has never seen or has forgotten.
+  for item in 0..item_count {
+    installed = @model.items.get(item)?.installed
+    expect @policy.installed(item) == installed?.version
+    expect @policy.installed_size(item) == (installed?.size else 0)
     expect @open.count(request => request.item == item) <= 1
-    for failure in expected.failed {
-      count = expected.failed.count(other => other == failure)
-      expect @policy.failures(item, failure) == count and count <= @model.settings.failure_limit
+    @compare_failures(item)
+  }
+}
+
+// Looks at every assumption, so that a failure that's counted for the wrong one is noticed too.
+fn Run.compare_failures(edit self, item: Int) {
+  for input in 0..input_count {
+    for kind in 0..kind_count {
+      assumption = Assumption<Int> { input, kind }
+      count = @model.items.get(item)?.failed.count(failure => failure == assumption) else 0
+      expect @policy.failures(item, assumption) == count and count <= @model.settings.failure_limit
       if count == @model.settings.failure_limit { @seen.increment("at the limit") }
     }
   }
@@ -106,6 +121,7 @@ fn compare_run(seed: u64) -> Map<Text, Int> {
       }
       else => if rng.choice(run.closed) is some(request) {
         expect run.policy.finish(request, 0, 0) fails NotPending {}
+        expect run.policy.abandon(request, 100) fails NotPending {}
       }
     }
 
