@@ -88,6 +88,10 @@ pub type Policy<Item: Key + Copy + Owned, Kind: Key + Copy + Owned> {
   claim every pub method { @keeps_retreats(old self) }
   // Nothing but `finish` installs a version.
   claim every pub method except [finish] { @installs_nothing(old self) }
+  // Only these calls drop a version, and each one's own claims say how the user learns of that.
+  claim every pub method except [record_use, record_break, retire, finish] {
+    @keeps_versions(old self)
+  }
 
 pub fn Policy.new(take settings: Settings) -> Policy<Item, Kind> {
   claim result.settings == old settings and result.item_count() == 0
@@ -109,6 +113,10 @@ pub fn Policy.record_use(
       and result.is_demoted == (@installed(item) is none)
   } else {
     not result.is_demoted
+  }
+
+  claim every other: Item {
+    (other == item and result.is_demoted) or @keeps_version(old self, other)
   }
 
   // A preparation goes stale exactly when a use of its item breaks one of its assumptions.
@@ -337,7 +345,15 @@ pub fn Policy.finish(
           }
       }
   } else {
-    every item: Item { @keeps_version(old self, item) }
+    @keeps_versions(old self)
+  }
+
+  // Each item that's named as evicted is another one, whose version took up room, and is named
+  // once.
+  claim if succeeds and result is :installed(evicted) {
+    not evicted.has(request.item)
+      and evicted.all_distinct(other => other)
+      and every other in evicted { (old self).installed_size(other) > 0 }
   }
 
   is_stale = @pending_for(request)?.is_stale else fail NotPending {}
@@ -358,7 +374,10 @@ pub fn Policy.finish(
 fn Policy.make_room(edit self, item: read Item, version: Version<Kind>, size: Size) -> List<Item>? {
   claim if result is not none { @shortfall(item, size) <= 0 }
   claim if result is some(victims) {
-    not victims.has(item) and @evicts_only(old self, victims)
+    not victims.has(item)
+      and victims.all_distinct(victim => victim)
+      and @evicts_only(old self, victims)
+      and every victim in victims { (old self).installed_size(victim) > 0 }
   } else {
     identical(@profiles, old @profiles)
   }
@@ -400,6 +419,10 @@ pub fn Policy.record_break(edit self, item: read Item, assumption: Assumption<Ki
   claim result
     == ((old self).installed(item) is some(version) and version.assumptions.has(assumption))
   claim if result { @installed(item) is none }
+  claim every other: Item {
+    (other == item and result) or @keeps_version(old self, other)
+  }
+
   claim every request: Request<Item, Kind> {
     if request.item == item and request.version.assumptions.has(assumption) {
       not @is_wanted(request)
@@ -429,6 +452,7 @@ pub fn Policy.record_break(edit self, item: read Item, assumption: Assumption<Ki
 // stale, and it has to earn its tiers again. Its failures still count.
 pub fn Policy.retire(edit self, item: read Item) {
   claim @installed(item) is none
+  claim every other: Item { other == item or @keeps_version(old self, other) }
   claim every request: Request<Item, Kind> { request.item != item or not @is_wanted(request) }
 
   edit known = @profiles.get(item) else return
@@ -564,6 +588,10 @@ spec fn Policy.revives_nothing(self, before: Policy<Item, Kind>) -> Bool {
 spec fn Policy.keeps_version(self, before: Policy<Item, Kind>, item: read Item) -> Bool {
   @installed(item) == before.installed(item)
     and @installed_size(item) == before.installed_size(item)
+}
+
+spec fn Policy.keeps_versions(self, before: Policy<Item, Kind>) -> Bool {
+  every item: Item { @keeps_version(before, item) }
 }
 
 spec fn Policy.installs_nothing(self, before: Policy<Item, Kind>) -> Bool {

@@ -62,14 +62,16 @@ pub fn Ranking.victims<Item: Key + Copy + Owned, Kind: Key + Copy + Owned>(
 ) -> List<Item>? {
   // The budget relies on these, and they hold whatever is in the ranking.
   claim if result is some(items) {
-    size_of(items, profiles) >= bid.room and not items.has(bid.item) and every j in 0..items.size {
-      every i in 0..j { items[i] != items[j] }
-    }
+    size_of(items, profiles) >= bid.room
+      and not items.has(bid.item)
+      and items.all_distinct(item => item)
+      and every item in items { (profiles.get(item)?.size() else 0) > 0 }
   }
 
   var popped = List<Rank<Item>>(), victims = Set<Item>(), freed = 0, lost: i128 = 0
   while freed < bid.room and lost < bid.worth {
     invariant freed == size_of(victims.keys(), profiles) and not victims.has(bid.item)
+    invariant every item in victims.keys() { (profiles.get(item)?.size() else 0) > 0 }
 
     rank = @pop(profiles, settings) else break
     if rank.item != bid.item and victims.add(rank.item) {
@@ -90,7 +92,9 @@ fn Ranking.pop<Item: Key + Copy + Owned, Kind: Key + Copy + Owned>(
   profiles: Map<Item, Profile<Kind>>,
   settings: Settings,
 ) -> Rank<Item>? {
-  claim if result is some(rank) { profiles.get(rank.item)?.size() == rank.size }
+  claim if result is some(rank) {
+    profiles.get(rank.item)?.size() == rank.size and rank.size > 0
+  }
 
   loop {
     stored = try @ranks.pop(goes_first)
