@@ -6,7 +6,7 @@
 pub module
 
 import ./internal/profile { Installed, Pending, Profile }
-import ./internal/ranking { Bid, Ranking, size_of }
+import ./internal/ranking { Bid, Ranking, part_is_no_larger, size_of }
 import ./internal/settings as config
 import ./internal/version as versions
 
@@ -506,6 +506,16 @@ fn Policy.pending_for(self, request: Request<Item, Kind>) -> read Pending<Kind>?
 // Whether a request has been made, and has since gone stale or been answered.
 pub spec fn Policy.is_over(self, request: Request<Item, Kind>) -> Bool {
   request.id <= @uses and not @is_wanted(request)
+}
+
+// The versions of any items, each counted once, fit the budget together.
+pub proof fn Policy.any_versions_fit(self, items: [Item]) {
+  require items.all_distinct(item => item)
+
+  claim items.sum(item => @installed_size(item)) <= @settings.size_budget
+
+  part_is_no_larger(items, @profiles)
+  sum_same(items, item => @installed_size(item), item => @profiles.get(item)?.size() else 0)
 }
 
 spec fn Policy.relies_on(self, item: read Item, assumption: Assumption<Kind>) -> Bool {

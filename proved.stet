@@ -1,6 +1,6 @@
 // The rules as a user meets them, across any number of calls. This file is only here for its
 // proofs, and the package's users can't import it.
-import ./hotpath { Assumption, Outcome, Policy, Request, Work }
+import ./hotpath { Assumption, Outcome, Policy, Request, Settings, Version, Work }
 
 // Every call that can change a policy.
 pub type Call =
@@ -81,4 +81,53 @@ pub proof fn one_is_pending(
   require policy.is_pending(a), policy.is_pending(b), a.item == b.item
 
   claim a == b
+}
+
+data Held { version: Version<Int>, size: Size }
+
+// A user who keeps each version until they're told to free it, and never asks what's installed.
+pub type Engine { policy: Policy<Text, Int>, held: Map<Text, Held> }
+  // They hold just the versions that are installed.
+  claim every item: Text {
+    @held.get(item)?.version == @policy.installed(item)
+      and (@held.get(item)?.size else 0) == @policy.installed_size(item)
+  }
+
+pub fn Engine.new(take settings: Settings) -> Engine {
+  Engine { policy: Policy.new(settings), held: Map() }
+}
+
+pub fn Engine.make_call(edit self, call: Call) {
+  match call {
+    :record_use(item, kinds, work) => if @policy.record_use(item, kinds, work).is_demoted {
+      @held.swap_remove(item)
+    }
+    :finish(request, cost, size) => {
+      :installed(evicted) = (@policy.finish(request, cost, size) catch _ { return }) else return
+      for at, item in evicted {
+        invariant every other: Text {
+          @held.get(other) == if evicted[..at].has(other) { none } else { (old @held).get(other) }
+        }
+
+        @held.swap_remove(item)
+      }
+
+      @held[request.item] = Held { version: request.version, size }
+    }
+    :record_break(item, assumption) => if @policy.record_break(item, assumption) {
+      @held.swap_remove(item)
+    }
+    :retire(item) => {
+      @policy.retire(item)
+      @held.swap_remove(item)
+    }
+    :abandon(..) | :set_estimate(..) => make_call(edit @policy, call)
+  }
+}
+
+// What that user keeps in memory fits the budget.
+pub proof fn Engine.fits_the_budget(self) {
+  claim @held.values().sum(held => held.size) <= @policy.settings.size_budget
+
+  @policy.any_versions_fit(@held.keys())
 }

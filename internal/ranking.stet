@@ -113,3 +113,33 @@ pub spec fn size_of<Item: Key + Copy + Owned, Kind: Key + Copy + Owned>(
 ) -> Int {
   items.sum(item => profiles.get(item)?.size() else 0)
 }
+
+// Some items' versions take up no more room than all of them do.
+pub proof fn part_is_no_larger<Item: Key + Copy + Owned, Kind: Key + Copy + Owned>(
+  items: [Item],
+  profiles: Map<Item, Profile<Kind>>,
+) {
+  require items.all_distinct(item => item)
+
+  claim size_of(items, profiles) <= profiles.values().sum(known => known.size())
+
+  if items.last() is some(last) {
+    rest = without(profiles, last)
+    part_is_no_larger(items[..items.size - 1], rest)
+    sum_same(
+      items[..items.size - 1],
+      item => profiles.get(item)?.size() else 0,
+      item => rest.get(item)?.size() else 0,
+    )
+  }
+}
+
+// Only the proof above calls this.
+fn without<Item: Key + Copy + Owned, Kind: Key + Copy + Owned>(
+  take profiles: Map<Item, Profile<Kind>>,
+  item: read Item,
+) -> Map<Item, Profile<Kind>> {
+  var rest = profiles
+  rest.swap_remove(item)
+  rest
+}
