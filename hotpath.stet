@@ -84,6 +84,10 @@ pub type Policy<Item: Key + Copy + Owned, Kind: Key + Copy + Owned> {
   claim every pub method { @revives_nothing(old self) }
   // No failure is forgotten.
   claim every pub method { @keeps_failures(old self) }
+  // Only a break adds one.
+  claim every pub method except [record_use, record_break] { @has_same_failures(old self) }
+  // No version has an assumption that's at its limit, so none fails more often than that.
+  claim every _, known in @profiles { known.keeps_limit(@settings.failure_limit) }
   // What a break rules out stays so, until the item is back at the tier that broke.
   claim every pub method { @keeps_retreats(old self) }
   // Nothing but `finish` installs a version.
@@ -145,6 +149,12 @@ pub fn Policy.record_use(
         } else {
           0
         }
+  }
+
+  claim every other: Item {
+    every assumption: Assumption<Kind> {
+      other == item or @failures(other, assumption) == (old self).failures(other, assumption)
+    }
   }
 
   // An assumption that has reached its limit isn't proposed.
@@ -433,6 +443,13 @@ pub fn Policy.record_break(edit self, item: read Item, assumption: Assumption<Ki
     == (old self).failures(item, assumption)
       + if (old self).relies_on(item, assumption) { 1 } else { 0 }
 
+  claim every other: Item {
+    every unbroken: Assumption<Kind> {
+      (other == item and unbroken == assumption)
+        or @failures(other, unbroken) == (old self).failures(other, unbroken)
+    }
+  }
+
   claim if result and (old self).installed(item) is some(lost) {
     every other: Assumption<Kind> {
       if other == assumption or not lost.assumptions.has(other) {
@@ -526,6 +543,14 @@ spec fn Policy.keeps_failures(self, before: Policy<Item, Kind>) -> Bool {
   every item: Item {
     every assumption: Assumption<Kind> {
       @failures(item, assumption) >= before.failures(item, assumption)
+    }
+  }
+}
+
+spec fn Policy.has_same_failures(self, before: Policy<Item, Kind>) -> Bool {
+  every item: Item {
+    every assumption: Assumption<Kind> {
+      @failures(item, assumption) == before.failures(item, assumption)
     }
   }
 }

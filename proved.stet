@@ -83,6 +83,14 @@ pub proof fn one_is_pending(
   claim a == b
 }
 
+// No assumption fails more often than its limit, and one at its limit isn't in use.
+pub proof fn limit_is_kept(policy: Policy<Text, Int>, item: Text, assumption: Assumption<Int>) {
+  claim policy.failures(item, assumption) <= policy.settings.failure_limit
+  claim if policy.installed(item) is some(version) and version.assumptions.has(assumption) {
+    policy.failures(item, assumption) < policy.settings.failure_limit
+  }
+}
+
 data Held { version: Version<Int>, size: Size }
 
 // A user who keeps each version until they're told to free it, and never asks what's installed.

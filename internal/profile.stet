@@ -240,3 +240,10 @@ pub spec fn Profile.relies_on(self, assumption: Assumption<Kind>) -> Bool {
       and not pending.is_stale
       and pending.version.assumptions.has(assumption))
 }
+
+// Whether no assumption has failed more than `limit` times, and none that's relied on as often.
+pub spec fn Profile.keeps_limit(self, limit: Int) -> Bool {
+  every assumption: Assumption<Kind> {
+    @failures.count(assumption) + (if @relies_on(assumption) { 1 } else { 0 }) <= limit
+  }
+}
