@@ -82,6 +82,8 @@ pub type Policy<Item: Key + Copy + Owned, Kind: Key + Copy + Owned> {
   claim every pub method except [finish, abandon] { @keeps_pending(old self) }
   // A request that's no longer wanted is never wanted again.
   claim every pub method { @revives_nothing(old self) }
+  // Only these calls make a preparation stale.
+  claim every pub method except [record_use, record_break, retire] { @spoils_nothing(old self) }
   // No failure is forgotten.
   claim every pub method { @keeps_failures(old self) }
   // Only a break adds one.
@@ -170,6 +172,19 @@ pub fn Policy.record_use(
     every assumption: Assumption<Kind> {
       if not (lost.assumptions.has(assumption) and assumption.holds_for(kinds)) {
         @rules_out(item, assumption, lost.tier)
+      }
+    }
+  }
+
+  // So does a preparation that goes stale, unless the item is at that tier already.
+  claim every request: Request<Item, Kind> {
+    if (old self).is_wanted(request)
+        and not @is_wanted(request)
+        and result.tier < request.version.tier {
+      every assumption: Assumption<Kind> {
+        if not (request.version.assumptions.has(assumption) and assumption.holds_for(kinds)) {
+          @rules_out(item, assumption, request.version.tier)
+        }
       }
     }
   }
@@ -434,9 +449,8 @@ pub fn Policy.record_break(edit self, item: read Item, assumption: Assumption<Ki
   }
 
   claim every request: Request<Item, Kind> {
-    if request.item == item and request.version.assumptions.has(assumption) {
-      not @is_wanted(request)
-    }
+    is_broken = request.item == item and request.version.assumptions.has(assumption)
+    @is_wanted(request) == ((old self).is_wanted(request) and not is_broken)
   }
 
   claim @failures(item, assumption)
@@ -458,6 +472,18 @@ pub fn Policy.record_break(edit self, item: read Item, assumption: Assumption<Ki
     }
   }
 
+  claim every request: Request<Item, Kind> {
+    if (old self).is_wanted(request)
+        and not @is_wanted(request)
+        and (@installed(item)?.tier else 0) < request.version.tier {
+      every other: Assumption<Kind> {
+        if other == assumption or not request.version.assumptions.has(other) {
+          @rules_out(item, other, request.version.tier)
+        }
+      }
+    }
+  }
+
   edit known = @profiles.get(item) else return false
   size = known.size()
   is_demoted = known.record_break(assumption)
@@ -470,7 +496,9 @@ pub fn Policy.record_break(edit self, item: read Item, assumption: Assumption<Ki
 pub fn Policy.retire(edit self, item: read Item) {
   claim @installed(item) is none
   claim every other: Item { other == item or @keeps_version(old self, other) }
-  claim every request: Request<Item, Kind> { request.item != item or not @is_wanted(request) }
+  claim every request: Request<Item, Kind> {
+    @is_wanted(request) == ((old self).is_wanted(request) and request.item != item)
+  }
 
   edit known = @profiles.get(item) else return
   @total_size -= known.size()
@@ -555,7 +583,13 @@ spec fn Policy.has_same_failures(self, before: Policy<Item, Kind>) -> Bool {
   }
 }
 
-spec fn Policy.rules_out(self, item: read Item, assumption: Assumption<Kind>, tier: Int) -> Bool {
+// Whether an assumption can't be proposed until the item has a version at this tier or higher.
+pub spec fn Policy.rules_out(
+  self,
+  item: read Item,
+  assumption: Assumption<Kind>,
+  tier: Int,
+) -> Bool {
   @profiles.get(item) is some(known) and known.failures.rules_out(assumption, tier)
 }
 
@@ -617,6 +651,12 @@ spec fn Policy.answers_only(
 spec fn Policy.revives_nothing(self, before: Policy<Item, Kind>) -> Bool {
   every request: Request<Item, Kind> {
     if before.is_over(request) { @is_over(request) }
+  }
+}
+
+spec fn Policy.spoils_nothing(self, before: Policy<Item, Kind>) -> Bool {
+  every request: Request<Item, Kind> {
+    if before.is_wanted(request) and @is_pending(request) { @is_wanted(request) }
   }
 }
 

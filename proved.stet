@@ -72,6 +72,45 @@ pub fn finish_later(
   policy.finish(request, cost, size)
 }
 
+// After a use breaks a version, whether that was installed or still being prepared, the item is
+// only offered its unbroken assumptions, whatever has happened since, until it reaches that tier.
+pub fn ask_after_break(
+  edit policy: Policy<Text, Int>,
+  request: Request<Text, Int>,
+  breaking_kinds: [Int],
+  calls: [Call],
+  kinds: [Int],
+  work: Work,
+) -> Request<Text, Int>? {
+  spec lost = request.version
+  spec is_broken = not lost.holds_for(breaking_kinds)
+    and ((old policy).is_wanted(request) or (old policy).installed(request.item) == lost)
+  claim if is_broken and result is some(next) {
+    every assumption in next.version.assumptions {
+      lost.assumptions.has(assumption) and assumption.holds_for(breaking_kinds)
+    }
+  }
+
+  _ = policy.record_use(request.item, breaking_kinds, work)
+  if has_reached(policy, request) { return none }
+  for call in calls {
+    invariant not has_reached(policy, request)
+    invariant every assumption: Assumption<Int> {
+      is_left = lost.assumptions.has(assumption) and assumption.holds_for(breaking_kinds)
+      if is_broken and not is_left { policy.rules_out(request.item, assumption, lost.tier) }
+    }
+
+    make_call(edit policy, call)
+    if has_reached(policy, request) { return none }
+  }
+
+  policy.record_use(request.item, kinds, work).request
+}
+
+fn has_reached(policy: Policy<Text, Int>, request: Request<Text, Int>) -> Bool {
+  policy.installed(request.item) is some(version) and version.tier >= request.version.tier
+}
+
 // An item never has two different requests pending.
 pub proof fn one_is_pending(
   policy: Policy<Text, Int>,

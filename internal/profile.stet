@@ -75,6 +75,17 @@ pub fn Profile.record_use(edit self, kinds: [Kind], work: u32) -> Bool {
     }
   }
 
+  claim if old @pending is some(was)
+      and not was.is_stale
+      and not was.version.holds_for(kinds)
+      and @tier() < was.version.tier {
+    every assumption: Assumption<Kind> {
+      if not (was.version.assumptions.has(assumption) and assumption.holds_for(kinds)) {
+        @failures.rules_out(assumption, was.version.tier)
+      }
+    }
+  }
+
   claim @credit == old @credit + work and identical(@estimates, old @estimates)
 
   @heat += work
@@ -96,6 +107,17 @@ pub fn Profile.record_break(edit self, broken: Assumption<Kind>) -> Bool {
     every assumption: Assumption<Kind> {
       if assumption == broken or not lost.version.assumptions.has(assumption) {
         @failures.rules_out(assumption, lost.version.tier)
+      }
+    }
+  }
+
+  claim if old @pending is some(was)
+      and not was.is_stale
+      and was.version.assumptions.has(broken)
+      and @tier() < was.version.tier {
+    every assumption: Assumption<Kind> {
+      if assumption == broken or not was.version.assumptions.has(assumption) {
+        @failures.rules_out(assumption, was.version.tier)
       }
     }
   }
