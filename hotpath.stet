@@ -5,6 +5,8 @@
 
 pub module
 
+must terminate
+
 import ./internal/profile { Installed, Pending, Profile }
 import ./internal/ranking { Bid, Ranking, part_is_no_larger, size_of }
 import ./internal/settings as config
@@ -296,6 +298,7 @@ fn Policy.promote(edit self, item: read Item) -> Request<Item, Kind>? {
 
   var highest = @settings.tiers.size
   loop {
+    decreases highest
     invariant @changes_only(old self, item) and @profiles[item].agrees_with(was)
     invariant identical(@profiles[item].inputs, was.inputs) and @profiles[item].credit == was.credit
     invariant every tier: Int { @price(item, tier) == (old self).price(item, tier) }

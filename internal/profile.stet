@@ -184,7 +184,11 @@ fn Profile.saving(self, settings: Settings) -> i128 {
 }
 
 // What the installed version is expected to save, if the work to come equals the recent work.
-pub fn Profile.worth(self, settings: Settings) -> i128 { @saving(settings) * @heat }
+pub fn Profile.worth(self, settings: Settings) -> i128 {
+  claim result == @exact_worth(settings)
+
+  @saving(settings) * @heat
+}
 
 // What another version would save over the installed one, for each unit of work.
 pub fn Profile.gain(self, tier: Int, assumption_count: Size, settings: Settings) -> i128 {
@@ -247,6 +251,12 @@ pub fn Profile.install(edit self, take installed: Installed<Kind>) {
 }
 
 pub fn Profile.uninstall(edit self) -> ignorable Installed<Kind>? { @installed.take() }
+
+pub spec fn Profile.exact_worth(self, settings: Settings) -> Int {
+  version = @installed?.version else return 0
+  tier = settings.tiers.get(version.tier - 1) else return 0
+  (tier.saving + tier.saving_per_assumption * version.assumptions.size) * @heat
+}
 
 // Whether a change left alone all that the policy's rules are about.
 pub spec fn Profile.agrees_with(self, before: Profile<Kind>) -> Bool {

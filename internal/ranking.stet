@@ -70,6 +70,7 @@ pub fn Ranking.victims<Item: Key + Copy + Owned, Kind: Key + Copy + Owned>(
 
   var popped = List<Rank<Item>>(), victims = Set<Item>(), freed = 0, lost: i128 = 0
   while freed < bid.room and lost < bid.worth {
+    decreases @ranks.size
     invariant freed == size_of(victims.keys(), profiles) and not victims.has(bid.item)
     invariant every item in victims.keys() { (profiles.get(item)?.size() else 0) > 0 }
 
@@ -96,7 +97,14 @@ fn Ranking.pop<Item: Key + Copy + Owned, Kind: Key + Copy + Owned>(
     profiles.get(rank.item)?.size() == rank.size and rank.size > 0
   }
 
-  loop {
+  claim if result is none { @ranks.size == 0 } else { @ranks.size < old @ranks.size }
+
+  // A rank comes to the front at most twice: once to be corrected, and once more.
+  passes = 2 * @ranks.size
+  for pass in 0..passes {
+    invariant @ranks.items().sum(rank => rank.passes_left(profiles, settings)) <= passes - pass
+    invariant @ranks.size <= old @ranks.size
+
     stored = try @ranks.pop(goes_first)
     known = profiles.get(stored.item) else continue
     current = rank_of(stored.item, known, settings) else continue
@@ -104,6 +112,16 @@ fn Ranking.pop<Item: Key + Copy + Owned, Kind: Key + Copy + Owned>(
     if current.worth == stored.worth { return current }
     @ranks.push(current, goes_first)
   }
+
+  none
+}
+
+spec fn Rank.passes_left<Item: Key + Copy + Owned, Kind: Key + Copy + Owned>(
+  self,
+  profiles: Map<Item, Profile<Kind>>,
+  settings: Settings,
+) -> Int {
+  if profiles.get(@item) is some(known) and @worth == known.exact_worth(settings) { 1 } else { 2 }
 }
 
 // The room that these items' versions take up.
