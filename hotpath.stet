@@ -5,8 +5,10 @@
 
 pub module
 
+must only panic explicitly
 must terminate
 
+import ./internal/amount { Amount, Count, add_to, count_one, savings_over }
 import ./internal/profile { Installed, Pending, Profile }
 import ./internal/ranking { Bid, Ranking, part_is_no_larger, size_of }
 import ./internal/settings as config
@@ -70,11 +72,12 @@ pub type Policy<Item: Key + Copy + Owned, Kind: Key + Copy + Owned> {
   profiles: Map<Item, Profile<Kind>>,
   ranking: Ranking<Item>,
   // The number of uses so far. A request has the number of the use that made it as its id.
-  uses: Int,
+  uses: Count,
 }
   // Installed versions fit the size budget.
   claim @total_size == @profiles.values().sum(known => known.size())
   claim @total_size <= @settings.size_budget
+  claim every _, known in @profiles { known.has_tiers_of(@settings) }
   // No id is used twice.
   claim every _, known in @profiles {
     known.pending is none or (known.pending is some(pending) and pending.id <= @uses)
@@ -114,6 +117,8 @@ pub fn Policy.record_use(
   kinds: [Kind],
   work: Work = 1,
 ) -> Advice<Item, Kind> {
+  claim never panics except [count_one, add_to, savings_over]
+
   // The use runs at the tier of the installed version, whose assumptions all hold for it.
   claim result.tier == (@installed(item)?.tier else 0)
   claim if (old self).installed(item) is some(version) {
@@ -206,11 +211,11 @@ pub fn Policy.record_use(
     ) and @credit(item) == 0
   }
 
-  @uses += 1
+  count_one(edit @uses)
   edit used = @profiles.get_or_insert_by(item, () => Profile.new(@settings))
   size = used.size()
   is_demoted = used.record_use(kinds, work)
-  if is_demoted { @total_size -= size }
+  if is_demoted { resize(edit @total_size, size, 0) }
   tier = used.tier()
   prove @credit(item) == (old self).credit(item) + work
   prove every each: Int { @price(item, each) == (old self).price(item, each) }
@@ -297,16 +302,16 @@ fn Policy.promote(edit self, item: read Item) -> Request<Item, Kind>? {
   }
 
   var highest = @settings.tiers.size
-  loop {
-    decreases highest
+  while highest > 0 {
+    invariant highest <= @settings.tiers.size
     invariant @changes_only(old self, item) and @profiles[item].agrees_with(was)
     invariant identical(@profiles[item].inputs, was.inputs) and @profiles[item].credit == was.credit
     invariant every tier: Int { @price(item, tier) == (old self).price(item, tier) }
 
-    (tier, gain) = try @profiles[item].best_offer(highest, @settings)
+    (tier, gain) = try profile_of(@profiles, item).best_offer(highest, @settings)
     prove gain > 0 and gain * was.credit >= (old self).price(item, tier)
     if @expects_room(item, tier, gain) {
-      edit promoted = @profiles[item]
+      edit promoted = profile_of(edit @profiles, item)
       version = promoted.next_version(tier, @settings)
       prove gain == saving(@settings, some(version)) - saving(@settings, was.installed?.version)
       prove is_repaid(
@@ -322,26 +327,28 @@ fn Policy.promote(edit self, item: read Item) -> Request<Item, Kind>? {
 
     highest = tier - 1
   }
+
+  none
 }
 
 // Whether a version would fit, or else would repay both its preparation and what it evicts. Nothing
 // is evicted yet, since the preparation may never be installed.
-fn Policy.expects_room(edit self, item: read Item, tier: Int, gain: i128) -> Bool {
-  proved require @profiles.has(item)
+fn Policy.expects_room(edit self, item: read Item, tier: Positive, gain: Amount) -> Bool {
+  proved require @profiles.has(item) and tier <= @settings.tiers.size
   spec was = old @profiles[item]
   claim @changes_only(old self, item) and @profiles[item].agrees_with(was)
   claim identical(@profiles[item].inputs, was.inputs) and @profiles[item].credit == was.credit
   claim every each: Int { @price(item, each) == (old self).price(item, each) }
 
-  estimate = @profiles[item].estimates[tier - 1]
+  estimate = profile_of(@profiles, item).estimate(tier)
   room = @shortfall(item, estimate.size)
   if room <= 0 { return true }
-  heat = @profiles[item].heat
-  if estimate.size > @settings.size_budget or heat < estimate.bid_heat { return false }
+  heat = profile_of(@profiles, item).heat
+  if estimate.size > @settings.size_budget or not estimate.allows_bid(heat) { return false }
 
-  bid = Bid { item, room, worth: gain * heat - estimate.cost }
+  bid = Bid { item, room, worth: savings_over(gain, heat) - estimate.cost }
   has_won = @ranking.victims(bid, @profiles, @settings) is not none
-  if not has_won { @profiles[item].postpone_bid(tier) }
+  if not has_won { profile_of(edit @profiles, item).postpone_bid(tier) }
   has_won
 }
 
@@ -357,6 +364,7 @@ pub fn Policy.finish(
   cost: Size,
   size: Size,
 ) -> Outcome<Item> fails NotPending {
+  claim never panics except [savings_over]
   claim fails == not (old self).is_pending(request)
   claim if fails { identical(self, old self) }
   claim if succeeds { (result is :stale) == not (old self).is_wanted(request) }
@@ -386,12 +394,12 @@ pub fn Policy.finish(
 
   is_stale = @pending_for(request)?.is_stale else fail NotPending {}
   Request { item, version, id } = request
-  @profiles[item].finish(version.tier, cost, size)
+  profile_of(edit @profiles, item).finish(version.tier, cost, size)
   if is_stale { return :stale }
 
   evicted = @make_room(item, version, size) else return :no_room
-  edit prepared = @profiles[item]
-  @total_size += size - prepared.size()
+  edit prepared = profile_of(edit @profiles, item)
+  resize(edit @total_size, prepared.size(), size)
   prepared.install(Installed { id, version, size })
   @ranking.add(item, prepared, @settings)
   :installed(evicted)
@@ -400,6 +408,7 @@ pub fn Policy.finish(
 // Evicts what it takes to fit a version, and returns those items. It evicts none if they're worth
 // as much as the version would gain. The preparation's cost is spent by now, so it doesn't count.
 fn Policy.make_room(edit self, item: read Item, version: Version<Kind>, size: Size) -> List<Item>? {
+  proved require @profiles.has(item) and version.tier <= @settings.tiers.size
   claim if result is not none { @shortfall(item, size) <= 0 }
   claim if result is some(victims) {
     not victims.has(item)
@@ -413,8 +422,8 @@ fn Policy.make_room(edit self, item: read Item, version: Version<Kind>, size: Si
   room = @shortfall(item, size)
   if room <= 0 { return [] }
 
-  bidder = @profiles[item]
-  worth = bidder.gain(version.tier, version.assumptions.size, @settings) * bidder.heat
+  bidder = profile_of(@profiles, item)
+  worth = savings_over(bidder.gain(version.tier, version.assumptions.size, @settings), bidder.heat)
   victims = try @ranking.victims(Bid { item, room, worth }, @profiles, @settings)
   spec was = @profiles
   for at, victim in victims {
@@ -424,8 +433,8 @@ fn Policy.make_room(edit self, item: read Item, version: Version<Kind>, size: Si
       victims[..at].has(other) or identical(@profiles.get(other), was.get(other))
     }
 
-    edit evicted = @profiles[victim]
-    @total_size -= evicted.size()
+    edit evicted = profile_of(edit @profiles, victim)
+    resize(edit @total_size, evicted.size(), 0)
     evicted.uninstall()
   }
 
@@ -434,16 +443,18 @@ fn Policy.make_room(edit self, item: read Item, version: Version<Kind>, size: Si
 
 // Reports that a preparation failed or was canceled, and what had been spent on it.
 pub fn Policy.abandon(edit self, request: Request<Item, Kind>, cost: Size = 0) fails NotPending {
+  claim never panics except [add_to]
   claim fails == not (old self).is_pending(request)
   claim @answers_only(old self, request)
 
   if not @is_pending(request) { fail NotPending {} }
-  @profiles[request.item].abandon(request.version.tier, cost)
+  profile_of(edit @profiles, request.item).abandon(request.version.tier, cost)
 }
 
 // Reports that an assumption broke other than at the start of a use, as when a schema changes or a
 // guard fails partway through a run. Returns whether that demoted the item.
 pub fn Policy.record_break(edit self, item: read Item, assumption: Assumption<Kind>) -> Bool {
+  claim never panics except [count_one]
   claim result
     == ((old self).installed(item) is some(version) and version.assumptions.has(assumption))
   claim if result { @installed(item) is none }
@@ -490,13 +501,14 @@ pub fn Policy.record_break(edit self, item: read Item, assumption: Assumption<Ki
   edit known = @profiles.get(item) else return false
   size = known.size()
   is_demoted = known.record_break(assumption)
-  if is_demoted { @total_size -= size }
+  if is_demoted { resize(edit @total_size, size, 0) }
   is_demoted
 }
 
 // Reports that an item was deleted or rewritten. It loses its version, a pending preparation goes
 // stale, and it has to earn its tiers again. Its failures still count.
 pub fn Policy.retire(edit self, item: read Item) {
+  claim never panics
   claim @installed(item) is none
   claim every other: Item { other == item or @keeps_version(old self, other) }
   claim every request: Request<Item, Kind> {
@@ -504,7 +516,7 @@ pub fn Policy.retire(edit self, item: read Item) {
   }
 
   edit known = @profiles.get(item) else return
-  @total_size -= known.size()
+  resize(edit @total_size, known.size(), 0)
   known.retire(@settings)
 }
 
@@ -512,6 +524,8 @@ pub fn Policy.retire(edit self, item: read Item) {
 // place of the tier's own figures. The item then stays in memory until it's retired.
 pub fn Policy.set_estimate(edit self, item: read Item, tier: Int, cost: Size, size: Size)
     fails NoSuchTier {
+  claim never panics
+
   if not (1 <= tier <= @settings.tiers.size) { fail NoSuchTier { tier } }
   @profiles.get_or_insert_by(item, () => Profile.new(@settings)).set_estimate(tier, cost, size)
 }
@@ -547,6 +561,21 @@ pub fn Policy.is_wanted(self, request: Request<Item, Kind>) -> Bool {
 fn Policy.pending_for(self, request: Request<Item, Kind>) -> read Pending<Kind>? {
   pending = try (try @profiles.get(request.item)).pending
   if pending.id == request.id and pending.version == request.version { pending } else { none }
+}
+
+// No call reaches these two panics, as each method's `never panics` says. They're written out,
+// since a plain guard would have each user's build prove the policy's claims again.
+
+fn profile_of<Item: Key + Copy + Owned, Kind: Key + Copy + Owned>(
+  profiles: Map<Item, Profile<Kind>>,
+  item: read Item,
+) -> edit Profile<Kind> {
+  profiles.get(item) else panic("an item that's in use has a profile")
+}
+
+// Brings the total up to date when one item's version goes from one size to another.
+fn resize(edit total: Size, from: Size, to: Size) {
+  total = Size.of(total - from + to) else panic("the total is of versions that fit the budget")
 }
 
 // The claims above are written in terms of these definitions, which are never compiled.

@@ -1,4 +1,5 @@
 // The assumptions that have failed for one item, and what that rules out.
+import ./amount { Count, count_one }
 import ./settings { Settings }
 import ./version { Assumption, Version }
 
@@ -6,9 +7,9 @@ import ./version { Assumption, Version }
 type Retreat<Kind: Key + Copy + Owned> { tier: Int, allowed: Set<Assumption<Kind>> }
 
 pub type Failures<Kind: Key + Copy + Owned> {
-  by_assumption: Map<Assumption<Kind>, Int> = Map(),
+  by_assumption: Map<Assumption<Kind>, Count> = Map(),
   // The same failures, whatever kind was assumed.
-  by_input: Map<Size, Int> = Map(),
+  by_input: Map<Size, Count> = Map(),
   retreat: Retreat<Kind>? = none,
 }
 
@@ -26,8 +27,9 @@ pub fn Failures.allow(self, assumption: Assumption<Kind>, streak: Int, settings:
   if @retreat is some(retreat) and not retreat.allowed.has(assumption) { return false }
 
   // Each failure doubles the wait for the whole input. The limit alone would never stop an input
-  // that keeps moving on to new kinds.
-  (streak >> (@by_input.get(assumption.input) else 0)) >= settings.stable_uses
+  // that keeps moving on to new kinds. After 63 doublings, no streak is long enough.
+  doublings = min(@by_input.get(assumption.input) else 0, 63)
+  (streak >> doublings) >= settings.stable_uses
 }
 
 pub fn Failures.add_all(edit self, broken: Set<Assumption<Kind>>) {
@@ -36,8 +38,8 @@ pub fn Failures.add_all(edit self, broken: Set<Assumption<Kind>>) {
   }
 
   for assumption in broken {
-    @by_assumption.get_or_insert(assumption, 0) += 1
-    @by_input.get_or_insert(assumption.input, 0) += 1
+    count_one(edit @by_assumption.get_or_insert(assumption, 0))
+    count_one(edit @by_input.get_or_insert(assumption.input, 0))
   }
 }
 

@@ -1,13 +1,14 @@
 // What one item's inputs have been like, and so what's worth assuming about them.
+import ./amount { Count, count_one }
 import ./failures { Failures }
 import ./settings { Settings }
 import ./version { Assumption }
 
 // An input has had this kind in each of the latest `length` uses.
-type Streak<Kind: Key + Copy + Owned> { kind: Kind, length: Int }
+type Streak<Kind: Key + Copy + Owned> { kind: Kind, length: Count }
 
 pub type Inputs<Kind: Key + Copy + Owned> {
-  uses: Int = 0,
+  uses: Count = 0,
   // One for each input of the latest use.
   streaks: List<Streak<Kind>> = [],
 }
@@ -17,7 +18,7 @@ pub fn Inputs.new() -> Inputs<Kind> { Inputs {} }
 pub fn Inputs.observe(edit self, kinds: [Kind]) {
   claim @latest_are(kinds)
 
-  @uses += 1
+  count_one(edit @uses)
   @streaks.truncate(kinds.size)
   for input, kind in kinds {
     invariant input <= @streaks.size <= kinds.size
@@ -25,7 +26,7 @@ pub fn Inputs.observe(edit self, kinds: [Kind]) {
     if input == @streaks.size {
       @streaks.push(Streak { kind, length: 1 })
     } else if @streaks[input].kind == kind {
-      @streaks[input].length += 1
+      count_one(edit @streaks[input].length)
     } else {
       @streaks[input] = Streak { kind, length: 1 }
     }
@@ -49,6 +50,9 @@ fn Inputs.is_worth_assuming(
   failures: Failures<Kind>,
   settings: Settings,
 ) -> Bool {
+  require input < @streaks.size
+  claim never panics
+
   streak = @streaks[input]
   streak.length >= settings.stable_uses
     and failures.allow(Assumption { input, kind: streak.kind }, streak.length, settings)
@@ -56,7 +60,7 @@ fn Inputs.is_worth_assuming(
 
 // The size of `proposal`, for the many uses that don't need the list itself.
 pub fn Inputs.proposal_size(self, failures: Failures<Kind>, settings: Settings) -> Size {
-  claim result == @count_worth_assuming(@streaks.size, failures, settings)
+  claim result == @count_proposed(failures, settings)
 
   var size = 0
   for input in 0..@streaks.size {
@@ -77,7 +81,7 @@ pub fn Inputs.proposal(
   }
 
   claim every assumption in result { not failures.rules_out(assumption, 1) }
-  claim result.size == @count_worth_assuming(@streaks.size, failures, settings)
+  claim result.size == @count_proposed(failures, settings)
 
   var assumptions = List<Assumption<Kind>>()
   for input, streak in @streaks {
@@ -101,7 +105,11 @@ pub spec fn Inputs.bear_out(self, assumption: Assumption<Kind>) -> Bool {
   assumption.input < @streaks.size and @streaks[assumption.input].kind == assumption.kind
 }
 
-pub spec fn Inputs.count_worth_assuming(
+pub spec fn Inputs.count_proposed(self, failures: Failures<Kind>, settings: Settings) -> Int {
+  @count_worth_assuming(@streaks.size, failures, settings)
+}
+
+spec fn Inputs.count_worth_assuming(
   self,
   end: Int,
   failures: Failures<Kind>,

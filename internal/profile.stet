@@ -1,7 +1,8 @@
 // All that the policy knows about one item.
+import ./amount { Amount, add_to, savings_over }
 import ./failures { Failures }
 import ./inputs { Inputs }
-import ./settings { Settings }
+import ./settings { Positive, Settings, tier_at }
 import ./version { Assumption, Version }
 
 // A preparation that has been asked for, and hasn't been finished or abandoned.
@@ -17,17 +18,17 @@ pub data Installed<Kind: Key + Copy + Owned> { id: Int, version: Version<Kind>, 
 
 // What the next preparation at one tier is expected to take.
 pub data Estimate {
-  cost: i128,
+  cost: Amount,
   size: Size,
-  // The heat that the item needs before it bids again for room that it was refused.
-  bid_heat: i128 = 0,
+  // The item's heat when it was last refused room for this tier.
+  refused_heat: Amount = 0,
 }
 
 pub type Profile<Kind: Key + Copy + Owned> {
   // The item's recent work.
-  pub readonly heat: i128 = 0,
+  pub readonly heat: Amount = 0,
   // The part of that since the last request, so that no use pays for two preparations.
-  pub readonly credit: i128 = 0,
+  pub readonly credit: Amount = 0,
   pub readonly estimates: List<Estimate>,
   // Whether the user gave any of those, in which case they outlast the item's heat.
   has_given_estimate: Bool = false,
@@ -40,6 +41,10 @@ pub type Profile<Kind: Key + Copy + Owned> {
 pub fn Profile.new(settings: Settings) -> Profile<Kind> {
   estimates = settings.tiers.map(tier => Estimate { cost: tier.cost, size: tier.size })
   Profile { estimates, inputs: Inputs.new(), failures: Failures.new() }
+}
+
+pub fn Profile.estimate(self, tier: Positive) -> edit Estimate {
+  @estimates.get(tier - 1) else panic("an item has an estimate for each tier")
 }
 
 pub fn Profile.tier(self) -> Int { @installed?.version.tier else 0 }
@@ -88,8 +93,8 @@ pub fn Profile.record_use(edit self, kinds: [Kind], work: u32) -> Bool {
 
   claim @credit == old @credit + work and identical(@estimates, old @estimates)
 
-  @heat += work
-  @credit += work
+  add_to(edit @heat, work)
+  add_to(edit @credit, work)
   @inputs.observe(kinds)
   @break_assumptions(assumption => not assumption.holds_for(kinds))
 }
@@ -151,10 +156,11 @@ fn Profile.break_assumptions(edit self, is_broken: pure fn(Assumption<Kind>) -> 
 
 pub fn Profile.cool(edit self) {
   claim @agrees_with(old self) and @credit == old @credit / 2
+  claim @estimates.size == old @estimates.size
 
   @heat /= 2
   @credit /= 2
-  for edit estimate in @estimates { estimate.bid_heat = 0 }
+  for edit estimate in @estimates { estimate.refused_heat = 0 }
 }
 
 // Failures are never forgotten, or an assumption could come back after reaching its limit.
@@ -172,32 +178,46 @@ pub fn Profile.retire(edit self, settings: Settings) {
   self = Profile { ..Profile<Kind>.new(settings), failures: @failures, pending: @pending }
 }
 
-pub fn Profile.set_estimate(edit self, tier: Int, cost: Size, size: Size) {
-  @estimates[tier - 1] = Estimate { cost, size }
+pub fn Profile.set_estimate(edit self, tier: Positive, cost: Size, size: Size) {
+  proved require tier <= @estimates.size
+
+  @estimate(tier) = Estimate { cost, size }
   @has_given_estimate = true
 }
 
 // What the installed version saves over the plain form, for each unit of work.
-fn Profile.saving(self, settings: Settings) -> i128 {
+fn Profile.saving(self, settings: Settings) -> Amount {
+  proved require @tier() <= settings.tiers.size
+
   version = (@installed else return 0).version
-  settings.tiers[version.tier - 1].saving_with(version.assumptions.size)
+  tier_at(settings, version.tier).saving_with(version.assumptions.size)
 }
 
 // What the installed version is expected to save, if the work to come equals the recent work.
-pub fn Profile.worth(self, settings: Settings) -> i128 {
+pub fn Profile.worth(self, settings: Settings) -> Amount {
+  proved require @tier() <= settings.tiers.size
   claim result == @exact_worth(settings)
 
-  @saving(settings) * @heat
+  savings_over(@saving(settings), @heat)
 }
 
-// What another version would save over the installed one, for each unit of work.
-pub fn Profile.gain(self, tier: Int, assumption_count: Size, settings: Settings) -> i128 {
-  settings.tiers[tier - 1].saving_with(assumption_count) - @saving(settings)
+// What another version would save over the installed one, for each unit of work, or 0 if it's no
+// faster.
+pub fn Profile.gain(self, tier: Positive, assumption_count: Size, settings: Settings) -> Amount {
+  proved require @has_tiers_of(settings) and tier <= settings.tiers.size
+
+  max(tier_at(settings, tier).saving_with(assumption_count) - @saving(settings), 0)
 }
 
 // The highest tier up to `highest` that would repay its preparation, and its gain. There's none
 // while a preparation is pending.
-pub fn Profile.best_offer(self, highest: Int, settings: Settings) -> (Int, i128)? {
+pub fn Profile.best_offer(self, highest: Int, settings: Settings) -> (Positive, Amount)? {
+  proved require @has_tiers_of(settings) and highest <= settings.tiers.size
+  claim if result is some((tier, _)) { tier <= highest }
+  claim if result is some((tier, gain)) {
+    gain == @next_gain(tier, settings) and @is_due(tier, settings)
+  }
+
   if @pending is not none { return none }
   for tier in reverse max(@tier(), 1)..=highest {
     if @repaying_gain(tier, settings) is some(gain) { return (tier, gain) }
@@ -207,26 +227,38 @@ pub fn Profile.best_offer(self, highest: Int, settings: Settings) -> (Int, i128)
 }
 
 // The gain of `next_version`, if the work since the last request would have repaid preparing it.
-fn Profile.repaying_gain(self, tier: Int, settings: Settings) -> i128? {
-  specializes = settings.tiers[tier - 1].specializes()
+fn Profile.repaying_gain(self, tier: Positive, settings: Settings) -> Amount? {
+  proved require @has_tiers_of(settings) and tier <= settings.tiers.size
+
+  claim (result is not none) == @would_repay(tier, settings)
+  claim if result is some(gain) { gain == @next_gain(tier, settings) }
+
+  specializes = tier_at(settings, tier).specializes()
   if specializes and not @inputs.are_known(settings) { return none }
   assumption_count = if specializes { @inputs.proposal_size(@failures, settings) } else { 0 }
   gain = @gain(tier, assumption_count, settings)
-  if gain > 0 and gain * @credit >= @estimates[tier - 1].cost { gain } else { none }
+  if gain > 0 and savings_over(gain, @credit) >= @estimate(tier).cost { gain } else { none }
 }
 
 // The version that the item would get at this tier.
-pub fn Profile.next_version(self, tier: Int, settings: Settings) -> Version<Kind> {
-  specializes = settings.tiers[tier - 1].specializes()
+pub fn Profile.next_version(self, tier: Positive, settings: Settings) -> Version<Kind> {
+  proved require tier <= settings.tiers.size
+
+  specializes = tier_at(settings, tier).specializes()
   Version {
     tier,
     assumptions: if specializes { @inputs.proposal(@failures, settings) } else { [] },
   }
 }
 
-// A bid can look at every installed version, so one that lost isn't repeated on each use.
-pub fn Profile.postpone_bid(edit self, tier: Int) {
-  @estimates[tier - 1].bid_heat = @heat + @heat / 8
+// A bid can look at every installed version, so one that lost isn't repeated until the item is an
+// eighth hotter.
+pub fn Estimate.allows_bid(self, heat: Amount) -> Bool { heat - @refused_heat >= @refused_heat / 8 }
+
+pub fn Profile.postpone_bid(edit self, tier: Positive) {
+  proved require tier <= @estimates.size
+
+  @estimate(tier).refused_heat = @heat
 }
 
 pub fn Profile.begin(edit self, id: Int, take version: Version<Kind>) {
@@ -234,15 +266,19 @@ pub fn Profile.begin(edit self, id: Int, take version: Version<Kind>) {
   @credit = 0
 }
 
-pub fn Profile.finish(edit self, tier: Int, cost: Size, size: Size) {
+pub fn Profile.finish(edit self, tier: Positive, cost: Size, size: Size) {
+  proved require tier <= @estimates.size
+
   @pending = none
-  @estimates[tier - 1] = Estimate { cost, size }
+  @estimate(tier) = Estimate { cost, size }
 }
 
 // What was wasted is added to the tier's price, so a tier that keeps failing is tried ever less.
-pub fn Profile.abandon(edit self, tier: Int, wasted: Size) {
+pub fn Profile.abandon(edit self, tier: Positive, wasted: Size) {
+  proved require tier <= @estimates.size
+
   @pending = none
-  @estimates[tier - 1].cost += wasted
+  add_to(edit @estimate(tier).cost, wasted)
 }
 
 pub fn Profile.install(edit self, take installed: Installed<Kind>) {
@@ -252,10 +288,40 @@ pub fn Profile.install(edit self, take installed: Installed<Kind>) {
 
 pub fn Profile.uninstall(edit self) -> ignorable Installed<Kind>? { @installed.take() }
 
-pub spec fn Profile.exact_worth(self, settings: Settings) -> Int {
+// Whether the item's versions and estimates are for the tiers that these settings have.
+pub spec fn Profile.has_tiers_of(self, settings: Settings) -> Bool {
+  @estimates.size == settings.tiers.size
+    and @tier() <= settings.tiers.size
+    and (@pending?.version.tier else 0) <= settings.tiers.size
+}
+
+spec fn Profile.exact_saving(self, settings: Settings) -> Int {
   version = @installed?.version else return 0
   tier = settings.tiers.get(version.tier - 1) else return 0
-  (tier.saving + tier.saving_per_assumption * version.assumptions.size) * @heat
+  tier.saving + tier.saving_per_assumption * version.assumptions.size
+}
+
+pub spec fn Profile.exact_worth(self, settings: Settings) -> Int { @exact_saving(settings) * @heat }
+
+// What `next_version` would save over the installed one, for each unit of work.
+pub spec fn Profile.next_gain(self, tier: Int, settings: Settings) -> Int {
+  next = settings.tiers.get(tier - 1) else return 0
+  assumption_count = @inputs.count_proposed(@failures, settings)
+  next.saving + next.saving_per_assumption * assumption_count - @exact_saving(settings)
+}
+
+spec fn Profile.would_repay(self, tier: Int, settings: Settings) -> Bool {
+  next = settings.tiers.get(tier - 1) else return false
+  estimate = @estimates.get(tier - 1) else return false
+  gain = @next_gain(tier, settings)
+  (not next.specializes() or @inputs.are_known(settings))
+    and gain > 0
+    and gain * @credit >= estimate.cost
+}
+
+// Whether the item has earned a version at this tier, if there's room for it.
+pub spec fn Profile.is_due(self, tier: Int, settings: Settings) -> Bool {
+  @pending is none and tier >= max(@tier(), 1) and @would_repay(tier, settings)
 }
 
 // Whether a change left alone all that the policy's rules are about.

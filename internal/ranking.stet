@@ -4,10 +4,11 @@
 // A use doesn't update the ranking, which would slow every one down. Uses only add to a version's
 // worth, so a rank that's out of date is too low, and is corrected when it comes to the front.
 // Cooling lowers every worth, so the ranking has to be rebuilt after it.
+import ./amount { Amount }
 import ./profile { Profile }
 import ./settings { Settings }
 
-type Rank<Item: Key + Copy + Owned> { item: Item, id: Int, worth: i128, size: Size }
+type Rank<Item: Key + Copy + Owned> { item: Item, id: Int, worth: Amount, size: Size }
 
 fn Rank.density(self) -> F64 { F64(@worth) / F64(@size) }
 
@@ -21,6 +22,8 @@ fn rank_of<Item: Key + Copy + Owned, Kind: Key + Copy + Owned>(
   known: Profile<Kind>,
   settings: Settings,
 ) -> Rank<Item>? {
+  proved require known.has_tiers_of(settings)
+
   installed = try known.installed
   if installed.size == 0 { return none }
   Rank { item, id: installed.id, worth: known.worth(settings), size: installed.size }
@@ -35,6 +38,8 @@ pub fn Ranking.of<Item: Key + Copy + Owned, Kind: Key + Copy + Owned>(
   profiles: Map<Item, Profile<Kind>>,
   settings: Settings,
 ) -> Ranking<Item> {
+  proved require every _, known in profiles { known.has_tiers_of(settings) }
+
   ranks = profiles.filter_map((item, known) => rank_of(item, known, settings))
   Ranking { ranks: Heap.of(ranks, goes_first) }
 }
@@ -46,6 +51,8 @@ pub fn Ranking.add<Item: Key + Copy + Owned, Kind: Key + Copy + Owned>(
   known: Profile<Kind>,
   settings: Settings,
 ) {
+  proved require known.has_tiers_of(settings)
+
   if rank_of(item, known, settings) is some(rank) { @ranks.push(rank, goes_first) }
 }
 
@@ -60,6 +67,8 @@ pub fn Ranking.victims<Item: Key + Copy + Owned, Kind: Key + Copy + Owned>(
   profiles: Map<Item, Profile<Kind>>,
   settings: Settings,
 ) -> List<Item>? {
+  proved require every _, known in profiles { known.has_tiers_of(settings) }
+
   // The budget relies on these, and they hold whatever is in the ranking.
   claim if result is some(items) {
     size_of(items, profiles) >= bid.room
@@ -68,23 +77,23 @@ pub fn Ranking.victims<Item: Key + Copy + Owned, Kind: Key + Copy + Owned>(
       and every item in items { (profiles.get(item)?.size() else 0) > 0 }
   }
 
-  var popped = List<Rank<Item>>(), victims = Set<Item>(), freed = 0, lost: i128 = 0
-  while freed < bid.room and lost < bid.worth {
+  var popped = List<Rank<Item>>(), victims = Set<Item>(), missing = bid.room, margin = bid.worth
+  while missing > 0 and margin > 0 {
     decreases @ranks.size
-    invariant freed == size_of(victims.keys(), profiles) and not victims.has(bid.item)
+    invariant bid.room - missing == size_of(victims.keys(), profiles) and not victims.has(bid.item)
     invariant every item in victims.keys() { (profiles.get(item)?.size() else 0) > 0 }
 
     rank = @pop(profiles, settings) else break
     if rank.item != bid.item and victims.add(rank.item) {
-      freed += rank.size
-      lost += rank.worth
+      missing -= rank.size
+      margin -= rank.worth
     }
 
     popped.push(rank)
   }
 
   for rank in take popped { @ranks.push(rank, goes_first) }
-  if freed >= bid.room and lost < bid.worth { victims.keys() } else { none }
+  if missing <= 0 and margin > 0 { victims.keys() } else { none }
 }
 
 // Takes out the first rank, as things stand now.
@@ -93,6 +102,7 @@ fn Ranking.pop<Item: Key + Copy + Owned, Kind: Key + Copy + Owned>(
   profiles: Map<Item, Profile<Kind>>,
   settings: Settings,
 ) -> Rank<Item>? {
+  proved require every _, known in profiles { known.has_tiers_of(settings) }
   claim if result is some(rank) {
     profiles.get(rank.item)?.size() == rank.size and rank.size > 0
   }

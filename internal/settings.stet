@@ -34,3 +34,9 @@ pub data Settings {
   // Each time this many uses have been reported, of all items together, past work counts for half.
   half_life: Positive = 100_000,
 }
+
+pub fn tier_at(settings: Settings, tier: Positive) -> Tier {
+  proved require tier <= settings.tiers.size
+
+  settings.tiers.get(tier - 1) else panic("a version has one of the settings' tiers")
+}
