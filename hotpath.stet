@@ -103,6 +103,12 @@ pub type Policy<Item: Key + Copy + Owned, Kind: Key + Copy + Owned> {
   claim every pub method except [record_use, record_break, retire, finish] {
     @keeps_versions(old self)
   }
+  // Only a use adds work or lets it fade, and only `retire` clears it.
+  claim every pub method except [record_use, retire] { @keeps_all_work(old self) }
+  // Only these calls change an estimate, and each one's own claims say how.
+  claim every pub method except [record_use, finish, abandon, retire, set_estimate] {
+    @keeps_all_estimates(old self)
+  }
 
 pub fn Policy.new(take settings: Settings) -> Policy<Item, Kind> {
   claim result.settings == old settings and result.item_count() == 0
@@ -208,7 +214,24 @@ pub fn Policy.record_use(
       @installed(item),
       (old self).credit(item) + work,
       (old self).price(item, request.version.tier),
-    ) and @credit(item) == 0
+    )
+  }
+
+  // The work goes to this item alone. A request spends all of its credit, so no use pays twice.
+  claim @uses == old @uses + 1
+  claim every other: Item {
+    added = if other == item { work } else { 0 }
+    is_spent = other == item and result.request is not none
+    @heat(other) == @faded((old self).heat(other) + added)
+      and @credit(other) == if is_spent { 0 } else { @faded((old self).credit(other) + added) }
+  }
+
+  // An estimate is only lost with an item that has gone cold, and never if the user gave it.
+  claim every other: Item {
+    @keeps_estimates(old self, other)
+      or (@has_first_guesses(other)
+        and @heat(other) == 0
+        and not (old self).has_given_estimate(other))
   }
 
   count_one(edit @uses)
@@ -231,6 +254,14 @@ pub fn Policy.record_use(
     )
   }
 
+  // Saying these before the cooling makes the proof much quicker.
+  prove every other: Item {
+    added = if other == item { work } else { 0 }
+    is_spent = other == item and request is not none
+    @heat(other) == (old self).heat(other) + added
+      and @credit(other) == if is_spent { 0 } else { (old self).credit(other) + added }
+  }
+
   if @uses % @settings.half_life == 0 { @cool() }
   prove identical(@installed(item), running)
   Advice { tier, is_demoted, request }
@@ -240,11 +271,13 @@ pub fn Policy.record_use(
 fn Policy.cool(edit self) {
   claim every item: Item {
     if @profiles.get(item) is some(now) {
-      (old @profiles).get(item) is some(was)
-        and now.agrees_with(was)
-        and (was.credit != 0 or now.credit == 0)
+      (old @profiles).get(item) is some(was) and now.is_cooled(was)
     } else if (old @profiles).get(item) is some(was) {
-      was.installed is none and was.pending is none and was.failures.is_empty()
+      was.credit <= was.heat <= 1
+        and was.installed is none
+        and was.pending is none
+        and was.failures.is_empty()
+        and not was.has_given_estimate
     }
   }
 
@@ -252,8 +285,7 @@ fn Policy.cool(edit self) {
     invariant every item: Item {
       if (old @profiles).get(item) is some(was) {
         @profiles.get(item) is some(now)
-          and now.agrees_with(was)
-          and (was.credit != 0 or now.credit == 0)
+          and if _rest.has(item) { identical(now, was) } else { now.is_cooled(was) }
       } else {
         not @profiles.has(item)
       }
@@ -274,6 +306,9 @@ fn Policy.promote(edit self, item: read Item) -> Request<Item, Kind>? {
   claim @changes_only(old self, item)
   claim identical(@profiles[item].installed, was.installed)
     and identical(@profiles[item].failures, was.failures)
+    and @profiles[item].has_estimates_of(was)
+    and @profiles[item].heat == was.heat
+    and @profiles[item].credit == if result is none { was.credit } else { 0 }
   claim if result is some(request) {
     was.pending is none
       and request.item == item
@@ -298,15 +333,13 @@ fn Policy.promote(edit self, item: read Item) -> Request<Item, Kind>? {
       was.installed?.version,
       was.credit,
       (old self).price(item, request.version.tier),
-    ) and @credit(item) == 0
+    )
   }
 
   var highest = @settings.tiers.size
   while highest > 0 {
     invariant highest <= @settings.tiers.size
-    invariant @changes_only(old self, item) and @profiles[item].agrees_with(was)
-    invariant identical(@profiles[item].inputs, was.inputs) and @profiles[item].credit == was.credit
-    invariant every tier: Int { @price(item, tier) == (old self).price(item, tier) }
+    invariant @changes_only(old self, item) and @profiles[item].has_only_lost_bids_since(was)
 
     (tier, gain) = try profile_of(@profiles, item).best_offer(highest, @settings)
     prove gain > 0 and gain * was.credit >= (old self).price(item, tier)
@@ -336,9 +369,7 @@ fn Policy.promote(edit self, item: read Item) -> Request<Item, Kind>? {
 fn Policy.expects_room(edit self, item: read Item, tier: Positive, gain: Amount) -> Bool {
   proved require @profiles.has(item) and tier <= @settings.tiers.size
   spec was = old @profiles[item]
-  claim @changes_only(old self, item) and @profiles[item].agrees_with(was)
-  claim identical(@profiles[item].inputs, was.inputs) and @profiles[item].credit == was.credit
-  claim every each: Int { @price(item, each) == (old self).price(item, each) }
+  claim @changes_only(old self, item) and @profiles[item].has_only_lost_bids_since(was)
 
   estimate = profile_of(@profiles, item).estimate(tier)
   room = @shortfall(item, estimate.size)
@@ -391,6 +422,13 @@ pub fn Policy.finish(
       and evicted.all_distinct(other => other)
       and every other in evicted { (old self).installed_size(other) > 0 }
   }
+
+  // What's reported becomes the item's estimate for that tier, whatever the outcome.
+  claim if succeeds {
+    @revises_estimate(old self, request.item, request.version.tier, cost, size)
+  }
+
+  claim @has_given_estimate(request.item) == (old self).has_given_estimate(request.item)
 
   is_stale = @pending_for(request)?.is_stale else fail NotPending {}
   Request { item, version, id } = request
@@ -445,7 +483,21 @@ fn Policy.make_room(edit self, item: read Item, version: Version<Kind>, size: Si
 pub fn Policy.abandon(edit self, request: Request<Item, Kind>, cost: Size = 0) fails NotPending {
   claim never panics except [add_to]
   claim fails == not (old self).is_pending(request)
+  claim if fails { identical(self, old self) }
   claim @answers_only(old self, request)
+  claim if succeeds {
+    tier = request.version.tier
+    price = (old self).price(request.item, tier) + cost
+    @revises_estimate(
+      old self,
+      request.item,
+      tier,
+      price,
+      (old self).expected_size(request.item, tier),
+    )
+  }
+
+  claim @has_given_estimate(request.item) == (old self).has_given_estimate(request.item)
 
   if not @is_pending(request) { fail NotPending {} }
   profile_of(edit @profiles, request.item).abandon(request.version.tier, cost)
@@ -515,6 +567,11 @@ pub fn Policy.retire(edit self, item: read Item) {
     @is_wanted(request) == ((old self).is_wanted(request) and request.item != item)
   }
 
+  claim @heat(item) == 0 and @credit(item) == 0 and @has_first_guesses(item)
+  claim @uses == old @uses and every other: Item {
+    other == item or (@keeps_work(old self, other) and @keeps_estimates(old self, other))
+  }
+
   edit known = @profiles.get(item) else return
   resize(edit @total_size, known.size(), 0)
   known.retire(@settings)
@@ -525,6 +582,12 @@ pub fn Policy.retire(edit self, item: read Item) {
 pub fn Policy.set_estimate(edit self, item: read Item, tier: Int, cost: Size, size: Size)
     fails NoSuchTier {
   claim never panics
+  claim fails == not (1 <= tier <= @settings.tiers.size)
+  claim if fails {
+    identical(self, old self)
+  } else {
+    @revises_estimate(old self, item, tier, cost, size) and @has_given_estimate(item)
+  }
 
   if not (1 <= tier <= @settings.tiers.size) { fail NoSuchTier { tier } }
   @profiles.get_or_insert_by(item, () => Profile.new(@settings)).set_estimate(tier, cost, size)
@@ -637,13 +700,82 @@ spec fn Policy.keeps_retreats(self, before: Policy<Item, Kind>) -> Bool {
   }
 }
 
+// An item's recent work.
+spec fn Policy.heat(self, item: read Item) -> Int { @profiles.get(item)?.heat else 0 }
+
+// The part of that since its last request.
 spec fn Policy.credit(self, item: read Item) -> Int { @profiles.get(item)?.credit else 0 }
+
+// What this much work counts for after the latest use, which may have ended a half-life.
+spec fn Policy.faded(self, work: Int) -> Int {
+  if @uses % @settings.half_life == 0 { work / 2 } else { work }
+}
+
+spec fn Policy.keeps_work(self, before: Policy<Item, Kind>, item: read Item) -> Bool {
+  @heat(item) == before.heat(item) and @credit(item) == before.credit(item)
+}
+
+spec fn Policy.keeps_all_work(self, before: Policy<Item, Kind>) -> Bool {
+  @uses == before.uses and every item: Item { @keeps_work(before, item) }
+}
 
 // What an item's next preparation at a tier is expected to cost.
 spec fn Policy.price(self, item: read Item, tier: Int) -> Int {
   if tier < 1 { return 0 }
   known = @profiles.get(item) else return @settings.tiers.get(tier - 1)?.cost else 0
   known.estimates.get(tier - 1)?.cost else 0
+}
+
+spec fn Policy.expected_size(self, item: read Item, tier: Int) -> Int {
+  if tier < 1 { return 0 }
+  known = @profiles.get(item) else return @settings.tiers.get(tier - 1)?.size else 0
+  known.estimates.get(tier - 1)?.size else 0
+}
+
+spec fn Policy.has_given_estimate(self, item: read Item) -> Bool {
+  @profiles.get(item) is some(known) and known.has_given_estimate
+}
+
+spec fn Policy.expects(self, item: read Item, tier: Int, cost: Int, size: Int) -> Bool {
+  @price(item, tier) == cost and @expected_size(item, tier) == size
+}
+
+// Whether an item's estimates are the tiers' own figures.
+spec fn Policy.has_first_guesses(self, item: read Item) -> Bool {
+  not @has_given_estimate(item)
+    and every at, tier in @settings.tiers { @expects(item, at + 1, tier.cost, tier.size) }
+}
+
+spec fn Policy.keeps_estimate(
+  self,
+  before: Policy<Item, Kind>,
+  item: read Item,
+  tier: Int,
+) -> Bool {
+  @expects(item, tier, before.price(item, tier), before.expected_size(item, tier))
+}
+
+spec fn Policy.keeps_estimates(self, before: Policy<Item, Kind>, item: read Item) -> Bool {
+  @has_given_estimate(item) == before.has_given_estimate(item)
+    and every tier: Int { @keeps_estimate(before, item, tier) }
+}
+
+spec fn Policy.keeps_all_estimates(self, before: Policy<Item, Kind>) -> Bool {
+  every item: Item { @keeps_estimates(before, item) }
+}
+
+// Whether one estimate is now this, and all the others are as they were.
+spec fn Policy.revises_estimate(
+  self,
+  before: Policy<Item, Kind>,
+  item: read Item,
+  tier: Int,
+  cost: Int,
+  size: Int,
+) -> Bool {
+  @expects(item, tier, cost, size)
+    and (every other: Int { other == tier or @keeps_estimate(before, item, other) })
+    and every other: Item { other == item or @keeps_estimates(before, other) }
 }
 
 spec fn saving<Kind: Key + Copy + Owned>(settings: Settings, version: Version<Kind>?) -> Int {
@@ -717,6 +849,9 @@ spec fn Policy.evicts_only(self, before: Policy<Item, Kind>, victims: [Item]) ->
       @profiles.get(item) is some(now)
         and identical(now.pending, was.pending)
         and identical(now.failures, was.failures)
+        and identical(now.estimates, was.estimates)
+        and (now.heat, now.credit) == (was.heat, was.credit)
+        and now.has_given_estimate == was.has_given_estimate
         and identical(now.installed, if victims.has(item) { none } else { was.installed })
     } else {
       not @profiles.has(item)

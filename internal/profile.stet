@@ -31,12 +31,13 @@ pub type Profile<Kind: Key + Copy + Owned> {
   pub readonly credit: Amount = 0,
   pub readonly estimates: List<Estimate>,
   // Whether the user gave any of those, in which case they outlast the item's heat.
-  has_given_estimate: Bool = false,
+  pub readonly has_given_estimate: Bool = false,
   pub readonly inputs: Inputs<Kind>,
   pub readonly failures: Failures<Kind>,
   pub readonly installed: Installed<Kind>? = none,
   pub readonly pending: Pending<Kind>? = none,
 }
+  claim @credit <= @heat
 
 pub fn Profile.new(settings: Settings) -> Profile<Kind> {
   estimates = settings.tiers.map(tier => Estimate { cost: tier.cost, size: tier.size })
@@ -91,7 +92,8 @@ pub fn Profile.record_use(edit self, kinds: [Kind], work: u32) -> Bool {
     }
   }
 
-  claim @credit == old @credit + work and identical(@estimates, old @estimates)
+  claim @heat == old @heat + work and @credit == old @credit + work
+  claim identical(@estimates, old @estimates) and @has_given_estimate == old @has_given_estimate
 
   add_to(edit @heat, work)
   add_to(edit @credit, work)
@@ -155,8 +157,7 @@ fn Profile.break_assumptions(edit self, is_broken: pure fn(Assumption<Kind>) -> 
 }
 
 pub fn Profile.cool(edit self) {
-  claim @agrees_with(old self) and @credit == old @credit / 2
-  claim @estimates.size == old @estimates.size
+  claim @is_cooled(old self)
 
   @heat /= 2
   @credit /= 2
@@ -324,11 +325,32 @@ pub spec fn Profile.is_due(self, tier: Int, settings: Settings) -> Bool {
   @pending is none and tier >= max(@tier(), 1) and @would_repay(tier, settings)
 }
 
-// Whether a change left alone all that the policy's rules are about.
+pub spec fn Profile.is_cooled(self, before: Profile<Kind>) -> Bool {
+  @agrees_with(before) and @heat == before.heat / 2 and @credit == before.credit / 2
+}
+
+// Whether a change left alone the item's versions, failures and estimates.
 pub spec fn Profile.agrees_with(self, before: Profile<Kind>) -> Bool {
   identical(@installed, before.installed)
     and identical(@pending, before.pending)
     and identical(@failures, before.failures)
+    and @has_estimates_of(before)
+}
+
+// Whether nothing has changed but the record of which bids were lost.
+pub spec fn Profile.has_only_lost_bids_since(self, before: Profile<Kind>) -> Bool {
+  @agrees_with(before)
+    and identical(@inputs, before.inputs)
+    and @heat == before.heat
+    and @credit == before.credit
+}
+
+pub spec fn Profile.has_estimates_of(self, before: Profile<Kind>) -> Bool {
+  @has_given_estimate == before.has_given_estimate
+    and @estimates.size == before.estimates.size
+    and every at, estimate in @estimates {
+      estimate.cost == before.estimates[at].cost and estimate.size == before.estimates[at].size
+    }
 }
 
 // Whether the installed version has an assumption, or a preparation that's still wanted does.
