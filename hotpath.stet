@@ -217,6 +217,23 @@ pub fn Policy.record_use(
     )
   }
 
+  // A tier that has been earned without any assumptions, and fits, is asked for, or a higher one
+  // is.
+  claim every tier: Int {
+    if not (old self).has_pending(item)
+        and (old self).is_ready_for(item, tier)
+        and is_earned(
+          @settings,
+          tier,
+          @installed(item),
+          (old self).credit(item) + work,
+          (old self).price(item, tier),
+        )
+        and @fits(item, (old self).expected_size(item, tier)) {
+      result.request is some(request) and request.version.tier >= tier
+    }
+  }
+
   // The work goes to this item alone. A request spends all of its credit, so no use pays twice.
   claim @uses == old @uses + 1
   claim every other: Item {
@@ -243,6 +260,26 @@ pub fn Policy.record_use(
   prove @credit(item) == (old self).credit(item) + work
   prove every each: Int { @price(item, each) == (old self).price(item, each) }
   spec running = @installed(item)
+  prove every each: Int {
+    if not (old self).has_pending(item)
+        and (old self).is_ready_for(item, each)
+        and is_earned(
+          @settings,
+          each,
+          running,
+          (old self).credit(item) + work,
+          (old self).price(item, each),
+        ) {
+      @profiles[item].is_due(each, @settings)
+    }
+  } by {
+    earned_is_due(@profiles[item], each, @settings)
+  }
+
+  prove every each: Int {
+    @expected_size(item, each) == (old self).expected_size(item, each)
+  }
+
   request = @promote(item)
   prove if request is some(asked) {
     is_repaid(
@@ -303,7 +340,13 @@ fn Policy.cool(edit self) {
 fn Policy.promote(edit self, item: read Item) -> Request<Item, Kind>? {
   proved require @profiles.has(item)
   spec was = old @profiles[item]
-  claim @changes_only(old self, item)
+  claim @changes_only(old self, item) and @total_size == old @total_size
+  claim every tier: Int {
+    if was.is_due(tier, @settings) and (old self).fits(item, (old self).expected_size(item, tier)) {
+      result is some(request) and request.version.tier >= tier
+    }
+  }
+
   claim identical(@profiles[item].installed, was.installed)
     and identical(@profiles[item].failures, was.failures)
     and @profiles[item].has_estimates_of(was)
@@ -339,7 +382,17 @@ fn Policy.promote(edit self, item: read Item) -> Request<Item, Kind>? {
   var highest = @settings.tiers.size
   while highest > 0 {
     invariant highest <= @settings.tiers.size
+    invariant every tier: Int {
+      if tier > highest and was.is_due(tier, @settings) {
+        not (old self).fits(item, (old self).expected_size(item, tier))
+      }
+    }
+
     invariant @changes_only(old self, item) and @profiles[item].has_only_lost_bids_since(was)
+
+    prove every each: Int {
+      @profiles[item].is_due(each, @settings) == was.is_due(each, @settings)
+    }
 
     (tier, gain) = try profile_of(@profiles, item).best_offer(highest, @settings)
     prove gain > 0 and gain * was.credit >= (old self).price(item, tier)
@@ -370,6 +423,7 @@ fn Policy.expects_room(edit self, item: read Item, tier: Positive, gain: Amount)
   proved require @profiles.has(item) and tier <= @settings.tiers.size
   spec was = old @profiles[item]
   claim @changes_only(old self, item) and @profiles[item].has_only_lost_bids_since(was)
+  claim result or not (old self).fits(item, (old self).expected_size(item, tier))
 
   estimate = profile_of(@profiles, item).estimate(tier)
   room = @shortfall(item, estimate.size)
@@ -423,6 +477,15 @@ pub fn Policy.finish(
       and every other in evicted { (old self).installed_size(other) > 0 }
   }
 
+  // A version that fits is installed, and one that doesn't evicts no more than it has to.
+  claim if (old self).is_wanted(request) and (old self).fits(request.item, size) {
+    succeeds and result is :installed(evicted) and evicted.is_empty()
+  }
+
+  claim if succeeds and result is :installed(evicted) and evicted.last() is some(last) {
+    @total_size + (old self).installed_size(last) > @settings.size_budget
+  }
+
   // What's reported becomes the item's estimate for that tier, whatever the outcome.
   claim if succeeds {
     @revises_estimate(old self, request.item, request.version.tier, cost, size)
@@ -448,6 +511,11 @@ pub fn Policy.finish(
 fn Policy.make_room(edit self, item: read Item, version: Version<Kind>, size: Size) -> List<Item>? {
   proved require @profiles.has(item) and version.tier <= @settings.tiers.size
   claim if result is not none { @shortfall(item, size) <= 0 }
+  claim if (old self).fits(item, size) { result is some(victims) and victims.is_empty() }
+  claim if result is some(victims) and victims.last() is some(last) {
+    @shortfall(item, size) + (old self).installed_size(last) > 0
+  }
+
   claim if result is some(victims) {
     not victims.has(item)
       and victims.all_distinct(victim => victim)
@@ -794,6 +862,51 @@ spec fn is_repaid<Kind: Key + Copy + Owned>(
   opaque
   gain = saving(settings, next) - saving(settings, installed)
   gain > 0 and gain * work >= cost
+}
+
+// Whether this tier, at or above the installed one, would repay its cost even with no assumptions.
+spec fn is_earned<Kind: Key + Copy + Owned>(
+  settings: Settings,
+  tier: Int,
+  installed: Version<Kind>?,
+  work: Int,
+  cost: Int,
+) -> Bool {
+  opaque
+  next = settings.tiers.get(tier - 1) else return false
+  gain = next.saving - saving(settings, installed)
+  tier >= (installed?.tier else 0) and gain > 0 and gain * work >= cost
+}
+
+// Assumptions only add to a tier's gain.
+proof fn earned_is_due<Kind: Key + Copy + Owned>(
+  known: Profile<Kind>,
+  tier: Int,
+  settings: Settings,
+) {
+  claim if known.pending is none
+      and settings.tiers.get(tier - 1) is some(next)
+      and (not next.specializes() or known.inputs.are_known(settings))
+      and known.estimates.get(tier - 1) is some(estimate)
+      and is_earned(settings, tier, known.installed?.version, known.credit, estimate.cost) {
+    known.is_due(tier, settings)
+  }
+}
+
+// Whether the item's next use makes as many as this tier waits for.
+spec fn Policy.is_ready_for(self, item: read Item, tier: Int) -> Bool {
+  next = @settings.tiers.get(tier - 1) else return false
+  next.saving_per_assumption == 0
+    or (@profiles.get(item)?.inputs.uses else 0) + 1 >= @settings.stable_uses
+}
+
+// Whether a version of this size could replace the item's own with nothing evicted.
+spec fn Policy.fits(self, item: read Item, size: Int) -> Bool {
+  @total_size - @installed_size(item) + size <= @settings.size_budget
+}
+
+spec fn Policy.has_pending(self, item: read Item) -> Bool {
+  @profiles.get(item) is some(known) and known.pending is not none
 }
 
 spec fn Policy.keeps_pending(self, before: Policy<Item, Kind>) -> Bool {

@@ -8,7 +8,7 @@ import ./version { Assumption }
 type Streak<Kind: Key + Copy + Owned> { kind: Kind, length: Count }
 
 pub type Inputs<Kind: Key + Copy + Owned> {
-  uses: Count = 0,
+  pub readonly uses: Count = 0,
   // One for each input of the latest use.
   streaks: List<Streak<Kind>> = [],
 }
@@ -16,7 +16,7 @@ pub type Inputs<Kind: Key + Copy + Owned> {
 pub fn Inputs.new() -> Inputs<Kind> { Inputs {} }
 
 pub fn Inputs.observe(edit self, kinds: [Kind]) {
-  claim @latest_are(kinds)
+  claim @latest_are(kinds) and @uses == old @uses + 1
 
   count_one(edit @uses)
   @streaks.truncate(kinds.size)

@@ -54,7 +54,7 @@ pub fn Profile.size(self) -> Size { @installed?.size else 0 }
 
 // Takes in one use, and returns whether it cost the item its installed version.
 pub fn Profile.record_use(edit self, kinds: [Kind], work: u32) -> Bool {
-  claim @inputs.latest_are(kinds)
+  claim @inputs.latest_are(kinds) and @inputs.uses == old @inputs.uses + 1
   claim result == (old @installed is some(installed) and not installed.version.holds_for(kinds))
   claim identical(@installed, if result { none } else { old @installed })
   claim if old @pending is some(was) {
@@ -217,6 +217,10 @@ pub fn Profile.best_offer(self, highest: Int, settings: Settings) -> (Positive, 
   claim if result is some((tier, _)) { tier <= highest }
   claim if result is some((tier, gain)) {
     gain == @next_gain(tier, settings) and @is_due(tier, settings)
+  }
+
+  claim every tier: Int {
+    if tier <= highest and @is_due(tier, settings) { result is some((best, _)) and best >= tier }
   }
 
   if @pending is not none { return none }

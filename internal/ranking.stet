@@ -77,11 +77,18 @@ pub fn Ranking.victims<Item: Key + Copy + Owned, Kind: Key + Copy + Owned>(
       and every item in items { (profiles.get(item)?.size() else 0) > 0 }
   }
 
+  claim if bid.room > 0 and result is some(items) and items.last() is some(last) {
+    size_of(items, profiles) - (profiles.get(last)?.size() else 0) < bid.room
+  }
+
   var popped = List<Rank<Item>>(), victims = Set<Item>(), missing = bid.room, margin = bid.worth
   while missing > 0 and margin > 0 {
     decreases @ranks.size
     invariant bid.room - missing == size_of(victims.keys(), profiles) and not victims.has(bid.item)
     invariant every item in victims.keys() { (profiles.get(item)?.size() else 0) > 0 }
+    invariant if victims.keys().last() is some(last) {
+      missing + (profiles.get(last)?.size() else 0) > 0
+    }
 
     rank = @pop(profiles, settings) else break
     if rank.item != bid.item and victims.add(rank.item) {
