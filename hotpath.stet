@@ -97,6 +97,8 @@ pub type Policy<Item: Key + Copy + Owned, Kind: Key + Copy + Owned> {
   claim every _, known in @profiles { known.keeps_limit(@settings.failure_limit) }
   // What a break rules out stays so, until the item is back at the tier that broke.
   claim every pub method { @keeps_retreats(old self) }
+  // If an upgrade breaks and the installed version doesn't, then that one is more general.
+  claim every _, known in @profiles { known.is_well_founded(@settings) }
   // Nothing but `finish` installs a version.
   claim every pub method except [finish] { @installs_nothing(old self) }
   // Only these calls drop a version, and each one's own claims say how the user learns of that.

@@ -111,6 +111,16 @@ fn has_reached(policy: Policy<Text, Int>, request: Request<Text, Int>) -> Bool {
   policy.installed(request.item) is some(version) and version.tier >= request.version.tier
 }
 
+// An upgrade that can break has all of the installed version's assumptions. So if it breaks alone,
+// what's left running is more general, and it can't outlast a break of the installed version.
+pub proof fn upgrade_is_less_general(policy: Policy<Text, Int>, upgrade: Request<Text, Int>) {
+  require policy.is_wanted(upgrade), not upgrade.version.assumptions.is_empty()
+
+  claim if policy.installed(upgrade.item) is some(version) {
+    every assumption in version.assumptions { upgrade.version.assumptions.has(assumption) }
+  }
+}
+
 // An item never has two different requests pending.
 pub proof fn one_is_pending(
   policy: Policy<Text, Int>,

@@ -1,10 +1,10 @@
 // The assumptions that have failed for one item, and what that rules out.
 import ./amount { Count, count_one }
-import ./settings { Settings }
+import ./settings { Positive, Settings }
 import ./version { Assumption, Version }
 
 // Until the item is back at this tier, its versions may only have these assumptions.
-type Retreat<Kind: Key + Copy + Owned> { tier: Int, allowed: Set<Assumption<Kind>> }
+type Retreat<Kind: Key + Copy + Owned> { tier: Positive, allowed: Set<Assumption<Kind>> }
 
 pub type Failures<Kind: Key + Copy + Owned> {
   by_assumption: Map<Assumption<Kind>, Count> = Map(),
@@ -21,6 +21,8 @@ pub fn Failures.count(self, assumption: Assumption<Kind>) -> Int {
   @by_assumption.get(assumption) else 0
 }
 
+pub fn Failures.count_for_input(self, input: Size) -> Count { @by_input.get(input) else 0 }
+
 // Whether an assumption may be proposed, now that it has held for `streak` uses in a row.
 pub fn Failures.allow(self, assumption: Assumption<Kind>, streak: Int, settings: Settings) -> Bool {
   if @count(assumption) >= settings.failure_limit { return false }
@@ -28,13 +30,18 @@ pub fn Failures.allow(self, assumption: Assumption<Kind>, streak: Int, settings:
 
   // Each failure doubles the wait for the whole input. The limit alone would never stop an input
   // that keeps moving on to new kinds. After 63 doublings, no streak is long enough.
-  doublings = min(@by_input.get(assumption.input) else 0, 63)
+  doublings = min(@count_for_input(assumption.input), 63)
   (streak >> doublings) >= settings.stable_uses
 }
 
 pub fn Failures.add_all(edit self, broken: Set<Assumption<Kind>>) {
   claim every assumption: Assumption<Kind> {
     @count(assumption) == (old self).count(assumption) + if broken.has(assumption) { 1 } else { 0 }
+  }
+
+  claim every input: Size {
+    @count_for_input(input) == (old self).count_for_input(input)
+      or any assumption in broken.keys() { assumption.input == input }
   }
 
   for assumption in broken {
@@ -50,6 +57,10 @@ pub fn Failures.retreat_from(edit self, version: Version<Kind>, broken: Set<Assu
     if broken.has(assumption) or not version.assumptions.has(assumption) {
       @rules_out(assumption, version.tier)
     }
+  }
+
+  claim every assumption in version.assumptions {
+    broken.has(assumption) or (old self).rules_out(assumption, 0) or not @rules_out(assumption, 0)
   }
 
   var allowed = Set<Assumption<Kind>>()

@@ -18,10 +18,19 @@ pub fn Inputs.new() -> Inputs<Kind> { Inputs {} }
 pub fn Inputs.observe(edit self, kinds: [Kind]) {
   claim @latest_are(kinds) and @uses == old @uses + 1
 
+  claim every assumption: Assumption<Kind> {
+    if assumption.holds_for(kinds) { @streak_of(assumption) >= (old self).streak_of(assumption) }
+  }
+
   count_one(edit @uses)
   @streaks.truncate(kinds.size)
   for input, kind in kinds {
     invariant input <= @streaks.size <= kinds.size
+    invariant every at, was in old @streaks {
+      if at < kinds.size and was.kind == kinds[at] {
+        at < @streaks.size and @streaks[at].kind == was.kind and @streaks[at].length >= was.length
+      }
+    }
 
     if input == @streaks.size {
       @streaks.push(Streak { kind, length: 1 })
@@ -35,6 +44,10 @@ pub fn Inputs.observe(edit self, kinds: [Kind]) {
 
 // Starts an input's streak again, if it's of the kind that was assumed.
 pub fn Inputs.interrupt(edit self, assumption: Assumption<Kind>) {
+  claim every other: Assumption<Kind> {
+    other == assumption or @streak_of(other) == (old self).streak_of(other)
+  }
+
   if edit @streaks.get(assumption.input) is some(streak) and streak.kind == assumption.kind {
     streak.length = 0
   }
@@ -81,11 +94,19 @@ pub fn Inputs.proposal(
   }
 
   claim every assumption in result { not failures.rules_out(assumption, 1) }
+  claim every assumption: Assumption<Kind> {
+    result.has(assumption) == @supports(assumption, failures, settings)
+  }
+
   claim result.size == @count_proposed(failures, settings)
 
   var assumptions = List<Assumption<Kind>>()
   for input, streak in @streaks {
     invariant assumptions.size == @count_worth_assuming(input, failures, settings)
+    invariant every assumption: Assumption<Kind> {
+      assumptions.has(assumption)
+        == (assumption.input < input and @supports(assumption, failures, settings))
+    }
 
     if @is_worth_assuming(input, failures, settings) {
       assumptions.push(Assumption { input, kind: streak.kind })
@@ -103,6 +124,22 @@ pub spec fn Inputs.latest_are(self, kinds: [Kind]) -> Bool {
 // Whether an assumption held in the latest use.
 pub spec fn Inputs.bear_out(self, assumption: Assumption<Kind>) -> Bool {
   assumption.input < @streaks.size and @streaks[assumption.input].kind == assumption.kind
+}
+
+// For how many of the latest uses an assumption has held.
+pub spec fn Inputs.streak_of(self, assumption: Assumption<Kind>) -> Count {
+  if @bear_out(assumption) { @streaks[assumption.input].length } else { 0 }
+}
+
+// Whether a version that was asked for now would have this assumption.
+pub spec fn Inputs.supports(
+  self,
+  assumption: Assumption<Kind>,
+  failures: Failures<Kind>,
+  settings: Settings,
+) -> Bool {
+  @streak_of(assumption) >= settings.stable_uses
+    and failures.allow(assumption, @streak_of(assumption), settings)
 }
 
 pub spec fn Inputs.count_proposed(self, failures: Failures<Kind>, settings: Settings) -> Int {

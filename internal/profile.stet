@@ -95,6 +95,10 @@ pub fn Profile.record_use(edit self, kinds: [Kind], work: u32) -> Bool {
   claim @heat == old @heat + work and @credit == old @credit + work
   claim identical(@estimates, old @estimates) and @has_given_estimate == old @has_given_estimate
 
+  claim every settings: Settings {
+    if (old self).is_well_founded(settings) { @is_well_founded(settings) }
+  }
+
   add_to(edit @heat, work)
   add_to(edit @credit, work)
   @inputs.observe(kinds)
@@ -127,6 +131,10 @@ pub fn Profile.record_break(edit self, broken: Assumption<Kind>) -> Bool {
         @failures.rules_out(assumption, was.version.tier)
       }
     }
+  }
+
+  claim every settings: Settings {
+    if (old self).is_well_founded(settings) { @is_well_founded(settings) }
   }
 
   @inputs.interrupt(broken)
@@ -369,5 +377,23 @@ pub spec fn Profile.relies_on(self, assumption: Assumption<Kind>) -> Bool {
 pub spec fn Profile.keeps_limit(self, limit: Int) -> Bool {
   every assumption: Assumption<Kind> {
     @failures.count(assumption) + (if @relies_on(assumption) { 1 } else { 0 }) <= limit
+  }
+}
+
+// Whether all that's relied on would still be proposed, so that an upgrade which has any
+// assumptions has all of the installed version's.
+pub spec fn Profile.is_well_founded(self, settings: Settings) -> Bool {
+  @upgrade_only_adds() and every assumption: Assumption<Kind> {
+    if @relies_on(assumption) { @inputs.supports(assumption, @failures, settings) }
+  }
+}
+
+spec fn Profile.upgrade_only_adds(self) -> Bool {
+  if @installed is some(installed) and @pending is some(pending) and not pending.is_stale {
+    pending.version.assumptions.is_empty() or every assumption in installed.version.assumptions {
+      pending.version.assumptions.has(assumption)
+    }
+  } else {
+    true
   }
 }
