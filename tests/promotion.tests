@@ -70,3 +70,12 @@ test "a preparation that keeps failing is tried ever less often" {
     policy.abandon(request, 100)
   }
 }
+
+test "another policy's request for a different version can't answer for this one's" {
+  var policy = two_tiers(), other = two_tiers()
+  own = policy.record_use("a", [], work: 10).request else panic("that repays tier 1")
+  foreign = other.record_use("a", [], work: 100).request else panic("that repays tier 2")
+  expect policy.finish(foreign, 1, 1) fails NotPending {}
+  expect policy.abandon(foreign) fails NotPending {}
+  expect policy.is_wanted(own)
+}
