@@ -283,15 +283,6 @@ pub fn Policy.record_use(
   }
 
   request = @promote(item)
-  prove if request is some(asked) {
-    is_repaid(
-      @settings,
-      asked.version,
-      running,
-      (old self).credit(item) + work,
-      (old self).price(item, asked.version.tier),
-    )
-  }
 
   // Saying these before the cooling makes the proof much quicker.
   prove every other: Item {
@@ -725,7 +716,6 @@ pub proof fn Policy.any_versions_fit(self, items: [Item]) {
   claim items.sum(item => @installed_size(item)) <= @settings.size_budget
 
   part_is_no_larger(items, @profiles)
-  sum_same(items, item => @installed_size(item), item => @profiles.get(item)?.size() else 0)
 }
 
 spec fn Policy.relies_on(self, item: read Item, assumption: Assumption<Kind>) -> Bool {

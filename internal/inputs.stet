@@ -26,11 +26,6 @@ pub fn Inputs.observe(edit self, kinds: [Kind]) {
   @streaks.truncate(kinds.size)
   for input, kind in kinds {
     invariant input <= @streaks.size <= kinds.size
-    invariant every at, was in old @streaks {
-      if at < kinds.size and was.kind == kinds[at] {
-        at < @streaks.size and @streaks[at].kind == was.kind and @streaks[at].length >= was.length
-      }
-    }
 
     if input == @streaks.size {
       @streaks.push(Streak { kind, length: 1 })

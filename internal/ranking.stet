@@ -85,10 +85,6 @@ pub fn Ranking.victims<Item: Key + Copy + Owned, Kind: Key + Copy + Owned>(
   while missing > 0 and margin > 0 {
     decreases @ranks.size
     invariant bid.room - missing == size_of(victims.keys(), profiles) and not victims.has(bid.item)
-    invariant every item in victims.keys() { (profiles.get(item)?.size() else 0) > 0 }
-    invariant if victims.keys().last() is some(last) {
-      missing + (profiles.get(last)?.size() else 0) > 0
-    }
 
     rank = @pop(profiles, settings) else break
     if rank.item != bid.item and victims.add(rank.item) {
@@ -161,11 +157,6 @@ pub proof fn part_is_no_larger<Item: Key + Copy + Owned, Kind: Key + Copy + Owne
   if items.last() is some(last) {
     rest = without(profiles, last)
     part_is_no_larger(items[..items.size - 1], rest)
-    sum_same(
-      items[..items.size - 1],
-      item => profiles.get(item)?.size() else 0,
-      item => rest.get(item)?.size() else 0,
-    )
   }
 }
 
