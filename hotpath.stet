@@ -8,11 +8,11 @@ pub module
 must only panic explicitly
 must terminate
 
-import ./internal/amount { Amount, Count, add_to, count_one, savings_over }
-import ./internal/profile { Installed, Pending, Profile }
-import ./internal/ranking { Bid, Ranking, part_is_no_larger, size_of }
-import ./internal/settings as config
-import ./internal/version as versions
+import ./amount { Amount, Count, add_to, count_one, savings_over }
+import ./profile { Installed, Pending, Profile }
+import ./ranking { Bid, Ranking, part_is_no_larger, size_of }
+import ./settings as config
+import ./version as versions
 
 pub type Assumption<Kind: Key + Copy + Owned> = versions.Assumption<Kind>
 pub type Positive = config.Positive

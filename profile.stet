@@ -187,7 +187,7 @@ pub fn Profile.retire(edit self, settings: Settings) {
   self = Profile { ..Profile<Kind>.new(settings), failures: @failures, pending: @pending }
 }
 
-pub fn Profile.set_estimate(edit self, tier: Positive, cost: Size, size: Size) {
+internal fn Profile.set_estimate(edit self, tier: Positive, cost: Size, size: Size) {
   proved require tier <= @estimates.size
 
   @estimate(tier) = Estimate { cost, size }
@@ -203,7 +203,7 @@ fn Profile.saving(self, settings: Settings) -> Amount {
 }
 
 // What the installed version is expected to save, if the work to come equals the recent work.
-pub fn Profile.worth(self, settings: Settings) -> Amount {
+internal fn Profile.worth(self, settings: Settings) -> Amount {
   proved require @tier() <= settings.tiers.size
   claim result == @exact_worth(settings)
 
@@ -212,7 +212,12 @@ pub fn Profile.worth(self, settings: Settings) -> Amount {
 
 // What another version would save over the installed one, for each unit of work, or 0 if it's no
 // faster.
-pub fn Profile.gain(self, tier: Positive, assumption_count: Size, settings: Settings) -> Amount {
+internal fn Profile.gain(
+  self,
+  tier: Positive,
+  assumption_count: Size,
+  settings: Settings,
+) -> Amount {
   proved require @has_tiers_of(settings) and tier <= settings.tiers.size
 
   max(tier_at(settings, tier).saving_with(assumption_count) - @saving(settings), 0)
@@ -220,7 +225,7 @@ pub fn Profile.gain(self, tier: Positive, assumption_count: Size, settings: Sett
 
 // The highest tier up to `highest` that would repay its preparation, and its gain. There's none
 // while a preparation is pending.
-pub fn Profile.best_offer(self, highest: Int, settings: Settings) -> (Positive, Amount)? {
+internal fn Profile.best_offer(self, highest: Int, settings: Settings) -> (Positive, Amount)? {
   proved require @has_tiers_of(settings) and highest <= settings.tiers.size
   claim if result is some((tier, _)) { tier <= highest }
   claim if result is some((tier, gain)) {
@@ -254,7 +259,7 @@ fn Profile.repaying_gain(self, tier: Positive, settings: Settings) -> Amount? {
 }
 
 // The version that the item would get at this tier.
-pub fn Profile.next_version(self, tier: Positive, settings: Settings) -> Version<Kind> {
+internal fn Profile.next_version(self, tier: Positive, settings: Settings) -> Version<Kind> {
   proved require tier <= settings.tiers.size
 
   specializes = tier_at(settings, tier).specializes()
@@ -268,7 +273,7 @@ pub fn Profile.next_version(self, tier: Positive, settings: Settings) -> Version
 // eighth hotter.
 pub fn Estimate.allows_bid(self, heat: Amount) -> Bool { heat - @refused_heat >= @refused_heat / 8 }
 
-pub fn Profile.postpone_bid(edit self, tier: Positive) {
+internal fn Profile.postpone_bid(edit self, tier: Positive) {
   proved require tier <= @estimates.size
 
   @estimate(tier).refused_heat = @heat
@@ -279,7 +284,7 @@ pub fn Profile.begin(edit self, id: Int, take version: Version<Kind>) {
   @credit = 0
 }
 
-pub fn Profile.finish(edit self, tier: Positive, cost: Size, size: Size) {
+internal fn Profile.finish(edit self, tier: Positive, cost: Size, size: Size) {
   proved require tier <= @estimates.size
 
   @pending = none
@@ -287,7 +292,7 @@ pub fn Profile.finish(edit self, tier: Positive, cost: Size, size: Size) {
 }
 
 // What was wasted is added to the tier's price, so a tier that keeps failing is tried ever less.
-pub fn Profile.abandon(edit self, tier: Positive, wasted: Size) {
+internal fn Profile.abandon(edit self, tier: Positive, wasted: Size) {
   proved require tier <= @estimates.size
 
   @pending = none

@@ -34,7 +34,7 @@ pub type Ranking<Item: Key + Copy + Owned> { ranks: Heap<Rank<Item>> }
 
 pub fn Ranking.new() -> Ranking<Item> { Ranking { ranks: Heap() } }
 
-pub fn Ranking.of<Item: Key + Copy + Owned, Kind: Key + Copy + Owned>(
+internal fn Ranking.of<Item: Key + Copy + Owned, Kind: Key + Copy + Owned>(
   profiles: Map<Item, Profile<Kind>>,
   settings: Settings,
 ) -> Ranking<Item> {
@@ -45,7 +45,7 @@ pub fn Ranking.of<Item: Key + Copy + Owned, Kind: Key + Copy + Owned>(
 }
 
 // Ranks a version that has just been installed.
-pub fn Ranking.add<Item: Key + Copy + Owned, Kind: Key + Copy + Owned>(
+internal fn Ranking.add<Item: Key + Copy + Owned, Kind: Key + Copy + Owned>(
   edit self,
   item: read Item,
   known: Profile<Kind>,
@@ -61,7 +61,7 @@ pub data Bid<Item: Key + Copy + Owned> { item: read Item, room: Int, worth: i128
 
 // The items whose versions would have to go to make the room, if together they're worth less than
 // the bid. It evicts nothing.
-pub fn Ranking.victims<Item: Key + Copy + Owned, Kind: Key + Copy + Owned>(
+internal fn Ranking.victims<Item: Key + Copy + Owned, Kind: Key + Copy + Owned>(
   edit self,
   bid: Bid<Item>,
   profiles: Map<Item, Profile<Kind>>,

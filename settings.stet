@@ -35,7 +35,7 @@ pub data Settings {
   half_life: Positive = 100_000,
 }
 
-pub fn tier_at(settings: Settings, tier: Positive) -> Tier {
+internal fn tier_at(settings: Settings, tier: Positive) -> Tier {
   proved require tier <= settings.tiers.size
 
   settings.tiers.get(tier - 1) else panic("a version has one of the settings' tiers")

@@ -1,0 +1,25 @@
+#!/bin/sh
+# Adds the package to a new project, as a user would, and runs the example in README.md there.
+set -eu
+package=$PWD
+work=$(mktemp -d)
+trap 'rm -rf "$work"' EXIT
+fail() { echo "$1" >&2; cat "$work/log" >&2; exit 1; }
+
+cd "$work"
+stet new user tool empty >log 2>&1 || fail "couldn't make a project"
+cd user
+stet add "$package" local/hotpath >../log 2>&1 || fail "couldn't add the package"
+if grep -Eq 'unproved guard|may not terminate' ../log; then fail "the user is warned"; fi
+
+# The example is README.md's first block of code, and what it prints is the second.
+block() { awk -v n="$1" '/^```/ { fences++; next } fences == 2 * n - 1' "$package/README.md"; }
+block 1 >src/main.stet
+block 2 >../expected
+stet run src/main.stet >../printed 2>../log || fail "the example didn't run"
+diff ../expected ../printed >../log || fail "the example printed something else"
+
+# A `proved require` on a `pub fn`, even in a private module, would have each user prove the
+# policy's claims again for their own types. That takes a minute, so such a function is `internal`.
+stet prove -v >../log 2>&1 || fail "the example wasn't proved"
+if grep -q '^deps/.*: proved' ../log; then fail "the user has to prove the package's claims"; fi
