@@ -1,7 +1,7 @@
 # Notes
 
 ## Open questions
-- **When may a broken assumption come back?** The spec asks for a more general version "next time", and also has a failure limit, which only matters if an assumption can be tried again. Here the item first has to get a more general version at the tier that broke, or a higher one. After that the assumption can be proposed again, until it reaches the limit.
+- **When may a broken assumption come back?** The spec asks for a more general version "next time", and also has a failure limit, which only matters if an assumption can be tried again. Here the item first has to get a more general version at the tier that broke, or a higher one. After that the assumption can be proposed again, until it reaches the limit. If only an upgrade within a tier breaks, the installed version counts as that more general one, so the very next request can be for the same upgrade.
 - **How far is an item demoted?** To its plain form, tier 0. An item has one installed version, so no lower tier is kept in reserve against the budget.
 - **Is "never proposed again" really for ever?** Here it is, for as long as the policy lives, so every item that has had a failure keeps a little memory.
 
@@ -9,7 +9,7 @@
 1. An assumption that has reached its failure limit is never proposed for that item again.
 2. A preparation that finishes after its assumptions broke is never installed.
 3. Each item has at most one preparation pending.
-4. Installed versions fit the size budget.
+4. Installed versions fit the size budget, and I'm told of each one that's dropped.
 5. I'm never told to run a version on input that breaks its assumptions.
 6. I'm only asked for a preparation when its expected savings repay its cost.
 7. After an assumption breaks, the version that I'm asked for in its place is more general.
@@ -17,7 +17,6 @@
 ## Other rules
 - An input that's missing from a use breaks an assumption about it. An extra input breaks nothing.
 - An assumption also fails if it breaks during a preparation, and the next request is then more general too. One that both the installed and the pending version have fails once. A preparation that's already stale adds no more failures.
-- If only an upgrade within a tier breaks, the installed version counts as the more general one.
 - If the more general version would never repay its cost, it isn't asked for, and the broken assumption stays ruled out.
 - A reported break of an assumption that no version has isn't a failure, but that input has to become stable again.
 - A tier that specializes isn't asked for until the item has had `stable_uses` uses.
@@ -29,5 +28,6 @@
 - Of two versions that save as much for their size, the one that was asked for earlier is evicted first. One of size 0 is never evicted, and an eviction isn't a failure.
 - An item that was refused a request for lack of room doesn't try to evict for that tier again until its recent work has grown by an eighth, or the half-life ends. It can take free room at once.
 - When a half-life ends, an item is forgotten if it has no work left, no version, no pending preparation, no failure and no estimate from `set_estimate`.
+- A request has to go back to the policy that made it, or a copy of that. Another policy refuses it, unless it made an equal request at the same count of uses.
 - A retired item keeps its failures. To start one afresh, give it a new key.
 - A saving and a use's work are each below 2^32, and a cost or a size is at most 2^56. A call panics, rather than give a wrong answer, if a version's saving times its item's recent work reaches 2^127. With the largest savings and work, and a million assumptions, that takes some 2^43 uses of one item within a half-life or two.

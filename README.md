@@ -72,14 +72,35 @@ Answer every request with `finish` or `abandon`, even a stale one, since its ite
 A use took about 70 ns with 100 hot items of three inputs, and about 400 ns with 100,000 items competing for the budget (test/scale.stet). Once in each half-life, a use also visits every item.
 
 ## What's proved
-- An assumption that has reached its failure limit is never proposed for that item again. Each break of one that a version relies on is counted once.
-- A preparation that finishes after its assumptions broke is never installed, even if they hold again by then. Nothing but `finish` installs a version.
+**Failures**
+- An assumption that has reached its failure limit is never proposed for that item again, and no installed version has it.
+- Each break of an assumption that the installed version or a wanted preparation has is counted once, for that item and assumption alone. Nothing else changes a count, and no count passes the limit.
+- After a demotion, or a break during a preparation, the item is only offered that version's unbroken assumptions until it has a version at that tier or higher. If an upgrade breaks and the installed version doesn't, all of the installed one's assumptions were among the upgrade's, so it's the more general one.
+
+**Preparations**
 - Each item has at most one preparation pending, and gets no new request until that's answered.
-- The sizes that were reported for the installed versions fit the budget, and `finish` names every item that it evicts.
+- A preparation that finishes after its assumptions broke is never installed, even if they hold again by then. Only a break or `retire` makes one stale.
+- One that isn't stale and fits the free room is always installed. Nothing but `finish` installs a version.
 - A use is never told to run a version whose assumptions its inputs break.
-- After a demotion, and until the item has regained that tier, it's only offered the lost version's unbroken assumptions.
-- A version is only asked for if its gain, times the work credited to the item, covers the expected cost. Keeping those two figures up to date is only tested.
 
-The proofs are checked for Text and Int items, with Int or variant kinds, and cover calls that return. The policy only knows of the breaks that you report. Indexes and arithmetic that aren't proved safe are checked at run time.
+**Room**
+- The sizes that were reported for the installed versions fit the budget.
+- No version is dropped without your knowing. If you keep each one until it's demoted, evicted, replaced or retired, you hold just the installed ones, and those fit the budget.
+- `finish` names each item that it evicts once, and no others. It stops evicting as soon as there's room.
 
-**Only tested,** by examples and against a plain model on random histories: that a promotion does come when it's due, which inputs count as stable, the more general request after a stale preparation, the choice of what to evict, and the fading of past work.
+**Promotion**
+- A version is only asked for if its gain, times the item's work since its last request, covers the expected cost. That work is just what you reported for the item, halved at the end of each half-life and cleared by `retire`.
+- The expected cost is the latest one from `finish` or `set_estimate`, or else the tier's own, plus what you've given to `abandon` since. It only goes back to the tier's own when the item is retired, or has no recent work and no estimate from `set_estimate`.
+- If an item with nothing pending has earned a tier no lower than its own, on that tier's `saving` alone, and it fits the free room, then that tier or a higher one is asked for. A tier that specializes first waits for `stable_uses` uses.
+
+**Every call ends,** and none panics unless memory runs out, a count reaches 2^63, or an item's work, costs or expected savings reach 2^127. Those three limits are checked at run time. `stet add` reports seven calls of `panic`: they're those three, and four that are proved unreachable.
+
+**Where the proofs stop.** They're checked for Text and Int items, with Int or variant kinds, and the rules cover calls that return. The policy only knows of the breaks, costs and sizes that you report. The claims are in hotpath.stet, and those that span many calls are in proved.stet.
+
+**Only tested,** by examples and against a plain model on random histories:
+- which inputs count as stable, how an item's uses are counted toward `stable_uses`, and that a broken assumption can come back
+- that a promotion comes when it's only earned with assumptions, or needs an eviction
+- which versions are evicted, and whether the new one is worth them
+- exactly when a cold item is forgotten
+
+Sharing a policy between tasks is tested by simulation, and the example above is run from a new project by test/as_a_user.sh.
