@@ -85,3 +85,24 @@ test "an input that keeps moving on to new kinds is soon left alone" {
   // It waits for 4, 8, 16, 32 and 64 uses, and no kind lasts for 128.
   expect demotions == 5
 }
+
+// With no assumptions, this is no faster than `general`.
+const guarded = Tier { ..specialized, saving: general.saving }
+
+test "a tier that's only faster with assumptions can be regained after a demotion" {
+  var policy = with_tiers([general, guarded])
+  expect promote(edit policy, "a", [:int]).tier == 1
+  lost = promote(edit policy, "a", [:int])
+  expect policy.record_use("a", [:text]).is_demoted
+  expect promote(edit policy, "a", [:int]).tier == 1
+  expect promote(edit policy, "a", [:int]) == lost
+}
+
+test "a tier that's only faster with assumptions is tried again after a stale preparation" {
+  var policy = with_tiers([general, guarded])
+  expect promote(edit policy, "a", [:int]).tier == 1
+  (_, request) = next_request(edit policy, "a", [:int])
+  use_quietly(edit policy, "a", 1, [:text])
+  expect policy.finish(request, 200, 1) is :stale
+  expect promote(edit policy, "a", [:float]).assumptions == [assume(0, :float)]
+}
