@@ -1,7 +1,7 @@
 # Notes
 
 ## Open questions
-- **When may a broken assumption come back?** The spec asks for a more general version "next time", and also has a failure limit, which only matters if an assumption can be tried again. Here the item first has to get a more general version at the tier that broke, or a higher one. After that the assumption can be proposed again, until it reaches the limit. If only an upgrade within a tier breaks, the installed version counts as that more general one, so the very next request can be for the same upgrade.
+- **When may a broken assumption come back?** The spec asks for a more general version "next time", and also has a failure limit, which only matters if an assumption can be tried again. Here the item first has to get a more general version at the tier that broke or a higher one, or to have one that's as fast as that would be. After that the assumption can be proposed again, until it reaches the limit. If only an upgrade within a tier breaks, the installed version counts as that more general one, so the very next request can be for the same upgrade.
 - **How far is an item demoted?** To its plain form, tier 0. An item has one installed version, so no lower tier is kept in reserve against the budget.
 - **Is "never proposed again" really for ever?** Here it is, for as long as the policy lives, so every item that has had a failure keeps a little memory.
 
@@ -12,12 +12,12 @@
 4. Installed versions fit the size budget, and I'm told of each one that's dropped.
 5. I'm never told to run a version on input that breaks its assumptions.
 6. I'm only asked for a preparation when its expected savings repay its cost.
-7. After an assumption breaks, the version that I'm asked for in its place is more general.
+7. After an assumption breaks, the version that I'm asked for in its place is more general, unless I'm already running one that's as fast as that would be.
 
 ## Other rules
 - An input that's missing from a use breaks an assumption about it. An extra input breaks nothing.
 - An assumption also fails if it breaks during a preparation, and the next request is then more general too. One that both the installed and the pending version have fails once. A preparation that's already stale adds no more failures.
-- If the more general version would never repay its cost, it isn't asked for, and the broken assumption stays ruled out.
+- If the more general version would be faster than what the item runs, but doesn't repay its cost or find room, it isn't asked for, and the retreat goes on.
 - A reported break of an assumption that no version has isn't a failure, but that input has to become stable again.
 - A tier that specializes isn't asked for until the item has had `stable_uses` uses.
 - An item can skip tiers, and can be prepared again at its own tier with more assumptions. It's never asked to move down. A version with no gain is never asked for, so tiers that are out of order aren't refused.

@@ -3,7 +3,8 @@ import ./amount { Count, count_one }
 import ./settings { Positive, Settings }
 import ./version { Assumption, Version }
 
-// Until the item is back at this tier, its versions may only have these assumptions.
+// Until the item has made up for its loss at this tier, its versions may only have these
+// assumptions.
 type Retreat<Kind: Key + Copy + Owned> { tier: Positive, allowed: Set<Assumption<Kind>> }
 
 pub type Failures<Kind: Key + Copy + Owned> {
@@ -22,6 +23,9 @@ pub fn Failures.count(self, assumption: Assumption<Kind>) -> Int {
 }
 
 pub fn Failures.count_for_input(self, input: Size) -> Count { @by_input.get(input) else 0 }
+
+// The tier that the item is retreating from, or 0.
+pub fn Failures.retreat_tier(self) -> Int { @retreat?.tier else 0 }
 
 // Whether an assumption may be proposed, now that it has held for `streak` uses in a row.
 pub fn Failures.allow(self, assumption: Assumption<Kind>, streak: Int, settings: Settings) -> Bool {
@@ -69,15 +73,15 @@ pub fn Failures.retreat_from(edit self, version: Version<Kind>, broken: Set<Assu
     if not is_ruled_out and not broken.has(assumption) { allowed.add(assumption) }
   }
 
-  @retreat = Retreat { tier: max(version.tier, @retreat?.tier else 0), allowed }
+  @retreat = Retreat { tier: max(version.tier, @retreat_tier()), allowed }
 }
 
-// Ends the retreat, if the item now has a version at the tier that broke or a higher one.
+// Ends the retreat, if it's from this tier or a lower one.
 pub fn Failures.recover_at(edit self, tier: Int) {
   if @retreat is some(retreat) and tier >= retreat.tier { @retreat = none }
 }
 
-// Whether an assumption can't be proposed until the item has a version at this tier or higher.
+// Whether an assumption can't be proposed, because of a retreat from this tier or a higher one.
 pub spec fn Failures.rules_out(self, assumption: Assumption<Kind>, tier: Int) -> Bool {
   @retreat is some(retreat) and tier <= retreat.tier and not retreat.allowed.has(assumption)
 }

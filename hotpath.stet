@@ -95,7 +95,8 @@ pub type Policy<Item: Key + Copy + Owned, Kind: Key + Copy + Owned> {
   claim every pub method except [record_use, record_break] { @has_same_failures(old self) }
   // No version has an assumption that's at its limit, so none fails more often than that.
   claim every _, known in @profiles { known.keeps_limit(@settings.failure_limit) }
-  // What a break rules out stays so, until the item is back at the tier that broke.
+  // What a break rules out stays so, until the item is back at the tier that broke, or has a
+  // version that's as fast as any that it could be offered on the way there.
   claim every pub method { @keeps_retreats(old self) }
   // If an upgrade breaks and the installed version doesn't, then that one is more general.
   claim every _, known in @profiles { known.is_well_founded(@settings) }
@@ -256,6 +257,7 @@ pub fn Policy.record_use(
   count_one(edit @uses)
   edit used = @profiles.get_or_insert_by(item, () => Profile.new(@settings))
   size = used.size()
+  used.review_retreat(@settings)
   is_demoted = used.record_use(kinds, work)
   if is_demoted { resize(edit @total_size, size, 0) }
   tier = used.tier()
@@ -738,7 +740,7 @@ spec fn Policy.has_same_failures(self, before: Policy<Item, Kind>) -> Bool {
   }
 }
 
-// Whether an assumption can't be proposed until the item has a version at this tier or higher.
+// Whether an assumption can't be proposed, because of a retreat from this tier or a higher one.
 pub spec fn Policy.rules_out(
   self,
   item: read Item,
@@ -748,11 +750,18 @@ pub spec fn Policy.rules_out(
   @profiles.get(item) is some(known) and known.failures.rules_out(assumption, tier)
 }
 
+// Whether an item has a version, and none that it could be offered up to this tier is faster.
+pub spec fn Policy.has_nothing_to_gain(self, item: read Item, tier: Int) -> Bool {
+  @profiles.get(item) is some(known) and known.has_nothing_to_gain(tier, @settings)
+}
+
 spec fn Policy.keeps_retreats(self, before: Policy<Item, Kind>) -> Bool {
   every item: Item {
     every assumption: Assumption<Kind> {
       every tier: Int {
-        if before.rules_out(item, assumption, tier) and (@installed(item)?.tier else 0) < tier {
+        if before.rules_out(item, assumption, tier)
+            and (@installed(item)?.tier else 0) < tier
+            and not before.has_nothing_to_gain(item, tier) {
           @rules_out(item, assumption, tier)
         }
       }

@@ -55,6 +55,10 @@ pub fn Profile.size(self) -> Size { @installed?.size else 0 }
 // Takes in one use, and returns whether it cost the item its installed version.
 pub fn Profile.record_use(edit self, kinds: [Kind], work: u32) -> Bool {
   claim @inputs.latest_are(kinds) and @inputs.uses == old @inputs.uses + 1
+  claim @failures.retreat_tier() <= max(
+    (old @failures).retreat_tier(),
+    max((old self).tier(), old @pending?.version.tier else 0),
+  )
   claim result == (old @installed is some(installed) and not installed.version.holds_for(kinds))
   claim identical(@installed, if result { none } else { old @installed })
   claim if old @pending is some(was) {
@@ -162,6 +166,30 @@ fn Profile.break_assumptions(edit self, is_broken: pure fn(Assumption<Kind>) -> 
   // If only an upgrade within a tier broke, then the more general version is installed already.
   @failures.recover_at(@tier())
   is_demoted
+}
+
+// Ends a retreat if the installed version is as fast as any that it allows, up to the tier that
+// broke. The item would otherwise wait for ever for a version that it's never asked to prepare.
+internal fn Profile.review_retreat(edit self, settings: Settings) {
+  proved require @has_tiers_of(settings)
+  claim identical(self, Profile { ..old self, failures: @failures })
+  claim @has_tiers_of(settings)
+  claim if (old self).is_well_founded(settings) { @is_well_founded(settings) }
+  claim every assumption: Assumption<Kind> {
+    @failures.count(assumption) == (old @failures).count(assumption)
+  }
+
+  claim identical(@failures, old @failures)
+    or (old self).has_nothing_to_gain((old @failures).retreat_tier(), settings)
+
+  lost = @failures.retreat_tier()
+  if lost == 0 or @installed is none { return }
+  assumption_count = @inputs.proposal_size(@failures, settings)
+  for tier in @tier()..=lost {
+    if @gain(tier, assumption_count, settings) > 0 { return }
+  }
+
+  @failures.recover_at(lost)
 }
 
 pub fn Profile.cool(edit self) {
@@ -306,11 +334,12 @@ pub fn Profile.install(edit self, take installed: Installed<Kind>) {
 
 pub fn Profile.uninstall(edit self) -> ignorable Installed<Kind>? { @installed.take() }
 
-// Whether the item's versions and estimates are for the tiers that these settings have.
+// Whether the item's versions, retreat and estimates are for the tiers that these settings have.
 pub spec fn Profile.has_tiers_of(self, settings: Settings) -> Bool {
   @estimates.size == settings.tiers.size
     and @tier() <= settings.tiers.size
     and (@pending?.version.tier else 0) <= settings.tiers.size
+    and @failures.retreat_tier() <= settings.tiers.size
 }
 
 spec fn Profile.exact_saving(self, settings: Settings) -> Int {
@@ -326,6 +355,13 @@ pub spec fn Profile.next_gain(self, tier: Int, settings: Settings) -> Int {
   next = settings.tiers.get(tier - 1) else return 0
   assumption_count = @inputs.count_proposed(@failures, settings)
   next.saving + next.saving_per_assumption * assumption_count - @exact_saving(settings)
+}
+
+// Whether the item has a version, and none that it could be offered up to this tier is faster.
+pub spec fn Profile.has_nothing_to_gain(self, highest: Int, settings: Settings) -> Bool {
+  @installed is not none and every tier: Int {
+    if @tier() <= tier <= highest { @next_gain(tier, settings) <= 0 }
+  }
 }
 
 spec fn Profile.would_repay(self, tier: Int, settings: Settings) -> Bool {

@@ -73,7 +73,8 @@ pub fn finish_later(
 }
 
 // After a use breaks a version, whether that was installed or still being prepared, the item is
-// only offered its unbroken assumptions, whatever has happened since, until it reaches that tier.
+// only offered its unbroken assumptions, whatever has happened since, until it reaches that tier or
+// saves as much as that tier does with no assumptions.
 pub fn ask_after_break(
   edit policy: Policy<Text, Int>,
   request: Request<Text, Int>,
@@ -100,15 +101,27 @@ pub fn ask_after_break(
       if is_broken and not is_left { policy.rules_out(request.item, assumption, lost.tier) }
     }
 
+    proof still_has_a_gain(policy, request)
     make_call(edit policy, call)
     if has_reached(policy, request) { return none }
   }
 
+  proof still_has_a_gain(policy, request)
   policy.record_use(request.item, kinds, work).request
 }
 
 fn has_reached(policy: Policy<Text, Int>, request: Request<Text, Int>) -> Bool {
-  policy.installed(request.item) is some(version) and version.tier >= request.version.tier
+  version = policy.installed(request.item) else return false
+  own = policy.settings.tiers.get(version.tier - 1) else return false
+  lost = policy.settings.tiers.get(request.version.tier - 1) else return false
+  version.tier >= request.version.tier or own.saving_with(version.assumptions.size) >= lost.saving
+}
+
+// Until then, a version with no assumptions at that tier would be faster, so the retreat goes on.
+proof fn still_has_a_gain(policy: Policy<Text, Int>, request: Request<Text, Int>) {
+  claim if request.version.tier <= policy.settings.tiers.size and not has_reached(policy, request) {
+    not policy.has_nothing_to_gain(request.item, request.version.tier)
+  }
 }
 
 // An upgrade that can break has all of the installed version's assumptions. So if it breaks alone,

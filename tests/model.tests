@@ -13,7 +13,7 @@ pub data ModelItem {
   prices: List<Price>,
   has_given_price: Bool = false,
   failed: List<Assumption<Int>> = [],
-  // What's left of each version that broke, since the item was last as high as all of them.
+  // What's left of each version that broke, since the item last made up for all of them.
   remains: List<Version<Int>> = [],
   installed: Prepared? = none,
   pending: Prepared? = none,
@@ -136,6 +136,18 @@ fn Model.ask(edit self, name: Int) -> Version<Int>? {
   none
 }
 
+// Whether the item runs a version that's as fast as any that its retreat would let it have.
+fn Model.has_caught_up(self, name: Int) -> Bool {
+  item = @items.get(name) else return false
+  if item.installed is none or item.remains.is_empty() { return false }
+  assumptions = item.stable_assumptions(@settings)
+  for tier in item.tier()..=(item.remains.map(version => version.tier).max() else 0) {
+    if @gain(name, Version { tier, assumptions }) > 0 { return false }
+  }
+
+  true
+}
+
 // Returns the tier to run, whether the item was demoted, and the version that's asked for.
 pub fn Model.record_use(
   edit self,
@@ -144,6 +156,7 @@ pub fn Model.record_use(
   work: Int,
 ) -> (Int, Bool, Version<Int>?) {
   @clock += 1
+  if @has_caught_up(name) { @items[name].remains = [] }
   edit item = @items.get_or_insert(name, @blank_item())
   item.heat += work
   item.credit += work
