@@ -72,6 +72,17 @@ test "a broken upgrade leaves the more general version installed, and is tried a
   expect promote(edit policy, "a", [:int, :text]) == upgrade.version
 }
 
+test "what's left of a broken upgrade is asked for next, if it's faster than the installed version" {
+  var policy = with_tiers([specialized])
+  promote(edit policy, "a", [:int])
+  (_, upgrade) = next_request(edit policy, "a", [:int, :text, :text])
+  use_quietly(edit policy, "a", 1, [:int, :float, :text])
+  expect policy.finish(upgrade, 200, 1) is :stale
+  expect promote(edit policy, "a", [:int, :text, :text]).assumptions
+    == [assume(0, :int), assume(2, :text)]
+  expect promote(edit policy, "a", [:int, :text, :text]) == upgrade.version
+}
+
 test "an input that keeps moving on to new kinds is soon left alone" {
   tier = Tier { ..specialized, cost: 1 }
   var policy = Policy<Int, Int>.new(Settings { size_budget: 10, tiers: [tier], stable_uses: 4 })
