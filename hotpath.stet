@@ -95,9 +95,8 @@ pub type Policy<Item: Key + Copy + Owned, Kind: Key + Copy + Owned> {
   claim every pub method except [record_use, record_break] { @has_same_failures(old self) }
   // No version has an assumption that's at its limit, so none fails more often than that.
   claim every _, known in @profiles { known.keeps_limit(@settings.failure_limit) }
-  // What a break rules out stays so, until the item is back at the tier that broke, or has a
-  // version that's as fast as any that it could be offered on the way there.
-  claim every pub method { @keeps_retreats(old self) }
+  // Only these calls end a retreat, and each one's own claims say when.
+  claim every pub method except [record_use, finish] { @keeps_retreats(old self) }
   // If an upgrade breaks and the installed version doesn't, then that one is more general.
   claim every _, known in @profiles { known.is_well_founded(@settings) }
   // Nothing but `finish` installs a version.
@@ -192,11 +191,9 @@ pub fn Policy.record_use(
     }
   }
 
-  // So does a preparation that goes stale, unless the item is at that tier already.
+  // So does a preparation that goes stale.
   claim every request: Request<Item, Kind> {
-    if (old self).is_wanted(request)
-        and not @is_wanted(request)
-        and result.tier < request.version.tier {
+    if (old self).is_wanted(request) and not @is_wanted(request) {
       every assumption: Assumption<Kind> {
         if not (request.version.assumptions.has(assumption) and assumption.holds_for(kinds)) {
           @rules_out(item, assumption, request.version.tier)
@@ -207,6 +204,14 @@ pub fn Policy.record_use(
 
   claim if result.request is some(request) {
     every assumption in request.version.assumptions { not @rules_out(item, assumption, 1) }
+  }
+
+  // A use only ends a retreat if the item's version is as fast as any that the retreat allows.
+  claim every other: Item {
+    every tier: Int {
+      @keeps_retreat(old self, other, tier)
+        or (other == item and (old self).has_nothing_to_gain(item, tier))
+    }
   }
 
   // A version is only asked for if it's faster, and the work since the last request repays it.
@@ -481,6 +486,17 @@ pub fn Policy.finish(
     @total_size + (old self).installed_size(last) > @settings.size_budget
   }
 
+  // It only ends a retreat by installing a version at the tier that broke, or a higher one.
+  claim every other: Item {
+    every tier: Int {
+      @keeps_retreat(old self, other, tier)
+        or (other == request.item
+          and tier <= request.version.tier
+          and succeeds
+          and result is :installed(_))
+    }
+  }
+
   // What's reported becomes the item's estimate for that tier, whatever the outcome.
   claim if succeeds {
     @revises_estimate(old self, request.item, request.version.tier, cost, size)
@@ -602,9 +618,7 @@ pub fn Policy.record_break(edit self, item: read Item, assumption: Assumption<Ki
   }
 
   claim every request: Request<Item, Kind> {
-    if (old self).is_wanted(request)
-        and not @is_wanted(request)
-        and (@installed(item)?.tier else 0) < request.version.tier {
+    if (old self).is_wanted(request) and not @is_wanted(request) {
       every other: Assumption<Kind> {
         if other == assumption or not request.version.assumptions.has(other) {
           @rules_out(item, other, request.version.tier)
@@ -755,17 +769,15 @@ pub spec fn Policy.has_nothing_to_gain(self, item: read Item, tier: Int) -> Bool
   @profiles.get(item) is some(known) and known.has_nothing_to_gain(tier, @settings)
 }
 
+spec fn Policy.keeps_retreat(self, before: Policy<Item, Kind>, item: read Item, tier: Int) -> Bool {
+  every assumption: Assumption<Kind> {
+    if before.rules_out(item, assumption, tier) { @rules_out(item, assumption, tier) }
+  }
+}
+
 spec fn Policy.keeps_retreats(self, before: Policy<Item, Kind>) -> Bool {
   every item: Item {
-    every assumption: Assumption<Kind> {
-      every tier: Int {
-        if before.rules_out(item, assumption, tier)
-            and (@installed(item)?.tier else 0) < tier
-            and not before.has_nothing_to_gain(item, tier) {
-          @rules_out(item, assumption, tier)
-        }
-      }
-    }
+    every tier: Int { @keeps_retreat(before, item, tier) }
   }
 }
 
