@@ -1,7 +1,7 @@
 # Notes
 
 ## Open questions
-- **When may a broken assumption come back?** The spec asks for a more general version "next time", and also has a failure limit, which only matters if an assumption can be tried again. Here the item first has to get a more general version at the tier that broke or a higher one, or to have one that's as fast as that would be. After that the assumption can be proposed again, until it reaches the limit. If only an upgrade within a tier breaks, the installed version counts as that more general one, so the very next request can be for the same upgrade.
+- **When may a broken assumption come back?** The spec asks for a more general version "next time", and also has a failure limit, which only matters if an assumption can be tried again. Here the item first has to get a more general version at the tier that broke or a higher one, or to have one that's as fast as that would be. After that the assumption can be proposed again, until it reaches the limit. So if a preparation breaks, and what's left of it is no faster than the installed version, the very next request can be for the same one.
 - **How far is an item demoted?** To its plain form, tier 0. An item has one installed version, so no lower tier is kept in reserve against the budget.
 - **Is "never proposed again" really for ever?** Here it is, for as long as the policy lives, so every item that has had a failure keeps a little memory.
 
@@ -16,7 +16,7 @@
 
 ## Other rules
 - An input that's missing from a use breaks an assumption about it. An extra input breaks nothing.
-- An assumption also fails if it breaks during a preparation, and the next request is then more general too. One that both the installed and the pending version have fails once. A preparation that's already stale adds no more failures.
+- An assumption also fails if it breaks during a preparation. One that both the installed and the pending version have fails once. A preparation that's already stale adds no more failures.
 - If the more general version would be faster than what the item runs, but doesn't repay its cost or find room, it isn't asked for, and the retreat goes on.
 - A reported break of an assumption that no version has isn't a failure, but that input has to become stable again.
 - A tier that specializes isn't asked for until the item has had `stable_uses` uses.

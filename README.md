@@ -66,7 +66,7 @@ Answer every request with `finish` or `abandon`, even a stale one, since its ite
 | `half_life` | 100,000 | After how many uses, of all items together, past work counts for half. |
 
 - **Promotion.** A version's gain is what it saves over the installed one. It's asked for when its gain, times the item's work since its last request, reaches the expected cost. The highest such tier that can find room wins. Work fades, so raise `half_life` if a preparation should be repaid over a longer time.
-- **Failure.** A broken assumption sends the item back to its plain form. It then *retreats*: its versions only get the lost one's other assumptions. That lasts until it's back at that tier, or has a version that's as fast as any that it could be offered on the way there. Each failure also doubles how long that input has to be stable.
+- **Failure.** A broken assumption sends the item back to its plain form. It then *retreats*: its versions only get the lost one's other assumptions. So it does after a break during a preparation. That lasts until it's given a version at that tier or higher, or has a version that's as fast as any that it could be offered on the way there. Each failure also doubles how long that input has to be stable.
 - **Room.** If a version doesn't fit, it may evict those that save the least for their size, but only if it would save more on recent work than they do together.
 
 A use took about 70 ns with 100 hot items of three inputs, and about 400 ns with 100,000 items competing for the budget (test/scale.stet). Once in each half-life, a use also visits every item.

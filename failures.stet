@@ -86,19 +86,11 @@ pub spec fn Failures.rules_out(self, assumption: Assumption<Kind>, tier: Int) ->
   @retreat is some(retreat) and tier <= retreat.tier and not retreat.allowed.has(assumption)
 }
 
-spec fn Failures.is_as_strict_as(self, before: Failures<Kind>) -> Bool {
+// Whether all that was ruled out still is.
+pub spec fn Failures.is_as_strict_as(self, before: Failures<Kind>) -> Bool {
   every assumption: Assumption<Kind> {
     every tier: Int {
       if before.rules_out(assumption, tier) { @rules_out(assumption, tier) }
-    }
-  }
-}
-
-// Whether all that was ruled out still is, unless an item at `reached` is past that.
-pub spec fn Failures.keeps_retreat(self, before: Failures<Kind>, reached: Int) -> Bool {
-  every assumption: Assumption<Kind> {
-    every tier: Int {
-      if before.rules_out(assumption, tier) and reached < tier { @rules_out(assumption, tier) }
     }
   }
 }

@@ -76,7 +76,7 @@ pub fn Profile.record_use(edit self, kinds: [Kind], work: u32) -> Bool {
         + if (old self).relies_on(assumption) and not assumption.holds_for(kinds) { 1 } else { 0 }
   }
 
-  claim @failures.keeps_retreat(old @failures, @tier())
+  claim @failures.is_as_strict_as(old @failures)
   claim if result and old @installed is some(lost) {
     every assumption: Assumption<Kind> {
       if not (lost.version.assumptions.has(assumption) and assumption.holds_for(kinds)) {
@@ -85,10 +85,7 @@ pub fn Profile.record_use(edit self, kinds: [Kind], work: u32) -> Bool {
     }
   }
 
-  claim if old @pending is some(was)
-      and not was.is_stale
-      and not was.version.holds_for(kinds)
-      and @tier() < was.version.tier {
+  claim if old @pending is some(was) and not was.is_stale and not was.version.holds_for(kinds) {
     every assumption: Assumption<Kind> {
       if not (was.version.assumptions.has(assumption) and assumption.holds_for(kinds)) {
         @failures.rules_out(assumption, was.version.tier)
@@ -117,7 +114,7 @@ pub fn Profile.record_break(edit self, broken: Assumption<Kind>) -> Bool {
         + if (old self).relies_on(assumption) and assumption == broken { 1 } else { 0 }
   }
 
-  claim @failures.keeps_retreat(old @failures, @tier())
+  claim @failures.is_as_strict_as(old @failures)
   claim if result and old @installed is some(lost) {
     every assumption: Assumption<Kind> {
       if assumption == broken or not lost.version.assumptions.has(assumption) {
@@ -126,10 +123,7 @@ pub fn Profile.record_break(edit self, broken: Assumption<Kind>) -> Bool {
     }
   }
 
-  claim if old @pending is some(was)
-      and not was.is_stale
-      and was.version.assumptions.has(broken)
-      and @tier() < was.version.tier {
+  claim if old @pending is some(was) and not was.is_stale and was.version.assumptions.has(broken) {
     every assumption: Assumption<Kind> {
       if assumption == broken or not was.version.assumptions.has(assumption) {
         @failures.rules_out(assumption, was.version.tier)
@@ -163,8 +157,6 @@ fn Profile.break_assumptions(edit self, is_broken: pure fn(Assumption<Kind>) -> 
     @failures.retreat_from(spoiled.version, broken)
   }
 
-  // If only an upgrade within a tier broke, then the more general version is installed already.
-  @failures.recover_at(@tier())
   is_demoted
 }
 

@@ -63,7 +63,7 @@ test "an assumption that two versions share fails once, and takes both with it" 
   expect promote(edit policy, "a", [:int, :text]).assumptions == []
 }
 
-test "a broken upgrade leaves the more general version installed, and is tried again" {
+test "a broken upgrade is tried again if all that's left of it is installed already" {
   var policy = with_tiers([specialized])
   first = promote(edit policy, "a", [:int])
   (_, upgrade) = next_request(edit policy, "a", [:int, :text])

@@ -50,7 +50,6 @@ fn ModelItem.fail_assumptions(edit self, is_broken: fn(Assumption<Int>) -> Bool)
 
   is_demoted = @installed is some(installed) and installed.version.assumptions.any(is_broken)
   if is_demoted { @installed = none }
-  @end_retreat()
   is_demoted
 }
 
