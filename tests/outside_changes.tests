@@ -51,6 +51,23 @@ test "a retired item's preparation stays pending, and is never installed" {
   expect policy.finish(request, 100, 1) is :stale
 }
 
+test "an old preparation's size doesn't keep a rewritten item from its tier" {
+  var policy = one_tier()
+  (_, request) = next_request(edit policy, "a")
+  policy.retire("a")
+  expect policy.finish(request, 100, size: 11) is :stale
+  expect next_request(edit policy, "a").0 == 20
+}
+
+test "an old preparation's cost doesn't change a rewritten item's estimate" {
+  var policy = one_tier()
+  (_, request) = next_request(edit policy, "a")
+  policy.retire("a")
+  policy.set_estimate("a", tier: 1, cost: 500, size: 1)
+  if each(true, false) { _ = policy.finish(request, 5, 1) } else { policy.abandon(request, 100) }
+  expect next_request(edit policy, "a").0 == 100
+}
+
 test "a retired item keeps its failures" {
   var policy = one_tier()
   promote(edit policy, "a", [:int])
