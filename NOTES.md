@@ -21,8 +21,8 @@
 - A reported break of an assumption that no version has isn't a failure, but that input has to become stable again.
 - A tier that specializes isn't asked for until the item has had `stable_uses` uses.
 - An item can skip tiers, and can be prepared again at its own tier with more assumptions. It's never asked to move down. A version with no gain is never asked for, so tiers that are out of order aren't refused.
-- The cost and size given to `finish` become the item's estimates for that tier, whatever the outcome. So a tier that proved larger than the whole budget isn't tried again until the item is given a new estimate, retired or forgotten.
-- The cost given to `abandon` is added to the item's expected cost for that tier.
+- The cost and size given to `finish` become the item's estimates for that tier, whatever the outcome, unless the item was retired during the preparation. So a tier that proved larger than the whole budget isn't tried again until the item is given a new estimate, retired or forgotten.
+- The cost given to `abandon` is added to the item's expected cost for that tier, with the same exception.
 - A request reserves no room, and nothing is evicted until `finish` installs the version. An upgrade can use the room of the version that it replaces.
 - A request that needs room has to repay its preparation as well as what it would evict. At `finish`, the preparation's cost no longer counts.
 - Of two versions that save as much for their size, the one that was asked for earlier is evicted first. One of size 0 is never evicted, and an eviction isn't a failure.

@@ -90,7 +90,7 @@ A use took about 70 ns with 100 hot items of three inputs, and about 400 ns with
 
 **Promotion**
 - A version is only asked for if its gain, times the item's work since its last request, covers the expected cost. That work is just what you reported for the item, halved at the end of each half-life and cleared by `retire`.
-- The expected cost is the latest one from `finish` or `set_estimate`, or else the tier's own, plus what you've given to `abandon` since. It only goes back to the tier's own when the item is retired, or has no recent work and no estimate from `set_estimate`.
+- The expected cost is the latest one from `finish` or `set_estimate`, or else the tier's own, plus what you've given to `abandon` since. A preparation from before a `retire` doesn't count. The cost only goes back to the tier's own when the item is retired, or has no recent work and no estimate from `set_estimate`.
 - If an item with nothing pending has earned a tier no lower than its own, on that tier's `saving` alone, and it fits the free room, then that tier or a higher one is asked for. A tier that specializes first waits for `stable_uses` uses.
 
 **Every call ends,** and none panics unless memory runs out, a count reaches 2^63, or an item's work, costs or expected savings reach 2^127. Those three limits are checked at run time. `stet add` reports seven calls of `panic`: they're those three, and four that are proved unreachable.

@@ -89,6 +89,8 @@ pub type Policy<Item: Key + Copy + Owned, Kind: Key + Copy + Owned> {
   claim every pub method { @revives_nothing(old self) }
   // Only these calls make a preparation stale.
   claim every pub method except [record_use, record_break, retire] { @spoils_nothing(old self) }
+  // Once its item is retired, a request is known as retired until it's answered. No other is.
+  claim every pub method except [retire] { @retires_nothing(old self) }
   // No failure is forgotten.
   claim every pub method { @keeps_failures(old self) }
   // Only a break adds one.
@@ -359,6 +361,7 @@ fn Policy.promote(edit self, item: read Item) -> Request<Item, Kind>? {
       and @profiles[item].pending is some(pending)
       and pending.id == @uses
       and not pending.is_stale
+      and not pending.is_retired
       and identical(pending.version, request.version)
       and every assumption in request.version.assumptions {
         was.inputs.bear_out(assumption)
@@ -497,8 +500,11 @@ pub fn Policy.finish(
     }
   }
 
-  // What's reported becomes the item's estimate for that tier, whatever the outcome.
-  claim if succeeds {
+  // What's reported becomes the item's estimate for that tier, whatever the outcome, unless it's
+  // about what the item was before it was retired.
+  claim if (old self).is_retired(request) {
+    @keeps_all_estimates(old self)
+  } else if succeeds {
     @revises_estimate(old self, request.item, request.version.tier, cost, size)
   }
 
@@ -564,7 +570,9 @@ pub fn Policy.abandon(edit self, request: Request<Item, Kind>, cost: Size = 0) f
   claim fails == not (old self).is_pending(request)
   claim if fails { identical(self, old self) }
   claim @answers_only(old self, request)
-  claim if succeeds {
+  claim if (old self).is_retired(request) {
+    @keeps_all_estimates(old self)
+  } else if succeeds {
     tier = request.version.tier
     price = (old self).price(request.item, tier) + cost
     @revises_estimate(
@@ -642,6 +650,11 @@ pub fn Policy.retire(edit self, item: read Item) {
   claim every other: Item { other == item or @keeps_version(old self, other) }
   claim every request: Request<Item, Kind> {
     @is_wanted(request) == ((old self).is_wanted(request) and request.item != item)
+  }
+
+  claim every request: Request<Item, Kind> {
+    @is_retired(request)
+      == if request.item == item { @is_pending(request) } else { (old self).is_retired(request) }
   }
 
   claim @heat(item) == 0 and @credit(item) == 0 and @has_first_guesses(item)
@@ -941,6 +954,17 @@ spec fn Policy.answers_only(
 spec fn Policy.revives_nothing(self, before: Policy<Item, Kind>) -> Bool {
   every request: Request<Item, Kind> {
     if before.is_over(request) { @is_over(request) }
+  }
+}
+
+// Whether a request is pending, and its item has been retired since it was made.
+spec fn Policy.is_retired(self, request: Request<Item, Kind>) -> Bool {
+  @pending_for(request) is some(pending) and pending.is_retired
+}
+
+spec fn Policy.retires_nothing(self, before: Policy<Item, Kind>) -> Bool {
+  every request: Request<Item, Kind> {
+    @is_retired(request) == (before.is_retired(request) and @is_pending(request))
   }
 }
 

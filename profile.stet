@@ -11,6 +11,8 @@ pub data Pending<Kind: Key + Copy + Owned> {
   version: Version<Kind>,
   // A stale preparation can't be installed. It stays pending, since its work may still be running.
   is_stale: Bool = false,
+  // Whether the item has been retired since. The cost and size are then no guide to its next ones.
+  is_retired: Bool = false,
 }
 
 // It keeps the id of the request that it was prepared for.
@@ -64,6 +66,7 @@ pub fn Profile.record_use(edit self, kinds: [Kind], work: u32) -> Bool {
   claim if old @pending is some(was) {
     @pending is some(now)
       and now.id == was.id
+      and now.is_retired == was.is_retired
       and identical(now.version, was.version)
       and now.is_stale == (was.is_stale or not was.version.holds_for(kinds))
   } else {
@@ -203,7 +206,7 @@ pub fn Profile.can_be_forgotten(self) -> Bool {
 
 // Starts the item afresh, except for its failures and a pending preparation, which goes stale.
 pub fn Profile.retire(edit self, settings: Settings) {
-  if edit @pending is some(pending) { pending.is_stale = true }
+  if edit @pending is some(pending) { (pending.is_stale, pending.is_retired) = (true, true) }
   self = Profile { ..Profile<Kind>.new(settings), failures: @failures, pending: @pending }
 }
 
@@ -307,16 +310,14 @@ pub fn Profile.begin(edit self, id: Int, take version: Version<Kind>) {
 internal fn Profile.finish(edit self, tier: Positive, cost: Size, size: Size) {
   proved require tier <= @estimates.size
 
-  @pending = none
-  @estimate(tier) = Estimate { cost, size }
+  if @pending.take()?.is_retired == false { @estimate(tier) = Estimate { cost, size } }
 }
 
 // What was wasted is added to the tier's price, so a tier that keeps failing is tried ever less.
 internal fn Profile.abandon(edit self, tier: Positive, wasted: Size) {
   proved require tier <= @estimates.size
 
-  @pending = none
-  add_to(edit @estimate(tier).cost, wasted)
+  if @pending.take()?.is_retired == false { add_to(edit @estimate(tier).cost, wasted) }
 }
 
 pub fn Profile.install(edit self, take installed: Installed<Kind>) {

@@ -2,7 +2,14 @@
 // and works each answer out afresh. It shares only the package's data types.
 import hotpath { Assumption, Outcome, Settings, Version }
 
-pub data Prepared { version: Version<Int>, asked_at: Int, size: Int = 0, is_stale: Bool = false }
+pub data Prepared {
+  version: Version<Int>,
+  asked_at: Int,
+  size: Int = 0,
+  is_stale: Bool = false,
+  is_retired: Bool = false,
+}
+
 data Price { cost: Int, size: Int, next_bid: Int = 0 }
 
 pub data ModelItem {
@@ -184,6 +191,7 @@ fn Model.cool(edit self) {
 
 pub fn Model.finish(edit self, name: Int, cost: Int, size: Int) -> Outcome<Int> {
   done = @items[name].pending.take() else panic("the test only finishes what's pending")
+  if done.is_retired { return :stale }
   @items[name].prices[done.version.tier - 1] = Price { cost, size }
   if done.is_stale { return :stale }
   victims = @victims(name, size, @gain(name, done.version) * @items[name].heat) else return :no_room
@@ -195,7 +203,7 @@ pub fn Model.finish(edit self, name: Int, cost: Int, size: Int) -> Outcome<Int> 
 
 pub fn Model.abandon(edit self, name: Int, cost: Int) {
   done = @items[name].pending.take() else panic("the test only abandons what's pending")
-  @items[name].prices[done.version.tier - 1].cost += cost
+  if not done.is_retired { @items[name].prices[done.version.tier - 1].cost += cost }
 }
 
 pub fn Model.record_break(edit self, name: Int, broken: Assumption<Int>) -> Bool {
@@ -212,7 +220,7 @@ pub fn Model.record_break(edit self, name: Int, broken: Assumption<Int>) -> Bool
 
 pub fn Model.retire(edit self, name: Int) {
   was = copy @items.get(name) else return
-  pending = was.pending.map(pending => Prepared { ..pending, is_stale: true })
+  pending = was.pending.map(pending => Prepared { ..pending, is_stale: true, is_retired: true })
   @items[name] = ModelItem { ..@blank_item(), failed: was.failed, remains: was.remains, pending }
 }
 

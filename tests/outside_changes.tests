@@ -63,9 +63,9 @@ test "an old preparation's cost doesn't change a rewritten item's estimate" {
   var policy = one_tier()
   (_, request) = next_request(edit policy, "a")
   policy.retire("a")
-  policy.set_estimate("a", tier: 1, cost: 500, size: 1)
+  policy.set_estimate("a", tier: 1, cost: 250, size: 1)
   if each(true, false) { _ = policy.finish(request, 5, 1) } else { policy.abandon(request, 100) }
-  expect next_request(edit policy, "a").0 == 100
+  expect next_request(edit policy, "a").0 == 50
 }
 
 test "a retired item keeps its failures" {
