@@ -34,6 +34,8 @@ pub type Ranking<Item: Key + Copy + Owned> { ranks: Heap<Rank<Item>> }
 
 pub fn Ranking.new() -> Ranking<Item> { Ranking { ranks: Heap() } }
 
+pub fn Ranking.size(self) -> Size { @ranks.size }
+
 internal fn Ranking.of<Item: Key + Copy + Owned, Kind: Key + Copy + Owned>(
   profiles: Map<Item, Profile<Kind>>,
   settings: Settings,
