@@ -78,6 +78,8 @@ pub type Policy<Item: Key + Copy + Owned, Kind: Key + Copy + Owned> {
   claim @total_size == @profiles.values().sum(known => known.size())
   claim @total_size <= @settings.size_budget
   claim every _, known in @profiles { known.has_tiers_of(@settings) }
+  // The ranking's memory goes by the items that there are now, and not by their past versions.
+  claim @ranking.size() <= 2 * @profiles.size
   // No id is used twice.
   claim every _, known in @profiles {
     known.pending is none or (known.pending is some(pending) and pending.id <= @uses)
@@ -660,6 +662,11 @@ pub fn Policy.retire(edit self, item: read Item) {
   claim @heat(item) == 0 and @credit(item) == 0 and @has_first_guesses(item)
   claim @uses == old @uses and every other: Item {
     other == item or (@keeps_work(old self, other) and @keeps_estimates(old self, other))
+  }
+
+  // It's only kept in memory for its failures or a pending preparation.
+  claim if @profiles.get(item) is some(kept) {
+    not kept.failures.is_empty() or kept.pending is not none
   }
 
   edit known = @profiles.get(item) else return
