@@ -29,5 +29,5 @@
 - An item that was refused a request for lack of room doesn't try to evict for that tier again until its recent work has grown by an eighth, or the half-life ends. It can take free room at once.
 - When a half-life ends, an item is forgotten if it has no work left, no version, no pending preparation, no failure and no estimate from `set_estimate`.
 - A request has to go back to the policy that made it, or a copy of that. Another policy refuses it, unless it made an equal request at the same count of uses.
-- A retired item keeps its failures. To start one afresh, give it a new key.
+- A retired item keeps its failures and any retreat. If it has no failure and nothing pending, it's forgotten at once. To start one afresh, give it a new key.
 - A saving and a use's work are each below 2^32, and a cost or a size is at most 2^56. A call panics, rather than give a wrong answer, if a version's saving times its item's recent work reaches 2^127. With the largest savings and work, and a million assumptions, that takes some 2^43 uses of one item within a half-life or two.

@@ -86,6 +86,7 @@ A use took about 70 ns with 100 hot items of three inputs, and about 400 ns with
 **Room**
 - The sizes that were reported for the installed versions fit the budget.
 - No version is dropped without your knowing. If you keep each one until it's demoted, evicted, replaced or retired, you hold just the installed ones, and those fit the budget.
+- The policy's own list of what to evict has at most two entries for each item that it remembers. It forgets a retired item at once, unless that has a failure or a pending preparation.
 - `finish` names each item that it evicts once, and no others. It stops evicting as soon as there's room.
 
 **Promotion**

@@ -522,6 +522,7 @@ pub fn Policy.finish(
   resize(edit @total_size, prepared.size(), size)
   prepared.install(Installed { id, version, size })
   @ranking.add(item, prepared, @settings)
+  @ranking.trim(@profiles, @settings)
   :installed(evicted)
 }
 
@@ -647,7 +648,7 @@ pub fn Policy.record_break(edit self, item: read Item, assumption: Assumption<Ki
 // Reports that an item was deleted or rewritten. It loses its version, a pending preparation goes
 // stale, and it has to earn its tiers again. Its failures still count.
 pub fn Policy.retire(edit self, item: read Item) {
-  claim never panics
+  claim never panics except [savings_over]
   claim @installed(item) is none
   claim every other: Item { other == item or @keeps_version(old self, other) }
   claim every request: Request<Item, Kind> {
@@ -672,6 +673,10 @@ pub fn Policy.retire(edit self, item: read Item) {
   edit known = @profiles.get(item) else return
   resize(edit @total_size, known.size(), 0)
   known.retire(@settings)
+  if known.can_be_forgotten() {
+    @profiles.swap_remove(item)
+    @ranking.trim(@profiles, @settings)
+  }
 }
 
 // Says what one item's next preparation at a tier is expected to cost and how large it will be, in

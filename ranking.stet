@@ -29,7 +29,7 @@ fn rank_of<Item: Key + Copy + Owned, Kind: Key + Copy + Owned>(
   Rank { item, id: installed.id, worth: known.worth(settings), size: installed.size }
 }
 
-// It may also hold ranks of versions that are gone, until they come to the front.
+// It may also hold ranks of versions that are gone, until they come to the front or it's trimmed.
 pub type Ranking<Item: Key + Copy + Owned> { ranks: Heap<Rank<Item>> }
 
 pub fn Ranking.new() -> Ranking<Item> { Ranking { ranks: Heap() } }
@@ -41,6 +41,7 @@ internal fn Ranking.of<Item: Key + Copy + Owned, Kind: Key + Copy + Owned>(
   settings: Settings,
 ) -> Ranking<Item> {
   proved require every _, known in profiles { known.has_tiers_of(settings) }
+  claim result.size() <= profiles.size
 
   ranks = profiles.filter_map((item, known) => rank_of(item, known, settings))
   Ranking { ranks: Heap.of(ranks, goes_first) }
@@ -58,6 +59,19 @@ internal fn Ranking.add<Item: Key + Copy + Owned, Kind: Key + Copy + Owned>(
   if rank_of(item, known, settings) is some(rank) { @ranks.push(rank, goes_first) }
 }
 
+// Drops the ranks of versions that are gone, once they outnumber the items. That visits every item,
+// but only after about as many changes.
+internal fn Ranking.trim<Item: Key + Copy + Owned, Kind: Key + Copy + Owned>(
+  edit self,
+  profiles: Map<Item, Profile<Kind>>,
+  settings: Settings,
+) {
+  proved require every _, known in profiles { known.has_tiers_of(settings) }
+  claim @size() <= 2 * profiles.size
+
+  if @size() > 2 * profiles.size { self = Ranking.of(profiles, settings) }
+}
+
 // A new version's bid for room that other items have.
 pub data Bid<Item: Key + Copy + Owned> { item: read Item, room: Int, worth: i128 }
 
@@ -70,6 +84,8 @@ internal fn Ranking.victims<Item: Key + Copy + Owned, Kind: Key + Copy + Owned>(
   settings: Settings,
 ) -> List<Item>? {
   proved require every _, known in profiles { known.has_tiers_of(settings) }
+
+  claim @size() <= old @size()
 
   // The budget relies on these, and they hold whatever is in the ranking.
   claim if result is some(items) {
@@ -86,6 +102,7 @@ internal fn Ranking.victims<Item: Key + Copy + Owned, Kind: Key + Copy + Owned>(
   var popped = List<Rank<Item>>(), victims = Set<Item>(), missing = bid.room, margin = bid.worth
   while missing > 0 and margin > 0 {
     decreases @ranks.size
+    invariant @ranks.size + popped.size <= old @ranks.size
     invariant bid.room - missing == size_of(victims.keys(), profiles) and not victims.has(bid.item)
 
     rank = @pop(profiles, settings) else break

@@ -222,6 +222,7 @@ pub fn Model.retire(edit self, name: Int) {
   was = copy @items.get(name) else return
   pending = was.pending.map(pending => Prepared { ..pending, is_stale: true, is_retired: true })
   @items[name] = ModelItem { ..@blank_item(), failed: was.failed, remains: was.remains, pending }
+  if was.failed.is_empty() and pending is none { @items.swap_remove(name) }
 }
 
 pub fn Model.set_estimate(edit self, name: Int, tier: Int, cost: Int, size: Int) {
