@@ -78,7 +78,7 @@ A use took about 70 ns with 100 hot items of three inputs, and about 400 ns with
 - After a demotion, or a break during a preparation, the item is only offered that version's unbroken assumptions until its retreat ends as described above. If an upgrade breaks and the installed version doesn't, all of the installed one's assumptions were among the upgrade's, so it's the more general one.
 
 **Preparations**
-- Each item has at most one preparation pending, and gets no new request until that's answered.
+- Each item has at most one preparation pending, and gets no new request until that's answered. It's never kept waiting for a request that you weren't given.
 - A preparation that finishes after its assumptions broke is never installed, even if they hold again by then. Only a break or `retire` makes one stale.
 - One that isn't stale and fits the free room is always installed. Nothing but `finish` installs a version.
 - A use is never told to run a version whose assumptions its inputs break.

@@ -87,6 +87,8 @@ pub type Policy<Item: Key + Copy + Owned, Kind: Key + Copy + Owned> {
   claim every pub method { @uses >= old @uses and @settings == old @settings }
   // A request is pending until it's answered.
   claim every pub method except [finish, abandon] { @keeps_pending(old self) }
+  // Only a use makes one, and its own claims say that the user is then given it.
+  claim every pub method except [record_use] { @asks_for_nothing(old self) }
   // A request that's no longer wanted is never wanted again.
   claim every pub method { @revives_nothing(old self) }
   // Only these calls make a preparation stale.
@@ -159,6 +161,12 @@ pub fn Policy.record_use(
       and every other: Request<Item, Kind> {
         other.item != item or not (old self).is_pending(other)
       }
+  }
+
+  // No item is left waiting for the answer to a request that its user was never given.
+  claim every other: Item {
+    @has_pending(other)
+      == ((old self).has_pending(other) or (other == item and result.request is not none))
   }
 
   // Each assumption that's relied on and breaks has failed once more.
@@ -945,6 +953,10 @@ spec fn Policy.fits(self, item: read Item, size: Int) -> Bool {
 
 spec fn Policy.has_pending(self, item: read Item) -> Bool {
   @profiles.get(item) is some(known) and known.pending is not none
+}
+
+spec fn Policy.asks_for_nothing(self, before: Policy<Item, Kind>) -> Bool {
+  every item: Item { before.has_pending(item) or not @has_pending(item) }
 }
 
 spec fn Policy.keeps_pending(self, before: Policy<Item, Kind>) -> Bool {
