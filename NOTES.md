@@ -1,9 +1,13 @@
 # Notes
 
 ## Open questions
-- **When may a broken assumption come back?** The spec asks for a more general version "next time", and also has a failure limit, which only matters if an assumption can be tried again. Here the item first has to get a more general version at the tier that broke or a higher one, or to have one that's as fast as that would be. After that the assumption can be proposed again, until it reaches the limit. So if a preparation breaks, and what's left of it is no faster than the installed version, the very next request can be for the same one.
+- **When may a broken assumption come back?** The spec asks for a more general version "next time", and also has a failure limit, which only matters if an assumption can be tried again. Here the item first has to get a more general version at the tier that broke or a higher one, or to be running one that's as fast. So if a preparation breaks, and what's left of it is no faster than the installed version, the very next request can be for the same one, up to the limit. The alternative is to ask that item for nothing more at that tier.
+- **What if there's no more general version to get?** If every tier's `saving` is 0, an item that loses its only assumption stays in its plain form for good, even with new kinds or after `retire`. Likewise an item keeps retreating while the more general version is too costly or too large to be asked for. The alternative is to let a retreat lapse, which would break rule 7.
+- **Should a request reserve its room?** Here it doesn't. If 1,000 items earn a version at once and there's room for 10, all are prepared and 990 are thrown away. Reserving would save that work, but a slow preparation would then hold room that it may never use.
+- **Should eviction look for the cheapest way to make room?** Here it goes strictly by savings for size. So a small version can be evicted just before a large one that would have made the room alone. And a version worth 800 is refused if the first in line is a large one worth 900, though evicting a small one worth 110 would do.
+- **Should a bad estimate fade?** Here it doesn't while the item is in use, but work does. So a few costly `abandon`s, or one freak cost or size, can keep a hot item from a tier until `set_estimate` or `retire`.
 - **How far is an item demoted?** To its plain form, tier 0. An item has one installed version, so no lower tier is kept in reserve against the budget.
-- **Is "never proposed again" really for ever?** Here it is, for as long as the policy lives, so every item that has had a failure keeps a little memory.
+- **Is "never proposed again" really for ever?** Here it is, for as long as the policy lives. So every item that has had a failure keeps some 600 bytes, even once it's retired, and is visited in each half-life. The alternative is a call that forgets a deleted item's failures.
 
 ## Rules that must always hold
 1. An assumption that has reached its failure limit is never proposed for that item again.
@@ -17,7 +21,6 @@
 ## Other rules
 - An input that's missing from a use breaks an assumption about it. An extra input breaks nothing.
 - An assumption also fails if it breaks during a preparation. One that both the installed and the pending version have fails once. A preparation that's already stale adds no more failures.
-- If the more general version would be faster than what the item runs, but doesn't repay its cost or find room, it isn't asked for, and the retreat goes on.
 - A reported break of an assumption that no version has isn't a failure, but that input has to become stable again.
 - A tier that specializes isn't asked for until the item has had `stable_uses` uses.
 - An item can skip tiers, and can be prepared again at its own tier with more assumptions. It's never asked to move down. A version with no gain is never asked for, so tiers that are out of order aren't refused.

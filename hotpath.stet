@@ -490,7 +490,7 @@ pub fn Policy.finish(
       and every other in evicted { (old self).installed_size(other) > 0 }
   }
 
-  // A version that fits is installed, and one that doesn't evicts no more than it has to.
+  // A version that fits is installed, and one that doesn't stops evicting as soon as it does.
   claim if (old self).is_wanted(request) and (old self).fits(request.item, size) {
     succeeds and result is :installed(evicted) and evicted.is_empty()
   }

@@ -109,6 +109,14 @@ test "a tier that's only faster with assumptions can be regained after a demotio
   expect promote(edit policy, "a", [:int]) == lost
 }
 
+// NOTES.md asks the owner about this.
+test "an item that has no more general version to get stays in its plain form" {
+  var policy = with_tiers([Tier { ..specialized, saving: 0 }])
+  promote(edit policy, "a", [:int])
+  expect policy.record_use("a", [:text]).is_demoted
+  use_quietly(edit policy, "a", 5000, [:float, :text])
+}
+
 test "a tier that's only faster with assumptions is tried again after a stale preparation" {
   var policy = with_tiers([general, guarded])
   expect promote(edit policy, "a", [:int]).tier == 1
