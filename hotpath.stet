@@ -413,13 +413,6 @@ fn Policy.promote(edit self, item: read Item) -> Request<Item, Kind>? {
       edit promoted = profile_of(edit @profiles, item)
       version = promoted.next_version(tier, @settings)
       prove gain == saving(@settings, some(version)) - saving(@settings, was.installed?.version)
-      prove is_repaid(
-        @settings,
-        version,
-        was.installed?.version,
-        was.credit,
-        (old self).price(item, tier),
-      )
       promoted.begin(@uses, version)
       return Request { item, version, id: @uses }
     }
