@@ -1,0 +1,72 @@
+// When a retreat ends, use by use.
+import hotpath { Assumption, Request, Settings, Tier }
+import ./helpers { Kind, TestPolicy, assume }
+
+// Numbers the uses from 1, and notes what the policy said at each.
+type Trial {
+  policy: TestPolicy,
+  uses: Int = 0,
+  plain_uses: Int = 0,
+  demotions: List<Int> = [],
+  requests: List<(Int, List<Assumption<Kind>>)> = [],
+}
+
+fn Trial.new(tier: Tier, half_life: Int = 100_000) -> Trial {
+  Trial { policy: TestPolicy.new(Settings { tiers: [tier], size_budget: 1000, half_life }) }
+}
+
+// Reports one use of the item "a", and leaves its request pending.
+fn Trial.use_once(edit self, kinds: [Kind]) -> Request<Text, Kind>? {
+  @uses += 1
+  advice = @policy.record_use("a", kinds)
+  if advice.tier == 0 { @plain_uses += 1 }
+  if advice.is_demoted { @demotions.push(@uses) }
+  request = try advice.request
+  @requests.push((@uses, request.version.assumptions))
+  request
+}
+
+// Gives "a" every use up to the last, and finishes each request at once.
+fn Trial.use_until(edit self, last: Int, kinds: [Kind]) {
+  tier = @policy.settings.tiers[0]
+  while @uses < last {
+    request = @use_once(kinds) else continue
+    expect @policy.finish(request, tier.cost, tier.size) is :installed([])
+  }
+}
+
+const first = assume(0, :int)
+const second = assume(1, :int)
+
+// With no assumptions, this is no faster than the plain form.
+const only_specialized = Tier { saving: 0, saving_per_assumption: 60, cost: 10_000, size: 800 }
+
+test "an item that has no more general version to get is promoted again" {
+  var trial = Trial(only_specialized)
+  trial.use_until(999, [:int])
+  trial.use_until(1000, [:text])
+  trial.use_until(100_000, [:int])
+  expect trial.requests == [(167, [first]), (1040, [first])]
+  expect trial.plain_uses == 208
+}
+
+test "an item that has no more general version to get still stops at the failure limit" {
+  var trial = Trial(only_specialized)
+  for odd in [1000, 2000, 3000] {
+    trial.use_until(odd - 1, [:int])
+    trial.use_until(odd, [:text])
+  }
+
+  trial.use_until(300_000, [:int])
+  expect trial.requests == [(167, [first]), (1040, [first]), (2080, [first])]
+  expect trial.policy.failures("a", first) == 3
+}
+
+test "an item that runs plain is offered what's left of its version first, if that's faster" {
+  var trial = Trial(only_specialized)
+  trial.use_until(999, [:int, :int])
+  trial.use_until(1000, [:text, :int])
+  trial.use_until(100_000, [:int, :int])
+  expect trial.demotions == [1000]
+  expect trial.requests == [(84, [first, second]), (1000, [second]), (1167, [first, second])]
+}
