@@ -790,7 +790,7 @@ pub spec fn Policy.rules_out(
   @profiles.get(item) is some(known) and known.failures.rules_out(assumption, tier)
 }
 
-// Whether an item has a version, and none that it could be offered up to this tier is faster.
+// Whether no version that an item could be offered up to this tier is faster than what it runs.
 pub spec fn Policy.has_nothing_to_gain(self, item: read Item, tier: Int) -> Bool {
   @profiles.get(item) is some(known) and known.has_nothing_to_gain(tier, @settings)
 }

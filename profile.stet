@@ -174,8 +174,11 @@ internal fn Profile.review_retreat(edit self, settings: Settings) {
     @failures.count(assumption) == (old @failures).count(assumption)
   }
 
-  claim identical(@failures, old @failures)
-    or (old self).has_nothing_to_gain((old @failures).retreat_tier(), settings)
+  claim if (old self).has_nothing_to_gain((old @failures).retreat_tier(), settings) {
+    @failures.retreat_tier() == 0
+  } else {
+    identical(@failures, old @failures)
+  }
 
   lost = @failures.retreat_tier()
   if lost == 0 or @installed is none { return }
@@ -350,9 +353,9 @@ pub spec fn Profile.next_gain(self, tier: Int, settings: Settings) -> Int {
   next.saving + next.saving_per_assumption * assumption_count - @exact_saving(settings)
 }
 
-// Whether the item has a version, and none that it could be offered up to this tier is faster.
+// Whether no version that the item could be offered up to this tier is faster than what it runs.
 pub spec fn Profile.has_nothing_to_gain(self, highest: Int, settings: Settings) -> Bool {
-  @installed is not none and every tier: Int {
+  every tier: Int {
     if @tier() <= tier <= highest { @next_gain(tier, settings) <= 0 }
   }
 }

@@ -4,9 +4,10 @@ import random
 
 const input_count = 3
 
-// Each tier costs more than the one before and is at least as good, but often no better.
+// Each tier costs more than the one before and is at least as good, but often no better. That goes
+// for the first tier and the plain form too.
 fn rising_tiers(edit rng: random.Rng) -> List<Tier> {
-  var tiers = List<Tier>(), saving: u32 = 1, saving_per_assumption: u32 = 0
+  var tiers = List<Tier>(), saving: u32 = 0, saving_per_assumption: u32 = 0
   for at in 0..=rng.below(3) {
     saving += u32(rng.below(2))
     saving_per_assumption += u32(rng.below(3))
@@ -34,6 +35,12 @@ fn have_a_past(edit policy: Policy<Int, Int>, edit rng: random.Rng) {
   if open is some(request) { policy.abandon(request) }
 }
 
+// What item 0 saves on each unit of work.
+fn saving(policy: Policy<Int, Int>) -> i128 {
+  version = policy.installed(0) else return 0
+  policy.settings.tiers[version.tier - 1].saving_with(version.assumptions.size)
+}
+
 test "whatever its past, an item that becomes hot and steady gets the fastest version" (seed: u64) {
   var rng = random.new(seed)
   tiers = rising_tiers(edit rng)
@@ -46,7 +53,5 @@ test "whatever its past, an item that becomes hot and steady gets the fastest ve
     expect policy.finish(request, 10, 1) is :installed([])
   }
 
-  version = policy.installed(0) else panic("it has earned a version")
-  expect tiers[version.tier - 1].saving_with(version.assumptions.size)
-    == tiers[tiers.size - 1].saving_with(input_count)
+  expect saving(policy) == tiers[tiers.size - 1].saving_with(input_count)
 }
