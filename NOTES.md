@@ -2,7 +2,7 @@
 
 ## Open questions
 - **When may a broken assumption come back?** The spec asks for a more general version "next time", and also has a failure limit, which only matters if an assumption can be tried again. Here the item first has to get a more general version at the tier that broke or a higher one, or to be running one that's as fast. So if a preparation breaks, and what's left of it is no faster than the installed version, the very next request can be for the same one, up to the limit. The alternative is to ask that item for nothing more at that tier.
-- **What if there's no more general version to get?** If every tier's `saving` is 0, an item that loses its only assumption stays in its plain form for good, even with new kinds or after `retire`. Likewise an item keeps retreating while the more general version is too costly or too large to be asked for. The alternative is to let a retreat lapse, which would break rule 7.
+- **What if there's no more general version to get?** An item keeps retreating while the more general version is too costly or too large to be asked for. The alternative is to let a retreat lapse, which would break rule 7.
 - **Should a request reserve its room?** Here it doesn't. If 1,000 items earn a version at once and there's room for 10, all are prepared and 990 are thrown away. Reserving would save that work, but a slow preparation would then hold room that it may never use.
 - **Should eviction look for the cheapest way to make room?** Here it goes strictly by savings for size. So a small version can be evicted just before a large one that would have made the room alone. And a version worth 800 is refused if the first in line is a large one worth 900, though evicting a small one worth 110 would do.
 - **Should a bad estimate fade?** Here it doesn't while the item is in use, but work does. So a few costly `abandon`s, or one freak cost or size, can keep a hot item from a tier until `set_estimate` or `retire`.
@@ -16,7 +16,7 @@
 4. Installed versions fit the size budget, and I'm told of each one that's dropped.
 5. I'm never told to run a version on input that breaks its assumptions.
 6. I'm only asked for a preparation when its expected savings repay its cost.
-7. After an assumption breaks, the version that I'm asked for in its place is more general, unless I'm already running one that's as fast as that would be.
+7. After an assumption breaks, the version that I'm asked for in its place is more general, unless I'm already running something as fast as that would be, even the plain form.
 
 ## Other rules
 - An input that's missing from a use breaks an assumption about it. An extra input breaks nothing.

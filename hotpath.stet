@@ -218,7 +218,7 @@ pub fn Policy.record_use(
     every assumption in request.version.assumptions { not @rules_out(item, assumption, 1) }
   }
 
-  // A use only ends a retreat if the item's version is as fast as any that the retreat allows.
+  // A use only ends a retreat if what the item runs is as fast as any version that it allows.
   claim every other: Item {
     every tier: Int {
       @keeps_retreat(old self, other, tier)

@@ -163,8 +163,8 @@ fn Profile.break_assumptions(edit self, is_broken: pure fn(Assumption<Kind>) -> 
   is_demoted
 }
 
-// Ends a retreat if the installed version is as fast as any that it allows, up to the tier that
-// broke. The item would otherwise wait for ever for a version that it's never asked to prepare.
+// Ends a retreat if what the item runs, even its plain form, is as fast as any version that it
+// could be offered up to the tier that broke. It would otherwise wait for one that never comes.
 internal fn Profile.review_retreat(edit self, settings: Settings) {
   proved require @has_tiers_of(settings)
   claim identical(self, Profile { ..old self, failures: @failures })
@@ -181,9 +181,9 @@ internal fn Profile.review_retreat(edit self, settings: Settings) {
   }
 
   lost = @failures.retreat_tier()
-  if lost == 0 or @installed is none { return }
+  if lost == 0 { return }
   assumption_count = @inputs.proposal_size(@failures, settings)
-  for tier in @tier()..=lost {
+  for tier in max(@tier(), 1)..=lost {
     if @gain(tier, assumption_count, settings) > 0 { return }
   }
 

@@ -1,6 +1,6 @@
 // The rules as a user meets them, across any number of calls. This file is only here for its
 // proofs, and the package's users can't import it.
-import ./hotpath { Assumption, Outcome, Policy, Request, Settings, Version, Work }
+import ./hotpath { Assumption, Outcome, Policy, Positive, Request, Settings, Version, Work }
 
 // Every call that can change a policy.
 pub type Call =
@@ -74,7 +74,7 @@ pub fn finish_later(
 
 // After a use breaks a version, whether that was installed or still being prepared, the item is
 // only offered its unbroken assumptions, whatever has happened since, until it reaches that tier or
-// saves as much as that tier does with no assumptions.
+// runs something as fast as any version that it could be offered on the way there.
 pub fn ask_after_break(
   edit policy: Policy<Text, Int>,
   request: Request<Text, Int>,
@@ -82,45 +82,52 @@ pub fn ask_after_break(
   calls: [Call],
   kinds: [Int],
   work: Work,
-) -> Request<Text, Int>? {
+) -> ProofOnly<Bool> {
+  claim result
+
+  spec item = request.item
   spec lost = request.version
-  spec is_broken = not lost.holds_for(breaking_kinds)
-    and ((old policy).is_wanted(request) or (old policy).installed(request.item) == lost)
-  claim if is_broken and result is some(next) {
-    every assumption in next.version.assumptions {
-      lost.assumptions.has(assumption) and assumption.holds_for(breaking_kinds)
-    }
-  }
+  spec var must_retreat = not lost.holds_for(breaking_kinds)
+    and (policy.is_wanted(request) or policy.installed(item) == lost)
 
   _ = policy.record_use(request.item, breaking_kinds, work)
-  if has_reached(policy, request) { return none }
   for call in calls {
-    invariant not has_reached(policy, request)
     invariant every assumption: Assumption<Int> {
       is_left = lost.assumptions.has(assumption) and assumption.holds_for(breaking_kinds)
-      if is_broken and not is_left { policy.rules_out(request.item, assumption, lost.tier) }
+      if must_retreat and not is_left { policy.rules_out(item, assumption, lost.tier) }
     }
 
-    proof still_has_a_gain(policy, request)
+    spec has_caught_up = policy.has_nothing_to_gain(item, lost.tier)
     make_call(edit policy, call)
-    if has_reached(policy, request) { return none }
+    spec has_reached = (policy.installed(item)?.tier else 0) >= lost.tier
+    spec must_retreat = must_retreat and not has_caught_up and not has_reached
   }
 
-  proof still_has_a_gain(policy, request)
-  policy.record_use(request.item, kinds, work).request
+  spec must_retreat = must_retreat and not policy.has_nothing_to_gain(item, lost.tier)
+  advice = policy.record_use(request.item, kinds, work)
+  proof_only(
+    if must_retreat and advice.request is some(next) {
+      every assumption in next.version.assumptions {
+        lost.assumptions.has(assumption) and assumption.holds_for(breaking_kinds)
+      }
+    } else {
+      true
+    }
+  )
 }
 
-fn has_reached(policy: Policy<Text, Int>, request: Request<Text, Int>) -> Bool {
-  version = policy.installed(request.item) else return false
-  own = policy.settings.tiers.get(version.tier - 1) else return false
-  lost = policy.settings.tiers.get(request.version.tier - 1) else return false
-  version.tier >= request.version.tier or own.saving_with(version.assumptions.size) >= lost.saving
-}
+// An item that's below a tier has something to gain, if it saves less than that tier does with no
+// assumptions. Its plain form saves 0.
+pub proof fn still_has_a_gain(policy: Policy<Text, Int>, item: Text, tier: Positive) {
+  require tier <= policy.settings.tiers.size
 
-// Until then, a version with no assumptions at that tier would be faster, so the retreat goes on.
-proof fn still_has_a_gain(policy: Policy<Text, Int>, request: Request<Text, Int>) {
-  claim if request.version.tier <= policy.settings.tiers.size and not has_reached(policy, request) {
-    not policy.has_nothing_to_gain(request.item, request.version.tier)
+  claim if policy.installed(item) is some(version) {
+    own = policy.settings.tiers[version.tier - 1].saving_with(version.assumptions.size)
+    if version.tier < tier and own < policy.settings.tiers[tier - 1].saving {
+      not policy.has_nothing_to_gain(item, tier)
+    }
+  } else if policy.settings.tiers[tier - 1].saving > 0 {
+    not policy.has_nothing_to_gain(item, tier)
   }
 }
 

@@ -109,12 +109,13 @@ test "a tier that's only faster with assumptions can be regained after a demotio
   expect promote(edit policy, "a", [:int]) == lost
 }
 
-// NOTES.md asks the owner about this.
-test "an item that has no more general version to get stays in its plain form" {
+test "an item that has no more general version to get can be specialized for new kinds" {
   var policy = with_tiers([Tier { ..specialized, saving: 0 }])
   promote(edit policy, "a", [:int])
   expect policy.record_use("a", [:text]).is_demoted
-  use_quietly(edit policy, "a", 5000, [:float, :text])
+  if each(false, true) { policy.retire("a") }
+  expect promote(edit policy, "a", [:float, :text]).assumptions
+    == [assume(0, :float), assume(1, :text)]
 }
 
 test "a tier that's only faster with assumptions is tried again after a stale preparation" {

@@ -62,7 +62,7 @@ fn ModelItem.fail_assumptions(edit self, is_broken: fn(Assumption<Int>) -> Bool)
 
 fn ModelItem.stable_assumptions(self, settings: Settings) -> List<Assumption<Int>> {
   var stable = List<Assumption<Int>>()
-  for input, latest in @uses[@uses.size - 1] {
+  for input, latest in @uses.last() else [] {
     assumption = Assumption<Int> { input, kind: latest else continue }
     wait = settings.stable_uses << @failed.count(failure => failure.input == input)
     if @uses.size >= wait
@@ -142,12 +142,12 @@ fn Model.ask(edit self, name: Int) -> Version<Int>? {
   none
 }
 
-// Whether the item runs a version that's as fast as any that its retreat would let it have.
+// Whether the item runs something as fast as any version that its retreat would let it have.
 fn Model.has_caught_up(self, name: Int) -> Bool {
   item = @items.get(name) else return false
-  if item.installed is none or item.remains.is_empty() { return false }
+  if item.remains.is_empty() { return false }
   assumptions = item.stable_assumptions(@settings)
-  for tier in item.tier()..=(item.remains.map(version => version.tier).max() else 0) {
+  for tier in max(item.tier(), 1)..=(item.remains.map(version => version.tier).max() else 0) {
     if @gain(name, Version { tier, assumptions }) > 0 { return false }
   }
 
