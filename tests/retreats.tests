@@ -70,3 +70,58 @@ test "an item that runs plain is offered what's left of its version first, if th
   expect trial.demotions == [1000]
   expect trial.requests == [(84, [first, second]), (1000, [second]), (1167, [first, second])]
 }
+
+// With a half-life of 100, one item's work never repays a version that has no assumptions.
+const barely_general = Tier { saving: 1, saving_per_assumption: 49, cost: 1000, size: 10 }
+
+// The item has its version from use 20, and loses it at use 30.
+fn broken_early() -> Trial {
+  var trial = Trial(barely_general, half_life: 100)
+  trial.use_until(29, [:int])
+  trial.use_until(30, [:text])
+  trial
+}
+
+// Gives each use up to the last to a different new item.
+fn Trial.idle_until(edit self, last: Int) {
+  while @uses < last {
+    @uses += 1
+    expect @policy.record_use("once {@uses}", [:int]).request is none
+  }
+}
+
+test "a retreat lapses after a half-life with a use and no failure" {
+  var trial = broken_early()
+  trial.use_until(2000, [:int])
+  expect trial.requests == [(20, [first]), (201, [first])]
+}
+
+test "an item that isn't used keeps its retreat" {
+  var trial = broken_early()
+  trial.idle_until(1000)
+  trial.use_until(2000, [:int])
+  expect trial.requests == [(20, [first]), (1101, [first])]
+}
+
+test "a preparation that breaks puts off the lapse" {
+  var trial = Trial(barely_general, half_life: 100)
+  trial.use_until(29, [:int, :int])
+  trial.use_until(30, [:text, :int])
+  trial.use_until(39, [:int, :int])
+  slow = trial.use_once([:int, :int]) else panic("use 40 repays it")
+  trial.use_until(149, [:int, :int])
+  trial.use_until(150, [:int, :text])
+  expect trial.policy.finish(slow, 1000, 10) is :stale
+  trial.use_until(2000, [:int, :int])
+  expect trial.requests == [(20, [first, second]), (40, [second]), (301, [first, second])]
+}
+
+test "an item that has one use in 200 is promoted again, though it never earns a general version" {
+  var trial = Trial(Tier { ..only_specialized, saving: 5 })
+  for round in 1..=1500 {
+    trial.use_until(trial.uses + 1, [if round == 200 { Kind.text } else { :int }])
+    trial.idle_until(200 * round)
+  }
+
+  expect trial.requests == [(30_601, [first]), (200_001, [first])]
+}
