@@ -55,3 +55,24 @@ test "whatever its past, an item that becomes hot and steady gets the fastest ve
 
   expect saving(policy) == tiers[tiers.size - 1].saving_with(input_count)
 }
+
+// Work fades here, so a version with assumptions may be all that the item can ever earn.
+test "whatever its past, a steady item gets each version that a half-life's work repays" (
+  seed: u64,
+) {
+  var rng = random.new(seed)
+  (tiers, half_life) = (rising_tiers(edit rng), 2 + rng.below(10))
+  var policy = Policy<Int, Int>.new(Settings { tiers, size_budget: 1, stable_uses: 1, half_life })
+  have_a_past(edit policy, edit rng)
+  cost = 1 + rng.below(10 * half_life)
+  for tier in 1..=tiers.size { policy.set_estimate(0, tier, cost, 1) }
+
+  for _ in 0..300 {
+    request = policy.record_use(0, [2; input_count]).request else continue
+    expect policy.finish(request, cost, 1) is :installed([])
+  }
+
+  for tier in tiers {
+    expect (tier.saving_with(input_count) - saving(policy)) * half_life < cost
+  }
+}
