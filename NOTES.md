@@ -1,8 +1,6 @@
 # Notes
 
 ## Open questions
-- **When may a broken assumption come back?** The spec asks for a more general version "next time", and also has a failure limit, which only matters if an assumption can be tried again. Here the item first has to get a more general version at the tier that broke or a higher one, or to be running one that's as fast. So if a preparation breaks, and what's left of it is no faster than the installed version, the very next request can be for the same one, up to the limit. The alternative is to ask that item for nothing more at that tier.
-- **What if there's no more general version to get?** An item keeps retreating while the more general version is too costly or too large to be asked for. The alternative is to let a retreat lapse, which would break rule 7.
 - **Should a request reserve its room?** Here it doesn't. If 1,000 items earn a version at once and there's room for 10, all are prepared and 990 are thrown away. Reserving would save that work, but a slow preparation would then hold room that it may never use.
 - **Should eviction look for the cheapest way to make room?** Here it goes strictly by savings for size. So a small version can be evicted just before a large one that would have made the room alone. And a version worth 800 is refused if the first in line is a large one worth 900, though evicting a small one worth 110 would do.
 - **Should a bad estimate fade?** Here it doesn't while the item is in use, but work does. So a few costly `abandon`s, or one freak cost or size, can keep a hot item from a tier until `set_estimate` or `retire`.
@@ -10,18 +8,22 @@
 - **Is "never proposed again" really for ever?** Here it is, for as long as the policy lives. So every item that has had a failure keeps some 600 bytes, even once it's retired, and is visited in each half-life. The alternative is a call that forgets a deleted item's failures.
 
 ## Rules that must always hold
-1. An assumption that has reached its failure limit is never proposed for that item again.
+1. An assumption that has reached its failure limit is never proposed for that item again, however a retreat ends.
 2. A preparation that finishes after its assumptions broke is never installed.
 3. Each item has at most one preparation pending.
 4. Installed versions fit the size budget, and I'm told of each one that's dropped.
 5. I'm never told to run a version on input that breaks its assumptions.
 6. I'm only asked for a preparation when its expected savings repay its cost.
-7. After an assumption breaks, the version that I'm asked for in its place is more general, unless I'm already running something as fast as that would be, even the plain form.
+7. After a break, I'm only asked for more general versions of that item, until it has one at the broken tier or higher, runs something as fast as any that I could be offered on the way there, or has been used in a half-life that ended without a failure of it.
 
 ## Other rules
 - An input that's missing from a use breaks an assumption about it. An extra input breaks nothing.
 - An assumption also fails if it breaks during a preparation. One that both the installed and the pending version have fails once. A preparation that's already stale adds no more failures.
 - A reported break of an assumption that no version has isn't a failure, but that input has to become stable again.
+- If a preparation breaks, and what's left of it is no faster than what the item runs, the very next request can be for the same one, up to the limit.
+- What a retreating item could be offered is judged as each of its uses begins, and only counts the assumptions that are stable then. Just after `retire`, none is.
+- After a retreat ends or lapses, a request has to be earned as any other does. Failure counts and the doubled wait for stability stay.
+- A retreat doesn't lapse in a half-life in which the item wasn't used. A failure from `record_break` counts in the half-life that the next use of any item is in.
 - A tier that specializes isn't asked for until the item has had `stable_uses` uses.
 - An item can skip tiers, and can be prepared again at its own tier with more assumptions. It's never asked to move down. A version with no gain is never asked for, so tiers that are out of order aren't refused.
 - The cost and size given to `finish` become the item's estimates for that tier, whatever the outcome, unless the item was retired during the preparation. So a tier that proved larger than the whole budget isn't tried again until the item is given a new estimate, retired or forgotten.
@@ -32,5 +34,5 @@
 - An item that was refused a request for lack of room doesn't try to evict for that tier again until its recent work has grown by an eighth, or the half-life ends. It can take free room at once.
 - When a half-life ends, an item is forgotten if it has no work left, no version, no pending preparation, no failure and no estimate from `set_estimate`.
 - A request has to go back to the policy that made it, or a copy of that. Another policy refuses it, unless it made an equal request at the same count of uses.
-- A retired item keeps its failures and any retreat. If it has no failure and nothing pending, it's forgotten at once. To start one afresh, give it a new key.
+- A retired item keeps its failures and any retreat, and its earlier uses in that half-life still count toward a lapse. If it has no failure and nothing pending, it's forgotten at once. To start one afresh, give it a new key.
 - A saving and a use's work are each below 2^32, and a cost or a size is at most 2^56. A call panics, rather than give a wrong answer, if a version's saving times its item's recent work reaches 2^127. With the largest savings and work, and a million assumptions, that takes some 2^43 uses of one item within a half-life or two.

@@ -3,9 +3,16 @@ import ./amount { Count, count_one }
 import ./settings { Positive, Settings }
 import ./version { Assumption, Version }
 
-// Until the item has made up for its loss at this tier, its versions may only have these
-// assumptions.
-type Retreat<Kind: Key + Copy + Owned> { tier: Positive, allowed: Set<Assumption<Kind>> }
+// How the current half-life has gone for an item. It's calm if it was used, and had no failure.
+pub type Lately = unused | calm | failed
+
+// Until the item has made up for its loss at this tier, or has had a calm half-life, its versions
+// may only have these assumptions.
+type Retreat<Kind: Key + Copy + Owned> {
+  tier: Positive,
+  allowed: Set<Assumption<Kind>>,
+  lately: Lately,
+}
 
 pub type Failures<Kind: Key + Copy + Owned> {
   by_assumption: Map<Assumption<Kind>, Count> = Map(),
@@ -73,12 +80,48 @@ pub fn Failures.retreat_from(edit self, version: Version<Kind>, broken: Set<Assu
     if not is_ruled_out and not broken.has(assumption) { allowed.add(assumption) }
   }
 
-  @retreat = Retreat { tier: max(version.tier, @retreat_tier()), allowed }
+  @retreat = Retreat { tier: max(version.tier, @retreat_tier()), allowed, lately: :failed }
 }
 
 // Ends the retreat, if it's from this tier or a lower one.
 pub fn Failures.recover_at(edit self, tier: Int) {
   if @retreat is some(retreat) and tier >= retreat.tier { @retreat = none }
+}
+
+pub fn Failures.note_use(edit self) {
+  if edit @retreat is some(retreat) and retreat.lately is :unused { retreat.lately = :calm }
+}
+
+// A retreat lapses after a calm half-life, since the item may never earn a more general version.
+pub fn Failures.end_half_life(edit self) {
+  claim @are_aged(old self)
+
+  edit retreat = @retreat else return
+  if retreat.lately is :calm { @retreat = none } else { retreat.lately = :unused }
+}
+
+// It's none if the item isn't retreating.
+pub spec fn Failures.lately(self) -> Lately? { @retreat?.lately }
+
+// What that would be after a use that broke nothing.
+pub spec fn Failures.lately_with_a_use(self) -> Lately? {
+  if @lately() is some(:unused) { some(Lately.calm) } else { @lately() }
+}
+
+// Whether nothing would be left to remember once the half-life ends.
+pub spec fn Failures.will_be_empty(self) -> Bool {
+  @by_assumption.is_empty() and @lately() is none | some(:calm)
+}
+
+// Whether a half-life has ended, which changes no count, and only ends a retreat if it was calm.
+pub spec fn Failures.are_aged(self, before: Failures<Kind>) -> Bool {
+  identical(@by_assumption, before.by_assumption)
+    and identical(@by_input, before.by_input)
+    and if before.retreat is some(was) and was.lately is not :calm {
+      identical(@retreat, some(Retreat { ..was, lately: :unused }))
+    } else {
+      @retreat is none
+    }
 }
 
 // Whether an assumption can't be proposed, because of a retreat from this tier or a higher one.

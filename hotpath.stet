@@ -9,6 +9,7 @@ must only panic explicitly
 must terminate
 
 import ./amount { Amount, Count, add_to, count_one, savings_over }
+import ./failures { Lately }
 import ./profile { Installed, Pending, Profile }
 import ./ranking { Bid, Ranking, part_is_no_larger, size_of }
 import ./settings as config
@@ -103,6 +104,8 @@ pub type Policy<Item: Key + Copy + Owned, Kind: Key + Copy + Owned> {
   claim every _, known in @profiles { known.keeps_limit(@settings.failure_limit) }
   // Only these calls end a retreat, and each one's own claims say when.
   claim every pub method except [record_use, finish] { @keeps_retreats(old self) }
+  // Only a use or a break changes how the half-life has gone for an item that's still retreating.
+  claim every pub method except [record_use, record_break] { @keeps_lately(old self) }
   // If an upgrade breaks and the installed version doesn't, then that one is more general.
   claim every _, known in @profiles { known.is_well_founded(@settings) }
   // Nothing but `finish` installs a version.
@@ -218,12 +221,30 @@ pub fn Policy.record_use(
     every assumption in request.version.assumptions { not @rules_out(item, assumption, 1) }
   }
 
-  // A use only ends a retreat if what the item runs is as fast as any version that it allows.
+  // The use that ends a half-life is still under a retreat that lapses then.
+  claim if result.request is some(request) {
+    every assumption in request.version.assumptions {
+      every tier: Int {
+        if tier >= 1 and (old self).rules_out(item, assumption, tier) {
+          (old self).has_nothing_to_gain(item, tier)
+        }
+      }
+    }
+  }
+
+  // A use only ends a retreat if what the item runs is as fast as any version that it allows, or by
+  // ending a half-life that was calm for the item.
   claim every other: Item {
     every tier: Int {
       @keeps_retreat(old self, other, tier)
         or (other == item and (old self).has_nothing_to_gain(item, tier))
+        or (@ended_half_life() and (old self).lately_with_use(other, item, kinds) is some(:calm))
     }
+  }
+
+  // In both cases it does end.
+  claim every other: Item {
+    @lately(other) == @aged((old self).lately_with_use(other, item, kinds))
   }
 
   // A version is only asked for if it's faster, and the work since the last request repays it.
@@ -311,12 +332,17 @@ pub fn Policy.record_use(
       and @credit(other) == if is_spent { 0 } else { (old self).credit(other) + added }
   }
 
+  prove every other: Item {
+    @lately(other) == (old self).lately_with_use(other, item, kinds)
+  }
+
   if @uses % @settings.half_life == 0 { @cool() }
   prove identical(@installed(item), running)
   Advice { tier, is_demoted, request }
 }
 
-// Halves the weight of all past work, and forgets the items that have nothing left to remember.
+// Ends a half-life. It halves the weight of all past work, lets retreats lapse, and forgets the
+// items that have nothing left to remember.
 fn Policy.cool(edit self) {
   claim every item: Item {
     if @profiles.get(item) is some(now) {
@@ -325,7 +351,7 @@ fn Policy.cool(edit self) {
       was.credit <= was.heat <= 1
         and was.installed is none
         and was.pending is none
-        and was.failures.is_empty()
+        and was.failures.will_be_empty()
         and not was.has_given_estimate
     }
   }
@@ -639,6 +665,11 @@ pub fn Policy.record_break(edit self, item: read Item, assumption: Assumption<Ki
     }
   }
 
+  claim every other: Item {
+    is_failure = other == item and (old self).relies_on(item, assumption)
+    @lately(other) == if is_failure { some(Lately.failed) } else { (old self).lately(other) }
+  }
+
   edit known = @profiles.get(item) else return false
   size = known.size()
   is_demoted = known.record_break(assumption)
@@ -760,8 +791,12 @@ pub proof fn Policy.any_versions_fit(self, items: [Item]) {
   part_is_no_larger(items, @profiles)
 }
 
-spec fn Policy.relies_on(self, item: read Item, assumption: Assumption<Kind>) -> Bool {
+internal spec fn Policy.relies_on(self, item: read Item, assumption: Assumption<Kind>) -> Bool {
   @profiles.get(item) is some(known) and known.relies_on(assumption)
+}
+
+internal spec fn Policy.is_broken_by(self, item: read Item, kinds: [Kind]) -> Bool {
+  @profiles.get(item) is some(known) and known.is_broken_by(kinds)
 }
 
 spec fn Policy.keeps_failures(self, before: Policy<Item, Kind>) -> Bool {
@@ -807,6 +842,35 @@ spec fn Policy.keeps_retreats(self, before: Policy<Item, Kind>) -> Bool {
   }
 }
 
+// How the current half-life has gone for an item, or none if it isn't retreating.
+internal spec fn Policy.lately(self, item: read Item) -> Lately? {
+  (try @profiles.get(item)).failures.lately()
+}
+
+// What a use of `used` would make that, before any half-life ends.
+spec fn Policy.lately_with_use(self, item: read Item, used: read Item, kinds: [Kind]) -> Lately? {
+  known = try @profiles.get(item)
+  if item != used { return known.failures.lately() }
+  if known.is_broken_by(kinds) { return Lately.failed }
+  if known.has_nothing_to_gain(known.failures.retreat_tier(), @settings) { return none }
+  known.failures.lately_with_a_use()
+}
+
+// What's left of that after the latest use, which may have ended a half-life.
+spec fn Policy.aged(self, lately: Lately?) -> Lately? {
+  if not @ended_half_life() { return lately }
+  if lately is none | some(:calm) { none } else { some(Lately.unused) }
+}
+
+spec fn Policy.keeps_lately(self, before: Policy<Item, Kind>) -> Bool {
+  every item: Item {
+    @lately(item) is none or @lately(item) == before.lately(item)
+  }
+}
+
+// Whether the latest use ended a half-life.
+internal spec fn Policy.ended_half_life(self) -> Bool { @uses % @settings.half_life == 0 }
+
 // An item's recent work.
 spec fn Policy.heat(self, item: read Item) -> Int { @profiles.get(item)?.heat else 0 }
 
@@ -815,7 +879,7 @@ spec fn Policy.credit(self, item: read Item) -> Int { @profiles.get(item)?.credi
 
 // What this much work counts for after the latest use, which may have ended a half-life.
 spec fn Policy.faded(self, work: Int) -> Int {
-  if @uses % @settings.half_life == 0 { work / 2 } else { work }
+  if @ended_half_life() { work / 2 } else { work }
 }
 
 spec fn Policy.keeps_work(self, before: Policy<Item, Kind>, item: read Item) -> Bool {

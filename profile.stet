@@ -1,6 +1,6 @@
 // All that the policy knows about one item.
 import ./amount { Amount, add_to, savings_over }
-import ./failures { Failures }
+import ./failures { Failures, Lately }
 import ./inputs { Inputs }
 import ./settings { Positive, Settings, tier_at }
 import ./version { Assumption, Version }
@@ -96,6 +96,13 @@ pub fn Profile.record_use(edit self, kinds: [Kind], work: u32) -> Bool {
     }
   }
 
+  claim @failures.lately()
+    == if (old self).is_broken_by(kinds) {
+      some(Lately.failed)
+    } else {
+      (old @failures).lately_with_a_use()
+    }
+
   claim @heat == old @heat + work and @credit == old @credit + work
   claim identical(@estimates, old @estimates) and @has_given_estimate == old @has_given_estimate
 
@@ -105,6 +112,11 @@ pub fn Profile.record_use(edit self, kinds: [Kind], work: u32) -> Bool {
 
   add_to(edit @heat, work)
   add_to(edit @credit, work)
+  @failures.note_use()
+  prove every settings: Settings {
+    if (old self).is_well_founded(settings) { @is_well_founded(settings) }
+  }
+
   @inputs.observe(kinds)
   @break_assumptions(assumption => not assumption.holds_for(kinds))
 }
@@ -133,6 +145,9 @@ pub fn Profile.record_break(edit self, broken: Assumption<Kind>) -> Bool {
       }
     }
   }
+
+  claim @failures.lately()
+    == if (old self).relies_on(broken) { some(Lately.failed) } else { (old @failures).lately() }
 
   claim every settings: Settings {
     if (old self).is_well_founded(settings) { @is_well_founded(settings) }
@@ -192,9 +207,13 @@ internal fn Profile.review_retreat(edit self, settings: Settings) {
 
 pub fn Profile.cool(edit self) {
   claim @is_cooled(old self)
+  claim every settings: Settings {
+    if (old self).is_well_founded(settings) { @is_well_founded(settings) }
+  }
 
   @heat /= 2
   @credit /= 2
+  @failures.end_half_life()
   for edit estimate in @estimates { estimate.refused_heat = 0 }
 }
 
@@ -375,20 +394,23 @@ pub spec fn Profile.is_due(self, tier: Int, settings: Settings) -> Bool {
 }
 
 pub spec fn Profile.is_cooled(self, before: Profile<Kind>) -> Bool {
-  @agrees_with(before) and @heat == before.heat / 2 and @credit == before.credit / 2
+  @agrees_with(before)
+    and @failures.are_aged(before.failures)
+    and @heat == before.heat / 2
+    and @credit == before.credit / 2
 }
 
-// Whether a change left alone the item's versions, failures and estimates.
+// Whether a change left alone the item's versions and estimates.
 pub spec fn Profile.agrees_with(self, before: Profile<Kind>) -> Bool {
   identical(@installed, before.installed)
     and identical(@pending, before.pending)
-    and identical(@failures, before.failures)
     and @has_estimates_of(before)
 }
 
 // Whether nothing has changed but the record of which bids were lost.
 pub spec fn Profile.has_only_lost_bids_since(self, before: Profile<Kind>) -> Bool {
   @agrees_with(before)
+    and identical(@failures, before.failures)
     and identical(@inputs, before.inputs)
     and @heat == before.heat
     and @credit == before.credit
@@ -408,6 +430,12 @@ pub spec fn Profile.relies_on(self, assumption: Assumption<Kind>) -> Bool {
     or (@pending is some(pending)
       and not pending.is_stale
       and pending.version.assumptions.has(assumption))
+}
+
+// Whether a use with these kinds would break an assumption that's relied on.
+pub spec fn Profile.is_broken_by(self, kinds: [Kind]) -> Bool {
+  (@installed is some(installed) and not installed.version.holds_for(kinds))
+    or (@pending is some(pending) and not pending.is_stale and not pending.version.holds_for(kinds))
 }
 
 // Whether no assumption has failed more than `limit` times, and none that's relied on as often.

@@ -72,11 +72,66 @@ pub fn finish_later(
   policy.finish(request, cost, size)
 }
 
+// A user who notes whether one item has been used in the current half-life, and has failed in it.
+pub type Diary {
+  policy: Policy<Text, Int>,
+  item: Text,
+  was_used: ProofOnly<Bool>,
+  has_failed: ProofOnly<Bool>,
+}
+  // While the item retreats, the policy agrees.
+  claim if @policy.lately(@item) is some(lately) {
+    (lately is :failed) == @has_failed and (lately is :calm) == (@was_used and not @has_failed)
+  }
+
+pub fn Diary.new(take settings: Settings, take item: Text) -> Diary {
+  Diary {
+    policy: Policy.new(settings),
+    item,
+    was_used: proof_only(false),
+    has_failed: proof_only(false),
+  }
+}
+
+// Returns whether the call ended a half-life in which the item was used and had no failure.
+pub fn Diary.make_call(edit self, call: Call) -> ProofOnly<Bool> {
+  // No retreat outlasts such a half-life.
+  claim if result {
+    every assumption: Assumption<Int> { not @policy.rules_out(@item, assumption, 1) }
+  }
+
+  // Otherwise one only ends if the item catches up or reaches the tier that broke.
+  claim @item == old @item and every assumption: Assumption<Int> {
+    every tier: Int {
+      if (old @policy).rules_out(@item, assumption, tier)
+          and not @policy.rules_out(@item, assumption, tier) {
+        result
+          or (old @policy).has_nothing_to_gain(@item, tier)
+          or (@policy.installed(@item)?.tier else 0) >= tier
+      }
+    }
+  }
+
+  spec was_used = @was_used or (call is :record_use(item, ..) and item == @item)
+  spec has_failed = @has_failed or match call {
+    :record_use(item, kinds, _) => item == @item and @policy.is_broken_by(item, kinds)
+    :record_break(item, assumption) => item == @item and @policy.relies_on(item, assumption)
+    else => false
+  }
+
+  make_call(edit @policy, call)
+  spec has_ended = call is :record_use(..) and @policy.ended_half_life()
+  @was_used = proof_only(was_used and not has_ended)
+  @has_failed = proof_only(has_failed and not has_ended)
+  proof_only(has_ended and was_used and not has_failed)
+}
+
 // After a use breaks a version, whether that was installed or still being prepared, the item is
-// only offered its unbroken assumptions, whatever has happened since, until it reaches that tier or
-// runs something as fast as any version that it could be offered on the way there.
+// only offered its unbroken assumptions, whatever has happened since, until it reaches that tier,
+// runs something as fast as any version that it could be offered on the way there, or has been used
+// in a half-life that ended without a failure of it.
 pub fn ask_after_break(
-  edit policy: Policy<Text, Int>,
+  edit diary: Diary,
   request: Request<Text, Int>,
   breaking_kinds: [Int],
   calls: [Call],
@@ -85,25 +140,33 @@ pub fn ask_after_break(
 ) -> ProofOnly<Bool> {
   claim result
 
-  spec item = request.item
+  spec item = diary.item
   spec lost = request.version
-  spec var must_retreat = not lost.holds_for(breaking_kinds)
-    and (policy.is_wanted(request) or policy.installed(item) == lost)
+  spec var must_retreat = request.item == item
+    and not lost.holds_for(breaking_kinds)
+    and (diary.policy.is_wanted(request) or diary.policy.installed(item) == lost)
 
-  _ = policy.record_use(request.item, breaking_kinds, work)
+  _ = diary.make_call(:record_use(request.item, breaking_kinds, work))
   for call in calls {
+    invariant diary.item == item and if must_retreat { request.item == item }
     invariant every assumption: Assumption<Int> {
       is_left = lost.assumptions.has(assumption) and assumption.holds_for(breaking_kinds)
-      if must_retreat and not is_left { policy.rules_out(item, assumption, lost.tier) }
+      if must_retreat and not is_left { diary.policy.rules_out(item, assumption, lost.tier) }
     }
 
-    spec has_caught_up = policy.has_nothing_to_gain(item, lost.tier)
-    make_call(edit policy, call)
-    spec has_reached = (policy.installed(item)?.tier else 0) >= lost.tier
-    spec must_retreat = must_retreat and not has_caught_up and not has_reached
+    spec has_caught_up = diary.policy.has_nothing_to_gain(item, lost.tier)
+    has_lapsed = diary.make_call(call)
+    spec has_reached = (diary.policy.installed(item)?.tier else 0) >= lost.tier
+    spec must_retreat = must_retreat and not (has_reached or has_caught_up or has_lapsed)
   }
 
-  spec must_retreat = must_retreat and not policy.has_nothing_to_gain(item, lost.tier)
+  spec must_retreat = must_retreat and not diary.policy.has_nothing_to_gain(item, lost.tier)
+  var policy = copy diary.policy
+  prove every assumption: Assumption<Int> {
+    is_left = lost.assumptions.has(assumption) and assumption.holds_for(breaking_kinds)
+    if must_retreat and not is_left { policy.rules_out(item, assumption, lost.tier) }
+  }
+
   advice = policy.record_use(request.item, kinds, work)
   proof_only(
     if must_retreat and advice.request is some(next) {

@@ -20,8 +20,11 @@ pub data ModelItem {
   prices: List<Price>,
   has_given_price: Bool = false,
   failed: List<Assumption<Int>> = [],
-  // What's left of each version that broke, since the item last made up for all of them.
+  // What's left of each version that broke, since the item's last retreat ended.
   remains: List<Version<Int>> = [],
+  // The half-life of each use and of each failure, counted from 0.
+  used_in: List<Int> = [],
+  failed_in: List<Int> = [],
   installed: Prepared? = none,
   pending: Prepared? = none,
 }
@@ -40,7 +43,7 @@ fn ModelItem.end_retreat(edit self) {
   if @remains.all(version => version.tier <= @tier()) { @remains = [] }
 }
 
-fn ModelItem.fail_assumptions(edit self, is_broken: fn(Assumption<Int>) -> Bool) -> Bool {
+fn ModelItem.fail_assumptions(edit self, now: Int, is_broken: fn(Assumption<Int>) -> Bool) -> Bool {
   var live = List<Version<Int>>(), failed = List<Assumption<Int>>()
   if @installed is some(installed) { live.push(installed.version) }
   if @pending is some(pending) and not pending.is_stale { live.push(pending.version) }
@@ -50,6 +53,7 @@ fn ModelItem.fail_assumptions(edit self, is_broken: fn(Assumption<Int>) -> Bool)
     if rest != version.assumptions { @remains.push(Version { ..version, assumptions: rest }) }
   }
 
+  @failed_in.grow_by(failed.size, now)
   @failed.append(failed)
   if edit @pending is some(pending) and pending.version.assumptions.any(is_broken) {
     pending.is_stale = true
@@ -161,21 +165,27 @@ pub fn Model.record_use(
   kinds: [Int],
   work: Int,
 ) -> (Int, Bool, Version<Int>?) {
+  now = @half_lives_ended()
   @clock += 1
   if @has_caught_up(name) { @items[name].remains = [] }
   edit item = @items.get_or_insert(name, @blank_item())
   item.heat += work
   item.credit += work
   item.uses.push(kinds.map(kind => some(kind)))
-  is_demoted = item.fail_assumptions(assumption => kinds.get(assumption.input) != assumption.kind)
+  item.used_in.push(now)
+  is_demoted =
+    item.fail_assumptions(now, assumption => kinds.get(assumption.input) != assumption.kind)
   tier = item.tier()
   asked = @ask(name)
-  if @clock % @settings.half_life == 0 { @cool() }
+  if @clock % @settings.half_life == 0 { @cool(now) }
   (tier, is_demoted, asked)
 }
 
-fn Model.cool(edit self) {
+fn Model.half_lives_ended(self) -> Int { @clock / @settings.half_life }
+
+fn Model.cool(edit self, ended: Int) {
   for _, edit item in @items {
+    if item.used_in.has(ended) and not item.failed_in.has(ended) { item.remains = [] }
     (item.heat, item.credit) = (item.heat / 2, item.credit / 2)
     for edit price in item.prices { price.next_bid = 0 }
   }
@@ -207,6 +217,7 @@ pub fn Model.abandon(edit self, name: Int, cost: Int) {
 }
 
 pub fn Model.record_break(edit self, name: Int, broken: Assumption<Int>) -> Bool {
+  now = @half_lives_ended()
   edit item = @items.get(name) else return false
   if item.uses.size > 0 {
     edit latest = item.uses[item.uses.size - 1]
@@ -215,13 +226,21 @@ pub fn Model.record_break(edit self, name: Int, broken: Assumption<Int>) -> Bool
     }
   }
 
-  item.fail_assumptions(assumption => assumption == broken)
+  item.fail_assumptions(now, assumption => assumption == broken)
 }
 
 pub fn Model.retire(edit self, name: Int) {
   was = copy @items.get(name) else return
   pending = was.pending.map(pending => Prepared { ..pending, is_stale: true, is_retired: true })
-  @items[name] = ModelItem { ..@blank_item(), failed: was.failed, remains: was.remains, pending }
+  @items[name] = ModelItem {
+    ..@blank_item(),
+    failed: was.failed,
+    remains: was.remains,
+    used_in: was.used_in,
+    failed_in: was.failed_in,
+    pending,
+  }
+
   if was.failed.is_empty() and pending is none { @items.swap_remove(name) }
 }
 

@@ -125,3 +125,53 @@ test "an item that has one use in 200 is promoted again, though it never earns a
 
   expect trial.requests == [(30_601, [first]), (200_001, [first])]
 }
+
+test "a lapse keeps the failures, and the doubled wait for an input to be stable" {
+  var trial = broken_early()
+  trial.use_until(189, [:int])
+  trial.use_until(190, [:text])
+  trial.use_until(2000, [:int])
+  expect trial.requests == [(20, [first]), (230, [first])]
+  expect trial.policy.failures("a", first) == 1
+}
+
+test "a lapse doesn't bring back an assumption that's at its limit" {
+  var trial = Trial(barely_general, half_life: 100)
+  for odd in [1000, 2000, 3000] {
+    trial.use_until(odd - 1, [:int])
+    trial.use_until(odd, [:text])
+  }
+
+  trial.use_until(10_000, [:int])
+  expect trial.requests == [(20, [first]), (1101, [first]), (2101, [first])]
+  expect trial.policy.failures("a", first) == 3
+}
+
+test "one use is enough for a lapse, but a request then has to be earned" {
+  var trial = broken_early()
+  trial.idle_until(1000)
+  trial.use_until(1001, [:int])
+  if each(false, true) { trial.policy.retire("a") }
+  trial.idle_until(1100)
+  trial.use_until(1110, [:int])
+  expect trial.requests == [(20, [first])]
+  trial.use_until(1140, [:int])
+  expect trial.requests.size == 2 and trial.policy.installed("a")?.assumptions == [first]
+}
+
+test "a reported break counts in the half-life that the next use is in" {
+  var trial = Trial(barely_general, half_life: 100)
+  (break_after, next_request) = each((99, 201), (100, 301))
+  trial.use_until(break_after, [:int])
+  expect trial.policy.record_break("a", first)
+  trial.use_until(2000, [:int])
+  expect trial.requests == [(20, [first]), (next_request, [first])]
+}
+
+test "a reported break that isn't a failure doesn't put off the lapse" {
+  var trial = broken_early()
+  trial.use_until(150, [:int])
+  expect not trial.policy.record_break("a", first)
+  trial.use_until(2000, [:int])
+  expect trial.requests == [(20, [first]), (201, [first])]
+}
