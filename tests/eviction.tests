@@ -1,4 +1,4 @@
-import hotpath { Settings, Tier }
+import hotpath { Outcome, Settings, Tier, Work }
 import ./helpers { TestPolicy, next_request, promote, use_quietly }
 
 const only_tier = Tier { saving: 10, cost: 100, size: 4 }
@@ -35,6 +35,34 @@ test "what saves the least for its size goes first, and only until there's room"
   install(edit policy, "dense", 1, heat: 20)
   request = policy.record_use("new", [], work: 1000).request else panic("it fits")
   expect policy.finish(request, 100, 11) is :installed(["large", "small"])
+}
+
+// One use repays a version, and the budget is 100.
+fn with_cheap_tier() -> TestPolicy {
+  TestPolicy.new(Settings { tiers: [Tier { saving: 1, cost: 1, size: 10 }], size_budget: 100 })
+}
+
+// Uses an item once, and finishes its request.
+fn offer(edit policy: TestPolicy, item: Text, work: Work, size: Size) -> Outcome<Text> {
+  request = policy.record_use(item, [], work).request else panic("one use repays it")
+  policy.finish(request, 1, size)
+}
+
+test "a version is spared if a later one makes enough room alone" {
+  var policy = with_cheap_tier()
+  expect offer(edit policy, "A", work: 10, size: 10) is :installed([])
+  expect offer(edit policy, "B", work: 180, size: 90) is :installed([])
+  expect offer(edit policy, "N", work: 1000, size: 80) is :installed(["B"])
+  expect policy.installed("A") is not none and policy.total_size == 90
+}
+
+test "of two versions that can't both be spared, the one that was taken later is" {
+  var policy = with_cheap_tier()
+  expect offer(edit policy, "A", work: 10, size: 10) is :installed([])
+  expect offer(edit policy, "B", work: 20, size: 10) is :installed([])
+  expect offer(edit policy, "C", work: 240, size: 80) is :installed([])
+  expect offer(edit policy, "N", work: 1000, size: 90) is :installed(["A", "C"])
+  expect policy.installed("B") is not none and policy.total_size == 100
 }
 
 test "nothing is evicted for a version that then doesn't get in" {
