@@ -509,13 +509,16 @@ pub fn Policy.finish(
       and every other in evicted { (old self).installed_size(other) > 0 }
   }
 
-  // A version that fits is installed, and one that doesn't stops evicting as soon as it does.
+  // A version that fits is installed.
   claim if (old self).is_wanted(request) and (old self).fits(request.item, size) {
     succeeds and result is :installed(evicted) and evicted.is_empty()
   }
 
-  claim if succeeds and result is :installed(evicted) and evicted.last() is some(last) {
-    @total_size + (old self).installed_size(last) > @settings.size_budget
+  // No evicted version would have fitted in the room that's left.
+  claim if succeeds and result is :installed(evicted) {
+    every other in evicted {
+      @total_size + (old self).installed_size(other) > @settings.size_budget
+    }
   }
 
   // It only ends a retreat by installing a version at the tier that broke, or a higher one.
