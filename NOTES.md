@@ -2,7 +2,6 @@
 
 ## Open questions
 - **Should a request reserve its room?** Here it doesn't. If 1,000 items earn a version at once and there's room for 10, all are prepared and 990 are thrown away. Reserving would save that work, but a slow preparation would then hold room that it may never use.
-- **Should eviction look for the cheapest way to make room?** Here it goes strictly by savings for size. So a small version can be evicted just before a large one that would have made the room alone. And a version worth 800 is refused if the first in line is a large one worth 900, though evicting a small one worth 110 would do.
 - **Should a bad estimate fade?** Here it doesn't while the item is in use, but work does. So a few costly `abandon`s, or one freak cost or size, can keep a hot item from a tier until `set_estimate` or `retire`.
 - **How far is an item demoted?** To its plain form, tier 0. An item has one installed version, so no lower tier is kept in reserve against the budget.
 - **Is "never proposed again" really for ever?** Here it is, for as long as the policy lives. So every item that has had a failure keeps some 600 bytes, even once it's retired, and is visited in each half-life. The alternative is a call that forgets a deleted item's failures.
@@ -15,6 +14,7 @@
 5. I'm never told to run a version on input that breaks its assumptions.
 6. I'm only asked for a preparation when its expected savings repay its cost.
 7. After a break, I'm only asked for more general versions of that item, until it has one at the broken tier or higher, runs something as fast as any that I could be offered on the way there, or has been used in a half-life that ended without a failure of it.
+8. No evicted version would have fitted in the room that's left once the new one is installed.
 
 ## Other rules
 - An input that's missing from a use breaks an assumption about it. An extra input breaks nothing.
@@ -29,8 +29,8 @@
 - The cost and size given to `finish` become the item's estimates for that tier, whatever the outcome, unless the item was retired during the preparation. So a tier that proved larger than the whole budget isn't tried again until the item is given a new estimate, retired or forgotten.
 - The cost given to `abandon` is added to the item's expected cost for that tier, with the same exception.
 - A request reserves no room, and nothing is evicted until `finish` installs the version. An upgrade can use the room of the version that it replaces.
-- A request that needs room has to repay its preparation as well as what it would evict. At `finish`, the preparation's cost no longer counts.
-- Of two versions that save as much for their size, the one that was asked for earlier is evicted first. One of size 0 is never evicted, and an eviction isn't a failure.
+- A request that needs room has to repay its preparation as well as all the versions that it would take, even those that would be spared. At `finish`, the preparation's cost no longer counts.
+- Of two versions that save as much for their size, the one that was asked for earlier is taken first. One of size 0 is never evicted, and an eviction isn't a failure.
 - An item that was refused a request for lack of room doesn't try to evict for that tier again until its recent work has grown by an eighth, or the half-life ends. It can take free room at once.
 - When a half-life ends, an item is forgotten if it has no work left, no version, no pending preparation, no failure and no estimate from `set_estimate`.
 - A request has to go back to the policy that made it, or a copy of that. Another policy refuses it, unless it made an equal request at the same count of uses.

@@ -67,9 +67,9 @@ Answer every request with `finish` or `abandon`, even a stale one, since its ite
 
 - **Promotion.** A version's gain is what it saves over the installed one. It's asked for when its gain, times the item's work since its last request, reaches the expected cost. The highest such tier that can find room wins. Work fades, so raise `half_life` if a preparation should be repaid over a longer time.
 - **Failure.** A broken assumption sends the item back to its plain form, or makes its preparation stale. The item then *retreats*: it's only offered the broken version's other assumptions. The retreat ends when it's given a version at that tier or higher, or runs something as fast as any that it could be offered on the way there. That can be its plain form, which saves 0. It also lapses when a half-life ends, if the item was used in that half-life and had no failure in it. The use that ends the half-life is still under the retreat. Each failure also doubles how long that input has to be stable.
-- **Room.** If a version doesn't fit, it may evict those that save the least for their size, but only if it would save more on recent work than they do together.
+- **Room.** If a version doesn't fit, others are taken until there's room, starting with those that save the least for their size. It has to save more on recent work than all of those do together. Then, from the last one taken back to the first, each is spared if the new version fits without evicting it. The rest are evicted, and named in the order taken. No other choice is tried, so a version can be refused though another choice of evictions would have been worth it.
 
-A use took about 70 ns with 100 hot items of three inputs, and about 400 ns with 100,000 items competing for the budget (test/scale.stet). Once in each half-life, a use also visits every item, and so now and then does `finish` or `retire`. A use that needs room looks at each version that it would evict, which took milliseconds where that was 50,000 of them.
+A use took about 70 ns with 100 hot items of three inputs, and about 400 ns with 100,000 items competing for the budget (test/scale.stet). Once in each half-life, a use also visits every item, and so now and then does `finish` or `retire`. A use that needs room looks at each version that it would take, which took milliseconds where that was 50,000 of them.
 
 ## What's proved
 **Failures**
@@ -87,7 +87,7 @@ A use took about 70 ns with 100 hot items of three inputs, and about 400 ns with
 - The sizes that were reported for the installed versions fit the budget.
 - No version is dropped without your knowing. If you keep each one until it's demoted, evicted, replaced or retired, you hold just the installed ones, and those fit the budget.
 - The policy's own list of what to evict has at most two entries for each item that it remembers. It forgets a retired item at once, unless that has a failure or a pending preparation.
-- `finish` names each item that it evicts once, and no others. It stops evicting as soon as there's room.
+- `finish` names each item that it evicts once, and no others. No evicted version would have fitted in the room that's left once the new one is installed.
 
 **Promotion**
 - A version is only asked for if its gain, times the item's work since its last request, covers the expected cost. That work is just what you reported for the item, halved at the end of each half-life and cleared by `retire`.
@@ -101,7 +101,7 @@ A use took about 70 ns with 100 hot items of three inputs, and about 400 ns with
 **Only tested,** by examples and against a plain model on random histories:
 - which inputs count as stable, how an item's uses are counted toward `stable_uses`, that installing a version at the broken tier ends a retreat, and that a steady item gets its fastest version again
 - that a promotion comes when it's only earned with assumptions, or needs an eviction
-- which versions are evicted, and whether the new one is worth them
+- which versions are taken and which of them are spared, the order that they're named in, and whether the new one is worth them
 - exactly when a cold item is forgotten
 
 Sharing a policy between tasks is tested by simulation, and the example above is run from a new project by test/as_a_user.sh.

@@ -556,14 +556,16 @@ pub fn Policy.finish(
   :installed(evicted)
 }
 
-// Evicts what it takes to fit a version, and returns those items. It evicts none if they're worth
-// as much as the version would gain. The preparation's cost is spent by now, so it doesn't count.
+// Evicts what it takes to fit a version, and returns those items. It evicts none if the version's
+// gain loses its bid. The preparation's cost is spent by now, so it doesn't count.
 fn Policy.make_room(edit self, item: read Item, version: Version<Kind>, size: Size) -> List<Item>? {
   proved require @profiles.has(item) and version.tier <= @settings.tiers.size
   claim if result is not none { @shortfall(item, size) <= 0 }
   claim if (old self).fits(item, size) { result is some(victims) and victims.is_empty() }
-  claim if result is some(victims) and victims.last() is some(last) {
-    @shortfall(item, size) + (old self).installed_size(last) > 0
+  claim if result is some(victims) {
+    every victim in victims {
+      @shortfall(item, size) + (old self).installed_size(victim) > 0
+    }
   }
 
   claim if result is some(victims) {

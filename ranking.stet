@@ -75,8 +75,9 @@ internal fn Ranking.trim<Item: Key + Copy + Owned, Kind: Key + Copy + Owned>(
 // A new version's bid for room that other items have.
 pub data Bid<Item: Key + Copy + Owned> { item: read Item, room: Int, worth: i128 }
 
-// The items whose versions would have to go to make the room, if together they're worth less than
-// the bid. It evicts nothing.
+// The items whose versions would have to go to make the room. Versions are taken in order until
+// there's enough, and the bid has to be worth more than all of those, even any that are then
+// spared. It evicts nothing.
 internal fn Ranking.victims<Item: Key + Copy + Owned, Kind: Key + Copy + Owned>(
   edit self,
   bid: Bid<Item>,
@@ -95,8 +96,10 @@ internal fn Ranking.victims<Item: Key + Copy + Owned, Kind: Key + Copy + Owned>(
       and every item in items { (profiles.get(item)?.size() else 0) > 0 }
   }
 
-  claim if bid.room > 0 and result is some(items) and items.last() is some(last) {
-    size_of(items, profiles) - (profiles.get(last)?.size() else 0) < bid.room
+  claim if result is some(items) {
+    every item in items {
+      size_of(items, profiles) - (profiles.get(item)?.size() else 0) < bid.room
+    }
   }
 
   var popped = List<Rank<Item>>(), victims = Set<Item>(), missing = bid.room, margin = bid.worth
@@ -115,7 +118,40 @@ internal fn Ranking.victims<Item: Key + Copy + Owned, Kind: Key + Copy + Owned>(
   }
 
   for rank in take popped { @ranks.push(rank, goes_first) }
-  if missing <= 0 and margin > 0 { victims.keys() } else { none }
+  if missing > 0 or margin <= 0 { return none }
+  unspared(victims.keys(), missing, profiles)
+}
+
+// Goes from the last item taken back to the first, and spares each whose room isn't needed.
+// `missing` is the room that's still wanted with all of them gone, so it's 0 or less.
+fn unspared<Item: Key + Copy + Owned, Kind: Key + Copy + Owned>(
+  taken: [Item],
+  missing: Int,
+  profiles: Map<Item, Profile<Kind>>,
+) -> List<Item> {
+  proved require missing <= 0 and taken.all_distinct(item => item)
+  spec room = size_of(taken, profiles) + missing
+  claim result.all_distinct(item => item) and every item in result { taken.has(item) }
+  claim size_of(result, profiles) >= room
+  claim every item in result {
+    size_of(result, profiles) - (profiles.get(item)?.size() else 0) < room
+  }
+
+  var victims = List<Item>(), still_missing = missing
+  for at, item in reverse taken {
+    invariant still_missing <= 0
+    invariant room - still_missing == size_of(taken[..at], profiles) + size_of(victims, profiles)
+    invariant victims.all_distinct(victim => victim)
+    invariant every victim in victims {
+      taken[at..].has(victim) and still_missing + (profiles.get(victim)?.size() else 0) > 0
+    }
+
+    size = profiles.get(item)?.size() else 0
+    if still_missing + size <= 0 { still_missing += size } else { victims.push(item) }
+  }
+
+  victims.reverse()
+  victims
 }
 
 // Takes out the first rank, as things stand now.

@@ -1,5 +1,5 @@
 // Runs large workloads through the built package, checks its answers and prints the time per use.
-import hotpath { Policy, Settings, Tier }
+import hotpath { Policy, Settings, Tier, Work }
 import random
 
 const tiers: List<Tier> = [
@@ -60,9 +60,33 @@ fn many_inputs() {
   if policy.installed(0)?.assumptions.size != 100_000 { panic("it wasn't specialized again") }
 }
 
+// A large version has to take all the others. Its last is so large that half the rest are spared.
+fn one_large_eviction() {
+  count = 200_000
+  settings = Settings { tiers: [Tier { saving: 1, cost: 1, size: 1 }], size_budget: 2 * count }
+  var policy = Policy<Int, Int>.new(settings)
+  time("200,000 versions taken at once", count + 2, item => {
+    (work, size) = if item < count {
+      (1, 1)
+    } else if item == count {
+      (10 * count, count)
+    } else {
+      (100 * count, count + count / 2)
+    }
+
+    request = policy.record_use(item, [], Work(work)).request else panic("one use repays it")
+    _ = policy.finish(request, 1, Size(size))
+  })
+
+  if policy.installed(count + 1) is none or policy.total_size != 2 * count {
+    panic("the versions that fit weren't spared")
+  }
+}
+
 fn main() {
   a_few_hot_items()
   items_that_are_seen_once()
   a_full_budget()
   many_inputs()
+  one_large_eviction()
 }

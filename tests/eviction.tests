@@ -65,6 +65,15 @@ test "of two versions that can't both be spared, the one that was taken later is
   expect policy.installed("B") is not none and policy.total_size == 100
 }
 
+test "a new version has to be worth more than all that were taken, even those that are spared" {
+  var policy = with_cheap_tier()
+  (work, outcome) = each((190, Outcome<Text>.no_room), (191, Outcome<Text>.installed(["B"])))
+  request = policy.record_use("N", [], Work(work)).request else panic("one use repays it")
+  expect offer(edit policy, "A", work: 10, size: 10) is :installed([])
+  expect offer(edit policy, "B", work: 180, size: 90) is :installed([])
+  expect policy.finish(request, 1, 80) == outcome
+}
+
 test "nothing is evicted for a version that then doesn't get in" {
   var policy = with_budget(4)
   install(edit policy, "old", 4, heat: 10)

@@ -106,12 +106,18 @@ fn Model.victims(self, name: Int, size: Int, worth: Int) -> List<Int>? {
   )
   for count in 0..=in_order.size {
     if in_order[count..].sum(kept => @items[kept].size()) + size <= @settings.size_budget {
-      victims = copy in_order[..count]
-      return if count == 0 or victims.sum(victim => @worth(victim)) < worth {
-        victims
-      } else {
-        none
+      taken = copy in_order[..count]
+      if count > 0 and taken.sum(other => @worth(other)) >= worth { return none }
+      var victims = copy taken
+      for spared in reverse taken {
+        rest = victims.filter(victim => victim != spared)
+        kept = others.filter(other => not rest.has(other))
+        if kept.sum(other => @items[other].size()) + size <= @settings.size_budget {
+          victims = rest
+        }
       }
+
+      return victims
     }
   }
 
