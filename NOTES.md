@@ -1,11 +1,5 @@
 # Notes
 
-## Open questions
-- **Should a request reserve its room?** Here it doesn't. If 1,000 items earn a version at once and there's room for 10, all are prepared and 990 are thrown away. Reserving would save that work, but a slow preparation would then hold room that it may never use.
-- **Should a bad estimate fade?** Here it doesn't while the item is in use, but work does. So a few costly `abandon`s, or one freak cost or size, can keep a hot item from a tier until `set_estimate` or `retire`.
-- **How far is an item demoted?** To its plain form, tier 0. An item has one installed version, so no lower tier is kept in reserve against the budget.
-- **Is "never proposed again" really for ever?** Here it is, for as long as the policy lives. So every item that has had a failure keeps some 600 bytes, even once it's retired, and is visited in each half-life. The alternative is a call that forgets a deleted item's failures.
-
 ## Rules that must always hold
 1. An assumption that has reached its failure limit is never proposed for that item again, however a retreat ends.
 2. A preparation that finishes after its assumptions broke is never installed.
@@ -19,16 +13,19 @@
 ## Other rules
 - An input that's missing from a use breaks an assumption about it. An extra input breaks nothing.
 - An assumption also fails if it breaks during a preparation. One that both the installed and the pending version have fails once. A preparation that's already stale adds no more failures.
+- A demotion goes to the plain form, tier 0. An item has one installed version, and no lower tier is kept in reserve.
+- Failures are kept for as long as the policy lives. So an item that has had one keeps some 600 bytes, even once it's retired.
 - A reported break of an assumption that no version has isn't a failure, but that input has to become stable again.
 - If a preparation breaks, and what's left of it is no faster than what the item runs, the very next request can be for the same one, up to the limit.
-- What a retreating item could be offered is judged as each of its uses begins, and only counts the assumptions that are stable then. Just after `retire`, none is.
+- What a retreating item could be offered is judged as each of its uses begins, and only counts the assumptions that are stable then. Just after `retire` none is, so a retreat through tiers whose `saving` is 0 then ends at the next use.
 - After a retreat ends or lapses, a request has to be earned as any other does. Failure counts and the doubled wait for stability stay.
 - A retreat doesn't lapse in a half-life in which the item wasn't used. A failure from `record_break` counts in the half-life that the next use of any item is in.
 - A tier that specializes isn't asked for until the item has had `stable_uses` uses.
 - An item can skip tiers, and can be prepared again at its own tier with more assumptions. It's never asked to move down. A version with no gain is never asked for, so tiers that are out of order aren't refused.
 - The cost and size given to `finish` become the item's estimates for that tier, whatever the outcome, unless the item was retired during the preparation. So a tier that proved larger than the whole budget isn't tried again until the item is given a new estimate, retired or forgotten.
 - The cost given to `abandon` is added to the item's expected cost for that tier, with the same exception.
-- A request reserves no room, and nothing is evicted until `finish` installs the version. An upgrade can use the room of the version that it replaces.
+- Estimates don't fade while the item is in use. So a few costly `abandon`s, or one freak cost or size, can keep a hot item from a tier until `set_estimate` or `retire`.
+- A request reserves no room, so more versions may be prepared at once than can be installed. Nothing is evicted until `finish` installs the version. An upgrade can use the room of the version that it replaces.
 - A request that needs room has to repay its preparation as well as all the versions that it would take, even those that would be spared. At `finish`, the preparation's cost no longer counts.
 - Of two versions that save as much for their size, the one that was asked for earlier is taken first. One of size 0 is never evicted, and an eviction isn't a failure.
 - An item that was refused a request for lack of room doesn't try to evict for that tier again until its recent work has grown by an eighth, or the half-life ends. It can take free room at once.

@@ -66,7 +66,8 @@ Answer every request with `finish` or `abandon`, even a stale one, since its ite
 | `half_life` | 100,000 | After how many uses, of all items together, past work counts for half. |
 
 - **Promotion.** A version's gain is what it saves over the installed one. It's asked for when its gain, times the item's work since its last request, reaches the expected cost. The highest such tier that can find room wins. Work fades, so raise `half_life` if a preparation should be repaid over a longer time.
-- **Failure.** A broken assumption sends the item back to its plain form, or makes its preparation stale. The item then *retreats*: it's only offered the broken version's other assumptions. The retreat ends when it's given a version at that tier or higher, or runs something as fast as any that it could be offered on the way there. That can be its plain form, which saves 0. It also lapses when a half-life ends, if the item was used in that half-life and had no failure in it. The use that ends the half-life is still under the retreat. Each failure also doubles how long that input has to be stable.
+- **Failure.** A broken assumption sends the item back to its plain form, or makes its preparation stale. Each failure doubles how long that input has to be stable.
+- **Retreat.** After a failure, the item is only offered the broken version's other assumptions. The retreat ends when it's given a version at that tier or higher, or runs something as fast as any that it could be offered on the way there. That can be its plain form, which saves 0. It also lapses when a half-life ends, if the item was used in that half-life and had no failure in it. The use that ends the half-life is still under the retreat.
 - **Room.** If a version doesn't fit, others are taken until there's room, starting with those that save the least for their size. It has to save more on recent work than all of those do together. Then, from the last one taken back to the first, each is spared if the new version fits without evicting it. The rest are evicted, and named in the order taken. No other choice is tried, so a version can be refused though another choice of evictions would have been worth it.
 
 A use took about 70 ns with 100 hot items of three inputs, and about 400 ns with 100,000 items competing for the budget (test/scale.stet). Once in each half-life, a use also visits every item, and so now and then does `finish` or `retire`. A use that needs room looks at each version that it would take, which took milliseconds where that was 50,000 of them.
@@ -75,7 +76,9 @@ A use took about 70 ns with 100 hot items of three inputs, and about 400 ns with
 **Failures**
 - An assumption that has reached its failure limit is never proposed for that item again, and no installed version has it.
 - Each break of an assumption that the installed version or a wanted preparation has is counted once, for that item and assumption alone. Nothing else changes a count, and no count passes the limit.
-- After a demotion, or a break during a preparation, the item is only offered that version's unbroken assumptions until its retreat ends. A retreat only ends in the three ways above. It always lapses after a half-life with a use and no failure, and always ends at the item's next use if there's nothing faster to offer, though that use may start another. If an upgrade breaks and the installed version doesn't, all of the installed one's assumptions were among the upgrade's, so it's the more general one.
+- After a demotion, or a break during a preparation, the item is only offered that version's unbroken assumptions until its retreat ends.
+- A retreat only ends in the three ways above. It always lapses after a half-life with a use and no failure, and always ends at the item's next use if there's nothing faster to offer, though that use may start another.
+- If an upgrade breaks and the installed version doesn't, all of the installed one's assumptions were among the upgrade's, so it's the more general one.
 
 **Preparations**
 - Each item has at most one preparation pending, and gets no new request until that's answered. It's never kept waiting for a request that you weren't given.

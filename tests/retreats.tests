@@ -71,6 +71,15 @@ test "an item that runs plain is offered what's left of its version first, if th
   expect trial.requests == [(84, [first, second]), (1000, [second]), (1167, [first, second])]
 }
 
+test "a retreat doesn't wait for what's left of the version to be stable again" {
+  var trial = Trial(only_specialized)
+  trial.use_until(100, [:int, :int])
+  expect trial.policy.record_break("a", first)
+  trial.policy.retire("a")
+  trial.use_until(2000, [:int, :int])
+  expect trial.requests == [(84, [first, second]), (184, [first, second])]
+}
+
 // With a half-life of 100, one item's work never repays a version that has no assumptions.
 const barely_general = Tier { saving: 1, saving_per_assumption: 49, cost: 1000, size: 10 }
 
