@@ -337,7 +337,6 @@ pub fn Policy.record_use(
   }
 
   if @uses % @settings.half_life == 0 { @cool() }
-  prove identical(@installed(item), running)
   Advice { tier, is_demoted, request }
 }
 

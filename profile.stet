@@ -112,12 +112,20 @@ pub fn Profile.record_use(edit self, kinds: [Kind], work: u32) -> Bool {
 
   add_to(edit @heat, work)
   add_to(edit @credit, work)
+  @inputs.observe(kinds)
   @failures.note_use()
+
+  // What's relied on and still holds would still be proposed.
   prove every settings: Settings {
-    if (old self).is_well_founded(settings) { @is_well_founded(settings) }
+    every assumption: Assumption<Kind> {
+      if (old self).is_well_founded(settings)
+          and @relies_on(assumption)
+          and assumption.holds_for(kinds) {
+        @inputs.supports(assumption, @failures, settings)
+      }
+    }
   }
 
-  @inputs.observe(kinds)
   @break_assumptions(assumption => not assumption.holds_for(kinds))
 }
 

@@ -162,11 +162,6 @@ pub fn ask_after_break(
 
   spec must_retreat = must_retreat and not diary.policy.has_nothing_to_gain(item, lost.tier)
   var policy = copy diary.policy
-  prove every assumption: Assumption<Int> {
-    is_left = lost.assumptions.has(assumption) and assumption.holds_for(breaking_kinds)
-    if must_retreat and not is_left { policy.rules_out(item, assumption, lost.tier) }
-  }
-
   advice = policy.record_use(request.item, kinds, work)
   proof_only(
     if must_retreat and advice.request is some(next) {

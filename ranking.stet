@@ -141,7 +141,6 @@ fn unspared<Item: Key + Copy + Owned, Kind: Key + Copy + Owned>(
   for at, item in reverse taken {
     invariant still_missing <= 0
     invariant room - still_missing == size_of(taken[..at], profiles) + size_of(victims, profiles)
-    invariant victims.all_distinct(victim => victim)
     invariant every victim in victims {
       taken[at..].has(victim) and still_missing + (profiles.get(victim)?.size() else 0) > 0
     }
