@@ -146,7 +146,7 @@ fn unspared<Item: Key + Copy + Owned, Kind: Key + Copy + Owned>(
     }
 
     size = profiles.get(item)?.size() else 0
-    if still_missing + size <= 0 { still_missing += size } else { victims.push(item) }
+    if still_missing <= -size { still_missing += size } else { victims.push(item) }
   }
 
   victims.reverse()

@@ -23,3 +23,8 @@ diff ../expected ../printed >../log || fail "the example printed something else"
 # policy's claims again for their own types. That takes a minute, so such a function is `internal`.
 stet prove -v >../log 2>&1 || fail "the example wasn't proved"
 if grep -q '^deps/.*: proved' ../log; then fail "the user has to prove the package's claims"; fi
+
+# So would a guard that only a claim can rule out.
+cd "$package"
+stet check >"$work/log" 2>&1 || fail "the package wasn't checked"
+if grep -Eq 'guards? that needs? claims' "$work/log"; then fail "a guard needs the claims"; fi
