@@ -24,7 +24,7 @@ fn main() {
     version = request.version
     match policy.finish(request, cost: 5000, size: 500) {
       :installed(evicted) => {
-        for item in evicted { Console.print("{use}: free the version of {item}") }
+        for key in evicted { Console.print("{use}: free the version of {key.item}") }
         Console.print("{use}: tier {version.tier}, assumptions: {version.assumptions.size}")
       }
       :stale | :no_room => Console.print("{use}: throw it away")

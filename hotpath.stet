@@ -10,16 +10,20 @@ must terminate
 
 import ./amount { Amount, Count, add_to, count_one, savings_over }
 import ./failures { Lately }
-import ./profile { Installed, Pending, Profile }
+import ./profile { Pending, Profile }
 import ./ranking { Bid, Ranking, part_is_no_larger, size_of }
 import ./settings as config
-import ./version as versions
+import ./version as versions { Installed }
 
 pub type Assumption<Kind: Key + Copy + Owned> = versions.Assumption<Kind>
 pub type Positive = config.Positive
 pub type Settings = config.Settings
+pub type Slot<Kind: Key + Copy + Owned> = versions.Slot<Kind>
 pub type Tier = config.Tier
 pub type Version<Kind: Key + Copy + Owned> = versions.Version<Kind>
+
+pub type VersionKey<Item: Key + Copy + Owned, Kind: Key + Copy + Owned> =
+  versions.VersionKey<Item, Kind>
 
 // How much one use does, such as the number of rows that a query reads.
 pub type Work = u32 where it >= 1
@@ -28,24 +32,31 @@ pub type Work = u32 where it >= 1
 // other request until then.
 pub type Request<Item: Key + Copy + Owned, Kind: Key + Copy + Owned> {
   pub readonly item: Item,
+  // Which of the item's versions it would be.
+  pub readonly slot: Slot<Kind>,
   pub readonly version: Version<Kind>,
   id: Int,
 }
+
+// The name that the version has once it's installed, as when it's evicted.
+pub fn Request.key(self) -> VersionKey<Item, Kind> { VersionKey { item: @item, slot: @slot } }
 
 // What to do about one use.
 pub data Advice<Item: Key + Copy + Owned, Kind: Key + Copy + Owned> {
   // The tier to run this use at, where 0 is the plain form.
   tier: Int,
-  // Whether this use broke the installed version, which can now be freed.
+  // Whether this use broke the main version.
   is_demoted: Bool,
+  // The item's versions that this use dropped, which can now be freed.
+  dropped: List<Slot<Kind>>,
   request: Request<Item, Kind>?,
 }
 
 // What to do with a finished preparation.
-pub type Outcome<Item: Key + Copy + Owned> =
-  // Use it from now on, in place of the item's earlier version. The items in the list were
-  // evicted to make room, so their versions can be freed.
-  | installed(List<Item>)
+pub type Outcome<Item: Key + Copy + Owned, Kind: Key + Copy + Owned> =
+  // Use it from now on, in place of any earlier version in its slot. The versions in the list were
+  // evicted to make room, and can be freed.
+  | installed(List<VersionKey<Item, Kind>>)
   // Throw it away, since an assumption broke or the item was retired while it was being prepared.
   | stale
   // Throw it away, since there's no room for it, or it's worth less than what it would evict.
@@ -71,7 +82,7 @@ pub type Policy<Item: Key + Copy + Owned, Kind: Key + Copy + Owned> {
   // How much of the budget the installed versions take up.
   pub readonly total_size: Size,
   profiles: Map<Item, Profile<Kind>>,
-  ranking: Ranking<Item>,
+  ranking: Ranking<Item, Kind>,
   // The number of uses so far. A request has the number of the use that made it as its id.
   uses: Count,
 }
@@ -145,9 +156,7 @@ pub fn Policy.record_use(
     not result.is_demoted
   }
 
-  claim every other: Item {
-    (other == item and result.is_demoted) or @keeps_version(old self, other)
-  }
+  claim @drops_only(old self, item, result.dropped)
 
   // A preparation goes stale exactly when a use of its item breaks one of its assumptions.
   claim every request: Request<Item, Kind> {
@@ -337,7 +346,7 @@ pub fn Policy.record_use(
   }
 
   if @uses % @settings.half_life == 0 { @cool() }
-  Advice { tier, is_demoted, request }
+  Advice { tier, is_demoted, dropped: if is_demoted { [:main] } else { [] }, request }
 }
 
 // Ends a half-life. It halves the weight of all past work, lets retreats lapse, and forgets the
@@ -392,9 +401,11 @@ fn Policy.promote(edit self, item: read Item) -> Request<Item, Kind>? {
   claim if result is some(request) {
     was.pending is none
       and request.item == item
+      and request.slot is :main
       and request.id == @uses
       and @profiles[item].pending is some(pending)
       and pending.id == @uses
+      and pending.slot is :main
       and not pending.is_stale
       and not pending.is_retired
       and identical(pending.version, request.version)
@@ -438,8 +449,8 @@ fn Policy.promote(edit self, item: read Item) -> Request<Item, Kind>? {
       edit promoted = profile_of(edit @profiles, item)
       version = promoted.next_version(tier, @settings)
       prove gain == saving(@settings, some(version)) - saving(@settings, was.installed?.version)
-      promoted.begin(@uses, version)
-      return Request { item, version, id: @uses }
+      promoted.begin(@uses, :main, version)
+      return Request { item, slot: :main, version, id: @uses }
     }
 
     highest = tier - 1
@@ -462,7 +473,8 @@ fn Policy.expects_room(edit self, item: read Item, tier: Positive, gain: Amount)
   heat = profile_of(@profiles, item).heat
   if estimate.size > @settings.size_budget or not estimate.allows_bid(heat) { return false }
 
-  bid = Bid { item, room, worth: savings_over(gain, heat) - estimate.cost }
+  key = VersionKey<Item, Kind> { item, slot: :main }
+  bid = Bid { key, room, worth: savings_over(gain, heat) - estimate.cost }
   has_won = @ranking.victims(bid, @profiles, @settings) is not none
   if not has_won { profile_of(edit @profiles, item).postpone_bid(tier) }
   has_won
@@ -479,33 +491,32 @@ pub fn Policy.finish(
   request: Request<Item, Kind>,
   cost: Size,
   size: Size,
-) -> Outcome<Item> fails NotPending {
+) -> Outcome<Item, Kind> fails NotPending {
   claim never panics except [savings_over]
   claim fails == not (old self).is_pending(request)
   claim if fails { identical(self, old self) }
   claim if succeeds { (result is :stale) == not (old self).is_wanted(request) }
   claim @answers_only(old self, request)
   claim if succeeds and result is :installed(evicted) {
-    @installed(request.item) == request.version
-      and @installed_size(request.item) == size
-      and every other: Item {
-        other == request.item
+    @installed(request.item, request.slot) == request.version
+      and @installed_size(request.item, request.slot) == size
+      and every other: VersionKey<Item, Kind> {
+        other == request.key()
           or if evicted.has(other) {
-            @installed(other) is none
+            @installed(other.item, other.slot) is none
           } else {
-            @keeps_version(old self, other)
+            @keeps_version(old self, other.item, other.slot)
           }
       }
   } else {
     @keeps_versions(old self)
   }
 
-  // Each item that's named as evicted is another one, whose version took up room, and is named
-  // once.
+  // Each version that's named as evicted is another one, which took up room, and is named once.
   claim if succeeds and result is :installed(evicted) {
-    not evicted.has(request.item)
+    not evicted.has(request.key())
       and evicted.all_distinct(other => other)
-      and every other in evicted { (old self).installed_size(other) > 0 }
+      and every other in evicted { (old self).installed_size(other.item, other.slot) > 0 }
   }
 
   // A version that fits is installed.
@@ -516,7 +527,7 @@ pub fn Policy.finish(
   // No evicted version would have fitted in the room that's left.
   claim if succeeds and result is :installed(evicted) {
     every other in evicted {
-      @total_size + (old self).installed_size(other) > @settings.size_budget
+      @total_size + (old self).installed_size(other.item, other.slot) > @settings.size_budget
     }
   }
 
@@ -542,36 +553,42 @@ pub fn Policy.finish(
   claim @has_given_estimate(request.item) == (old self).has_given_estimate(request.item)
 
   is_stale = @pending_for(request)?.is_stale else fail NotPending {}
-  Request { item, version, id } = request
+  Request { item, slot, version, id } = request
   profile_of(edit @profiles, item).finish(version.tier, cost, size)
   if is_stale { return :stale }
 
-  evicted = @make_room(item, version, size) else return :no_room
+  evicted = @make_room(item, slot, version, size) else return :no_room
   edit prepared = profile_of(edit @profiles, item)
   resize(edit @total_size, prepared.size(), size)
   prepared.install(Installed { id, version, size })
-  @ranking.add(item, prepared, @settings)
+  @ranking.add(item, slot, prepared, @settings)
   @ranking.trim(@profiles, @settings)
   :installed(evicted)
 }
 
-// Evicts what it takes to fit a version, and returns those items. It evicts none if the version's
-// gain loses its bid. The preparation's cost is spent by now, so it doesn't count.
-fn Policy.make_room(edit self, item: read Item, version: Version<Kind>, size: Size) -> List<Item>? {
+// Evicts what it takes to fit a version, and names those that it evicted. There are none if the
+// version's gain loses its bid. The preparation's cost is spent by now, so it doesn't count.
+fn Policy.make_room(
+  edit self,
+  item: read Item,
+  slot: Slot<Kind>,
+  version: Version<Kind>,
+  size: Size,
+) -> List<VersionKey<Item, Kind>>? {
   proved require @profiles.has(item) and version.tier <= @settings.tiers.size
   claim if result is not none { @shortfall(item, size) <= 0 }
   claim if (old self).fits(item, size) { result is some(victims) and victims.is_empty() }
   claim if result is some(victims) {
     every victim in victims {
-      @shortfall(item, size) + (old self).installed_size(victim) > 0
+      @shortfall(item, size) + (old self).installed_size(victim.item, victim.slot) > 0
     }
   }
 
   claim if result is some(victims) {
-    not victims.has(item)
+    not victims.has(VersionKey<Item, Kind> { item, slot })
       and victims.all_distinct(victim => victim)
       and @evicts_only(old self, victims)
-      and every victim in victims { (old self).installed_size(victim) > 0 }
+      and every victim in victims { (old self).installed_size(victim.item, victim.slot) > 0 }
   } else {
     identical(@profiles, old @profiles)
   }
@@ -581,16 +598,14 @@ fn Policy.make_room(edit self, item: read Item, version: Version<Kind>, size: Si
 
   bidder = profile_of(@profiles, item)
   worth = savings_over(bidder.gain(version.tier, version.assumptions.size, @settings), bidder.heat)
-  victims = try @ranking.victims(Bid { item, room, worth }, @profiles, @settings)
+  bid = Bid { key: VersionKey<Item, Kind> { item, slot }, room, worth }
+  victims = try @ranking.victims(bid, @profiles, @settings)
   spec was = @profiles
   for at, victim in victims {
     invariant @total_size == old @total_size - size_of(victims[..at], was)
     invariant @evicts_only(old self, victims[..at])
-    invariant every other: Item {
-      victims[..at].has(other) or identical(@profiles.get(other), was.get(other))
-    }
 
-    edit evicted = profile_of(edit @profiles, victim)
+    edit evicted = profile_of(edit @profiles, victim.item)
     resize(edit @total_size, evicted.size(), 0)
     evicted.uninstall()
   }
@@ -625,15 +640,19 @@ pub fn Policy.abandon(edit self, request: Request<Item, Kind>, cost: Size = 0) f
 }
 
 // Reports that an assumption broke other than at the start of a use, as when a schema changes or a
-// guard fails partway through a run. Returns whether that demoted the item.
-pub fn Policy.record_break(edit self, item: read Item, assumption: Assumption<Kind>) -> Bool {
+// guard fails partway through a run. Returns the item's versions that this dropped.
+pub fn Policy.record_break(
+  edit self,
+  item: read Item,
+  assumption: Assumption<Kind>,
+) -> List<Slot<Kind>> {
   claim never panics except [count_one]
-  claim result
-    == ((old self).installed(item) is some(version) and version.assumptions.has(assumption))
-  claim if result { @installed(item) is none }
-  claim every other: Item {
-    (other == item and result) or @keeps_version(old self, other)
+  claim every slot: Slot<Kind> {
+    result.has(slot)
+      == ((old self).installed(item, slot) is some(version) and version.assumptions.has(assumption))
   }
+
+  claim @drops_only(old self, item, result)
 
   claim every request: Request<Item, Kind> {
     is_broken = request.item == item and request.version.assumptions.has(assumption)
@@ -651,7 +670,7 @@ pub fn Policy.record_break(edit self, item: read Item, assumption: Assumption<Ki
     }
   }
 
-  claim if result and (old self).installed(item) is some(lost) {
+  claim if result.has(:main) and (old self).installed(item) is some(lost) {
     every other: Assumption<Kind> {
       if other == assumption or not lost.assumptions.has(other) {
         @rules_out(item, other, lost.tier)
@@ -674,19 +693,19 @@ pub fn Policy.record_break(edit self, item: read Item, assumption: Assumption<Ki
     @lately(other) == if is_failure { some(Lately.failed) } else { (old self).lately(other) }
   }
 
-  edit known = @profiles.get(item) else return false
+  edit known = @profiles.get(item) else return []
   size = known.size()
-  is_demoted = known.record_break(assumption)
-  if is_demoted { resize(edit @total_size, size, 0) }
-  is_demoted
+  if not known.record_break(assumption) { return [] }
+  resize(edit @total_size, size, 0)
+  [:main]
 }
 
-// Reports that an item was deleted or rewritten. It loses its version, a pending preparation goes
-// stale, and it has to earn its tiers again. Its failures still count.
-pub fn Policy.retire(edit self, item: read Item) {
+// Reports that an item was deleted or rewritten. It loses its versions, which are returned. A
+// pending preparation goes stale, and it has to earn its tiers again. Its failures still count.
+pub fn Policy.retire(edit self, item: read Item) -> ignorable List<Slot<Kind>> {
   claim never panics except [savings_over]
-  claim @installed(item) is none
-  claim every other: Item { other == item or @keeps_version(old self, other) }
+  claim every slot: Slot<Kind> { @installed(item, slot) is none }
+  claim @drops_only(old self, item, result)
   claim every request: Request<Item, Kind> {
     @is_wanted(request) == ((old self).is_wanted(request) and request.item != item)
   }
@@ -706,13 +725,16 @@ pub fn Policy.retire(edit self, item: read Item) {
     not kept.failures.is_empty() or kept.pending is not none
   }
 
-  edit known = @profiles.get(item) else return
+  edit known = @profiles.get(item) else return []
+  dropped: List<Slot<Kind>> = if known.installed is none { [] } else { [:main] }
   resize(edit @total_size, known.size(), 0)
   known.retire(@settings)
   if known.can_be_forgotten() {
     @profiles.swap_remove(item)
     @ranking.trim(@profiles, @settings)
   }
+
+  dropped
 }
 
 // Says what one item's next preparation at a tier is expected to cost and how large it will be, in
@@ -731,13 +753,15 @@ pub fn Policy.set_estimate(edit self, item: read Item, tier: Int, cost: Size, si
   @profiles.get_or_insert_by(item, () => Profile.new(@settings)).set_estimate(tier, cost, size)
 }
 
-// The version that an item runs, or none if it runs in its plain form.
-pub fn Policy.installed(self, item: read Item) -> Version<Kind>? {
-  (try @profiles.get(item)).installed?.version
+// The version that an item has in a slot, if any.
+pub fn Policy.installed(self, item: read Item, slot: Slot<Kind> = :main) -> Version<Kind>? {
+  (try @profiles.get(item)).installed_in(slot)?.version
 }
 
-// The size that was reported for an item's installed version, or 0 if it has none.
-pub fn Policy.installed_size(self, item: read Item) -> Size { @profiles.get(item)?.size() else 0 }
+// The size that was reported for that version, or 0 if there's none.
+pub fn Policy.installed_size(self, item: read Item, slot: Slot<Kind> = :main) -> Size {
+  @profiles.get(item)?.size_in(slot) else 0
+}
 
 // How many items the policy is keeping anything in memory for.
 pub fn Policy.item_count(self) -> Size { @profiles.size }
@@ -761,7 +785,8 @@ pub fn Policy.is_wanted(self, request: Request<Item, Kind>) -> Bool {
 
 fn Policy.pending_for(self, request: Request<Item, Kind>) -> read Pending<Kind>? {
   pending = try (try @profiles.get(request.item)).pending
-  if pending.id == request.id and pending.version == request.version { pending } else { none }
+  if pending.id != request.id or pending.slot != request.slot { return none }
+  if pending.version == request.version { pending } else { none }
 }
 
 // No call reaches these two panics, as each method's `never panics` says. They're written out,
@@ -786,13 +811,13 @@ pub spec fn Policy.is_over(self, request: Request<Item, Kind>) -> Bool {
   request.id <= @uses and not @is_wanted(request)
 }
 
-// The versions of any items, each counted once, fit the budget together.
-pub proof fn Policy.any_versions_fit(self, items: [Item]) {
-  require items.all_distinct(item => item)
+// Any versions, each counted once, fit the budget together.
+pub proof fn Policy.any_versions_fit(self, keys: [VersionKey<Item, Kind>]) {
+  require keys.all_distinct(key => key)
 
-  claim items.sum(item => @installed_size(item)) <= @settings.size_budget
+  claim keys.sum(key => @installed_size(key.item, key.slot)) <= @settings.size_budget
 
-  part_is_no_larger(items, @profiles)
+  part_is_no_larger(keys, @profiles)
 }
 
 internal spec fn Policy.relies_on(self, item: read Item, assumption: Assumption<Kind>) -> Bool {
@@ -1059,17 +1084,47 @@ spec fn Policy.spoils_nothing(self, before: Policy<Item, Kind>) -> Bool {
   }
 }
 
-spec fn Policy.keeps_version(self, before: Policy<Item, Kind>, item: read Item) -> Bool {
-  @installed(item) == before.installed(item)
-    and @installed_size(item) == before.installed_size(item)
+spec fn Policy.keeps_version(
+  self,
+  before: Policy<Item, Kind>,
+  item: read Item,
+  slot: Slot<Kind>,
+) -> Bool {
+  @installed(item, slot) == before.installed(item, slot)
+    and @installed_size(item, slot) == before.installed_size(item, slot)
+}
+
+// Whether these versions of the item were installed and now aren't, and all others are as they
+// were.
+spec fn Policy.drops_only(
+  self,
+  before: Policy<Item, Kind>,
+  item: read Item,
+  dropped: [Slot<Kind>],
+) -> Bool {
+  dropped.all_distinct(slot => slot) and every other: Item {
+    every slot: Slot<Kind> {
+      if other == item and dropped.has(slot) {
+        before.installed(item, slot) is not none and @installed(item, slot) is none
+      } else {
+        @keeps_version(before, other, slot)
+      }
+    }
+  }
 }
 
 spec fn Policy.keeps_versions(self, before: Policy<Item, Kind>) -> Bool {
-  every item: Item { @keeps_version(before, item) }
+  every item: Item {
+    every slot: Slot<Kind> { @keeps_version(before, item, slot) }
+  }
 }
 
 spec fn Policy.installs_nothing(self, before: Policy<Item, Kind>) -> Bool {
-  every item: Item { @installed(item) is none or @keeps_version(before, item) }
+  every item: Item {
+    every slot: Slot<Kind> {
+      @installed(item, slot) is none or @keeps_version(before, item, slot)
+    }
+  }
 }
 
 spec fn Policy.changes_only(self, before: Policy<Item, Kind>, item: read Item) -> Bool {
@@ -1078,7 +1133,11 @@ spec fn Policy.changes_only(self, before: Policy<Item, Kind>, item: read Item) -
   }
 }
 
-spec fn Policy.evicts_only(self, before: Policy<Item, Kind>, victims: [Item]) -> Bool {
+spec fn Policy.evicts_only(
+  self,
+  before: Policy<Item, Kind>,
+  victims: [VersionKey<Item, Kind>],
+) -> Bool {
   every item: Item {
     if before.profiles.get(item) is some(was) {
       @profiles.get(item) is some(now)
@@ -1087,7 +1146,13 @@ spec fn Policy.evicts_only(self, before: Policy<Item, Kind>, victims: [Item]) ->
         and identical(now.estimates, was.estimates)
         and (now.heat, now.credit) == (was.heat, was.credit)
         and now.has_given_estimate == was.has_given_estimate
-        and identical(now.installed, if victims.has(item) { none } else { was.installed })
+        and every slot: Slot<Kind> {
+          if victims.has(VersionKey<Item, Kind> { item, slot }) {
+            now.installed_in(slot) is none
+          } else {
+            identical(now.installed_in(slot), was.installed_in(slot))
+          }
+        }
     } else {
       not @profiles.has(item)
     }

@@ -3,20 +3,18 @@ import ./amount { Amount, add_to, savings_over }
 import ./failures { Failures, Lately }
 import ./inputs { Inputs }
 import ./settings { Positive, Settings, tier_at }
-import ./version { Assumption, Version }
+import ./version { Assumption, Installed, Slot, Version }
 
 // A preparation that has been asked for, and hasn't been finished or abandoned.
 pub data Pending<Kind: Key + Copy + Owned> {
   id: Int,
+  slot: Slot<Kind>,
   version: Version<Kind>,
   // A stale preparation can't be installed. It stays pending, since its work may still be running.
   is_stale: Bool = false,
   // Whether the item has been retired since. The cost and size are then no guide to its next ones.
   is_retired: Bool = false,
 }
-
-// It keeps the id of the request that it was prepared for.
-pub data Installed<Kind: Key + Copy + Owned> { id: Int, version: Version<Kind>, size: Size }
 
 // What the next preparation at one tier is expected to take.
 pub data Estimate {
@@ -54,6 +52,15 @@ pub fn Profile.tier(self) -> Int { @installed?.version.tier else 0 }
 
 pub fn Profile.size(self) -> Size { @installed?.size else 0 }
 
+pub fn Profile.installed_in(self, slot: Slot<Kind>) -> read Installed<Kind>? {
+  match slot {
+    :main => try @installed
+    :side(_) => none
+  }
+}
+
+pub fn Profile.size_in(self, slot: Slot<Kind>) -> Size { @installed_in(slot)?.size else 0 }
+
 // Takes in one use, and returns whether it cost the item its installed version.
 pub fn Profile.record_use(edit self, kinds: [Kind], work: u32) -> Bool {
   claim @inputs.latest_are(kinds) and @inputs.uses == old @inputs.uses + 1
@@ -66,6 +73,7 @@ pub fn Profile.record_use(edit self, kinds: [Kind], work: u32) -> Bool {
   claim if old @pending is some(was) {
     @pending is some(now)
       and now.id == was.id
+      and identical(now.slot, was.slot)
       and now.is_retired == was.is_retired
       and identical(now.version, was.version)
       and now.is_stale == (was.is_stale or not was.version.holds_for(kinds))
@@ -332,8 +340,8 @@ internal fn Profile.postpone_bid(edit self, tier: Positive) {
   @estimate(tier).refused_heat = @heat
 }
 
-pub fn Profile.begin(edit self, id: Int, take version: Version<Kind>) {
-  @pending = Pending { id, version }
+pub fn Profile.begin(edit self, id: Int, take slot: Slot<Kind>, take version: Version<Kind>) {
+  @pending = Pending { id, slot, version }
   @credit = 0
 }
 

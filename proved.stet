@@ -1,6 +1,8 @@
 // The rules as a user meets them, across any number of calls. This file is only here for its
 // proofs, and the package's users can't import it.
-import ./hotpath { Assumption, Outcome, Policy, Positive, Request, Settings, Version, Work }
+import ./hotpath {
+  Assumption, Outcome, Policy, Positive, Request, Settings, Slot, Version, VersionKey, Work,
+}
 
 // Every call that can change a policy.
 pub type Call =
@@ -58,7 +60,7 @@ pub fn finish_later(
   calls: [Call],
   cost: Size,
   size: Size,
-) -> Outcome<Text> {
+) -> Outcome<Text, Int> {
   spec is_broken = (old policy).is_pending(request) and not request.version.holds_for(kinds)
   claim if succeeds and is_broken { result is :stale }
 
@@ -221,11 +223,11 @@ pub proof fn limit_is_kept(policy: Policy<Text, Int>, item: Text, assumption: As
 data Held { version: Version<Int>, size: Size }
 
 // A user who keeps each version until they're told to free it, and never asks what's installed.
-pub type Engine { policy: Policy<Text, Int>, held: Map<Text, Held> }
+pub type Engine { policy: Policy<Text, Int>, held: Map<VersionKey<Text, Int>, Held> }
   // They hold just the versions that are installed.
-  claim every item: Text {
-    @held.get(item)?.version == @policy.installed(item)
-      and (@held.get(item)?.size else 0) == @policy.installed_size(item)
+  claim every key: VersionKey<Text, Int> {
+    @held.get(key)?.version == @policy.installed(key.item, key.slot)
+      and (@held.get(key)?.size else 0) == @policy.installed_size(key.item, key.slot)
   }
 
 pub fn Engine.new(take settings: Settings) -> Engine {
@@ -234,29 +236,40 @@ pub fn Engine.new(take settings: Settings) -> Engine {
 
 pub fn Engine.make_call(edit self, call: Call) {
   match call {
-    :record_use(item, kinds, work) => if @policy.record_use(item, kinds, work).is_demoted {
-      @held.swap_remove(item)
-    }
+    :record_use(item, kinds, work) =>
+      free(edit @held, item, @policy.record_use(item, kinds, work).dropped)
     :finish(request, cost, size) => {
       :installed(evicted) = (@policy.finish(request, cost, size) catch _ { return }) else return
-      for at, item in evicted {
-        invariant every other: Text {
+      for at, key in evicted {
+        invariant every other: VersionKey<Text, Int> {
           @held.get(other) == if evicted[..at].has(other) { none } else { (old @held).get(other) }
         }
 
-        @held.swap_remove(item)
+        @held.swap_remove(key)
       }
 
-      @held[request.item] = Held { version: request.version, size }
+      @held[request.key()] = Held { version: request.version, size }
     }
-    :record_break(item, assumption) => if @policy.record_break(item, assumption) {
-      @held.swap_remove(item)
-    }
-    :retire(item) => {
-      @policy.retire(item)
-      @held.swap_remove(item)
-    }
+    :record_break(item, assumption) =>
+      free(edit @held, item, @policy.record_break(item, assumption))
+    :retire(item) => free(edit @held, item, @policy.retire(item))
     :abandon(..) | :set_estimate(..) => make_call(edit @policy, call)
+  }
+}
+
+fn free(edit held: Map<VersionKey<Text, Int>, Held>, item: Text, dropped: [Slot<Int>]) {
+  claim every key: VersionKey<Text, Int> {
+    held.get(key)
+      == if key.item == item and dropped.has(key.slot) { none } else { (old held).get(key) }
+  }
+
+  for at, slot in dropped {
+    invariant every key: VersionKey<Text, Int> {
+      is_freed = key.item == item and dropped[..at].has(key.slot)
+      held.get(key) == if is_freed { none } else { (old held).get(key) }
+    }
+
+    held.swap_remove(VersionKey { item, slot })
   }
 }
 

@@ -7,109 +7,126 @@
 import ./amount { Amount }
 import ./profile { Profile }
 import ./settings { Settings }
+import ./version { Slot, VersionKey }
 
-type Rank<Item: Key + Copy + Owned> { item: Item, id: Int, worth: Amount, size: Size }
+type Rank<Item: Key + Copy + Owned, Kind: Key + Copy + Owned> {
+  key: VersionKey<Item, Kind>,
+  id: Int,
+  worth: Amount,
+  size: Size,
+}
 
 fn Rank.density(self) -> F64 { F64(@worth) / F64(@size) }
 
-fn goes_first<Item: Key + Copy + Owned>(a: Rank<Item>, b: Rank<Item>) -> Bool {
+fn goes_first<Item: Key + Copy + Owned, Kind: Key + Copy + Owned>(
+  a: Rank<Item, Kind>,
+  b: Rank<Item, Kind>,
+) -> Bool {
   if a.density() == b.density() { a.id < b.id } else { a.density() < b.density() }
 }
 
 // A version that takes no room has no rank, since evicting it would free nothing.
 fn rank_of<Item: Key + Copy + Owned, Kind: Key + Copy + Owned>(
   item: read Item,
+  slot: Slot<Kind>,
   known: Profile<Kind>,
   settings: Settings,
-) -> Rank<Item>? {
+) -> Rank<Item, Kind>? {
   proved require known.has_tiers_of(settings)
 
-  installed = try known.installed
+  installed = try known.installed_in(slot)
   if installed.size == 0 { return none }
-  Rank { item, id: installed.id, worth: known.worth(settings), size: installed.size }
+  Rank {
+    key: VersionKey<Item, Kind> { item, slot },
+    id: installed.id,
+    worth: known.worth(settings),
+    size: installed.size,
+  }
 }
 
 // It may also hold ranks of versions that are gone, until they come to the front or it's trimmed.
-pub type Ranking<Item: Key + Copy + Owned> { ranks: Heap<Rank<Item>> }
+pub type Ranking<Item: Key + Copy + Owned, Kind: Key + Copy + Owned> {
+  ranks: Heap<Rank<Item, Kind>>,
+}
 
-pub fn Ranking.new() -> Ranking<Item> { Ranking { ranks: Heap() } }
+pub fn Ranking.new() -> Ranking<Item, Kind> { Ranking { ranks: Heap() } }
 
 pub fn Ranking.size(self) -> Size { @ranks.size }
 
-internal fn Ranking.of<Item: Key + Copy + Owned, Kind: Key + Copy + Owned>(
+internal fn Ranking.of(
   profiles: Map<Item, Profile<Kind>>,
   settings: Settings,
-) -> Ranking<Item> {
+) -> Ranking<Item, Kind> {
   proved require every _, known in profiles { known.has_tiers_of(settings) }
   claim result.size() <= profiles.size
 
-  ranks = profiles.filter_map((item, known) => rank_of(item, known, settings))
+  ranks = profiles.filter_map((item, known) => rank_of(item, :main, known, settings))
   Ranking { ranks: Heap.of(ranks, goes_first) }
 }
 
 // Ranks a version that has just been installed.
-internal fn Ranking.add<Item: Key + Copy + Owned, Kind: Key + Copy + Owned>(
+internal fn Ranking.add(
   edit self,
   item: read Item,
+  slot: Slot<Kind>,
   known: Profile<Kind>,
   settings: Settings,
 ) {
   proved require known.has_tiers_of(settings)
 
-  if rank_of(item, known, settings) is some(rank) { @ranks.push(rank, goes_first) }
+  if rank_of(item, slot, known, settings) is some(rank) { @ranks.push(rank, goes_first) }
 }
 
 // Drops the ranks of versions that are gone, once they outnumber the items. That visits every item,
 // but only after about as many changes.
-internal fn Ranking.trim<Item: Key + Copy + Owned, Kind: Key + Copy + Owned>(
-  edit self,
-  profiles: Map<Item, Profile<Kind>>,
-  settings: Settings,
-) {
+internal fn Ranking.trim(edit self, profiles: Map<Item, Profile<Kind>>, settings: Settings) {
   proved require every _, known in profiles { known.has_tiers_of(settings) }
   claim @size() <= 2 * profiles.size
 
   if @size() > 2 * profiles.size { self = Ranking.of(profiles, settings) }
 }
 
-// A new version's bid for room that other items have.
-pub data Bid<Item: Key + Copy + Owned> { item: read Item, room: Int, worth: i128 }
+// A new version's bid for room that any others have, but for the one that it would replace.
+pub data Bid<Item: Key + Copy + Owned, Kind: Key + Copy + Owned> {
+  key: VersionKey<Item, Kind>,
+  room: Int,
+  worth: i128,
+}
 
-// The items whose versions would have to go to make the room. Versions are taken in order until
-// there's enough, and the bid has to be worth more than all of those, even any that are then
-// spared. It evicts nothing.
-internal fn Ranking.victims<Item: Key + Copy + Owned, Kind: Key + Copy + Owned>(
+// The versions that would have to go to make the room. They're taken in order until there's enough,
+// and the bid has to be worth more than all of those, even any that are then spared. It evicts
+// nothing.
+internal fn Ranking.victims(
   edit self,
-  bid: Bid<Item>,
+  bid: Bid<Item, Kind>,
   profiles: Map<Item, Profile<Kind>>,
   settings: Settings,
-) -> List<Item>? {
+) -> List<VersionKey<Item, Kind>>? {
   proved require every _, known in profiles { known.has_tiers_of(settings) }
 
   claim @size() <= old @size()
 
   // The budget relies on these, and they hold whatever is in the ranking.
-  claim if result is some(items) {
-    size_of(items, profiles) >= bid.room
-      and not items.has(bid.item)
-      and items.all_distinct(item => item)
-      and every item in items { (profiles.get(item)?.size() else 0) > 0 }
+  claim if result is some(keys) {
+    size_of(keys, profiles) >= bid.room
+      and not keys.has(bid.key)
+      and keys.all_distinct(key => key)
+      and every key in keys { size_at(key, profiles) > 0 }
   }
 
-  claim if result is some(items) {
-    every item in items {
-      size_of(items, profiles) - (profiles.get(item)?.size() else 0) < bid.room
-    }
+  claim if result is some(keys) {
+    every key in keys { size_of(keys, profiles) - size_at(key, profiles) < bid.room }
   }
 
-  var popped = List<Rank<Item>>(), victims = Set<Item>(), missing = bid.room, margin = bid.worth
+  var popped = List<Rank<Item, Kind>>(), victims = Set<VersionKey<Item, Kind>>()
+  var missing = bid.room, margin = bid.worth
   while missing > 0 and margin > 0 {
     decreases @ranks.size
     invariant @ranks.size + popped.size <= old @ranks.size
-    invariant bid.room - missing == size_of(victims.keys(), profiles) and not victims.has(bid.item)
+    invariant bid.room - missing == size_of(victims.keys(), profiles) and not victims.has(bid.key)
 
     rank = @pop(profiles, settings) else break
-    if rank.item != bid.item and victims.add(rank.item) {
+    if rank.key != bid.key and victims.add(rank.key) {
       missing -= rank.size
       margin -= rank.worth
     }
@@ -122,31 +139,29 @@ internal fn Ranking.victims<Item: Key + Copy + Owned, Kind: Key + Copy + Owned>(
   unspared(victims.keys(), missing, profiles)
 }
 
-// Goes from the last item taken back to the first, and spares each whose room isn't needed.
+// Goes from the last version taken back to the first, and spares each whose room isn't needed.
 // `missing` is the room that's still wanted with all of them gone, so it's 0 or less.
 fn unspared<Item: Key + Copy + Owned, Kind: Key + Copy + Owned>(
-  taken: [Item],
+  taken: [VersionKey<Item, Kind>],
   missing: Int,
   profiles: Map<Item, Profile<Kind>>,
-) -> List<Item> {
-  proved require missing <= 0 and taken.all_distinct(item => item)
+) -> List<VersionKey<Item, Kind>> {
+  proved require missing <= 0 and taken.all_distinct(key => key)
   spec room = size_of(taken, profiles) + missing
-  claim result.all_distinct(item => item) and every item in result { taken.has(item) }
+  claim result.all_distinct(key => key) and every key in result { taken.has(key) }
   claim size_of(result, profiles) >= room
-  claim every item in result {
-    size_of(result, profiles) - (profiles.get(item)?.size() else 0) < room
-  }
+  claim every key in result { size_of(result, profiles) - size_at(key, profiles) < room }
 
-  var victims = List<Item>(), still_missing = missing
-  for at, item in reverse taken {
+  var victims = List<VersionKey<Item, Kind>>(), still_missing = missing
+  for at, key in reverse taken {
     invariant still_missing <= 0
     invariant room - still_missing == size_of(taken[..at], profiles) + size_of(victims, profiles)
     invariant every victim in victims {
-      taken[at..].has(victim) and still_missing + (profiles.get(victim)?.size() else 0) > 0
+      taken[at..].has(victim) and still_missing + size_at(victim, profiles) > 0
     }
 
-    size = profiles.get(item)?.size() else 0
-    if still_missing <= -size { still_missing += size } else { victims.push(item) }
+    size = size_at(key, profiles)
+    if still_missing <= -size { still_missing += size } else { victims.push(key) }
   }
 
   victims.reverse()
@@ -154,15 +169,13 @@ fn unspared<Item: Key + Copy + Owned, Kind: Key + Copy + Owned>(
 }
 
 // Takes out the first rank, as things stand now.
-fn Ranking.pop<Item: Key + Copy + Owned, Kind: Key + Copy + Owned>(
+fn Ranking.pop(
   edit self,
   profiles: Map<Item, Profile<Kind>>,
   settings: Settings,
-) -> Rank<Item>? {
+) -> Rank<Item, Kind>? {
   proved require every _, known in profiles { known.has_tiers_of(settings) }
-  claim if result is some(rank) {
-    profiles.get(rank.item)?.size() == rank.size and rank.size > 0
-  }
+  claim if result is some(rank) { size_at(rank.key, profiles) == rank.size and rank.size > 0 }
 
   claim if result is none { @ranks.size == 0 } else { @ranks.size < old @ranks.size }
 
@@ -173,8 +186,8 @@ fn Ranking.pop<Item: Key + Copy + Owned, Kind: Key + Copy + Owned>(
     invariant @ranks.size <= old @ranks.size
 
     stored = try @ranks.pop(goes_first)
-    known = profiles.get(stored.item) else continue
-    current = rank_of(stored.item, known, settings) else continue
+    known = profiles.get(stored.key.item) else continue
+    current = rank_of(stored.key.item, stored.key.slot, known, settings) else continue
     if current.id != stored.id { continue }
     if current.worth == stored.worth { return current }
     @ranks.push(current, goes_first)
@@ -183,43 +196,51 @@ fn Ranking.pop<Item: Key + Copy + Owned, Kind: Key + Copy + Owned>(
   none
 }
 
-spec fn Rank.passes_left<Item: Key + Copy + Owned, Kind: Key + Copy + Owned>(
-  self,
-  profiles: Map<Item, Profile<Kind>>,
-  settings: Settings,
-) -> Int {
-  if profiles.get(@item) is some(known) and @worth == known.exact_worth(settings) { 1 } else { 2 }
+spec fn Rank.passes_left(self, profiles: Map<Item, Profile<Kind>>, settings: Settings) -> Int {
+  if profiles.get(@key.item) is some(known) and @worth == known.exact_worth(settings) {
+    1
+  } else {
+    2
+  }
 }
 
-// The room that these items' versions take up.
+// The room that one version takes up, or 0 if it isn't installed.
+fn size_at<Item: Key + Copy + Owned, Kind: Key + Copy + Owned>(
+  key: VersionKey<Item, Kind>,
+  profiles: Map<Item, Profile<Kind>>,
+) -> Size {
+  profiles.get(key.item)?.size_in(key.slot) else 0
+}
+
+// The room that these versions take up.
 pub spec fn size_of<Item: Key + Copy + Owned, Kind: Key + Copy + Owned>(
-  items: [Item],
+  keys: [VersionKey<Item, Kind>],
   profiles: Map<Item, Profile<Kind>>,
 ) -> Int {
-  items.sum(item => profiles.get(item)?.size() else 0)
+  keys.sum(key => size_at(key, profiles))
 }
 
-// Some items' versions take up no more room than all of them do.
+// Some versions take up no more room than all of them do.
 pub proof fn part_is_no_larger<Item: Key + Copy + Owned, Kind: Key + Copy + Owned>(
-  items: [Item],
+  keys: [VersionKey<Item, Kind>],
   profiles: Map<Item, Profile<Kind>>,
 ) {
-  require items.all_distinct(item => item)
+  require keys.all_distinct(key => key)
 
-  claim size_of(items, profiles) <= profiles.values().sum(known => known.size())
+  claim size_of(keys, profiles) <= profiles.values().sum(known => known.size())
 
-  if items.last() is some(last) {
+  if keys.last() is some(last) {
     rest = without(profiles, last)
-    part_is_no_larger(items[..items.size - 1], rest)
+    part_is_no_larger(keys[..keys.size - 1], rest)
   }
 }
 
 // Only the proof above calls this.
 fn without<Item: Key + Copy + Owned, Kind: Key + Copy + Owned>(
   take profiles: Map<Item, Profile<Kind>>,
-  item: read Item,
+  key: VersionKey<Item, Kind>,
 ) -> Map<Item, Profile<Kind>> {
   var rest = profiles
-  rest.swap_remove(item)
+  if edit rest.get(key.item) is some(known) and key.slot is :main { known.uninstall() }
   rest
 }

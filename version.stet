@@ -15,6 +15,19 @@ pub data Version<Kind: Key + Copy + Owned> {
   assumptions: List<Assumption<Kind>>,
 }
 
+// Which of an item's versions is meant: its main one, or its side version for a shape. A use's
+// shape is its whole list of kinds.
+pub type Slot<Kind: Key + Copy + Owned> = main | side(List<Kind>)
+
+// Names one version among those of all items.
+pub data VersionKey<Item: Key + Copy + Owned, Kind: Key + Copy + Owned> {
+  item: Item,
+  slot: Slot<Kind>,
+}
+
+// It keeps the id of the request that it was prepared for.
+pub data Installed<Kind: Key + Copy + Owned> { id: Int, version: Version<Kind>, size: Size }
+
 // Adds this version's broken assumptions to a set, and returns whether it has any.
 pub fn Version.add_broken(
   self,

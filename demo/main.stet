@@ -32,9 +32,9 @@ fn Evaluator.prepare(edit self, request: Request<Text, Kind>) {
   Tier { cost, size, .. } = @policy.settings.tiers[request.version.tier - 1]
   match @policy.finish(request, cost, size) {
     :installed(evicted) => {
-      for rule in evicted {
-        @compiled.swap_remove(rule)
-        @say("{rule} is evicted")
+      for key in evicted {
+        @compiled.swap_remove(key.item)
+        @say("{key.item} is evicted")
       }
 
       @say("{request.item} is at {describe(code.version)}")

@@ -108,7 +108,8 @@ fn compare_run(seed: u64) -> Map<Text, Int> {
       70..=91 => run.answer(edit rng)
       92..=95 => {
         broken = Assumption<Int> { input, kind }
-        expect run.policy.record_break(item, broken) == run.model.record_break(item, broken)
+        expect run.policy.record_break(item, broken).has(:main)
+          == run.model.record_break(item, broken)
       }
       96 => {
         run.policy.retire(item)

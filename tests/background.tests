@@ -10,13 +10,13 @@ type Engine {
   versions: Map<Int, Version<Int>> = Map(),
   // The kind of each use since the item's pending preparation began.
   kinds_while_preparing: Map<Int, List<Int>> = Map(),
-  outcomes: List<Outcome<Int>> = [],
+  outcomes: List<Outcome<Int, Int>> = [],
 }
 
 shared port SharedEngine = Engine { run, finish, outcomes_so_far }
 
 fn Engine.run(edit self, item: Int, kind: Int) -> Request<Int, Int>? {
-  Advice { tier, is_demoted, request } = @policy.record_use(item, [kind])
+  Advice { tier, is_demoted, request, .. } = @policy.record_use(item, [kind])
   if is_demoted { expect @versions.swap_remove(item) is not none }
   expect tier == (@versions.get(item)?.tier else 0)
   if @versions.get(item) is some(version) {
@@ -37,7 +37,7 @@ fn Engine.finish(edit self, request: Request<Int, Int>) {
 
   expect (outcome is :stale) == has_broken
   if outcome is :installed(evicted) {
-    for item in evicted { expect @versions.swap_remove(item) is not none }
+    for key in evicted { expect @versions.swap_remove(key.item) is not none }
     @versions[request.item] = request.version
   }
 
@@ -45,7 +45,7 @@ fn Engine.finish(edit self, request: Request<Int, Int>) {
   @outcomes.push(outcome)
 }
 
-fn Engine.outcomes_so_far(self) -> List<Outcome<Int>> { @outcomes }
+fn Engine.outcomes_so_far(self) -> List<Outcome<Int, Int>> { @outcomes }
 
 fn new_engine() -> Engine {
   tiers: List<Tier> = [

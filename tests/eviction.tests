@@ -1,5 +1,5 @@
 import hotpath { Outcome, Settings, Tier, Work }
-import ./helpers { TestPolicy, next_request, promote, use_quietly }
+import ./helpers { Kind, TestPolicy, evicting, next_request, promote, use_quietly }
 
 const only_tier = Tier { saving: 10, cost: 100, size: 4 }
 
@@ -23,7 +23,7 @@ test "a hotter item evicts a colder one, once it repays that as well as its prep
   // Having lost a bid at 30, it waits until it's an eighth hotter.
   (uses, request) = next_request(edit policy, "new")
   expect uses == 3 and policy.installed("cold") is not none
-  expect policy.finish(request, 100, 4) is :installed(["cold"])
+  expect policy.finish(request, 100, 4) == evicting(["cold"])
   expect policy.installed("cold") is none and policy.total_size == 8
 }
 
@@ -34,7 +34,7 @@ test "what saves the least for its size goes first, and only until there's room"
   install(edit policy, "small", 1, heat: 10)
   install(edit policy, "dense", 1, heat: 20)
   request = policy.record_use("new", [], work: 1000).request else panic("it fits")
-  expect policy.finish(request, 100, 11) is :installed(["large", "small"])
+  expect policy.finish(request, 100, 11) == evicting(["large", "small"])
 }
 
 // One use repays a version, and the budget is 100.
@@ -43,7 +43,7 @@ fn with_cheap_tier() -> TestPolicy {
 }
 
 // Uses an item once, and finishes its request.
-fn offer(edit policy: TestPolicy, item: Text, work: Work, size: Size) -> Outcome<Text> {
+fn offer(edit policy: TestPolicy, item: Text, work: Work, size: Size) -> Outcome<Text, Kind> {
   request = policy.record_use(item, [], work).request else panic("one use repays it")
   policy.finish(request, 1, size)
 }
@@ -52,7 +52,7 @@ test "a version is spared if a later one makes enough room alone" {
   var policy = with_cheap_tier()
   expect offer(edit policy, "A", work: 10, size: 10) is :installed([])
   expect offer(edit policy, "B", work: 180, size: 90) is :installed([])
-  expect offer(edit policy, "N", work: 1000, size: 80) is :installed(["B"])
+  expect offer(edit policy, "N", work: 1000, size: 80) == evicting(["B"])
   expect policy.installed("A") is not none and policy.total_size == 90
 }
 
@@ -61,13 +61,13 @@ test "of two versions that can't both be spared, the one that was taken later is
   expect offer(edit policy, "A", work: 10, size: 10) is :installed([])
   expect offer(edit policy, "B", work: 20, size: 10) is :installed([])
   expect offer(edit policy, "C", work: 240, size: 80) is :installed([])
-  expect offer(edit policy, "N", work: 1000, size: 90) is :installed(["A", "C"])
+  expect offer(edit policy, "N", work: 1000, size: 90) == evicting(["A", "C"])
   expect policy.installed("B") is not none and policy.total_size == 100
 }
 
 test "a new version has to be worth more than all that were taken, even those that are spared" {
   var policy = with_cheap_tier()
-  (work, outcome) = each((190, Outcome<Text>.no_room), (191, Outcome<Text>.installed(["B"])))
+  (work, outcome) = each((190, Outcome<Text, Kind>.no_room), (191, evicting(["B"])))
   request = policy.record_use("N", [], Work(work)).request else panic("one use repays it")
   expect offer(edit policy, "A", work: 10, size: 10) is :installed([])
   expect offer(edit policy, "B", work: 180, size: 90) is :installed([])
@@ -103,5 +103,5 @@ test "an item that was once very hot gives way after it has cooled" {
 
   // It takes ten half-lives to bring the old heat below 100.
   expect (11 + uses) / 100 == 10
-  expect policy.finish(request, 100, 4) is :installed(["old"])
+  expect policy.finish(request, 100, 4) == evicting(["old"])
 }

@@ -1,4 +1,4 @@
-import hotpath { Assumption, Policy, Request, Version }
+import hotpath { Assumption, Outcome, Policy, Request, Version, VersionKey }
 
 pub type Kind = int | float | text
 pub type TestPolicy = Policy<Text, Kind>
@@ -27,6 +27,11 @@ pub fn promote(edit policy: TestPolicy, item: Text, kinds: [Kind] = []) -> ignor
   tier = policy.settings.tiers[request.version.tier - 1]
   expect policy.finish(request, tier.cost, tier.size) is :installed([])
   request.version
+}
+
+// The outcome of a version that evicts the main versions of these items.
+pub fn evicting(items: [Text]) -> Outcome<Text, Kind> {
+  :installed(items.map(item => VersionKey<Text, Kind> { item, slot: :main }))
 }
 
 pub fn assume(input: Size, kind: Kind) -> Assumption<Kind> { Assumption { input, kind } }

@@ -1,6 +1,6 @@
 // A slow, plain policy, written from README.md and NOTES.md. It keeps every use and every failure,
 // and works each answer out afresh. It shares only the package's data types.
-import hotpath { Assumption, Outcome, Settings, Version }
+import hotpath { Assumption, Outcome, Settings, Version, VersionKey }
 
 pub data Prepared {
   version: Version<Int>,
@@ -205,7 +205,7 @@ fn Model.cool(edit self, ended: Int) {
   )
 }
 
-pub fn Model.finish(edit self, name: Int, cost: Int, size: Int) -> Outcome<Int> {
+pub fn Model.finish(edit self, name: Int, cost: Int, size: Int) -> Outcome<Int, Int> {
   done = @items[name].pending.take() else panic("the test only finishes what's pending")
   if done.is_retired { return :stale }
   @items[name].prices[done.version.tier - 1] = Price { cost, size }
@@ -214,7 +214,7 @@ pub fn Model.finish(edit self, name: Int, cost: Int, size: Int) -> Outcome<Int> 
   for victim in victims { @items[victim].installed = none }
   @items[name].installed = Prepared { ..done, size }
   @items[name].end_retreat()
-  :installed(victims)
+  :installed(victims.map(item => VersionKey<Int, Int> { item, slot: :main }))
 }
 
 pub fn Model.abandon(edit self, name: Int, cost: Int) {

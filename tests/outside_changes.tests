@@ -9,8 +9,8 @@ fn one_tier() -> TestPolicy {
 test "a reported break demotes the item, and counts as a failure once" {
   var policy = one_tier()
   promote(edit policy, "a", [:int])
-  expect policy.record_break("a", assume(0, :int))
-  expect not policy.record_break("a", assume(0, :int))
+  expect policy.record_break("a", assume(0, :int)) == [:main]
+  expect policy.record_break("a", assume(0, :int)) == []
   expect policy.total_size == 0 and policy.failures("a", assume(0, :int)) == 1
   expect promote(edit policy, "a", [:int]).assumptions == []
 }
@@ -18,7 +18,7 @@ test "a reported break demotes the item, and counts as a failure once" {
 test "a reported break makes a pending preparation stale" {
   var policy = one_tier()
   (_, request) = next_request(edit policy, "a", [:int])
-  expect not policy.record_break("a", assume(0, :int))
+  expect policy.record_break("a", assume(0, :int)) == []
   expect policy.finish(request, 100, 1) is :stale
 }
 
@@ -26,7 +26,7 @@ test "a break that nothing relied on isn't a failure, but the input has to settl
   var policy = one_tier()
   use_quietly(edit policy, "a", 6, [:int, :int])
   for broken in [assume(0, :int), assume(1, :text), assume(2, :int)] {
-    expect not policy.record_break("a", broken) and not policy.record_break("unknown", broken)
+    expect policy.record_break("a", broken) == [] and policy.record_break("unknown", broken) == []
   }
 
   expect policy.failures("a", assume(0, :int)) == 0 and policy.item_count() == 1
@@ -38,7 +38,7 @@ test "a retired item loses its version and its credit" {
   var policy = one_tier()
   promote(edit policy, "a")
   use_quietly(edit policy, "a", 50)
-  policy.retire("a")
+  expect policy.retire("a") == [:main] and policy.retire("a") == []
   expect policy.installed("a") is none and policy.total_size == 0
   expect next_request(edit policy, "a").0 == 20
 }

@@ -74,7 +74,7 @@ test "an item that runs plain is offered what's left of its version first, if th
 test "a retreat doesn't wait for what's left of the version to be stable again" {
   var trial = Trial(only_specialized)
   trial.use_until(100, [:int, :int])
-  expect trial.policy.record_break("a", first)
+  expect trial.policy.record_break("a", first) == [:main]
   trial.policy.retire("a")
   trial.use_until(2000, [:int, :int])
   expect trial.requests == [(84, [first, second]), (184, [first, second])]
@@ -172,7 +172,7 @@ test "a reported break counts in the half-life that the next use is in" {
   var trial = Trial(barely_general, half_life: 100)
   (break_after, next_request) = each((99, 201), (100, 301))
   trial.use_until(break_after, [:int])
-  expect trial.policy.record_break("a", first)
+  expect trial.policy.record_break("a", first) == [:main]
   trial.use_until(2000, [:int])
   expect trial.requests == [(20, [first]), (next_request, [first])]
 }
@@ -180,7 +180,7 @@ test "a reported break counts in the half-life that the next use is in" {
 test "a reported break that isn't a failure doesn't put off the lapse" {
   var trial = broken_early()
   trial.use_until(150, [:int])
-  expect not trial.policy.record_break("a", first)
+  expect trial.policy.record_break("a", first) == []
   trial.use_until(2000, [:int])
   expect trial.requests == [(20, [first]), (201, [first])]
 }
