@@ -33,6 +33,9 @@ pub data Settings {
   failure_limit: Positive = 3,
   // Each time this many uses have been reported, of all items together, past work counts for half.
   half_life: Positive = 100_000,
+  // For how many of its most recently used shapes an item counts uses and work, so that they can
+  // earn side versions. If it's 0, there are none.
+  shape_limit: Size = 0,
 }
 
 internal fn tier_at(settings: Settings, tier: Positive) -> Tier {
