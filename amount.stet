@@ -21,3 +21,21 @@ pub fn savings_over(saving: Amount, work: Amount) -> Amount {
   if saving.checked_mul(work) is some(product) and product >= 0 { return product }
   panic("an item's expected savings have reached 2^127")
 }
+
+// No call reaches the next two panics, as each method's `never panics` says. They're written out,
+// since a plain guard would have each user's build prove the policy's claims again.
+
+// Brings a total up to date when a part of it goes from one size to another.
+pub fn resize(edit total: Size, from: Int, to: Int) {
+  total =
+    Size.of(i128(total) - from + to) else panic("the total is of versions that fit the budget")
+}
+
+// The same, for a number of versions.
+pub fn recount(edit total: Amount, from: Size, to: Size) {
+  if total.checked_add(to - from) is some(sum) and sum >= 0 {
+    total = sum
+  } else {
+    panic("the total is of versions that are in memory")
+  }
+}

@@ -34,15 +34,46 @@ pub fn Failures.count_for_input(self, input: Size) -> Count { @by_input.get(inpu
 // The tier that the item is retreating from, or 0.
 pub fn Failures.retreat_tier(self) -> Int { @retreat?.tier else 0 }
 
-// Whether an assumption may be proposed, now that it has held for `streak` uses in a row.
+// Whether a main version may have an assumption, now that it has held for `streak` uses in a row.
 pub fn Failures.allow(self, assumption: Assumption<Kind>, streak: Int, settings: Settings) -> Bool {
-  if @count(assumption) >= settings.failure_limit { return false }
+  if @is_at_limit(assumption, settings) { return false }
   if @retreat is some(retreat) and not retreat.allowed.has(assumption) { return false }
+  @has_waited(assumption.input, streak, settings)
+}
 
+fn Failures.is_at_limit(self, assumption: Assumption<Kind>, settings: Settings) -> Bool {
+  @count(assumption) >= settings.failure_limit
+}
+
+// Whether this many uses are enough to call an input stable.
+fn Failures.has_waited(self, input: Size, uses: Int, settings: Settings) -> Bool {
   // Each failure doubles the wait for the whole input. The limit alone would never stop an input
   // that keeps moving on to new kinds. After 63 doublings, no streak is long enough.
-  doublings = min(@count_for_input(assumption.input), 63)
-  (streak >> doublings) >= settings.stable_uses
+  doublings = min(@count_for_input(input), 63)
+  (uses >> doublings) >= settings.stable_uses
+}
+
+// The assumptions that a side version for this shape should be given.
+pub fn Failures.side_proposal(self, shape: [Kind], settings: Settings) -> List<Assumption<Kind>> {
+  var assumptions = List<Assumption<Kind>>()
+  for input, kind in shape {
+    assumption = Assumption { input, kind }
+    if not @is_at_limit(assumption, settings) { assumptions.push(assumption) }
+  }
+
+  assumptions
+}
+
+// The size of `side_proposal`, or none if it's empty or the shape has had too few uses for it.
+pub fn Failures.side_proposal_size(self, shape: [Kind], uses: Count, settings: Settings) -> Size? {
+  var size = 0
+  for input, kind in shape {
+    if @is_at_limit(Assumption { input, kind }, settings) { continue }
+    if not @has_waited(input, uses, settings) { return none }
+    size += 1
+  }
+
+  if size == 0 { none } else { size }
 }
 
 pub fn Failures.add_all(edit self, broken: Set<Assumption<Kind>>) {

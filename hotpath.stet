@@ -8,10 +8,10 @@ pub module
 must only panic explicitly
 must terminate
 
-import ./amount { Amount, Count, add_to, count_one, savings_over }
+import ./amount { Amount, Count, add_to, count_one, recount, resize, savings_over }
 import ./failures { Lately }
 import ./profile { Pending, Profile }
-import ./ranking { Bid, Ranking, part_is_no_larger, size_of }
+import ./ranking { Bid, Ranking, part_is_no_larger, side_count_of, size_of }
 import ./settings as config
 import ./version as versions { Installed }
 
@@ -45,11 +45,20 @@ pub fn Request.key(self) -> VersionKey<Item, Kind> { VersionKey { item: @item, s
 pub data Advice<Item: Key + Copy + Owned, Kind: Key + Copy + Owned> {
   // The tier to run this use at, where 0 is the plain form.
   tier: Int,
+  // Whether to run the side version for the use's shape, and not the main one.
+  is_side: Bool,
   // Whether this use broke the main version.
   is_demoted: Bool,
   // The item's versions that this use dropped, which can now be freed.
   dropped: List<Slot<Kind>>,
   request: Request<Item, Kind>?,
+}
+
+// A version that only runs the uses that have this list of kinds.
+pub data SideVersion<Kind: Key + Copy + Owned> {
+  shape: List<Kind>,
+  version: Version<Kind>,
+  size: Size,
 }
 
 // What to do with a finished preparation.
@@ -82,6 +91,8 @@ pub type Policy<Item: Key + Copy + Owned, Kind: Key + Copy + Owned> {
   // How much of the budget the installed versions take up.
   pub readonly total_size: Size,
   profiles: Map<Item, Profile<Kind>>,
+  // How many side versions are installed, of all items together.
+  side_count: Amount,
   ranking: Ranking<Item, Kind>,
   // The number of uses so far. A request has the number of the use that made it as its id.
   uses: Count,
@@ -90,8 +101,9 @@ pub type Policy<Item: Key + Copy + Owned, Kind: Key + Copy + Owned> {
   claim @total_size == @profiles.values().sum(known => known.size())
   claim @total_size <= @settings.size_budget
   claim every _, known in @profiles { known.has_tiers_of(@settings) }
-  // The ranking's memory goes by the items that there are now, and not by their past versions.
-  claim @ranking.size() <= 2 * @profiles.size
+  // The ranking's memory goes by the items and side versions that there are now, and not past ones.
+  claim @side_count == side_count_of(@profiles)
+  claim @ranking.size() <= 2 * (@profiles.size + @side_count)
   // No id is used twice.
   claim every _, known in @profiles {
     known.pending is none or (known.pending is some(pending) and pending.id <= @uses)
@@ -135,7 +147,14 @@ pub type Policy<Item: Key + Copy + Owned, Kind: Key + Copy + Owned> {
 pub fn Policy.new(take settings: Settings) -> Policy<Item, Kind> {
   claim result.settings == old settings and result.item_count() == 0
 
-  Policy { settings, total_size: 0, profiles: Map(), ranking: Ranking.new(), uses: 0 }
+  Policy {
+    settings,
+    total_size: 0,
+    profiles: Map(),
+    side_count: 0,
+    ranking: Ranking.new(),
+    uses: 0,
+  }
 }
 
 // Reports a use that's about to run, with the kind of each of its inputs.
@@ -305,9 +324,13 @@ pub fn Policy.record_use(
   edit used = @profiles.get_or_insert_by(item, () => Profile.new(@settings))
   size = used.size()
   used.review_retreat(@settings)
-  is_demoted = used.record_use(kinds, work)
-  if is_demoted { resize(edit @total_size, size, 0) }
-  tier = used.tier()
+  if @settings.shape_limit > 0 { used.count_shape(kinds, work) }
+  side_tier = used.side_to_run(kinds, @settings)?.tier
+  is_side = side_tier is not none
+  if is_side { used.record_side_use() }
+  is_demoted = not is_side and used.record_use(kinds, work)
+  if is_demoted { resize(edit @total_size, size, used.size()) }
+  tier = side_tier else used.tier()
   prove @credit(item) == (old self).credit(item) + work
   prove every each: Int { @price(item, each) == (old self).price(item, each) }
   spec running = @installed(item)
@@ -331,7 +354,8 @@ pub fn Policy.record_use(
     @expected_size(item, each) == (old self).expected_size(item, each)
   }
 
-  request = @promote(item)
+  var request = if is_side { none } else { @promote(item) }
+  if request is none and @settings.shape_limit > 0 { request = @promote_side(item, kinds) }
 
   // Saying these before the cooling makes the proof much quicker.
   prove every other: Item {
@@ -346,7 +370,7 @@ pub fn Policy.record_use(
   }
 
   if @uses % @settings.half_life == 0 { @cool() }
-  Advice { tier, is_demoted, dropped: if is_demoted { [:main] } else { [] }, request }
+  Advice { tier, is_side, is_demoted, dropped: if is_demoted { [:main] } else { [] }, request }
 }
 
 // Ends a half-life. It halves the weight of all past work, lets retreats lapse, and forgets the
@@ -445,7 +469,7 @@ fn Policy.promote(edit self, item: read Item) -> Request<Item, Kind>? {
 
     (tier, gain) = try profile_of(@profiles, item).best_offer(highest, @settings)
     prove gain > 0 and gain * was.credit >= (old self).price(item, tier)
-    if @expects_room(item, tier, gain) {
+    if @expects_room(item, :main, tier, gain) {
       edit promoted = profile_of(edit @profiles, item)
       version = promoted.next_version(tier, @settings)
       prove gain == saving(@settings, some(version)) - saving(@settings, was.installed?.version)
@@ -459,30 +483,57 @@ fn Policy.promote(edit self, item: read Item) -> Request<Item, Kind>? {
   none
 }
 
+// Does the same for a shape's side version.
+fn Policy.promote_side(edit self, item: read Item, shape: [Kind]) -> Request<Item, Kind>? {
+  proved require @profiles.has(item)
+
+  var highest = @settings.tiers.size
+  while highest > 0 {
+    (tier, gain) = try profile_of(@profiles, item).best_side_offer(shape, highest, @settings)
+    slot = Slot<Kind>.side(shape)
+    if @expects_room(item, slot, tier, gain) {
+      edit promoted = profile_of(edit @profiles, item)
+      version = Version { tier, assumptions: promoted.failures.side_proposal(shape, @settings) }
+      promoted.begin(@uses, slot, version)
+      return Request { item, slot, version, id: @uses }
+    }
+
+    highest = tier - 1
+  }
+
+  none
+}
+
 // Whether a version would fit, or else would repay both its preparation and what it evicts. Nothing
 // is evicted yet, since the preparation may never be installed.
-fn Policy.expects_room(edit self, item: read Item, tier: Positive, gain: Amount) -> Bool {
+fn Policy.expects_room(
+  edit self,
+  item: read Item,
+  slot: Slot<Kind>,
+  tier: Positive,
+  gain: Amount,
+) -> Bool {
   proved require @profiles.has(item) and tier <= @settings.tiers.size
   spec was = old @profiles[item]
   claim @changes_only(old self, item) and @profiles[item].has_only_lost_bids_since(was)
   claim result or not (old self).fits(item, (old self).expected_size(item, tier))
 
-  estimate = profile_of(@profiles, item).estimate(tier)
-  room = @shortfall(item, estimate.size)
+  bidder = profile_of(@profiles, item)
+  estimate = bidder.estimate(tier)
+  room = @shortfall(item, slot, estimate.size)
   if room <= 0 { return true }
-  heat = profile_of(@profiles, item).heat
-  if estimate.size > @settings.size_budget or not estimate.allows_bid(heat) { return false }
+  if estimate.size > @settings.size_budget or not bidder.allows_bid(slot, tier) { return false }
 
-  key = VersionKey<Item, Kind> { item, slot: :main }
-  bid = Bid { key, room, worth: savings_over(gain, heat) - estimate.cost }
+  key = VersionKey<Item, Kind> { item, slot }
+  bid = Bid { key, room, worth: savings_over(gain, bidder.heat_in(slot)) - estimate.cost }
   has_won = @ranking.victims(bid, @profiles, @settings) is not none
-  if not has_won { profile_of(edit @profiles, item).postpone_bid(tier) }
+  if not has_won { profile_of(edit @profiles, item).postpone_bid(slot, tier) }
   has_won
 }
 
-// How far over the budget it would go to give an item a version of this size in place of its own.
-fn Policy.shortfall(self, item: read Item, size: Size) -> Int {
-  @total_size - @installed_size(item) + size - @settings.size_budget
+// How far over the budget it would go to put a version of this size in place of what a slot has.
+fn Policy.shortfall(self, item: read Item, slot: Slot<Kind>, size: Size) -> Int {
+  @total_size - @installed_size(item, slot) + size - @settings.size_budget
 }
 
 // Reports that a preparation is ready, with what it cost and its size.
@@ -555,14 +606,18 @@ pub fn Policy.finish(
   is_stale = @pending_for(request)?.is_stale else fail NotPending {}
   Request { item, slot, version, id } = request
   profile_of(edit @profiles, item).finish(version.tier, cost, size)
-  if is_stale { return :stale }
+  evicted = (if is_stale { none } else { @make_room(item, slot, version, size) }) else {
+    profile_of(edit @profiles, item).release(slot)
+    return if is_stale { :stale } else { :no_room }
+  }
 
-  evicted = @make_room(item, slot, version, size) else return :no_room
   edit prepared = profile_of(edit @profiles, item)
-  resize(edit @total_size, prepared.size(), size)
-  prepared.install(Installed { id, version, size })
+  side_count = prepared.side_count()
+  resize(edit @total_size, prepared.size_in(slot), size)
+  prepared.install(slot, Installed { id, version, size })
+  recount(edit @side_count, side_count, prepared.side_count())
   @ranking.add(item, slot, prepared, @settings)
-  @ranking.trim(@profiles, @settings)
+  @ranking.trim(@profiles, @side_count, @settings)
   :installed(evicted)
 }
 
@@ -576,11 +631,11 @@ fn Policy.make_room(
   size: Size,
 ) -> List<VersionKey<Item, Kind>>? {
   proved require @profiles.has(item) and version.tier <= @settings.tiers.size
-  claim if result is not none { @shortfall(item, size) <= 0 }
+  claim if result is not none { @shortfall(item, slot, size) <= 0 }
   claim if (old self).fits(item, size) { result is some(victims) and victims.is_empty() }
   claim if result is some(victims) {
     every victim in victims {
-      @shortfall(item, size) + (old self).installed_size(victim.item, victim.slot) > 0
+      @shortfall(item, slot, size) + (old self).installed_size(victim.item, victim.slot) > 0
     }
   }
 
@@ -593,11 +648,11 @@ fn Policy.make_room(
     identical(@profiles, old @profiles)
   }
 
-  room = @shortfall(item, size)
+  room = @shortfall(item, slot, size)
   if room <= 0 { return [] }
 
   bidder = profile_of(@profiles, item)
-  worth = savings_over(bidder.gain(version.tier, version.assumptions.size, @settings), bidder.heat)
+  worth = savings_over(bidder.gain_in(slot, version, @settings), bidder.heat_in(slot))
   bid = Bid { key: VersionKey<Item, Kind> { item, slot }, room, worth }
   victims = try @ranking.victims(bid, @profiles, @settings)
   spec was = @profiles
@@ -606,10 +661,13 @@ fn Policy.make_room(
     invariant @evicts_only(old self, victims[..at])
 
     edit evicted = profile_of(edit @profiles, victim.item)
-    resize(edit @total_size, evicted.size(), 0)
-    evicted.uninstall()
+    side_count = evicted.side_count()
+    resize(edit @total_size, evicted.size_in(victim.slot), 0)
+    evicted.uninstall(victim.slot)
+    recount(edit @side_count, side_count, evicted.side_count())
   }
 
+  @ranking.trim(@profiles, @side_count, @settings)
   victims
 }
 
@@ -636,7 +694,9 @@ pub fn Policy.abandon(edit self, request: Request<Item, Kind>, cost: Size = 0) f
   claim @has_given_estimate(request.item) == (old self).has_given_estimate(request.item)
 
   if not @is_pending(request) { fail NotPending {} }
-  profile_of(edit @profiles, request.item).abandon(request.version.tier, cost)
+  edit known = profile_of(edit @profiles, request.item)
+  known.abandon(request.version.tier, cost)
+  known.release(request.slot)
 }
 
 // Reports that an assumption broke other than at the start of a use, as when a schema changes or a
@@ -696,7 +756,7 @@ pub fn Policy.record_break(
   edit known = @profiles.get(item) else return []
   size = known.size()
   if not known.record_break(assumption) { return [] }
-  resize(edit @total_size, size, 0)
+  resize(edit @total_size, size, known.size())
   [:main]
 }
 
@@ -726,14 +786,12 @@ pub fn Policy.retire(edit self, item: read Item) -> ignorable List<Slot<Kind>> {
   }
 
   edit known = @profiles.get(item) else return []
-  dropped: List<Slot<Kind>> = if known.installed is none { [] } else { [:main] }
+  dropped = known.slots()
   resize(edit @total_size, known.size(), 0)
+  recount(edit @side_count, known.side_count(), 0)
   known.retire(@settings)
-  if known.can_be_forgotten() {
-    @profiles.swap_remove(item)
-    @ranking.trim(@profiles, @settings)
-  }
-
+  if known.can_be_forgotten() { @profiles.swap_remove(item) }
+  @ranking.trim(@profiles, @side_count, @settings)
   dropped
 }
 
@@ -763,6 +821,16 @@ pub fn Policy.installed_size(self, item: read Item, slot: Slot<Kind> = :main) ->
   @profiles.get(item)?.size_in(slot) else 0
 }
 
+// An item's side versions, in no particular order.
+pub fn Policy.side_versions(self, item: read Item) -> List<SideVersion<Kind>> {
+  known = @profiles.get(item) else return []
+  known.sides.by_shape.map((shape, side) => SideVersion {
+    shape,
+    version: side.version,
+    size: side.size,
+  })
+}
+
 // How many items the policy is keeping anything in memory for.
 pub fn Policy.item_count(self) -> Size { @profiles.size }
 
@@ -789,19 +857,13 @@ fn Policy.pending_for(self, request: Request<Item, Kind>) -> read Pending<Kind>?
   if pending.version == request.version { pending } else { none }
 }
 
-// No call reaches these two panics, as each method's `never panics` says. They're written out,
-// since a plain guard would have each user's build prove the policy's claims again.
-
+// No call reaches this panic, as each method's `never panics` says. It's written out, since a plain
+// guard would have each user's build prove the policy's claims again.
 fn profile_of<Item: Key + Copy + Owned, Kind: Key + Copy + Owned>(
   profiles: Map<Item, Profile<Kind>>,
   item: read Item,
 ) -> edit Profile<Kind> {
   profiles.get(item) else panic("an item that's in use has a profile")
-}
-
-// Brings the total up to date when one item's version goes from one size to another.
-fn resize(edit total: Size, from: Size, to: Size) {
-  total = Size.of(total - from + to) else panic("the total is of versions that fit the budget")
 }
 
 // The claims above are written in terms of these definitions, which are never compiled.

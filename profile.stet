@@ -3,6 +3,8 @@ import ./amount { Amount, add_to, savings_over }
 import ./failures { Failures, Lately }
 import ./inputs { Inputs }
 import ./settings { Positive, Settings, tier_at }
+import ./shapes { Shapes }
+import ./sides { Sides }
 import ./version { Assumption, Installed, Slot, Version }
 
 // A preparation that has been asked for, and hasn't been finished or abandoned.
@@ -20,12 +22,12 @@ pub data Pending<Kind: Key + Copy + Owned> {
 pub data Estimate {
   cost: Amount,
   size: Size,
-  // The item's heat when it was last refused room for this tier.
+  // The item's heat when it was last refused room for a main version at this tier.
   refused_heat: Amount = 0,
 }
 
 pub type Profile<Kind: Key + Copy + Owned> {
-  // The item's recent work.
+  // The item's recent work, but for the uses that ran a side version.
   pub readonly heat: Amount = 0,
   // The part of that since the last request, so that no use pays for two preparations.
   pub readonly credit: Amount = 0,
@@ -34,14 +36,23 @@ pub type Profile<Kind: Key + Copy + Owned> {
   pub readonly has_given_estimate: Bool = false,
   pub readonly inputs: Inputs<Kind>,
   pub readonly failures: Failures<Kind>,
+  // The main version.
   pub readonly installed: Installed<Kind>? = none,
+  pub readonly sides: Sides<Kind>,
+  pub readonly shapes: Shapes<Kind>,
   pub readonly pending: Pending<Kind>? = none,
 }
   claim @credit <= @heat
 
 pub fn Profile.new(settings: Settings) -> Profile<Kind> {
   estimates = settings.tiers.map(tier => Estimate { cost: tier.cost, size: tier.size })
-  Profile { estimates, inputs: Inputs.new(), failures: Failures.new() }
+  Profile {
+    estimates,
+    inputs: Inputs.new(),
+    failures: Failures.new(),
+    sides: Sides.new(),
+    shapes: Shapes.new(settings),
+  }
 }
 
 pub fn Profile.estimate(self, tier: Positive) -> edit Estimate {
@@ -50,18 +61,65 @@ pub fn Profile.estimate(self, tier: Positive) -> edit Estimate {
 
 pub fn Profile.tier(self) -> Int { @installed?.version.tier else 0 }
 
-pub fn Profile.size(self) -> Size { @installed?.size else 0 }
+// The room that all of the item's versions take up.
+pub fn Profile.size(self) -> Int { Int(@installed?.size else 0) + @sides.total_size }
+
+pub fn Profile.side_count(self) -> Size { @sides.by_shape.size }
+
+// The slots that have a version.
+pub fn Profile.slots(self) -> List<Slot<Kind>> {
+  var slots = @sides.by_shape.map((shape, _) => Slot<Kind>.side(shape))
+  if @installed is not none { slots.push(:main) }
+  slots
+}
 
 pub fn Profile.installed_in(self, slot: Slot<Kind>) -> read Installed<Kind>? {
   match slot {
     :main => try @installed
-    :side(_) => none
+    :side(shape) => @sides.get(shape)
   }
 }
 
 pub fn Profile.size_in(self, slot: Slot<Kind>) -> Size { @installed_in(slot)?.size else 0 }
 
-// Takes in one use, and returns whether it cost the item its installed version.
+// The recent work that a version in this slot is judged by.
+pub fn Profile.heat_in(self, slot: Slot<Kind>) -> Amount {
+  match slot {
+    :main => @heat
+    :side(shape) => @shapes.heat(shape)
+  }
+}
+
+// The side version that a use would run: its shape's, unless the main one holds and is as fast.
+internal fn Profile.side_to_run(self, shape: [Kind], settings: Settings) -> read Version<Kind>? {
+  proved require @has_tiers_of(settings)
+
+  side = (try @sides.get(shape)).version
+  if @installed is some(main)
+      and main.version.saving(settings) >= side.saving(settings)
+      and main.version.can_run(shape) {
+    return none
+  }
+
+  side
+}
+
+// Counts a use for its shape, whichever version runs it.
+pub fn Profile.count_shape(edit self, shape: [Kind], work: u32) {
+  if @shapes.count_use(shape, work) is some(displaced) { @release(:side(displaced)) }
+}
+
+// Forgets a slot's shape, unless it was used recently, or has a side version installed or pending.
+pub fn Profile.release(edit self, slot: Slot<Kind>) {
+  :side(shape) = slot else return
+  is_pending = @pending is some(pending) and pending.slot == slot
+  if not is_pending and @sides.get(shape) is none { @shapes.release(shape) }
+}
+
+// Takes in a use that runs a side version. It breaks nothing, and earns nothing for a main one.
+pub fn Profile.record_side_use(edit self) { @failures.note_use() }
+
+// Takes in any other use, and returns whether it cost the item its main version.
 pub fn Profile.record_use(edit self, kinds: [Kind], work: u32) -> Bool {
   claim @inputs.latest_are(kinds) and @inputs.uses == old @inputs.uses + 1
   claim @failures.retreat_tier() <= max(
@@ -185,7 +243,7 @@ fn Profile.break_assumptions(edit self, is_broken: pure fn(Assumption<Kind>) -> 
   if not is_demoted and not is_spoiled { return false }
 
   @failures.add_all(broken)
-  if is_demoted and @uninstall() is some(lost) { @failures.retreat_from(lost.version, broken) }
+  if is_demoted and @installed.take() is some(lost) { @failures.retreat_from(lost.version, broken) }
   if is_spoiled and edit @pending is some(spoiled) {
     spoiled.is_stale = true
     @failures.retreat_from(spoiled.version, broken)
@@ -229,6 +287,7 @@ pub fn Profile.cool(edit self) {
 
   @heat /= 2
   @credit /= 2
+  @shapes.cool()
   @failures.end_half_life()
   for edit estimate in @estimates { estimate.refused_heat = 0 }
 }
@@ -240,6 +299,8 @@ pub fn Profile.can_be_forgotten(self) -> Bool {
     and @pending is none
     and @failures.is_empty()
     and not @has_given_estimate
+    and @side_count() == 0
+    and @shapes.are_cold()
 }
 
 // Starts the item afresh, except for its failures and a pending preparation, which goes stale.
@@ -251,34 +312,58 @@ pub fn Profile.retire(edit self, settings: Settings) {
 internal fn Profile.set_estimate(edit self, tier: Positive, cost: Size, size: Size) {
   proved require tier <= @estimates.size
 
-  @estimate(tier) = Estimate { cost, size }
+  @revise_estimate(tier, cost, size)
   @has_given_estimate = true
 }
 
-// What the installed version saves over the plain form, for each unit of work.
+fn Profile.revise_estimate(edit self, tier: Positive, cost: Size, size: Size) {
+  proved require tier <= @estimates.size
+
+  @estimate(tier) = Estimate { cost, size }
+  @shapes.forget_lost_bids(tier)
+}
+
+// What the main version saves over the plain form, for each unit of work.
 fn Profile.saving(self, settings: Settings) -> Amount {
   proved require @tier() <= settings.tiers.size
 
-  version = (@installed else return 0).version
-  tier_at(settings, version.tier).saving_with(version.assumptions.size)
+  (@installed else return 0).version.saving(settings)
 }
 
-// What the installed version is expected to save, if the work to come equals the recent work.
-internal fn Profile.worth(self, settings: Settings) -> Amount {
-  proved require @tier() <= settings.tiers.size
-  claim result == @exact_worth(settings)
+// The same, for whatever a use of this shape would run.
+fn Profile.saving_for(self, shape: [Kind], settings: Settings) -> Amount {
+  proved require @has_tiers_of(settings)
 
-  savings_over(@saving(settings), @heat)
+  if @side_to_run(shape, settings) is some(side) { return side.saving(settings) }
+  if @installed is some(main) and main.version.can_run(shape) { @saving(settings) } else { 0 }
 }
 
-// What another version would save over the installed one, for each unit of work, or 0 if it's no
-// faster.
-internal fn Profile.gain(
+// What a slot's version is expected to save, if the work to come equals the recent work.
+internal fn Profile.worth(self, slot: Slot<Kind>, settings: Settings) -> Amount {
+  proved require @has_tiers_of(settings)
+  claim result == @exact_worth(slot, settings)
+
+  savings_over((@installed_in(slot) else return 0).version.saving(settings), @heat_in(slot))
+}
+
+// What a version in this slot would save over what's run without it, for each unit of work, or 0 if
+// it's no faster.
+internal fn Profile.gain_in(
   self,
-  tier: Positive,
-  assumption_count: Size,
+  slot: Slot<Kind>,
+  version: Version<Kind>,
   settings: Settings,
 ) -> Amount {
+  proved require @has_tiers_of(settings) and version.tier <= settings.tiers.size
+
+  match slot {
+    :main => @gain(version.tier, version.assumptions.size, settings)
+    :side(shape) => max(version.saving(settings) - @saving_for(shape, settings), 0)
+  }
+}
+
+// The same, for a main version that hasn't been drawn up.
+fn Profile.gain(self, tier: Positive, assumption_count: Size, settings: Settings) -> Amount {
   proved require @has_tiers_of(settings) and tier <= settings.tiers.size
 
   max(tier_at(settings, tier).saving_with(assumption_count) - @saving(settings), 0)
@@ -330,25 +415,64 @@ internal fn Profile.next_version(self, tier: Positive, settings: Settings) -> Ve
   }
 }
 
-// A bid can look at every installed version, so one that lost isn't repeated until the item is an
-// eighth hotter.
-pub fn Estimate.allows_bid(self, heat: Amount) -> Bool { heat - @refused_heat >= @refused_heat / 8 }
+// Like `best_offer`, for a shape's side version. There's none during a retreat either.
+internal fn Profile.best_side_offer(
+  self,
+  shape: [Kind],
+  highest: Int,
+  settings: Settings,
+) -> (Positive, Amount)? {
+  proved require @has_tiers_of(settings) and highest <= settings.tiers.size
 
-internal fn Profile.postpone_bid(edit self, tier: Positive) {
+  if @pending is not none or @failures.retreat_tier() > 0 { return none }
+  tally = try @shapes.tally(shape)
+  assumption_count = try @failures.side_proposal_size(shape, tally.uses, settings)
+  saving = @saving_for(shape, settings)
+  for tier in reverse (@sides.get(shape)?.version.tier else 1)..=highest {
+    next = tier_at(settings, tier)
+    gain = next.saving_with(assumption_count) - saving
+    if next.specializes()
+        and gain > 0
+        and savings_over(gain, tally.credit) >= @estimate(tier).cost {
+      return (tier, gain)
+    }
+  }
+
+  none
+}
+
+// A bid can look at every installed version, so one that lost isn't repeated until the item or the
+// shape is an eighth hotter.
+internal fn Profile.allows_bid(self, slot: Slot<Kind>, tier: Positive) -> Bool {
   proved require tier <= @estimates.size
 
-  @estimate(tier).refused_heat = @heat
+  refused_heat = match slot {
+    :main => @estimate(tier).refused_heat
+    :side(shape) => @shapes.refused_heat(shape, tier)
+  }
+
+  @heat_in(slot) - refused_heat >= refused_heat / 8
+}
+
+internal fn Profile.postpone_bid(edit self, slot: Slot<Kind>, tier: Positive) {
+  proved require tier <= @estimates.size
+
+  match slot {
+    :main => @estimate(tier).refused_heat = @heat
+    :side(shape) => @shapes.postpone_bid(shape, tier)
+  }
 }
 
 pub fn Profile.begin(edit self, id: Int, take slot: Slot<Kind>, take version: Version<Kind>) {
   @pending = Pending { id, slot, version }
   @credit = 0
+  @shapes.spend_credit()
 }
 
 internal fn Profile.finish(edit self, tier: Positive, cost: Size, size: Size) {
   proved require tier <= @estimates.size
 
-  if @pending.take()?.is_retired == false { @estimate(tier) = Estimate { cost, size } }
+  if @pending.take()?.is_retired == false { @revise_estimate(tier, cost, size) }
 }
 
 // What was wasted is added to the tier's price, so a tier that keeps failing is tried ever less.
@@ -358,12 +482,24 @@ internal fn Profile.abandon(edit self, tier: Positive, wasted: Size) {
   if @pending.take()?.is_retired == false { add_to(edit @estimate(tier).cost, wasted) }
 }
 
-pub fn Profile.install(edit self, take installed: Installed<Kind>) {
-  @failures.recover_at(installed.version.tier)
-  @installed = installed
+pub fn Profile.install(edit self, slot: Slot<Kind>, take installed: Installed<Kind>) {
+  match slot {
+    :main => {
+      @failures.recover_at(installed.version.tier)
+      @installed = installed
+    }
+    :side(shape) => @sides.put(shape, installed)
+  }
 }
 
-pub fn Profile.uninstall(edit self) -> ignorable Installed<Kind>? { @installed.take() }
+pub fn Profile.uninstall(edit self, slot: Slot<Kind>) {
+  match slot {
+    :main => @installed = none
+    :side(shape) => @sides.remove(shape)
+  }
+
+  @release(slot)
+}
 
 // Whether the item's versions, retreat and estimates are for the tiers that these settings have.
 pub spec fn Profile.has_tiers_of(self, settings: Settings) -> Bool {
@@ -371,21 +507,24 @@ pub spec fn Profile.has_tiers_of(self, settings: Settings) -> Bool {
     and @tier() <= settings.tiers.size
     and (@pending?.version.tier else 0) <= settings.tiers.size
     and @failures.retreat_tier() <= settings.tiers.size
+    and every _, side in @sides.by_shape { side.version.tier <= settings.tiers.size }
 }
 
-spec fn Profile.exact_saving(self, settings: Settings) -> Int {
-  version = @installed?.version else return 0
+spec fn Profile.exact_saving(self, slot: Slot<Kind>, settings: Settings) -> Int {
+  version = @installed_in(slot)?.version else return 0
   tier = settings.tiers.get(version.tier - 1) else return 0
   tier.saving + tier.saving_per_assumption * version.assumptions.size
 }
 
-pub spec fn Profile.exact_worth(self, settings: Settings) -> Int { @exact_saving(settings) * @heat }
+pub spec fn Profile.exact_worth(self, slot: Slot<Kind>, settings: Settings) -> Int {
+  @exact_saving(slot, settings) * @heat_in(slot)
+}
 
 // What `next_version` would save over the installed one, for each unit of work.
 pub spec fn Profile.next_gain(self, tier: Int, settings: Settings) -> Int {
   next = settings.tiers.get(tier - 1) else return 0
   assumption_count = @inputs.count_proposed(@failures, settings)
-  next.saving + next.saving_per_assumption * assumption_count - @exact_saving(settings)
+  next.saving + next.saving_per_assumption * assumption_count - @exact_saving(:main, settings)
 }
 
 // Whether no version that the item could be offered up to this tier is faster than what it runs.

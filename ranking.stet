@@ -39,7 +39,7 @@ fn rank_of<Item: Key + Copy + Owned, Kind: Key + Copy + Owned>(
   Rank {
     key: VersionKey<Item, Kind> { item, slot },
     id: installed.id,
-    worth: known.worth(settings),
+    worth: known.worth(slot, settings),
     size: installed.size,
   }
 }
@@ -58,9 +58,15 @@ internal fn Ranking.of(
   settings: Settings,
 ) -> Ranking<Item, Kind> {
   proved require every _, known in profiles { known.has_tiers_of(settings) }
-  claim result.size() <= profiles.size
+  claim result.size() <= profiles.size + side_count_of(profiles)
 
-  ranks = profiles.filter_map((item, known) => rank_of(item, :main, known, settings))
+  var ranks = List<Rank<Item, Kind>>()
+  for item, known in profiles {
+    for slot in known.slots() {
+      if rank_of(item, slot, known, settings) is some(rank) { ranks.push(rank) }
+    }
+  }
+
   Ranking { ranks: Heap.of(ranks, goes_first) }
 }
 
@@ -77,13 +83,19 @@ internal fn Ranking.add(
   if rank_of(item, slot, known, settings) is some(rank) { @ranks.push(rank, goes_first) }
 }
 
-// Drops the ranks of versions that are gone, once they outnumber the items. That visits every item,
-// but only after about as many changes.
-internal fn Ranking.trim(edit self, profiles: Map<Item, Profile<Kind>>, settings: Settings) {
+// Drops the ranks of versions that are gone, once they outnumber the items and side versions. That
+// visits all of those, but only after about as many changes.
+internal fn Ranking.trim(
+  edit self,
+  profiles: Map<Item, Profile<Kind>>,
+  side_count: Amount,
+  settings: Settings,
+) {
   proved require every _, known in profiles { known.has_tiers_of(settings) }
-  claim @size() <= 2 * profiles.size
+  proved require side_count == side_count_of(profiles)
+  claim @size() <= 2 * (profiles.size + side_count)
 
-  if @size() > 2 * profiles.size { self = Ranking.of(profiles, settings) }
+  if @size().ceil_div(2) - profiles.size > side_count { self = Ranking.of(profiles, settings) }
 }
 
 // A new version's bid for room that any others have, but for the one that it would replace.
@@ -197,7 +209,7 @@ fn Ranking.pop(
 }
 
 spec fn Rank.passes_left(self, profiles: Map<Item, Profile<Kind>>, settings: Settings) -> Int {
-  if profiles.get(@key.item) is some(known) and @worth == known.exact_worth(settings) {
+  if profiles.get(@key.item) is some(known) and @worth == known.exact_worth(@key.slot, settings) {
     1
   } else {
     2
@@ -218,6 +230,12 @@ pub spec fn size_of<Item: Key + Copy + Owned, Kind: Key + Copy + Owned>(
   profiles: Map<Item, Profile<Kind>>,
 ) -> Int {
   keys.sum(key => size_at(key, profiles))
+}
+
+pub spec fn side_count_of<Item: Key + Copy + Owned, Kind: Key + Copy + Owned>(
+  profiles: Map<Item, Profile<Kind>>,
+) -> Int {
+  profiles.values().sum(known => known.side_count())
 }
 
 // Some versions take up no more room than all of them do.
@@ -241,6 +259,6 @@ fn without<Item: Key + Copy + Owned, Kind: Key + Copy + Owned>(
   key: VersionKey<Item, Kind>,
 ) -> Map<Item, Profile<Kind>> {
   var rest = profiles
-  if edit rest.get(key.item) is some(known) and key.slot is :main { known.uninstall() }
+  if edit rest.get(key.item) is some(known) { known.uninstall(key.slot) }
   rest
 }

@@ -61,6 +61,10 @@ pub fn Shapes.cool(edit self) {
 
 pub fn Shapes.are_cold(self) -> Bool { @tallies.all((_, tally) => tally.heat == 0) }
 
+pub fn Shapes.refused_heat(self, shape: [Kind], tier: Positive) -> Amount {
+  (@tally(shape) else return 0).refused_heats.get(tier) else 0
+}
+
 pub fn Shapes.postpone_bid(edit self, shape: [Kind], tier: Positive) {
   if edit @tallies.get(shape) is some(tally) { tally.refused_heats[tier] = tally.heat }
 }

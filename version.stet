@@ -1,5 +1,6 @@
 // The faster forms of an item, and what they take for granted.
-import ./settings { Positive }
+import ./amount { Amount }
+import ./settings { Positive, Settings, tier_at }
 
 // That the input at a position, counted from 0, is of a kind.
 pub data Assumption<Kind: Key + Copy + Owned> { input: Size, kind: Kind }
@@ -13,6 +14,19 @@ pub data Version<Kind: Key + Copy + Owned> {
   tier: Positive,
   // In the order of their inputs, with at most one for each.
   assumptions: List<Assumption<Kind>>,
+}
+
+pub fn Version.can_run(self, kinds: [Kind]) -> Bool {
+  claim result == @holds_for(kinds)
+
+  @assumptions.all(assumption => assumption.holds_for(kinds))
+}
+
+// What it saves over the plain form, for each unit of work.
+internal fn Version.saving(self, settings: Settings) -> Amount {
+  proved require @tier <= settings.tiers.size
+
+  tier_at(settings, @tier).saving_with(@assumptions.size)
 }
 
 // Which of an item's versions is meant: its main one, or its side version for a shape. A use's
