@@ -16,7 +16,7 @@ type Retreat<Kind: Key + Copy + Owned> {
 
 pub type Failures<Kind: Key + Copy + Owned> {
   by_assumption: Map<Assumption<Kind>, Count> = Map(),
-  // The same failures, whatever kind was assumed.
+  // Those of main versions and their preparations, whatever kind was assumed.
   by_input: Map<Size, Count> = Map(),
   retreat: Retreat<Kind>? = none,
 }
@@ -90,6 +90,13 @@ pub fn Failures.add_all(edit self, broken: Set<Assumption<Kind>>) {
     count_one(edit @by_assumption.get_or_insert(assumption, 0))
     count_one(edit @by_input.get_or_insert(assumption.input, 0))
   }
+}
+
+// Counts a failure that only side versions had. It doubles no wait and starts no retreat, though a
+// retreat that's under way can't lapse in this half-life.
+pub fn Failures.add_for_sides(edit self, broken: Assumption<Kind>) {
+  count_one(edit @by_assumption.get_or_insert(broken, 0))
+  if edit @retreat is some(retreat) { retreat.lately = :failed }
 }
 
 // Limits the next versions to what's left of one that has broken.

@@ -322,15 +322,20 @@ pub fn Policy.record_use(
 
   count_one(edit @uses)
   edit used = @profiles.get_or_insert_by(item, () => Profile.new(@settings))
-  size = used.size()
+  (size, side_count) = (used.size(), used.side_count())
   used.review_retreat(@settings)
   if @settings.shape_limit > 0 { used.count_shape(kinds, work) }
   side_tier = used.side_to_run(kinds, @settings)?.tier
   is_side = side_tier is not none
   if is_side { used.record_side_use() }
-  is_demoted = not is_side and used.record_use(kinds, work)
-  if is_demoted { resize(edit @total_size, size, used.size()) }
+  dropped = if is_side { [] } else { used.record_use(kinds, work) }
   tier = side_tier else used.tier()
+  if not dropped.is_empty() {
+    resize(edit @total_size, size, used.size())
+    recount(edit @side_count, side_count, used.side_count())
+    @ranking.trim(@profiles, @side_count, @settings)
+  }
+
   prove @credit(item) == (old self).credit(item) + work
   prove every each: Int { @price(item, each) == (old self).price(item, each) }
   spec running = @installed(item)
@@ -370,7 +375,7 @@ pub fn Policy.record_use(
   }
 
   if @uses % @settings.half_life == 0 { @cool() }
-  Advice { tier, is_side, is_demoted, dropped: if is_demoted { [:main] } else { [] }, request }
+  Advice { tier, is_side, is_demoted: dropped.has(:main), dropped, request }
 }
 
 // Ends a half-life. It halves the weight of all past work, lets retreats lapse, and forgets the
@@ -754,10 +759,12 @@ pub fn Policy.record_break(
   }
 
   edit known = @profiles.get(item) else return []
-  size = known.size()
-  if not known.record_break(assumption) { return [] }
+  (size, side_count) = (known.size(), known.side_count())
+  dropped = known.record_break(assumption)
   resize(edit @total_size, size, known.size())
-  [:main]
+  recount(edit @side_count, side_count, known.side_count())
+  @ranking.trim(@profiles, @side_count, @settings)
+  dropped
 }
 
 // Reports that an item was deleted or rewritten. It loses its versions, which are returned. A

@@ -119,15 +119,16 @@ pub fn Profile.release(edit self, slot: Slot<Kind>) {
 // Takes in a use that runs a side version. It breaks nothing, and earns nothing for a main one.
 pub fn Profile.record_side_use(edit self) { @failures.note_use() }
 
-// Takes in any other use, and returns whether it cost the item its main version.
-pub fn Profile.record_use(edit self, kinds: [Kind], work: u32) -> Bool {
+// Takes in any other use, and returns the versions that it cost the item.
+pub fn Profile.record_use(edit self, kinds: [Kind], work: u32) -> List<Slot<Kind>> {
   claim @inputs.latest_are(kinds) and @inputs.uses == old @inputs.uses + 1
   claim @failures.retreat_tier() <= max(
     (old @failures).retreat_tier(),
     max((old self).tier(), old @pending?.version.tier else 0),
   )
-  claim result == (old @installed is some(installed) and not installed.version.holds_for(kinds))
-  claim identical(@installed, if result { none } else { old @installed })
+  claim result.has(:main)
+    == (old @installed is some(installed) and not installed.version.holds_for(kinds))
+  claim identical(@installed, if result.has(:main) { none } else { old @installed })
   claim if old @pending is some(was) {
     @pending is some(now)
       and now.id == was.id
@@ -146,7 +147,7 @@ pub fn Profile.record_use(edit self, kinds: [Kind], work: u32) -> Bool {
   }
 
   claim @failures.is_as_strict_as(old @failures)
-  claim if result and old @installed is some(lost) {
+  claim if result.has(:main) and old @installed is some(lost) {
     every assumption: Assumption<Kind> {
       if not (lost.version.assumptions.has(assumption) and assumption.holds_for(kinds)) {
         @failures.rules_out(assumption, lost.version.tier)
@@ -192,11 +193,16 @@ pub fn Profile.record_use(edit self, kinds: [Kind], work: u32) -> Bool {
     }
   }
 
-  @break_assumptions(assumption => not assumption.holds_for(kinds))
+  var failed = Set<Assumption<Kind>>()
+  is_demoted = @break_main(edit failed, assumption => not assumption.holds_for(kinds))
+  if failed.is_empty() { return [] }
+  var dropped = @break_sides(failed)
+  if is_demoted { dropped.push(:main) }
+  dropped
 }
 
-// Returns whether it cost the item its installed version.
-pub fn Profile.record_break(edit self, broken: Assumption<Kind>) -> Bool {
+// Returns the versions that it cost the item.
+pub fn Profile.record_break(edit self, broken: Assumption<Kind>) -> List<Slot<Kind>> {
   claim every assumption: Assumption<Kind> {
     @failures.count(assumption)
       == (old @failures).count(assumption)
@@ -204,7 +210,7 @@ pub fn Profile.record_break(edit self, broken: Assumption<Kind>) -> Bool {
   }
 
   claim @failures.is_as_strict_as(old @failures)
-  claim if result and old @installed is some(lost) {
+  claim if result.has(:main) and old @installed is some(lost) {
     every assumption: Assumption<Kind> {
       if assumption == broken or not lost.version.assumptions.has(assumption) {
         @failures.rules_out(assumption, lost.version.tier)
@@ -228,16 +234,33 @@ pub fn Profile.record_break(edit self, broken: Assumption<Kind>) -> Bool {
   }
 
   @inputs.interrupt(broken)
-  @break_assumptions(assumption => assumption == broken)
+  var failed = Set<Assumption<Kind>>()
+  is_demoted = @break_main(edit failed, assumption => assumption == broken)
+  if failed.is_empty() {
+    is_being_prepared =
+      @pending is some(pending) and not pending.is_stale and pending.version.assumptions.has(broken)
+    if not is_being_prepared and not @sides.assume(broken) { return [] }
+    @failures.add_for_sides(broken)
+    failed.add(broken)
+  }
+
+  var dropped = @break_sides(failed)
+  if is_demoted { dropped.push(:main) }
+  dropped
 }
 
-// Gives up on each version that has a broken assumption. Returns whether one was installed.
-fn Profile.break_assumptions(edit self, is_broken: pure fn(Assumption<Kind>) -> Bool) -> Bool {
+// Gives up on the main version and a main preparation, if they have a broken assumption. It counts
+// those as failures and puts them in `broken`, and returns whether the item was demoted.
+fn Profile.break_main(
+  edit self,
+  edit broken: Set<Assumption<Kind>>,
+  is_broken: pure fn(Assumption<Kind>) -> Bool,
+) -> Bool {
   // An assumption fails once, even if both versions have it.
-  var broken = Set<Assumption<Kind>>()
   is_demoted =
     @installed is some(installed) and installed.version.add_broken(edit broken, is_broken)
   is_spoiled = @pending is some(pending)
+    and pending.slot is :main
     and not pending.is_stale
     and pending.version.add_broken(edit broken, is_broken)
   if not is_demoted and not is_spoiled { return false }
@@ -250,6 +273,26 @@ fn Profile.break_assumptions(edit self, is_broken: pure fn(Assumption<Kind>) -> 
   }
 
   is_demoted
+}
+
+// Gives up on each side version or preparation that has an assumption which has just failed.
+// Returns those that were installed.
+fn Profile.break_sides(edit self, failed: Set<Assumption<Kind>>) -> List<Slot<Kind>> {
+  if edit @pending is some(pending)
+      and pending.slot is :side(shape)
+      and not pending.is_stale
+      and pending.version.has_any(failed) {
+    @shapes.restart(shape)
+    pending.is_stale = true
+  }
+
+  dropped = @sides.remove_broken(failed)
+  for slot in dropped {
+    if slot is :side(shape) { @shapes.restart(shape) }
+    @release(slot)
+  }
+
+  dropped
 }
 
 // Ends a retreat if what the item runs, even its plain form, is as fast as any version that it

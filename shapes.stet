@@ -47,6 +47,11 @@ pub fn Shapes.release(edit self, shape: [Kind]) {
   if @recent.peek_index(shape) is none { @tallies.swap_remove(shape) }
 }
 
+// Counts a shape from nothing again. It keeps its place among the most recent.
+pub fn Shapes.restart(edit self, shape: [Kind]) {
+  if edit @tallies.get(shape) is some(tally) { tally = Tally {} }
+}
+
 pub fn Shapes.spend_credit(edit self) {
   for _, edit tally in @tallies { tally.credit = 0 }
 }

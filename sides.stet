@@ -1,6 +1,6 @@
 // One item's installed side versions.
 import ./amount { resize }
-import ./version { Installed }
+import ./version { Assumption, Installed, Slot }
 
 pub type Sides<Kind: Key + Copy + Owned> {
   pub readonly by_shape: Map<List<Kind>, Installed<Kind>> = Map(),
@@ -23,4 +23,21 @@ pub fn Sides.put(edit self, shape: [Kind], take side: Installed<Kind>) {
 
 pub fn Sides.remove(edit self, shape: [Kind]) {
   if @by_shape.swap_remove(shape) is some(side) { resize(edit @total_size, side.size, 0) }
+}
+
+pub fn Sides.assume(self, assumption: Assumption<Kind>) -> Bool {
+  @by_shape.any((_, side) => side.version.assumptions.has(assumption))
+}
+
+// Removes each version that has a broken assumption, and returns their slots.
+pub fn Sides.remove_broken(edit self, broken: Set<Assumption<Kind>>) -> List<Slot<Kind>> {
+  var removed = List<Slot<Kind>>()
+  for shape in @by_shape.keys() {
+    if @get(shape) is some(side) and side.version.has_any(broken) {
+      @remove(shape)
+      removed.push(:side(shape))
+    }
+  }
+
+  removed
 }

@@ -16,6 +16,10 @@ pub data Version<Kind: Key + Copy + Owned> {
   assumptions: List<Assumption<Kind>>,
 }
 
+pub fn Version.has_any(self, assumptions: Set<Assumption<Kind>>) -> Bool {
+  @assumptions.any(assumption => assumptions.has(assumption))
+}
+
 pub fn Version.can_run(self, kinds: [Kind]) -> Bool {
   claim result == @holds_for(kinds)
 

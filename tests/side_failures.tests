@@ -1,0 +1,99 @@
+// What a failure does to side versions, and what theirs do to the item.
+import hotpath { Settings, Slot }
+import ./trial { Kind, Trial, alternating, usual_settings }
+
+test "other shapes don't break a side preparation, and nothing else is asked for meanwhile" {
+  var trial = Trial.new()
+  trial.run_to(384, alternating)
+  request = trial.use([:number]).request else panic("the shape has earned it")
+  trial.run_to(1000, alternating)
+  expect trial.finish(request) is :installed([])
+  trial.run_to(1002, alternating)
+  expect trial.requests[1..]
+    == ["385: tier 2 side (number), 0=number", "1002: tier 2 side (text), 0=text"]
+}
+
+test "a reported break makes a side preparation stale, and starts no retreat" {
+  var trial = Trial.new()
+  trial.run_to(384, alternating)
+  request = trial.use([:number]).request else panic("the shape has earned it")
+  trial.run_to(900, alternating)
+  expect trial.report_break(0, :number) == []
+  trial.run_to(1000, alternating)
+  expect trial.finish(request) is :stale and trial.failures(0, :number) == 1
+
+  // Use 1,001 would have asked again, if its shape hadn't started counting afresh.
+  trial.run_to(1002, alternating)
+  expect trial.requests[2..] == ["1002: tier 2 side (text), 0=text"]
+}
+
+fn two_inputs(use: Int) -> List<Kind> { alternating(use) + [Kind.number] }
+
+test "a use that breaks the main version drops a side one with the same assumption" {
+  var trial = Trial.new()
+  trial.run_to(2000, two_inputs)
+  advice = trial.use([:number, :text])
+  expect advice.tier == 0 and advice.is_demoted
+  expect Set.of(advice.dropped) == Set<Slot<Kind>>.of([:main, :side([:text, :number])])
+  expect trial.failures(1, :number) == 1 and trial.policy.total_size == 0
+  expect trial.requests == [
+    "100: tier 1 main",
+    "243: tier 2 main, 1=number",
+    "576: tier 2 side (text, number), 0=text, 1=number",
+    "909: tier 2 main, 0=number, 1=number",
+    "2001: tier 2 main, 0=number",
+  ]
+}
+
+test "it makes a side preparation with that assumption stale too" {
+  var trial = Trial.new()
+  trial.run_to(575, two_inputs)
+  request = trial.use([:text, :number]).request else panic("the shape has earned it")
+  expect trial.use([:text, :text]).dropped == [:main]
+  expect trial.finish(request) is :stale and trial.failures(1, :number) == 1
+}
+
+test "a side version outlasts a failure of an assumption that it doesn't have" {
+  var trial = Trial.new()
+  trial.run_to(2000, alternating)
+  expect trial.use([:date]).dropped == [:main] and trial.use([:number]).is_side
+}
+
+test "a failure that only a side version had doubles no wait" {
+  var trial = Trial.new()
+  trial.run_to(2000, alternating)
+  expect trial.report_break(0, :number) == [:side([:number])]
+  expect trial.report_break(0, :number) == [] and trial.failures(0, :number) == 1
+
+  trial.policy.retire("a")
+  trial.policy.set_estimate("a", tier: 2, cost: 1, size: 800)
+  trial.run_to(2020, _ => [:number])
+  expect trial.requests[3..] == ["2020: tier 2 main, 0=number"]
+}
+
+// The main version assumes text and the side one a number, until a date starts a retreat. Versions
+// are costly after that, and the half-life is 1,000 uses.
+fn retreating() -> Trial {
+  var trial = Trial.new(Settings { ..usual_settings, half_life: 1000 })
+  trial.run_to(700, alternating)
+  for tier in [1, 2] {
+    trial.policy.set_estimate("a", tier, cost: 1_000_000, size: 800)
+  }
+
+  expect trial.use([:date]).is_demoted
+  trial
+}
+
+test "no side version is asked for until a retreat lapses, which a side's failure puts off" {
+  var trial = retreating()
+  trial.run_to(1500, _ => [:number])
+  has_failure = each(false, true)
+  if has_failure { expect trial.report_break(0, :number) == [:side([:number])] }
+  lapse = if has_failure { 3000 } else { 2000 }
+  trial.run_to(lapse - 100, _ => [:number])
+
+  // Either large use would repay a side version, and both together don't repay a main one.
+  trial.run_to(lapse - 1, use => if use % 2 == 0 { [:text] } else { [:date] })
+  expect trial.use([:text], work: 12_000).request is none
+  expect trial.use([:date], work: 12_000).request?.slot is some(:side([:date]))
+}
