@@ -36,13 +36,21 @@ pub fn Failures.retreat_tier(self) -> Int { @retreat?.tier else 0 }
 
 // Whether a main version may have an assumption, now that it has held for `streak` uses in a row.
 pub fn Failures.allow(self, assumption: Assumption<Kind>, streak: Int, settings: Settings) -> Bool {
-  if @is_at_limit(assumption, settings) { return false }
+  if @is_at_limit(assumption, settings) or @is_kept_for_sides(assumption, settings) { return false }
   if @retreat is some(retreat) and not retreat.allowed.has(assumption) { return false }
   @has_waited(assumption.input, streak, settings)
 }
 
 fn Failures.is_at_limit(self, assumption: Assumption<Kind>, settings: Settings) -> Bool {
   @count(assumption) >= settings.failure_limit
+}
+
+// An assumption that has failed before doesn't spend its last chance on a main version, which any
+// odd use would break.
+fn Failures.is_kept_for_sides(self, assumption: Assumption<Kind>, settings: Settings) -> Bool {
+  settings.shape_limit > 0
+    and settings.failure_limit > 1
+    and @count(assumption) == settings.failure_limit - 1
 }
 
 // Whether this many uses are enough to call an input stable.

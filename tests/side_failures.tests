@@ -97,3 +97,62 @@ test "no side version is asked for until a retreat lapses, which a side's failur
   expect trial.use([:text], work: 12_000).request is none
   expect trial.use([:date], work: 12_000).request?.slot is some(:side([:date]))
 }
+
+fn rarely_text(use: Int) -> List<Kind> {
+  if use % 1000 == 0 { [:text] } else { [:number] }
+}
+
+const requests_for_rare_text: List<Text> = [
+  "100: tier 1 main",
+  "243: tier 2 main, 0=number",
+  "1000: tier 2 main",
+  "1167: tier 2 main, 0=number",
+  "2000: tier 2 main",
+  "2167: tier 2 side (number), 0=number",
+]
+
+test "an assumption's last chance goes to a side version, which odd uses don't break" {
+  var trial = Trial.new()
+  trial.run_to(100_000, rarely_text)
+  expect trial.requests == requests_for_rare_text and trial.demotions == [1000, 2000]
+  expect trial.side_runs == 97_735 and trial.failures(0, :number) == 2
+}
+
+test "a reported break takes that last chance, and leaves the main version" {
+  var trial = Trial.new()
+  trial.run_to(2500, rarely_text)
+  expect trial.report_break(0, :number) == [:side([:number])]
+  advice = trial.use([:number])
+  expect advice.tier == 2 and not advice.is_side
+  trial.run_to(100_000, rarely_text)
+  expect trial.failures(0, :number) == 3 and trial.policy.total_size == 800
+  expect trial.requests == requests_for_rare_text
+}
+
+test "an assumption that has never failed isn't kept back, even if it may only fail once" {
+  var trial = Trial.new(Settings { ..usual_settings, failure_limit: 1 })
+  trial.run_to(5000, rarely_text)
+  expect trial.requests == requests_for_rare_text[..3]
+}
+
+// A number has failed as the first input, which now waits for 40 uses. Use 244 ends the retreat.
+fn recovered(failure_limit: Int) -> Trial {
+  var trial = Trial.new(Settings { ..usual_settings, failure_limit })
+  trial.run_to(243, _ => [:number])
+  request = trial.use([:date], work: 400).request else panic("the item has earned it")
+  expect trial.finish(request) is :installed([])
+  trial.policy.set_estimate("a", tier: 2, cost: 1, size: 800)
+  trial
+}
+
+test "a side version leaves out an assumption at its limit, and doesn't wait for that input" {
+  var trial = recovered(failure_limit: 1)
+  trial.run_to(283, use => if use % 2 == 1 { [:number, :text] } else { [] })
+  expect trial.requests[3..] == ["283: tier 2 side (number, text), 1=text"]
+}
+
+test "otherwise a shape waits for as many uses as its least stable input would" {
+  var trial = recovered(failure_limit: 3)
+  trial.run_to(323, use => if use % 2 == 1 { [:number, :text] } else { [] })
+  expect trial.requests[3..] == ["323: tier 2 side (number, text), 0=number, 1=text"]
+}
