@@ -1,4 +1,4 @@
-import hotpath { Assumption, NotPending, Policy, Request, Settings, Tier }
+import hotpath { Assumption, NotPending, Policy, Request, Settings, SideVersion, Slot, Tier }
 import random
 import ./model { Model }
 
@@ -17,7 +17,7 @@ type Run {
 }
 
 // The tiers come in any order, and any of their figures may be 0.
-fn random_settings(edit rng: random.Rng) -> Settings {
+fn random_settings(edit rng: random.Rng, shape_limit: Size) -> Settings {
   tiers = List.filled_by(1 + rng.below(3), _ => Tier {
     saving: u32(rng.below(8)),
     saving_per_assumption: u32(rng.below(4)),
@@ -31,15 +31,37 @@ fn random_settings(edit rng: random.Rng) -> Settings {
     stable_uses: 1 + rng.below(3),
     failure_limit: 1 + rng.below(3),
     half_life: 1 + rng.below(100),
+    shape_limit,
   }
 }
 
 fn Run.record_use(edit self, item: Int, kinds: [Int], work: u32) {
   advice = @policy.record_use(item, kinds, work)
-  expect (advice.tier, advice.is_demoted, advice.request?.version)
-    == @model.record_use(item, kinds, work)
+  answer = @model.record_use(item, kinds, work)
+  expect (
+    advice.tier,
+    advice.is_side,
+    advice.is_demoted,
+    advice.request?.slot,
+    advice.request?.version,
+  )
+    == (
+      answer.tier,
+      answer.is_side,
+      answer.dropped.has(:main),
+      answer.asked?.slot,
+      answer.asked?.version,
+    )
+  @compare_drops("a use", advice.dropped, answer.dropped)
+  if advice.is_side { @seen.increment("side run") }
   if advice.is_demoted { @seen.increment("demoted") }
   if advice.request is some(request) { @open.push(request) }
+}
+
+// They may be named in any order.
+fn Run.compare_drops(edit self, cause: Str, dropped: [Slot<Int>], expected: [Slot<Int>]) {
+  expect dropped.size == expected.size and Set.of(dropped) == Set.of(expected)
+  if dropped.any(slot => slot is not :main) { @seen.increment("side dropped by {cause}") }
 }
 
 fn Run.answer(edit self, edit rng: random.Rng) {
@@ -52,11 +74,18 @@ fn Run.answer(edit self, edit rng: random.Rng) {
   } else {
     outcome = @policy.finish(request, cost, size)
     expect outcome == @model.finish(request.item, cost, size)
-    @seen.increment(match outcome {
-      :installed(evicted) => "evicted {min(evicted.size, 2)}"
-      :stale => "stale"
-      :no_room => "no room"
-    })
+    if outcome is :installed(evicted) and evicted.any(key => key.item == request.item) {
+      @seen.increment("evicted its own")
+    }
+
+    sort = if request.slot is :main { "" } else { "side " }
+    @seen.increment(
+      sort + match outcome {
+        :installed(evicted) => "evicted {min(evicted.size, 2)}"
+        :stale => "stale"
+        :no_room => "no room"
+      }
+    )
   }
 
   @closed.push(request)
@@ -72,7 +101,16 @@ fn Run.compare(edit self) {
 
   // This includes the items that the model has never seen or has forgotten.
   for item in 0..item_count {
-    installed = @model.items.get(item)?.installed
+    versions = @model.items.get(item)?.installed.values() else []
+    sides = versions.filter_map(each => if each.slot is :side(shape) {
+      SideVersion<Int> { shape, version: each.version, size: each.size }
+    } else {
+      none
+    })
+
+    expect @policy.side_versions(item).sorted_by(side => side.shape)
+      == sides.sorted_by(side => side.shape)
+    installed = versions.first_where(each => each.slot is :main)
     expect @policy.installed(item) == installed?.version
     expect @policy.installed_size(item) == (installed?.size else 0)
     expect @open.count(request => request.item == item) <= 1
@@ -93,14 +131,22 @@ fn Run.compare_failures(edit self, item: Int) {
 }
 
 // Inputs mostly keep their kinds, or hardly any assumption would live long enough to be tested.
-fn compare_run(seed: u64) -> Map<Text, Int> {
+// If there are side versions, each item also goes back to shapes that it had before, and some runs
+// have fewer items, so that one item's versions compete with each other.
+fn compare_run(seed: u64, shape_limit: Size = 0) -> Map<Text, Int> {
   var rng = random.new(seed)
-  settings = random_settings(edit rng)
+  settings = random_settings(edit rng, shape_limit)
   var run = Run { policy: Policy.new(settings), model: Model { settings } }
   var usual_kinds = List.filled(item_count, List.filled(input_count, 0))
+  var other_kinds = List.filled(item_count, [[1, 0, 0], [0, 0, 2]].map(kinds => copy kinds[..]))
+  crowd = if shape_limit > 0 { 1 + rng.below(item_count) } else { item_count }
   for _ in 0..400 {
     (item, input, kind) =
-      (rng.below(1 + rng.below(item_count)), rng.below(input_count), rng.below(kind_count))
+      (rng.below(1 + rng.below(crowd)), rng.below(input_count), rng.below(kind_count))
+    if shape_limit > 0 and rng.below(2) == 0 {
+      swap(edit usual_kinds[item], edit other_kinds[item][rng.below(1 + rng.below(2))])
+    }
+
     match rng.below(100) {
       0..=59 => run.record_use(item, usual_kinds[item], u32(1 + rng.below(3)))
       60..=61 => run.record_use(item, usual_kinds[item][..input], u32(1 + rng.below(50)))
@@ -108,12 +154,12 @@ fn compare_run(seed: u64) -> Map<Text, Int> {
       70..=91 => run.answer(edit rng)
       92..=95 => {
         broken = Assumption<Int> { input, kind }
-        expect run.policy.record_break(item, broken).has(:main)
-          == run.model.record_break(item, broken)
+        dropped = run.policy.record_break(item, broken)
+        run.compare_drops("a report", dropped, run.model.record_break(item, broken))
       }
       96 => {
-        run.policy.retire(item)
-        run.model.retire(item)
+        dropped = run.policy.retire(item)
+        run.compare_drops("retiring", dropped, run.model.retire(item))
       }
       97 => {
         (tier, cost, size) = (1 + rng.below(settings.tiers.size), rng.below(40), rng.below(8))
@@ -139,4 +185,25 @@ test "the comparison reaches every outcome" {
   for seed in 0..40 { seen.extend(compare_run(u64(seed)).keys()) }
   expect seen.keys().sorted()
     == ["at the limit", "demoted", "evicted 0", "evicted 1", "evicted 2", "no room", "stale"]
+}
+
+test "it agrees with the model when there are side versions" (seed: u64) {
+  for shape_limit in 1..=4 { _ = compare_run(seed, shape_limit) }
+}
+
+test "that comparison reaches every outcome for a side version" {
+  var seen = Set<Text>()
+  for seed in 0..200 { seen.extend(compare_run(u64(seed), shape_limit: 2).keys()) }
+  expect seen.has("evicted its own")
+  expect seen.keys().filter(outcome => outcome.starts_with("side ")).sorted() == [
+    "side dropped by a report",
+    "side dropped by a use",
+    "side dropped by retiring",
+    "side evicted 0",
+    "side evicted 1",
+    "side evicted 2",
+    "side no room",
+    "side run",
+    "side stale",
+  ]
 }

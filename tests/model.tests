@@ -1,8 +1,11 @@
 // A slow, plain policy, written from README.md and NOTES.md. It keeps every use and every failure,
 // and works each answer out afresh. It shares only the package's data types.
-import hotpath { Assumption, Outcome, Settings, Version, VersionKey }
+import hotpath { Assumption, Outcome, Settings, Slot, Version, VersionKey }
+
+type Key = VersionKey<Int, Int>
 
 pub data Prepared {
+  slot: Slot<Int>,
   version: Version<Int>,
   asked_at: Int,
   size: Int = 0,
@@ -10,22 +13,36 @@ pub data Prepared {
   is_retired: Bool = false,
 }
 
-data Price { cost: Int, size: Int, next_bid: Int = 0 }
+data Price { cost: Int, size: Int }
 
-pub data ModelItem {
+// The work behind the main version, or behind one shape's side version.
+data Account {
+  uses: Int = 0,
   heat: Int = 0,
   credit: Int = 0,
-  // The kinds of each use. A reported break blanks those of the latest one.
+  // The heat at which it may next bid for each tier.
+  next_bids: Map<Int, Int> = Map(),
+}
+
+pub data ModelItem {
+  // The main version's, and one for each shape that's counted.
+  accounts: Map<Slot<Int>, Account> = Map.of_pairs([(Slot<Int>.main, Account {})]),
+  // The shape of each use.
+  shapes: List<List<Int>> = [],
+  // The kinds of each use that didn't run a side version. A reported break blanks those of the
+  // latest one.
   uses: List<List<Int?>> = [],
   prices: List<Price>,
   has_given_price: Bool = false,
   failed: List<Assumption<Int>> = [],
-  // What's left of each version that broke, since the item's last retreat ended.
+  // The input of each of those that a main version or main preparation had.
+  doubled: List<Int> = [],
+  // What's left of each main version that broke, since the item's last retreat ended.
   remains: List<Version<Int>> = [],
   // The half-life of each use and of each failure, counted from 0.
   used_in: List<Int> = [],
   failed_in: List<Int> = [],
-  installed: Prepared? = none,
+  installed: Map<Slot<Int>, Prepared> = Map(),
   pending: Prepared? = none,
 }
 
@@ -35,43 +52,83 @@ fn Model.blank_item(self) -> ModelItem {
   ModelItem { prices: @settings.tiers.map(tier => Price { cost: tier.cost, size: tier.size }) }
 }
 
-pub fn ModelItem.tier(self) -> Int { @installed?.version.tier else 0 }
+fn ModelItem.version(self, slot: Slot<Int>) -> Version<Int>? { @installed.get(slot)?.version }
 
-fn ModelItem.size(self) -> Int { @installed?.size else 0 }
+fn ModelItem.tier(self, slot: Slot<Int> = :main) -> Int { @version(slot)?.tier else 0 }
 
 fn ModelItem.end_retreat(edit self) {
   if @remains.all(version => version.tier <= @tier()) { @remains = [] }
 }
 
-fn ModelItem.fail_assumptions(edit self, now: Int, is_broken: fn(Assumption<Int>) -> Bool) -> Bool {
-  var live = List<Version<Int>>(), failed = List<Assumption<Int>>()
-  if @installed is some(installed) { live.push(installed.version) }
-  if @pending is some(pending) and not pending.is_stale { live.push(pending.version) }
-  for version in live {
-    for assumption in version.assumptions.filter(is_broken) { _ = failed.push_unique(assumption) }
-    rest = version.assumptions.filter(assumption => not is_broken(assumption))
-    if rest != version.assumptions { @remains.push(Version { ..version, assumptions: rest }) }
+// The installed versions, and a preparation that's still wanted.
+fn ModelItem.live(self) -> List<Prepared> {
+  var live = @installed.values()
+  if @pending is some(pending) and not pending.is_stale { live.push(pending) }
+  live
+}
+
+fn ModelItem.fail_assumptions(edit self, now: Int, failed: [Assumption<Int>]) -> List<Slot<Int>> {
+  has_failed = @live().filter(each => each.version.assumptions.any(assumed => failed.has(assumed)))
+  mains = has_failed.filter(each => each.slot is :main).map(each => each.version)
+  for assumption in failed {
+    @failed.push(assumption)
+    @failed_in.push(now)
+    if mains.any(main => main.assumptions.has(assumption)) { @doubled.push(assumption.input) }
   }
 
-  @failed_in.grow_by(failed.size, now)
-  @failed.append(failed)
-  if edit @pending is some(pending) and pending.version.assumptions.any(is_broken) {
-    pending.is_stale = true
+  for main in mains {
+    rest = main.assumptions.filter(assumption => not failed.has(assumption))
+    @remains.push(Version { ..main, assumptions: rest })
   }
 
-  is_demoted = @installed is some(installed) and installed.version.assumptions.any(is_broken)
-  if is_demoted { @installed = none }
-  is_demoted
+  var dropped = List<Slot<Int>>()
+  for lost in has_failed {
+    if lost.slot is not :main { @accounts[lost.slot] = Account {} }
+    if @pending == lost {
+      @pending = Prepared { ..lost, is_stale: true }
+    } else {
+      @installed.swap_remove(lost.slot)
+      dropped.push(lost.slot)
+    }
+  }
+
+  dropped
+}
+
+fn ModelItem.wait(self, input: Int, settings: Settings) -> Int {
+  settings.stable_uses << @doubled.count(doubled => doubled == input)
+}
+
+fn ModelItem.chances_left(self, assumption: Assumption<Int>, settings: Settings) -> Int {
+  settings.failure_limit - @failed.count(failure => failure == assumption)
+}
+
+// Forgets each shape that isn't among the most recently used, and has no side version.
+fn Model.forget_shapes(edit self) {
+  for _, edit item in @items {
+    var recent = List<Slot<Int>>()
+    for shape in reverse item.shapes {
+      if recent.size == @settings.shape_limit { break }
+      _ = recent.push_unique(:side(shape))
+    }
+
+    kept = recent + item.installed.keys() + [item.pending?.slot else :main, :main]
+    item.accounts.retain((slot, _) => kept.has(slot))
+  }
 }
 
 fn ModelItem.stable_assumptions(self, settings: Settings) -> List<Assumption<Int>> {
   var stable = List<Assumption<Int>>()
   for input, latest in @uses.last() else [] {
     assumption = Assumption<Int> { input, kind: latest else continue }
-    wait = settings.stable_uses << @failed.count(failure => failure.input == input)
+    wait = @wait(input, settings)
+    is_for_sides = settings.shape_limit > 0
+      and @failed.has(assumption)
+      and @chances_left(assumption, settings) == 1
     if @uses.size >= wait
         and @uses.last_items(wait).all(kinds => input < kinds.size and kinds[input] == latest)
-        and @failed.count(failure => failure == assumption) < settings.failure_limit
+        and @chances_left(assumption, settings) > 0
+        and not is_for_sides
         and @remains.all(version => version.assumptions.has(assumption)) {
       stable.push(assumption)
     }
@@ -86,35 +143,51 @@ fn Model.saving(self, version: Version<Int>?) -> Int {
   Int(tier.saving) + Int(tier.saving_per_assumption) * present.assumptions.size
 }
 
-fn Model.worth(self, name: Int) -> Int {
-  @saving(@items[name].installed?.version) * @items[name].heat
+// The slot that a use would run, or none if it would run plain.
+fn Model.slot_to_run(self, name: Int, kinds: [Int]) -> Slot<Int>? {
+  item = @items[name]
+  (main, side) = (item.version(:main), item.version(:side(kinds)))
+  holds =
+    main is some(version) and version.assumptions.all(each => kinds.get(each.input) == each.kind)
+  if holds and @saving(main) >= @saving(side) { return Slot<Int>.main }
+  if side is none { none } else { Slot<Int>.side(kinds) }
 }
 
-fn Model.gain(self, name: Int, version: Version<Int>) -> Int {
-  @saving(version) - @saving(@items[name].installed?.version)
+fn Model.heat(self, key: Key) -> Int { @items[key.item].accounts.get(key.slot)?.heat else 0 }
+
+fn Model.size(self, key: Key) -> Int { @items[key.item].installed.get(key.slot)?.size else 0 }
+
+fn Model.worth(self, key: Key) -> Int { @saving(@items[key.item].version(key.slot)) * @heat(key) }
+
+fn Model.gain(self, key: Key, version: Version<Int>) -> Int {
+  var running: Slot<Int>? = Slot<Int>.main
+  if key.slot is :side(shape) { running = @slot_to_run(key.item, shape) }
+  @saving(version) - if running is some(slot) { @saving(@items[key.item].version(slot)) } else { 0 }
 }
 
-pub fn Model.total_size(self) -> Int { @items.values().sum(item => item.size()) }
+fn Model.keys(self) -> List<Key> {
+  @items.keys().flat_map(item => @items[item].installed.keys().map(slot => Key { item, slot }))
+}
 
-fn Model.victims(self, name: Int, size: Int, worth: Int) -> List<Int>? {
-  others = @items.keys().filter(other => other != name and @items[other].size() > 0)
+pub fn Model.total_size(self) -> Int { @keys().sum(key => @size(key)) }
+
+fn Model.victims(self, key: Key, size: Int, worth: Int) -> List<Key>? {
+  others = @keys().filter(other => other != key and @size(other) > 0)
   in_order = others.sorted_by(
     other => (
-      F64(@worth(other)) / F64(@items[other].size()),
-      @items[other].installed?.asked_at else 0,
+      F64(@worth(other)) / F64(@size(other)),
+      @items[other.item].installed[other.slot].asked_at,
     )
   )
   for count in 0..=in_order.size {
-    if in_order[count..].sum(kept => @items[kept].size()) + size <= @settings.size_budget {
+    if in_order[count..].sum(kept => @size(kept)) + size <= @settings.size_budget {
       taken = copy in_order[..count]
       if count > 0 and taken.sum(other => @worth(other)) >= worth { return none }
       var victims = copy taken
       for spared in reverse taken {
         rest = victims.filter(victim => victim != spared)
         kept = others.filter(other => not rest.has(other))
-        if kept.sum(other => @items[other].size()) + size <= @settings.size_budget {
-          victims = rest
-        }
+        if kept.sum(other => @size(other)) + size <= @settings.size_budget { victims = rest }
       }
 
       return victims
@@ -124,29 +197,43 @@ fn Model.victims(self, name: Int, size: Int, worth: Int) -> List<Int>? {
   none
 }
 
-fn Model.ask(edit self, name: Int) -> Version<Int>? {
-  item = copy @items[name]
+// The assumptions that a version would have, or none if it can't be asked for.
+fn Model.assumptions(self, key: Key, specializes: Bool) -> List<Assumption<Int>>? {
+  item = @items[key.item]
+  :side(shape) = key.slot else {
+    if not specializes { return [] }
+    if item.uses.size < @settings.stable_uses { return none }
+    return item.stable_assumptions(@settings)
+  }
+
+  if not specializes or not item.remains.is_empty() { return none }
+  all = List.filled_by(shape.size, input => Assumption<Int> { input, kind: shape[input] })
+  assumptions = all.filter(assumption => item.chances_left(assumption, @settings) > 0)
+  longest = try assumptions.map(assumption => item.wait(assumption.input, @settings)).max()
+  if item.accounts[key.slot].uses < longest { none } else { assumptions }
+}
+
+fn Model.ask(edit self, key: Key) -> Prepared? {
+  item = copy @items[key.item]
+  account = try item.accounts.get(key.slot)
   if item.pending is not none { return none }
   for index, tier in reverse @settings.tiers {
-    var version = Version<Int> { tier: index + 1, assumptions: [] }
-    if version.tier < item.tier() { break }
-    if tier.saving_per_assumption > 0 {
-      if item.uses.size < @settings.stable_uses { continue }
-      version.assumptions = item.stable_assumptions(@settings)
-    }
+    assumptions = @assumptions(key, tier.saving_per_assumption > 0) else continue
+    version = Version<Int> { tier: index + 1, assumptions }
+    if version.tier < item.tier(key.slot) { break }
 
-    (gain, price) = (@gain(name, version), item.prices[index])
-    if gain <= 0 or gain * item.credit < price.cost { continue }
-    fits = @total_size() - item.size() + price.size <= @settings.size_budget
-    if not fits and item.heat < price.next_bid { continue }
-    if @victims(name, price.size, gain * item.heat - price.cost) is none {
-      @items[name].prices[index].next_bid = item.heat * 9 / 8
+    (gain, price) = (@gain(key, version), item.prices[index])
+    if gain <= 0 or gain * account.credit < price.cost { continue }
+    fits = @total_size() - @size(key) + price.size <= @settings.size_budget
+    if not fits and account.heat < (account.next_bids.get(version.tier) else 0) { continue }
+    if @victims(key, price.size, gain * account.heat - price.cost) is none {
+      @items[key.item].accounts[key.slot].next_bids[version.tier] = account.heat * 9 / 8
       continue
     }
 
-    @items[name].pending = Prepared { version, asked_at: @clock }
-    @items[name].credit = 0
-    return version
+    @items[key.item].pending = Prepared { slot: key.slot, version, asked_at: @clock }
+    for _, edit spent in @items[key.item].accounts { spent.credit = 0 }
+    return @items[key.item].pending
   }
 
   none
@@ -158,33 +245,48 @@ fn Model.has_caught_up(self, name: Int) -> Bool {
   if item.remains.is_empty() { return false }
   assumptions = item.stable_assumptions(@settings)
   for tier in max(item.tier(), 1)..=(item.remains.map(version => version.tier).max() else 0) {
-    if @gain(name, Version { tier, assumptions }) > 0 { return false }
+    if @gain(Key { item: name, slot: :main }, Version { tier, assumptions }) > 0 { return false }
   }
 
   true
 }
 
-// Returns the tier to run, whether the item was demoted, and the version that's asked for.
-pub fn Model.record_use(
-  edit self,
-  name: Int,
-  kinds: [Int],
-  work: Int,
-) -> (Int, Bool, Version<Int>?) {
+pub data Answer { tier: Int, is_side: Bool, dropped: List<Slot<Int>>, asked: Prepared? }
+
+fn ModelItem.count(edit self, slot: Slot<Int>, work: Int) {
+  edit account = @accounts.get_or_insert(slot, Account {})
+  account.uses += 1
+  account.heat += work
+  account.credit += work
+}
+
+pub fn Model.record_use(edit self, name: Int, kinds: [Int], work: Int) -> Answer {
   now = @half_lives_ended()
   @clock += 1
   if @has_caught_up(name) { @items[name].remains = [] }
-  edit item = @items.get_or_insert(name, @blank_item())
-  item.heat += work
-  item.credit += work
-  item.uses.push(kinds.map(kind => some(kind)))
-  item.used_in.push(now)
-  is_demoted =
-    item.fail_assumptions(now, assumption => kinds.get(assumption.input) != assumption.kind)
-  tier = item.tier()
-  asked = @ask(name)
+  @items.get_or_insert(name, @blank_item()).used_in.push(now)
+  side = Slot<Int>.side(kinds)
+  is_side = @slot_to_run(name, kinds) == side
+
+  edit item = @items[name]
+  item.shapes.push(kinds)
+  item.count(side, work)
+  var failed = Set<Assumption<Int>>()
+  if not is_side {
+    item.count(:main, work)
+    item.uses.push(kinds.map(kind => some(kind)))
+    for main in item.live().filter(each => each.slot is :main) {
+      failed.extend(main.version.assumptions.filter(each => kinds.get(each.input) != each.kind))
+    }
+  }
+
+  dropped = item.fail_assumptions(now, failed.keys())
+  tier = item.tier(if is_side { side } else { :main })
+  @forget_shapes()
+  var asked = if is_side { none } else { @ask(Key { item: name, slot: :main }) }
+  if asked is none { asked = @ask(Key { item: name, slot: side }) }
   if @clock % @settings.half_life == 0 { @cool(now) }
-  (tier, is_demoted, asked)
+  Answer { tier, is_side, dropped, asked }
 }
 
 fn Model.half_lives_ended(self) -> Int { @clock / @settings.half_life }
@@ -192,39 +294,54 @@ fn Model.half_lives_ended(self) -> Int { @clock / @settings.half_life }
 fn Model.cool(edit self, ended: Int) {
   for _, edit item in @items {
     if item.used_in.has(ended) and not item.failed_in.has(ended) { item.remains = [] }
-    (item.heat, item.credit) = (item.heat / 2, item.credit / 2)
-    for edit price in item.prices { price.next_bid = 0 }
+    for _, edit account in item.accounts {
+      account = Account { uses: account.uses, heat: account.heat / 2, credit: account.credit / 2 }
+    }
   }
 
   @items.retain(
-    (_, item) => item.heat > 0
-      or item.installed is not none
+    (_, item) => item.accounts.any((_, account) => account.heat > 0)
+      or item.installed.size > 0
       or item.pending is not none
       or item.failed.size > 0
       or item.has_given_price
   )
 }
 
+fn ModelItem.set_price(edit self, tier: Int, price: Price) {
+  @prices[tier - 1] = price
+  for _, edit account in @accounts { account.next_bids.swap_remove(tier) }
+}
+
 pub fn Model.finish(edit self, name: Int, cost: Int, size: Int) -> Outcome<Int, Int> {
   done = @items[name].pending.take() else panic("the test only finishes what's pending")
-  if done.is_retired { return :stale }
-  @items[name].prices[done.version.tier - 1] = Price { cost, size }
-  if done.is_stale { return :stale }
-  victims = @victims(name, size, @gain(name, done.version) * @items[name].heat) else return :no_room
-  for victim in victims { @items[victim].installed = none }
-  @items[name].installed = Prepared { ..done, size }
-  @items[name].end_retreat()
-  :installed(victims.map(item => VersionKey<Int, Int> { item, slot: :main }))
+  if not done.is_retired {
+    @items[name].set_price(done.version.tier, Price { cost, size })
+  }
+
+  outcome = if done.is_stale { :stale } else { @install(name, Prepared { ..done, size }) }
+  @forget_shapes()
+  outcome
+}
+
+fn Model.install(edit self, name: Int, done: Prepared) -> Outcome<Int, Int> {
+  key = Key { item: name, slot: done.slot }
+  victims = @victims(key, done.size, @gain(key, done.version) * @heat(key)) else return :no_room
+  for victim in victims { @items[victim.item].installed.swap_remove(victim.slot) }
+  @items[name].installed[done.slot] = done
+  if done.slot is :main { @items[name].end_retreat() }
+  :installed(victims)
 }
 
 pub fn Model.abandon(edit self, name: Int, cost: Int) {
   done = @items[name].pending.take() else panic("the test only abandons what's pending")
   if not done.is_retired { @items[name].prices[done.version.tier - 1].cost += cost }
+  @forget_shapes()
 }
 
-pub fn Model.record_break(edit self, name: Int, broken: Assumption<Int>) -> Bool {
+pub fn Model.record_break(edit self, name: Int, broken: Assumption<Int>) -> List<Slot<Int>> {
   now = @half_lives_ended()
-  edit item = @items.get(name) else return false
+  edit item = @items.get(name) else return []
   if item.uses.size > 0 {
     edit latest = item.uses[item.uses.size - 1]
     if broken.input < latest.size and latest[broken.input] == broken.kind {
@@ -232,15 +349,19 @@ pub fn Model.record_break(edit self, name: Int, broken: Assumption<Int>) -> Bool
     }
   }
 
-  item.fail_assumptions(now, assumption => assumption == broken)
+  if not item.live().any(each => each.version.assumptions.has(broken)) { return [] }
+  dropped = item.fail_assumptions(now, [broken])
+  @forget_shapes()
+  dropped
 }
 
-pub fn Model.retire(edit self, name: Int) {
-  was = copy @items.get(name) else return
+pub fn Model.retire(edit self, name: Int) -> List<Slot<Int>> {
+  was = copy @items.get(name) else return []
   pending = was.pending.map(pending => Prepared { ..pending, is_stale: true, is_retired: true })
   @items[name] = ModelItem {
     ..@blank_item(),
     failed: was.failed,
+    doubled: was.doubled,
     remains: was.remains,
     used_in: was.used_in,
     failed_in: was.failed_in,
@@ -248,10 +369,11 @@ pub fn Model.retire(edit self, name: Int) {
   }
 
   if was.failed.is_empty() and pending is none { @items.swap_remove(name) }
+  was.installed.keys()
 }
 
 pub fn Model.set_estimate(edit self, name: Int, tier: Int, cost: Int, size: Int) {
   edit item = @items.get_or_insert(name, @blank_item())
-  item.prices[tier - 1] = Price { cost, size }
+  item.set_price(tier, Price { cost, size })
   item.has_given_price = true
 }
