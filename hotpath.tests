@@ -30,3 +30,28 @@ test "deleted items don't pile up" {
 
   expect policy.item_count() == 0 and policy.ranking.size() == 0
 }
+
+// Uses of another shape come in between, so that no input is stable enough for a main version.
+fn install_side(edit policy: Policy<Int, Int>, kind: Int) {
+  for kinds in [[kind], [-1]] { expect policy.record_use(0, kinds).request is none }
+  request = policy.record_use(0, [kind], work: 10).request else panic("two uses are enough")
+  expect request.slot is :side(_) and policy.finish(request, 10, 1) is :installed([])
+}
+
+test "dropped side versions and their shapes don't pile up" {
+  tier = Tier { saving: 0, saving_per_assumption: 1, cost: 10, size: 1 }
+  var policy = Policy<Int, Int>.new(Settings {
+    tiers: [tier],
+    size_budget: 1000,
+    stable_uses: 2,
+    shape_limit: 2,
+  })
+
+  for kind in 0..1000 { install_side(edit policy, kind) }
+  for kind in 0..1000 {
+    expect policy.record_break(0, Assumption<Int> { input: 0, kind }) == [:side([kind])]
+    expect (policy.profiles[0].shapes.tally([kind]) is none) == (kind < 999)
+  }
+
+  expect policy.ranking.size() <= 2
+}

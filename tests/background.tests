@@ -1,44 +1,71 @@
 // Several tasks share one policy, and prepare versions while the others keep using the same items.
-import hotpath { Advice, Outcome, Policy, Request, Settings, Tier, Version }
+import hotpath { Advice, Outcome, Policy, Request, Settings, Tier, Version, VersionKey }
 import tasks
 
 const size_budget = 5
 
+type Key = VersionKey<Int, Int>
+
 // An engine that keeps its own record of its versions, from nothing but what the policy tells it.
 type Engine {
   policy: Policy<Int, Int>,
-  versions: Map<Int, Version<Int>> = Map(),
-  // The kind of each use since the item's pending preparation began.
+  versions: Map<Key, Version<Int>> = Map(),
+  // The kind of each use since the item's pending preparation began, unless it ran a side version.
   kinds_while_preparing: Map<Int, List<Int>> = Map(),
+  // The kinds whose assumptions have failed in the main version since then.
+  failed_while_preparing: Map<Int, List<Int>> = Map(),
   outcomes: List<Outcome<Int, Int>> = [],
+  side_runs: Int = 0,
 }
 
-shared port SharedEngine = Engine { run, finish, outcomes_so_far }
+shared port SharedEngine = Engine { run, finish, outcomes_so_far, side_runs_so_far }
 
 fn Engine.run(edit self, item: Int, kind: Int) -> Request<Int, Int>? {
-  Advice { tier, is_demoted, request, .. } = @policy.record_use(item, [kind])
-  if is_demoted { expect @versions.swap_remove(item) is not none }
-  expect tier == (@versions.get(item)?.tier else 0)
-  if @versions.get(item) is some(version) {
+  Advice { tier, is_side, is_demoted, dropped, request } = @policy.record_use(item, [kind])
+  expect is_demoted == dropped.has(:main)
+  for slot in dropped {
+    lost = @versions.swap_remove(Key { item, slot }) else panic("it was installed")
+    if edit @failed_while_preparing.get(item) is some(failed) {
+      failed.append(lost.assumptions.map(assumed => assumed.kind))
+    }
+  }
+
+  key = Key { item, slot: if is_side { :side([kind]) } else { :main } }
+  expect tier == (@versions.get(key)?.tier else 0)
+  if @versions.get(key) is some(version) {
     expect version.assumptions.all(assumed => assumed.kind == kind)
   }
 
-  if edit @kinds_while_preparing.get(item) is some(kinds) { kinds.push(kind) }
-  if request is not none { expect @kinds_while_preparing.put(item, []) is none }
+  if is_side {
+    @side_runs += 1
+  } else if edit @kinds_while_preparing.get(item) is some(kinds) {
+    kinds.push(kind)
+  }
+
+  if request is not none {
+    expect @kinds_while_preparing.put(item, []) is none
+    @failed_while_preparing[item] = []
+  }
+
   request
 }
 
 fn Engine.finish(edit self, request: Request<Int, Int>) {
   kinds = @kinds_while_preparing.swap_remove(request.item) else panic("it was asked for")
-  has_broken = request.version.assumptions.any(assumed => kinds.any(kind => kind != assumed.kind))
+  failed = @failed_while_preparing.swap_remove(request.item) else panic("it was asked for")
+  has_broken = request.version.assumptions.any(assumed => match request.slot {
+    :main => kinds.any(kind => kind != assumed.kind)
+    :side(_) => failed.has(assumed.kind)
+  })
+
   outcome = @policy.finish(request, cost: 10, size: request.version.tier) catch _ {
     panic("it's pending")
   }
 
   expect (outcome is :stale) == has_broken
   if outcome is :installed(evicted) {
-    for key in evicted { expect @versions.swap_remove(key.item) is not none }
-    @versions[request.item] = request.version
+    for key in evicted { expect @versions.swap_remove(key) is not none }
+    @versions[request.key()] = request.version
   }
 
   expect @versions.values().sum(version => version.tier) <= size_budget
@@ -47,13 +74,17 @@ fn Engine.finish(edit self, request: Request<Int, Int>) {
 
 fn Engine.outcomes_so_far(self) -> List<Outcome<Int, Int>> { @outcomes }
 
-fn new_engine() -> Engine {
+fn Engine.side_runs_so_far(self) -> Int { @side_runs }
+
+fn new_engine(shape_limit: Size = 0) -> Engine {
   tiers: List<Tier> = [
     Tier { saving: 2, cost: 10, size: 1 },
     Tier { saving: 4, saving_per_assumption: 4, cost: 20, size: 2 },
   ]
 
-  Engine { policy: Policy.new(Settings { tiers, size_budget, stable_uses: 2, half_life: 50 }) }
+  Engine {
+    policy: Policy.new(Settings { tiers, size_budget, stable_uses: 2, half_life: 50, shape_limit }),
+  }
 }
 
 fn work(worker: Int) {
@@ -76,4 +107,25 @@ test "some of those preparations are installed, and some go stale"
   _ = tasks.map_index(4, work)
   outcomes = SharedEngine.outcomes_so_far()
   expect outcomes.any(outcome => outcome is :installed(_)) and outcomes.has(:stale)
+}
+
+// Two items, whose uses have a different kind for each task.
+fn work_with_own_kind(worker: Int) {
+  for turn in 0..60 {
+    if SharedEngine.run(turn / 15 % 2, (worker + turn / 20) % 3) is some(request) {
+      _ = tasks.sleep(1ms * (1 + worker))
+      SharedEngine.finish(request)
+    }
+
+    _ = tasks.sleep(1ms)
+  }
+}
+
+test "the rules hold for side versions too" with SharedEngine = new_engine(shape_limit: 3) {
+  simulate(() => { _ = tasks.map_index(4, work_with_own_kind) })
+}
+
+test "some of those uses run one" with SharedEngine = new_engine(shape_limit: 3) {
+  _ = tasks.map_index(4, work_with_own_kind)
+  expect SharedEngine.side_runs_so_far() > 0
 }
