@@ -36,7 +36,7 @@ pub fn Failures.retreat_tier(self) -> Int { @retreat?.tier else 0 }
 
 // Whether a main version may have an assumption, now that it has held for `streak` uses in a row.
 pub fn Failures.allow(self, assumption: Assumption<Kind>, streak: Int, settings: Settings) -> Bool {
-  if @is_at_limit(assumption, settings) or @is_kept_for_sides(assumption, settings) { return false }
+  if @count(assumption) >= main_failure_limit(settings) { return false }
   if @retreat is some(retreat) and not retreat.allowed.has(assumption) { return false }
   @has_waited(assumption.input, streak, settings)
 }
@@ -45,12 +45,10 @@ fn Failures.is_at_limit(self, assumption: Assumption<Kind>, settings: Settings) 
   @count(assumption) >= settings.failure_limit
 }
 
-// An assumption that has failed before doesn't spend its last chance on a main version, which any
-// odd use would break.
-fn Failures.is_kept_for_sides(self, assumption: Assumption<Kind>, settings: Settings) -> Bool {
-  settings.shape_limit > 0
-    and settings.failure_limit > 1
-    and @count(assumption) == settings.failure_limit - 1
+// After how many failures an assumption is proposed for no main version. If it has failed at all,
+// its last chance is kept for side versions, which an odd use doesn't break.
+fn main_failure_limit(settings: Settings) -> Int {
+  if settings.shape_limit > 0 { max(settings.failure_limit - 1, 1) } else { settings.failure_limit }
 }
 
 // Whether this many uses are enough to call an input stable.

@@ -324,7 +324,7 @@ pub fn Policy.record_use(
   edit used = @profiles.get_or_insert_by(item, () => Profile.new(@settings))
   (size, side_count) = (used.size(), used.side_count())
   used.review_retreat(@settings)
-  if @settings.shape_limit > 0 { used.count_shape(kinds, work) }
+  if @settings.shape_limit > 0 { used.count_shape(kinds, work, @settings.shape_limit) }
   side_tier = used.side_to_run(kinds, @settings)?.tier
   is_side = side_tier is not none
   if is_side { used.record_side_use() }
@@ -831,10 +831,9 @@ pub fn Policy.installed_size(self, item: read Item, slot: Slot<Kind> = :main) ->
 // An item's side versions, in no particular order.
 pub fn Policy.side_versions(self, item: read Item) -> List<SideVersion<Kind>> {
   known = @profiles.get(item) else return []
-  known.sides.by_shape.map((shape, side) => SideVersion {
-    shape,
-    version: side.version,
-    size: side.size,
+  known.sides.shapes().filter_map(shape => {
+    side = try known.sides.get(shape)
+    SideVersion { shape, version: side.version, size: side.size }
   })
 }
 

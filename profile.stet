@@ -51,7 +51,7 @@ pub fn Profile.new(settings: Settings) -> Profile<Kind> {
     inputs: Inputs.new(),
     failures: Failures.new(),
     sides: Sides.new(),
-    shapes: Shapes.new(settings),
+    shapes: Shapes.new(),
   }
 }
 
@@ -64,11 +64,11 @@ pub fn Profile.tier(self) -> Int { @installed?.version.tier else 0 }
 // The room that all of the item's versions take up.
 pub fn Profile.size(self) -> Int { Int(@installed?.size else 0) + @sides.total_size }
 
-pub fn Profile.side_count(self) -> Size { @sides.by_shape.size }
+pub fn Profile.side_count(self) -> Size { @sides.count() }
 
 // The slots that have a version.
 pub fn Profile.slots(self) -> List<Slot<Kind>> {
-  var slots = @sides.by_shape.map((shape, _) => Slot<Kind>.side(shape))
+  var slots = @sides.shapes().map(shape => Slot<Kind>.side(shape))
   if @installed is not none { slots.push(:main) }
   slots
 }
@@ -105,8 +105,8 @@ internal fn Profile.side_to_run(self, shape: [Kind], settings: Settings) -> read
 }
 
 // Counts a use for its shape, whichever version runs it.
-pub fn Profile.count_shape(edit self, shape: [Kind], work: u32) {
-  if @shapes.count_use(shape, work) is some(displaced) { @release(:side(displaced)) }
+pub fn Profile.count_shape(edit self, shape: [Kind], work: u32, shape_limit: Positive) {
+  if @shapes.count_use(shape, work, shape_limit) is some(displaced) { @release(:side(displaced)) }
 }
 
 // Forgets a slot's shape, unless it was used recently, or has a side version installed or pending.
@@ -550,7 +550,9 @@ pub spec fn Profile.has_tiers_of(self, settings: Settings) -> Bool {
     and @tier() <= settings.tiers.size
     and (@pending?.version.tier else 0) <= settings.tiers.size
     and @failures.retreat_tier() <= settings.tiers.size
-    and every _, side in @sides.by_shape { side.version.tier <= settings.tiers.size }
+    and every shape: List<Kind> {
+      (@sides.get(shape)?.version.tier else 0) <= settings.tiers.size
+    }
 }
 
 spec fn Profile.exact_saving(self, slot: Slot<Kind>, settings: Settings) -> Int {

@@ -14,15 +14,15 @@ type Rank<Item: Key + Copy + Owned, Kind: Key + Copy + Owned> {
   id: Int,
   worth: Amount,
   size: Size,
+  // Its worth for its size, which is too slow to work out at each comparison.
+  density: F64,
 }
-
-fn Rank.density(self) -> F64 { F64(@worth) / F64(@size) }
 
 fn goes_first<Item: Key + Copy + Owned, Kind: Key + Copy + Owned>(
   a: Rank<Item, Kind>,
   b: Rank<Item, Kind>,
 ) -> Bool {
-  if a.density() == b.density() { a.id < b.id } else { a.density() < b.density() }
+  if a.density == b.density { a.id < b.id } else { a.density < b.density }
 }
 
 // A version that takes no room has no rank, since evicting it would free nothing.
@@ -36,11 +36,13 @@ fn rank_of<Item: Key + Copy + Owned, Kind: Key + Copy + Owned>(
 
   installed = try known.installed_in(slot)
   if installed.size == 0 { return none }
+  worth = known.worth(slot, settings)
   Rank {
     key: VersionKey<Item, Kind> { item, slot },
     id: installed.id,
-    worth: known.worth(slot, settings),
+    worth,
     size: installed.size,
+    density: F64(worth) / F64(installed.size),
   }
 }
 

@@ -1,29 +1,26 @@
-fn with_limit(shape_limit: Size) -> Shapes<Int> {
-  Shapes.new(Settings { tiers: [], size_budget: 0, shape_limit })
-}
-
 test "a new shape displaces the one that was used longest ago" {
-  var shapes = with_limit(2)
-  expect shapes.count_use([1], 1) is none and shapes.count_use([1, 1], 1) is none
-  expect shapes.count_use([1], 1) is none
-  expect shapes.count_use([], 1) is some([1, 1])
-  expect shapes.count_use([1, 1], 1) is some([1])
+  var shapes = Shapes<Int>.new()
+  expect shapes.count_use([1], 1, shape_limit: 2) is none
+    and shapes.count_use([1, 1], 1, shape_limit: 2) is none
+  expect shapes.count_use([1], 1, shape_limit: 2) is none
+  expect shapes.count_use([], 1, shape_limit: 2) is some([1, 1])
+  expect shapes.count_use([1, 1], 1, shape_limit: 2) is some([1])
 }
 
 test "a shape is only forgotten once it has been displaced and released" {
-  var shapes = with_limit(1)
-  _ = shapes.count_use([1], 5)
+  var shapes = Shapes<Int>.new()
+  _ = shapes.count_use([1], 5, shape_limit: 1)
   shapes.release([1])
-  _ = shapes.count_use([2], 1)
-  _ = shapes.count_use([1], 7)
+  _ = shapes.count_use([2], 1, shape_limit: 1)
+  _ = shapes.count_use([1], 7, shape_limit: 1)
   expect shapes.tally([1]) == Tally { uses: 2, heat: 12, credit: 12 }
   shapes.release([2])
   expect shapes.tally([2]) is none
 }
 
 test "work fades and is spent, but a count of uses stays" {
-  var shapes = with_limit(2)
-  for work in [4, 3] { _ = shapes.count_use([1], u32(work)) }
+  var shapes = Shapes<Int>.new()
+  for work in [4, 3] { _ = shapes.count_use([1], u32(work), shape_limit: 2) }
   shapes.cool()
   expect shapes.tally([1]) == Tally { uses: 2, heat: 3, credit: 3 }
   shapes.spend_credit()
@@ -34,8 +31,8 @@ test "work fades and is spent, but a count of uses stays" {
 }
 
 test "a lost bid is remembered until the half-life ends, or that tier has a new estimate" {
-  var shapes = with_limit(1)
-  _ = shapes.count_use([1], 8)
+  var shapes = Shapes<Int>.new()
+  _ = shapes.count_use([1], 8, shape_limit: 1)
   for tier in [1, 2] { shapes.postpone_bid([1], Positive(tier)) }
   shapes.forget_lost_bids(1)
   expect shapes.tally([1])?.refused_heats.keys() is some([2])
