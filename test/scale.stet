@@ -1,5 +1,5 @@
 // Runs large workloads through the built package, checks its answers and prints the time per use.
-import hotpath { Policy, Settings, Tier, Work }
+import hotpath { Assumption, Policy, Settings, Tier, Work }
 import random
 
 const tiers: List<Tier> = [
@@ -83,10 +83,57 @@ fn one_large_eviction() {
   }
 }
 
+fn four_shapes_each() {
+  var policy = Policy<Int, Int>.new(Settings { tiers, size_budget: 10_000, shape_limit: 4 })
+  time("100 hot items with four shapes", 2_000_000, use => {
+    kind = use / 100 % 4
+    run(edit policy, use % 100, [kind, kind, kind])
+  })
+
+  if policy.total_size != 100 * 4 * 8 { panic("a shape didn't get its own version") }
+}
+
+fn shapes_that_are_seen_once() {
+  var policy = Policy<Int, Int>.new(Settings { tiers, size_budget: 1000, shape_limit: 100_000 })
+  time("shapes that are seen once", 1_000_000, use => { run(edit policy, 0, [1, 2, use]) })
+  if policy.side_versions(0).size > 0 { panic("one use earned a side version") }
+}
+
+// Each new shape takes turns with a shorter one, and earns a side version. All have one assumption
+// in common with the main version, and its break drops them together.
+fn many_side_versions() {
+  var policy = Policy<Int, Int>.new(Settings { tiers, size_budget: 1 << 20, shape_limit: 2 })
+  time("10,000 side versions of one item", 10_000 * 1000, use => {
+    kinds = [0, use / 1000]
+    run(edit policy, 0, kinds[..1 + use % 2])
+  })
+
+  count = policy.side_versions(0).size
+  dropped = policy.record_break(0, Assumption<Int> { input: 0, kind: 0 })
+  if count < 9999 or dropped.size != count + 1 or policy.total_size != 0 {
+    panic("the side versions weren't all installed and then dropped")
+  }
+}
+
+fn long_shapes() {
+  var policy = Policy<Int, Int>.new(Settings { tiers, size_budget: 1000, shape_limit: 2 })
+  var kinds = List.filled(100_000, 0)
+  time("shapes of 100,000 inputs", 1000, use => {
+    kinds[0] = use % 2
+    run(edit policy, 0, kinds)
+  })
+
+  if policy.side_versions(0).size != 1 { panic("one of the two shapes should have a side version") }
+}
+
 fn main() {
   a_few_hot_items()
   items_that_are_seen_once()
   a_full_budget()
   many_inputs()
   one_large_eviction()
+  four_shapes_each()
+  shapes_that_are_seen_once()
+  many_side_versions()
+  long_shapes()
 }
