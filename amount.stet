@@ -22,17 +22,23 @@ pub fn savings_over(saving: Amount, work: Amount) -> Amount {
   panic("an item's expected savings have reached 2^127")
 }
 
-// No call reaches the next two panics, as each method's `never panics` says. They're written out,
-// since a plain guard would have each user's build prove the policy's claims again.
+// No call reaches the next two panics. They're written out, since a plain guard would have each
+// user's build prove the policy's claims again.
 
 // Brings a total up to date when a part of it goes from one size to another.
-pub fn resize(edit total: Size, from: Int, to: Int) {
+internal fn resize(edit total: Size, from: Int, to: Int) {
+  proved require 0 <= total - from + to <= 1 << 56
+  claim never panics
+
   total =
     Size.of(i128(total) - from + to) else panic("the total is of versions that fit the budget")
 }
 
 // The same, for a number of versions.
-pub fn recount(edit total: Amount, from: Size, to: Size) {
+internal fn recount(edit total: Amount, from: Size, to: Size) {
+  proved require 0 <= total - from + to <= i128.max_value()
+  claim never panics
+
   if total.checked_add(to - from) is some(sum) and sum >= 0 {
     total = sum
   } else {

@@ -61,8 +61,23 @@ fn Failures.has_waited(self, input: Size, uses: Int, settings: Settings) -> Bool
 
 // The assumptions that a side version for this shape should be given.
 pub fn Failures.side_proposal(self, shape: [Kind], settings: Settings) -> List<Assumption<Kind>> {
+  claim every assumption: Assumption<Kind> {
+    result.has(assumption)
+      == (assumption.holds_for(shape) and @count(assumption) < settings.failure_limit)
+  }
+
+  claim result.size == @count_below_limit(shape, shape.size, settings)
+
   var assumptions = List<Assumption<Kind>>()
   for input, kind in shape {
+    invariant assumptions.size == @count_below_limit(shape, input, settings)
+    invariant every assumption: Assumption<Kind> {
+      assumptions.has(assumption)
+        == (assumption.input < input
+          and assumption.holds_for(shape)
+          and @count(assumption) < settings.failure_limit)
+    }
+
     assumption = Assumption { input, kind }
     if not @is_at_limit(assumption, settings) { assumptions.push(assumption) }
   }
@@ -72,8 +87,14 @@ pub fn Failures.side_proposal(self, shape: [Kind], settings: Settings) -> List<A
 
 // The size of `side_proposal`, or none if it's empty or the shape has had too few uses for it.
 pub fn Failures.side_proposal_size(self, shape: [Kind], uses: Count, settings: Settings) -> Size? {
+  claim if result is some(count) {
+    count > 0 and count == @count_below_limit(shape, shape.size, settings)
+  }
+
   var size = 0
   for input, kind in shape {
+    invariant size == @count_below_limit(shape, input, settings)
+
     if @is_at_limit(Assumption { input, kind }, settings) { continue }
     if not @has_waited(input, uses, settings) { return none }
     size += 1
@@ -144,12 +165,36 @@ pub fn Failures.end_half_life(edit self) {
   if retreat.lately is :calm { @retreat = none } else { retreat.lately = :unused }
 }
 
+// How many of a shape's first inputs could still be assumed.
+pub spec fn Failures.count_below_limit(self, shape: [Kind], end: Int, settings: Settings) -> Int {
+  range_list(0, end).count(
+    input => 0 <= input < shape.size
+      and @count(Assumption { input: Size(input), kind: shape[input] }) < settings.failure_limit
+  )
+}
+
+// Whether an assumption has failed, and has only the chance left that's kept for side versions.
+pub spec fn Failures.is_kept_for_sides(
+  self,
+  assumption: Assumption<Kind>,
+  settings: Settings,
+) -> Bool {
+  settings.shape_limit > 0
+    and @count(assumption) > 0
+    and @count(assumption) == settings.failure_limit - 1
+}
+
 // It's none if the item isn't retreating.
 pub spec fn Failures.lately(self) -> Lately? { @retreat?.lately }
 
 // What that would be after a use that broke nothing.
 pub spec fn Failures.lately_with_a_use(self) -> Lately? {
   if @lately() is some(:unused) { some(Lately.calm) } else { @lately() }
+}
+
+// What `recover_at` leaves.
+pub spec fn Failures.recovered_at(self, tier: Int) -> Failures<Kind> {
+  if tier >= @retreat_tier() { Failures { ..self, retreat: none } } else { self }
 }
 
 // Whether nothing would be left to remember once the half-life ends.
@@ -173,6 +218,16 @@ pub spec fn Failures.rules_out(self, assumption: Assumption<Kind>, tier: Int) ->
   @retreat is some(retreat) and tier <= retreat.tier and not retreat.allowed.has(assumption)
 }
 
+// Whether a retreat from a version's tier or higher allows no more than what's left of it after a
+// use with these kinds.
+pub spec fn Failures.only_allow_rest_of(self, lost: Version<Kind>, kinds: [Kind]) -> Bool {
+  every assumption: Assumption<Kind> {
+    if not (lost.assumptions.has(assumption) and assumption.holds_for(kinds)) {
+      @rules_out(assumption, lost.tier)
+    }
+  }
+}
+
 // Whether all that was ruled out still is.
 pub spec fn Failures.is_as_strict_as(self, before: Failures<Kind>) -> Bool {
   every assumption: Assumption<Kind> {
@@ -180,4 +235,11 @@ pub spec fn Failures.is_as_strict_as(self, before: Failures<Kind>) -> Bool {
       if before.rules_out(assumption, tier) { @rules_out(assumption, tier) }
     }
   }
+}
+
+// Whether no wait has doubled, and no retreat has started, ended or become stricter.
+pub spec fn Failures.hold_back_as(self, before: Failures<Kind>) -> Bool {
+  identical(@by_input, before.by_input)
+    and @is_as_strict_as(before)
+    and before.is_as_strict_as(self)
 }

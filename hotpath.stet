@@ -10,7 +10,7 @@ must terminate
 
 import ./amount { Amount, Count, add_to, count_one, recount, resize, savings_over }
 import ./failures { Lately }
-import ./profile { Pending, Profile }
+import ./profile { Pending, Profile, Run }
 import ./ranking { Bid, Ranking, part_is_no_larger, side_count_of, size_of }
 import ./settings as config
 import ./version as versions { Installed }
@@ -101,6 +101,8 @@ pub type Policy<Item: Key + Copy + Owned, Kind: Key + Copy + Owned> {
   claim @total_size == @profiles.values().sum(known => known.size())
   claim @total_size <= @settings.size_budget
   claim every _, known in @profiles { known.has_tiers_of(@settings) }
+  // A side version holds for its shape. There's none, even pending, if the shape limit is 0.
+  claim every _, known in @profiles { known.has_valid_sides(@settings) }
   // The ranking's memory goes by the items and side versions that there are now, and not past ones.
   claim @side_count == side_count_of(@profiles)
   claim @ranking.size() <= 2 * (@profiles.size + @side_count)
@@ -139,6 +141,7 @@ pub type Policy<Item: Key + Copy + Owned, Kind: Key + Copy + Owned> {
   }
   // Only a use adds work or lets it fade, and only `retire` clears it.
   claim every pub method except [record_use, retire] { @keeps_all_work(old self) }
+  claim every pub method except [record_use] { @adds_no_shape_work(old self) }
   // Only these calls change an estimate, and each one's own claims say how.
   claim every pub method except [record_use, finish, abandon, retire, set_estimate] {
     @keeps_all_estimates(old self)
@@ -166,21 +169,44 @@ pub fn Policy.record_use(
 ) -> Advice<Item, Kind> {
   claim never panics except [count_one, add_to, savings_over]
 
-  // The use runs at the tier of the installed version, whose assumptions all hold for it.
-  claim result.tier == (@installed(item)?.tier else 0)
-  claim if (old self).installed(item) is some(version) {
+  // A use runs its own shape's side version, unless the main one holds for it and is as fast.
+  claim result.is_side == (old self).runs_side(item, kinds)
+
+  // It's told the tier of an installed version, whose assumptions all hold for it.
+  claim if result.is_side {
+    @side(item, kinds) is some(side) and side.holds_for(kinds) and result.tier == side.tier
+  } else {
+    result.tier == (@installed(item)?.tier else 0)
+  }
+
+  claim if not result.is_side and (old self).installed(item) is some(version) {
     result.is_demoted == not version.holds_for(kinds)
       and result.is_demoted == (@installed(item) is none)
   } else {
     not result.is_demoted
   }
 
+  // The versions that are dropped are just those with an assumption that fails, and all are named.
   claim @drops_only(old self, item, result.dropped)
+  claim every slot: Slot<Kind> {
+    result.dropped.has(slot)
+      == ((old self).installed(item, slot) is some(version)
+        and (old self).is_lost_to(item, version, kinds))
+  }
 
-  // A preparation goes stale exactly when a use of its item breaks one of its assumptions.
+  // A preparation goes stale exactly when one of its assumptions fails. For a main one, that's
+  // whenever a use that doesn't run a side version breaks it.
   claim every request: Request<Item, Kind> {
     if (old self).is_wanted(request) {
-      @is_wanted(request) == (request.item != item or request.version.holds_for(kinds))
+      @is_wanted(request)
+        == (request.item != item or not (old self).is_lost_to(item, request.version, kinds))
+    }
+  }
+
+  claim every request: Request<Item, Kind> {
+    if (old self).is_wanted(request) and request.slot is :main {
+      @is_wanted(request)
+        == (request.item != item or result.is_side or request.version.holds_for(kinds))
     }
   }
 
@@ -200,15 +226,17 @@ pub fn Policy.record_use(
       == ((old self).has_pending(other) or (other == item and result.request is not none))
   }
 
-  // Each assumption that's relied on and breaks has failed once more.
+  // Each assumption that it breaks in a main version or preparation has failed once more.
   claim every assumption: Assumption<Kind> {
     @failures(item, assumption)
       == (old self).failures(item, assumption)
-        + if (old self).relies_on(item, assumption) and not assumption.holds_for(kinds) {
-          1
-        } else {
-          0
-        }
+        + if not result.is_side
+            and (old self).main_relies_on(item, assumption)
+            and not assumption.holds_for(kinds) {
+              1
+            } else {
+              0
+            }
   }
 
   claim every other: Item {
@@ -234,9 +262,9 @@ pub fn Policy.record_use(
     }
   }
 
-  // So does a preparation that goes stale.
+  // So does a main preparation that goes stale.
   claim every request: Request<Item, Kind> {
-    if (old self).is_wanted(request) and not @is_wanted(request) {
+    if request.slot is :main and (old self).is_wanted(request) and not @is_wanted(request) {
       every assumption: Assumption<Kind> {
         if not (request.version.assumptions.has(assumption) and assumption.holds_for(kinds)) {
           @rules_out(item, assumption, request.version.tier)
@@ -275,8 +303,30 @@ pub fn Policy.record_use(
     @lately(other) == @aged((old self).lately_with_use(other, item, kinds))
   }
 
+  // A use that runs a side version asks for no main one, and no main one has an assumption's last
+  // chance.
+  claim if result.request is some(request) and request.slot is :main {
+    not result.is_side and every assumption in request.version.assumptions {
+      count = @failures(item, assumption)
+      @settings.shape_limit == 0 or count == 0 or count < @settings.failure_limit - 1
+    }
+  }
+
+  // A side version is for the use's own shape, and assumes each input that isn't at its limit. None
+  // is asked for during a retreat.
+  claim if result.request is some(request) and request.slot is :side(shape) {
+    shape == kinds
+      and @settings.tiers.get(request.version.tier - 1)?.specializes() == true
+      and not request.version.assumptions.is_empty()
+      and (old self).lately_with_use(item, item, kinds) is none
+      and every assumption: Assumption<Kind> {
+        request.version.assumptions.has(assumption)
+          == (assumption.holds_for(kinds) and @failures(item, assumption) < @settings.failure_limit)
+      }
+  }
+
   // A version is only asked for if it's faster, and the work since the last request repays it.
-  claim if result.request is some(request) {
+  claim if result.request is some(request) and request.slot is :main {
     is_repaid(
       @settings,
       request.version,
@@ -286,10 +336,22 @@ pub fn Policy.record_use(
     )
   }
 
+  // A side version has to be faster than what its shape runs, and repaid by that shape's work.
+  claim if result.request is some(request) and request.slot is not :main {
+    is_repaid(
+      @settings,
+      request.version,
+      @fastest_for(item, kinds),
+      (old self).shape_credit(item, kinds) + work,
+      (old self).price(item, request.version.tier),
+    )
+  }
+
   // A tier that has been earned without any assumptions, and fits, is asked for, or a higher one
   // is.
   claim every tier: Int {
-    if not (old self).has_pending(item)
+    if not result.is_side
+        and not (old self).has_pending(item)
         and (old self).is_ready_for(item, tier)
         and is_earned(
           @settings,
@@ -298,18 +360,29 @@ pub fn Policy.record_use(
           (old self).credit(item) + work,
           (old self).price(item, tier),
         )
-        and @fits(item, (old self).expected_size(item, tier)) {
-      result.request is some(request) and request.version.tier >= tier
+        and @fits(item, :main, (old self).expected_size(item, tier)) {
+      result.request is some(request) and request.slot is :main and request.version.tier >= tier
     }
   }
 
-  // The work goes to this item alone. A request spends all of its credit, so no use pays twice.
+  // The work goes to this item alone, and not to its main version if it runs a side one. A request
+  // spends all of its credit, so no use pays twice.
   claim @uses == old @uses + 1
   claim every other: Item {
-    added = if other == item { work } else { 0 }
+    added = if other == item and not result.is_side { work } else { 0 }
     is_spent = other == item and result.request is not none
     @heat(other) == @faded((old self).heat(other) + added)
       and @credit(other) == if is_spent { 0 } else { @faded((old self).credit(other) + added) }
+  }
+
+  // No other shape gains by it. A shape can also lose its work, by a failure or by being forgotten.
+  claim every other: Item {
+    every shape: List<Kind> {
+      added = if other == item and shape == kinds { work } else { 0 }
+      is_spent = other == item and result.request is not none
+      @shape_credit(other, shape)
+        <= if is_spent { 0 } else { @faded((old self).shape_credit(other, shape) + added) }
+    }
   }
 
   // An estimate is only lost with an item that has gone cold, and never if the user gave it.
@@ -323,24 +396,21 @@ pub fn Policy.record_use(
   count_one(edit @uses)
   edit used = @profiles.get_or_insert_by(item, () => Profile.new(@settings))
   (size, side_count) = (used.size(), used.side_count())
-  used.review_retreat(@settings)
-  if @settings.shape_limit > 0 { used.count_shape(kinds, work, @settings.shape_limit) }
-  side_tier = used.side_to_run(kinds, @settings)?.tier
-  is_side = side_tier is not none
-  if is_side { used.record_side_use() }
-  dropped = if is_side { [] } else { used.record_use(kinds, work) }
-  tier = side_tier else used.tier()
+  Run { tier, is_side, dropped } = used.record_use(kinds, work, @settings)
   if not dropped.is_empty() {
+    prove used.size() <= size <= @total_size and used.side_count() <= side_count <= @side_count
     resize(edit @total_size, size, used.size())
     recount(edit @side_count, side_count, used.side_count())
     @ranking.trim(@profiles, @side_count, @settings)
   }
 
-  prove @credit(item) == (old self).credit(item) + work
+  prove @changes_only(old self, item)
+  prove @credit(item) == (old self).credit(item) + if is_side { 0 } else { work }
   prove every each: Int { @price(item, each) == (old self).price(item, each) }
   spec running = @installed(item)
   prove every each: Int {
-    if not (old self).has_pending(item)
+    if not is_side
+        and not (old self).has_pending(item)
         and (old self).is_ready_for(item, each)
         and is_earned(
           @settings,
@@ -359,12 +429,29 @@ pub fn Policy.record_use(
     @expected_size(item, each) == (old self).expected_size(item, each)
   }
 
-  var request = if is_side { none } else { @promote(item) }
-  if request is none and @settings.shape_limit > 0 { request = @promote_side(item, kinds) }
+  spec (fastest, credit) = (@fastest_for(item, kinds), @shape_credit(item, kinds))
+  spec most = (old self).shape_credit(item, kinds) + work
+  prove credit <= most
+  request = @ask(item, kinds, is_side)
+  prove if request is some(asked) and asked.slot is not :main {
+    is_repaid(@settings, asked.version, fastest, most, (old self).price(item, asked.version.tier))
+  } by {
+    if request is some(asked) {
+      more_work_repays(
+        @settings,
+        asked.version,
+        fastest,
+        credit,
+        most,
+        (old self).price(item, asked.version.tier),
+      )
+    }
+  }
 
   // Saying these before the cooling makes the proof much quicker.
+  prove @changes_only(old self, item)
   prove every other: Item {
-    added = if other == item { work } else { 0 }
+    added = if other == item and not is_side { work } else { 0 }
     is_spent = other == item and request is not none
     @heat(other) == (old self).heat(other) + added
       and @credit(other) == if is_spent { 0 } else { (old self).credit(other) + added }
@@ -381,12 +468,14 @@ pub fn Policy.record_use(
 // Ends a half-life. It halves the weight of all past work, lets retreats lapse, and forgets the
 // items that have nothing left to remember.
 fn Policy.cool(edit self) {
+  claim never panics except [savings_over]
   claim every item: Item {
     if @profiles.get(item) is some(now) {
       (old @profiles).get(item) is some(was) and now.is_cooled(was)
     } else if (old @profiles).get(item) is some(was) {
       was.credit <= was.heat <= 1
         and was.installed is none
+        and was.side_count() == 0
         and was.pending is none
         and was.failures.will_be_empty()
         and not was.has_given_estimate
@@ -410,6 +499,31 @@ fn Policy.cool(edit self) {
   @ranking = Ranking.of(@profiles, @settings)
 }
 
+// Asks for a main version, unless the use runs a side one, or else for a side version for its
+// shape.
+fn Policy.ask(edit self, item: read Item, kinds: [Kind], is_side: Bool) -> Request<Item, Kind>? {
+  proved require @profiles.has(item)
+  spec was = old @profiles[item]
+  claim never panics except [savings_over]
+  claim @changes_only(old self, item) and @only_asks(old self, item, result)
+  claim every tier: Int {
+    if not is_side
+        and was.is_due(tier, @settings)
+        and (old self).fits(item, :main, (old self).expected_size(item, tier)) {
+      result is some(request) and request.slot is :main and request.version.tier >= tier
+    }
+  }
+
+  claim @total_size == old @total_size
+  claim if result is some(request) {
+    (not is_side and (old self).has_earned_main(request))
+      or (old self).has_earned_side(request, kinds)
+  }
+
+  if not is_side and @promote(item) is some(request) { return request }
+  if @settings.shape_limit > 0 { @promote_side(item, kinds) } else { none }
+}
+
 // Asks for the highest tier that would repay its preparation and can expect to find room. That may
 // be the item's own tier, with more assumptions.
 fn Policy.promote(edit self, item: read Item) -> Request<Item, Kind>? {
@@ -417,52 +531,21 @@ fn Policy.promote(edit self, item: read Item) -> Request<Item, Kind>? {
   spec was = old @profiles[item]
   claim @changes_only(old self, item) and @total_size == old @total_size
   claim every tier: Int {
-    if was.is_due(tier, @settings) and (old self).fits(item, (old self).expected_size(item, tier)) {
+    if was.is_due(tier, @settings)
+        and (old self).fits(item, :main, (old self).expected_size(item, tier)) {
       result is some(request) and request.version.tier >= tier
     }
   }
 
-  claim identical(@profiles[item].installed, was.installed)
-    and identical(@profiles[item].failures, was.failures)
-    and @profiles[item].has_estimates_of(was)
-    and @profiles[item].heat == was.heat
-    and @profiles[item].credit == if result is none { was.credit } else { 0 }
-  claim if result is some(request) {
-    was.pending is none
-      and request.item == item
-      and request.slot is :main
-      and request.id == @uses
-      and @profiles[item].pending is some(pending)
-      and pending.id == @uses
-      and pending.slot is :main
-      and not pending.is_stale
-      and not pending.is_retired
-      and identical(pending.version, request.version)
-      and every assumption in request.version.assumptions {
-        was.inputs.bear_out(assumption)
-          and was.failures.count(assumption) < @settings.failure_limit
-          and not was.failures.rules_out(assumption, 1)
-      }
-  } else {
-    identical(@profiles[item].pending, was.pending)
-  }
-
-  claim if result is some(request) {
-    is_repaid(
-      @settings,
-      request.version,
-      was.installed?.version,
-      was.credit,
-      (old self).price(item, request.version.tier),
-    )
-  }
+  claim @only_asks(old self, item, result)
+  claim if result is some(request) { (old self).has_earned_main(request) }
 
   var highest = @settings.tiers.size
   while highest > 0 {
     invariant highest <= @settings.tiers.size
     invariant every tier: Int {
       if tier > highest and was.is_due(tier, @settings) {
-        not (old self).fits(item, (old self).expected_size(item, tier))
+        not (old self).fits(item, :main, (old self).expected_size(item, tier))
       }
     }
 
@@ -490,15 +573,26 @@ fn Policy.promote(edit self, item: read Item) -> Request<Item, Kind>? {
 
 // Does the same for a shape's side version.
 fn Policy.promote_side(edit self, item: read Item, shape: [Kind]) -> Request<Item, Kind>? {
-  proved require @profiles.has(item)
+  proved require @profiles.has(item) and @settings.shape_limit > 0
+  spec was = old @profiles[item]
+  claim @changes_only(old self, item) and @total_size == old @total_size
+  claim @only_asks(old self, item, result)
+  claim if result is some(request) { (old self).has_earned_side(request, shape) }
 
   var highest = @settings.tiers.size
   while highest > 0 {
+    invariant highest <= @settings.tiers.size
+    invariant @changes_only(old self, item) and @profiles[item].has_only_lost_bids_since(was)
+
     (tier, gain) = try profile_of(@profiles, item).best_side_offer(shape, highest, @settings)
+    prove gain > 0 and gain * was.shapes.credit(shape) >= (old self).price(item, tier)
     slot = Slot<Kind>.side(shape)
     if @expects_room(item, slot, tier, gain) {
       edit promoted = profile_of(edit @profiles, item)
       version = Version { tier, assumptions: promoted.failures.side_proposal(shape, @settings) }
+      prove gain
+        == saving(@settings, some(version)) - saving(@settings, (old self).fastest_for(item, shape))
+      prove version.holds_for(shape)
       promoted.begin(@uses, slot, version)
       return Request { item, slot, version, id: @uses }
     }
@@ -521,7 +615,7 @@ fn Policy.expects_room(
   proved require @profiles.has(item) and tier <= @settings.tiers.size
   spec was = old @profiles[item]
   claim @changes_only(old self, item) and @profiles[item].has_only_lost_bids_since(was)
-  claim result or not (old self).fits(item, (old self).expected_size(item, tier))
+  claim result or not (old self).fits(item, slot, (old self).expected_size(item, tier))
 
   bidder = profile_of(@profiles, item)
   estimate = bidder.estimate(tier)
@@ -576,7 +670,7 @@ pub fn Policy.finish(
   }
 
   // A version that fits is installed.
-  claim if (old self).is_wanted(request) and (old self).fits(request.item, size) {
+  claim if (old self).is_wanted(request) and (old self).fits(request.item, request.slot, size) {
     succeeds and result is :installed(evicted) and evicted.is_empty()
   }
 
@@ -587,11 +681,12 @@ pub fn Policy.finish(
     }
   }
 
-  // It only ends a retreat by installing a version at the tier that broke, or a higher one.
+  // It only ends a retreat by installing a main version at the tier that broke, or a higher one.
   claim every other: Item {
     every tier: Int {
       @keeps_retreat(old self, other, tier)
         or (other == request.item
+          and request.slot is :main
           and tier <= request.version.tier
           and succeeds
           and result is :installed(_))
@@ -611,19 +706,48 @@ pub fn Policy.finish(
   is_stale = @pending_for(request)?.is_stale else fail NotPending {}
   Request { item, slot, version, id } = request
   profile_of(edit @profiles, item).finish(version.tier, cost, size)
+  prove @adds_no_shape_work(old self) and @keeps_all_work(old self)
+  prove if (old self).is_retired(request) {
+    @keeps_all_estimates(old self)
+  } else {
+    @revises_estimate(old self, item, version.tier, cost, size)
+  }
+
   evicted = (if is_stale { none } else { @make_room(item, slot, version, size) }) else {
     profile_of(edit @profiles, item).release(slot)
     return if is_stale { :stale } else { :no_room }
   }
 
+  @put_in_place(item, slot, Installed { id, version, size })
+  :installed(evicted)
+}
+
+// Puts a version in place of whatever its slot has.
+fn Policy.put_in_place(edit self, item: read Item, slot: Slot<Kind>, installed: Installed<Kind>) {
+  proved require @profiles.get(item) is some(known)
+    and known.can_take(slot, installed.version, @settings)
+  proved require @fits(item, slot, installed.size)
+  spec was = old @profiles[item]
+  claim never panics except [savings_over]
+  claim @changes_only(old self, item)
+  claim @profiles[item].has_installed(was, slot, installed)
+  claim @total_size == old @total_size - was.size_in(slot) + installed.size
+
+  prove @side_count <= (1 << 56) * @profiles.size by {
+    sum_bounds(@profiles.values(), known => known.side_count(), 0, 1 << 56)
+  }
+
   edit prepared = profile_of(edit @profiles, item)
   side_count = prepared.side_count()
-  resize(edit @total_size, prepared.size_in(slot), size)
-  prepared.install(slot, Installed { id, version, size })
+  prove 0 <= @total_size - prepared.size_in(slot) + installed.size <= 1 << 56
+  resize(edit @total_size, prepared.size_in(slot), installed.size)
+  prove prepared.sides.total_size - prepared.size_in(slot) + installed.size <= 1 << 56
+    or slot is :main
+  prepared.install(slot, installed)
+  prove side_count <= @side_count <= 1 << 120
   recount(edit @side_count, side_count, prepared.side_count())
   @ranking.add(item, slot, prepared, @settings)
   @ranking.trim(@profiles, @side_count, @settings)
-  :installed(evicted)
 }
 
 // Evicts what it takes to fit a version, and names those that it evicted. There are none if the
@@ -636,8 +760,9 @@ fn Policy.make_room(
   size: Size,
 ) -> List<VersionKey<Item, Kind>>? {
   proved require @profiles.has(item) and version.tier <= @settings.tiers.size
+  claim never panics except [savings_over]
   claim if result is not none { @shortfall(item, slot, size) <= 0 }
-  claim if (old self).fits(item, size) { result is some(victims) and victims.is_empty() }
+  claim if (old self).fits(item, slot, size) { result is some(victims) and victims.is_empty() }
   claim if result is some(victims) {
     every victim in victims {
       @shortfall(item, slot, size) + (old self).installed_size(victim.item, victim.slot) > 0
@@ -665,15 +790,24 @@ fn Policy.make_room(
     invariant @total_size == old @total_size - size_of(victims[..at], was)
     invariant @evicts_only(old self, victims[..at])
 
-    edit evicted = profile_of(edit @profiles, victim.item)
-    side_count = evicted.side_count()
-    resize(edit @total_size, evicted.size_in(victim.slot), 0)
-    evicted.uninstall(victim.slot)
-    recount(edit @side_count, side_count, evicted.side_count())
+    @evict(victim)
   }
 
-  @ranking.trim(@profiles, @side_count, @settings)
   victims
+}
+
+fn Policy.evict(edit self, key: VersionKey<Item, Kind>) {
+  proved require @profiles.has(key.item)
+  claim never panics except [savings_over]
+  claim @evicts_only(old self, [key])
+  claim @total_size == old @total_size - (old self).installed_size(key.item, key.slot)
+
+  edit evicted = profile_of(edit @profiles, key.item)
+  side_count = evicted.side_count()
+  resize(edit @total_size, evicted.size_in(key.slot), 0)
+  evicted.uninstall(key.slot)
+  recount(edit @side_count, side_count, evicted.side_count())
+  @ranking.trim(@profiles, @side_count, @settings)
 }
 
 // Reports that a preparation failed or was canceled, and what had been spent on it.
@@ -711,7 +845,7 @@ pub fn Policy.record_break(
   item: read Item,
   assumption: Assumption<Kind>,
 ) -> List<Slot<Kind>> {
-  claim never panics except [count_one]
+  claim never panics except [count_one, savings_over]
   claim every slot: Slot<Kind> {
     result.has(slot)
       == ((old self).installed(item, slot) is some(version) and version.assumptions.has(assumption))
@@ -744,7 +878,7 @@ pub fn Policy.record_break(
   }
 
   claim every request: Request<Item, Kind> {
-    if (old self).is_wanted(request) and not @is_wanted(request) {
+    if request.slot is :main and (old self).is_wanted(request) and not @is_wanted(request) {
       every other: Assumption<Kind> {
         if other == assumption or not request.version.assumptions.has(other) {
           @rules_out(item, other, request.version.tier)
@@ -753,9 +887,19 @@ pub fn Policy.record_break(
     }
   }
 
+  // Only a main version's or main preparation's failure starts a retreat or doubles a wait.
+  claim if not (old self).main_relies_on(item, assumption)
+      and (old @profiles).get(item) is some(was) {
+    @profiles.get(item) is some(now) and now.failures.hold_back_as(was.failures)
+  }
+
+  // Any failure puts off the lapse of a retreat.
   claim every other: Item {
     is_failure = other == item and (old self).relies_on(item, assumption)
-    @lately(other) == if is_failure { some(Lately.failed) } else { (old self).lately(other) }
+    is_retreating =
+      (old self).main_relies_on(item, assumption) or (old self).lately(item) is not none
+    @lately(other)
+      == if is_failure and is_retreating { some(Lately.failed) } else { (old self).lately(other) }
   }
 
   edit known = @profiles.get(item) else return []
@@ -782,6 +926,7 @@ pub fn Policy.retire(edit self, item: read Item) -> ignorable List<Slot<Kind>> {
       == if request.item == item { @is_pending(request) } else { (old self).is_retired(request) }
   }
 
+  claim every shape: List<Kind> { @shape_credit(item, shape) == 0 }
   claim @heat(item) == 0 and @credit(item) == 0 and @has_first_guesses(item)
   claim @uses == old @uses and every other: Item {
     other == item or (@keeps_work(old self, other) and @keeps_estimates(old self, other))
@@ -830,6 +975,18 @@ pub fn Policy.installed_size(self, item: read Item, slot: Slot<Kind> = :main) ->
 
 // An item's side versions, in no particular order.
 pub fn Policy.side_versions(self, item: read Item) -> List<SideVersion<Kind>> {
+  claim never panics
+  claim every side in result {
+    @installed(item, :side(side.shape)) == side.version
+      and @installed_size(item, :side(side.shape)) == side.size
+  }
+
+  claim every shape: List<Kind> {
+    if @installed(item, :side(shape)) is not none {
+      any side in result { side.shape == shape }
+    }
+  }
+
   known = @profiles.get(item) else return []
   known.sides.shapes().filter_map(shape => {
     side = try known.sides.get(shape)
@@ -892,8 +1049,37 @@ internal spec fn Policy.relies_on(self, item: read Item, assumption: Assumption<
   @profiles.get(item) is some(known) and known.relies_on(assumption)
 }
 
+spec fn Policy.main_relies_on(self, item: read Item, assumption: Assumption<Kind>) -> Bool {
+  @profiles.get(item) is some(known) and known.main_relies_on(assumption)
+}
+
+// An item's side version for a shape.
+spec fn Policy.side(self, item: read Item, shape: [Kind]) -> Version<Kind>? {
+  (try @profiles.get(item)).sides.get(shape)?.version
+}
+
+// Whether a use would run its shape's side version.
+internal spec fn Policy.runs_side(self, item: read Item, kinds: [Kind]) -> Bool {
+  @profiles.get(item) is some(known) and known.runs_side(kinds, @settings)
+}
+
+// The fastest version that could run a use, if any.
+spec fn Policy.fastest_for(self, item: read Item, kinds: [Kind]) -> Version<Kind>? {
+  if @runs_side(item, kinds) { return @side(item, kinds) }
+  main = try @installed(item)
+  if main.holds_for(kinds) { main } else { none }
+}
+
+// Whether a use would make any assumption fail.
 internal spec fn Policy.is_broken_by(self, item: read Item, kinds: [Kind]) -> Bool {
-  @profiles.get(item) is some(known) and known.is_broken_by(kinds)
+  not @runs_side(item, kinds) and @profiles.get(item) is some(known) and known.is_broken_by(kinds)
+}
+
+// Whether it would make one of this version's fail.
+spec fn Policy.is_lost_to(self, item: read Item, version: Version<Kind>, kinds: [Kind]) -> Bool {
+  not @runs_side(item, kinds)
+    and @profiles.get(item) is some(known)
+    and known.shares_a_break(version, kinds)
 }
 
 spec fn Policy.keeps_failures(self, before: Policy<Item, Kind>) -> Bool {
@@ -948,7 +1134,7 @@ internal spec fn Policy.lately(self, item: read Item) -> Lately? {
 spec fn Policy.lately_with_use(self, item: read Item, used: read Item, kinds: [Kind]) -> Lately? {
   known = try @profiles.get(item)
   if item != used { return known.failures.lately() }
-  if known.is_broken_by(kinds) { return Lately.failed }
+  if @is_broken_by(item, kinds) { return Lately.failed }
   if known.has_nothing_to_gain(known.failures.retreat_tier(), @settings) { return none }
   known.failures.lately_with_a_use()
 }
@@ -968,11 +1154,24 @@ spec fn Policy.keeps_lately(self, before: Policy<Item, Kind>) -> Bool {
 // Whether the latest use ended a half-life.
 internal spec fn Policy.ended_half_life(self) -> Bool { @uses % @settings.half_life == 0 }
 
-// An item's recent work.
+// An item's recent work, but for the uses that ran a side version.
 spec fn Policy.heat(self, item: read Item) -> Int { @profiles.get(item)?.heat else 0 }
 
 // The part of that since its last request.
 spec fn Policy.credit(self, item: read Item) -> Int { @profiles.get(item)?.credit else 0 }
+
+// The work that one of its shapes has had since then.
+spec fn Policy.shape_credit(self, item: read Item, shape: [Kind]) -> Int {
+  @profiles.get(item)?.shapes.credit(shape) else 0
+}
+
+spec fn Policy.adds_no_shape_work(self, before: Policy<Item, Kind>) -> Bool {
+  every item: Item {
+    every shape: List<Kind> {
+      @shape_credit(item, shape) <= before.shape_credit(item, shape)
+    }
+  }
+}
 
 // What this much work counts for after the latest use, which may have ended a half-life.
 spec fn Policy.faded(self, work: Int) -> Int {
@@ -1047,9 +1246,7 @@ spec fn Policy.revises_estimate(
 }
 
 spec fn saving<Kind: Key + Copy + Owned>(settings: Settings, version: Version<Kind>?) -> Int {
-  some(present) = version else return 0
-  tier = settings.tiers.get(present.tier - 1) else return 0
-  tier.saving + tier.saving_per_assumption * present.assumptions.size
+  version?.exact_saving(settings) else 0
 }
 
 spec fn is_repaid<Kind: Key + Copy + Owned>(
@@ -1062,6 +1259,19 @@ spec fn is_repaid<Kind: Key + Copy + Owned>(
   opaque
   gain = saving(settings, next) - saving(settings, installed)
   gain > 0 and gain * work >= cost
+}
+
+proof fn more_work_repays<Kind: Key + Copy + Owned>(
+  settings: Settings,
+  next: Version<Kind>,
+  installed: Version<Kind>?,
+  work: Int,
+  more: Int,
+  cost: Int,
+) {
+  claim if is_repaid(settings, next, installed, work, cost) and more >= work {
+    is_repaid(settings, next, installed, more, cost)
+  }
 }
 
 // Whether this tier, at or above the installed one, would repay its cost even with no assumptions.
@@ -1100,9 +1310,9 @@ spec fn Policy.is_ready_for(self, item: read Item, tier: Int) -> Bool {
     or (@profiles.get(item)?.inputs.uses else 0) + 1 >= @settings.stable_uses
 }
 
-// Whether a version of this size could replace the item's own with nothing evicted.
-spec fn Policy.fits(self, item: read Item, size: Int) -> Bool {
-  @total_size - @installed_size(item) + size <= @settings.size_budget
+// Whether a version of this size could replace what a slot has, with nothing evicted.
+spec fn Policy.fits(self, item: read Item, slot: Slot<Kind>, size: Int) -> Bool {
+  @total_size - @installed_size(item, slot) + size <= @settings.size_budget
 }
 
 spec fn Policy.has_pending(self, item: read Item) -> Bool {
@@ -1201,6 +1411,77 @@ spec fn Policy.changes_only(self, before: Policy<Item, Kind>, item: read Item) -
   }
 }
 
+// Whether a request is for a main version that may be proposed, and that the item's work repays.
+spec fn Policy.has_earned_main(self, request: Request<Item, Kind>) -> Bool {
+  Request { item, slot, version, .. } = request
+  known = @profiles.get(item) else return false
+  slot is :main
+    and is_repaid(
+      @settings,
+      version,
+      known.installed?.version,
+      known.credit,
+      @price(item, version.tier),
+    )
+    and every assumption in version.assumptions {
+      known.inputs.bear_out(assumption)
+        and known.failures.count(assumption) < @settings.failure_limit
+        and not known.failures.rules_out(assumption, 1)
+        and not known.failures.is_kept_for_sides(assumption, @settings)
+    }
+}
+
+// The same, for a side version and its shape's work.
+spec fn Policy.has_earned_side(self, request: Request<Item, Kind>, shape: [Kind]) -> Bool {
+  Request { item, slot, version, .. } = request
+  known = @profiles.get(item) else return false
+  slot is :side(asked)
+    and asked == shape
+    and is_repaid(
+      @settings,
+      version,
+      @fastest_for(item, shape),
+      known.shapes.credit(shape),
+      @price(item, version.tier),
+    )
+    and known.failures.retreat_tier() == 0
+    and @settings.tiers.get(version.tier - 1)?.specializes() == true
+    and not version.assumptions.is_empty()
+    and every assumption: Assumption<Kind> {
+      version.assumptions.has(assumption)
+        == (assumption.holds_for(shape)
+          and known.failures.count(assumption) < @settings.failure_limit)
+    }
+}
+
+// Whether the item has made this request and spent its credit on it, if there is one, and has
+// otherwise only lost bids.
+spec fn Policy.only_asks(
+  self,
+  before: Policy<Item, Kind>,
+  item: read Item,
+  asked: Request<Item, Kind>?,
+) -> Bool {
+  was = before.profiles.get(item) else return false
+  now = @profiles.get(item) else return false
+  request = asked else return now.has_only_lost_bids_since(was)
+  was.pending is none
+    and request.item == item
+    and request.id == @uses
+    and identical(now.pending, some(Pending {
+      id: @uses,
+      slot: request.slot,
+      version: request.version,
+    }))
+    and identical(now.installed, was.installed)
+    and identical(now.sides, was.sides)
+    and identical(now.failures, was.failures)
+    and now.has_estimates_of(was)
+    and now.heat == was.heat
+    and now.credit == 0
+    and every shape: List<Kind> { now.shapes.credit(shape) == 0 }
+}
+
 spec fn Policy.evicts_only(
   self,
   before: Policy<Item, Kind>,
@@ -1214,6 +1495,7 @@ spec fn Policy.evicts_only(
         and identical(now.estimates, was.estimates)
         and (now.heat, now.credit) == (was.heat, was.credit)
         and now.has_given_estimate == was.has_given_estimate
+        and now.shapes.have_gained_nothing(was.shapes)
         and every slot: Slot<Kind> {
           if victims.has(VersionKey<Item, Kind> { item, slot }) {
             now.installed_in(slot) is none

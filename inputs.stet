@@ -88,7 +88,10 @@ pub fn Inputs.proposal(
     @bear_out(assumption) and failures.count(assumption) < settings.failure_limit
   }
 
-  claim every assumption in result { not failures.rules_out(assumption, 1) }
+  claim every assumption in result {
+    not failures.rules_out(assumption, 1) and not failures.is_kept_for_sides(assumption, settings)
+  }
+
   claim every assumption: Assumption<Kind> {
     result.has(assumption) == @supports(assumption, failures, settings)
   }

@@ -1,5 +1,5 @@
 // All that the policy knows about one item.
-import ./amount { Amount, add_to, savings_over }
+import ./amount { Amount, add_to, count_one, savings_over }
 import ./failures { Failures, Lately }
 import ./inputs { Inputs }
 import ./settings { Positive, Settings, tier_at }
@@ -25,6 +25,9 @@ pub data Estimate {
   // The item's heat when it was last refused room for a main version at this tier.
   refused_heat: Amount = 0,
 }
+
+// How one use is to run, and the versions that it cost the item.
+pub data Run<Kind: Key + Copy + Owned> { tier: Int, is_side: Bool, dropped: List<Slot<Kind>> }
 
 pub type Profile<Kind: Key + Copy + Owned> {
   // The item's recent work, but for the uses that ran a side version.
@@ -68,6 +71,9 @@ pub fn Profile.side_count(self) -> Size { @sides.count() }
 
 // The slots that have a version.
 pub fn Profile.slots(self) -> List<Slot<Kind>> {
+  claim every slot: Slot<Kind> { result.has(slot) == (@installed_in(slot) is not none) }
+  claim result.all_distinct(slot => slot) and result.size <= 1 + @side_count()
+
   var slots = @sides.shapes().map(shape => Slot<Kind>.side(shape))
   if @installed is not none { slots.push(:main) }
   slots
@@ -91,8 +97,10 @@ pub fn Profile.heat_in(self, slot: Slot<Kind>) -> Amount {
 }
 
 // The side version that a use would run: its shape's, unless the main one holds and is as fast.
-internal fn Profile.side_to_run(self, shape: [Kind], settings: Settings) -> read Version<Kind>? {
+fn Profile.side_to_run(self, shape: [Kind], settings: Settings) -> read Version<Kind>? {
   proved require @has_tiers_of(settings)
+  claim (result is not none) == @runs_side(shape, settings)
+  claim if result is some(side) { @sides.get(shape)?.version == side }
 
   side = (try @sides.get(shape)).version
   if @installed is some(main)
@@ -104,23 +112,115 @@ internal fn Profile.side_to_run(self, shape: [Kind], settings: Settings) -> read
   side
 }
 
-// Counts a use for its shape, whichever version runs it.
-pub fn Profile.count_shape(edit self, shape: [Kind], work: u32, shape_limit: Positive) {
-  if @shapes.count_use(shape, work, shape_limit) is some(displaced) { @release(:side(displaced)) }
-}
-
 // Forgets a slot's shape, unless it was used recently, or has a side version installed or pending.
 pub fn Profile.release(edit self, slot: Slot<Kind>) {
+  claim identical(self, Profile { ..old self, shapes: @shapes })
+  claim @shapes.have_gained_nothing(old @shapes)
+
   :side(shape) = slot else return
   is_pending = @pending is some(pending) and pending.slot == slot
   if not is_pending and @sides.get(shape) is none { @shapes.release(shape) }
 }
 
-// Takes in a use that runs a side version. It breaks nothing, and earns nothing for a main one.
-pub fn Profile.record_side_use(edit self) { @failures.note_use() }
+// Takes in one use.
+internal fn Profile.record_use(
+  edit self,
+  kinds: [Kind],
+  work: u32,
+  settings: Settings,
+) -> Run<Kind> {
+  proved require @is_sound(settings)
+  spec is_main = not (old self).runs_side(kinds, settings)
+  spec has_caught_up = (old self).has_nothing_to_gain((old @failures).retreat_tier(), settings)
+  claim never panics except [count_one, add_to]
+  claim @is_sound(settings)
+  claim result.is_side == not is_main
+  claim if is_main {
+    result.tier == @tier() and @inputs.latest_are(kinds) and @inputs.uses == old @inputs.uses + 1
+  } else {
+    @sides.get(kinds) is some(side)
+      and side.version.holds_for(kinds)
+      and result.tier == side.version.tier
+  }
 
-// Takes in any other use, and returns the versions that it cost the item.
-pub fn Profile.record_use(edit self, kinds: [Kind], work: u32) -> List<Slot<Kind>> {
+  claim @has_only_lost(old self, result.dropped)
+  claim result.dropped.has(:main)
+    == (is_main and old @installed is some(was) and not was.version.holds_for(kinds))
+  claim every slot: Slot<Kind> {
+    result.dropped.has(slot)
+      == (is_main
+        and (old self).installed_in(slot) is some(was)
+        and (old self).shares_a_break(was.version, kinds))
+  }
+
+  claim @awaits_same_as(old self)
+  claim if old @pending is some(was) and @pending is some(now) {
+    now.is_stale == (was.is_stale or (is_main and (old self).shares_a_break(was.version, kinds)))
+      and (was.slot is not :main
+        or now.is_stale == (was.is_stale or (is_main and not was.version.holds_for(kinds))))
+  }
+
+  claim every assumption: Assumption<Kind> {
+    has_failed =
+      is_main and (old self).main_relies_on(assumption) and not assumption.holds_for(kinds)
+    @failures.count(assumption)
+      == (old @failures).count(assumption) + if has_failed { 1 } else { 0 }
+  }
+
+  claim has_caught_up or @failures.is_as_strict_as(old @failures)
+  claim if result.dropped.has(:main) and old @installed is some(lost) {
+    @failures.only_allow_rest_of(lost.version, kinds)
+  }
+
+  claim if is_main
+      and (old self).wanted() is some(was)
+      and was.slot is :main
+      and not was.version.holds_for(kinds) {
+    @failures.only_allow_rest_of(was.version, kinds)
+  }
+
+  claim @failures.lately()
+    == if is_main and (old self).is_broken_by(kinds) {
+      some(Lately.failed)
+    } else if has_caught_up {
+      none
+    } else {
+      (old @failures).lately_with_a_use()
+    }
+
+  spec added = if is_main { work } else { 0 }
+  claim @heat == old @heat + added and @credit == old @credit + added
+  claim every shape: List<Kind> {
+    @shapes.credit(shape) <= (old @shapes).credit(shape) + if shape == kinds { work } else { 0 }
+  }
+
+  claim identical(@estimates, old @estimates) and @has_given_estimate == old @has_given_estimate
+
+  @review_retreat(settings)
+  if settings.shape_limit > 0 { @count_shape(kinds, work, settings.shape_limit) }
+
+  // A use that runs a side version breaks nothing, and earns nothing for a main one.
+  if @side_to_run(kinds, settings)?.tier is some(tier) {
+    @failures.note_use()
+    return Run { tier, is_side: true, dropped: [] }
+  }
+
+  dropped = @record_main_use(kinds, work)
+  Run { tier: @tier(), is_side: false, dropped }
+}
+
+// Counts a use for its shape, whichever version runs it.
+fn Profile.count_shape(edit self, shape: [Kind], work: u32, shape_limit: Positive) {
+  claim identical(self, Profile { ..old self, shapes: @shapes })
+  claim every other: List<Kind> {
+    @shapes.credit(other) <= (old @shapes).credit(other) + if other == shape { work } else { 0 }
+  }
+
+  if @shapes.count_use(shape, work, shape_limit) is some(displaced) { @release(:side(displaced)) }
+}
+
+// Takes in a use that doesn't run a side version, and returns the versions that it cost the item.
+fn Profile.record_main_use(edit self, kinds: [Kind], work: u32) -> List<Slot<Kind>> {
   claim @inputs.latest_are(kinds) and @inputs.uses == old @inputs.uses + 1
   claim @failures.retreat_tier() <= max(
     (old @failures).retreat_tier(),
@@ -129,38 +229,39 @@ pub fn Profile.record_use(edit self, kinds: [Kind], work: u32) -> List<Slot<Kind
   claim result.has(:main)
     == (old @installed is some(installed) and not installed.version.holds_for(kinds))
   claim identical(@installed, if result.has(:main) { none } else { old @installed })
-  claim if old @pending is some(was) {
-    @pending is some(now)
-      and now.id == was.id
-      and identical(now.slot, was.slot)
-      and now.is_retired == was.is_retired
-      and identical(now.version, was.version)
-      and now.is_stale == (was.is_stale or not was.version.holds_for(kinds))
-  } else {
-    @pending is none
+  claim @has_only_lost(old self, result)
+  claim every slot: Slot<Kind> {
+    result.has(slot)
+      == ((old self).installed_in(slot) is some(was)
+        and (old self).shares_a_break(was.version, kinds))
   }
+
+  claim @awaits_same_as(old self)
+  claim if old @pending is some(was) and @pending is some(now) {
+    now.is_stale == (was.is_stale or (old self).shares_a_break(was.version, kinds))
+  }
+
+  claim @shapes.have_gained_nothing(old @shapes)
 
   claim every assumption: Assumption<Kind> {
     @failures.count(assumption)
       == (old @failures).count(assumption)
-        + if (old self).relies_on(assumption) and not assumption.holds_for(kinds) { 1 } else { 0 }
+        + if (old self).main_relies_on(assumption) and not assumption.holds_for(kinds) {
+          1
+        } else {
+          0
+        }
   }
 
   claim @failures.is_as_strict_as(old @failures)
   claim if result.has(:main) and old @installed is some(lost) {
-    every assumption: Assumption<Kind> {
-      if not (lost.version.assumptions.has(assumption) and assumption.holds_for(kinds)) {
-        @failures.rules_out(assumption, lost.version.tier)
-      }
-    }
+    @failures.only_allow_rest_of(lost.version, kinds)
   }
 
-  claim if old @pending is some(was) and not was.is_stale and not was.version.holds_for(kinds) {
-    every assumption: Assumption<Kind> {
-      if not (was.version.assumptions.has(assumption) and assumption.holds_for(kinds)) {
-        @failures.rules_out(assumption, was.version.tier)
-      }
-    }
+  claim if (old self).wanted() is some(was)
+      and was.slot is :main
+      and not was.version.holds_for(kinds) {
+    @failures.only_allow_rest_of(was.version, kinds)
   }
 
   claim @failures.lately()
@@ -182,11 +283,15 @@ pub fn Profile.record_use(edit self, kinds: [Kind], work: u32) -> List<Slot<Kind
   @inputs.observe(kinds)
   @failures.note_use()
 
+  prove every settings: Settings {
+    if (old self).is_well_founded(settings) { @upgrade_only_adds() and @assumes_one_kind_each() }
+  }
+
   // What's relied on and still holds would still be proposed.
   prove every settings: Settings {
     every assumption: Assumption<Kind> {
       if (old self).is_well_founded(settings)
-          and @relies_on(assumption)
+          and @main_relies_on(assumption)
           and assumption.holds_for(kinds) {
         @inputs.supports(assumption, @failures, settings)
       }
@@ -195,6 +300,10 @@ pub fn Profile.record_use(edit self, kinds: [Kind], work: u32) -> List<Slot<Kind
 
   var failed = Set<Assumption<Kind>>()
   is_demoted = @break_main(edit failed, assumption => not assumption.holds_for(kinds))
+  prove every settings: Settings {
+    if (old self).is_well_founded(settings) { @is_well_founded(settings) }
+  }
+
   if failed.is_empty() { return [] }
   var dropped = @break_sides(failed)
   if is_demoted { dropped.push(:main) }
@@ -203,6 +312,22 @@ pub fn Profile.record_use(edit self, kinds: [Kind], work: u32) -> List<Slot<Kind
 
 // Returns the versions that it cost the item.
 pub fn Profile.record_break(edit self, broken: Assumption<Kind>) -> List<Slot<Kind>> {
+  claim @has_only_lost(old self, result)
+  claim every slot: Slot<Kind> {
+    result.has(slot)
+      == ((old self).installed_in(slot) is some(was) and was.version.assumptions.has(broken))
+  }
+
+  claim @awaits_same_as(old self)
+  claim if old @pending is some(was) and @pending is some(now) {
+    now.is_stale == (was.is_stale or was.version.assumptions.has(broken))
+  }
+
+  claim @shapes.have_gained_nothing(old @shapes)
+  claim @failures.retreat_tier() <= max(
+    (old @failures).retreat_tier(),
+    max((old self).tier(), old @pending?.version.tier else 0),
+  )
   claim every assumption: Assumption<Kind> {
     @failures.count(assumption)
       == (old @failures).count(assumption)
@@ -218,7 +343,9 @@ pub fn Profile.record_break(edit self, broken: Assumption<Kind>) -> List<Slot<Ki
     }
   }
 
-  claim if old @pending is some(was) and not was.is_stale and was.version.assumptions.has(broken) {
+  claim if (old self).wanted() is some(was)
+      and was.slot is :main
+      and was.version.assumptions.has(broken) {
     every assumption: Assumption<Kind> {
       if assumption == broken or not was.version.assumptions.has(assumption) {
         @failures.rules_out(assumption, was.version.tier)
@@ -226,8 +353,15 @@ pub fn Profile.record_break(edit self, broken: Assumption<Kind>) -> List<Slot<Ki
     }
   }
 
+  spec is_retreating = (old self).main_relies_on(broken) or (old @failures).lately() is not none
   claim @failures.lately()
-    == if (old self).relies_on(broken) { some(Lately.failed) } else { (old @failures).lately() }
+    == if is_retreating and (old self).relies_on(broken) {
+      some(Lately.failed)
+    } else {
+      (old @failures).lately()
+    }
+
+  claim if not (old self).main_relies_on(broken) { @failures.hold_back_as(old @failures) }
 
   claim every settings: Settings {
     if (old self).is_well_founded(settings) { @is_well_founded(settings) }
@@ -256,6 +390,57 @@ fn Profile.break_main(
   edit broken: Set<Assumption<Kind>>,
   is_broken: pure fn(Assumption<Kind>) -> Bool,
 ) -> Bool {
+  proved require broken.is_empty()
+  spec spoils = (old self).wanted() is some(was)
+    and was.slot is :main
+    and any assumption in was.version.assumptions { is_broken(assumption) }
+  claim identical(self, Profile {
+    ..old self,
+    installed: @installed,
+    pending: @pending,
+    failures: @failures,
+  })
+
+  claim every assumption: Assumption<Kind> {
+    broken.has(assumption) == ((old self).main_relies_on(assumption) and is_broken(assumption))
+  }
+
+  claim result
+    == (old @installed is some(lost)
+      and any assumption in lost.version.assumptions { is_broken(assumption) })
+  claim identical(@installed, if result { none } else { old @installed })
+  claim @awaits_same_as(old self)
+  claim if old @pending is some(was) and @pending is some(now) {
+    now.is_stale == (was.is_stale or spoils)
+  }
+
+  claim broken.is_empty() == not (result or spoils)
+  claim if result or spoils {
+    @failures.lately() is some(:failed)
+  } else {
+    identical(@failures, old @failures)
+  }
+
+  claim @failures.retreat_tier() <= max(
+    (old @failures).retreat_tier(),
+    max((old self).tier(), old @pending?.version.tier else 0),
+  )
+
+  // A failure doubles the wait for its input, which nothing that's left assumes anything about.
+  claim every settings: Settings {
+    rest_are_supported = every assumption: Assumption<Kind> {
+      if (old self).main_relies_on(assumption) and not is_broken(assumption) {
+        @inputs.supports(assumption, old @failures, settings)
+      }
+    }
+
+    if rest_are_supported
+        and (old self).upgrade_only_adds()
+        and (old self).assumes_one_kind_each() {
+      @is_well_founded(settings)
+    }
+  }
+
   // An assumption fails once, even if both versions have it.
   is_demoted =
     @installed is some(installed) and installed.version.add_broken(edit broken, is_broken)
@@ -278,6 +463,23 @@ fn Profile.break_main(
 // Gives up on each side version or preparation that has an assumption which has just failed.
 // Returns those that were installed.
 fn Profile.break_sides(edit self, failed: Set<Assumption<Kind>>) -> List<Slot<Kind>> {
+  claim identical(self, Profile { ..old self, pending: @pending, sides: @sides, shapes: @shapes })
+  claim @has_only_lost(old self, result) and not result.has(:main)
+  claim every shape: List<Kind> {
+    result.has(:side(shape))
+      == ((old @sides).get(shape) is some(was) and was.version.has_any(failed))
+  }
+
+  claim @awaits_same_as(old self)
+  claim if old @pending is some(was) and @pending is some(now) {
+    now.is_stale == (was.is_stale or (was.slot is not :main and was.version.has_any(failed)))
+  }
+
+  claim @shapes.have_gained_nothing(old @shapes)
+  claim every settings: Settings {
+    if (old self).is_well_founded(settings) { @is_well_founded(settings) }
+  }
+
   if edit @pending is some(pending)
       and pending.slot is :side(shape)
       and not pending.is_stale
@@ -288,6 +490,8 @@ fn Profile.break_sides(edit self, failed: Set<Assumption<Kind>>) -> List<Slot<Ki
 
   dropped = @sides.remove_broken(failed)
   for slot in dropped {
+    invariant @shapes.have_gained_nothing(old @shapes)
+
     if slot is :side(shape) { @shapes.restart(shape) }
     @release(slot)
   }
@@ -297,7 +501,7 @@ fn Profile.break_sides(edit self, failed: Set<Assumption<Kind>>) -> List<Slot<Ki
 
 // Ends a retreat if what the item runs, even its plain form, is as fast as any version that it
 // could be offered up to the tier that broke. It would otherwise wait for one that never comes.
-internal fn Profile.review_retreat(edit self, settings: Settings) {
+fn Profile.review_retreat(edit self, settings: Settings) {
   proved require @has_tiers_of(settings)
   claim identical(self, Profile { ..old self, failures: @failures })
   claim @has_tiers_of(settings)
@@ -361,6 +565,9 @@ internal fn Profile.set_estimate(edit self, tier: Positive, cost: Size, size: Si
 
 fn Profile.revise_estimate(edit self, tier: Positive, cost: Size, size: Size) {
   proved require tier <= @estimates.size
+  claim identical(self, Profile { ..old self, estimates: @estimates, shapes: @shapes })
+  claim @estimates == (old @estimates).with_item_at(tier - 1, Estimate { cost, size })
+  claim @shapes.have_gained_nothing(old @shapes)
 
   @estimate(tier) = Estimate { cost, size }
   @shapes.forget_lost_bids(tier)
@@ -376,6 +583,7 @@ fn Profile.saving(self, settings: Settings) -> Amount {
 // The same, for whatever a use of this shape would run.
 fn Profile.saving_for(self, shape: [Kind], settings: Settings) -> Amount {
   proved require @has_tiers_of(settings)
+  claim result == @exact_saving_for(shape, settings)
 
   if @side_to_run(shape, settings) is some(side) { return side.saving(settings) }
   if @installed is some(main) and main.version.can_run(shape) { @saving(settings) } else { 0 }
@@ -466,6 +674,20 @@ internal fn Profile.best_side_offer(
   settings: Settings,
 ) -> (Positive, Amount)? {
   proved require @has_tiers_of(settings) and highest <= settings.tiers.size
+  claim if result is some((tier, gain)) {
+    count = @failures.count_below_limit(shape, shape.size, settings)
+    @pending is none
+      and @failures.retreat_tier() == 0
+      and tier <= highest
+      and settings.tiers[tier - 1].specializes()
+      and count > 0
+      and gain
+        == settings.tiers[tier - 1].saving
+          + settings.tiers[tier - 1].saving_per_assumption * count
+          - @exact_saving_for(shape, settings)
+      and gain > 0
+      and gain * @shapes.credit(shape) >= @estimates[tier - 1].cost
+  }
 
   if @pending is not none or @failures.retreat_tier() > 0 { return none }
   tally = try @shapes.tally(shape)
@@ -507,6 +729,15 @@ internal fn Profile.postpone_bid(edit self, slot: Slot<Kind>, tier: Positive) {
 }
 
 pub fn Profile.begin(edit self, id: Int, take slot: Slot<Kind>, take version: Version<Kind>) {
+  claim identical(self, Profile {
+    ..old self,
+    pending: some(Pending { id, slot: old slot, version: old version }),
+    credit: 0,
+    shapes: @shapes,
+  })
+
+  claim every shape: List<Kind> { @shapes.credit(shape) == 0 }
+
   @pending = Pending { id, slot, version }
   @credit = 0
   @shapes.spend_credit()
@@ -525,7 +756,13 @@ internal fn Profile.abandon(edit self, tier: Positive, wasted: Size) {
   if @pending.take()?.is_retired == false { add_to(edit @estimate(tier).cost, wasted) }
 }
 
-pub fn Profile.install(edit self, slot: Slot<Kind>, take installed: Installed<Kind>) {
+internal fn Profile.install(edit self, slot: Slot<Kind>, take installed: Installed<Kind>) {
+  proved require @size() - @size_in(slot) + installed.size <= 1 << 56
+  claim never panics
+  claim @size() == (old self).size() - (old self).size_in(slot) + old installed.size
+  claim @has_installed(old self, slot, old installed)
+  claim (old self).side_count() <= @side_count() <= (old self).side_count() + 1
+
   match slot {
     :main => {
       @failures.recover_at(installed.version.tier)
@@ -536,12 +773,25 @@ pub fn Profile.install(edit self, slot: Slot<Kind>, take installed: Installed<Ki
 }
 
 pub fn Profile.uninstall(edit self, slot: Slot<Kind>) {
+  claim never panics
+  claim @size() == (old self).size() - (old self).size_in(slot)
+  claim @side_count() <= (old self).side_count()
+  claim @shapes.have_gained_nothing(old @shapes)
+
   match slot {
     :main => @installed = none
     :side(shape) => @sides.remove(shape)
   }
 
   @release(slot)
+}
+
+// Whether all that the policy claims of each item holds for this one.
+pub spec fn Profile.is_sound(self, settings: Settings) -> Bool {
+  @has_tiers_of(settings)
+    and @has_valid_sides(settings)
+    and @keeps_limit(settings.failure_limit)
+    and @is_well_founded(settings)
 }
 
 // Whether the item's versions, retreat and estimates are for the tiers that these settings have.
@@ -556,13 +806,31 @@ pub spec fn Profile.has_tiers_of(self, settings: Settings) -> Bool {
 }
 
 spec fn Profile.exact_saving(self, slot: Slot<Kind>, settings: Settings) -> Int {
-  version = @installed_in(slot)?.version else return 0
-  tier = settings.tiers.get(version.tier - 1) else return 0
-  tier.saving + tier.saving_per_assumption * version.assumptions.size
+  @installed_in(slot)?.version.exact_saving(settings) else 0
 }
 
 pub spec fn Profile.exact_worth(self, slot: Slot<Kind>, settings: Settings) -> Int {
   @exact_saving(slot, settings) * @heat_in(slot)
+}
+
+// Whether a use would run its shape's side version.
+pub spec fn Profile.runs_side(self, shape: [Kind], settings: Settings) -> Bool {
+  side = @sides.get(shape) else return false
+  main = @installed else return true
+  not main.version.holds_for(shape)
+    or main.version.exact_saving(settings) < side.version.exact_saving(settings)
+}
+
+// What the fastest version that could run a use of this shape saves, for each unit of work.
+pub spec fn Profile.exact_saving_for(self, shape: [Kind], settings: Settings) -> Int {
+  main = if @installed is some(installed) and installed.version.holds_for(shape) {
+    @exact_saving(:main, settings)
+  } else {
+    0
+  }
+
+  side = @sides.get(shape)?.version else return main
+  max(main, side.exact_saving(settings))
 }
 
 // What `next_version` would save over the installed one, for each unit of work.
@@ -598,11 +866,13 @@ pub spec fn Profile.is_cooled(self, before: Profile<Kind>) -> Bool {
     and @failures.are_aged(before.failures)
     and @heat == before.heat / 2
     and @credit == before.credit / 2
+    and every shape: List<Kind> { @shapes.credit(shape) == before.shapes.credit(shape) / 2 }
 }
 
 // Whether a change left alone the item's versions and estimates.
 pub spec fn Profile.agrees_with(self, before: Profile<Kind>) -> Bool {
   identical(@installed, before.installed)
+    and identical(@sides, before.sides)
     and identical(@pending, before.pending)
     and @has_estimates_of(before)
 }
@@ -614,6 +884,7 @@ pub spec fn Profile.has_only_lost_bids_since(self, before: Profile<Kind>) -> Boo
     and identical(@inputs, before.inputs)
     and @heat == before.heat
     and @credit == before.credit
+    and @shapes.have_credit_of(before.shapes)
 }
 
 pub spec fn Profile.has_estimates_of(self, before: Profile<Kind>) -> Bool {
@@ -624,18 +895,125 @@ pub spec fn Profile.has_estimates_of(self, before: Profile<Kind>) -> Bool {
     }
 }
 
-// Whether the installed version has an assumption, or a preparation that's still wanted does.
-pub spec fn Profile.relies_on(self, assumption: Assumption<Kind>) -> Bool {
+// A preparation that's pending, and hasn't gone stale.
+spec fn Profile.wanted(self) -> Pending<Kind>? {
+  pending = try @pending
+  if pending.is_stale { none } else { pending }
+}
+
+// Whether the main version has an assumption, or a main preparation that's still wanted does.
+pub spec fn Profile.main_relies_on(self, assumption: Assumption<Kind>) -> Bool {
   (@installed is some(installed) and installed.version.assumptions.has(assumption))
-    or (@pending is some(pending)
-      and not pending.is_stale
+    or (@wanted() is some(pending)
+      and pending.slot is :main
       and pending.version.assumptions.has(assumption))
 }
 
-// Whether a use with these kinds would break an assumption that's relied on.
+// The same, for versions and preparations of either sort.
+pub spec fn Profile.relies_on(self, assumption: Assumption<Kind>) -> Bool {
+  (@installed is some(installed) and installed.version.assumptions.has(assumption))
+    or (@wanted() is some(pending) and pending.version.assumptions.has(assumption))
+    or @sides.rely_on(assumption)
+}
+
+// Whether a use with these kinds would break the main version or a main preparation.
 pub spec fn Profile.is_broken_by(self, kinds: [Kind]) -> Bool {
   (@installed is some(installed) and not installed.version.holds_for(kinds))
-    or (@pending is some(pending) and not pending.is_stale and not pending.version.holds_for(kinds))
+    or (@wanted() is some(pending)
+      and pending.slot is :main
+      and not pending.version.holds_for(kinds))
+}
+
+// Whether this version has an assumption that such a use would break in one of those.
+pub spec fn Profile.shares_a_break(self, version: Version<Kind>, kinds: [Kind]) -> Bool {
+  any assumption in version.assumptions {
+    @main_relies_on(assumption) and not assumption.holds_for(kinds)
+  }
+}
+
+// Whether these versions are gone, each named once, and the rest are as they were.
+pub spec fn Profile.has_only_lost(self, before: Profile<Kind>, dropped: [Slot<Kind>]) -> Bool {
+  dropped.all_distinct(slot => slot)
+    and @size() <= before.size()
+    and @side_count() <= before.side_count()
+    and (not dropped.is_empty()
+      or (@size() == before.size() and @side_count() == before.side_count()))
+    and identical(@installed, if dropped.has(:main) { none } else { before.installed })
+    and every shape: List<Kind> {
+      if dropped.has(:side(shape)) {
+        @sides.get(shape) is none
+      } else {
+        identical(@sides.get(shape), before.sides.get(shape))
+      }
+    }
+}
+
+// Whether the same preparation is pending, if any, though it may have gone stale.
+spec fn Profile.awaits_same_as(self, before: Profile<Kind>) -> Bool {
+  if before.pending is some(was) {
+    @pending is some(now) and identical(now, Pending { ..was, is_stale: now.is_stale })
+  } else {
+    @pending is none
+  }
+}
+
+// Whether each side version and preparation holds for its shape, and the settings allow for one.
+pub spec fn Profile.has_valid_sides(self, settings: Settings) -> Bool {
+  (every shape: List<Kind> {
+    if @sides.get(shape) is some(side) {
+      settings.shape_limit > 0 and side.version.holds_for(shape)
+    }
+  })
+    and if @pending is some(pending) and pending.slot is :side(shape) {
+      settings.shape_limit > 0 and pending.version.holds_for(shape)
+    } else {
+      true
+    }
+}
+
+// Whether a version that has just been prepared is fit to install.
+pub spec fn Profile.can_take(
+  self,
+  slot: Slot<Kind>,
+  version: Version<Kind>,
+  settings: Settings,
+) -> Bool {
+  @pending is none
+    and version.tier <= settings.tiers.size
+    and (every assumption in version.assumptions {
+      @failures.count(assumption) < settings.failure_limit
+    })
+    and match slot {
+      :main => every assumption in version.assumptions {
+        @inputs.supports(assumption, @failures, settings)
+      }
+      :side(shape) => settings.shape_limit > 0 and version.holds_for(shape)
+    }
+}
+
+// Whether this version has been put in a slot, and nothing else has changed but that a main one may
+// have ended a retreat.
+pub spec fn Profile.has_installed(
+  self,
+  before: Profile<Kind>,
+  slot: Slot<Kind>,
+  installed: Installed<Kind>,
+) -> Bool {
+  match slot {
+    :main => identical(self, Profile {
+      ..before,
+      installed: some(installed),
+      failures: before.failures.recovered_at(installed.version.tier),
+    })
+    :side(shape) => identical(self, Profile { ..before, sides: @sides })
+      and every other: List<Kind> {
+        if other == shape {
+          @sides.get(other) is some(now) and identical(now, installed)
+        } else {
+          identical(@sides.get(other), before.sides.get(other))
+        }
+      }
+  }
 }
 
 // Whether no assumption has failed more than `limit` times, and none that's relied on as often.
@@ -645,16 +1023,25 @@ pub spec fn Profile.keeps_limit(self, limit: Int) -> Bool {
   }
 }
 
-// Whether all that's relied on would still be proposed, so that an upgrade which has any
+// Whether all that main versions rely on would still be proposed, so that an upgrade which has any
 // assumptions has all of the installed version's.
 pub spec fn Profile.is_well_founded(self, settings: Settings) -> Bool {
   @upgrade_only_adds() and every assumption: Assumption<Kind> {
-    if @relies_on(assumption) { @inputs.supports(assumption, @failures, settings) }
+    if @main_relies_on(assumption) { @inputs.supports(assumption, @failures, settings) }
+  }
+}
+
+// Whether the main version and a main preparation assume at most one kind for each input.
+spec fn Profile.assumes_one_kind_each(self) -> Bool {
+  every a: Assumption<Kind> {
+    every b: Assumption<Kind> {
+      if @main_relies_on(a) and @main_relies_on(b) and a.input == b.input { a == b }
+    }
   }
 }
 
 spec fn Profile.upgrade_only_adds(self) -> Bool {
-  if @installed is some(installed) and @pending is some(pending) and not pending.is_stale {
+  if @installed is some(installed) and @wanted() is some(pending) and pending.slot is :main {
     pending.version.assumptions.is_empty() or every assumption in installed.version.assumptions {
       pending.version.assumptions.has(assumption)
     }

@@ -51,7 +51,8 @@ pub fn propose_later(
     and request.version.assumptions.has(assumption)
 }
 
-// A preparation isn't installed after a use broke it, whatever has happened since.
+// A main preparation isn't installed after a use broke it, whatever has happened since. A use that
+// runs a side version breaks nothing.
 pub fn finish_later(
   edit policy: Policy<Text, Int>,
   request: Request<Text, Int>,
@@ -61,7 +62,10 @@ pub fn finish_later(
   cost: Size,
   size: Size,
 ) -> Outcome<Text, Int> {
-  spec is_broken = (old policy).is_pending(request) and not request.version.holds_for(kinds)
+  spec is_broken = (old policy).is_pending(request)
+    and request.slot is :main
+    and not (old policy).runs_side(request.item, kinds)
+    and not request.version.holds_for(kinds)
   claim if succeeds and is_broken { result is :stale }
 
   _ = policy.record_use(request.item, kinds, work)
@@ -72,6 +76,35 @@ pub fn finish_later(
   }
 
   policy.finish(request, cost, size)
+}
+
+// No preparation of either sort is installed after a call has counted a failure of one of its
+// assumptions, whatever has happened since.
+pub fn finish_after_failure(
+  edit policy: Policy<Text, Int>,
+  request: Request<Text, Int>,
+  assumption: Assumption<Int>,
+  failing_call: Call,
+  calls: [Call],
+  cost: Size,
+  size: Size,
+) -> ProofOnly<Bool> {
+  claim if succeeds { result }
+
+  spec was_pending = policy.is_pending(request)
+  spec count = policy.failures(request.item, assumption)
+  make_call(edit policy, failing_call)
+  spec is_broken = was_pending
+    and request.version.assumptions.has(assumption)
+    and policy.failures(request.item, assumption) > count
+  for call in calls {
+    invariant if is_broken { policy.is_over(request) }
+
+    make_call(edit policy, call)
+  }
+
+  outcome = policy.finish(request, cost, size)
+  proof_only(not is_broken or outcome is :stale)
 }
 
 // A user who notes whether one item has been used in the current half-life, and has failed in it.
@@ -128,7 +161,7 @@ pub fn Diary.make_call(edit self, call: Call) -> ProofOnly<Bool> {
   proof_only(has_ended and was_used and not has_failed)
 }
 
-// After a use breaks a version, whether that was installed or still being prepared, the item is
+// After a use breaks a main version, whether that was installed or being prepared, the item is
 // only offered its unbroken assumptions, whatever has happened since, until it reaches that tier,
 // runs something as fast as any version that it could be offered on the way there, or has been used
 // in a half-life that ended without a failure of it.
@@ -146,7 +179,9 @@ pub fn ask_after_break(
   spec lost = request.version
   spec var must_retreat = request.item == item
     and not lost.holds_for(breaking_kinds)
-    and (diary.policy.is_wanted(request) or diary.policy.installed(item) == lost)
+    and not diary.policy.runs_side(item, breaking_kinds)
+    and ((diary.policy.is_wanted(request) and request.slot is :main)
+      or diary.policy.installed(item) == lost)
 
   _ = diary.make_call(:record_use(request.item, breaking_kinds, work))
   for call in calls {
@@ -163,11 +198,15 @@ pub fn ask_after_break(
   }
 
   spec must_retreat = must_retreat and not diary.policy.has_nothing_to_gain(item, lost.tier)
+  prove if must_retreat {
+    any assumption in lost.assumptions { diary.policy.rules_out(item, assumption, lost.tier) }
+  }
+
   var policy = copy diary.policy
   advice = policy.record_use(request.item, kinds, work)
   proof_only(
     if must_retreat and advice.request is some(next) {
-      every assumption in next.version.assumptions {
+      next.slot is :main and every assumption in next.version.assumptions {
         lost.assumptions.has(assumption) and assumption.holds_for(breaking_kinds)
       }
     } else {
@@ -191,10 +230,13 @@ pub proof fn still_has_a_gain(policy: Policy<Text, Int>, item: Text, tier: Posit
   }
 }
 
-// An upgrade that can break has all of the installed version's assumptions. So if it breaks alone,
-// what's left running is more general, and it can't outlast a break of the installed version.
+// A main upgrade that can break has all of the installed version's assumptions. So if it breaks
+// alone, what's left running is more general, and it can't outlast a break of the installed
+// version.
 pub proof fn upgrade_is_less_general(policy: Policy<Text, Int>, upgrade: Request<Text, Int>) {
-  require policy.is_wanted(upgrade), not upgrade.version.assumptions.is_empty()
+  require policy.is_wanted(upgrade),
+    upgrade.slot is :main,
+    not upgrade.version.assumptions.is_empty()
 
   claim if policy.installed(upgrade.item) is some(version) {
     every assumption in version.assumptions { upgrade.version.assumptions.has(assumption) }
@@ -213,11 +255,23 @@ pub proof fn one_is_pending(
 }
 
 // No assumption fails more often than its limit, and one at its limit isn't in use.
-pub proof fn limit_is_kept(policy: Policy<Text, Int>, item: Text, assumption: Assumption<Int>) {
+pub proof fn limit_is_kept(
+  policy: Policy<Text, Int>,
+  item: Text,
+  slot: Slot<Int>,
+  assumption: Assumption<Int>,
+) {
   claim policy.failures(item, assumption) <= policy.settings.failure_limit
-  claim if policy.installed(item) is some(version) and version.assumptions.has(assumption) {
+  claim if policy.installed(item, slot) is some(version) and version.assumptions.has(assumption) {
     policy.failures(item, assumption) < policy.settings.failure_limit
   }
+}
+
+// With a shape limit of 0, no side version is ever installed or pending.
+pub proof fn no_sides_by_default(policy: Policy<Text, Int>, request: Request<Text, Int>) {
+  require policy.settings.shape_limit == 0, request.slot is :side(_)
+
+  claim policy.installed(request.item, request.slot) is none and not policy.is_pending(request)
 }
 
 data Held { version: Version<Int>, size: Size }

@@ -204,6 +204,8 @@ fn Ranking.pop(
     current = rank_of(stored.key.item, stored.key.slot, known, settings) else continue
     if current.id != stored.id { continue }
     if current.worth == stored.worth { return current }
+    prove stored.passes_left(profiles, settings) == 2
+      and current.passes_left(profiles, settings) == 1
     @ranks.push(current, goes_first)
   }
 
@@ -211,6 +213,10 @@ fn Ranking.pop(
 }
 
 spec fn Rank.passes_left(self, profiles: Map<Item, Profile<Kind>>, settings: Settings) -> Int {
+  opaque
+
+  claim 1 <= result <= 2
+
   if profiles.get(@key.item) is some(known) and @worth == known.exact_worth(@key.slot, settings) {
     1
   } else {

@@ -32,6 +32,10 @@ pub fn Shapes.heat(self, shape: [Kind]) -> Amount { @tally(shape)?.heat else 0 }
 // Returns the shape, if any, that's no longer among the most recent. That one is still counted,
 // until it's released.
 pub fn Shapes.count_use(edit self, shape: [Kind], work: u32, shape_limit: Positive) -> List<Kind>? {
+  claim every other: List<Kind> {
+    @credit(other) == (old self).credit(other) + if other == shape { work } else { 0 }
+  }
+
   if @counts is none {
     @counts = Box.of(Counts<Kind> { recent: Lru.new(shape_limit, max_weight: 0) })
   }
@@ -51,21 +55,29 @@ pub fn Shapes.count_use(edit self, shape: [Kind], work: u32, shape_limit: Positi
 
 // Forgets a shape, unless it's among the most recent.
 pub fn Shapes.release(edit self, shape: [Kind]) {
+  claim @have_gained_nothing(old self)
+
   edit counts = @counts else return
   if counts.recent.peek_index(shape) is none { counts.tallies.swap_remove(shape) }
 }
 
 // Counts a shape from nothing again. It keeps its place among the most recent.
 pub fn Shapes.restart(edit self, shape: [Kind]) {
+  claim @have_gained_nothing(old self) and @credit(shape) == 0
+
   if edit @tally(shape) is some(tally) { tally = Tally {} }
 }
 
 pub fn Shapes.spend_credit(edit self) {
+  claim every shape: List<Kind> { @credit(shape) == 0 }
+
   edit counts = @counts else return
   for _, edit tally in counts.tallies { tally.credit = 0 }
 }
 
 pub fn Shapes.cool(edit self) {
+  claim every shape: List<Kind> { @credit(shape) == (old self).credit(shape) / 2 }
+
   edit counts = @counts else return
   for _, edit tally in counts.tallies {
     tally.heat /= 2
@@ -83,11 +95,26 @@ pub fn Shapes.refused_heat(self, shape: [Kind], tier: Positive) -> Amount {
 }
 
 pub fn Shapes.postpone_bid(edit self, shape: [Kind], tier: Positive) {
+  claim @have_credit_of(old self)
+
   if edit @tally(shape) is some(tally) { tally.refused_heats[tier] = tally.heat }
 }
 
 // A bid that lost says nothing about one with a new estimate.
 pub fn Shapes.forget_lost_bids(edit self, tier: Positive) {
+  claim @have_gained_nothing(old self)
+
   edit counts = @counts else return
   for _, edit tally in counts.tallies { tally.refused_heats.swap_remove(tier) }
+}
+
+// The work that a shape has toward a side version.
+pub spec fn Shapes.credit(self, shape: [Kind]) -> Int { @tally(shape)?.credit else 0 }
+
+pub spec fn Shapes.have_gained_nothing(self, before: Shapes<Kind>) -> Bool {
+  every shape: List<Kind> { @credit(shape) <= before.credit(shape) }
+}
+
+pub spec fn Shapes.have_credit_of(self, before: Shapes<Kind>) -> Bool {
+  every shape: List<Kind> { @credit(shape) == before.credit(shape) }
 }

@@ -17,6 +17,8 @@ pub data Version<Kind: Key + Copy + Owned> {
 }
 
 pub fn Version.has_any(self, assumptions: Set<Assumption<Kind>>) -> Bool {
+  claim result == any assumption in @assumptions { assumptions.has(assumption) }
+
   @assumptions.any(assumption => assumptions.has(assumption))
 }
 
@@ -29,6 +31,7 @@ pub fn Version.can_run(self, kinds: [Kind]) -> Bool {
 // What it saves over the plain form, for each unit of work.
 internal fn Version.saving(self, settings: Settings) -> Amount {
   proved require @tier <= settings.tiers.size
+  claim result == @exact_saving(settings)
 
   tier_at(settings, @tier).saving_with(@assumptions.size)
 }
@@ -73,4 +76,9 @@ pub spec fn Version.holds_for(self, kinds: [Kind]) -> Bool {
   every assumption in @assumptions {
     assumption.input < kinds.size and kinds[assumption.input] == assumption.kind
   }
+}
+
+pub spec fn Version.exact_saving(self, settings: Settings) -> Int {
+  tier = settings.tiers.get(@tier - 1) else return 0
+  tier.saving + tier.saving_per_assumption * @assumptions.size
 }
