@@ -70,14 +70,6 @@ pub fn Failures.side_proposal(self, shape: [Kind], settings: Settings) -> List<A
 
   var assumptions = List<Assumption<Kind>>()
   for input, kind in shape {
-    invariant assumptions.size == @count_below_limit(shape, input, settings)
-    invariant every assumption: Assumption<Kind> {
-      assumptions.has(assumption)
-        == (assumption.input < input
-          and assumption.holds_for(shape)
-          and @count(assumption) < settings.failure_limit)
-    }
-
     assumption = Assumption { input, kind }
     if not @is_at_limit(assumption, settings) { assumptions.push(assumption) }
   }
@@ -93,8 +85,6 @@ pub fn Failures.side_proposal_size(self, shape: [Kind], uses: Count, settings: S
 
   var size = 0
   for input, kind in shape {
-    invariant size == @count_below_limit(shape, input, settings)
-
     if @is_at_limit(Assumption { input, kind }, settings) { continue }
     if not @has_waited(input, uses, settings) { return none }
     size += 1

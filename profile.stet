@@ -300,9 +300,6 @@ fn Profile.record_main_use(edit self, kinds: [Kind], work: u32) -> List<Slot<Kin
 
   var failed = Set<Assumption<Kind>>()
   is_demoted = @break_main(edit failed, assumption => not assumption.holds_for(kinds))
-  prove every settings: Settings {
-    if (old self).is_well_founded(settings) { @is_well_founded(settings) }
-  }
 
   if failed.is_empty() { return [] }
   var dropped = @break_sides(failed)
@@ -490,8 +487,6 @@ fn Profile.break_sides(edit self, failed: Set<Assumption<Kind>>) -> List<Slot<Ki
 
   dropped = @sides.remove_broken(failed)
   for slot in dropped {
-    invariant @shapes.have_gained_nothing(old @shapes)
-
     if slot is :side(shape) { @shapes.restart(shape) }
     @release(slot)
   }

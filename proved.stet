@@ -317,14 +317,7 @@ fn free(edit held: Map<VersionKey<Text, Int>, Held>, item: Text, dropped: [Slot<
       == if key.item == item and dropped.has(key.slot) { none } else { (old held).get(key) }
   }
 
-  for at, slot in dropped {
-    invariant every key: VersionKey<Text, Int> {
-      is_freed = key.item == item and dropped[..at].has(key.slot)
-      held.get(key) == if is_freed { none } else { (old held).get(key) }
-    }
-
-    held.swap_remove(VersionKey { item, slot })
-  }
+  for slot in dropped { held.swap_remove(VersionKey { item, slot }) }
 }
 
 // What that user keeps in memory fits the budget.

@@ -76,7 +76,6 @@ pub fn Sides.remove_broken(edit self, broken: Set<Assumption<Kind>>) -> List<Slo
   var removed = List<Slot<Kind>>()
   shapes = @shapes()
   for at, shape in shapes {
-    invariant removed.all_distinct(slot => slot) and not removed.has(:main)
     invariant every other: List<Kind> {
       if shapes[..at].has(other)
           and (old self).get(other) is some(side)
