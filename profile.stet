@@ -669,11 +669,14 @@ internal fn Profile.best_side_offer(
   settings: Settings,
 ) -> (Positive, Amount)? {
   proved require @has_tiers_of(settings) and highest <= settings.tiers.size
+
+  // This shows that the caller's loop ends. As part of the next claim, it would have each user's
+  // `stet add` prove all of the policy's claims again, which takes over a minute.
+  claim if result is some((tier, _)) { tier <= highest }
   claim if result is some((tier, gain)) {
     count = @failures.count_below_limit(shape, shape.size, settings)
     @pending is none
       and @failures.retreat_tier() == 0
-      and tier <= highest
       and settings.tiers[tier - 1].specializes()
       and count > 0
       and gain
