@@ -1,5 +1,5 @@
 #!/bin/sh
-# Adds the package to a new project, as a user would, and runs the example in README.md there.
+# Adds the package to a new project, as a user would, and runs README.md's examples there.
 set -eu
 package=$PWD
 work=$(mktemp -d)
@@ -12,12 +12,14 @@ cd user
 stet add "$package" local/hotpath >../log 2>&1 || fail "couldn't add the package"
 if grep -Eq 'unproved guard|may not terminate' ../log; then fail "the user is warned"; fi
 
-# The example is README.md's first block of code, and what it prints is the second.
+# Each example is a block of code in README.md, and what it prints is the next one.
 block() { awk -v n="$1" '/^```/ { fences++; next } fences == 2 * n - 1' "$package/README.md"; }
-block 1 >src/main.stet
-block 2 >../expected
-stet run src/main.stet >../printed 2>../log || fail "the example didn't run"
-diff ../expected ../printed >../log || fail "the example printed something else"
+for example in 1 3; do
+  block $example >src/main.stet
+  block $((example + 1)) >../expected
+  stet run src/main.stet >../printed 2>../log || fail "an example didn't run"
+  diff ../expected ../printed >../log || fail "an example printed something else"
+done
 
 # A `proved require` on a `pub fn`, even in a private module, would have each user prove the
 # policy's claims again for their own types. That takes a minute, so such a function is `internal`.
