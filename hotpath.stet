@@ -449,7 +449,7 @@ pub fn Policy.record_use(
   }
 
   // Saying these before the cooling makes the proof much quicker.
-  prove @changes_only(old self, item)
+  prove @changes_only(old self, item) and @uses == old @uses + 1
   prove every other: Item {
     added = if other == item and not is_side { work } else { 0 }
     is_spent = other == item and request is not none
@@ -469,6 +469,7 @@ pub fn Policy.record_use(
 // items that have nothing left to remember.
 fn Policy.cool(edit self) {
   claim never panics except [savings_over]
+  claim @uses == old @uses
   claim every item: Item {
     if @profiles.get(item) is some(now) {
       (old @profiles).get(item) is some(was) and now.is_cooled(was)
