@@ -1,18 +1,20 @@
 # Notes
 
 ## Open questions
-- Should a failure that only side versions had keep a retreat from lapsing? It does now, since it's still a failure of the item, though it starts no retreat.
-- Should a shape with a side version be able to reach a faster tier that doesn't specialize? It can't earn one now, since a side version's tier must specialize, and the uses that run it earn nothing for the main version.
+- What should happen when the budget is set below the total size? The ticket doesn't say, but it applies at once and rule 4 has to hold. So the call evicts versions, chosen just as they are for a new version, and returns them.
+- Does "each item's work" in rule 9 include a shape that's only counted because it has a side version? It doesn't now. If a lower budget evicts that version, the shape is forgotten with its work, as after any eviction.
 
 ## Rules that must always hold
 1. An assumption that has reached its failure limit is never proposed for that item again, in a main version or a side one, however a retreat ends.
 2. A main or side preparation that finishes after its assumptions broke is never installed.
 3. Each item has at most one preparation pending, of both sorts together.
-4. Main and side versions together fit the size budget, and I'm told of each one that's dropped.
+4. Main and side versions together fit the size budget that's in force, and I'm told of each one that's dropped.
 5. I'm never told to run a version on input that breaks its assumptions, or a side version on a use of another shape.
 6. I'm only asked for a preparation when its expected savings repay its cost.
 7. After a main version or main preparation breaks, I'm only asked for more general main versions of that item, and for no side version, until it has a main one at the broken tier or higher, has a main one or a plain form that's as fast as any that I could be offered on the way there, or has been used in a half-life that ended without a failure of it.
-8. No evicted version would have fitted in the room that's left once the new one is installed.
+8. No evicted version would have fitted in the room that's left once the new one is installed, or the new budget is set.
+9. Changing the budget is never a failure. It starts and ends no retreat, and leaves failure counts, estimates and each item's work as they were.
+10. Setting the budget that's already in force changes no later decision.
 
 ## Other rules
 - An input that's missing from a use breaks an assumption about it. An extra input breaks nothing.
@@ -23,22 +25,26 @@
 - If a preparation breaks, and what's left of it is no faster than what the item runs, the very next request can be for the same one, up to the limit.
 - What a retreating item could be offered is judged as each of its uses begins, and only counts the assumptions that are stable then. Just after `retire` none is, so a retreat through tiers whose `saving` is 0 then ends at the next use.
 - After a retreat ends or lapses, a request has to be earned as any other does. Failure counts and the doubled wait for stability stay.
-- A retreat doesn't lapse in a half-life in which the item wasn't used. A use that runs a side version counts as one. A failure from `record_break` counts in the half-life that the next use of any item is in.
+- A retreat doesn't lapse in a half-life in which the item wasn't used. A use that runs a side version counts as one. A failure that only side versions had puts off the lapse, though it starts no retreat. A failure from `record_break` counts in the half-life that the next use of any item is in.
 - A tier that specializes isn't asked for until the item has had `stable_uses` uses.
 - An item can skip tiers, and can be prepared again at its own tier with more assumptions. It's never asked to move down. A version with no gain is never asked for, so tiers that are out of order aren't refused.
-- The cost and size given to `finish` become the item's estimates for that tier, whatever the outcome, unless the item was retired during the preparation. So a tier that proved larger than the whole budget isn't tried again until the item is given a new estimate, retired or forgotten.
+- The cost and size given to `finish` become the item's estimates for that tier, whatever the outcome, unless the item was retired during the preparation. So a tier that proved larger than the whole budget isn't tried again until the budget is raised to its size, or the item is given a new estimate, retired or forgotten.
 - The cost given to `abandon` is added to the item's expected cost for that tier, with the same exception.
 - Estimates don't fade while the item is in use. So a few costly `abandon`s, or one freak cost or size, can keep a hot item from a tier until `set_estimate` or `retire`.
 - A request reserves no room, so more versions may be prepared at once than can be installed. Nothing is evicted until `finish` installs the version. An upgrade can use the room of the version that it replaces.
 - A request that needs room has to repay its preparation as well as all the versions that it would take, even those that would be spared. At `finish`, the preparation's cost no longer counts.
 - Of two versions that save as much for their size, the one that was asked for earlier is taken first. One of size 0 is never evicted, and an eviction isn't a failure.
-- An item that was refused a request for lack of room doesn't try to evict for that tier again until its recent work has grown by an eighth, or the half-life ends. It can take free room at once.
+- An item that was refused a request for lack of room doesn't try to evict for that tier again until its recent work has grown by an eighth, or the half-life ends. It can take free room at once, and a new budget neither ends nor restarts that wait.
+- A tier that's expected to be larger than the whole budget starts no such wait. So once the budget is raised to its size, the item can try to evict for it at its next use.
+- Changing the budget isn't a use, and asks for nothing. A pending preparation stays pending and wanted, even if the version that it would replace is evicted, and is judged by the budget that's in force at `finish`.
+- A lower budget evicts what it has to, whatever that's worth. Raising it again brings nothing back, but an evicted item keeps its work, so it may ask at its next use.
 - When a half-life ends, an item is forgotten if neither it nor any of its shapes has work left, and it has no version, no pending preparation, no failure and no estimate from `set_estimate`.
 - A shape with a side version takes up one of the shape limit's places for as long as it's among the most recently used. So does a shape that has just started counting afresh, and the shape with no inputs.
 - A shape that isn't among those is forgotten as soon as it has no side version installed or pending. A stale preparation is pending until it's answered.
 - A shape counts each of its uses, whichever version runs it. Its count of uses doesn't fade, and a request doesn't restart it.
 - A side version is never asked for at a lower tier than that shape's own side version has. It can be lower than the main version's.
 - Each shape waits by its own work after it's refused room. A new estimate for the tier ends that wait for the item and all its shapes.
+- A shape that runs a side version can't earn a tier that doesn't specialize.
 - A side version that was pending when a retreat began can still be installed, if it isn't stale.
 - A side version is kept, and keeps its worth, while a main one that's as fast runs its shape's uses.
 - A request has to go back to the policy that made it, or a copy of that. Another policy refuses it, unless it made an equal request at the same count of uses.
