@@ -110,7 +110,9 @@ pub type Policy<Item: Key + Copy + Owned, Kind: Key + Copy + Owned> {
   claim every _, known in @profiles {
     known.pending is none or (known.pending is some(pending) and pending.id <= @uses)
   }
-  claim every pub method { @uses >= old @uses and @settings == old @settings }
+  claim every pub method { @uses >= old @uses }
+  // Only this call changes a setting, and its own claims say how.
+  claim every pub method except [set_size_budget] { @settings == old @settings }
   // A request is pending until it's answered.
   claim every pub method except [finish, abandon] { @keeps_pending(old self) }
   // Only a use makes one, and its own claims say that the user is then given it.
@@ -136,7 +138,7 @@ pub type Policy<Item: Key + Copy + Owned, Kind: Key + Copy + Owned> {
   // Nothing but `finish` installs a version.
   claim every pub method except [finish] { @installs_nothing(old self) }
   // Only these calls drop a version, and each one's own claims say how the user learns of that.
-  claim every pub method except [record_use, record_break, retire, finish] {
+  claim every pub method except [record_use, record_break, retire, finish, set_size_budget] {
     @keeps_versions(old self)
   }
   // Only a use adds work or lets it fade, and only `retire` clears it.
@@ -625,8 +627,8 @@ fn Policy.expects_room(
   if estimate.size > @settings.size_budget or not bidder.allows_bid(slot, tier) { return false }
 
   key = VersionKey<Item, Kind> { item, slot }
-  bid = Bid { key, room, worth: savings_over(gain, bidder.heat_in(slot)) - estimate.cost }
-  has_won = @ranking.victims(bid, @profiles, @settings) is not none
+  bid = Bid { key, worth: savings_over(gain, bidder.heat_in(slot)) - estimate.cost }
+  has_won = @ranking.victims(room, bid, @profiles, @settings) is not none
   if not has_won { profile_of(edit @profiles, item).postpone_bid(slot, tier) }
   has_won
 }
@@ -784,8 +786,19 @@ fn Policy.make_room(
 
   bidder = profile_of(@profiles, item)
   worth = savings_over(bidder.gain_in(slot, version, @settings), bidder.heat_in(slot))
-  bid = Bid { key: VersionKey<Item, Kind> { item, slot }, room, worth }
-  victims = try @ranking.victims(bid, @profiles, @settings)
+  bid = Bid { key: VersionKey<Item, Kind> { item, slot }, worth }
+  victims = try @ranking.victims(room, bid, @profiles, @settings)
+  @evict_all(victims)
+  victims
+}
+
+fn Policy.evict_all(edit self, victims: [VersionKey<Item, Kind>]) {
+  proved require victims.all_distinct(victim => victim)
+  proved require every victim in victims { @profiles.has(victim.item) }
+  claim never panics except [savings_over]
+  claim @evicts_only(old self, victims)
+  claim @total_size == old @total_size - size_of(victims, old @profiles)
+
   spec was = @profiles
   for at, victim in victims {
     invariant @total_size == old @total_size - size_of(victims[..at], was)
@@ -793,8 +806,6 @@ fn Policy.make_room(
 
     @evict(victim)
   }
-
-  victims
 }
 
 fn Policy.evict(edit self, key: VersionKey<Item, Kind>) {
@@ -962,6 +973,19 @@ pub fn Policy.set_estimate(edit self, item: read Item, tier: Int, cost: Size, si
 
   if not (1 <= tier <= @settings.tiers.size) { fail NoSuchTier { tier } }
   @profiles.get_or_insert_by(item, () => Profile.new(@settings)).set_estimate(tier, cost, size)
+}
+
+// Changes the size budget at once. Returns the versions that were evicted to fit it, which can now
+// be freed.
+pub fn Policy.set_size_budget(edit self, size_budget: Size) -> List<VersionKey<Item, Kind>> {
+  excess = max(@total_size - size_budget, 0)
+  evicted = @ranking.victims(excess, none, @profiles, @settings) else {
+    panic("each version that takes up room is ranked")
+  }
+
+  @evict_all(evicted)
+  @settings.size_budget = size_budget
+  evicted
 }
 
 // The version that an item has in a slot, if any.

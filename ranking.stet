@@ -103,16 +103,16 @@ internal fn Ranking.trim(
 // A new version's bid for room that any others have, but for the one that it would replace.
 pub data Bid<Item: Key + Copy + Owned, Kind: Key + Copy + Owned> {
   key: VersionKey<Item, Kind>,
-  room: Int,
   worth: i128,
 }
 
 // The versions that would have to go to make the room. They're taken in order until there's enough,
-// and the bid has to be worth more than all of those, even any that are then spared. It evicts
-// nothing.
+// and a bid has to be worth more than all of those, even any that are then spared. With no bid,
+// they go whatever they're worth. It evicts nothing.
 internal fn Ranking.victims(
   edit self,
-  bid: Bid<Item, Kind>,
+  room: Int,
+  bid: Bid<Item, Kind>?,
   profiles: Map<Item, Profile<Kind>>,
   settings: Settings,
 ) -> List<VersionKey<Item, Kind>>? {
@@ -122,36 +122,38 @@ internal fn Ranking.victims(
 
   // The budget relies on these, and they hold whatever is in the ranking.
   claim if result is some(keys) {
-    size_of(keys, profiles) >= bid.room
-      and not keys.has(bid.key)
+    size_of(keys, profiles) >= room
       and keys.all_distinct(key => key)
-      and every key in keys { size_at(key, profiles) > 0 }
+      and every key in keys { key != bid?.key and size_at(key, profiles) > 0 }
   }
 
   claim if result is some(keys) {
-    every key in keys { size_of(keys, profiles) - size_at(key, profiles) < bid.room }
+    every key in keys { size_of(keys, profiles) - size_at(key, profiles) < room }
   }
 
   var popped = List<Rank<Item, Kind>>(), victims = Set<VersionKey<Item, Kind>>()
-  var missing = bid.room, margin = bid.worth
-  while missing > 0 and margin > 0 {
+  var missing = room, margin = bid?.worth
+  while missing > 0 and not is_used_up(margin) {
     decreases @ranks.size
     invariant @ranks.size + popped.size <= old @ranks.size
-    invariant bid.room - missing == size_of(victims.keys(), profiles) and not victims.has(bid.key)
+    invariant room - missing == size_of(victims.keys(), profiles)
+    invariant every key in victims { key != bid?.key }
 
     rank = @pop(profiles, settings) else break
-    if rank.key != bid.key and victims.add(rank.key) {
+    if rank.key != bid?.key and victims.add(rank.key) {
       missing -= rank.size
-      margin -= rank.worth
+      if edit margin is some(left) { left -= rank.worth }
     }
 
     popped.push(rank)
   }
 
   for rank in take popped { @ranks.push(rank, goes_first) }
-  if missing > 0 or margin <= 0 { return none }
+  if missing > 0 or is_used_up(margin) { return none }
   unspared(victims.keys(), missing, profiles)
 }
+
+fn is_used_up(margin: i128?) -> Bool { margin is some(left) and left <= 0 }
 
 // Goes from the last version taken back to the first, and spares each whose room isn't needed.
 // `missing` is the room that's still wanted with all of them gone, so it's 0 or less.

@@ -1,4 +1,4 @@
-// What the user tells the policy once, when it's made.
+// What the user tells the policy when it's made. Only the size budget can be changed later.
 
 pub type Positive = Int where it >= 1
 

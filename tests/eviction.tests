@@ -74,6 +74,24 @@ test "a new version has to be worth more than all that were taken, even those th
   expect policy.finish(request, 1, 80) == outcome
 }
 
+test "a lower budget takes and spares versions as a new version does" {
+  var policy = with_cheap_tier()
+  expect offer(edit policy, "weightless", work: 1, size: 0) is :installed([])
+  expect offer(edit policy, "C", work: 240, size: 80) is :installed([])
+  expect offer(edit policy, "B", work: 20, size: 10) is :installed([])
+  expect offer(edit policy, "A", work: 10, size: 10) is :installed([])
+  (size_budget, evicted) = each((100, ""), (99, "A"), (80, "AB"), (79, "C"), (19, "AC"), (0, "ABC"))
+  expect policy.set_size_budget(Size(size_budget)).map(key => key.item).join("") == evicted
+}
+
+test "a lower budget goes by the work that has been done since a version was installed" {
+  var policy = with_budget(8)
+  install(edit policy, "first", 4, heat: 10)
+  install(edit policy, "second", 4, heat: 20)
+  use_quietly(edit policy, "first", 11)
+  expect policy.set_size_budget(4).map(key => key.item) == ["second"]
+}
+
 test "nothing is evicted for a version that then doesn't get in" {
   var policy = with_budget(4)
   install(edit policy, "old", 4, heat: 10)
