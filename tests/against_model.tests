@@ -91,7 +91,18 @@ fn Run.answer(edit self, edit rng: random.Rng) {
   @closed.push(request)
 }
 
+fn Run.set_size_budget(edit self, size_budget: Size) {
+  evicted = @policy.set_size_budget(size_budget)
+  expect evicted == @model.set_size_budget(size_budget)
+  @seen.increment("budget evicted {min(evicted.size, 2)}")
+  if evicted.any(key => key.slot is not :main) { @seen.increment("budget evicted a side version") }
+  if evicted.any(key => @open.any(request => request.key() == key)) {
+    @seen.increment("budget evicted what's being upgraded")
+  }
+}
+
 fn Run.compare(edit self) {
+  expect @policy.settings == @model.settings
   expect @policy.total_size == @model.total_size() and @policy.item_count() == @model.items.size
   expect @policy.total_size <= @model.settings.size_budget
   for request in @open {
@@ -133,7 +144,7 @@ fn Run.compare_failures(edit self, item: Int) {
 // Inputs mostly keep their kinds, or hardly any assumption would live long enough to be tested.
 // If there are side versions, each item also goes back to shapes that it had before, and some runs
 // have fewer items, so that one item's versions compete with each other.
-fn compare_run(seed: u64, shape_limit: Size = 0) -> Map<Text, Int> {
+fn compare_run(seed: u64, shape_limit: Size = 0, changes_budget: Bool = false) -> Map<Text, Int> {
   var rng = random.new(seed)
   settings = random_settings(edit rng, shape_limit)
   var run = Run { policy: Policy.new(settings), model: Model { settings } }
@@ -145,6 +156,11 @@ fn compare_run(seed: u64, shape_limit: Size = 0) -> Map<Text, Int> {
       (rng.below(1 + rng.below(crowd)), rng.below(input_count), rng.below(kind_count))
     if shape_limit > 0 and rng.below(2) == 0 {
       swap(edit usual_kinds[item], edit other_kinds[item][rng.below(1 + rng.below(2))])
+    }
+
+    if changes_budget and rng.below(10) == 0 {
+      run.set_size_budget(rng.below(20))
+      run.compare()
     }
 
     match rng.below(100) {
@@ -205,5 +221,24 @@ test "that comparison reaches every outcome for a side version" {
     "side no room",
     "side run",
     "side stale",
+  ]
+}
+
+test "it agrees with the model when the budget keeps changing" (seed: u64) {
+  for shape_limit in 0..=2 { _ = compare_run(seed, shape_limit, changes_budget: true) }
+}
+
+test "that comparison reaches every outcome of a new budget" {
+  var seen = Set<Text>()
+  for seed in 0..100 {
+    seen.extend(compare_run(u64(seed), shape_limit: 2, changes_budget: true).keys())
+  }
+
+  expect seen.keys().filter(outcome => outcome.starts_with("budget ")).sorted() == [
+    "budget evicted 0",
+    "budget evicted 1",
+    "budget evicted 2",
+    "budget evicted a side version",
+    "budget evicted what's being upgraded",
   ]
 }

@@ -171,7 +171,8 @@ fn Model.keys(self) -> List<Key> {
 
 pub fn Model.total_size(self) -> Int { @keys().sum(key => @size(key)) }
 
-fn Model.victims(self, key: Key, size: Int, worth: Int) -> List<Key>? {
+// What has to go for the rest to fit the budget, along with any new version of this size and worth.
+fn Model.victims(self, key: Key? = none, size: Int = 0, worth: Int? = none) -> List<Key>? {
   others = @keys().filter(other => other != key and @size(other) > 0)
   in_order = others.sorted_by(
     other => (
@@ -182,7 +183,10 @@ fn Model.victims(self, key: Key, size: Int, worth: Int) -> List<Key>? {
   for count in 0..=in_order.size {
     if in_order[count..].sum(kept => @size(kept)) + size <= @settings.size_budget {
       taken = copy in_order[..count]
-      if count > 0 and taken.sum(other => @worth(other)) >= worth { return none }
+      if count > 0 and worth is some(bid) and taken.sum(other => @worth(other)) >= bid {
+        return none
+      }
+
       var victims = copy taken
       for spared in reverse taken {
         rest = victims.filter(victim => victim != spared)
@@ -224,6 +228,7 @@ fn Model.ask(edit self, key: Key) -> Prepared? {
 
     (gain, price) = (@gain(key, version), item.prices[index])
     if gain <= 0 or gain * account.credit < price.cost { continue }
+    if price.size > @settings.size_budget { continue }
     fits = @total_size() - @size(key) + price.size <= @settings.size_budget
     if not fits and account.heat < (account.next_bids.get(version.tier) else 0) { continue }
     if @victims(key, price.size, gain * account.heat - price.cost) is none {
@@ -370,6 +375,14 @@ pub fn Model.retire(edit self, name: Int) -> List<Slot<Int>> {
 
   if was.failed.is_empty() and pending is none { @items.swap_remove(name) }
   was.installed.keys()
+}
+
+pub fn Model.set_size_budget(edit self, size_budget: Size) -> List<Key> {
+  @settings.size_budget = size_budget
+  victims = @victims() else panic("any budget has room for no versions")
+  for victim in victims { @items[victim.item].installed.swap_remove(victim.slot) }
+  @forget_shapes()
+  victims
 }
 
 pub fn Model.set_estimate(edit self, name: Int, tier: Int, cost: Int, size: Int) {
