@@ -1,4 +1,4 @@
-// Runs large workloads through the built package, checks its answers and prints the time per use.
+// Runs large workloads through the built package, checks its answers and prints the time per call.
 import hotpath { Assumption, Policy, Settings, Tier, Work }
 import random
 
@@ -19,10 +19,10 @@ fn run(edit policy: Policy<Int, Int>, item: Int, kinds: [Int]) -> ignorable Int 
   evicted.size
 }
 
-fn time<E>(name: Str, uses: Int, workload: fn(Int) fails E) fails E {
+fn time<E>(name: Str, calls: Int, workload: fn(Int) fails E) fails E {
   start = Clock.monotonic()
-  for use in 0..uses { workload(use) }
-  Console.print("{name}: {(Clock.monotonic() - start).micros() * 1000 / uses} ns a use")
+  for call in 0..calls { workload(call) }
+  Console.print("{name}: {(Clock.monotonic() - start).micros() * 1000 / calls} ns a call")
 }
 
 fn a_few_hot_items() {
@@ -83,6 +83,31 @@ fn one_large_eviction() {
   }
 }
 
+// Half of the versions go one at a time, coldest first, and then the rest go at once.
+fn a_shrinking_budget() {
+  count = 200_000
+  settings = Settings {
+    tiers: [Tier { saving: 1, cost: 1, size: 1 }],
+    size_budget: count,
+    half_life: 2 * count,
+  }
+
+  var policy = Policy<Int, Int>.new(settings)
+  for item in 0..count {
+    request = policy.record_use(item, [], Work(item + 1)).request else panic("one use repays it")
+    _ = policy.finish(request, 1, 1)
+  }
+
+  time("a budget that's cut 100,000 times", count / 2, cut => {
+    evicted = policy.set_size_budget(Size(count - cut - 1))
+    if evicted.size != 1 or evicted[0].item != cut { panic("the coldest version wasn't evicted") }
+  })
+
+  time("100,000 versions evicted by one cut", 1, _ => {
+    if policy.set_size_budget(0).size != count / 2 { panic("a version outlasted a budget of 0") }
+  })
+}
+
 fn four_shapes_each() {
   var policy = Policy<Int, Int>.new(Settings { tiers, size_budget: 10_000, shape_limit: 4 })
   time("100 hot items with four shapes", 2_000_000, use => {
@@ -132,6 +157,7 @@ fn main() {
   a_full_budget()
   many_inputs()
   one_large_eviction()
+  a_shrinking_budget()
   four_shapes_each()
   shapes_that_are_seen_once()
   many_side_versions()

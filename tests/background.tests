@@ -2,13 +2,14 @@
 import hotpath { Advice, Outcome, Policy, Request, Settings, Tier, Version, VersionKey }
 import tasks
 
-const size_budget = 5
+const first_budget = 5
 
 type Key = VersionKey<Int, Int>
 
 // An engine that keeps its own record of its versions, from nothing but what the policy tells it.
 type Engine {
   policy: Policy<Int, Int>,
+  size_budget: Size = first_budget,
   versions: Map<Key, Version<Int>> = Map(),
   // The kind of each use since the item's pending preparation began, unless it ran a side version.
   kinds_while_preparing: Map<Int, List<Int>> = Map(),
@@ -16,9 +17,17 @@ type Engine {
   failed_while_preparing: Map<Int, List<Int>> = Map(),
   outcomes: List<Outcome<Int, Int>> = [],
   side_runs: Int = 0,
+  budget_evictions: Int = 0,
 }
 
-shared port SharedEngine = Engine { run, finish, outcomes_so_far, side_runs_so_far }
+shared port SharedEngine = Engine {
+  run,
+  finish,
+  set_size_budget,
+  outcomes_so_far,
+  side_runs_so_far,
+  budget_evictions_so_far,
+}
 
 fn Engine.run(edit self, item: Int, kind: Int) -> Request<Int, Int>? {
   Advice { tier, is_side, is_demoted, dropped, request } = @policy.record_use(item, [kind])
@@ -68,13 +77,25 @@ fn Engine.finish(edit self, request: Request<Int, Int>) {
     @versions[request.key()] = request.version
   }
 
-  expect @versions.values().sum(version => version.tier) <= size_budget
+  expect @versions.values().sum(version => version.tier) <= @size_budget
   @outcomes.push(outcome)
+}
+
+fn Engine.set_size_budget(edit self, size_budget: Size) {
+  @size_budget = size_budget
+  for key in @policy.set_size_budget(size_budget) {
+    expect @versions.swap_remove(key) is not none
+    @budget_evictions += 1
+  }
+
+  expect @versions.values().sum(version => version.tier) <= @size_budget
 }
 
 fn Engine.outcomes_so_far(self) -> List<Outcome<Int, Int>> { @outcomes }
 
 fn Engine.side_runs_so_far(self) -> Int { @side_runs }
+
+fn Engine.budget_evictions_so_far(self) -> Int { @budget_evictions }
 
 fn new_engine(shape_limit: Size = 0) -> Engine {
   tiers: List<Tier> = [
@@ -83,7 +104,13 @@ fn new_engine(shape_limit: Size = 0) -> Engine {
   ]
 
   Engine {
-    policy: Policy.new(Settings { tiers, size_budget, stable_uses: 2, half_life: 50, shape_limit }),
+    policy: Policy.new(Settings {
+      tiers,
+      size_budget: first_budget,
+      stable_uses: 2,
+      half_life: 50,
+      shape_limit,
+    }),
   }
 }
 
@@ -128,4 +155,22 @@ test "the rules hold for side versions too" with SharedEngine = new_engine(shape
 test "some of those uses run one" with SharedEngine = new_engine(shape_limit: 3) {
   _ = tasks.map_index(4, work_with_own_kind)
   expect SharedEngine.side_runs_so_far() > 0
+}
+
+// The last task keeps changing the budget while the others work.
+fn work_or_change_budget(worker: Int) {
+  if worker < 4 { return work_with_own_kind(worker) }
+  for size_budget in [2, 8, 0, 5, 3, 6, 1, 4] {
+    _ = tasks.sleep(8ms)
+    SharedEngine.set_size_budget(Size(size_budget))
+  }
+}
+
+test "the rules hold while the budget changes" with SharedEngine = new_engine(shape_limit: 3) {
+  simulate(() => { _ = tasks.map_index(5, work_or_change_budget) })
+}
+
+test "some of those changes evict" with SharedEngine = new_engine(shape_limit: 3) {
+  _ = tasks.map_index(5, work_or_change_budget)
+  expect SharedEngine.budget_evictions_so_far() > 0
 }
