@@ -94,6 +94,8 @@ fn main() {
 
 **An input that varies freely keeps shapes from earning anything.** A shape is the whole list of kinds, so if one input keeps taking new kinds, each use has a new shape, however steady the others are. Likewise, if more shapes take turns than `shape_limit`, each is forgotten before its next use. Such an item gets only a main version, which is still denied each assumption's last chance. Report that input with coarser kinds, or leave it out.
 
+**A shape that runs a side version doesn't earn a tier that doesn't specialize,** however fast that tier is. A side version can't have such a tier, and the shape's uses earn nothing for the main one. That can be costly: in one trial an item netted 88 a use, against 183 with no side versions. To avoid it, give such a tier a small `saving_per_assumption`, such as 1. It then specializes, so its versions are given assumptions and can be dropped when those fail.
+
 ## Calls
 A `Policy<Item, Kind>` takes any key types: an Item names what's run, and a Kind describes one input. An `Assumption { input, kind }` says that the input at that position has that kind. Anything else that a version could assume, such as a schema's revision, can be passed as one more input. Only build in what a request lists, since no other change demotes the item. If every version depends on something, call `retire` when it changes.
 

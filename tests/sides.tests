@@ -1,5 +1,5 @@
 // Earning side versions, running them and finding room for them.
-import hotpath { Settings, SideVersion, Slot, Version, VersionKey }
+import hotpath { Settings, SideVersion, Slot, Tier, Version, VersionKey }
 import ./trial { Kind, Trial, alternating, assume, usual_settings }
 
 test "of two kinds that alternate, one gets a side version and the other the main one" {
@@ -103,4 +103,20 @@ test "the main version is run in place of a side one, if it holds and is as fast
   expect trial.requests[2..] == ["528: tier 2 main, 0=number"]
   advice = trial.use([:number])
   expect advice.tier == 2 and not advice.is_side and trial.policy.side_versions("a").size == 1
+}
+
+test "a shape that runs a side version only earns a faster tier if that specializes" {
+  (saving_per_assumption, tier) = each((0, 2), (1, 3))
+  top = Tier {
+    saving: 200,
+    saving_per_assumption: u32(saving_per_assumption),
+    cost: 100_000,
+    size: 1000,
+  }
+
+  var trial = Trial.new(Settings { ..usual_settings, tiers: usual_settings.tiers + [top] })
+  trial.run_to(385, alternating)
+  trial.run_to(10_000, _ => [:number])
+  advice = trial.use([:number])
+  expect advice.is_side and advice.tier == tier
 }
