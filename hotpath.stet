@@ -978,14 +978,52 @@ pub fn Policy.set_estimate(edit self, item: read Item, tier: Int, cost: Size, si
 // Changes the size budget at once. Returns the versions that were evicted to fit it, which can now
 // be freed.
 pub fn Policy.set_size_budget(edit self, size_budget: Size) -> List<VersionKey<Item, Kind>> {
-  excess = max(@total_size - size_budget, 0)
-  evicted = @ranking.victims(excess, none, @profiles, @settings) else {
+  claim @settings == Settings { ..old @settings, size_budget }
+
+  // The versions that are evicted are all named, once each, and the rest are as they were.
+  claim result.all_distinct(key => key) and every key: VersionKey<Item, Kind> {
+    if result.has(key) {
+      (old self).installed_size(key.item, key.slot) > 0 and @installed(key.item, key.slot) is none
+    } else {
+      @keeps_version(old self, key.item, key.slot)
+    }
+  }
+
+  // No evicted version would have fitted in the room that's left.
+  claim every key in result {
+    @total_size + (old self).installed_size(key.item, key.slot) > size_budget
+  }
+
+  // It starts and ends no retreat, and brings none nearer to lapsing.
+  claim every item: Item { @lately(item) == (old self).lately(item) }
+
+  // If the versions already fit, only the budget changes. So the same budget changes nothing.
+  claim if old @total_size <= size_budget {
+    result.is_empty() and identical(self, Policy { ..old self, settings: @settings })
+  }
+
+  claim if size_budget == old @settings.size_budget { identical(self, old self) }
+
+  evicted = if @total_size > size_budget { @shrink_to(size_budget) } else { [] }
+  @settings.size_budget = size_budget
+  evicted
+}
+
+// Evicts what it takes to bring the total down to this size, and names those that it evicted.
+fn Policy.shrink_to(edit self, size: Size) -> List<VersionKey<Item, Kind>> {
+  proved require size < @total_size
+  claim @total_size <= size
+  claim @evicts_only(old self, result) and result.all_distinct(victim => victim)
+  claim every victim in result {
+    @total_size + (old self).installed_size(victim.item, victim.slot) > size
+  }
+
+  victims = @ranking.victims(@total_size - size, none, @profiles, @settings) else {
     panic("each version that takes up room is ranked")
   }
 
-  @evict_all(evicted)
-  @settings.size_budget = size_budget
-  evicted
+  @evict_all(victims)
+  victims
 }
 
 // The version that an item has in a slot, if any.

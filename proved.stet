@@ -12,6 +12,7 @@ pub type Call =
   | record_break(Text, Assumption<Int>)
   | retire(Text)
   | set_estimate(Text, Int, Size, Size)
+  | set_size_budget(Size)
 
 // A call that's refused is passed over, as it would be by a user who caught its failure.
 fn make_call(edit policy: Policy<Text, Int>, call: Call) {
@@ -24,6 +25,7 @@ fn make_call(edit policy: Policy<Text, Int>, call: Call) {
     :set_estimate(item, tier, cost, size) => policy.set_estimate(item, tier, cost, size) catch _ {
       return
     }
+    :set_size_budget(size_budget) => _ = policy.set_size_budget(size_budget)
   }
 }
 
@@ -294,19 +296,13 @@ pub fn Engine.make_call(edit self, call: Call) {
       free(edit @held, item, @policy.record_use(item, kinds, work).dropped)
     :finish(request, cost, size) => {
       :installed(evicted) = (@policy.finish(request, cost, size) catch _ { return }) else return
-      for at, key in evicted {
-        invariant every other: VersionKey<Text, Int> {
-          @held.get(other) == if evicted[..at].has(other) { none } else { (old @held).get(other) }
-        }
-
-        @held.swap_remove(key)
-      }
-
+      free_evicted(edit @held, evicted)
       @held[request.key()] = Held { version: request.version, size }
     }
     :record_break(item, assumption) =>
       free(edit @held, item, @policy.record_break(item, assumption))
     :retire(item) => free(edit @held, item, @policy.retire(item))
+    :set_size_budget(size_budget) => free_evicted(edit @held, @policy.set_size_budget(size_budget))
     :abandon(..) | :set_estimate(..) => make_call(edit @policy, call)
   }
 }
@@ -318,6 +314,14 @@ fn free(edit held: Map<VersionKey<Text, Int>, Held>, item: Text, dropped: [Slot<
   }
 
   for slot in dropped { held.swap_remove(VersionKey { item, slot }) }
+}
+
+fn free_evicted(edit held: Map<VersionKey<Text, Int>, Held>, evicted: [VersionKey<Text, Int>]) {
+  claim every key: VersionKey<Text, Int> {
+    held.get(key) == if evicted.has(key) { none } else { (old held).get(key) }
+  }
+
+  for key in evicted { held.swap_remove(key) }
 }
 
 // What that user keeps in memory fits the budget.
