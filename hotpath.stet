@@ -106,6 +106,8 @@ pub type Policy<Item: Key + Copy + Owned, Kind: Key + Copy + Owned> {
   // The ranking's memory goes by the items and side versions that there are now, and not past ones.
   claim @side_count == side_count_of(@profiles)
   claim @ranking.size() <= 2 * (@profiles.size + @side_count)
+  // Every version that takes up room can be found for eviction, so any budget can be met.
+  claim @ranking.covers(@profiles)
   // No id is used twice.
   claim every _, known in @profiles {
     known.pending is none or (known.pending is some(pending) and pending.id <= @uses)
@@ -407,6 +409,7 @@ pub fn Policy.record_use(
   }
 
   prove @changes_only(old self, item)
+  prove @ranking.covers(@profiles)
   prove @credit(item) == (old self).credit(item) + if is_side { 0 } else { work }
   prove every each: Int { @price(item, each) == (old self).price(item, each) }
   spec running = @installed(item)
@@ -463,6 +466,16 @@ pub fn Policy.record_use(
     @lately(other) == (old self).lately_with_use(other, item, kinds)
   }
 
+  prove every other: Item {
+    every shape: List<Kind> {
+      added = if other == item and shape == kinds { work } else { 0 }
+      is_spent = other == item and request is not none
+      @shape_credit(other, shape)
+        <= if is_spent { 0 } else { (old self).shape_credit(other, shape) + added }
+    }
+  }
+
+  prove @keeps_all_estimates(old self)
   if @uses % @settings.half_life == 0 { @cool() }
   Advice { tier, is_side, is_demoted: dropped.has(:main), dropped, request }
 }
@@ -978,6 +991,7 @@ pub fn Policy.set_estimate(edit self, item: read Item, tier: Int, cost: Size, si
 // Changes the size budget at once. Returns the versions that were evicted to fit it, which can now
 // be freed.
 pub fn Policy.set_size_budget(edit self, size_budget: Size) -> List<VersionKey<Item, Kind>> {
+  claim never panics except [savings_over]
   claim @settings == Settings { ..old @settings, size_budget }
 
   // The versions that are evicted are all named, once each, and the rest are as they were.
@@ -1012,12 +1026,14 @@ pub fn Policy.set_size_budget(edit self, size_budget: Size) -> List<VersionKey<I
 // Evicts what it takes to bring the total down to this size, and names those that it evicted.
 fn Policy.shrink_to(edit self, size: Size) -> List<VersionKey<Item, Kind>> {
   proved require size < @total_size
+  claim never panics except [savings_over]
   claim @total_size <= size
   claim @evicts_only(old self, result) and result.all_distinct(victim => victim)
   claim every victim in result {
     @total_size + (old self).installed_size(victim.item, victim.slot) > size
   }
 
+  // No call reaches this panic. It's written out for the same reason as the one in `profile_of`.
   victims = @ranking.victims(@total_size - size, none, @profiles, @settings) else {
     panic("each version that takes up room is ranked")
   }

@@ -61,10 +61,23 @@ internal fn Ranking.of(
 ) -> Ranking<Item, Kind> {
   proved require every _, known in profiles { known.has_tiers_of(settings) }
   claim result.size() <= profiles.size + side_count_of(profiles)
+  claim result.covers(profiles)
 
   var ranks = List<Rank<Item, Kind>>()
   for item, known in profiles {
-    for slot in known.slots() {
+    invariant every key: VersionKey<Item, Kind> {
+      _rest.has(key.item) or is_ranked(key, ranks, profiles)
+    }
+
+    spec earlier = ranks
+    slots = known.slots()
+    for at, slot in slots {
+      invariant every key: VersionKey<Item, Kind> {
+        if is_ranked(key, earlier, profiles) or (key.item == item and slots[..at].has(key.slot)) {
+          is_ranked(key, ranks, profiles)
+        }
+      }
+
       if rank_of(item, slot, known, settings) is some(rank) { ranks.push(rank) }
     }
   }
@@ -81,6 +94,10 @@ internal fn Ranking.add(
   settings: Settings,
 ) {
   proved require known.has_tiers_of(settings)
+  claim every rank in (old @ranks).items() { has_rank(@ranks.items(), rank.key, rank.id) }
+  claim if known.installed_in(slot) is some(installed) and installed.size > 0 {
+    has_rank(@ranks.items(), VersionKey<Item, Kind> { item, slot }, installed.id)
+  }
 
   if rank_of(item, slot, known, settings) is some(rank) { @ranks.push(rank, goes_first) }
 }
@@ -96,6 +113,7 @@ internal fn Ranking.trim(
   proved require every _, known in profiles { known.has_tiers_of(settings) }
   proved require side_count == side_count_of(profiles)
   claim @size() <= 2 * (profiles.size + side_count)
+  claim if (old self).covers(profiles) { @covers(profiles) }
 
   if @size().ceil_div(2) - profiles.size > side_count { self = Ranking.of(profiles, settings) }
 }
@@ -119,6 +137,14 @@ internal fn Ranking.victims(
   proved require every _, known in profiles { known.has_tiers_of(settings) }
 
   claim @size() <= old @size()
+  claim if (old self).covers(profiles) { @covers(profiles) }
+
+  // With no bid, it finds any room that the versions have.
+  claim if (old self).covers(profiles)
+      and bid is none
+      and room <= profiles.values().sum(known => known.size()) {
+    result is not none
+  }
 
   // The budget relies on these, and they hold whatever is in the ranking.
   claim if result is some(keys) {
@@ -138,6 +164,13 @@ internal fn Ranking.victims(
     invariant @ranks.size + popped.size <= old @ranks.size
     invariant room - missing == size_of(victims.keys(), profiles)
     invariant every key in victims { key != bid?.key }
+    invariant (margin is none) == (bid is none)
+    invariant every rank in popped { rank.key == bid?.key or victims.has(rank.key) }
+    invariant if (old self).covers(profiles) {
+      every key: VersionKey<Item, Kind> {
+        is_ranked(key, @ranks.items(), profiles) or is_ranked(key, popped, profiles)
+      }
+    }
 
     rank = @pop(profiles, settings) else break
     if rank.key != bid?.key and victims.add(rank.key) {
@@ -148,7 +181,18 @@ internal fn Ranking.victims(
     popped.push(rank)
   }
 
-  for rank in take popped { @ranks.push(rank, goes_first) }
+  proof all_are_as_large(victims.keys(), profiles)
+  spec (left_in, taken_out) = (@ranks.items(), popped)
+  for at, rank in take popped {
+    invariant every key: VersionKey<Item, Kind> {
+      if is_ranked(key, left_in, profiles) or is_ranked(key, taken_out[..at], profiles) {
+        is_ranked(key, @ranks.items(), profiles)
+      }
+    }
+
+    @ranks.push(rank, goes_first)
+  }
+
   if missing > 0 or is_used_up(margin) { return none }
   unspared(victims.keys(), missing, profiles)
 }
@@ -195,11 +239,22 @@ fn Ranking.pop(
 
   claim if result is none { @ranks.size == 0 } else { @ranks.size < old @ranks.size }
 
+  // No other installed version loses its rank.
+  claim if result is some(rank) { id_at(rank.key, profiles) == rank.id }
+  claim every key: VersionKey<Item, Kind> {
+    if is_ranked(key, (old @ranks).items(), profiles) and key != result?.key {
+      is_ranked(key, @ranks.items(), profiles)
+    }
+  }
+
   // A rank comes to the front at most twice: once to be corrected, and once more.
   passes = 2 * @ranks.size
   for pass in 0..passes {
     invariant @ranks.items().sum(rank => rank.passes_left(profiles, settings)) <= passes - pass
     invariant @ranks.size <= old @ranks.size
+    invariant every key: VersionKey<Item, Kind> {
+      if is_ranked(key, (old @ranks).items(), profiles) { is_ranked(key, @ranks.items(), profiles) }
+    }
 
     stored = try @ranks.pop(goes_first)
     known = profiles.get(stored.key.item) else continue
@@ -234,6 +289,36 @@ fn size_at<Item: Key + Copy + Owned, Kind: Key + Copy + Owned>(
   profiles.get(key.item)?.size_in(key.slot) else 0
 }
 
+// Whether each version that takes up room has a rank.
+pub spec fn Ranking.covers(self, profiles: Map<Item, Profile<Kind>>) -> Bool {
+  every key: VersionKey<Item, Kind> { is_ranked(key, @ranks.items(), profiles) }
+}
+
+// Whether a version has one of these ranks, or needs none.
+spec fn is_ranked<Item: Key + Copy + Owned, Kind: Key + Copy + Owned>(
+  key: VersionKey<Item, Kind>,
+  ranks: [Rank<Item, Kind>],
+  profiles: Map<Item, Profile<Kind>>,
+) -> Bool {
+  size_at(key, profiles) == 0 or has_rank(ranks, key, id_at(key, profiles))
+}
+
+spec fn has_rank<Item: Key + Copy + Owned, Kind: Key + Copy + Owned>(
+  ranks: [Rank<Item, Kind>],
+  key: VersionKey<Item, Kind>,
+  id: Int,
+) -> Bool {
+  any rank in ranks { rank.key == key and rank.id == id }
+}
+
+spec fn id_at<Item: Key + Copy + Owned, Kind: Key + Copy + Owned>(
+  key: VersionKey<Item, Kind>,
+  profiles: Map<Item, Profile<Kind>>,
+) -> Int {
+  known = profiles.get(key.item) else return 0
+  known.installed_in(key.slot)?.id else 0
+}
+
 // The room that these versions take up.
 pub spec fn size_of<Item: Key + Copy + Owned, Kind: Key + Copy + Owned>(
   keys: [VersionKey<Item, Kind>],
@@ -263,7 +348,31 @@ pub proof fn part_is_no_larger<Item: Key + Copy + Owned, Kind: Key + Copy + Owne
   }
 }
 
-// Only the proof above calls this.
+// If they include each one that takes up room, they take up as much.
+proof fn all_are_as_large<Item: Key + Copy + Owned, Kind: Key + Copy + Owned>(
+  keys: [VersionKey<Item, Kind>],
+  profiles: Map<Item, Profile<Kind>>,
+) {
+  require keys.all_distinct(key => key)
+
+  claim if every key: VersionKey<Item, Kind> { size_at(key, profiles) == 0 or keys.has(key) } {
+    size_of(keys, profiles) >= profiles.values().sum(known => known.size())
+  }
+
+  if keys.last() is some(last) {
+    rest = without(profiles, last)
+    all_are_as_large(keys[..keys.size - 1], rest)
+  } else if every key: VersionKey<Item, Kind> { size_at(key, profiles) == 0 } {
+    prove every item, known in profiles { known.size() == 0 } by {
+      prove size_at(VersionKey<Item, Kind> { item, slot: :main }, profiles) == 0
+      prove every shape: List<Kind> { (known.sides.get(shape)?.size else 0) == 0 } by {
+        prove size_at(VersionKey<Item, Kind> { item, slot: :side(shape) }, profiles) == 0
+      }
+    }
+  }
+}
+
+// Only the proofs above call this.
 fn without<Item: Key + Copy + Owned, Kind: Key + Copy + Owned>(
   take profiles: Map<Item, Profile<Kind>>,
   key: VersionKey<Item, Kind>,
