@@ -749,9 +749,7 @@ fn Policy.put_in_place(edit self, item: read Item, slot: Slot<Kind>, installed: 
   claim @profiles[item].has_installed(was, slot, installed)
   claim @total_size == old @total_size - was.size_in(slot) + installed.size
 
-  prove @side_count <= (1 << 56) * @profiles.size by {
-    sum_bounds(@profiles.values(), known => known.side_count(), 0, 1 << 56)
-  }
+  prove @side_count <= (1 << 56) * @profiles.size
 
   edit prepared = profile_of(edit @profiles, item)
   side_count = prepared.side_count()
