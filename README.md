@@ -107,10 +107,11 @@ A `Policy<Item, Kind>` takes any key types: an Item names what's run, and a Kind
 | `record_break(item, assumption)` | Reports a break between uses or partway through one. Returns the versions that were dropped. |
 | `retire(item)` | Drops and returns the versions of an item that was deleted or rewritten, and forgets its shapes. |
 | `set_estimate(item, tier, cost, size)` | Gives one item its own expected cost and size. Fails with `NoSuchTier`. |
+| `set_size_budget(size_budget)` | Changes the budget at once, to any size, even 0. Returns the versions that were evicted to fit it, so free those. |
 | `is_wanted(request)` | Says whether a preparation is still worth finishing. |
 | `installed(item, slot = :main)`, `installed_size` | Show one version. |
 | `side_versions(item)` | Lists an item's side versions with their shapes and sizes, in no particular order. |
-| `is_pending`, `failures`, `item_count`, `total_size` | Show the policy's state. |
+| `is_pending`, `failures`, `item_count`, `total_size`, `settings` | Show the policy's state. |
 
 Answer every request with `finish` or `abandon`, even a stale one, since its item gets no other until then. A second answer fails with `NotPending`. To share a policy between tasks, put it behind a shared port, as tests/background.tests does.
 
@@ -118,7 +119,7 @@ Answer every request with `finish` or `abandon`, even a stale one, since its ite
 | Setting | Default | Meaning |
 |-|-|-|
 | `tiers` | | The faster forms, numbered from 1. Each has a `saving` for each unit of work, a `saving_per_assumption` (0 if it doesn't specialize), and a first guess at its `cost` and `size`. |
-| `size_budget` | | The most that all installed versions may add up to. |
+| `size_budget` | | The most that all installed versions may add up to. It's the only setting that can be changed later. |
 | `stable_uses` | 20 | For how many uses in a row an input has to keep its kind to be assumed. |
 | `failure_limit` | 3 | How many times an assumption may fail for an item. |
 | `half_life` | 100,000 | After how many uses, of all items together, past work counts for half. |
@@ -129,8 +130,9 @@ These are the rules for a main version, which side versions vary as above.
 - **Failure.** A broken assumption sends the item back to its plain form, or makes its preparation stale. Each failure doubles how long that input has to be stable.
 - **Retreat.** After a failure, the item is only offered the broken version's other assumptions. The retreat ends when it's given a main version at that tier or higher, or has one as fast as any that it could be offered on the way there. That can be its plain form, which saves 0. It also lapses when a half-life ends, if the item was used in that half-life and had no failure in it. The use that ends the half-life is still under the retreat.
 - **Room.** If a version doesn't fit, others are taken until there's room, starting with those that save the least for their size. It has to save more on recent work than all of those do together. Then, from the last one taken back to the first, each is spared if the new version fits without evicting it. The rest are evicted, and named in the order taken. No other choice is tried, so a version can be refused though another choice of evictions would have been worth it.
+- **A new budget.** If the installed versions no longer fit, they're taken and spared in the same way, whatever they're worth. `set_size_budget` isn't a use or a failure, and asks for nothing. An item that was only short of room can ask at its next use, but one that was refused room otherwise waits as it would have. A pending preparation is judged by the budget that's in force when you finish it.
 
-A use took about 70 ns with 100 hot items of three inputs, and about 400 ns with 100,000 items competing for the budget (test/scale.stet). Once in each half-life, a use also visits every item, and so now and then does `finish` or `retire`. A use that needs room looks at each version that it would take, which took milliseconds where that was 50,000 of them. Counting shapes about doubles a use's time, or adds some 250 ns if the shape is new. A request, its answer, a failure and `record_break` each visit all of that item's shapes or side versions.
+A use took about 70 ns with 100 hot items of three inputs, and about 400 ns with 100,000 items competing for the budget (test/scale.stet). Once in each half-life, a use also visits every item, and so now and then does `finish` or `retire`. A use that needs room looks at each version that it would take, which took milliseconds where that was 50,000 of them. A lower budget took up to a microsecond for each version that it evicted. Counting shapes about doubles a use's time, or adds some 250 ns if the shape is new. A request, its answer, a failure and `record_break` each visit all of that item's shapes or side versions.
 
 ## What's proved
 **Failures**
@@ -154,10 +156,16 @@ A use took about 70 ns with 100 hot items of three inputs, and about 400 ns with
 - With a shape limit of 0, no side version is ever pending or installed.
 
 **Room**
-- The sizes that were reported for the installed versions, main and side together, fit the budget.
+- The sizes that were reported for the installed versions, main and side together, fit the budget that's in force.
 - No version is dropped without your knowing. If you keep each one until it's replaced, or named as dropped or evicted, you hold just the installed ones, and those fit the budget. `side_versions` lists just the installed side ones, with their sizes.
 - The policy's own list of what to evict has at most two entries for each item that it remembers, and two for each side version. It forgets a retired item at once, unless that has a failure or a pending preparation.
 - `finish` names each version that it evicts once, and no others. No evicted version would have fitted in the room that's left once the new one is installed.
+
+**Changing the budget**
+- `set_size_budget` takes any budget, which is then the one in `settings`. No other setting changes.
+- It names each version that it evicts once, and no others. None had size 0, or would have fitted in the room that's left.
+- It isn't a use, and asks for nothing. It starts and ends no retreat, and leaves failure counts, estimates and the work for each item's main version as they were. A preparation that was pending or wanted still is.
+- If the installed versions already fit, nothing changes but the budget. So setting the one that's in force changes no later decision.
 
 **Promotion**
 - A main version is only asked for if its gain, times the item's work since its last request, covers the expected cost. That work is just what you reported for the item's uses that ran no side version, halved at the end of each half-life and cleared by `retire`.
@@ -165,7 +173,7 @@ A use took about 70 ns with 100 hot items of three inputs, and about 400 ns with
 - The expected cost is the latest one from `finish` or `set_estimate`, or else the tier's own, plus what you've given to `abandon` since. A preparation from before a `retire` doesn't count. The cost only goes back to the tier's own when the item is retired, or has no recent work for its main version and no estimate from `set_estimate`.
 - If an item with nothing pending has earned a tier no lower than its main version's, on that tier's `saving` alone, and it fits the free room, then a use that runs no side version asks for a main one at that tier or higher. A tier that specializes first waits for `stable_uses` uses.
 
-**Every call ends,** and none panics unless memory runs out, a count reaches 2^63, or an item's work, costs or expected savings reach 2^127. Those three limits are checked at run time. `stet add` reports eight calls of `panic`: they're those three, and five that are proved unreachable.
+**Every call ends,** and none panics unless memory runs out, a count reaches 2^63, or an item's work, costs or expected savings reach 2^127. Those three limits are checked at run time. `stet add` reports nine calls of `panic`: they're those three, and six that are proved unreachable.
 
 **Where the proofs stop.** They're checked for Text and Int items, with Int or variant kinds, and the rules cover calls that return. The policy only knows of the breaks, costs and sizes that you report. The claims are in hotpath.stet, and those that span many calls are in proved.stet.
 
@@ -174,7 +182,8 @@ A use took about 70 ns with 100 hot items of three inputs, and about 400 ns with
 - that a promotion comes when it's only earned with assumptions, or needs an eviction
 - that a side version is ever asked for, and when: which shapes are counted, how long one waits, that it keeps all its work until it's forgotten, and that it starts afresh after a failure
 - that a use which runs a side version is left out of the stable inputs, and that a shape limit of 0 leaves every decision as it was without side versions
-- which versions are taken and which of them are spared, the order that they're named in, and whether the new one is worth them
+- which versions are taken for a new version or a lower budget and which of them are spared, the order that they're named in, and whether the new one is worth them
+- how long an item waits after it's refused room, and that a budget which evicts leaves those waits and the work of the shapes that are still counted
 - exactly when a cold item is forgotten
 
 Sharing a policy between tasks is tested by simulation, and the examples above are run from a new project by test/as_a_user.sh.
