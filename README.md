@@ -101,7 +101,7 @@ A `Policy<Item, Kind>` takes any key types: an Item names what's run, and a Kind
 
 | Call | What it does |
 |-|-|
-| `record_use(item, kinds, work = 1)` | Reports a use that's about to run, with how much it does, such as its number of rows. Returns the tier to run, whether that's a side version, whether the main one was demoted, all the versions that were dropped, and perhaps a request. |
+| `record_use(item, kinds, work = 1)` | Reports a use that's about to run, with how much it does, such as its number of rows. That has to be at least 1, so report an empty use as 1. Returns the tier to run, whether that's a side version, whether the main one was demoted, all the versions that were dropped, and perhaps a request. |
 | `finish(request, cost, size)` | Reports a finished preparation. Only use it if the answer is `:installed`, which lists the versions that were evicted. |
 | `abandon(request, cost = 0)` | Reports one that failed or was canceled. |
 | `record_break(item, assumption)` | Reports a break between uses or partway through one. Returns the versions that were dropped. |
@@ -132,7 +132,7 @@ These are the rules for a main version, which side versions vary as above.
 - **Room.** If a version doesn't fit, others are taken until there's room, starting with those that save the least for their size. It has to save more on recent work than all of those do together. Then, from the last one taken back to the first, each is spared if the new version fits without evicting it. The rest are evicted, and named in the order taken. No other choice is tried, so a version can be refused though another choice of evictions would have been worth it.
 - **A new budget.** If the installed versions no longer fit, they're taken and spared in the same way, whatever they're worth. `set_size_budget` isn't a use or a failure, and asks for nothing. An item that was only short of room can ask at its next use, but one that was refused room otherwise waits as it would have. A pending preparation is judged by the budget that's in force when you finish it.
 
-A use took about 70 ns with 100 hot items of three inputs, and about 400 ns with 100,000 items competing for the budget (test/scale.stet). Once in each half-life, a use also visits every item, and so now and then does `finish` or `retire`. A use that needs room looks at each version that it would take, which took milliseconds where that was 50,000 of them. A lower budget took up to a microsecond for each version that it evicted. Counting shapes about doubles a use's time, or adds some 250 ns if the shape is new. A request, its answer, a failure and `record_break` each visit all of that item's shapes or side versions.
+A use took about 70 ns with 100 hot items of three inputs, and about 400 ns with 100,000 items competing for the budget (test/scale.stet). Once in each half-life, a use also visits every item, and so now and then does `finish` or `retire`. A use that needs room looks at each version that it would take, which took milliseconds where that was 50,000 of them. A lower budget may look at every version, even to evict one, which took 40 ms with 200,000 of them. Counting shapes about doubles a use's time, or adds some 250 ns if the shape is new. A request, its answer, a failure and `record_break` each visit all of that item's shapes or side versions.
 
 ## What's proved
 **Failures**
@@ -140,7 +140,8 @@ A use took about 70 ns with 100 hot items of three inputs, and about 400 ns with
 - A failure is counted once, for that item and assumption alone: when a use that doesn't run a side version breaks it in the main version or a wanted main preparation, or you report a break of one that any version or wanted preparation has. Nothing else changes a count, and no count passes the limit.
 - A failure drops just the versions that have that assumption.
 - After a demotion, or a break during a main preparation, the item is only offered that version's unbroken assumptions until its retreat ends, and no side version.
-- A retreat only ends in the three ways above, so never by installing a side version. It always lapses after a half-life with a use and no failure, and always ends at the item's next use if there's nothing faster to offer, though that use may start another.
+- A retreat only ends when the item gets a main version at the broken tier or higher, has nothing faster to be offered up to that tier, or is used in a half-life that ends without a failure of it. Installing a side version never ends one.
+- A retreat always lapses after such a half-life. If there's nothing faster to offer, it always ends at the item's next use, though that use may start another.
 - A reported break that only side versions had starts no retreat and doubles no wait.
 - With a shape limit above 0, no main version is asked for with an assumption that has failed and is one failure short of its limit.
 - If a main upgrade breaks and the main version doesn't, all of the main one's assumptions were among the upgrade's, so it's the more general one.
@@ -167,13 +168,15 @@ A use took about 70 ns with 100 hot items of three inputs, and about 400 ns with
 - It isn't a use, and asks for nothing. It starts and ends no retreat, and leaves failure counts, estimates and the work for each item's main version as they were. A preparation that was pending or wanted still is.
 - If the installed versions already fit, nothing changes but the budget. So setting the one that's in force changes no later decision.
 
+Those rules are about the call itself, and an eviction can cost more later. Once a side version is evicted, its shape's next use can break the main version, which counts as a failure. The shape's work is also lost, unless it's among the item's most recently used shapes or has a preparation pending.
+
 **Promotion**
 - A main version is only asked for if its gain, times the item's work since its last request, covers the expected cost. That work is just what you reported for the item's uses that ran no side version, halved at the end of each half-life and cleared by `retire`.
 - A side version is only asked for by a use of its own shape, at a tier that specializes. It assumes just the inputs that aren't at their limit, and at least one. Its gain over what that shape runs, times the shape's work since the item's last request, covers the expected cost. That work is no more than you reported for the shape, faded and cleared in the same way.
 - The expected cost is the latest one from `finish` or `set_estimate`, or else the tier's own, plus what you've given to `abandon` since. A preparation from before a `retire` doesn't count. The cost only goes back to the tier's own when the item is retired, or has no recent work for its main version and no estimate from `set_estimate`.
-- If an item with nothing pending has earned a tier no lower than its main version's, on that tier's `saving` alone, and it fits the free room, then a use that runs no side version asks for a main one at that tier or higher. A tier that specializes first waits for `stable_uses` uses.
+- A tier is asked for once its `saving` alone has earned it and its expected size fits the free room, or else a higher one is. That's for a main version, at a tier no lower than the item's own, on a use that runs no side version while nothing is pending. A tier that specializes first waits for `stable_uses` uses.
 
-**Every call ends,** and none panics unless memory runs out, a count reaches 2^63, or an item's work, costs or expected savings reach 2^127. Those three limits are checked at run time. `stet add` reports nine calls of `panic`: they're those three, and six that are proved unreachable.
+**Every call ends,** and none panics unless memory runs out, a count reaches 2^63, or an item's work, costs or expected savings reach 2^127. Those three limits are checked at run time. `stet add` reports nine calls of `panic`: they're those three, and six that are proved unreachable. **An argument that's out of range panics in your own code,** before the call. A use's work has to be from 1 to 2^32 - 1, so not 0, and a cost, a size or a budget from 0 to 2^56.
 
 **Where the proofs stop.** They're checked for Text and Int items, with Int or variant kinds, and the rules cover calls that return. The policy only knows of the breaks, costs and sizes that you report. The claims are in hotpath.stet, and those that span many calls are in proved.stet.
 
@@ -183,7 +186,7 @@ A use took about 70 ns with 100 hot items of three inputs, and about 400 ns with
 - that a side version is ever asked for, and when: which shapes are counted, how long one waits, that it keeps all its work until it's forgotten, and that it starts afresh after a failure
 - that a use which runs a side version is left out of the stable inputs, and that a shape limit of 0 leaves every decision as it was without side versions
 - which versions are taken for a new version or a lower budget and which of them are spared, the order that they're named in, and whether the new one is worth them
-- how long an item waits after it's refused room, and that a budget which evicts leaves those waits and the work of the shapes that are still counted
+- how long an item waits after it's refused room, and that a budget which evicts leaves those waits, the stable inputs and the work of the shapes that are still counted
 - exactly when a cold item is forgotten
 
 Sharing a policy between tasks is tested by simulation, and the examples above are run from a new project by test/as_a_user.sh.
