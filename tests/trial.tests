@@ -12,6 +12,8 @@ pub const usual_settings = Settings {
   shape_limit: 4,
 }
 
+pub const without_sides = Settings { ..usual_settings, shape_limit: 0 }
+
 pub data Trial {
   policy: Policy<Text, Kind>,
   uses: Int = 0,
