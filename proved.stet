@@ -1,5 +1,6 @@
 // The rules as a user meets them, across any number of calls. This file is only here for its
 // proofs, and the package's users can't import it.
+import ./amount { add_to, count_one, savings_over }
 import ./hotpath {
   Assumption, Outcome, Policy, Positive, Request, Settings, Slot, Version, VersionKey, Work,
 }
@@ -27,6 +28,13 @@ fn make_call(edit policy: Policy<Text, Int>, call: Call) {
     }
     :set_size_budget(size_budget) => _ = policy.set_size_budget(size_budget)
   }
+}
+
+// A use gets advice whatever its work is, from 0 to 2^32 - 1, unless a total reaches its limit.
+pub fn use_any_work(edit policy: Policy<Text, Int>, item: Text, kinds: [Int], work: u32) {
+  claim never panics except [count_one, add_to, savings_over]
+
+  _ = policy.record_use(item, kinds, work)
 }
 
 // An assumption that has reached its limit isn't proposed, whatever has happened since.

@@ -232,7 +232,8 @@ fn Model.ask(edit self, key: Key) -> Prepared? {
     fits = @total_size() - @size(key) + price.size <= @settings.size_budget
     if not fits and account.heat < (account.next_bids.get(version.tier) else 0) { continue }
     if @victims(key, price.size, gain * account.heat - price.cost) is none {
-      @items[key.item].accounts[key.slot].next_bids[version.tier] = account.heat * 9 / 8
+      grown = max(account.heat * 9 / 8, account.heat + 1)
+      @items[key.item].accounts[key.slot].next_bids[version.tier] = grown
       continue
     }
 
