@@ -101,7 +101,7 @@ A `Policy<Item, Kind>` takes any key types: an Item names what's run, and a Kind
 
 | Call | What it does |
 |-|-|
-| `record_use(item, kinds, work = 1)` | Reports a use that's about to run, with how much it does, such as its number of rows. That has to be at least 1, so report an empty use as 1. Returns the tier to run, whether that's a side version, whether the main one was demoted, all the versions that were dropped, and perhaps a request. |
+| `record_use(item, kinds, work = 1)` | Reports a use that's about to run, with how much it does, such as its number of rows. A use with work 0 earns nothing, and is otherwise like any other. Returns the tier to run, whether that's a side version, whether the main one was demoted, all the versions that were dropped, and perhaps a request. |
 | `finish(request, cost, size)` | Reports a finished preparation. Only use it if the answer is `:installed`, which lists the versions that were evicted. |
 | `abandon(request, cost = 0)` | Reports one that failed or was canceled. |
 | `record_break(item, assumption)` | Reports a break between uses or partway through one. Returns the versions that were dropped. |
@@ -176,7 +176,7 @@ Those rules are about the call itself, and an eviction can cost more later. Once
 - The expected cost is the latest one from `finish` or `set_estimate`, or else the tier's own, plus what you've given to `abandon` since. A preparation from before a `retire` doesn't count. The cost only goes back to the tier's own when the item is retired, or has no recent work for its main version and no estimate from `set_estimate`.
 - A tier is asked for once its `saving` alone has earned it and its expected size fits the free room, or else a higher one is. That's for a main version, at a tier no lower than the item's own, on a use that runs no side version while nothing is pending. A tier that specializes first waits for `stable_uses` uses.
 
-**Every call ends,** and none panics unless memory runs out, a count reaches 2^63, or an item's work, costs or expected savings reach 2^127. Those three limits are checked at run time. `stet add` reports nine calls of `panic`: they're those three, and six that are proved unreachable. **An argument that's out of range panics in your own code,** before the call. A use's work has to be from 1 to 2^32 - 1, so not 0, and a cost, a size or a budget from 0 to 2^56.
+**Every call ends,** and none panics unless memory runs out, a count reaches 2^63, or an item's work, costs or expected savings reach 2^127. Those three limits are checked at run time. `stet add` reports nine calls of `panic`: they're those three, and six that are proved unreachable. **An argument that's out of range panics in your own code,** before the call. A use's work has to be from 0 to 2^32 - 1, and a cost, a size or a budget from 0 to 2^56.
 
 **Where the proofs stop.** They're checked for Text and Int items, with Int or variant kinds, and the rules cover calls that return. The policy only knows of the breaks, costs and sizes that you report. The claims are in hotpath.stet, and those that span many calls are in proved.stet.
 

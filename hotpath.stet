@@ -26,7 +26,7 @@ pub type VersionKey<Item: Key + Copy + Owned, Kind: Key + Copy + Owned> =
   versions.VersionKey<Item, Kind>
 
 // How much one use does, such as the number of rows that a query reads.
-pub type Work = u32 where it >= 1
+pub type Work = u32
 
 // Asks for a version to be prepared. Hand it back to `finish` or `abandon`, since the item gets no
 // other request until then.

@@ -705,7 +705,7 @@ internal fn Profile.best_side_offer(
 }
 
 // A bid can look at every installed version, so one that lost isn't repeated until the item or the
-// shape is an eighth hotter.
+// shape is an eighth hotter, and by at least 1. With no heat at all, a bid could only lose.
 internal fn Profile.allows_bid(self, slot: Slot<Kind>, tier: Positive) -> Bool {
   proved require tier <= @estimates.size
 
@@ -714,7 +714,7 @@ internal fn Profile.allows_bid(self, slot: Slot<Kind>, tier: Positive) -> Bool {
     :side(shape) => @shapes.refused_heat(shape, tier)
   }
 
-  @heat_in(slot) - refused_heat >= refused_heat / 8
+  @heat_in(slot) - refused_heat >= max(refused_heat / 8, 1)
 }
 
 internal fn Profile.postpone_bid(edit self, slot: Slot<Kind>, tier: Positive) {
