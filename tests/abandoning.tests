@@ -1,5 +1,7 @@
 // Preparations that fail or are canceled.
-import ./trial { Trial, without_sides }
+import hotpath { Settings, Tier }
+import random
+import ./trial { Trial, alternating, without_sides }
 
 // Abandons each request for one tier in 10,000 uses, and finishes the others. Returns them all.
 fn requests_if_failing(tier: Int, cost: Size? = none) -> List<Text> {
@@ -40,4 +42,34 @@ test "abandoning a stale preparation with no cost changes no estimate" {
   trial.policy.abandon(request)
   trial.run_to(1243, _ => [:number])
   expect trial.requests[2..] == ["1243: tier 2 main"]
+}
+
+test "whichever tiers fail, each is tried only a few times, and one that works runs" (seed: u64) {
+  var rng = random.new(seed)
+  tiers = List.filled_by(1 + rng.below(4), _ => Tier {
+    saving: u32(1 + rng.below(8)),
+    saving_per_assumption: u32(rng.below(4)),
+    cost: rng.below(2) * rng.below(40),
+    size: 1,
+  })
+
+  works = tiers.map(_ => rng.below(2) == 0)
+  var trial = Trial.new(Settings { tiers, size_budget: 10, shape_limit: rng.below(3) })
+  var attempts = List.filled(tiers.size, 0), last_tier = 0
+  alternates = rng.below(2) == 0
+  for use in 1..=2000 {
+    advice = trial.use(if alternates { alternating(use) } else { [:number] })
+    last_tier = advice.tier
+    request = advice.request else continue
+    if works[request.version.tier - 1] {
+      expect trial.finish(request) is :installed([])
+    } else {
+      trial.policy.abandon(request)
+      attempts[request.version.tier - 1] += 1
+    }
+  }
+
+  // The uses save less than 2^15 in all, so they can only repay costs of 0, 1, 2, 4, … 2^14.
+  expect attempts.all(count => count <= 16)
+  expect (last_tier > 0) == works.has(true)
 }

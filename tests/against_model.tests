@@ -68,9 +68,13 @@ fn Run.answer(edit self, edit rng: random.Rng) {
   if @open.is_empty() { return }
   request = @open.remove(rng.below(@open.size))
   (cost, size) = (rng.below(40), rng.below(8))
-  if rng.below(8) == 0 {
+  choice = rng.below(8)
+  if choice == 0 {
     @policy.abandon(request, cost)
     @model.abandon(request.item, cost)
+  } else if choice == 1 {
+    @policy.abandon(request)
+    @model.abandon(request.item, none)
   } else {
     outcome = @policy.finish(request, cost, size)
     expect outcome == @model.finish(request.item, cost, size)

@@ -339,9 +339,15 @@ fn Model.install(edit self, name: Int, done: Prepared) -> Outcome<Int, Int> {
   :installed(victims)
 }
 
-pub fn Model.abandon(edit self, name: Int, cost: Int) {
+pub fn Model.abandon(edit self, name: Int, cost: Int?) {
   done = @items[name].pending.take() else panic("the test only abandons what's pending")
-  if not done.is_retired { @items[name].prices[done.version.tier - 1].cost += cost }
+  edit price = @items[name].prices[done.version.tier - 1]
+  if cost is some(given) {
+    if not done.is_retired { price.cost += given }
+  } else if not done.is_stale {
+    price.cost = if price.cost == 0 { 1 } else { 2 * price.cost }
+  }
+
   @forget_shapes()
 }
 
