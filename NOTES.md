@@ -31,8 +31,8 @@
 - A tier that specializes isn't asked for until the item has had `stable_uses` uses.
 - An item can skip tiers, and can be prepared again at its own tier with more assumptions. It's never asked to move down. A version with no gain is never asked for, so tiers that are out of order aren't refused.
 - The cost and size given to `finish` become the item's estimates for that tier, whatever the outcome, unless the item was retired during the preparation. So a tier that proved larger than the whole budget isn't tried again until the budget is raised to its size, or the item is given a new estimate, retired or forgotten.
-- The cost given to `abandon` is added to the item's expected cost for that tier, with the same exception.
-- Estimates don't fade while the item is in use. So a few costly `abandon`s, or one freak cost or size, can keep a hot item from a tier until `set_estimate` or `retire`.
+- The cost given to `abandon` is added to the item's expected cost for that tier, with the same exception. With no cost, a wanted preparation doubles the expected cost as it is then, or makes it 1 if it was 0, and a stale one changes nothing. Main and side versions share that cost, and `abandon` ends no wait for room.
+- Estimates don't fade while the item is in use. So a few `abandon`s, or one freak cost or size, can keep a hot item from a tier until `set_estimate` or `retire`.
 - A request reserves no room, so more versions may be prepared at once than can be installed. Nothing is evicted until `finish` installs the version. An upgrade can use the room of the version that it replaces.
 - A request that needs room has to repay its preparation as well as all the versions that it would take, even those that would be spared. At `finish`, the preparation's cost no longer counts.
 - Of two versions that save as much for their size, the one that was asked for earlier is taken first. One of size 0 is never evicted, and an eviction isn't a failure.

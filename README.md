@@ -103,7 +103,7 @@ A `Policy<Item, Kind>` takes any key types: an Item names what's run, and a Kind
 |-|-|
 | `record_use(item, kinds, work = 1)` | Reports a use that's about to run, with how much it does, such as its number of rows. A use with work 0 earns nothing, and is otherwise like any other. Returns the tier to run, whether that's a side version, whether the main one was demoted, all the versions that were dropped, and perhaps a request. |
 | `finish(request, cost, size)` | Reports a finished preparation. Only use it if the answer is `:installed`, which lists the versions that were evicted. |
-| `abandon(request, cost = 0)` | Reports one that failed or was canceled. |
+| `abandon(request, cost = none)` | Reports one that failed or was canceled. See below for what cost to give. |
 | `record_break(item, assumption)` | Reports a break between uses or partway through one. Returns the versions that were dropped. |
 | `retire(item)` | Drops and returns the versions of an item that was deleted or rewritten, and forgets its shapes. |
 | `set_estimate(item, tier, cost, size)` | Gives one item its own expected cost and size. Fails with `NoSuchTier`. |
@@ -114,6 +114,12 @@ A `Policy<Item, Kind>` takes any key types: an Item names what's run, and a Kind
 | `is_pending`, `failures`, `item_count`, `total_size`, `settings` | Show the policy's state. |
 
 Answer every request with `finish` or `abandon`, even a stale one, since its item gets no other until then. A second answer fails with `NotPending`. To share a policy between tasks, put it behind a shared port, as tests/background.tests does.
+
+**What to give `abandon`.** It changes the item's expected cost for that tier, which decides how soon it's asked for again.
+- **If the preparation failed, give no cost.** That doubles the expected cost, or makes it 1 if it was 0. So a tier that can't be prepared is tried ever less often, and gives way to one that can.
+- **If you canceled it for a reason of your own,** such as a full queue, **give 0.** That changes nothing, so a tier that's always answered this way is asked for without end.
+- **To charge just what you spent, give that.** It's added to the expected cost, so a small one barely slows the retries.
+- **If it's no longer wanted,** giving no cost changes nothing.
 
 ## How it decides
 | Setting | Default | Meaning |
@@ -173,7 +179,7 @@ Those rules are about the call itself, and an eviction can cost more later. Once
 **Promotion**
 - A main version is only asked for if its gain, times the item's work since its last request, covers the expected cost. That work is just what you reported for the item's uses that ran no side version, halved at the end of each half-life and cleared by `retire`.
 - A side version is only asked for by a use of its own shape, at a tier that specializes. It assumes just the inputs that aren't at their limit, and at least one. Its gain over what that shape runs, times the shape's work since the item's last request, covers the expected cost. That work is no more than you reported for the shape, faded and cleared in the same way.
-- The expected cost is the latest one from `finish` or `set_estimate`, or else the tier's own, plus what you've given to `abandon` since. A preparation from before a `retire` doesn't count. The cost only goes back to the tier's own when the item is retired, or has no recent work for its main version and no estimate from `set_estimate`.
+- The expected cost is the latest one from `finish` or `set_estimate`, or else the tier's own, plus each cost that you've given to `abandon` since. Abandoning a wanted preparation with no cost doubles it, or makes it 1 if it was 0, and abandoning a stale one that way leaves it. A preparation from before a `retire` doesn't count. The cost only goes back to the tier's own when the item is retired, or has no recent work for its main version and no estimate from `set_estimate`.
 - A tier is asked for once its `saving` alone has earned it and its expected size fits the free room, or else a higher one is. That's for a main version, at a tier no lower than the item's own, on a use that runs no side version while nothing is pending. A tier that specializes first waits for `stable_uses` uses.
 
 **Every call ends,** and none panics unless memory runs out, a count reaches 2^63, or an item's work, costs or expected savings reach 2^127. Those three limits are checked at run time. `stet add` reports nine calls of `panic`: they're those three, and six that are proved unreachable. **An argument that's out of range panics in your own code,** before the call. A use's work has to be from 0 to 2^32 - 1, and a cost, a size or a budget from 0 to 2^56.

@@ -9,7 +9,7 @@ pub fn count_one(edit count: Count) {
   count = count.checked_add(1) else panic("a count has reached 2^63")
 }
 
-pub fn add_to(edit total: Amount, more: Size) {
+pub fn add_to(edit total: Amount, more: Amount) {
   if total > i128.max_value() - more { panic("an item's work or costs have reached 2^127") }
   total += more
 }

@@ -833,8 +833,11 @@ fn Policy.evict(edit self, key: VersionKey<Item, Kind>) {
   @ranking.trim(@profiles, @side_count, @settings)
 }
 
-// Reports that a preparation failed or was canceled, and what had been spent on it.
-pub fn Policy.abandon(edit self, request: Request<Item, Kind>, cost: Size = 0) fails NotPending {
+// Reports that a preparation failed or was canceled. A cost that's given is added to the item's
+// expected cost for that tier, so 0 cancels for free. With none, a preparation that's still wanted
+// doubles that, or makes it 1 if it was 0.
+pub fn Policy.abandon(edit self, request: Request<Item, Kind>, cost: Size? = none)
+    fails NotPending {
   claim never panics except [add_to]
   claim fails == not (old self).is_pending(request)
   claim if fails { identical(self, old self) }
@@ -843,7 +846,14 @@ pub fn Policy.abandon(edit self, request: Request<Item, Kind>, cost: Size = 0) f
     @keeps_all_estimates(old self)
   } else if succeeds {
     tier = request.version.tier
-    price = (old self).price(request.item, tier) + cost
+    was = (old self).price(request.item, tier)
+    doubled = if was == 0 { 1 } else { 2 * was }
+    price = if cost is none and (old self).is_wanted(request) {
+      doubled
+    } else {
+      was + (cost else 0)
+    }
+
     @revises_estimate(
       old self,
       request.item,

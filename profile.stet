@@ -747,11 +747,19 @@ internal fn Profile.finish(edit self, tier: Positive, cost: Size, size: Size) {
   if @pending.take()?.is_retired == false { @revise_estimate(tier, cost, size) }
 }
 
-// What was wasted is added to the tier's price, so a tier that keeps failing is tried ever less.
-internal fn Profile.abandon(edit self, tier: Positive, wasted: Size) {
+// What was wasted is added to the tier's price, so a tier that keeps failing is tried ever less. If
+// that isn't given, a preparation that was still wanted counts as having wasted the whole price.
+internal fn Profile.abandon(edit self, tier: Positive, wasted: Size?) {
   proved require tier <= @estimates.size
 
-  if @pending.take()?.is_retired == false { add_to(edit @estimate(tier).cost, wasted) }
+  pending = @pending.take() else return
+  if pending.is_retired { return }
+  edit price = @estimate(tier).cost
+  if wasted is some(given) {
+    add_to(edit price, given)
+  } else if not pending.is_stale {
+    add_to(edit price, max(price, 1))
+  }
 }
 
 internal fn Profile.install(edit self, slot: Slot<Kind>, take installed: Installed<Kind>) {

@@ -168,7 +168,7 @@ fn compare_run(seed: u64, shape_limit: Size = 0, changes_budget: Bool = false) -
     }
 
     match rng.below(100) {
-      0..=59 => run.record_use(item, usual_kinds[item], u32(rng.below(4)))
+      0..=59 => run.record_use(item, usual_kinds[item], u32(rng.below(5)))
       60..=61 => run.record_use(item, usual_kinds[item][..input], u32(rng.below(51)))
       62..=69 => usual_kinds[item][input] = kind
       70..=91 => run.answer(edit rng)
