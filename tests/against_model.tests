@@ -95,6 +95,20 @@ fn Run.answer(edit self, edit rng: random.Rng) {
   @closed.push(request)
 }
 
+// Repeats one use for about as long as it takes to bring a wait back.
+fn Run.stay_steady(edit self, item: Int, kinds: [Int], edit rng: random.Rng) {
+  @record_use(item, kinds, 1)
+  doublings = @model.items.get(item)?.doubled.size else 0
+  for _ in 0..1000 * @model.settings.stable_uses - rng.below(4) {
+    @record_use(item, kinds, u32(rng.below(2)))
+    if rng.below(100) == 0 { @answer(edit rng) }
+  }
+
+  left = @model.items.get(item)?.doubled.size else 0
+  if left < doublings { @seen.increment("wait went back") }
+  if left > 0 { @seen.increment("wait stayed doubled") }
+}
+
 fn Run.set_size_budget(edit self, size_budget: Size) {
   evicted = @policy.set_size_budget(size_budget)
   expect evicted == @model.set_size_budget(size_budget)
@@ -148,7 +162,12 @@ fn Run.compare_failures(edit self, item: Int) {
 // Inputs mostly keep their kinds, or hardly any assumption would live long enough to be tested.
 // If there are side versions, each item also goes back to shapes that it had before, and some runs
 // have fewer items, so that one item's versions compete with each other.
-fn compare_run(seed: u64, shape_limit: Size = 0, changes_budget: Bool = false) -> Map<Text, Int> {
+fn compare_run(
+  seed: u64,
+  shape_limit: Size = 0,
+  changes_budget: Bool = false,
+  has_steady_spells: Bool = false,
+) -> Map<Text, Int> {
   var rng = random.new(seed)
   settings = random_settings(edit rng, shape_limit)
   var run = Run { policy: Policy.new(settings), model: Model { settings } }
@@ -165,6 +184,10 @@ fn compare_run(seed: u64, shape_limit: Size = 0, changes_budget: Bool = false) -
     if changes_budget and rng.below(10) == 0 {
       run.set_size_budget(rng.below(20))
       run.compare()
+    }
+
+    if has_steady_spells and rng.below(100) == 0 {
+      run.stay_steady(item, usual_kinds[item][..=input], edit rng)
     }
 
     match rng.below(100) {
@@ -245,4 +268,18 @@ test "that comparison reaches every outcome of a new budget" {
     "budget evicted a side version",
     "budget evicted what's being upgraded",
   ]
+}
+
+test "it agrees with the model when inputs are steady for long spells" (seed: u64) {
+  set_time_limit(120s)
+  _ = compare_run(seed, shape_limit: Size(seed % 3), has_steady_spells: true)
+}
+
+test "that comparison has spells that bring a wait back, and spells that don't" {
+  var seen = Set<Text>()
+  for seed in 0..10 {
+    seen.extend(compare_run(u64(seed), has_steady_spells: true).keys())
+  }
+
+  expect seen.has("wait went back") and seen.has("wait stayed doubled")
 }

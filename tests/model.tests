@@ -27,7 +27,7 @@ data Account {
 pub data ModelItem {
   // The main version's, and one for each shape that's counted.
   accounts: Map<Slot<Int>, Account> = Map.of_pairs([(Slot<Int>.main, Account {})]),
-  // The shape of each use.
+  // Each shape that has been used, with the most recent last.
   shapes: List<List<Int>> = [],
   // The kinds of each use that didn't run a side version. A reported break blanks those of the
   // latest one.
@@ -35,7 +35,8 @@ pub data ModelItem {
   prices: List<Price>,
   has_given_price: Bool = false,
   failed: List<Assumption<Int>> = [],
-  // The input of each of those that a main version or main preparation had.
+  // The input of each of those that a main version or main preparation had, until it has long
+  // been steady.
   doubled: List<Int> = [],
   // What's left of each main version that broke, since the item's last retreat ended.
   remains: List<Version<Int>> = [],
@@ -117,6 +118,13 @@ fn Model.forget_shapes(edit self) {
   }
 }
 
+fn ModelItem.has_kept_kind(self, input: Int, uses: Int) -> Bool {
+  if @uses.size < uses { return false }
+  latest = @uses[@uses.size - 1]
+  input < latest.size
+    and @uses.last_items(uses).all(kinds => input < kinds.size and kinds[input] == latest[input])
+}
+
 fn ModelItem.stable_assumptions(self, settings: Settings) -> List<Assumption<Int>> {
   var stable = List<Assumption<Int>>()
   for input, latest in @uses.last() else [] {
@@ -125,8 +133,7 @@ fn ModelItem.stable_assumptions(self, settings: Settings) -> List<Assumption<Int
     is_for_sides = settings.shape_limit > 0
       and @failed.has(assumption)
       and @chances_left(assumption, settings) == 1
-    if @uses.size >= wait
-        and @uses.last_items(wait).all(kinds => input < kinds.size and kinds[input] == latest)
+    if @has_kept_kind(input, wait)
         and @chances_left(assumption, settings) > 0
         and not is_for_sides
         and @remains.all(version => version.assumptions.has(assumption)) {
@@ -218,15 +225,14 @@ fn Model.assumptions(self, key: Key, specializes: Bool) -> List<Assumption<Int>>
 }
 
 fn Model.ask(edit self, key: Key) -> Prepared? {
-  item = copy @items[key.item]
-  account = try item.accounts.get(key.slot)
-  if item.pending is not none { return none }
+  account = copy try @items[key.item].accounts.get(key.slot)
+  if @items[key.item].pending is not none { return none }
   for index, tier in reverse @settings.tiers {
     assumptions = @assumptions(key, tier.saving_per_assumption > 0) else continue
     version = Version<Int> { tier: index + 1, assumptions }
-    if version.tier < item.tier(key.slot) { break }
+    if version.tier < @items[key.item].tier(key.slot) { break }
 
-    (gain, price) = (@gain(key, version), item.prices[index])
+    (gain, price) = (@gain(key, version), @items[key.item].prices[index])
     if gain <= 0 or gain * account.credit < price.cost { continue }
     if price.size > @settings.size_budget { continue }
     fits = @total_size() - @size(key) + price.size <= @settings.size_budget
@@ -275,12 +281,15 @@ pub fn Model.record_use(edit self, name: Int, kinds: [Int], work: Int) -> Answer
   is_side = @slot_to_run(name, kinds) == side
 
   edit item = @items[name]
+  item.shapes.retain(shape => shape != kinds)
   item.shapes.push(kinds)
   item.count(side, work)
   var failed = Set<Assumption<Int>>()
   if not is_side {
     item.count(:main, work)
     item.uses.push(kinds.map(kind => some(kind)))
+    long = 1000 * @settings.stable_uses
+    item.doubled = item.doubled.filter(input => not item.has_kept_kind(input, long))
     for main in item.live().filter(each => each.slot is :main) {
       failed.extend(main.version.assumptions.filter(each => kinds.get(each.input) != each.kind))
     }

@@ -1,5 +1,5 @@
 // An input that has long kept its kind waits no longer than one that never failed.
-import hotpath { Policy }
+import hotpath { Policy, Settings, Tier }
 import ./trial { Kind, Trial, without_sides }
 
 test "an input that changes every 100,000 uses is assumed again each time" {
@@ -41,4 +41,49 @@ test "the wait goes back after 1,000 times the stable uses, and no sooner" {
   expect first_assumed(edit trial, :text, texts) == 2040
   expect first_assumed(edit trial, :date, 100) == first_date
   expect trial.failures(0, :number) == 1 and trial.failures(0, :text) == 1
+}
+
+test "a reported break or `retire` starts those uses again" {
+  var trial = Trial.new(without_sides)
+  _ = first_assumed(edit trial, :number, 2000)
+  _ = first_assumed(edit trial, :text, 10)
+  if each(true, false) { _ = trial.report_break(0, :text) } else { trial.policy.retire("a") }
+  _ = first_assumed(edit trial, :text, 19_999)
+  expect first_assumed(edit trial, :date, 100) == 22_009 + 80
+}
+
+test "a side version's wait goes back too, unless another input's is still doubled" {
+  tier = Tier { saving: 1, saving_per_assumption: 1, cost: 1, size: 1 }
+  var trial = Trial.new(Settings { tiers: [tier], size_budget: 10, stable_uses: 2, shape_limit: 2 })
+  trial.run_to(10, _ => [:number, :number])
+
+  // Both inputs fail, and only the first is then steady.
+  trial.run_to(2010, _ => [:text])
+  trial.policy.retire("a")
+  (shape, wait): (List<Kind>, Int) = if each(true, false) {
+    ([:date], 2)
+  } else {
+    ([:date, :date], 4)
+  }
+
+  trial.run_to(2030, use => if use % 2 == 0 { shape } else { [] })
+  expect trial.requests.any(request => request.starts_with("{2010 + 2 * wait}: tier 1 side (date"))
+}
+
+test "an assumption at its limit isn't proposed, however long it then holds" {
+  var trial = Trial.new(Settings { ..without_sides, failure_limit: 1, shape_limit: each(0, 4) })
+  _ = first_assumed(edit trial, :number, 100)
+  expect trial.report_break(0, :number) == [:main]
+  expect first_assumed(edit trial, :number, 50_000) is none
+  expect trial.failures(0, :number) == 1
+}
+
+test "a retreat goes on when a wait goes back" {
+  var trial = Trial.new(without_sides)
+  _ = first_assumed(edit trial, :number, 100)
+  expect trial.report_break(0, :number) == [:main]
+
+  // These uses would only repay tier 2 with the assumption.
+  trial.policy.set_estimate("a", tier: 2, cost: 1_000_000_000, size: 800)
+  expect first_assumed(edit trial, :number, 30_000) is none
 }
