@@ -16,6 +16,7 @@
 9. Changing the budget is never a failure. It starts and ends no retreat, and leaves failure counts, estimates and each item's work as they were.
 10. Setting the budget that's already in force changes no later decision.
 11. Every use with work from 0 to 2^32 - 1 gets advice, within the limits on totals below.
+12. No failure is forgotten, however long an input has been steady or an item has been gone.
 
 ## Other rules
 - A use with work 0 counts toward stability, shapes and the half-life, can break assumptions, and can ask for what's already earned. It doesn't keep an item from being forgotten when a half-life ends.
@@ -27,6 +28,7 @@
 - If a preparation breaks, and what's left of it is no faster than what the item runs, the very next request can be for the same one, up to the limit.
 - What a retreating item could be offered is judged as each of its uses begins, and only counts the assumptions that are stable then. Just after `retire` none is, so a retreat through tiers whose `saving` is 0 then ends at the next use.
 - After a retreat ends or lapses, a request has to be earned as any other does. Failure counts and the doubled wait for stability stay.
+- The uses in a row that bring an input's wait back are counted as for a main version's stability. A reported break of its kind, a use without that input and `retire` each start them again. A use that runs a side version neither adds to them nor interrupts them. The use that completes them already has the shorter wait.
 - A retreat doesn't lapse in a half-life in which the item wasn't used. A use that runs a side version counts as one. A failure that only side versions had puts off the lapse, though it starts no retreat. A failure from `record_break` counts in the half-life that the next use of any item is in.
 - A tier that specializes isn't asked for until the item has had `stable_uses` uses.
 - An item can skip tiers, and can be prepared again at its own tier with more assumptions. It's never asked to move down. A version with no gain is never asked for, so tiers that are out of order aren't refused.

@@ -134,6 +134,7 @@ Answer every request with `finish` or `abandon`, even a stale one, since its ite
 These are the rules for a main version, which side versions vary as above.
 - **Promotion.** A version's gain is what it saves over the installed one. It's asked for when its gain, times the item's work since its last request, reaches the expected cost. The highest such tier that can find room wins. Work fades, so raise `half_life` if a preparation should be repaid over a longer time.
 - **Failure.** A broken assumption sends the item back to its plain form, or makes its preparation stale. Each failure doubles how long that input has to be stable.
+- **A steady input.** Once an input has kept its kind for 1,000 times `stable_uses` uses in a row, its wait goes back to `stable_uses`, for main and side versions alike, and later failures double it from there. Failure counts and any retreat stay. That has a limit each way: an input that always changes sooner is still given up in the end, and one that changes later may be prepared for each time, whatever that costs.
 - **Retreat.** After a failure, the item is only offered the broken version's other assumptions. The retreat ends when it's given a main version at that tier or higher, or has one as fast as any that it could be offered on the way there. That can be its plain form, which saves 0. It also lapses when a half-life ends, if the item was used in that half-life and had no failure in it. The use that ends the half-life is still under the retreat.
 - **Room.** If a version doesn't fit, others are taken until there's room, starting with those that save the least for their size. It has to save more on recent work than all of those do together. Then, from the last one taken back to the first, each is spared if the new version fits without evicting it. The rest are evicted, and named in the order taken. No other choice is tried, so a version can be refused though another choice of evictions would have been worth it.
 - **A new budget.** If the installed versions no longer fit, they're taken and spared in the same way, whatever they're worth. `set_size_budget` isn't a use or a failure, and asks for nothing. An item that was only short of room can ask at its next use, but one that was refused room otherwise waits as it would have. A pending preparation is judged by the budget that's in force when you finish it.
@@ -187,7 +188,7 @@ Those rules are about the call itself, and an eviction can cost more later. Once
 **Where the proofs stop.** They're checked for Text and Int items, with Int or variant kinds, and the rules cover calls that return. The policy only knows of the breaks, costs and sizes that you report. The claims are in hotpath.stet, and those that span many calls are in proved.stet.
 
 **Only tested,** by examples and against a plain model on random histories:
-- which inputs count as stable, how an item's uses are counted toward `stable_uses`, that installing a version at the broken tier ends a retreat, and that a steady item gets its fastest version again
+- which inputs count as stable, when a steady input's wait goes back, how an item's uses are counted toward `stable_uses`, that installing a version at the broken tier ends a retreat, and that a steady item gets its fastest version again
 - that a promotion comes when it's only earned with assumptions, or needs an eviction
 - that a side version is ever asked for, and when: which shapes are counted, how long one waits, that it keeps all its work until it's forgotten, and that it starts afresh after a failure
 - that a use which runs a side version is left out of the stable inputs, and that a shape limit of 0 leaves every decision as it was without side versions

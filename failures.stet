@@ -16,7 +16,8 @@ type Retreat<Kind: Key + Copy + Owned> {
 
 pub type Failures<Kind: Key + Copy + Owned> {
   by_assumption: Map<Assumption<Kind>, Count> = Map(),
-  // Those of main versions and their preparations, whatever kind was assumed.
+  // Those of main versions and their preparations, whatever kind was assumed, since the input's
+  // wait was last reset.
   by_input: Map<Size, Count> = Map(),
   retreat: Retreat<Kind>? = none,
 }
@@ -108,6 +109,9 @@ pub fn Failures.add_all(edit self, broken: Set<Assumption<Kind>>) {
     count_one(edit @by_input.get_or_insert(assumption.input, 0))
   }
 }
+
+// Undoes all the doublings of an input's wait.
+pub fn Failures.reset_wait(edit self, input: Size) { @by_input.swap_remove(input) }
 
 // Counts a failure that only side versions had. It doubles no wait and starts no retreat, though a
 // retreat that's under way can't lapse in this half-life.
@@ -225,6 +229,12 @@ pub spec fn Failures.is_as_strict_as(self, before: Failures<Kind>) -> Bool {
       if before.rules_out(assumption, tier) { @rules_out(assumption, tier) }
     }
   }
+}
+
+// Whether nothing has changed but that some waits may be shorter.
+pub spec fn Failures.only_wait_less_than(self, before: Failures<Kind>) -> Bool {
+  identical(self, Failures { ..before, by_input: @by_input })
+    and every input: Size { @count_for_input(input) <= before.count_for_input(input) }
 }
 
 // Whether no wait has doubled, and no retreat has started, ended or become stricter.

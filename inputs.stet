@@ -4,6 +4,9 @@ import ./failures { Failures }
 import ./settings { Settings }
 import ./version { Assumption }
 
+// An input is steady once it has kept its kind for this many times the stable uses.
+const steady_factor: i128 = 1000
+
 // An input has had this kind in each of the latest `length` uses.
 type Streak<Kind: Key + Copy + Owned> { kind: Kind, length: Count }
 
@@ -34,6 +37,21 @@ pub fn Inputs.observe(edit self, kinds: [Kind]) {
     } else {
       @streaks[input] = Streak { kind, length: 1 }
     }
+  }
+}
+
+// Resets the wait of each input that became steady in the latest use. Once is enough for a streak,
+// since any failure that doubles the wait also ends that.
+pub fn Inputs.reset_steady_waits(self, edit failures: Failures<Kind>, settings: Settings) {
+  claim failures.only_wait_less_than(old failures)
+  claim every input: Size {
+    is_steady = input < @streaks.size and @streaks[input].length == 1000 * settings.stable_uses
+    failures.count_for_input(input)
+      == if is_steady { 0 } else { (old failures).count_for_input(input) }
+  }
+
+  for input, streak in @streaks {
+    if streak.length == steady_factor * settings.stable_uses { failures.reset_wait(input) }
   }
 }
 

@@ -206,6 +206,7 @@ internal fn Profile.record_use(
   }
 
   dropped = @record_main_use(kinds, work)
+  @inputs.reset_steady_waits(edit @failures, settings)
   Run { tier: @tier(), is_side: false, dropped }
 }
 
