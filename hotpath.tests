@@ -55,3 +55,32 @@ test "dropped side versions and their shapes don't pile up" {
 
   expect policy.ranking.size() <= 2
 }
+
+type Ending = retired | retired_twice | retired_while_pending | cold
+
+// The policy's work at the end of a half-life, and on its ranking, goes by `profiles`.
+test "an item that's only kept for its failures isn't visited" {
+  tier = Tier { saving: 1, saving_per_assumption: 1, cost: 1, size: 1 }
+  ending = each(Ending.all)
+  half_life = if ending is :retired | :retired_twice { Int.max_value() } else { 10 }
+  var policy =
+    Policy<Int, Int>.new(Settings { tiers: [tier], size_budget: 1000, stable_uses: 1, half_life })
+  for item in 0..100 {
+    first = policy.record_use(item, [0]).request else panic("one use repays it")
+    expect policy.finish(first, 1, 1) is :installed([])
+    second = policy.record_use(item, [1]).request else panic("one use repays it")
+    if ending is :retired_while_pending { policy.retire(item) }
+    policy.abandon(second)
+    if ending is :retired | :retired_twice { policy.retire(item) }
+  }
+
+  for _ in 0..100 { _ = policy.record_use(-1, [], work: 0) }
+  policy.retire(-1)
+  for item in 0..100 {
+    expect policy.record_break(item, Assumption<Int> { input: 0, kind: 1 }) == []
+    if ending is :retired_twice { policy.retire(item) }
+    expect policy.failures(item, Assumption<Int> { input: 0, kind: 0 }) == 1
+  }
+
+  expect policy.item_count() == 100 and policy.profiles.size == 0 and policy.ranking.size() == 0
+}

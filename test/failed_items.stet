@@ -65,4 +65,35 @@ fn two_million_deleted_items() {
   compare("two million deleted items", quarters[0], quarters[3])
 }
 
-fn main() { two_million_deleted_items() }
+// Makes calls of every sort for an item, which has a failure and is left with no version.
+fn fail_once(edit policy: Policy<Int, Kind>, item: Int) {
+  first = policy.record_use(item, [:number], work: 1000).request else panic("one use repays it")
+  _ = policy.finish(first, 10_000, 800)
+  _ = policy.record_break(item, is_a_number)
+  second = policy.record_use(item, [:text], work: 1000).request else panic("one use repays it")
+  policy.abandon(second)
+  third = policy.record_use(item, [:text], work: 1000).request else panic("one use repays it")
+  _ = policy.finish(third, 10_000, 800)
+  for size_budget in [0, settings.size_budget] { _ = policy.set_size_budget(size_budget) }
+}
+
+fn many_failed_items(name: Str, half_life: Int, retires: Bool) {
+  var policy =
+    Policy<Int, Kind>.new(Settings { ..settings, stable_uses: 1, half_life, shape_limit: 2 })
+  quarters = [0, 1, 2, 3].map(quarter => best_time(10, batch => {
+    first = 50_000 * quarter + 5000 * batch
+    for item in first..first + 5000 {
+      fail_once(edit policy, item)
+      if retires { policy.retire(item) }
+    }
+  }))
+
+  if policy.item_count() != 200_000 { panic("an item was forgotten") }
+  compare(name, quarters[0], quarters[3])
+}
+
+fn main() {
+  many_failed_items("items that go cold", half_life: 1000, retires: false)
+  many_failed_items("deleted items, if work never fades", half_life: Int.max_value(), retires: true)
+  two_million_deleted_items()
+}

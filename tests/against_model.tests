@@ -109,6 +109,20 @@ fn Run.stay_steady(edit self, item: Int, kinds: [Int], edit rng: random.Rng) {
   if left > 0 { @seen.increment("wait stayed doubled") }
 }
 
+// Takes away an item's versions, and then lets it rest for anything from a moment until it's cold.
+fn Run.have_a_lull(edit self, item: Int, edit rng: random.Rng) {
+  while not @open.is_empty() { @answer(edit rng) }
+  if rng.below(2) == 0 {
+    @compare_drops("retiring", @policy.retire(item), @model.retire(item))
+  } else {
+    for size_budget in [0, @model.settings.size_budget] { @set_size_budget(size_budget) }
+  }
+
+  half_lives = if rng.below(2) == 0 { 1 } else { 10 }
+  for _ in 0..rng.below(half_lives * @model.settings.half_life) { @record_use(item_count, [], 0) }
+  @compare()
+}
+
 fn Run.set_size_budget(edit self, size_budget: Size) {
   evicted = @policy.set_size_budget(size_budget)
   expect evicted == @model.set_size_budget(size_budget)
@@ -167,6 +181,7 @@ fn compare_run(
   shape_limit: Size = 0,
   changes_budget: Bool = false,
   has_steady_spells: Bool = false,
+  has_lulls: Bool = false,
 ) -> Map<Text, Int> {
   var rng = random.new(seed)
   settings = random_settings(edit rng, shape_limit)
@@ -189,6 +204,8 @@ fn compare_run(
     if has_steady_spells and rng.below(100) == 0 {
       run.stay_steady(item, usual_kinds[item][..=input], edit rng)
     }
+
+    if has_lulls and rng.below(30) == 0 { run.have_a_lull(item, edit rng) }
 
     match rng.below(100) {
       0..=59 => run.record_use(item, usual_kinds[item], u32(rng.below(5)))
@@ -282,4 +299,8 @@ test "that comparison has spells that bring a wait back, and spells that don't" 
   }
 
   expect seen.has("wait went back") and seen.has("wait stayed doubled")
+}
+
+test "it agrees with the model when items go away and come back" (seed: u64) {
+  for shape_limit in [0, 2] { _ = compare_run(seed, shape_limit, has_lulls: true) }
 }
