@@ -23,7 +23,7 @@
 - An input that's missing from a use breaks an assumption about it. An extra input breaks nothing.
 - An assumption also fails if a use breaks it during a main preparation, or its break is reported during any. It fails once, however many versions have it. A preparation that's already stale adds no more failures.
 - A demotion goes to the plain form, tier 0. An item has one main version, and no lower tier is kept in reserve.
-- Failures are kept for as long as the policy lives. So an item that has had one keeps some 650 bytes, even once it's retired.
+- Failures are kept for as long as the policy lives. So an item that has had one keeps some 650 bytes, even once it's retired, and `item_count` includes it. Calls take no longer for the number of items that are only kept for that.
 - A reported break of an assumption that no version has isn't a failure, but that input has to become stable again for a main version. It restarts no shape's count.
 - If a preparation breaks, and what's left of it is no faster than what the item runs, the very next request can be for the same one, up to the limit.
 - What a retreating item could be offered is judged as each of its uses begins, and only counts the assumptions that are stable then. Just after `retire` none is, so a retreat through tiers whose `saving` is 0 then ends at the next use.

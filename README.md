@@ -139,7 +139,7 @@ These are the rules for a main version, which side versions vary as above.
 - **Room.** If a version doesn't fit, others are taken until there's room, starting with those that save the least for their size. It has to save more on recent work than all of those do together. Then, from the last one taken back to the first, each is spared if the new version fits without evicting it. The rest are evicted, and named in the order taken. No other choice is tried, so a version can be refused though another choice of evictions would have been worth it.
 - **A new budget.** If the installed versions no longer fit, they're taken and spared in the same way, whatever they're worth. `set_size_budget` isn't a use or a failure, and asks for nothing. An item that was only short of room can ask at its next use, but one that was refused room otherwise waits as it would have. A pending preparation is judged by the budget that's in force when you finish it.
 
-A use took about 70 ns with 100 hot items of three inputs, and about 400 ns with 100,000 items competing for the budget (test/scale.stet). Once in each half-life, a use also visits every item, and so now and then does `finish` or `retire`. A use that needs room looks at each version that it would take, which took milliseconds where that was 50,000 of them. A lower budget may look at every version, even to evict one, which took 40 ms with 200,000 of them. Counting shapes about doubles a use's time, or adds some 250 ns if the shape is new. A request, its answer, a failure and `record_break` each visit all of that item's shapes or side versions.
+A use took about 70 ns with 100 hot items of three inputs, and about 400 ns with 100,000 items competing for the budget (test/scale.stet). Once in each half-life, a use also visits every item, and so now and then does `finish` or `retire`. That leaves out the items that are only kept for their failures, which take some 650 bytes each but no time (test/failed_items.stet). A use that needs room looks at each version that it would take, which took milliseconds where that was 50,000 of them. A lower budget may look at every version, even to evict one, which took 40 ms with 200,000 of them. Counting shapes about doubles a use's time, or adds some 250 ns if the shape is new. A request, its answer, a failure and `record_break` each visit all of that item's shapes or side versions.
 
 ## What's proved
 **Failures**
@@ -194,6 +194,6 @@ Those rules are about the call itself, and an eviction can cost more later. Once
 - that a use which runs a side version is left out of the stable inputs, and that a shape limit of 0 leaves every decision as it was without side versions
 - which versions are taken for a new version or a lower budget and which of them are spared, the order that they're named in, and whether the new one is worth them
 - how long an item waits after it's refused room, and that a budget which evicts leaves those waits, the stable inputs and the work of the shapes that are still counted
-- exactly when a cold item is forgotten
+- exactly when a cold item is forgotten, and that items which are only kept for their failures slow no call down
 
 Sharing a policy between tasks is tested by simulation, and the examples above are run from a new project by test/as_a_user.sh.

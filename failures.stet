@@ -191,6 +191,15 @@ pub spec fn Failures.recovered_at(self, tier: Int) -> Failures<Kind> {
   if tier >= @retreat_tier() { Failures { ..self, retreat: none } } else { self }
 }
 
+// What `end_half_life` leaves. Another one would change nothing more.
+pub spec fn Failures.aged(self) -> Failures<Kind> {
+  was = @retreat else return self
+  Failures {
+    ..self,
+    retreat: if was.lately is :calm { none } else { some(Retreat { ..was, lately: :unused }) },
+  }
+}
+
 // Whether nothing would be left to remember once the half-life ends.
 pub spec fn Failures.will_be_empty(self) -> Bool {
   @by_assumption.is_empty() and @lately() is none | some(:calm)

@@ -9,6 +9,7 @@ must only panic explicitly
 must terminate
 
 import ./amount { Amount, Count, add_to, count_one, recount, resize, savings_over }
+import ./dormant { Dormant }
 import ./failures { Lately }
 import ./profile { Pending, Profile, Run }
 import ./ranking { Bid, Ranking, part_is_no_larger, side_count_of, size_of }
@@ -90,7 +91,9 @@ pub type Policy<Item: Key + Copy + Owned, Kind: Key + Copy + Owned> {
   pub readonly settings: Settings,
   // How much of the budget the installed versions take up.
   pub readonly total_size: Size,
+  // Each half-life visits these, so the items that are only kept for their failures are apart.
   profiles: Map<Item, Profile<Kind>>,
+  dormant: Dormant<Item, Kind>,
   // How many side versions are installed, of all items together.
   side_count: Amount,
   ranking: Ranking<Item, Kind>,
@@ -108,6 +111,12 @@ pub type Policy<Item: Key + Copy + Owned, Kind: Key + Copy + Owned> {
   claim @ranking.size() <= 2 * (@profiles.size + @side_count)
   // Every version that takes up room can be found for eviction, so any budget can be met.
   claim @ranking.covers(@profiles)
+  // No item is in both places, and a dormant one has no work, version or preparation.
+  claim every item: Item {
+    if @dormant.get(item) is some(known) {
+      not @profiles.has(item) and known.is_bare() and known.is_sound(@settings)
+    }
+  }
   // No id is used twice.
   claim every _, known in @profiles {
     known.pending is none or (known.pending is some(pending) and pending.id <= @uses)
@@ -158,6 +167,7 @@ pub fn Policy.new(take settings: Settings) -> Policy<Item, Kind> {
     settings,
     total_size: 0,
     profiles: Map(),
+    dormant: Dormant.new(),
     side_count: 0,
     ranking: Ranking.new(),
     uses: 0,
@@ -398,7 +408,8 @@ pub fn Policy.record_use(
   }
 
   count_one(edit @uses)
-  edit used = @profiles.get_or_insert_by(item, () => Profile.new(@settings))
+  edit used =
+    @profiles.get_or_insert_by(item, () => @dormant.remove(item) else Profile.new(@settings))
   (size, side_count) = (used.size(), used.side_count())
   Run { tier, is_side, dropped } = used.record_use(kinds, work, @settings)
   if not dropped.is_empty() {
@@ -481,14 +492,15 @@ pub fn Policy.record_use(
 }
 
 // Ends a half-life. It halves the weight of all past work, lets retreats lapse, and forgets the
-// items that have nothing left to remember.
+// items that have nothing left to remember. Those that only have failures become dormant.
 fn Policy.cool(edit self) {
-  claim never panics except [savings_over]
+  claim never panics except [count_one, savings_over]
   claim @uses == old @uses
+  claim every _, known in @profiles { not known.is_idle() }
   claim every item: Item {
-    if @profiles.get(item) is some(now) {
-      (old @profiles).get(item) is some(was) and now.is_cooled(was)
-    } else if (old @profiles).get(item) is some(was) {
+    if @profile(item) is some(now) {
+      (old self).profile(item) is some(was) and now.is_cooled(was)
+    } else if (old self).profile(item) is some(was) {
       was.credit <= was.heat <= 1
         and was.installed is none
         and was.side_count() == 0
@@ -511,7 +523,8 @@ fn Policy.cool(edit self) {
     known.cool()
   }
 
-  @profiles.retain((_, known) => not known.can_be_forgotten())
+  @dormant.end_half_life()
+  @dormant.take_idle(edit @profiles, @settings)
   @ranking = Ranking.of(@profiles, @settings)
 }
 
@@ -935,7 +948,11 @@ pub fn Policy.record_break(
       == if is_failure and is_retreating { some(Lately.failed) } else { (old self).lately(other) }
   }
 
-  edit known = @profiles.get(item) else return []
+  edit known = @profiles.get(item) else {
+    @dormant.interrupt(item, assumption)
+    return []
+  }
+
   (size, side_count) = (known.size(), known.side_count())
   dropped = known.record_break(assumption)
   resize(edit @total_size, size, known.size())
@@ -966,16 +983,23 @@ pub fn Policy.retire(edit self, item: read Item) -> ignorable List<Slot<Kind>> {
   }
 
   // It's only kept in memory for its failures or a pending preparation.
-  claim if @profiles.get(item) is some(kept) {
-    not kept.failures.is_empty() or kept.pending is not none
-  }
+  claim if @profile(item) is some(kept) { not kept.failures.is_empty() or kept.pending is not none }
 
+  // Without a preparation, it's no longer visited.
+  claim @profiles.has(item) == @has_pending(item)
+
+  if @dormant.remove(item) is some(woken) { @profiles[item] = woken }
   edit known = @profiles.get(item) else return []
   dropped = known.slots()
   resize(edit @total_size, known.size(), 0)
   recount(edit @side_count, known.side_count(), 0)
   known.retire(@settings)
-  if known.can_be_forgotten() { @profiles.swap_remove(item) }
+  if known.is_idle()
+      and @profiles.swap_remove(item) is some(idle)
+      and not idle.failures.is_empty() {
+    @dormant.put(item, idle)
+  }
+
   @ranking.trim(@profiles, @side_count, @settings)
   dropped
 }
@@ -993,7 +1017,9 @@ pub fn Policy.set_estimate(edit self, item: read Item, tier: Int, cost: Size, si
   }
 
   if not (1 <= tier <= @settings.tiers.size) { fail NoSuchTier { tier } }
-  @profiles.get_or_insert_by(item, () => Profile.new(@settings)).set_estimate(tier, cost, size)
+  edit known =
+    @profiles.get_or_insert_by(item, () => @dormant.remove(item) else Profile.new(@settings))
+  known.set_estimate(tier, cost, size)
 }
 
 // Changes the size budget at once. Returns the versions that were evicted to fit it, which can now
@@ -1082,12 +1108,12 @@ pub fn Policy.side_versions(self, item: read Item) -> List<SideVersion<Kind>> {
 }
 
 // How many items the policy is keeping anything in memory for.
-pub fn Policy.item_count(self) -> Size { @profiles.size }
+pub fn Policy.item_count(self) -> Size { @profiles.size + @dormant.size() }
 
 // How many times an assumption has broken while a version of this item relied on it, whether that
 // was installed or still being prepared.
 pub fn Policy.failures(self, item: read Item, assumption: Assumption<Kind>) -> Int {
-  known = @profiles.get(item) else return 0
+  known = @profiles.get(item) else return @dormant.failures(item, assumption)
   known.failures.count(assumption)
 }
 
@@ -1117,6 +1143,11 @@ fn profile_of<Item: Key + Copy + Owned, Kind: Key + Copy + Owned>(
 }
 
 // The claims above are written in terms of these definitions, which are never compiled.
+
+// An item's profile, even if it's dormant.
+spec fn Policy.profile(self, item: read Item) -> Profile<Kind>? {
+  if @profiles.get(item) is some(known) { some(known) } else { @dormant.get(item) }
+}
 
 // Whether a request has been made, and has since gone stale or been answered.
 pub spec fn Policy.is_over(self, request: Request<Item, Kind>) -> Bool {
@@ -1192,12 +1223,12 @@ pub spec fn Policy.rules_out(
   assumption: Assumption<Kind>,
   tier: Int,
 ) -> Bool {
-  @profiles.get(item) is some(known) and known.failures.rules_out(assumption, tier)
+  @profile(item) is some(known) and known.failures.rules_out(assumption, tier)
 }
 
 // Whether no version that an item could be offered up to this tier is faster than what it runs.
 pub spec fn Policy.has_nothing_to_gain(self, item: read Item, tier: Int) -> Bool {
-  @profiles.get(item) is some(known) and known.has_nothing_to_gain(tier, @settings)
+  @profile(item) is some(known) and known.has_nothing_to_gain(tier, @settings)
 }
 
 spec fn Policy.keeps_retreat(self, before: Policy<Item, Kind>, item: read Item, tier: Int) -> Bool {
@@ -1214,12 +1245,12 @@ spec fn Policy.keeps_retreats(self, before: Policy<Item, Kind>) -> Bool {
 
 // How the current half-life has gone for an item, or none if it isn't retreating.
 internal spec fn Policy.lately(self, item: read Item) -> Lately? {
-  (try @profiles.get(item)).failures.lately()
+  (try @profile(item)).failures.lately()
 }
 
 // What a use of `used` would make that, before any half-life ends.
 spec fn Policy.lately_with_use(self, item: read Item, used: read Item, kinds: [Kind]) -> Lately? {
-  known = try @profiles.get(item)
+  known = try @profile(item)
   if item != used { return known.failures.lately() }
   if @is_broken_by(item, kinds) { return Lately.failed }
   if known.has_nothing_to_gain(known.failures.retreat_tier(), @settings) { return none }
@@ -1276,13 +1307,13 @@ spec fn Policy.keeps_all_work(self, before: Policy<Item, Kind>) -> Bool {
 // What an item's next preparation at a tier is expected to cost.
 spec fn Policy.price(self, item: read Item, tier: Int) -> Int {
   if tier < 1 { return 0 }
-  known = @profiles.get(item) else return @settings.tiers.get(tier - 1)?.cost else 0
+  known = @profile(item) else return @settings.tiers.get(tier - 1)?.cost else 0
   known.estimates.get(tier - 1)?.cost else 0
 }
 
 spec fn Policy.expected_size(self, item: read Item, tier: Int) -> Int {
   if tier < 1 { return 0 }
-  known = @profiles.get(item) else return @settings.tiers.get(tier - 1)?.size else 0
+  known = @profile(item) else return @settings.tiers.get(tier - 1)?.size else 0
   known.estimates.get(tier - 1)?.size else 0
 }
 
@@ -1394,7 +1425,7 @@ proof fn earned_is_due<Kind: Key + Copy + Owned>(
 spec fn Policy.is_ready_for(self, item: read Item, tier: Int) -> Bool {
   next = @settings.tiers.get(tier - 1) else return false
   next.saving_per_assumption == 0
-    or (@profiles.get(item)?.inputs.uses else 0) + 1 >= @settings.stable_uses
+    or (@profile(item)?.inputs.uses else 0) + 1 >= @settings.stable_uses
 }
 
 // Whether a version of this size could replace what a slot has, with nothing evicted.

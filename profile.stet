@@ -535,12 +535,22 @@ pub fn Profile.cool(edit self) {
   for edit estimate in @estimates { estimate.refused_heat = 0 }
 }
 
+// All that `cool` would change in an idle item that has just been cooled or retired.
+pub fn Profile.age_retreat(edit self) { @failures.end_half_life() }
+
+// All that `record_break` would change in an idle item.
+pub fn Profile.interrupt(edit self, broken: Assumption<Kind>) { @inputs.interrupt(broken) }
+
 // Failures are never forgotten, or an assumption could come back after reaching its limit.
-pub fn Profile.can_be_forgotten(self) -> Bool {
+pub fn Profile.is_only_kept_for_failures(self) -> Bool { not @failures.is_empty() and @is_idle() }
+
+// Whether the item has nothing to be remembered for, apart from any failures.
+pub fn Profile.is_idle(self) -> Bool {
+  claim if result { @is_bare() }
+
   @heat == 0
     and @installed is none
     and @pending is none
-    and @failures.is_empty()
     and not @has_given_estimate
     and @side_count() == 0
     and @shapes.are_cold()
@@ -874,6 +884,26 @@ pub spec fn Profile.is_cooled(self, before: Profile<Kind>) -> Bool {
     and @heat == before.heat / 2
     and @credit == before.credit / 2
     and every shape: List<Kind> { @shapes.credit(shape) == before.shapes.credit(shape) / 2 }
+}
+
+pub spec fn Profile.with_aged_retreat(self) -> Profile<Kind> {
+  Profile { ..self, failures: @failures.aged() }
+}
+
+pub spec fn Profile.only_differs_in_inputs(self, before: Profile<Kind>) -> Bool {
+  identical(self, Profile { ..before, inputs: @inputs })
+}
+
+// Whether the item has no work, version, preparation or estimate from the user.
+pub spec fn Profile.is_bare(self) -> Bool {
+  @heat == 0
+    and @credit == 0
+    and @installed is none
+    and @pending is none
+    and not @has_given_estimate
+    and @side_count() == 0
+    and @size() == 0
+    and every shape: List<Kind> { @sides.get(shape) is none and @shapes.credit(shape) == 0 }
 }
 
 // Whether a change left alone the item's versions and estimates.

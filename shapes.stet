@@ -87,7 +87,7 @@ pub fn Shapes.cool(edit self) {
 }
 
 pub fn Shapes.are_cold(self) -> Bool {
-  (@counts else return true).tallies.all((_, tally) => tally.heat == 0)
+  (@counts else return true).tallies.all((_, tally) => tally.heat == 0 and tally.credit == 0)
 }
 
 pub fn Shapes.refused_heat(self, shape: [Kind], tier: Positive) -> Amount {

@@ -48,9 +48,9 @@ fn live_and_retire(edit policy: Policy<Int, Kind>, item: Int) -> List<(Int, Int,
 
 fn two_million_deleted_items() {
   var policy = Policy<Int, Kind>.new(settings)
-  quarters = [0, 1, 2, 3].map(quarter => best_time(50, batch => {
-    first = 500_000 * quarter + 10_000 * batch
-    for item in first..first + 10_000 {
+  quarters = [0, 1, 2, 3].map(quarter => best_time(500, batch => {
+    first = 500_000 * quarter + 1000 * batch
+    for item in first..first + 1000 {
       if live_and_retire(edit policy, item) != [(1, 1, 0), (20, 2, 1), (100, 2, 0)] {
         panic("an item made other requests")
       }
@@ -80,9 +80,9 @@ fn fail_once(edit policy: Policy<Int, Kind>, item: Int) {
 fn many_failed_items(name: Str, half_life: Int, retires: Bool) {
   var policy =
     Policy<Int, Kind>.new(Settings { ..settings, stable_uses: 1, half_life, shape_limit: 2 })
-  quarters = [0, 1, 2, 3].map(quarter => best_time(10, batch => {
-    first = 50_000 * quarter + 5000 * batch
-    for item in first..first + 5000 {
+  quarters = [0, 1, 2, 3].map(quarter => best_time(50, batch => {
+    first = 50_000 * quarter + 1000 * batch
+    for item in first..first + 1000 {
       fail_once(edit policy, item)
       if retires { policy.retire(item) }
     }
