@@ -123,3 +123,13 @@ test "an item that was once very hot gives way after it has cooled" {
   expect (11 + uses) / 100 == 10
   expect policy.finish(request, 100, 4) == evicting(["old"])
 }
+
+test "a tie between large savings goes against the version that was asked for earlier" {
+  (last_work, evicted) = each((4_000_000_003, "A"), (4_000_000_002, "B"))
+  tier = Tier { saving: 4_000_001, cost: 1, size: 1 }
+  var policy = TestPolicy.new(Settings { tiers: [tier], size_budget: 4 })
+  expect offer(edit policy, "A", work: 4_000_000_003, size: 1) is :installed([])
+  expect offer(edit policy, "B", work: 4_000_000_003, size: 3) is :installed([])
+  for work in [4_000_000_003, last_work] { _ = policy.record_use("B", [], Work(work)) }
+  expect policy.set_size_budget(3).map(key => key.item) == [evicted]
+}
