@@ -22,6 +22,11 @@ fn goes_first<Item: Key + Copy + Owned, Kind: Key + Copy + Owned>(
   a: Rank<Item, Kind>,
   b: Rank<Item, Kind>,
 ) -> Bool {
+  // A claim's products are exact, however large.
+  claim result
+    == (a.worth * b.size < b.worth * a.size
+      or (a.worth * b.size == b.worth * a.size and a.id < b.id))
+
   if a.density == b.density { a.id < b.id } else { a.density < b.density }
 }
 

@@ -1,4 +1,5 @@
-import hotpath { Outcome, Settings, Tier, Work }
+import hotpath { Outcome, Policy, Settings, Tier, Work }
+import random
 import ./helpers { Kind, TestPolicy, evicting, next_request, promote, use_quietly }
 
 const only_tier = Tier { saving: 10, cost: 100, size: 4 }
@@ -132,4 +133,39 @@ test "a tie between large savings goes against the version that was asked for ea
   expect offer(edit policy, "B", work: 4_000_000_003, size: 3) is :installed([])
   for work in [4_000_000_003, last_work] { _ = policy.record_use("B", [], Work(work)) }
   expect policy.set_size_budget(3).map(key => key.item) == [evicted]
+}
+
+// All of the versions have one saving, and each has a use for each unit of its size, with nearly
+// the same work. So they tie or nearly do, and a worth times a size can pass 2^127.
+test "versions go in exact order, however large their savings and sizes" (seed: u64) {
+  var rng = random.new(seed)
+  most = u32.max_value() - u32(rng.below(1000))
+  kinds = List.filled(1 << rng.below(12), Kind.int)
+  unit = [1, 1_000_003, (1 << 51) - 1][rng.below(3)]
+  units = List.filled_by(6, _ => 1 + rng.below(5))
+  tier = Tier { saving: u32(rng.below(1000)), saving_per_assumption: most, cost: 1, size: 0 }
+  size_budget = Size(unit * units.sum())
+  var policy = Policy<Int, Kind>.new(Settings { tiers: [tier], size_budget, stable_uses: 1 })
+  var works = List.filled(units.size, 0)
+  for item, count in units {
+    for _ in 0..count {
+      work = most - u32(rng.below(4) / 3)
+      works[item] += work
+      request = policy.record_use(item, kinds, work).request else continue
+      expect policy.finish(request, 1, Size(unit * count)) is :installed([])
+    }
+  }
+
+  var expected = List.filled_by(units.size, item => item)
+  expected.sort_with((a, b) => works[a] * units[b] < works[b] * units[a])
+
+  var shrinking = copy policy
+  for item in expected {
+    expect shrinking.set_size_budget(Size(shrinking.total_size - 1)).map(key => key.item) == [item]
+  }
+
+  request = policy.record_use(-1, kinds, most).request else panic("one use repays it")
+  for _ in 0..units.sum() { _ = policy.record_use(-1, kinds, most) }
+  :installed(evicted) = policy.finish(request, 1, size_budget) else panic("it's worth them all")
+  expect evicted.map(key => key.item) == expected
 }

@@ -181,12 +181,8 @@ pub fn Model.total_size(self) -> Int { @keys().sum(key => @size(key)) }
 // What has to go for the rest to fit the budget, along with any new version of this size and worth.
 fn Model.victims(self, key: Key? = none, size: Int = 0, worth: Int? = none) -> List<Key>? {
   others = @keys().filter(other => other != key and @size(other) > 0)
-  in_order = others.sorted_by(
-    other => (
-      F64(@worth(other)) / F64(@size(other)),
-      @items[other.item].installed[other.slot].asked_at,
-    )
-  )
+  var in_order = others.sorted_by(other => @items[other.item].installed[other.slot].asked_at)
+  in_order.sort_with((a, b) => @worth(a) * @size(b) < @worth(b) * @size(a))
   for count in 0..=in_order.size {
     if in_order[count..].sum(kept => @size(kept)) + size <= @settings.size_budget {
       taken = copy in_order[..count]
