@@ -17,6 +17,7 @@
 10. Setting the budget that's already in force changes no later decision.
 11. Every use with work from 0 to 2^32 - 1 gets advice, within the limits on totals below.
 12. No failure is forgotten, however long an input has been steady or an item has been gone.
+13. Versions are taken for eviction in exact order of what they save for their size, and of two that tie, the one asked for earlier goes first.
 
 ## Other rules
 - A use with work 0 counts toward stability, shapes and the half-life, can break assumptions, and can ask for what's already earned. It doesn't keep an item from being forgotten when a half-life ends.
@@ -37,7 +38,7 @@
 - Estimates don't fade while the item is in use. So a few `abandon`s, or one freak cost or size, can keep a hot item from a tier until `set_estimate` or `retire`.
 - A request reserves no room, so more versions may be prepared at once than can be installed. Nothing is evicted until `finish` installs the version. An upgrade can use the room of the version that it replaces.
 - A request that needs room has to repay its preparation as well as all the versions that it would take, even those that would be spared. At `finish`, the preparation's cost no longer counts.
-- Of two versions that save as much for their size, the one that was asked for earlier is taken first. One of size 0 is never evicted, and an eviction isn't a failure.
+- A version of size 0 is never evicted, and an eviction isn't a failure.
 - An item that was refused a request for lack of room doesn't try to evict for that tier again until its recent work has grown by an eighth, rounded down but at least 1, or the half-life ends. So a use with work 0 is no growth. It can take free room at once, and a new budget neither ends nor restarts that wait.
 - A tier that's expected to be larger than the whole budget starts no such wait. So once the budget is raised to its size, the item can try to evict for it at its next use.
 - Changing the budget isn't a use, and asks for nothing. A pending preparation stays pending and wanted, even if the version that it would replace is evicted, and is judged by the budget that's in force at `finish`.

@@ -136,7 +136,7 @@ These are the rules for a main version, which side versions vary as above.
 - **Failure.** A broken assumption sends the item back to its plain form, or makes its preparation stale. Each failure doubles how long that input has to be stable.
 - **A steady input.** Once an input has kept its kind for 1,000 times `stable_uses` uses in a row, its wait goes back to `stable_uses`, for main and side versions alike, and later failures double it from there. Failure counts and any retreat stay. That has a limit each way: an input that always changes sooner is still given up in the end, and one that changes later may be prepared for each time, whatever that costs.
 - **Retreat.** After a failure, the item is only offered the broken version's other assumptions. The retreat ends when it's given a main version at that tier or higher, or has one as fast as any that it could be offered on the way there. That can be its plain form, which saves 0. It also lapses when a half-life ends, if the item was used in that half-life and had no failure in it. The use that ends the half-life is still under the retreat.
-- **Room.** If a version doesn't fit, others are taken until there's room, starting with those that save the least for their size. It has to save more on recent work than all of those do together. Then, from the last one taken back to the first, each is spared if the new version fits without evicting it. The rest are evicted, and named in the order taken. No other choice is tried, so a version can be refused though another choice of evictions would have been worth it.
+- **Room.** If a version doesn't fit, others are taken until there's room, starting with those that save the least for their size. That order is exact, and of two that tie, the one that was asked for earlier goes first. The new version has to save more on recent work than all of those do together. Then, from the last one taken back to the first, each is spared if the new version fits without evicting it. The rest are evicted, and named in the order taken. No other choice is tried, so a version can be refused though another choice of evictions would have been worth it.
 - **A new budget.** If the installed versions no longer fit, they're taken and spared in the same way, whatever they're worth. `set_size_budget` isn't a use or a failure, and asks for nothing. An item that was only short of room can ask at its next use, but one that was refused room otherwise waits as it would have. A pending preparation is judged by the budget that's in force when you finish it.
 
 A use took about 70 ns with 100 hot items of three inputs, and about 400 ns with 100,000 items competing for the budget (test/scale.stet). Once in each half-life, a use also visits every item, and so now and then does `finish` or `retire`. That leaves out the items that are only kept for their failures, which take some 650 bytes each but no time (test/failed_items.stet). A use that needs room looks at each version that it would take, which took milliseconds where that was 50,000 of them. A lower budget may look at every version, even to evict one, which took 40 ms with 200,000 of them. Counting shapes about doubles a use's time, or adds some 250 ns if the shape is new. A request, its answer, a failure and `record_break` each visit all of that item's shapes or side versions.
@@ -168,6 +168,7 @@ A use took about 70 ns with 100 hot items of three inputs, and about 400 ns with
 - No version is dropped without your knowing. If you keep each one until it's replaced, or named as dropped or evicted, you hold just the installed ones, and those fit the budget. `side_versions` lists just the installed side ones, with their sizes.
 - The policy's own list of what to evict has at most two entries for each item that it remembers, and two for each side version. It forgets a retired item at once, unless that has a failure or a pending preparation.
 - `finish` names each version that it evicts once, and no others. No evicted version would have fitted in the room that's left once the new one is installed.
+- Two entries in the list of what to evict are compared exactly, by what they save for their size and then by which was asked for earlier. That the list is up to date and taken in that order is only tested.
 
 **Changing the budget**
 - `set_size_budget` takes any budget, which is then the one in `settings`. No other setting changes.

@@ -14,9 +14,11 @@ type Rank<Item: Key + Copy + Owned, Kind: Key + Copy + Owned> {
   id: Int,
   worth: Amount,
   size: Size,
-  // Its worth for its size, which is too slow to work out at each comparison.
-  density: F64,
+  // Its worth divided by its size, which is too slow to work out at each comparison.
+  quotient: Amount,
+  remainder: Size,
 }
+  claim @remainder < @size and @worth == @quotient * @size + @remainder
 
 fn goes_first<Item: Key + Copy + Owned, Kind: Key + Copy + Owned>(
   a: Rank<Item, Kind>,
@@ -27,7 +29,9 @@ fn goes_first<Item: Key + Copy + Owned, Kind: Key + Copy + Owned>(
     == (a.worth * b.size < b.worth * a.size
       or (a.worth * b.size == b.worth * a.size and a.id < b.id))
 
-  if a.density == b.density { a.id < b.id } else { a.density < b.density }
+  // A worth times a size could overflow here, but a remainder times one can't.
+  if a.quotient != b.quotient { return a.quotient < b.quotient }
+  (i128(a.remainder) * b.size, a.id) < (i128(b.remainder) * a.size, b.id)
 }
 
 // A version that takes no room has no rank, since evicting it would free nothing.
@@ -47,7 +51,8 @@ fn rank_of<Item: Key + Copy + Owned, Kind: Key + Copy + Owned>(
     id: installed.id,
     worth,
     size: installed.size,
-    density: F64(worth) / F64(installed.size),
+    quotient: worth / installed.size,
+    remainder: Size(worth % installed.size),
   }
 }
 
