@@ -9,16 +9,19 @@ const settings = Settings {
   size_budget: 10_000,
 }
 
-type Kind = number | text
+// The kinds are Ints, as in scale.stet, since the claims are proved again for each other type.
+type Kind = Int
 
-const is_a_number = Assumption<Kind> { input: 0, kind: :number }
+const number: Kind = 0
+const text: Kind = 1
+const is_a_number = Assumption<Kind> { input: 0, kind: number }
 
 // The time of the fastest batch, which other work on the machine is least likely to have upset.
 fn best_time<E>(batches: Int, batch: fn(Int) fails E) -> Duration fails E {
   var best = 24h
-  for number in 0..batches {
+  for at in 0..batches {
     start = Clock.monotonic()
-    batch(number)
+    batch(at)
     best = min(best, Clock.monotonic() - start)
   }
 
@@ -35,7 +38,7 @@ fn compare(name: Str, before: Duration, after: Duration) {
 fn live_and_retire(edit policy: Policy<Int, Kind>, item: Int) -> List<(Int, Int, Int)> {
   var requests = List<(Int, Int, Int)>()
   for use in 1..=100 {
-    kind = if use < 100 { Kind.number } else { :text }
+    kind = if use < 100 { number } else { text }
     request = policy.record_use(item, [kind], work: 100).request else continue
     tier = settings.tiers[request.version.tier - 1]
     _ = policy.finish(request, tier.cost, tier.size)
@@ -67,12 +70,12 @@ fn two_million_deleted_items() {
 
 // Makes calls of every sort for an item, which has a failure and is left with no version.
 fn fail_once(edit policy: Policy<Int, Kind>, item: Int) {
-  first = policy.record_use(item, [:number], work: 1000).request else panic("one use repays it")
+  first = policy.record_use(item, [number], work: 1000).request else panic("one use repays it")
   _ = policy.finish(first, 10_000, 800)
   _ = policy.record_break(item, is_a_number)
-  second = policy.record_use(item, [:text], work: 1000).request else panic("one use repays it")
+  second = policy.record_use(item, [text], work: 1000).request else panic("one use repays it")
   policy.abandon(second)
-  third = policy.record_use(item, [:text], work: 1000).request else panic("one use repays it")
+  third = policy.record_use(item, [text], work: 1000).request else panic("one use repays it")
   _ = policy.finish(third, 10_000, 800)
   for size_budget in [0, settings.size_budget] { _ = policy.set_size_budget(size_budget) }
 }
