@@ -1,8 +1,7 @@
 # Notes
 
 ## Open questions
-- What should happen when the budget is set below the total size? The ticket doesn't say, but it applies at once and rule 4 has to hold. So the call evicts versions, chosen just as they are for a new version, and returns them.
-- Does "each item's work" in rule 9 include a shape that's only counted because it has a side version? It doesn't now. If a lower budget evicts that version, the shape is forgotten with its work, as after any eviction.
+None.
 
 ## Rules that must always hold
 1. An assumption that has reached its failure limit is never proposed for that item again, in a main version or a side one, however a retreat ends.
@@ -42,10 +41,10 @@
 - An item that was refused a request for lack of room doesn't try to evict for that tier again until its recent work has grown by an eighth, rounded down but at least 1, or the half-life ends. So a use with work 0 is no growth. It can take free room at once, and a new budget neither ends nor restarts that wait.
 - A tier that's expected to be larger than the whole budget starts no such wait. So once the budget is raised to its size, the item can try to evict for it at its next use.
 - Changing the budget isn't a use, and asks for nothing. A pending preparation stays pending and wanted, even if the version that it would replace is evicted, and is judged by the budget that's in force at `finish`.
-- A lower budget evicts what it has to, whatever that's worth. Raising it again brings nothing back, but an evicted item keeps its work, so it may ask at its next use.
+- A budget below the total size evicts as a new version would, whatever that's worth. Raising it again brings nothing back, but an evicted item keeps its work, so it may ask at its next use.
 - When a half-life ends, an item is forgotten if neither it nor any of its shapes has work left, and it has no version, no pending preparation, no failure and no estimate from `set_estimate`.
 - A shape with a side version takes up one of the shape limit's places for as long as it's among the most recently used. So does a shape that has just started counting afresh, and the shape with no inputs.
-- A shape that isn't among those is forgotten as soon as it has no side version installed or pending. A stale preparation is pending until it's answered.
+- A shape that isn't among those is forgotten as soon as it has no side version installed or pending, even if a lower budget evicted that, so rule 9 doesn't cover its work. A stale preparation is pending until it's answered.
 - A shape counts each of its uses, whichever version runs it. Its count of uses doesn't fade, and a request doesn't restart it.
 - A side version is never asked for at a lower tier than that shape's own side version has. It can be lower than the main version's.
 - Each shape waits by its own work after it's refused room. A new estimate for the tier ends that wait for the item and all its shapes.
@@ -54,4 +53,4 @@
 - A side version is kept, and keeps its worth, while a main one that's as fast runs its shape's uses.
 - A request has to go back to the policy that made it, or a copy of that. Another policy refuses it, unless it made an equal request at the same count of uses.
 - A retired item keeps its failures and any retreat, and its earlier uses in that half-life still count toward a lapse. If it has no failure and nothing pending, it's forgotten at once. To start one afresh, give it a new key.
-- A saving and a use's work are each below 2^32, and a cost or a size is at most 2^56. A call panics, rather than give a wrong answer, if a version's saving times its item's recent work reaches 2^127. With the largest savings and work, and a million assumptions, that takes some 2^43 uses of one item within a half-life or two.
+- A saving and a use's work are each below 2^32, and a cost or a size is at most 2^56. A call panics, rather than give a wrong answer, if a version's saving times its item's recent work reaches 2^127, or an expected cost does. With the largest savings and work, and a million assumptions, that takes some 2^43 uses of one item within a half-life or two.
