@@ -32,6 +32,8 @@ pub fn Failures.count(self, assumption: Assumption<Kind>) -> Int {
 
 pub fn Failures.count_for_input(self, input: Size) -> Count { @by_input.get(input) else 0 }
 
+pub fn Failures.have_doubled_a_wait(self) -> Bool { not @by_input.is_empty() }
+
 // The tier that the item is retreating from, or 0.
 pub fn Failures.retreat_tier(self) -> Int { @retreat?.tier else 0 }
 

@@ -50,6 +50,7 @@ pub fn Inputs.reset_steady_waits(self, edit failures: Failures<Kind>, settings: 
       == if is_steady { 0 } else { (old failures).count_for_input(input) }
   }
 
+  if not failures.have_doubled_a_wait() { return }
   for input, streak in @streaks {
     if streak.length == steady_factor * settings.stable_uses { failures.reset_wait(input) }
   }
