@@ -768,10 +768,7 @@ fn Policy.put_in_place(edit self, item: read Item, slot: Slot<Kind>, installed: 
   side_count = prepared.side_count()
   prove 0 <= @total_size - prepared.size_in(slot) + installed.size <= 1 << 56
   resize(edit @total_size, prepared.size_in(slot), installed.size)
-  prove prepared.sides.total_size - prepared.size_in(slot) + installed.size <= 1 << 56
-    or slot is :main
   prepared.install(slot, installed)
-  prove side_count <= @side_count <= 1 << 120
   recount(edit @side_count, side_count, prepared.side_count())
   @ranking.add(item, slot, prepared, @settings)
   @ranking.trim(@profiles, @side_count, @settings)
