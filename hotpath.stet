@@ -487,6 +487,7 @@ pub fn Policy.record_use(
   }
 
   prove @keeps_all_estimates(old self)
+  prove @drops_only(old self, item, dropped) and @revives_nothing(old self)
   if @uses % @settings.half_life == 0 { @cool() }
   Advice { tier, is_side, is_demoted: dropped.has(:main), dropped, request }
 }
@@ -495,7 +496,7 @@ pub fn Policy.record_use(
 // items that have nothing left to remember. Those that only have failures become dormant.
 fn Policy.cool(edit self) {
   claim never panics except [count_one, savings_over]
-  claim @uses == old @uses
+  claim @uses == old @uses and @keeps_versions(old self) and @revives_nothing(old self)
   claim every _, known in @profiles { not known.is_idle() }
   claim every item: Item {
     if @profile(item) is some(now) {
