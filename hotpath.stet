@@ -488,6 +488,10 @@ pub fn Policy.record_use(
 
   prove @keeps_all_estimates(old self)
   prove @drops_only(old self, item, dropped) and @revives_nothing(old self)
+  prove every other: Request<Item, Kind> {
+    other.item == item or @is_wanted(other) == (old self).is_wanted(other)
+  }
+
   if @uses % @settings.half_life == 0 { @cool() }
   Advice { tier, is_side, is_demoted: dropped.has(:main), dropped, request }
 }
@@ -497,6 +501,7 @@ pub fn Policy.record_use(
 fn Policy.cool(edit self) {
   claim never panics except [count_one, savings_over]
   claim @uses == old @uses and @keeps_versions(old self) and @revives_nothing(old self)
+  claim every request: Request<Item, Kind> { @is_wanted(request) == (old self).is_wanted(request) }
   claim every _, known in @profiles { not known.is_idle() }
   claim every item: Item {
     if @profile(item) is some(now) {
