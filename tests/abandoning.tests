@@ -34,6 +34,29 @@ test "each failure with no cost doubles the expected cost" {
   expect requests_if_failing(tier: 2) == ["100: tier 1 main"] + retries
 }
 
+test "an expected cost of 0 becomes 1 when it's abandoned with no cost, and then doubles" {
+  var trial = Trial.new(Settings { ..without_sides, tiers: [Tier { saving: 1, cost: 0, size: 1 }] })
+  for _ in 0..1000 {
+    if trial.use([:number]).request is some(request) { trial.policy.abandon(request) }
+  }
+
+  expect trial.requests == [1, 2, 4, 8, 16, 32, 64, 128, 256, 512].map(use => "{use}: tier 1 main")
+}
+
+test "abandoning a side version changes the main version's expected cost too" {
+  (cost, next_use): (Size?, Int) = each((none, 671), (some(0), 528))
+  var trial = Trial.new()
+  trial.run_to(384, alternating)
+  request = trial.use([:number]).request else panic("the shape has earned it")
+  trial.policy.abandon(request, cost)
+  trial.run_to(1000, _ => [:text])
+  expect trial.requests == [
+    "100: tier 1 main",
+    "385: tier 2 side (number), 0=number",
+    "{next_use}: tier 2 main, 0=text",
+  ]
+}
+
 test "abandoning a stale preparation with no cost changes no estimate" {
   var trial = Trial.new(without_sides)
   trial.run_to(242, _ => [:number])

@@ -25,6 +25,17 @@ test "empty uses count for their shape" {
   expect trial.requests == ["39: tier 2 side (number), 0=number"]
 }
 
+test "an item whose work fades to nothing is forgotten, along with its stable inputs" {
+  (work, item_count, request) =
+    each((1, 0, "101: tier 1 main"), (2, 1, "101: tier 2 main, 0=number"))
+  var trial = Trial.new(Settings { ..without_sides, half_life: 100 })
+  for _ in 1..=99 { trial.use([:number], work: 0) }
+  trial.use([:number], u32(work))
+  expect trial.policy.item_count() == item_count
+  trial.use([:number], work: 112)
+  expect trial.requests == [request]
+}
+
 // Gives an item a version that's worth this much.
 fn install(edit policy: Policy<Text, Kind>, item: Text, work: u32) {
   _ = policy.record_use(item, [:number], work - 1)

@@ -66,3 +66,16 @@ test "an upgrade whose side version was evicted meanwhile bids all that it saves
   // uses gain 1,060 each, and not 970.
   expect trial.policy.finish(upgrade, 1, size: 1600) is :installed([_, _])
 }
+
+test "an oversized side version keeps its whole item from that tier, until a new estimate" {
+  var trial = Trial.new()
+  trial.run_to(384, alternating)
+  request = trial.use([:number]).request else panic("the shape has earned it")
+  expect trial.policy.finish(request, 10_000, size: 20_000) is :no_room
+  trial.run_to(5000, _ => [:text])
+  expect trial.requests == ["100: tier 1 main", "385: tier 2 side (number), 0=number"]
+
+  trial.policy.set_estimate("a", tier: 2, cost: 10_000, size: 800)
+  trial.run_to(5001, _ => [:text])
+  expect trial.requests[2..] == ["5001: tier 2 main, 0=text"]
+}

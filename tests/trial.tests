@@ -44,9 +44,9 @@ pub fn Trial.finish(edit self, request: Request<Text, Kind>) -> Outcome<Text, Ki
 }
 
 // Goes on up to the use numbered `last`, and installs each version as soon as it's asked for.
-pub fn Trial.run_to(edit self, last: Int, kinds_of: fn(Int) -> List<Kind>) {
+pub fn Trial.run_to(edit self, last: Int, kinds_of: fn(Int) -> List<Kind>, work: u32 = 1) {
   while @uses < last {
-    request = @use(kinds_of(@uses + 1)).request else continue
+    request = @use(kinds_of(@uses + 1), work).request else continue
     expect @finish(request) is :installed([])
   }
 }
