@@ -507,7 +507,7 @@ fn Policy.cool(edit self) {
     if @profile(item) is some(now) {
       (old self).profile(item) is some(was) and now.is_cooled(was)
     } else if (old self).profile(item) is some(was) {
-      was.credit <= was.heat <= 1
+      was.account.credit <= was.account.heat <= 1
         and was.installed is none
         and was.side_count() == 0
         and was.pending is none
@@ -591,7 +591,7 @@ fn Policy.promote(edit self, item: read Item) -> Request<Item, Kind>? {
     }
 
     (tier, gain) = try profile_of(@profiles, item).best_offer(highest, @settings)
-    prove gain > 0 and gain * was.credit >= (old self).price(item, tier)
+    prove gain > 0 and gain * was.account.credit >= (old self).price(item, tier)
     if @expects_room(item, :main, tier, gain) {
       edit promoted = profile_of(edit @profiles, item)
       version = promoted.next_version(tier, @settings)
@@ -1276,10 +1276,10 @@ spec fn Policy.keeps_lately(self, before: Policy<Item, Kind>) -> Bool {
 internal spec fn Policy.ended_half_life(self) -> Bool { @uses % @settings.half_life == 0 }
 
 // An item's recent work, but for the uses that ran a side version.
-spec fn Policy.heat(self, item: read Item) -> Int { @profiles.get(item)?.heat else 0 }
+spec fn Policy.heat(self, item: read Item) -> Int { @profiles.get(item)?.account.heat else 0 }
 
 // The part of that since its last request.
-spec fn Policy.credit(self, item: read Item) -> Int { @profiles.get(item)?.credit else 0 }
+spec fn Policy.credit(self, item: read Item) -> Int { @profiles.get(item)?.account.credit else 0 }
 
 // The work that one of its shapes has had since then.
 spec fn Policy.shape_credit(self, item: read Item, shape: [Kind]) -> Int {
@@ -1419,7 +1419,7 @@ proof fn earned_is_due<Kind: Key + Copy + Owned>(
       and settings.tiers.get(tier - 1) is some(next)
       and (not next.specializes() or known.inputs.are_known(settings))
       and known.estimates.get(tier - 1) is some(estimate)
-      and is_earned(settings, tier, known.installed?.version, known.credit, estimate.cost) {
+      and is_earned(settings, tier, known.installed?.version, known.account.credit, estimate.cost) {
     known.is_due(tier, settings)
   }
 }
@@ -1541,7 +1541,7 @@ spec fn Policy.has_earned_main(self, request: Request<Item, Kind>) -> Bool {
       @settings,
       version,
       known.installed?.version,
-      known.credit,
+      known.account.credit,
       @price(item, version.tier),
     )
     and every assumption in version.assumptions {
@@ -1598,8 +1598,8 @@ spec fn Policy.only_asks(
     and identical(now.sides, was.sides)
     and identical(now.failures, was.failures)
     and now.has_estimates_of(was)
-    and now.heat == was.heat
-    and now.credit == 0
+    and now.account.heat == was.account.heat
+    and now.account.credit == 0
     and every shape: List<Kind> { now.shapes.credit(shape) == 0 }
 }
 
@@ -1614,7 +1614,7 @@ spec fn Policy.evicts_only(
         and identical(now.pending, was.pending)
         and identical(now.failures, was.failures)
         and identical(now.estimates, was.estimates)
-        and (now.heat, now.credit) == (was.heat, was.credit)
+        and now.account.has_work_of(was.account)
         and now.has_given_estimate == was.has_given_estimate
         and now.shapes.have_gained_nothing(was.shapes)
         and every slot: Slot<Kind> {

@@ -1,4 +1,5 @@
 // All that the policy knows about one item.
+import ./account { Account }
 import ./amount { Amount, add_to, count_one, savings_over }
 import ./failures { Failures, Lately }
 import ./inputs { Inputs }
@@ -19,21 +20,14 @@ pub data Pending<Kind: Key + Copy + Owned> {
 }
 
 // What the next preparation at one tier is expected to take.
-pub data Estimate {
-  cost: Amount,
-  size: Size,
-  // The item's heat when it was last refused room for a main version at this tier.
-  refused_heat: Amount = 0,
-}
+pub data Estimate { cost: Amount, size: Size }
 
 // How one use is to run, and the versions that it cost the item.
 pub data Run<Kind: Key + Copy + Owned> { tier: Int, is_side: Bool, dropped: List<Slot<Kind>> }
 
 pub type Profile<Kind: Key + Copy + Owned> {
-  // The item's recent work, but for the uses that ran a side version.
-  pub readonly heat: Amount = 0,
-  // The part of that since the last request, so that no use pays for two preparations.
-  pub readonly credit: Amount = 0,
+  // The main version's, which has the work of each use that didn't run a side version.
+  pub readonly account: Account = Account.new(),
   pub readonly estimates: List<Estimate>,
   // Whether the user gave any of those, in which case they outlast the item's heat.
   pub readonly has_given_estimate: Bool = false,
@@ -45,7 +39,6 @@ pub type Profile<Kind: Key + Copy + Owned> {
   pub readonly shapes: Shapes<Kind>,
   pub readonly pending: Pending<Kind>? = none,
 }
-  claim @credit <= @heat
 
 pub fn Profile.new(settings: Settings) -> Profile<Kind> {
   estimates = settings.tiers.map(tier => Estimate { cost: tier.cost, size: tier.size })
@@ -88,13 +81,16 @@ pub fn Profile.installed_in(self, slot: Slot<Kind>) -> read Installed<Kind>? {
 
 pub fn Profile.size_in(self, slot: Slot<Kind>) -> Size { @installed_in(slot)?.size else 0 }
 
-// The recent work that a version in this slot is judged by.
-pub fn Profile.heat_in(self, slot: Slot<Kind>) -> Amount {
+// There's none for a shape that isn't counted.
+fn Profile.account_in(self, slot: Slot<Kind>) -> edit Account? {
   match slot {
-    :main => @heat
-    :side(shape) => @shapes.heat(shape)
+    :main => @account
+    :side(shape) => (try @shapes.tally(shape)).account
   }
 }
+
+// The recent work that a version in this slot is judged by.
+pub fn Profile.heat_in(self, slot: Slot<Kind>) -> Amount { @account_in(slot)?.heat else 0 }
 
 // The side version that a use would run: its shape's, unless the main one holds and is as fast.
 fn Profile.side_to_run(self, shape: [Kind], settings: Settings) -> read Version<Kind>? {
@@ -189,7 +185,8 @@ internal fn Profile.record_use(
     }
 
   spec added = if is_main { work } else { 0 }
-  claim @heat == old @heat + added and @credit == old @credit + added
+  claim @account.heat == old @account.heat + added
+    and @account.credit == old @account.credit + added
   claim every shape: List<Kind> {
     @shapes.credit(shape) <= (old @shapes).credit(shape) + if shape == kinds { work } else { 0 }
   }
@@ -272,15 +269,14 @@ fn Profile.record_main_use(edit self, kinds: [Kind], work: u32) -> List<Slot<Kin
       (old @failures).lately_with_a_use()
     }
 
-  claim @heat == old @heat + work and @credit == old @credit + work
+  claim @account.heat == old @account.heat + work and @account.credit == old @account.credit + work
   claim identical(@estimates, old @estimates) and @has_given_estimate == old @has_given_estimate
 
   claim every settings: Settings {
     if (old self).is_well_founded(settings) { @is_well_founded(settings) }
   }
 
-  add_to(edit @heat, work)
-  add_to(edit @credit, work)
+  @account.add(work)
   @inputs.observe(kinds)
   @failures.note_use()
 
@@ -528,11 +524,9 @@ pub fn Profile.cool(edit self) {
     if (old self).is_well_founded(settings) { @is_well_founded(settings) }
   }
 
-  @heat /= 2
-  @credit /= 2
+  @account.cool()
   @shapes.cool()
   @failures.end_half_life()
-  for edit estimate in @estimates { estimate.refused_heat = 0 }
 }
 
 // All that `cool` would change in an idle item that has just been cooled or retired.
@@ -548,7 +542,7 @@ pub fn Profile.is_only_kept_for_failures(self) -> Bool { not @failures.is_empty(
 pub fn Profile.is_idle(self) -> Bool {
   claim if result { @is_bare() }
 
-  @heat == 0
+  @account.heat == 0
     and @installed is none
     and @pending is none
     and not @has_given_estimate
@@ -571,11 +565,18 @@ internal fn Profile.set_estimate(edit self, tier: Positive, cost: Size, size: Si
 
 fn Profile.revise_estimate(edit self, tier: Positive, cost: Size, size: Size) {
   proved require tier <= @estimates.size
-  claim identical(self, Profile { ..old self, estimates: @estimates, shapes: @shapes })
+  claim identical(self, Profile {
+    ..old self,
+    estimates: @estimates,
+    account: @account,
+    shapes: @shapes,
+  })
+
   claim @estimates == (old @estimates).with_item_at(tier - 1, Estimate { cost, size })
-  claim @shapes.have_gained_nothing(old @shapes)
+  claim @account.has_work_of(old @account) and @shapes.have_gained_nothing(old @shapes)
 
   @estimate(tier) = Estimate { cost, size }
+  @account.forget_lost_bid(tier)
   @shapes.forget_lost_bids(tier)
 }
 
@@ -658,7 +659,7 @@ fn Profile.repaying_gain(self, tier: Positive, settings: Settings) -> Amount? {
   if specializes and not @inputs.are_known(settings) { return none }
   assumption_count = if specializes { @inputs.proposal_size(@failures, settings) } else { 0 }
   gain = @gain(tier, assumption_count, settings)
-  if gain > 0 and savings_over(gain, @credit) >= @estimate(tier).cost { gain } else { none }
+  if @account.repays(gain, @estimate(tier).cost) { gain } else { none }
 }
 
 // The version that the item would get at this tier.
@@ -704,10 +705,8 @@ internal fn Profile.best_side_offer(
   saving = @saving_for(shape, settings)
   for tier in reverse (@sides.get(shape)?.version.tier else 1)..=highest {
     next = tier_at(settings, tier)
-    gain = next.saving_with(assumption_count) - saving
-    if next.specializes()
-        and gain > 0
-        and savings_over(gain, tally.credit) >= @estimate(tier).cost {
+    gain = max(next.saving_with(assumption_count) - saving, 0)
+    if next.specializes() and tally.account.repays(gain, @estimate(tier).cost) {
       return (tier, gain)
     }
   }
@@ -715,40 +714,30 @@ internal fn Profile.best_side_offer(
   none
 }
 
-// A bid can look at every installed version, so one that lost isn't repeated until the item or the
-// shape is an eighth hotter, and by at least 1. With no heat at all, a bid could only lose.
-internal fn Profile.allows_bid(self, slot: Slot<Kind>, tier: Positive) -> Bool {
-  proved require tier <= @estimates.size
-
-  refused_heat = match slot {
-    :main => @estimate(tier).refused_heat
-    :side(shape) => @shapes.refused_heat(shape, tier)
-  }
-
-  @heat_in(slot) - refused_heat >= max(refused_heat / 8, 1)
+pub fn Profile.allows_bid(self, slot: Slot<Kind>, tier: Positive) -> Bool {
+  @account_in(slot) is some(account) and account.allows_bid(tier)
 }
 
-internal fn Profile.postpone_bid(edit self, slot: Slot<Kind>, tier: Positive) {
-  proved require tier <= @estimates.size
+pub fn Profile.postpone_bid(edit self, slot: Slot<Kind>, tier: Positive) {
+  claim identical(self, Profile { ..old self, account: @account, shapes: @shapes })
+  claim @account.has_work_of(old @account) and @shapes.have_credit_of(old @shapes)
 
-  match slot {
-    :main => @estimate(tier).refused_heat = @heat
-    :side(shape) => @shapes.postpone_bid(shape, tier)
-  }
+  if edit @account_in(slot) is some(account) { account.postpone_bid(tier) }
 }
 
 pub fn Profile.begin(edit self, id: Int, take slot: Slot<Kind>, take version: Version<Kind>) {
   claim identical(self, Profile {
     ..old self,
     pending: some(Pending { id, slot: old slot, version: old version }),
-    credit: 0,
+    account: @account,
     shapes: @shapes,
   })
 
+  claim @account.heat == old @account.heat and @account.credit == 0
   claim every shape: List<Kind> { @shapes.credit(shape) == 0 }
 
   @pending = Pending { id, slot, version }
-  @credit = 0
+  @account.spend_credit()
   @shapes.spend_credit()
 }
 
@@ -870,7 +859,7 @@ spec fn Profile.would_repay(self, tier: Int, settings: Settings) -> Bool {
   gain = @next_gain(tier, settings)
   (not next.specializes() or @inputs.are_known(settings))
     and gain > 0
-    and gain * @credit >= estimate.cost
+    and gain * @account.credit >= estimate.cost
 }
 
 // Whether the item has earned a version at this tier, if there's room for it.
@@ -881,8 +870,8 @@ pub spec fn Profile.is_due(self, tier: Int, settings: Settings) -> Bool {
 pub spec fn Profile.is_cooled(self, before: Profile<Kind>) -> Bool {
   @agrees_with(before)
     and @failures.are_aged(before.failures)
-    and @heat == before.heat / 2
-    and @credit == before.credit / 2
+    and @account.heat == before.account.heat / 2
+    and @account.credit == before.account.credit / 2
     and every shape: List<Kind> { @shapes.credit(shape) == before.shapes.credit(shape) / 2 }
 }
 
@@ -896,8 +885,8 @@ pub spec fn Profile.only_differs_in_inputs(self, before: Profile<Kind>) -> Bool 
 
 // Whether the item has no work, version, preparation or estimate from the user.
 pub spec fn Profile.is_bare(self) -> Bool {
-  @heat == 0
-    and @credit == 0
+  @account.heat == 0
+    and @account.credit == 0
     and @installed is none
     and @pending is none
     and not @has_given_estimate
@@ -919,17 +908,12 @@ pub spec fn Profile.has_only_lost_bids_since(self, before: Profile<Kind>) -> Boo
   @agrees_with(before)
     and identical(@failures, before.failures)
     and identical(@inputs, before.inputs)
-    and @heat == before.heat
-    and @credit == before.credit
+    and @account.has_work_of(before.account)
     and @shapes.have_credit_of(before.shapes)
 }
 
 pub spec fn Profile.has_estimates_of(self, before: Profile<Kind>) -> Bool {
-  @has_given_estimate == before.has_given_estimate
-    and @estimates.size == before.estimates.size
-    and every at, estimate in @estimates {
-      estimate.cost == before.estimates[at].cost and estimate.size == before.estimates[at].size
-    }
+  @has_given_estimate == before.has_given_estimate and identical(@estimates, before.estimates)
 }
 
 // A preparation that's pending, and hasn't gone stale.

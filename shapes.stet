@@ -1,17 +1,10 @@
 // The uses and work that one item has counted for each of its shapes.
 import lru { Lru }
-import ./amount { Amount, Count, add_to, count_one }
+import ./account { Account }
+import ./amount { Count, count_one }
 import ./settings { Positive }
 
-pub data Tally {
-  uses: Count = 0,
-  // The shape's recent work.
-  heat: Amount = 0,
-  // The part of that since the item's last request.
-  credit: Amount = 0,
-  // The shape's heat when it was last refused room, for each tier that it's waiting to bid for.
-  refused_heats: Map<Int, Amount> = Map(),
-}
+pub data Tally { uses: Count = 0, account: Account = Account.new() }
 
 type Counts<Kind: Key + Copy + Owned> {
   // The most recently used shapes, up to the shape limit.
@@ -27,8 +20,6 @@ pub fn Shapes.new() -> Shapes<Kind> { Shapes {} }
 
 pub fn Shapes.tally(self, shape: [Kind]) -> edit Tally? { try (try @counts).tallies.get(shape) }
 
-pub fn Shapes.heat(self, shape: [Kind]) -> Amount { @tally(shape)?.heat else 0 }
-
 // Returns the shape, if any, that's no longer among the most recent. That one is still counted,
 // until it's released.
 pub fn Shapes.count_use(edit self, shape: [Kind], work: u32, shape_limit: Positive) -> List<Kind>? {
@@ -43,8 +34,7 @@ pub fn Shapes.count_use(edit self, shape: [Kind], work: u32, shape_limit: Positi
   edit counts = @counts else never
   edit tally = counts.tallies.get_or_insert_by(shape, () => Tally {})
   count_one(edit tally.uses)
-  add_to(edit tally.heat, work)
-  add_to(edit tally.credit, work)
+  tally.account.add(work)
 
   edit recent = counts.recent
   if recent.lookup(shape) is not none { return none }
@@ -72,44 +62,29 @@ pub fn Shapes.spend_credit(edit self) {
   claim every shape: List<Kind> { @credit(shape) == 0 }
 
   edit counts = @counts else return
-  for _, edit tally in counts.tallies { tally.credit = 0 }
+  for _, edit tally in counts.tallies { tally.account.spend_credit() }
 }
 
 pub fn Shapes.cool(edit self) {
   claim every shape: List<Kind> { @credit(shape) == (old self).credit(shape) / 2 }
 
   edit counts = @counts else return
-  for _, edit tally in counts.tallies {
-    tally.heat /= 2
-    tally.credit /= 2
-    tally.refused_heats.clear()
-  }
+  for _, edit tally in counts.tallies { tally.account.cool() }
 }
 
 pub fn Shapes.are_cold(self) -> Bool {
-  (@counts else return true).tallies.all((_, tally) => tally.heat == 0 and tally.credit == 0)
+  (@counts else return true).tallies.all((_, tally) => tally.account.heat == 0)
 }
 
-pub fn Shapes.refused_heat(self, shape: [Kind], tier: Positive) -> Amount {
-  (@tally(shape) else return 0).refused_heats.get(tier) else 0
-}
-
-pub fn Shapes.postpone_bid(edit self, shape: [Kind], tier: Positive) {
-  claim @have_credit_of(old self)
-
-  if edit @tally(shape) is some(tally) { tally.refused_heats[tier] = tally.heat }
-}
-
-// A bid that lost says nothing about one with a new estimate.
 pub fn Shapes.forget_lost_bids(edit self, tier: Positive) {
   claim @have_gained_nothing(old self)
 
   edit counts = @counts else return
-  for _, edit tally in counts.tallies { tally.refused_heats.swap_remove(tier) }
+  for _, edit tally in counts.tallies { tally.account.forget_lost_bid(tier) }
 }
 
 // The work that a shape has toward a side version.
-pub spec fn Shapes.credit(self, shape: [Kind]) -> Int { @tally(shape)?.credit else 0 }
+pub spec fn Shapes.credit(self, shape: [Kind]) -> Int { @tally(shape)?.account.credit else 0 }
 
 pub spec fn Shapes.have_gained_nothing(self, before: Shapes<Kind>) -> Bool {
   every shape: List<Kind> { @credit(shape) <= before.credit(shape) }
