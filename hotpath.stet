@@ -538,13 +538,10 @@ fn Policy.cool(edit self) {
 // shape.
 fn Policy.ask(edit self, item: read Item, kinds: [Kind], is_side: Bool) -> Request<Item, Kind>? {
   proved require @profiles.has(item)
-  spec was = old @profiles[item]
   claim never panics except [savings_over]
   claim @changes_only(old self, item) and @only_asks(old self, item, result)
   claim every tier: Int {
-    if not is_side
-        and was.is_due(tier, @settings)
-        and (old self).fits(item, :main, (old self).expected_size(item, tier)) {
+    if not is_side and (old self).is_due_and_fits(item, tier) {
       result is some(request) and request.slot is :main and request.version.tier >= tier
     }
   }
@@ -555,33 +552,34 @@ fn Policy.ask(edit self, item: read Item, kinds: [Kind], is_side: Bool) -> Reque
       or (old self).has_earned_side(request, kinds)
   }
 
-  if not is_side and @promote(item) is some(request) { return request }
-  if @settings.shape_limit > 0 { @promote_side(item, kinds) } else { none }
+  if not is_side and @promote(item, shape: none) is some(request) { return request }
+  if @settings.shape_limit > 0 { @promote(item, shape: kinds) } else { none }
 }
 
 // Asks for the highest tier that would repay its preparation and can expect to find room. That may
-// be the item's own tier, with more assumptions.
-fn Policy.promote(edit self, item: read Item) -> Request<Item, Kind>? {
-  proved require @profiles.has(item)
+// be the installed tier, with more assumptions. It's for a shape's side version, or with no shape,
+// for the main one.
+fn Policy.promote(edit self, item: read Item, shape: [Kind]?) -> Request<Item, Kind>? {
+  proved require @profiles.has(item) and (shape is none or @settings.shape_limit > 0)
   spec was = old @profiles[item]
   claim @changes_only(old self, item) and @total_size == old @total_size
   claim every tier: Int {
-    if was.is_due(tier, @settings)
-        and (old self).fits(item, :main, (old self).expected_size(item, tier)) {
+    if shape is none and (old self).is_due_and_fits(item, tier) {
       result is some(request) and request.version.tier >= tier
     }
   }
 
   claim @only_asks(old self, item, result)
-  claim if result is some(request) { (old self).has_earned_main(request) }
+  claim if result is some(request) and shape is none { (old self).has_earned_main(request) }
+  claim if result is some(request) and shape is some(kinds) {
+    (old self).has_earned_side(request, kinds)
+  }
 
   var highest = @settings.tiers.size
   while highest > 0 {
     invariant highest <= @settings.tiers.size
     invariant every tier: Int {
-      if tier > highest and was.is_due(tier, @settings) {
-        not (old self).fits(item, :main, (old self).expected_size(item, tier))
-      }
+      if shape is none and tier > highest { not (old self).is_due_and_fits(item, tier) }
     }
 
     invariant @changes_only(old self, item) and @profiles[item].has_only_lost_bids_since(was)
@@ -590,44 +588,21 @@ fn Policy.promote(edit self, item: read Item) -> Request<Item, Kind>? {
       @profiles[item].is_due(each, @settings) == was.is_due(each, @settings)
     }
 
-    (tier, gain) = try profile_of(@profiles, item).best_offer(highest, @settings)
-    prove gain > 0 and gain * was.account.credit >= (old self).price(item, tier)
-    if @expects_room(item, :main, tier, gain) {
-      edit promoted = profile_of(edit @profiles, item)
-      version = promoted.next_version(tier, @settings)
-      prove gain == saving(@settings, some(version)) - saving(@settings, was.installed?.version)
-      promoted.begin(@uses, :main, version)
-      return Request { item, slot: :main, version, id: @uses }
-    }
-
-    highest = tier - 1
-  }
-
-  none
-}
-
-// Does the same for a shape's side version.
-fn Policy.promote_side(edit self, item: read Item, shape: [Kind]) -> Request<Item, Kind>? {
-  proved require @profiles.has(item) and @settings.shape_limit > 0
-  spec was = old @profiles[item]
-  claim @changes_only(old self, item) and @total_size == old @total_size
-  claim @only_asks(old self, item, result)
-  claim if result is some(request) { (old self).has_earned_side(request, shape) }
-
-  var highest = @settings.tiers.size
-  while highest > 0 {
-    invariant highest <= @settings.tiers.size
-    invariant @changes_only(old self, item) and @profiles[item].has_only_lost_bids_since(was)
-
-    (tier, gain) = try profile_of(@profiles, item).best_side_offer(shape, highest, @settings)
-    prove gain > 0 and gain * was.shapes.credit(shape) >= (old self).price(item, tier)
-    slot = Slot<Kind>.side(shape)
+    (tier, gain) = try profile_of(@profiles, item).best_offer(shape, highest, @settings)
+    spec credit = if shape is some(kinds) { was.shapes.credit(kinds) } else { was.account.credit }
+    prove gain > 0 and gain * credit >= (old self).price(item, tier)
+    slot: Slot<Kind> = if shape is some(kinds) { :side(kinds) } else { :main }
     if @expects_room(item, slot, tier, gain) {
       edit promoted = profile_of(edit @profiles, item)
-      version = Version { tier, assumptions: promoted.failures.side_proposal(shape, @settings) }
-      prove gain
-        == saving(@settings, some(version)) - saving(@settings, (old self).fastest_for(item, shape))
-      prove version.holds_for(shape)
+      version = promoted.next_version(slot, tier, @settings)
+      spec running = if shape is some(kinds) {
+        (old self).fastest_for(item, kinds)
+      } else {
+        was.installed?.version
+      }
+
+      prove gain == saving(@settings, some(version)) - saving(@settings, running)
+      prove if shape is some(kinds) { version.holds_for(kinds) }
       promoted.begin(@uses, slot, version)
       return Request { item, slot, version, id: @uses }
     }
@@ -1434,6 +1409,13 @@ spec fn Policy.is_ready_for(self, item: read Item, tier: Int) -> Bool {
 // Whether a version of this size could replace what a slot has, with nothing evicted.
 spec fn Policy.fits(self, item: read Item, slot: Slot<Kind>, size: Int) -> Bool {
   @total_size - @installed_size(item, slot) + size <= @settings.size_budget
+}
+
+// Whether the item has earned a main version at this tier, and expects it to fit the free room.
+spec fn Policy.is_due_and_fits(self, item: read Item, tier: Int) -> Bool {
+  @profiles.get(item) is some(known)
+    and known.is_due(tier, @settings)
+    and @fits(item, :main, @expected_size(item, tier))
 }
 
 spec fn Policy.has_pending(self, item: read Item) -> Bool {

@@ -627,9 +627,23 @@ fn Profile.gain(self, tier: Positive, assumption_count: Size, settings: Settings
   max(tier_at(settings, tier).saving_with(assumption_count) - @saving(settings), 0)
 }
 
-// The highest tier up to `highest` that would repay its preparation, and its gain. There's none
-// while a preparation is pending.
-internal fn Profile.best_offer(self, highest: Int, settings: Settings) -> (Positive, Amount)? {
+// The highest tier up to `highest` that would repay its preparation, and its gain. It's for a
+// shape's side version, or with no shape, for the main one. There's none while a preparation is
+// pending.
+internal fn Profile.best_offer(
+  self,
+  shape: [Kind]?,
+  highest: Int,
+  settings: Settings,
+) -> (Positive, Amount)? {
+  proved require @has_tiers_of(settings) and highest <= settings.tiers.size
+  claim if result is some((tier, _)) { tier <= highest }
+
+  kinds = shape else return @best_main_offer(highest, settings)
+  @best_side_offer(kinds, highest, settings)
+}
+
+fn Profile.best_main_offer(self, highest: Int, settings: Settings) -> (Positive, Amount)? {
   proved require @has_tiers_of(settings) and highest <= settings.tiers.size
   claim if result is some((tier, _)) { tier <= highest }
   claim if result is some((tier, gain)) {
@@ -648,7 +662,7 @@ internal fn Profile.best_offer(self, highest: Int, settings: Settings) -> (Posit
   none
 }
 
-// The gain of `next_version`, if the work since the last request would have repaid preparing it.
+// The next main version's gain, if the work since the last request would have repaid preparing it.
 fn Profile.repaying_gain(self, tier: Positive, settings: Settings) -> Amount? {
   proved require @has_tiers_of(settings) and tier <= settings.tiers.size
 
@@ -662,19 +676,8 @@ fn Profile.repaying_gain(self, tier: Positive, settings: Settings) -> Amount? {
   if @account.repays(gain, @estimate(tier).cost) { gain } else { none }
 }
 
-// The version that the item would get at this tier.
-internal fn Profile.next_version(self, tier: Positive, settings: Settings) -> Version<Kind> {
-  proved require tier <= settings.tiers.size
-
-  specializes = tier_at(settings, tier).specializes()
-  Version {
-    tier,
-    assumptions: if specializes { @inputs.proposal(@failures, settings) } else { [] },
-  }
-}
-
-// Like `best_offer`, for a shape's side version. There's none during a retreat either.
-internal fn Profile.best_side_offer(
+// No side version is offered during a retreat.
+fn Profile.best_side_offer(
   self,
   shape: [Kind],
   highest: Int,
@@ -712,6 +715,24 @@ internal fn Profile.best_side_offer(
   }
 
   none
+}
+
+// The version that a slot would get at this tier.
+internal fn Profile.next_version(
+  self,
+  slot: Slot<Kind>,
+  tier: Positive,
+  settings: Settings,
+) -> Version<Kind> {
+  proved require tier <= settings.tiers.size
+
+  if not tier_at(settings, tier).specializes() { return Version { tier, assumptions: [] } }
+  assumptions = match slot {
+    :main => @inputs.proposal(@failures, settings)
+    :side(shape) => @failures.side_proposal(shape, settings)
+  }
+
+  Version { tier, assumptions }
 }
 
 pub fn Profile.allows_bid(self, slot: Slot<Kind>, tier: Positive) -> Bool {
@@ -839,7 +860,7 @@ pub spec fn Profile.exact_saving_for(self, shape: [Kind], settings: Settings) ->
   max(main, side.exact_saving(settings))
 }
 
-// What `next_version` would save over the installed one, for each unit of work.
+// What the next main version would save over the installed one, for each unit of work.
 pub spec fn Profile.next_gain(self, tier: Int, settings: Settings) -> Int {
   next = settings.tiers.get(tier - 1) else return 0
   assumption_count = @inputs.count_proposed(@failures, settings)
