@@ -5,7 +5,6 @@
 // first one does. That's made up for when the item is taken out.
 import ./amount { Count, count_one }
 import ./profile { Profile }
-import ./settings { Settings }
 import ./version { Assumption }
 
 // `since` is how many half-lives had ended when it was put in.
@@ -25,49 +24,25 @@ pub fn Dormant.new() -> Dormant<Item, Kind> {
 
 pub fn Dormant.size(self) -> Size { @entries.size }
 
-pub fn Dormant.put(edit self, item: read Item, take profile: Profile<Kind>) {
-  claim never panics
-  claim identical(@get(item), some(old profile)) and @changes_only(old self, item)
+pub fn Dormant.has(self, item: read Item) -> Bool {
+  claim result == (@get(item) is not none)
 
-  @entries[item] = Entry { profile, since: @half_lives }
+  @entries.has(item)
 }
 
-// Takes every idle item out of `profiles`, and keeps those that have failures.
-pub fn Dormant.take_idle(edit self, edit profiles: Map<Item, Profile<Kind>>, settings: Settings) {
+// Takes an idle item's profile if it has failures. Those are never forgotten, or an assumption
+// could come back after reaching its limit. A blank is left in its place, so that it needn't be
+// copied.
+pub fn Dormant.take_if_failed(edit self, item: read Item, edit idle: Profile<Kind>) {
   claim never panics
-  claim every item: Item {
-    if (old profiles).get(item) is some(was) and was.is_idle() {
-      not profiles.has(item)
-        and identical(
-          @get(item),
-          if was.failures.is_empty() { (old self).get(item) } else { some(was) },
-        )
-    } else {
-      identical(profiles.get(item), (old profiles).get(item))
-        and identical(@get(item), (old self).get(item))
-    }
+  claim if (old idle).failures.is_empty() {
+    identical(self, old self) and identical(idle, old idle)
+  } else {
+    identical(@get(item), some(old idle)) and @changes_only(old self, item) and idle.is_idle()
   }
 
-  claim have_same_totals(profiles, old profiles)
-
-  // A blank takes each one's place for a moment, so that it needn't be copied.
-  for item, edit known in profiles {
-    invariant have_same_totals(profiles, old profiles)
-    invariant every other: Item {
-      if (old profiles).get(other) is some(was)
-          and was.is_only_kept_for_failures()
-          and not _rest.has(other) {
-        profiles.get(other)?.is_idle() == true and identical(@get(other), some(was))
-      } else {
-        identical(profiles.get(other), (old profiles).get(other))
-          and identical(@get(other), (old self).get(other))
-      }
-    }
-
-    if known.is_only_kept_for_failures() { @put(item, replace(edit known, Profile.new(settings))) }
-  }
-
-  profiles.retain((_, known) => not known.is_idle())
+  if idle.failures.is_empty() { return }
+  @entries[item] = Entry { profile: replace(edit idle, Profile.blank()), since: @half_lives }
 }
 
 pub fn Dormant.remove(edit self, item: read Item) -> Profile<Kind>? {
@@ -117,13 +92,4 @@ pub spec fn Dormant.get(self, item: read Item) -> Profile<Kind>? {
 
 pub spec fn Dormant.changes_only(self, before: Dormant<Item, Kind>, item: read Item) -> Bool {
   every other: Item { other == item or identical(@get(other), before.get(other)) }
-}
-
-// Whether their versions take up as much room, and include as many side versions.
-spec fn have_same_totals<Item: Key + Copy + Owned, Kind: Key + Copy + Owned>(
-  a: Map<Item, Profile<Kind>>,
-  b: Map<Item, Profile<Kind>>,
-) -> Bool {
-  a.values().sum(known => known.size()) == b.values().sum(known => known.size())
-    and a.values().sum(known => known.side_count()) == b.values().sum(known => known.side_count())
 }

@@ -9,9 +9,9 @@ must only panic explicitly
 must terminate
 
 import ./amount { Amount, Count, add_to, count_one, recount, resize, savings_over }
-import ./dormant { Dormant }
 import ./failures { Lately }
 import ./profile { Pending, Profile, Run }
+import ./profiles { Profiles }
 import ./ranking { Bid, Ranking, part_is_no_larger, side_count_of, size_of }
 import ./settings as config
 import ./version as versions { Installed }
@@ -91,9 +91,7 @@ pub type Policy<Item: Key + Copy + Owned, Kind: Key + Copy + Owned> {
   pub readonly settings: Settings,
   // How much of the budget the installed versions take up.
   pub readonly total_size: Size,
-  // Each half-life visits these, so the items that are only kept for their failures are apart.
-  profiles: Map<Item, Profile<Kind>>,
-  dormant: Dormant<Item, Kind>,
+  profiles: Profiles<Item, Kind>,
   // How many side versions are installed, of all items together.
   side_count: Amount,
   ranking: Ranking<Item, Kind>,
@@ -101,24 +99,19 @@ pub type Policy<Item: Key + Copy + Owned, Kind: Key + Copy + Owned> {
   uses: Count,
 }
   // Installed versions fit the size budget.
-  claim @total_size == @profiles.values().sum(known => known.size())
+  claim @total_size == @profiles.active.values().sum(known => known.size())
   claim @total_size <= @settings.size_budget
-  claim every _, known in @profiles { known.has_tiers_of(@settings) }
+  claim every _, known in @profiles.active { known.has_tiers_of(@settings) }
   // A side version holds for its shape. There's none, even pending, if the shape limit is 0.
-  claim every _, known in @profiles { known.has_valid_sides(@settings) }
+  claim every _, known in @profiles.active { known.has_valid_sides(@settings) }
   // The ranking's memory goes by the items and side versions that there are now, and not past ones.
-  claim @side_count == side_count_of(@profiles)
-  claim @ranking.size() <= 2 * (@profiles.size + @side_count)
+  claim @side_count == side_count_of(@profiles.active)
+  claim @ranking.size() <= 2 * (@profiles.active.size + @side_count)
   // Every version that takes up room can be found for eviction, so any budget can be met.
-  claim @ranking.covers(@profiles)
-  // No item is in both places, and a dormant one has no work, version or preparation.
-  claim every item: Item {
-    if @dormant.get(item) is some(known) {
-      not @profiles.has(item) and known.is_bare() and known.is_sound(@settings)
-    }
-  }
+  claim @ranking.covers(@profiles.active)
+  claim @profiles.dormant_are_bare(@settings)
   // No id is used twice.
-  claim every _, known in @profiles {
+  claim every _, known in @profiles.active {
     known.pending is none or (known.pending is some(pending) and pending.id <= @uses)
   }
   claim every pub method { @uses >= old @uses }
@@ -139,13 +132,13 @@ pub type Policy<Item: Key + Copy + Owned, Kind: Key + Copy + Owned> {
   // Only a break adds one.
   claim every pub method except [record_use, record_break] { @has_same_failures(old self) }
   // No version has an assumption that's at its limit, so none fails more often than that.
-  claim every _, known in @profiles { known.keeps_limit(@settings.failure_limit) }
+  claim every _, known in @profiles.active { known.keeps_limit(@settings.failure_limit) }
   // Only these calls end a retreat, and each one's own claims say when.
   claim every pub method except [record_use, finish] { @keeps_retreats(old self) }
   // Only a use or a break changes how the half-life has gone for an item that's still retreating.
   claim every pub method except [record_use, record_break] { @keeps_lately(old self) }
   // If an upgrade breaks and the installed version doesn't, then that one is more general.
-  claim every _, known in @profiles { known.is_well_founded(@settings) }
+  claim every _, known in @profiles.active { known.is_well_founded(@settings) }
   // Nothing but `finish` installs a version.
   claim every pub method except [finish] { @installs_nothing(old self) }
   // Only these calls drop a version, and each one's own claims say how the user learns of that.
@@ -166,8 +159,7 @@ pub fn Policy.new(take settings: Settings) -> Policy<Item, Kind> {
   Policy {
     settings,
     total_size: 0,
-    profiles: Map(),
-    dormant: Dormant.new(),
+    profiles: Profiles.new(),
     side_count: 0,
     ranking: Ranking.new(),
     uses: 0,
@@ -408,19 +400,18 @@ pub fn Policy.record_use(
   }
 
   count_one(edit @uses)
-  edit used =
-    @profiles.get_or_insert_by(item, () => @dormant.remove(item) else Profile.new(@settings))
+  edit used = @profiles.activate(item, @settings)
   (size, side_count) = (used.size(), used.side_count())
   Run { tier, is_side, dropped } = used.record_use(kinds, work, @settings)
   if not dropped.is_empty() {
     prove used.size() <= size <= @total_size and used.side_count() <= side_count <= @side_count
     resize(edit @total_size, size, used.size())
     recount(edit @side_count, side_count, used.side_count())
-    @ranking.trim(@profiles, @side_count, @settings)
+    @ranking.trim(@profiles.active, @side_count, @settings)
   }
 
   prove @changes_only(old self, item)
-  prove @ranking.covers(@profiles)
+  prove @ranking.covers(@profiles.active)
   prove @credit(item) == (old self).credit(item) + if is_side { 0 } else { work }
   prove every each: Int { @price(item, each) == (old self).price(item, each) }
   spec running = @installed(item)
@@ -435,10 +426,10 @@ pub fn Policy.record_use(
           (old self).credit(item) + work,
           (old self).price(item, each),
         ) {
-      @profiles[item].is_due(each, @settings)
+      @profiles.active[item].is_due(each, @settings)
     }
   } by {
-    earned_is_due(@profiles[item], each, @settings)
+    earned_is_due(@profiles.active[item], each, @settings)
   }
 
   prove every each: Int {
@@ -502,11 +493,11 @@ fn Policy.cool(edit self) {
   claim never panics except [count_one, savings_over]
   claim @uses == old @uses and @keeps_versions(old self) and @revives_nothing(old self)
   claim every request: Request<Item, Kind> { @is_wanted(request) == (old self).is_wanted(request) }
-  claim every _, known in @profiles { not known.is_idle() }
+  claim every _, known in @profiles.active { not known.is_idle() }
   claim every item: Item {
-    if @profile(item) is some(now) {
-      (old self).profile(item) is some(was) and now.is_cooled(was)
-    } else if (old self).profile(item) is some(was) {
+    if @profiles.get(item) is some(now) {
+      (old self).profiles.get(item) is some(was) and now.is_cooled(was)
+    } else if (old self).profiles.get(item) is some(was) {
       was.account.credit <= was.account.heat <= 1
         and was.installed is none
         and was.side_count() == 0
@@ -516,28 +507,14 @@ fn Policy.cool(edit self) {
     }
   }
 
-  for _, edit known in @profiles {
-    invariant every item: Item {
-      if (old @profiles).get(item) is some(was) {
-        @profiles.get(item) is some(now)
-          and if _rest.has(item) { identical(now, was) } else { now.is_cooled(was) }
-      } else {
-        not @profiles.has(item)
-      }
-    }
-
-    known.cool()
-  }
-
-  @dormant.end_half_life()
-  @dormant.take_idle(edit @profiles, @settings)
-  @ranking = Ranking.of(@profiles, @settings)
+  @profiles.cool()
+  @ranking = Ranking.of(@profiles.active, @settings)
 }
 
 // Asks for a main version, unless the use runs a side one, or else for a side version for its
 // shape.
 fn Policy.ask(edit self, item: read Item, kinds: [Kind], is_side: Bool) -> Request<Item, Kind>? {
-  proved require @profiles.has(item)
+  proved require @profiles.active.has(item)
   claim never panics except [savings_over]
   claim @changes_only(old self, item) and @only_asks(old self, item, result)
   claim every tier: Int {
@@ -560,8 +537,8 @@ fn Policy.ask(edit self, item: read Item, kinds: [Kind], is_side: Bool) -> Reque
 // be the installed tier, with more assumptions. It's for a shape's side version, or with no shape,
 // for the main one.
 fn Policy.promote(edit self, item: read Item, shape: [Kind]?) -> Request<Item, Kind>? {
-  proved require @profiles.has(item) and (shape is none or @settings.shape_limit > 0)
-  spec was = old @profiles[item]
+  proved require @profiles.active.has(item) and (shape is none or @settings.shape_limit > 0)
+  spec was = old @profiles.active[item]
   claim @changes_only(old self, item) and @total_size == old @total_size
   claim every tier: Int {
     if shape is none and (old self).is_due_and_fits(item, tier) {
@@ -582,18 +559,18 @@ fn Policy.promote(edit self, item: read Item, shape: [Kind]?) -> Request<Item, K
       if shape is none and tier > highest { not (old self).is_due_and_fits(item, tier) }
     }
 
-    invariant @changes_only(old self, item) and @profiles[item].has_only_lost_bids_since(was)
+    invariant @changes_only(old self, item) and @profiles.active[item].has_only_lost_bids_since(was)
 
     prove every each: Int {
-      @profiles[item].is_due(each, @settings) == was.is_due(each, @settings)
+      @profiles.active[item].is_due(each, @settings) == was.is_due(each, @settings)
     }
 
-    (tier, gain) = try profile_of(@profiles, item).best_offer(shape, highest, @settings)
+    (tier, gain) = try @profiles.expect_active(item).best_offer(shape, highest, @settings)
     spec credit = if shape is some(kinds) { was.shapes.credit(kinds) } else { was.account.credit }
     prove gain > 0 and gain * credit >= (old self).price(item, tier)
     slot: Slot<Kind> = if shape is some(kinds) { :side(kinds) } else { :main }
     if @expects_room(item, slot, tier, gain) {
-      edit promoted = profile_of(edit @profiles, item)
+      edit promoted = @profiles.expect_active(item)
       version = promoted.next_version(slot, tier, @settings)
       spec running = if shape is some(kinds) {
         (old self).fastest_for(item, kinds)
@@ -622,12 +599,12 @@ fn Policy.expects_room(
   tier: Positive,
   gain: Amount,
 ) -> Bool {
-  proved require @profiles.has(item) and tier <= @settings.tiers.size
-  spec was = old @profiles[item]
-  claim @changes_only(old self, item) and @profiles[item].has_only_lost_bids_since(was)
+  proved require @profiles.active.has(item) and tier <= @settings.tiers.size
+  spec was = old @profiles.active[item]
+  claim @changes_only(old self, item) and @profiles.active[item].has_only_lost_bids_since(was)
   claim result or not (old self).fits(item, slot, (old self).expected_size(item, tier))
 
-  bidder = profile_of(@profiles, item)
+  bidder = @profiles.expect_active(item)
   estimate = bidder.estimate(tier)
   room = @shortfall(item, slot, estimate.size)
   if room <= 0 { return true }
@@ -635,8 +612,8 @@ fn Policy.expects_room(
 
   key = VersionKey<Item, Kind> { item, slot }
   bid = Bid { key, worth: savings_over(gain, bidder.heat_in(slot)) - estimate.cost }
-  has_won = @ranking.victims(room, bid, @profiles, @settings) is not none
-  if not has_won { profile_of(edit @profiles, item).postpone_bid(slot, tier) }
+  has_won = @ranking.victims(room, bid, @profiles.active, @settings) is not none
+  if not has_won { @profiles.expect_active(item).postpone_bid(slot, tier) }
   has_won
 }
 
@@ -715,7 +692,7 @@ pub fn Policy.finish(
 
   is_stale = @pending_for(request)?.is_stale else fail NotPending {}
   Request { item, slot, version, id } = request
-  profile_of(edit @profiles, item).finish(version.tier, cost, size)
+  @profiles.expect_active(item).finish(version.tier, cost, size)
   prove @adds_no_shape_work(old self) and @keeps_all_work(old self)
   prove if (old self).is_retired(request) {
     @keeps_all_estimates(old self)
@@ -724,7 +701,7 @@ pub fn Policy.finish(
   }
 
   evicted = (if is_stale { none } else { @make_room(item, slot, version, size) }) else {
-    profile_of(edit @profiles, item).release(slot)
+    @profiles.expect_active(item).release(slot)
     return if is_stale { :stale } else { :no_room }
   }
 
@@ -734,25 +711,25 @@ pub fn Policy.finish(
 
 // Puts a version in place of whatever its slot has.
 fn Policy.put_in_place(edit self, item: read Item, slot: Slot<Kind>, installed: Installed<Kind>) {
-  proved require @profiles.get(item) is some(known)
+  proved require @profiles.active.get(item) is some(known)
     and known.can_take(slot, installed.version, @settings)
   proved require @fits(item, slot, installed.size)
-  spec was = old @profiles[item]
+  spec was = old @profiles.active[item]
   claim never panics except [savings_over]
   claim @changes_only(old self, item)
-  claim @profiles[item].has_installed(was, slot, installed)
+  claim @profiles.active[item].has_installed(was, slot, installed)
   claim @total_size == old @total_size - was.size_in(slot) + installed.size
 
-  prove @side_count <= (1 << 56) * @profiles.size
+  prove @side_count <= (1 << 56) * @profiles.active.size
 
-  edit prepared = profile_of(edit @profiles, item)
+  edit prepared = @profiles.expect_active(item)
   side_count = prepared.side_count()
   prove 0 <= @total_size - prepared.size_in(slot) + installed.size <= 1 << 56
   resize(edit @total_size, prepared.size_in(slot), installed.size)
   prepared.install(slot, installed)
   recount(edit @side_count, side_count, prepared.side_count())
   @ranking.add(item, slot, prepared, @settings)
-  @ranking.trim(@profiles, @side_count, @settings)
+  @ranking.trim(@profiles.active, @side_count, @settings)
 }
 
 // Evicts what it takes to fit a version, and names those that it evicted. There are none if the
@@ -764,7 +741,7 @@ fn Policy.make_room(
   version: Version<Kind>,
   size: Size,
 ) -> List<VersionKey<Item, Kind>>? {
-  proved require @profiles.has(item) and version.tier <= @settings.tiers.size
+  proved require @profiles.active.has(item) and version.tier <= @settings.tiers.size
   claim never panics except [savings_over]
   claim if result is not none { @shortfall(item, slot, size) <= 0 }
   claim if (old self).fits(item, slot, size) { result is some(victims) and victims.is_empty() }
@@ -780,28 +757,28 @@ fn Policy.make_room(
       and @evicts_only(old self, victims)
       and every victim in victims { (old self).installed_size(victim.item, victim.slot) > 0 }
   } else {
-    identical(@profiles, old @profiles)
+    identical(@profiles.active, old @profiles.active)
   }
 
   room = @shortfall(item, slot, size)
   if room <= 0 { return [] }
 
-  bidder = profile_of(@profiles, item)
+  bidder = @profiles.expect_active(item)
   worth = savings_over(bidder.gain_in(slot, version, @settings), bidder.heat_in(slot))
   bid = Bid { key: VersionKey<Item, Kind> { item, slot }, worth }
-  victims = try @ranking.victims(room, bid, @profiles, @settings)
+  victims = try @ranking.victims(room, bid, @profiles.active, @settings)
   @evict_all(victims)
   victims
 }
 
 fn Policy.evict_all(edit self, victims: [VersionKey<Item, Kind>]) {
   proved require victims.all_distinct(victim => victim)
-  proved require every victim in victims { @profiles.has(victim.item) }
+  proved require every victim in victims { @profiles.active.has(victim.item) }
   claim never panics except [savings_over]
   claim @evicts_only(old self, victims)
-  claim @total_size == old @total_size - size_of(victims, old @profiles)
+  claim @total_size == old @total_size - size_of(victims, old @profiles.active)
 
-  spec was = @profiles
+  spec was = @profiles.active
   for at, victim in victims {
     invariant @total_size == old @total_size - size_of(victims[..at], was)
     invariant @evicts_only(old self, victims[..at])
@@ -811,17 +788,17 @@ fn Policy.evict_all(edit self, victims: [VersionKey<Item, Kind>]) {
 }
 
 fn Policy.evict(edit self, key: VersionKey<Item, Kind>) {
-  proved require @profiles.has(key.item)
+  proved require @profiles.active.has(key.item)
   claim never panics except [savings_over]
   claim @evicts_only(old self, [key])
   claim @total_size == old @total_size - (old self).installed_size(key.item, key.slot)
 
-  edit evicted = profile_of(edit @profiles, key.item)
+  edit evicted = @profiles.expect_active(key.item)
   side_count = evicted.side_count()
   resize(edit @total_size, evicted.size_in(key.slot), 0)
   evicted.uninstall(key.slot)
   recount(edit @side_count, side_count, evicted.side_count())
-  @ranking.trim(@profiles, @side_count, @settings)
+  @ranking.trim(@profiles.active, @side_count, @settings)
 }
 
 // Reports that a preparation failed or was canceled. A cost that's given is added to the item's
@@ -857,7 +834,7 @@ pub fn Policy.abandon(edit self, request: Request<Item, Kind>, cost: Size? = non
   claim @has_given_estimate(request.item) == (old self).has_given_estimate(request.item)
 
   if not @is_pending(request) { fail NotPending {} }
-  edit known = profile_of(edit @profiles, request.item)
+  edit known = @profiles.expect_active(request.item)
   known.abandon(request.version.tier, cost)
   known.release(request.slot)
 }
@@ -913,8 +890,8 @@ pub fn Policy.record_break(
 
   // Only a main version's or main preparation's failure starts a retreat or doubles a wait.
   claim if not (old self).main_relies_on(item, assumption)
-      and (old @profiles).get(item) is some(was) {
-    @profiles.get(item) is some(now) and now.failures.hold_back_as(was.failures)
+      and (old @profiles.active).get(item) is some(was) {
+    @profiles.active.get(item) is some(now) and now.failures.hold_back_as(was.failures)
   }
 
   // Any failure puts off the lapse of a retreat.
@@ -926,8 +903,8 @@ pub fn Policy.record_break(
       == if is_failure and is_retreating { some(Lately.failed) } else { (old self).lately(other) }
   }
 
-  edit known = @profiles.get(item) else {
-    @dormant.interrupt(item, assumption)
+  edit known = @profiles.get_active(item) else {
+    @profiles.interrupt_dormant(item, assumption)
     return []
   }
 
@@ -935,7 +912,7 @@ pub fn Policy.record_break(
   dropped = known.record_break(assumption)
   resize(edit @total_size, size, known.size())
   recount(edit @side_count, side_count, known.side_count())
-  @ranking.trim(@profiles, @side_count, @settings)
+  @ranking.trim(@profiles.active, @side_count, @settings)
   dropped
 }
 
@@ -961,24 +938,21 @@ pub fn Policy.retire(edit self, item: read Item) -> ignorable List<Slot<Kind>> {
   }
 
   // It's only kept in memory for its failures or a pending preparation.
-  claim if @profile(item) is some(kept) { not kept.failures.is_empty() or kept.pending is not none }
+  claim if @profiles.get(item) is some(kept) {
+    not kept.failures.is_empty() or kept.pending is not none
+  }
 
   // Without a preparation, it's no longer visited.
-  claim @profiles.has(item) == @has_pending(item)
+  claim @profiles.active.has(item) == @has_pending(item)
 
-  if @dormant.remove(item) is some(woken) { @profiles[item] = woken }
-  edit known = @profiles.get(item) else return []
+  if not @profiles.has(item) { return [] }
+  edit known = @profiles.activate(item, @settings)
   dropped = known.slots()
   resize(edit @total_size, known.size(), 0)
   recount(edit @side_count, known.side_count(), 0)
   known.retire(@settings)
-  if known.is_idle()
-      and @profiles.swap_remove(item) is some(idle)
-      and not idle.failures.is_empty() {
-    @dormant.put(item, idle)
-  }
-
-  @ranking.trim(@profiles, @side_count, @settings)
+  @profiles.put_away_if_idle(item)
+  @ranking.trim(@profiles.active, @side_count, @settings)
   dropped
 }
 
@@ -995,8 +969,7 @@ pub fn Policy.set_estimate(edit self, item: read Item, tier: Int, cost: Size, si
   }
 
   if not (1 <= tier <= @settings.tiers.size) { fail NoSuchTier { tier } }
-  edit known =
-    @profiles.get_or_insert_by(item, () => @dormant.remove(item) else Profile.new(@settings))
+  edit known = @profiles.activate(item, @settings)
   known.set_estimate(tier, cost, size)
 }
 
@@ -1046,7 +1019,7 @@ fn Policy.shrink_to(edit self, size: Size) -> List<VersionKey<Item, Kind>> {
   }
 
   // No call reaches this panic. It's written out for the same reason as the one in `profile_of`.
-  victims = @ranking.victims(@total_size - size, none, @profiles, @settings) else {
+  victims = @ranking.victims(@total_size - size, none, @profiles.active, @settings) else {
     panic("each version that takes up room is ranked")
   }
 
@@ -1056,12 +1029,12 @@ fn Policy.shrink_to(edit self, size: Size) -> List<VersionKey<Item, Kind>> {
 
 // The version that an item has in a slot, if any.
 pub fn Policy.installed(self, item: read Item, slot: Slot<Kind> = :main) -> Version<Kind>? {
-  (try @profiles.get(item)).installed_in(slot)?.version
+  (try @profiles.active.get(item)).installed_in(slot)?.version
 }
 
 // The size that was reported for that version, or 0 if there's none.
 pub fn Policy.installed_size(self, item: read Item, slot: Slot<Kind> = :main) -> Size {
-  @profiles.get(item)?.size_in(slot) else 0
+  @profiles.active.get(item)?.size_in(slot) else 0
 }
 
 // An item's side versions, in no particular order.
@@ -1078,7 +1051,7 @@ pub fn Policy.side_versions(self, item: read Item) -> List<SideVersion<Kind>> {
     }
   }
 
-  known = @profiles.get(item) else return []
+  known = @profiles.active.get(item) else return []
   known.sides.shapes().filter_map(shape => {
     side = try known.sides.get(shape)
     SideVersion { shape, version: side.version, size: side.size }
@@ -1086,13 +1059,12 @@ pub fn Policy.side_versions(self, item: read Item) -> List<SideVersion<Kind>> {
 }
 
 // How many items the policy is keeping anything in memory for.
-pub fn Policy.item_count(self) -> Size { @profiles.size + @dormant.size() }
+pub fn Policy.item_count(self) -> Size { @profiles.count() }
 
 // How many times an assumption has broken while a version of this item relied on it, whether that
 // was installed or still being prepared.
 pub fn Policy.failures(self, item: read Item, assumption: Assumption<Kind>) -> Int {
-  known = @profiles.get(item) else return @dormant.failures(item, assumption)
-  known.failures.count(assumption)
+  @profiles.failures(item, assumption)
 }
 
 // Whether a request has yet to be finished or abandoned.
@@ -1106,26 +1078,12 @@ pub fn Policy.is_wanted(self, request: Request<Item, Kind>) -> Bool {
 }
 
 fn Policy.pending_for(self, request: Request<Item, Kind>) -> read Pending<Kind>? {
-  pending = try (try @profiles.get(request.item)).pending
+  pending = try (try @profiles.active.get(request.item)).pending
   if pending.id != request.id or pending.slot != request.slot { return none }
   if pending.version == request.version { pending } else { none }
 }
 
-// No call reaches this panic, as each method's `never panics` says. It's written out, since a plain
-// guard would have each user's build prove the policy's claims again.
-fn profile_of<Item: Key + Copy + Owned, Kind: Key + Copy + Owned>(
-  profiles: Map<Item, Profile<Kind>>,
-  item: read Item,
-) -> edit Profile<Kind> {
-  profiles.get(item) else panic("an item that's in use has a profile")
-}
-
 // The claims above are written in terms of these definitions, which are never compiled.
-
-// An item's profile, even if it's dormant.
-spec fn Policy.profile(self, item: read Item) -> Profile<Kind>? {
-  if @profiles.get(item) is some(known) { some(known) } else { @dormant.get(item) }
-}
 
 // Whether a request has been made, and has since gone stale or been answered.
 pub spec fn Policy.is_over(self, request: Request<Item, Kind>) -> Bool {
@@ -1138,25 +1096,25 @@ pub proof fn Policy.any_versions_fit(self, keys: [VersionKey<Item, Kind>]) {
 
   claim keys.sum(key => @installed_size(key.item, key.slot)) <= @settings.size_budget
 
-  part_is_no_larger(keys, @profiles)
+  part_is_no_larger(keys, @profiles.active)
 }
 
 internal spec fn Policy.relies_on(self, item: read Item, assumption: Assumption<Kind>) -> Bool {
-  @profiles.get(item) is some(known) and known.relies_on(assumption)
+  @profiles.active.get(item) is some(known) and known.relies_on(assumption)
 }
 
 spec fn Policy.main_relies_on(self, item: read Item, assumption: Assumption<Kind>) -> Bool {
-  @profiles.get(item) is some(known) and known.main_relies_on(assumption)
+  @profiles.active.get(item) is some(known) and known.main_relies_on(assumption)
 }
 
 // An item's side version for a shape.
 spec fn Policy.side(self, item: read Item, shape: [Kind]) -> Version<Kind>? {
-  (try @profiles.get(item)).sides.get(shape)?.version
+  (try @profiles.active.get(item)).sides.get(shape)?.version
 }
 
 // Whether a use would run its shape's side version.
 internal spec fn Policy.runs_side(self, item: read Item, kinds: [Kind]) -> Bool {
-  @profiles.get(item) is some(known) and known.runs_side(kinds, @settings)
+  @profiles.active.get(item) is some(known) and known.runs_side(kinds, @settings)
 }
 
 // The fastest version that could run a use, if any.
@@ -1168,13 +1126,15 @@ spec fn Policy.fastest_for(self, item: read Item, kinds: [Kind]) -> Version<Kind
 
 // Whether a use would make any assumption fail.
 internal spec fn Policy.is_broken_by(self, item: read Item, kinds: [Kind]) -> Bool {
-  not @runs_side(item, kinds) and @profiles.get(item) is some(known) and known.is_broken_by(kinds)
+  not @runs_side(item, kinds)
+    and @profiles.active.get(item) is some(known)
+    and known.is_broken_by(kinds)
 }
 
 // Whether it would make one of this version's fail.
 spec fn Policy.is_lost_to(self, item: read Item, version: Version<Kind>, kinds: [Kind]) -> Bool {
   not @runs_side(item, kinds)
-    and @profiles.get(item) is some(known)
+    and @profiles.active.get(item) is some(known)
     and known.shares_a_break(version, kinds)
 }
 
@@ -1201,12 +1161,12 @@ pub spec fn Policy.rules_out(
   assumption: Assumption<Kind>,
   tier: Int,
 ) -> Bool {
-  @profile(item) is some(known) and known.failures.rules_out(assumption, tier)
+  @profiles.get(item) is some(known) and known.failures.rules_out(assumption, tier)
 }
 
 // Whether no version that an item could be offered up to this tier is faster than what it runs.
 pub spec fn Policy.has_nothing_to_gain(self, item: read Item, tier: Int) -> Bool {
-  @profile(item) is some(known) and known.has_nothing_to_gain(tier, @settings)
+  @profiles.get(item) is some(known) and known.has_nothing_to_gain(tier, @settings)
 }
 
 spec fn Policy.keeps_retreat(self, before: Policy<Item, Kind>, item: read Item, tier: Int) -> Bool {
@@ -1223,12 +1183,12 @@ spec fn Policy.keeps_retreats(self, before: Policy<Item, Kind>) -> Bool {
 
 // How the current half-life has gone for an item, or none if it isn't retreating.
 internal spec fn Policy.lately(self, item: read Item) -> Lately? {
-  (try @profile(item)).failures.lately()
+  (try @profiles.get(item)).failures.lately()
 }
 
 // What a use of `used` would make that, before any half-life ends.
 spec fn Policy.lately_with_use(self, item: read Item, used: read Item, kinds: [Kind]) -> Lately? {
-  known = try @profile(item)
+  known = try @profiles.get(item)
   if item != used { return known.failures.lately() }
   if @is_broken_by(item, kinds) { return Lately.failed }
   if known.has_nothing_to_gain(known.failures.retreat_tier(), @settings) { return none }
@@ -1251,14 +1211,18 @@ spec fn Policy.keeps_lately(self, before: Policy<Item, Kind>) -> Bool {
 internal spec fn Policy.ended_half_life(self) -> Bool { @uses % @settings.half_life == 0 }
 
 // An item's recent work, but for the uses that ran a side version.
-spec fn Policy.heat(self, item: read Item) -> Int { @profiles.get(item)?.account.heat else 0 }
+spec fn Policy.heat(self, item: read Item) -> Int {
+  @profiles.active.get(item)?.account.heat else 0
+}
 
 // The part of that since its last request.
-spec fn Policy.credit(self, item: read Item) -> Int { @profiles.get(item)?.account.credit else 0 }
+spec fn Policy.credit(self, item: read Item) -> Int {
+  @profiles.active.get(item)?.account.credit else 0
+}
 
 // The work that one of its shapes has had since then.
 spec fn Policy.shape_credit(self, item: read Item, shape: [Kind]) -> Int {
-  @profiles.get(item)?.shapes.credit(shape) else 0
+  @profiles.active.get(item)?.shapes.credit(shape) else 0
 }
 
 spec fn Policy.adds_no_shape_work(self, before: Policy<Item, Kind>) -> Bool {
@@ -1285,18 +1249,18 @@ spec fn Policy.keeps_all_work(self, before: Policy<Item, Kind>) -> Bool {
 // What an item's next preparation at a tier is expected to cost.
 spec fn Policy.price(self, item: read Item, tier: Int) -> Int {
   if tier < 1 { return 0 }
-  known = @profile(item) else return @settings.tiers.get(tier - 1)?.cost else 0
+  known = @profiles.get(item) else return @settings.tiers.get(tier - 1)?.cost else 0
   known.estimates.get(tier - 1)?.cost else 0
 }
 
 spec fn Policy.expected_size(self, item: read Item, tier: Int) -> Int {
   if tier < 1 { return 0 }
-  known = @profile(item) else return @settings.tiers.get(tier - 1)?.size else 0
+  known = @profiles.get(item) else return @settings.tiers.get(tier - 1)?.size else 0
   known.estimates.get(tier - 1)?.size else 0
 }
 
 spec fn Policy.has_given_estimate(self, item: read Item) -> Bool {
-  @profiles.get(item) is some(known) and known.has_given_estimate
+  @profiles.active.get(item) is some(known) and known.has_given_estimate
 }
 
 spec fn Policy.expects(self, item: read Item, tier: Int, cost: Int, size: Int) -> Bool {
@@ -1403,7 +1367,7 @@ proof fn earned_is_due<Kind: Key + Copy + Owned>(
 spec fn Policy.is_ready_for(self, item: read Item, tier: Int) -> Bool {
   next = @settings.tiers.get(tier - 1) else return false
   next.saving_per_assumption == 0
-    or (@profile(item)?.inputs.uses else 0) + 1 >= @settings.stable_uses
+    or (@profiles.get(item)?.inputs.uses else 0) + 1 >= @settings.stable_uses
 }
 
 // Whether a version of this size could replace what a slot has, with nothing evicted.
@@ -1413,13 +1377,13 @@ spec fn Policy.fits(self, item: read Item, slot: Slot<Kind>, size: Int) -> Bool 
 
 // Whether the item has earned a main version at this tier, and expects it to fit the free room.
 spec fn Policy.is_due_and_fits(self, item: read Item, tier: Int) -> Bool {
-  @profiles.get(item) is some(known)
+  @profiles.active.get(item) is some(known)
     and known.is_due(tier, @settings)
     and @fits(item, :main, @expected_size(item, tier))
 }
 
 spec fn Policy.has_pending(self, item: read Item) -> Bool {
-  @profiles.get(item) is some(known) and known.pending is not none
+  @profiles.active.get(item) is some(known) and known.pending is not none
 }
 
 spec fn Policy.asks_for_nothing(self, before: Policy<Item, Kind>) -> Bool {
@@ -1509,15 +1473,15 @@ spec fn Policy.installs_nothing(self, before: Policy<Item, Kind>) -> Bool {
 }
 
 spec fn Policy.changes_only(self, before: Policy<Item, Kind>, item: read Item) -> Bool {
-  @profiles.has(item) and every other: Item {
-    other == item or identical(@profiles.get(other), before.profiles.get(other))
+  @profiles.active.has(item) and every other: Item {
+    other == item or identical(@profiles.active.get(other), before.profiles.active.get(other))
   }
 }
 
 // Whether a request is for a main version that may be proposed, and that the item's work repays.
 spec fn Policy.has_earned_main(self, request: Request<Item, Kind>) -> Bool {
   Request { item, slot, version, .. } = request
-  known = @profiles.get(item) else return false
+  known = @profiles.active.get(item) else return false
   slot is :main
     and is_repaid(
       @settings,
@@ -1537,7 +1501,7 @@ spec fn Policy.has_earned_main(self, request: Request<Item, Kind>) -> Bool {
 // The same, for a side version and its shape's work.
 spec fn Policy.has_earned_side(self, request: Request<Item, Kind>, shape: [Kind]) -> Bool {
   Request { item, slot, version, .. } = request
-  known = @profiles.get(item) else return false
+  known = @profiles.active.get(item) else return false
   slot is :side(asked)
     and asked == shape
     and is_repaid(
@@ -1565,8 +1529,8 @@ spec fn Policy.only_asks(
   item: read Item,
   asked: Request<Item, Kind>?,
 ) -> Bool {
-  was = before.profiles.get(item) else return false
-  now = @profiles.get(item) else return false
+  was = before.profiles.active.get(item) else return false
+  now = @profiles.active.get(item) else return false
   request = asked else return now.has_only_lost_bids_since(was)
   was.pending is none
     and request.item == item
@@ -1591,8 +1555,8 @@ spec fn Policy.evicts_only(
   victims: [VersionKey<Item, Kind>],
 ) -> Bool {
   every item: Item {
-    if before.profiles.get(item) is some(was) {
-      @profiles.get(item) is some(now)
+    if before.profiles.active.get(item) is some(was) {
+      @profiles.active.get(item) is some(now)
         and identical(now.pending, was.pending)
         and identical(now.failures, was.failures)
         and identical(now.estimates, was.estimates)
@@ -1607,7 +1571,7 @@ spec fn Policy.evicts_only(
           }
         }
     } else {
-      not @profiles.has(item)
+      not @profiles.active.has(item)
     }
   }
 }

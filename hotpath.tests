@@ -50,7 +50,7 @@ test "dropped side versions and their shapes don't pile up" {
   for kind in 0..1000 { install_side(edit policy, kind) }
   for kind in 0..1000 {
     expect policy.record_break(0, Assumption<Int> { input: 0, kind }) == [:side([kind])]
-    expect (policy.profiles[0].shapes.tally([kind]) is none) == (kind < 999)
+    expect (policy.profiles.active[0].shapes.tally([kind]) is none) == (kind < 999)
   }
 
   expect policy.ranking.size() <= 2
@@ -58,7 +58,7 @@ test "dropped side versions and their shapes don't pile up" {
 
 type Ending = retired | retired_twice | retired_while_pending | cold
 
-// The policy's work at the end of a half-life, and on its ranking, goes by `profiles`.
+// The policy's work at the end of a half-life, and on its ranking, goes by the active items.
 test "an item that's only kept for its failures isn't visited" {
   tier = Tier { saving: 1, saving_per_assumption: 1, cost: 1, size: 1 }
   ending = each(Ending.all)
@@ -82,5 +82,7 @@ test "an item that's only kept for its failures isn't visited" {
     expect policy.failures(item, Assumption<Int> { input: 0, kind: 0 }) == 1
   }
 
-  expect policy.item_count() == 100 and policy.profiles.size == 0 and policy.ranking.size() == 0
+  expect policy.item_count() == 100
+    and policy.profiles.active.size == 0
+    and policy.ranking.size() == 0
 }

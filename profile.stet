@@ -41,7 +41,11 @@ pub type Profile<Kind: Key + Copy + Owned> {
 }
 
 pub fn Profile.new(settings: Settings) -> Profile<Kind> {
-  estimates = settings.tiers.map(tier => Estimate { cost: tier.cost, size: tier.size })
+  Profile.blank(settings.tiers.map(tier => Estimate { cost: tier.cost, size: tier.size }))
+}
+
+// With no estimates, it allocates nothing, and is only fit to be thrown away.
+pub fn Profile.blank(take estimates: List<Estimate> = []) -> Profile<Kind> {
   Profile {
     estimates,
     inputs: Inputs.new(),
@@ -534,9 +538,6 @@ pub fn Profile.age_retreat(edit self) { @failures.end_half_life() }
 
 // All that `record_break` would change in an idle item.
 pub fn Profile.interrupt(edit self, broken: Assumption<Kind>) { @inputs.interrupt(broken) }
-
-// Failures are never forgotten, or an assumption could come back after reaching its limit.
-pub fn Profile.is_only_kept_for_failures(self) -> Bool { not @failures.is_empty() and @is_idle() }
 
 // Whether the item has nothing to be remembered for, apart from any failures.
 pub fn Profile.is_idle(self) -> Bool {

@@ -66,25 +66,25 @@ pub fn Ranking.new() -> Ranking<Item, Kind> { Ranking { ranks: Heap() } }
 pub fn Ranking.size(self) -> Size { @ranks.size }
 
 internal fn Ranking.of(
-  profiles: Map<Item, Profile<Kind>>,
+  active: Map<Item, Profile<Kind>>,
   settings: Settings,
 ) -> Ranking<Item, Kind> {
-  proved require every _, known in profiles { known.has_tiers_of(settings) }
-  claim result.size() <= profiles.size + side_count_of(profiles)
-  claim result.covers(profiles)
+  proved require every _, known in active { known.has_tiers_of(settings) }
+  claim result.size() <= active.size + side_count_of(active)
+  claim result.covers(active)
 
   var ranks = List<Rank<Item, Kind>>()
-  for item, known in profiles {
+  for item, known in active {
     invariant every key: VersionKey<Item, Kind> {
-      _rest.has(key.item) or is_ranked(key, ranks, profiles)
+      _rest.has(key.item) or is_ranked(key, ranks, active)
     }
 
     spec earlier = ranks
     slots = known.slots()
     for at, slot in slots {
       invariant every key: VersionKey<Item, Kind> {
-        if is_ranked(key, earlier, profiles) or (key.item == item and slots[..at].has(key.slot)) {
-          is_ranked(key, ranks, profiles)
+        if is_ranked(key, earlier, active) or (key.item == item and slots[..at].has(key.slot)) {
+          is_ranked(key, ranks, active)
         }
       }
 
@@ -116,16 +116,16 @@ internal fn Ranking.add(
 // visits all of those, but only after about as many changes.
 internal fn Ranking.trim(
   edit self,
-  profiles: Map<Item, Profile<Kind>>,
+  active: Map<Item, Profile<Kind>>,
   side_count: Amount,
   settings: Settings,
 ) {
-  proved require every _, known in profiles { known.has_tiers_of(settings) }
-  proved require side_count == side_count_of(profiles)
-  claim @size() <= 2 * (profiles.size + side_count)
-  claim if (old self).covers(profiles) { @covers(profiles) }
+  proved require every _, known in active { known.has_tiers_of(settings) }
+  proved require side_count == side_count_of(active)
+  claim @size() <= 2 * (active.size + side_count)
+  claim if (old self).covers(active) { @covers(active) }
 
-  if @size().ceil_div(2) - profiles.size > side_count { self = Ranking.of(profiles, settings) }
+  if @size().ceil_div(2) - active.size > side_count { self = Ranking.of(active, settings) }
 }
 
 // A new version's bid for room that any others have, but for the one that it would replace.
@@ -141,30 +141,30 @@ internal fn Ranking.victims(
   edit self,
   room: Int,
   bid: Bid<Item, Kind>?,
-  profiles: Map<Item, Profile<Kind>>,
+  active: Map<Item, Profile<Kind>>,
   settings: Settings,
 ) -> List<VersionKey<Item, Kind>>? {
-  proved require every _, known in profiles { known.has_tiers_of(settings) }
+  proved require every _, known in active { known.has_tiers_of(settings) }
 
   claim @size() <= old @size()
-  claim if (old self).covers(profiles) { @covers(profiles) }
+  claim if (old self).covers(active) { @covers(active) }
 
   // With no bid, it finds any room that the versions have.
-  claim if (old self).covers(profiles)
+  claim if (old self).covers(active)
       and bid is none
-      and room <= profiles.values().sum(known => known.size()) {
+      and room <= active.values().sum(known => known.size()) {
     result is not none
   }
 
   // The budget relies on these, and they hold whatever is in the ranking.
   claim if result is some(keys) {
-    size_of(keys, profiles) >= room
+    size_of(keys, active) >= room
       and keys.all_distinct(key => key)
-      and every key in keys { key != bid?.key and size_at(key, profiles) > 0 }
+      and every key in keys { key != bid?.key and size_at(key, active) > 0 }
   }
 
   claim if result is some(keys) {
-    every key in keys { size_of(keys, profiles) - size_at(key, profiles) < room }
+    every key in keys { size_of(keys, active) - size_at(key, active) < room }
   }
 
   var popped = List<Rank<Item, Kind>>(), victims = Set<VersionKey<Item, Kind>>()
@@ -172,17 +172,17 @@ internal fn Ranking.victims(
   while missing > 0 and not is_used_up(margin) {
     decreases @ranks.size
     invariant @ranks.size + popped.size <= old @ranks.size
-    invariant room - missing == size_of(victims.keys(), profiles)
+    invariant room - missing == size_of(victims.keys(), active)
     invariant every key in victims { key != bid?.key }
     invariant (margin is none) == (bid is none)
     invariant every rank in popped { rank.key == bid?.key or victims.has(rank.key) }
-    invariant if (old self).covers(profiles) {
+    invariant if (old self).covers(active) {
       every key: VersionKey<Item, Kind> {
-        is_ranked(key, @ranks.items(), profiles) or is_ranked(key, popped, profiles)
+        is_ranked(key, @ranks.items(), active) or is_ranked(key, popped, active)
       }
     }
 
-    rank = @pop(profiles, settings) else break
+    rank = @pop(active, settings) else break
     if rank.key != bid?.key and victims.add(rank.key) {
       missing -= rank.size
       if edit margin is some(left) { left -= rank.worth }
@@ -191,12 +191,12 @@ internal fn Ranking.victims(
     popped.push(rank)
   }
 
-  proof all_are_as_large(victims.keys(), profiles)
+  proof all_are_as_large(victims.keys(), active)
   spec (left_in, taken_out) = (@ranks.items(), popped)
   for at, rank in take popped {
     invariant every key: VersionKey<Item, Kind> {
-      if is_ranked(key, left_in, profiles) or is_ranked(key, taken_out[..at], profiles) {
-        is_ranked(key, @ranks.items(), profiles)
+      if is_ranked(key, left_in, active) or is_ranked(key, taken_out[..at], active) {
+        is_ranked(key, @ranks.items(), active)
       }
     }
 
@@ -204,7 +204,7 @@ internal fn Ranking.victims(
   }
 
   if missing > 0 or is_used_up(margin) { return none }
-  unspared(victims.keys(), missing, profiles)
+  unspared(victims.keys(), missing, active)
 }
 
 fn is_used_up(margin: i128?) -> Bool { margin is some(left) and left <= 0 }
@@ -214,23 +214,23 @@ fn is_used_up(margin: i128?) -> Bool { margin is some(left) and left <= 0 }
 fn unspared<Item: Key + Copy + Owned, Kind: Key + Copy + Owned>(
   taken: [VersionKey<Item, Kind>],
   missing: Int,
-  profiles: Map<Item, Profile<Kind>>,
+  active: Map<Item, Profile<Kind>>,
 ) -> List<VersionKey<Item, Kind>> {
   proved require missing <= 0 and taken.all_distinct(key => key)
-  spec room = size_of(taken, profiles) + missing
+  spec room = size_of(taken, active) + missing
   claim result.all_distinct(key => key) and every key in result { taken.has(key) }
-  claim size_of(result, profiles) >= room
-  claim every key in result { size_of(result, profiles) - size_at(key, profiles) < room }
+  claim size_of(result, active) >= room
+  claim every key in result { size_of(result, active) - size_at(key, active) < room }
 
   var victims = List<VersionKey<Item, Kind>>(), still_missing = missing
   for at, key in reverse taken {
     invariant still_missing <= 0
-    invariant room - still_missing == size_of(taken[..at], profiles) + size_of(victims, profiles)
+    invariant room - still_missing == size_of(taken[..at], active) + size_of(victims, active)
     invariant every victim in victims {
-      taken[at..].has(victim) and still_missing + size_at(victim, profiles) > 0
+      taken[at..].has(victim) and still_missing + size_at(victim, active) > 0
     }
 
-    size = size_at(key, profiles)
+    size = size_at(key, active)
     if still_missing <= -size { still_missing += size } else { victims.push(key) }
   }
 
@@ -241,50 +241,49 @@ fn unspared<Item: Key + Copy + Owned, Kind: Key + Copy + Owned>(
 // Takes out the first rank, as things stand now.
 fn Ranking.pop(
   edit self,
-  profiles: Map<Item, Profile<Kind>>,
+  active: Map<Item, Profile<Kind>>,
   settings: Settings,
 ) -> Rank<Item, Kind>? {
-  proved require every _, known in profiles { known.has_tiers_of(settings) }
-  claim if result is some(rank) { size_at(rank.key, profiles) == rank.size and rank.size > 0 }
+  proved require every _, known in active { known.has_tiers_of(settings) }
+  claim if result is some(rank) { size_at(rank.key, active) == rank.size and rank.size > 0 }
 
   claim if result is none { @ranks.size == 0 } else { @ranks.size < old @ranks.size }
 
   // No other installed version loses its rank.
-  claim if result is some(rank) { id_at(rank.key, profiles) == rank.id }
+  claim if result is some(rank) { id_at(rank.key, active) == rank.id }
   claim every key: VersionKey<Item, Kind> {
-    if is_ranked(key, (old @ranks).items(), profiles) and key != result?.key {
-      is_ranked(key, @ranks.items(), profiles)
+    if is_ranked(key, (old @ranks).items(), active) and key != result?.key {
+      is_ranked(key, @ranks.items(), active)
     }
   }
 
   // A rank comes to the front at most twice: once to be corrected, and once more.
   passes = 2 * @ranks.size
   for pass in 0..passes {
-    invariant @ranks.items().sum(rank => rank.passes_left(profiles, settings)) <= passes - pass
+    invariant @ranks.items().sum(rank => rank.passes_left(active, settings)) <= passes - pass
     invariant @ranks.size <= old @ranks.size
     invariant every key: VersionKey<Item, Kind> {
-      if is_ranked(key, (old @ranks).items(), profiles) { is_ranked(key, @ranks.items(), profiles) }
+      if is_ranked(key, (old @ranks).items(), active) { is_ranked(key, @ranks.items(), active) }
     }
 
     stored = try @ranks.pop(goes_first)
-    known = profiles.get(stored.key.item) else continue
+    known = active.get(stored.key.item) else continue
     current = rank_of(stored.key.item, stored.key.slot, known, settings) else continue
     if current.id != stored.id { continue }
     if current.worth == stored.worth { return current }
-    prove stored.passes_left(profiles, settings) == 2
-      and current.passes_left(profiles, settings) == 1
+    prove stored.passes_left(active, settings) == 2 and current.passes_left(active, settings) == 1
     @ranks.push(current, goes_first)
   }
 
   none
 }
 
-spec fn Rank.passes_left(self, profiles: Map<Item, Profile<Kind>>, settings: Settings) -> Int {
+spec fn Rank.passes_left(self, active: Map<Item, Profile<Kind>>, settings: Settings) -> Int {
   opaque
 
   claim 1 <= result <= 2
 
-  if profiles.get(@key.item) is some(known) and @worth == known.exact_worth(@key.slot, settings) {
+  if active.get(@key.item) is some(known) and @worth == known.exact_worth(@key.slot, settings) {
     1
   } else {
     2
@@ -294,23 +293,23 @@ spec fn Rank.passes_left(self, profiles: Map<Item, Profile<Kind>>, settings: Set
 // The room that one version takes up, or 0 if it isn't installed.
 fn size_at<Item: Key + Copy + Owned, Kind: Key + Copy + Owned>(
   key: VersionKey<Item, Kind>,
-  profiles: Map<Item, Profile<Kind>>,
+  active: Map<Item, Profile<Kind>>,
 ) -> Size {
-  profiles.get(key.item)?.size_in(key.slot) else 0
+  active.get(key.item)?.size_in(key.slot) else 0
 }
 
 // Whether each version that takes up room has a rank.
-pub spec fn Ranking.covers(self, profiles: Map<Item, Profile<Kind>>) -> Bool {
-  every key: VersionKey<Item, Kind> { is_ranked(key, @ranks.items(), profiles) }
+pub spec fn Ranking.covers(self, active: Map<Item, Profile<Kind>>) -> Bool {
+  every key: VersionKey<Item, Kind> { is_ranked(key, @ranks.items(), active) }
 }
 
 // Whether a version has one of these ranks, or needs none.
 spec fn is_ranked<Item: Key + Copy + Owned, Kind: Key + Copy + Owned>(
   key: VersionKey<Item, Kind>,
   ranks: [Rank<Item, Kind>],
-  profiles: Map<Item, Profile<Kind>>,
+  active: Map<Item, Profile<Kind>>,
 ) -> Bool {
-  size_at(key, profiles) == 0 or has_rank(ranks, key, id_at(key, profiles))
+  size_at(key, active) == 0 or has_rank(ranks, key, id_at(key, active))
 }
 
 spec fn has_rank<Item: Key + Copy + Owned, Kind: Key + Copy + Owned>(
@@ -323,37 +322,37 @@ spec fn has_rank<Item: Key + Copy + Owned, Kind: Key + Copy + Owned>(
 
 spec fn id_at<Item: Key + Copy + Owned, Kind: Key + Copy + Owned>(
   key: VersionKey<Item, Kind>,
-  profiles: Map<Item, Profile<Kind>>,
+  active: Map<Item, Profile<Kind>>,
 ) -> Int {
-  known = profiles.get(key.item) else return 0
+  known = active.get(key.item) else return 0
   known.installed_in(key.slot)?.id else 0
 }
 
 // The room that these versions take up.
 pub spec fn size_of<Item: Key + Copy + Owned, Kind: Key + Copy + Owned>(
   keys: [VersionKey<Item, Kind>],
-  profiles: Map<Item, Profile<Kind>>,
+  active: Map<Item, Profile<Kind>>,
 ) -> Int {
-  keys.sum(key => size_at(key, profiles))
+  keys.sum(key => size_at(key, active))
 }
 
 pub spec fn side_count_of<Item: Key + Copy + Owned, Kind: Key + Copy + Owned>(
-  profiles: Map<Item, Profile<Kind>>,
+  active: Map<Item, Profile<Kind>>,
 ) -> Int {
-  profiles.values().sum(known => known.side_count())
+  active.values().sum(known => known.side_count())
 }
 
 // Some versions take up no more room than all of them do.
 pub proof fn part_is_no_larger<Item: Key + Copy + Owned, Kind: Key + Copy + Owned>(
   keys: [VersionKey<Item, Kind>],
-  profiles: Map<Item, Profile<Kind>>,
+  active: Map<Item, Profile<Kind>>,
 ) {
   require keys.all_distinct(key => key)
 
-  claim size_of(keys, profiles) <= profiles.values().sum(known => known.size())
+  claim size_of(keys, active) <= active.values().sum(known => known.size())
 
   if keys.last() is some(last) {
-    rest = without(profiles, last)
+    rest = without(active, last)
     part_is_no_larger(keys[..keys.size - 1], rest)
   }
 }
@@ -361,22 +360,22 @@ pub proof fn part_is_no_larger<Item: Key + Copy + Owned, Kind: Key + Copy + Owne
 // If they include each one that takes up room, they take up as much.
 proof fn all_are_as_large<Item: Key + Copy + Owned, Kind: Key + Copy + Owned>(
   keys: [VersionKey<Item, Kind>],
-  profiles: Map<Item, Profile<Kind>>,
+  active: Map<Item, Profile<Kind>>,
 ) {
   require keys.all_distinct(key => key)
 
-  claim if every key: VersionKey<Item, Kind> { size_at(key, profiles) == 0 or keys.has(key) } {
-    size_of(keys, profiles) >= profiles.values().sum(known => known.size())
+  claim if every key: VersionKey<Item, Kind> { size_at(key, active) == 0 or keys.has(key) } {
+    size_of(keys, active) >= active.values().sum(known => known.size())
   }
 
   if keys.last() is some(last) {
-    rest = without(profiles, last)
+    rest = without(active, last)
     all_are_as_large(keys[..keys.size - 1], rest)
-  } else if every key: VersionKey<Item, Kind> { size_at(key, profiles) == 0 } {
-    prove every item, known in profiles { known.size() == 0 } by {
-      prove size_at(VersionKey<Item, Kind> { item, slot: :main }, profiles) == 0
+  } else if every key: VersionKey<Item, Kind> { size_at(key, active) == 0 } {
+    prove every item, known in active { known.size() == 0 } by {
+      prove size_at(VersionKey<Item, Kind> { item, slot: :main }, active) == 0
       prove every shape: List<Kind> { (known.sides.get(shape)?.size else 0) == 0 } by {
-        prove size_at(VersionKey<Item, Kind> { item, slot: :side(shape) }, profiles) == 0
+        prove size_at(VersionKey<Item, Kind> { item, slot: :side(shape) }, active) == 0
       }
     }
   }
@@ -384,10 +383,10 @@ proof fn all_are_as_large<Item: Key + Copy + Owned, Kind: Key + Copy + Owned>(
 
 // Only the proofs above call this.
 fn without<Item: Key + Copy + Owned, Kind: Key + Copy + Owned>(
-  take profiles: Map<Item, Profile<Kind>>,
+  take active: Map<Item, Profile<Kind>>,
   key: VersionKey<Item, Kind>,
 ) -> Map<Item, Profile<Kind>> {
-  var rest = profiles
+  var rest = active
   if edit rest.get(key.item) is some(known) { known.uninstall(key.slot) }
   rest
 }
