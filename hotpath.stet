@@ -8,9 +8,9 @@ pub module
 must only panic explicitly
 must terminate
 
-import ./amount { Amount, Count, add_to, count_one, recount, resize, savings_over }
+import ./amount { Amount, Count, add_to, count_one, resize, savings_over }
 import ./failures { Lately }
-import ./profile { Pending, Profile, Run }
+import ./profile { Footprint, Pending, Profile, Run }
 import ./profiles { Profiles }
 import ./ranking { Bid, Ranking, part_is_no_larger, side_count_of, size_of }
 import ./settings as config
@@ -92,8 +92,6 @@ pub type Policy<Item: Key + Copy + Owned, Kind: Key + Copy + Owned> {
   // How much of the budget the installed versions take up.
   pub readonly total_size: Size,
   profiles: Profiles<Item, Kind>,
-  // How many side versions are installed, of all items together.
-  side_count: Amount,
   ranking: Ranking<Item, Kind>,
   // The number of uses so far. A request has the number of the use that made it as its id.
   uses: Count,
@@ -105,8 +103,8 @@ pub type Policy<Item: Key + Copy + Owned, Kind: Key + Copy + Owned> {
   // A side version holds for its shape. There's none, even pending, if the shape limit is 0.
   claim every _, known in @profiles.active { known.has_valid_sides(@settings) }
   // The ranking's memory goes by the items and side versions that there are now, and not past ones.
-  claim @side_count == side_count_of(@profiles.active)
-  claim @ranking.size() <= 2 * (@profiles.active.size + @side_count)
+  claim @ranking.side_count == side_count_of(@profiles.active)
+  claim @ranking.size() <= 2 * (@profiles.active.size + @ranking.side_count)
   // Every version that takes up room can be found for eviction, so any budget can be met.
   claim @ranking.covers(@profiles.active)
   claim @profiles.dormant_are_bare(@settings)
@@ -156,14 +154,7 @@ pub type Policy<Item: Key + Copy + Owned, Kind: Key + Copy + Owned> {
 pub fn Policy.new(take settings: Settings) -> Policy<Item, Kind> {
   claim result.settings == old settings and result.item_count() == 0
 
-  Policy {
-    settings,
-    total_size: 0,
-    profiles: Profiles.new(),
-    side_count: 0,
-    ranking: Ranking.new(),
-    uses: 0,
-  }
+  Policy { settings, total_size: 0, profiles: Profiles.new(), ranking: Ranking.new(), uses: 0 }
 }
 
 // Reports a use that's about to run, with the kind of each of its inputs.
@@ -401,13 +392,10 @@ pub fn Policy.record_use(
 
   count_one(edit @uses)
   edit used = @profiles.activate(item, @settings)
-  (size, side_count) = (used.size(), used.side_count())
+  before = used.footprint()
   Run { tier, is_side, dropped } = used.record_use(kinds, work, @settings)
   if not dropped.is_empty() {
-    prove used.size() <= size <= @total_size and used.side_count() <= side_count <= @side_count
-    resize(edit @total_size, size, used.size())
-    recount(edit @side_count, side_count, used.side_count())
-    @ranking.trim(@profiles.active, @side_count, @settings)
+    update_totals(edit @total_size, edit @ranking, before, used.footprint(), @profiles, @settings)
   }
 
   prove @changes_only(old self, item)
@@ -508,7 +496,7 @@ fn Policy.cool(edit self) {
   }
 
   @profiles.cool()
-  @ranking = Ranking.of(@profiles.active, @settings)
+  @ranking.rebuild(@profiles.active, @settings)
 }
 
 // Asks for a main version, unless the use runs a side one, or else for a side version for its
@@ -720,16 +708,11 @@ fn Policy.put_in_place(edit self, item: read Item, slot: Slot<Kind>, installed: 
   claim @profiles.active[item].has_installed(was, slot, installed)
   claim @total_size == old @total_size - was.size_in(slot) + installed.size
 
-  prove @side_count <= (1 << 56) * @profiles.active.size
-
-  edit prepared = @profiles.expect_active(item)
-  side_count = prepared.side_count()
-  prove 0 <= @total_size - prepared.size_in(slot) + installed.size <= 1 << 56
-  resize(edit @total_size, prepared.size_in(slot), installed.size)
-  prepared.install(slot, installed)
-  recount(edit @side_count, side_count, prepared.side_count())
-  @ranking.add(item, slot, prepared, @settings)
-  @ranking.trim(@profiles.active, @side_count, @settings)
+  edit known = @profiles.expect_active(item)
+  before = known.footprint()
+  known.install(slot, installed)
+  @ranking.add(item, slot, known, @settings)
+  update_totals(edit @total_size, edit @ranking, before, known.footprint(), @profiles, @settings)
 }
 
 // Evicts what it takes to fit a version, and names those that it evicted. There are none if the
@@ -793,12 +776,30 @@ fn Policy.evict(edit self, key: VersionKey<Item, Kind>) {
   claim @evicts_only(old self, [key])
   claim @total_size == old @total_size - (old self).installed_size(key.item, key.slot)
 
-  edit evicted = @profiles.expect_active(key.item)
-  side_count = evicted.side_count()
-  resize(edit @total_size, evicted.size_in(key.slot), 0)
-  evicted.uninstall(key.slot)
-  recount(edit @side_count, side_count, evicted.side_count())
-  @ranking.trim(@profiles.active, @side_count, @settings)
+  edit known = @profiles.expect_active(key.item)
+  before = known.footprint()
+  known.uninstall(key.slot)
+  update_totals(edit @total_size, edit @ranking, before, known.footprint(), @profiles, @settings)
+}
+
+// Brings the total size and the ranking up to date after any change to one item's versions. It
+// can't take the whole policy, whose claims don't hold again until it's done.
+fn update_totals<Item: Key + Copy + Owned, Kind: Key + Copy + Owned>(
+  edit total_size: Size,
+  edit ranking: Ranking<Item, Kind>,
+  before: Footprint,
+  after: Footprint,
+  profiles: Profiles<Item, Kind>,
+  settings: Settings,
+) {
+  proved require 0 <= total_size - before.size + after.size <= 1 << 56
+  proved require ranking.side_count - before.side_count + after.side_count
+    == side_count_of(profiles.active)
+  proved require every _, known in profiles.active { known.has_tiers_of(settings) }
+  claim never panics except [savings_over]
+
+  resize(edit total_size, before.size, after.size)
+  ranking.note_change(before.side_count, after.side_count, profiles.active, settings)
 }
 
 // Reports that a preparation failed or was canceled. A cost that's given is added to the item's
@@ -908,11 +909,9 @@ pub fn Policy.record_break(
     return []
   }
 
-  (size, side_count) = (known.size(), known.side_count())
+  before = known.footprint()
   dropped = known.record_break(assumption)
-  resize(edit @total_size, size, known.size())
-  recount(edit @side_count, side_count, known.side_count())
-  @ranking.trim(@profiles.active, @side_count, @settings)
+  update_totals(edit @total_size, edit @ranking, before, known.footprint(), @profiles, @settings)
   dropped
 }
 
@@ -947,12 +946,11 @@ pub fn Policy.retire(edit self, item: read Item) -> ignorable List<Slot<Kind>> {
 
   if not @profiles.has(item) { return [] }
   edit known = @profiles.activate(item, @settings)
-  dropped = known.slots()
-  resize(edit @total_size, known.size(), 0)
-  recount(edit @side_count, known.side_count(), 0)
+  (dropped, before) = (known.slots(), known.footprint())
   known.retire(@settings)
+  after = known.footprint()
   @profiles.put_away_if_idle(item)
-  @ranking.trim(@profiles.active, @side_count, @settings)
+  update_totals(edit @total_size, edit @ranking, before, after, @profiles, @settings)
   dropped
 }
 

@@ -22,6 +22,9 @@ pub data Pending<Kind: Key + Copy + Owned> {
 // What the next preparation at one tier is expected to take.
 pub data Estimate { cost: Amount, size: Size }
 
+// What one item's versions add to the policy's totals.
+pub data Footprint { size: Int, side_count: Size }
+
 // How one use is to run, and the versions that it cost the item.
 pub data Run<Kind: Key + Copy + Owned> { tier: Int, is_side: Bool, dropped: List<Slot<Kind>> }
 
@@ -65,6 +68,10 @@ pub fn Profile.tier(self) -> Int { @installed?.version.tier else 0 }
 pub fn Profile.size(self) -> Int { Int(@installed?.size else 0) + @sides.total_size }
 
 pub fn Profile.side_count(self) -> Size { @sides.count() }
+
+pub fn Profile.footprint(self) -> Footprint {
+  Footprint { size: @size(), side_count: @side_count() }
+}
 
 // The slots that have a version.
 pub fn Profile.slots(self) -> List<Slot<Kind>> {

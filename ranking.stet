@@ -4,7 +4,7 @@
 // A use doesn't update the ranking, which would slow every one down. Uses only add to a version's
 // worth, so a rank that's out of date is too low, and is corrected when it comes to the front.
 // Cooling lowers every worth, so the ranking has to be rebuilt after it.
-import ./amount { Amount }
+import ./amount { Amount, recount, savings_over }
 import ./profile { Profile }
 import ./settings { Settings }
 import ./version { Slot, VersionKey }
@@ -56,22 +56,22 @@ fn rank_of<Item: Key + Copy + Owned, Kind: Key + Copy + Owned>(
   }
 }
 
-// It may also hold ranks of versions that are gone, until they come to the front or it's trimmed.
+// It may also hold ranks of versions that are gone, until they come to the front or it's rebuilt.
 pub type Ranking<Item: Key + Copy + Owned, Kind: Key + Copy + Owned> {
   ranks: Heap<Rank<Item, Kind>>,
+  // How many side versions are installed, of all items together.
+  pub readonly side_count: Amount = 0,
 }
 
 pub fn Ranking.new() -> Ranking<Item, Kind> { Ranking { ranks: Heap() } }
 
 pub fn Ranking.size(self) -> Size { @ranks.size }
 
-internal fn Ranking.of(
-  active: Map<Item, Profile<Kind>>,
-  settings: Settings,
-) -> Ranking<Item, Kind> {
+// Ranks each installed version afresh.
+internal fn Ranking.rebuild(edit self, active: Map<Item, Profile<Kind>>, settings: Settings) {
   proved require every _, known in active { known.has_tiers_of(settings) }
-  claim result.size() <= active.size + side_count_of(active)
-  claim result.covers(active)
+  claim @size() <= active.size + side_count_of(active)
+  claim @covers(active)
 
   var ranks = List<Rank<Item, Kind>>()
   for item, known in active {
@@ -92,7 +92,7 @@ internal fn Ranking.of(
     }
   }
 
-  Ranking { ranks: Heap.of(ranks, goes_first) }
+  @ranks = Heap.of(ranks, goes_first)
 }
 
 // Ranks a version that has just been installed.
@@ -112,20 +112,26 @@ internal fn Ranking.add(
   if rank_of(item, slot, known, settings) is some(rank) { @ranks.push(rank, goes_first) }
 }
 
-// Drops the ranks of versions that are gone, once they outnumber the items and side versions. That
-// visits all of those, but only after about as many changes.
-internal fn Ranking.trim(
+// Takes in a change to one item, with how many side versions it had and has. The ranks of versions
+// that are gone are dropped once they outnumber the items and side versions. That visits all of
+// those, but only after about as many changes.
+internal fn Ranking.note_change(
   edit self,
+  sides_before: Size,
+  sides_after: Size,
   active: Map<Item, Profile<Kind>>,
-  side_count: Amount,
   settings: Settings,
 ) {
   proved require every _, known in active { known.has_tiers_of(settings) }
-  proved require side_count == side_count_of(active)
-  claim @size() <= 2 * (active.size + side_count)
+  proved require @side_count - sides_before + sides_after == side_count_of(active)
+  claim never panics except [savings_over]
+  claim @side_count == side_count_of(active)
+  claim @size() <= 2 * (active.size + @side_count)
   claim if (old self).covers(active) { @covers(active) }
 
-  if @size().ceil_div(2) - active.size > side_count { self = Ranking.of(active, settings) }
+  prove 0 <= side_count_of(active) <= (1 << 56) * active.size
+  recount(edit @side_count, sides_before, sides_after)
+  if @size().ceil_div(2) - active.size > @side_count { @rebuild(active, settings) }
 }
 
 // A new version's bid for room that any others have, but for the one that it would replace.
