@@ -8,6 +8,8 @@ pub module
 must only panic explicitly
 must terminate
 
+part policy/promotion, policy/room, policy/terms, policy/use
+
 import ./amount { Amount, Count, add_to, count_one, resize, savings_over }
 import ./failures { Lately }
 import ./profile { Footprint, Pending, Profile, Run }
@@ -475,141 +477,6 @@ pub fn Policy.record_use(
   Advice { tier, is_side, is_demoted: dropped.has(:main), dropped, request }
 }
 
-// Ends a half-life. It halves the weight of all past work, lets retreats lapse, and forgets the
-// items that have nothing left to remember. Those that only have failures become dormant.
-fn Policy.cool(edit self) {
-  claim never panics except [count_one, savings_over]
-  claim @uses == old @uses and @keeps_versions(old self) and @revives_nothing(old self)
-  claim every request: Request<Item, Kind> { @is_wanted(request) == (old self).is_wanted(request) }
-  claim every _, known in @profiles.active { not known.is_idle() }
-  claim every item: Item {
-    if @profiles.get(item) is some(now) {
-      (old self).profiles.get(item) is some(was) and now.is_cooled(was)
-    } else if (old self).profiles.get(item) is some(was) {
-      was.account.credit <= was.account.heat <= 1
-        and was.installed is none
-        and was.side_count() == 0
-        and was.pending is none
-        and was.failures.will_be_empty()
-        and not was.has_given_estimate
-    }
-  }
-
-  @profiles.cool()
-  @ranking.rebuild(@profiles.active, @settings)
-}
-
-// Asks for a main version, unless the use runs a side one, or else for a side version for its
-// shape.
-fn Policy.ask(edit self, item: read Item, kinds: [Kind], is_side: Bool) -> Request<Item, Kind>? {
-  proved require @profiles.active.has(item)
-  claim never panics except [savings_over]
-  claim @changes_only(old self, item) and @only_asks(old self, item, result)
-  claim every tier: Int {
-    if not is_side and (old self).is_due_and_fits(item, tier) {
-      result is some(request) and request.slot is :main and request.version.tier >= tier
-    }
-  }
-
-  claim @total_size == old @total_size
-  claim if result is some(request) {
-    (not is_side and (old self).has_earned_main(request))
-      or (old self).has_earned_side(request, kinds)
-  }
-
-  if not is_side and @promote(item, shape: none) is some(request) { return request }
-  if @settings.shape_limit > 0 { @promote(item, shape: kinds) } else { none }
-}
-
-// Asks for the highest tier that would repay its preparation and can expect to find room. That may
-// be the installed tier, with more assumptions. It's for a shape's side version, or with no shape,
-// for the main one.
-fn Policy.promote(edit self, item: read Item, shape: [Kind]?) -> Request<Item, Kind>? {
-  proved require @profiles.active.has(item) and (shape is none or @settings.shape_limit > 0)
-  spec was = old @profiles.active[item]
-  claim @changes_only(old self, item) and @total_size == old @total_size
-  claim every tier: Int {
-    if shape is none and (old self).is_due_and_fits(item, tier) {
-      result is some(request) and request.version.tier >= tier
-    }
-  }
-
-  claim @only_asks(old self, item, result)
-  claim if result is some(request) and shape is none { (old self).has_earned_main(request) }
-  claim if result is some(request) and shape is some(kinds) {
-    (old self).has_earned_side(request, kinds)
-  }
-
-  var highest = @settings.tiers.size
-  while highest > 0 {
-    invariant highest <= @settings.tiers.size
-    invariant every tier: Int {
-      if shape is none and tier > highest { not (old self).is_due_and_fits(item, tier) }
-    }
-
-    invariant @changes_only(old self, item) and @profiles.active[item].has_only_lost_bids_since(was)
-
-    prove every each: Int {
-      @profiles.active[item].is_due(each, @settings) == was.is_due(each, @settings)
-    }
-
-    (tier, gain) = try @profiles.expect_active(item).best_offer(shape, highest, @settings)
-    spec credit = if shape is some(kinds) { was.shapes.credit(kinds) } else { was.account.credit }
-    prove gain > 0 and gain * credit >= (old self).price(item, tier)
-    slot: Slot<Kind> = if shape is some(kinds) { :side(kinds) } else { :main }
-    if @expects_room(item, slot, tier, gain) {
-      edit promoted = @profiles.expect_active(item)
-      version = promoted.next_version(slot, tier, @settings)
-      spec running = if shape is some(kinds) {
-        (old self).fastest_for(item, kinds)
-      } else {
-        was.installed?.version
-      }
-
-      prove gain == saving(@settings, some(version)) - saving(@settings, running)
-      prove if shape is some(kinds) { version.holds_for(kinds) }
-      promoted.begin(@uses, slot, version)
-      return Request { item, slot, version, id: @uses }
-    }
-
-    highest = tier - 1
-  }
-
-  none
-}
-
-// Whether a version would fit, or else would repay both its preparation and what it evicts. Nothing
-// is evicted yet, since the preparation may never be installed.
-fn Policy.expects_room(
-  edit self,
-  item: read Item,
-  slot: Slot<Kind>,
-  tier: Positive,
-  gain: Amount,
-) -> Bool {
-  proved require @profiles.active.has(item) and tier <= @settings.tiers.size
-  spec was = old @profiles.active[item]
-  claim @changes_only(old self, item) and @profiles.active[item].has_only_lost_bids_since(was)
-  claim result or not (old self).fits(item, slot, (old self).expected_size(item, tier))
-
-  bidder = @profiles.expect_active(item)
-  estimate = bidder.estimate(tier)
-  room = @shortfall(item, slot, estimate.size)
-  if room <= 0 { return true }
-  if estimate.size > @settings.size_budget or not bidder.allows_bid(slot, tier) { return false }
-
-  key = VersionKey<Item, Kind> { item, slot }
-  bid = Bid { key, worth: savings_over(gain, bidder.heat_in(slot)) - estimate.cost }
-  has_won = @ranking.victims(room, bid, @profiles.active, @settings) is not none
-  if not has_won { @profiles.expect_active(item).postpone_bid(slot, tier) }
-  has_won
-}
-
-// How far over the budget it would go to put a version of this size in place of what a slot has.
-fn Policy.shortfall(self, item: read Item, slot: Slot<Kind>, size: Size) -> Int {
-  @total_size - @installed_size(item, slot) + size - @settings.size_budget
-}
-
 // Reports that a preparation is ready, with what it cost and its size.
 pub fn Policy.finish(
   edit self,
@@ -695,111 +562,6 @@ pub fn Policy.finish(
 
   @put_in_place(item, slot, Installed { id, version, size })
   :installed(evicted)
-}
-
-// Puts a version in place of whatever its slot has.
-fn Policy.put_in_place(edit self, item: read Item, slot: Slot<Kind>, installed: Installed<Kind>) {
-  proved require @profiles.active.get(item) is some(known)
-    and known.can_take(slot, installed.version, @settings)
-  proved require @fits(item, slot, installed.size)
-  spec was = old @profiles.active[item]
-  claim never panics except [savings_over]
-  claim @changes_only(old self, item)
-  claim @profiles.active[item].has_installed(was, slot, installed)
-  claim @total_size == old @total_size - was.size_in(slot) + installed.size
-
-  edit known = @profiles.expect_active(item)
-  before = known.footprint()
-  known.install(slot, installed)
-  @ranking.add(item, slot, known, @settings)
-  update_totals(edit @total_size, edit @ranking, before, known.footprint(), @profiles, @settings)
-}
-
-// Evicts what it takes to fit a version, and names those that it evicted. There are none if the
-// version's gain loses its bid. The preparation's cost is spent by now, so it doesn't count.
-fn Policy.make_room(
-  edit self,
-  item: read Item,
-  slot: Slot<Kind>,
-  version: Version<Kind>,
-  size: Size,
-) -> List<VersionKey<Item, Kind>>? {
-  proved require @profiles.active.has(item) and version.tier <= @settings.tiers.size
-  claim never panics except [savings_over]
-  claim if result is not none { @shortfall(item, slot, size) <= 0 }
-  claim if (old self).fits(item, slot, size) { result is some(victims) and victims.is_empty() }
-  claim if result is some(victims) {
-    every victim in victims {
-      @shortfall(item, slot, size) + (old self).installed_size(victim.item, victim.slot) > 0
-    }
-  }
-
-  claim if result is some(victims) {
-    not victims.has(VersionKey<Item, Kind> { item, slot })
-      and victims.all_distinct(victim => victim)
-      and @evicts_only(old self, victims)
-      and every victim in victims { (old self).installed_size(victim.item, victim.slot) > 0 }
-  } else {
-    identical(@profiles.active, old @profiles.active)
-  }
-
-  room = @shortfall(item, slot, size)
-  if room <= 0 { return [] }
-
-  bidder = @profiles.expect_active(item)
-  worth = savings_over(bidder.gain_in(slot, version, @settings), bidder.heat_in(slot))
-  bid = Bid { key: VersionKey<Item, Kind> { item, slot }, worth }
-  victims = try @ranking.victims(room, bid, @profiles.active, @settings)
-  @evict_all(victims)
-  victims
-}
-
-fn Policy.evict_all(edit self, victims: [VersionKey<Item, Kind>]) {
-  proved require victims.all_distinct(victim => victim)
-  proved require every victim in victims { @profiles.active.has(victim.item) }
-  claim never panics except [savings_over]
-  claim @evicts_only(old self, victims)
-  claim @total_size == old @total_size - size_of(victims, old @profiles.active)
-
-  spec was = @profiles.active
-  for at, victim in victims {
-    invariant @total_size == old @total_size - size_of(victims[..at], was)
-    invariant @evicts_only(old self, victims[..at])
-
-    @evict(victim)
-  }
-}
-
-fn Policy.evict(edit self, key: VersionKey<Item, Kind>) {
-  proved require @profiles.active.has(key.item)
-  claim never panics except [savings_over]
-  claim @evicts_only(old self, [key])
-  claim @total_size == old @total_size - (old self).installed_size(key.item, key.slot)
-
-  edit known = @profiles.expect_active(key.item)
-  before = known.footprint()
-  known.uninstall(key.slot)
-  update_totals(edit @total_size, edit @ranking, before, known.footprint(), @profiles, @settings)
-}
-
-// Brings the total size and the ranking up to date after any change to one item's versions. It
-// can't take the whole policy, whose claims don't hold again until it's done.
-fn update_totals<Item: Key + Copy + Owned, Kind: Key + Copy + Owned>(
-  edit total_size: Size,
-  edit ranking: Ranking<Item, Kind>,
-  before: Footprint,
-  after: Footprint,
-  profiles: Profiles<Item, Kind>,
-  settings: Settings,
-) {
-  proved require 0 <= total_size - before.size + after.size <= 1 << 56
-  proved require ranking.side_count - before.side_count + after.side_count
-    == side_count_of(profiles.active)
-  proved require every _, known in profiles.active { known.has_tiers_of(settings) }
-  claim never panics except [savings_over]
-
-  resize(edit total_size, before.size, after.size)
-  ranking.note_change(before.side_count, after.side_count, profiles.active, settings)
 }
 
 // Reports that a preparation failed or was canceled. A cost that's given is added to the item's
@@ -1006,25 +768,6 @@ pub fn Policy.set_size_budget(edit self, size_budget: Size) -> List<VersionKey<I
   evicted
 }
 
-// Evicts what it takes to bring the total down to this size, and names those that it evicted.
-fn Policy.shrink_to(edit self, size: Size) -> List<VersionKey<Item, Kind>> {
-  proved require size < @total_size
-  claim never panics except [savings_over]
-  claim @total_size <= size
-  claim @evicts_only(old self, result) and result.all_distinct(victim => victim)
-  claim every victim in result {
-    @total_size + (old self).installed_size(victim.item, victim.slot) > size
-  }
-
-  // No call reaches this panic. It's written out for the same reason as the one in `profile_of`.
-  victims = @ranking.victims(@total_size - size, none, @profiles.active, @settings) else {
-    panic("each version that takes up room is ranked")
-  }
-
-  @evict_all(victims)
-  victims
-}
-
 // The version that an item has in a slot, if any.
 pub fn Policy.installed(self, item: read Item, slot: Slot<Kind> = :main) -> Version<Kind>? {
   (try @profiles.active.get(item)).installed_in(slot)?.version
@@ -1079,497 +822,4 @@ fn Policy.pending_for(self, request: Request<Item, Kind>) -> read Pending<Kind>?
   pending = try (try @profiles.active.get(request.item)).pending
   if pending.id != request.id or pending.slot != request.slot { return none }
   if pending.version == request.version { pending } else { none }
-}
-
-// The claims above are written in terms of these definitions, which are never compiled.
-
-// Whether a request has been made, and has since gone stale or been answered.
-pub spec fn Policy.is_over(self, request: Request<Item, Kind>) -> Bool {
-  request.id <= @uses and not @is_wanted(request)
-}
-
-// Any versions, each counted once, fit the budget together.
-pub proof fn Policy.any_versions_fit(self, keys: [VersionKey<Item, Kind>]) {
-  require keys.all_distinct(key => key)
-
-  claim keys.sum(key => @installed_size(key.item, key.slot)) <= @settings.size_budget
-
-  part_is_no_larger(keys, @profiles.active)
-}
-
-internal spec fn Policy.relies_on(self, item: read Item, assumption: Assumption<Kind>) -> Bool {
-  @profiles.active.get(item) is some(known) and known.relies_on(assumption)
-}
-
-spec fn Policy.main_relies_on(self, item: read Item, assumption: Assumption<Kind>) -> Bool {
-  @profiles.active.get(item) is some(known) and known.main_relies_on(assumption)
-}
-
-// An item's side version for a shape.
-spec fn Policy.side(self, item: read Item, shape: [Kind]) -> Version<Kind>? {
-  (try @profiles.active.get(item)).sides.get(shape)?.version
-}
-
-// Whether a use would run its shape's side version.
-internal spec fn Policy.runs_side(self, item: read Item, kinds: [Kind]) -> Bool {
-  @profiles.active.get(item) is some(known) and known.runs_side(kinds, @settings)
-}
-
-// The fastest version that could run a use, if any.
-spec fn Policy.fastest_for(self, item: read Item, kinds: [Kind]) -> Version<Kind>? {
-  if @runs_side(item, kinds) { return @side(item, kinds) }
-  main = try @installed(item)
-  if main.holds_for(kinds) { main } else { none }
-}
-
-// Whether a use would make any assumption fail.
-internal spec fn Policy.is_broken_by(self, item: read Item, kinds: [Kind]) -> Bool {
-  not @runs_side(item, kinds)
-    and @profiles.active.get(item) is some(known)
-    and known.is_broken_by(kinds)
-}
-
-// Whether it would make one of this version's fail.
-spec fn Policy.is_lost_to(self, item: read Item, version: Version<Kind>, kinds: [Kind]) -> Bool {
-  not @runs_side(item, kinds)
-    and @profiles.active.get(item) is some(known)
-    and known.shares_a_break(version, kinds)
-}
-
-spec fn Policy.keeps_failures(self, before: Policy<Item, Kind>) -> Bool {
-  every item: Item {
-    every assumption: Assumption<Kind> {
-      @failures(item, assumption) >= before.failures(item, assumption)
-    }
-  }
-}
-
-spec fn Policy.has_same_failures(self, before: Policy<Item, Kind>) -> Bool {
-  every item: Item {
-    every assumption: Assumption<Kind> {
-      @failures(item, assumption) == before.failures(item, assumption)
-    }
-  }
-}
-
-// Whether an assumption can't be proposed, because of a retreat from this tier or a higher one.
-pub spec fn Policy.rules_out(
-  self,
-  item: read Item,
-  assumption: Assumption<Kind>,
-  tier: Int,
-) -> Bool {
-  @profiles.get(item) is some(known) and known.failures.rules_out(assumption, tier)
-}
-
-// Whether no version that an item could be offered up to this tier is faster than what it runs.
-pub spec fn Policy.has_nothing_to_gain(self, item: read Item, tier: Int) -> Bool {
-  @profiles.get(item) is some(known) and known.has_nothing_to_gain(tier, @settings)
-}
-
-spec fn Policy.keeps_retreat(self, before: Policy<Item, Kind>, item: read Item, tier: Int) -> Bool {
-  every assumption: Assumption<Kind> {
-    if before.rules_out(item, assumption, tier) { @rules_out(item, assumption, tier) }
-  }
-}
-
-spec fn Policy.keeps_retreats(self, before: Policy<Item, Kind>) -> Bool {
-  every item: Item {
-    every tier: Int { @keeps_retreat(before, item, tier) }
-  }
-}
-
-// How the current half-life has gone for an item, or none if it isn't retreating.
-internal spec fn Policy.lately(self, item: read Item) -> Lately? {
-  (try @profiles.get(item)).failures.lately()
-}
-
-// What a use of `used` would make that, before any half-life ends.
-spec fn Policy.lately_with_use(self, item: read Item, used: read Item, kinds: [Kind]) -> Lately? {
-  known = try @profiles.get(item)
-  if item != used { return known.failures.lately() }
-  if @is_broken_by(item, kinds) { return Lately.failed }
-  if known.has_nothing_to_gain(known.failures.retreat_tier(), @settings) { return none }
-  known.failures.lately_with_a_use()
-}
-
-// What's left of that after the latest use, which may have ended a half-life.
-spec fn Policy.aged(self, lately: Lately?) -> Lately? {
-  if not @ended_half_life() { return lately }
-  if lately is none | some(:calm) { none } else { some(Lately.unused) }
-}
-
-spec fn Policy.keeps_lately(self, before: Policy<Item, Kind>) -> Bool {
-  every item: Item {
-    @lately(item) is none or @lately(item) == before.lately(item)
-  }
-}
-
-// Whether the latest use ended a half-life.
-internal spec fn Policy.ended_half_life(self) -> Bool { @uses % @settings.half_life == 0 }
-
-// An item's recent work, but for the uses that ran a side version.
-spec fn Policy.heat(self, item: read Item) -> Int {
-  @profiles.active.get(item)?.account.heat else 0
-}
-
-// The part of that since its last request.
-spec fn Policy.credit(self, item: read Item) -> Int {
-  @profiles.active.get(item)?.account.credit else 0
-}
-
-// The work that one of its shapes has had since then.
-spec fn Policy.shape_credit(self, item: read Item, shape: [Kind]) -> Int {
-  @profiles.active.get(item)?.shapes.credit(shape) else 0
-}
-
-spec fn Policy.adds_no_shape_work(self, before: Policy<Item, Kind>) -> Bool {
-  every item: Item {
-    every shape: List<Kind> {
-      @shape_credit(item, shape) <= before.shape_credit(item, shape)
-    }
-  }
-}
-
-// What this much work counts for after the latest use, which may have ended a half-life.
-spec fn Policy.faded(self, work: Int) -> Int {
-  if @ended_half_life() { work / 2 } else { work }
-}
-
-spec fn Policy.keeps_work(self, before: Policy<Item, Kind>, item: read Item) -> Bool {
-  @heat(item) == before.heat(item) and @credit(item) == before.credit(item)
-}
-
-spec fn Policy.keeps_all_work(self, before: Policy<Item, Kind>) -> Bool {
-  @uses == before.uses and every item: Item { @keeps_work(before, item) }
-}
-
-// What an item's next preparation at a tier is expected to cost.
-spec fn Policy.price(self, item: read Item, tier: Int) -> Int {
-  if tier < 1 { return 0 }
-  known = @profiles.get(item) else return @settings.tiers.get(tier - 1)?.cost else 0
-  known.estimates.get(tier - 1)?.cost else 0
-}
-
-spec fn Policy.expected_size(self, item: read Item, tier: Int) -> Int {
-  if tier < 1 { return 0 }
-  known = @profiles.get(item) else return @settings.tiers.get(tier - 1)?.size else 0
-  known.estimates.get(tier - 1)?.size else 0
-}
-
-spec fn Policy.has_given_estimate(self, item: read Item) -> Bool {
-  @profiles.active.get(item) is some(known) and known.has_given_estimate
-}
-
-spec fn Policy.expects(self, item: read Item, tier: Int, cost: Int, size: Int) -> Bool {
-  @price(item, tier) == cost and @expected_size(item, tier) == size
-}
-
-// Whether an item's estimates are the tiers' own figures.
-spec fn Policy.has_first_guesses(self, item: read Item) -> Bool {
-  not @has_given_estimate(item)
-    and every at, tier in @settings.tiers { @expects(item, at + 1, tier.cost, tier.size) }
-}
-
-spec fn Policy.keeps_estimate(
-  self,
-  before: Policy<Item, Kind>,
-  item: read Item,
-  tier: Int,
-) -> Bool {
-  @expects(item, tier, before.price(item, tier), before.expected_size(item, tier))
-}
-
-spec fn Policy.keeps_estimates(self, before: Policy<Item, Kind>, item: read Item) -> Bool {
-  @has_given_estimate(item) == before.has_given_estimate(item)
-    and every tier: Int { @keeps_estimate(before, item, tier) }
-}
-
-spec fn Policy.keeps_all_estimates(self, before: Policy<Item, Kind>) -> Bool {
-  every item: Item { @keeps_estimates(before, item) }
-}
-
-// Whether one estimate is now this, and all the others are as they were.
-spec fn Policy.revises_estimate(
-  self,
-  before: Policy<Item, Kind>,
-  item: read Item,
-  tier: Int,
-  cost: Int,
-  size: Int,
-) -> Bool {
-  @expects(item, tier, cost, size)
-    and (every other: Int { other == tier or @keeps_estimate(before, item, other) })
-    and every other: Item { other == item or @keeps_estimates(before, other) }
-}
-
-spec fn saving<Kind: Key + Copy + Owned>(settings: Settings, version: Version<Kind>?) -> Int {
-  version?.exact_saving(settings) else 0
-}
-
-spec fn is_repaid<Kind: Key + Copy + Owned>(
-  settings: Settings,
-  next: Version<Kind>,
-  installed: Version<Kind>?,
-  work: Int,
-  cost: Int,
-) -> Bool {
-  opaque
-  gain = saving(settings, next) - saving(settings, installed)
-  gain > 0 and gain * work >= cost
-}
-
-proof fn more_work_repays<Kind: Key + Copy + Owned>(
-  settings: Settings,
-  next: Version<Kind>,
-  installed: Version<Kind>?,
-  work: Int,
-  more: Int,
-  cost: Int,
-) {
-  claim if is_repaid(settings, next, installed, work, cost) and more >= work {
-    is_repaid(settings, next, installed, more, cost)
-  }
-}
-
-// Whether this tier, at or above the installed one, would repay its cost even with no assumptions.
-spec fn is_earned<Kind: Key + Copy + Owned>(
-  settings: Settings,
-  tier: Int,
-  installed: Version<Kind>?,
-  work: Int,
-  cost: Int,
-) -> Bool {
-  opaque
-  next = settings.tiers.get(tier - 1) else return false
-  gain = next.saving - saving(settings, installed)
-  tier >= (installed?.tier else 0) and gain > 0 and gain * work >= cost
-}
-
-// Assumptions only add to a tier's gain.
-proof fn earned_is_due<Kind: Key + Copy + Owned>(
-  known: Profile<Kind>,
-  tier: Int,
-  settings: Settings,
-) {
-  claim if known.pending is none
-      and settings.tiers.get(tier - 1) is some(next)
-      and (not next.specializes() or known.inputs.are_known(settings))
-      and known.estimates.get(tier - 1) is some(estimate)
-      and is_earned(settings, tier, known.installed?.version, known.account.credit, estimate.cost) {
-    known.is_due(tier, settings)
-  }
-}
-
-// Whether the item's next use makes as many as this tier waits for.
-spec fn Policy.is_ready_for(self, item: read Item, tier: Int) -> Bool {
-  next = @settings.tiers.get(tier - 1) else return false
-  next.saving_per_assumption == 0
-    or (@profiles.get(item)?.inputs.uses else 0) + 1 >= @settings.stable_uses
-}
-
-// Whether a version of this size could replace what a slot has, with nothing evicted.
-spec fn Policy.fits(self, item: read Item, slot: Slot<Kind>, size: Int) -> Bool {
-  @total_size - @installed_size(item, slot) + size <= @settings.size_budget
-}
-
-// Whether the item has earned a main version at this tier, and expects it to fit the free room.
-spec fn Policy.is_due_and_fits(self, item: read Item, tier: Int) -> Bool {
-  @profiles.active.get(item) is some(known)
-    and known.is_due(tier, @settings)
-    and @fits(item, :main, @expected_size(item, tier))
-}
-
-spec fn Policy.has_pending(self, item: read Item) -> Bool {
-  @profiles.active.get(item) is some(known) and known.pending is not none
-}
-
-spec fn Policy.asks_for_nothing(self, before: Policy<Item, Kind>) -> Bool {
-  every item: Item { before.has_pending(item) or not @has_pending(item) }
-}
-
-spec fn Policy.keeps_pending(self, before: Policy<Item, Kind>) -> Bool {
-  every request: Request<Item, Kind> {
-    if before.is_pending(request) { @is_pending(request) }
-  }
-}
-
-spec fn Policy.answers_only(
-  self,
-  before: Policy<Item, Kind>,
-  answered: Request<Item, Kind>,
-) -> Bool {
-  every request: Request<Item, Kind> {
-    @is_pending(request) == (before.is_pending(request) and request != answered)
-  }
-}
-
-spec fn Policy.revives_nothing(self, before: Policy<Item, Kind>) -> Bool {
-  every request: Request<Item, Kind> {
-    if before.is_over(request) { @is_over(request) }
-  }
-}
-
-// Whether a request is pending, and its item has been retired since it was made.
-spec fn Policy.is_retired(self, request: Request<Item, Kind>) -> Bool {
-  @pending_for(request) is some(pending) and pending.is_retired
-}
-
-spec fn Policy.retires_nothing(self, before: Policy<Item, Kind>) -> Bool {
-  every request: Request<Item, Kind> {
-    @is_retired(request) == (before.is_retired(request) and @is_pending(request))
-  }
-}
-
-spec fn Policy.spoils_nothing(self, before: Policy<Item, Kind>) -> Bool {
-  every request: Request<Item, Kind> {
-    if before.is_wanted(request) and @is_pending(request) { @is_wanted(request) }
-  }
-}
-
-spec fn Policy.keeps_version(
-  self,
-  before: Policy<Item, Kind>,
-  item: read Item,
-  slot: Slot<Kind>,
-) -> Bool {
-  @installed(item, slot) == before.installed(item, slot)
-    and @installed_size(item, slot) == before.installed_size(item, slot)
-}
-
-// Whether these versions of the item were installed and now aren't, and all others are as they
-// were.
-spec fn Policy.drops_only(
-  self,
-  before: Policy<Item, Kind>,
-  item: read Item,
-  dropped: [Slot<Kind>],
-) -> Bool {
-  dropped.all_distinct(slot => slot) and every other: Item {
-    every slot: Slot<Kind> {
-      if other == item and dropped.has(slot) {
-        before.installed(item, slot) is not none and @installed(item, slot) is none
-      } else {
-        @keeps_version(before, other, slot)
-      }
-    }
-  }
-}
-
-spec fn Policy.keeps_versions(self, before: Policy<Item, Kind>) -> Bool {
-  every item: Item {
-    every slot: Slot<Kind> { @keeps_version(before, item, slot) }
-  }
-}
-
-spec fn Policy.installs_nothing(self, before: Policy<Item, Kind>) -> Bool {
-  every item: Item {
-    every slot: Slot<Kind> {
-      @installed(item, slot) is none or @keeps_version(before, item, slot)
-    }
-  }
-}
-
-spec fn Policy.changes_only(self, before: Policy<Item, Kind>, item: read Item) -> Bool {
-  @profiles.active.has(item) and every other: Item {
-    other == item or identical(@profiles.active.get(other), before.profiles.active.get(other))
-  }
-}
-
-// Whether a request is for a main version that may be proposed, and that the item's work repays.
-spec fn Policy.has_earned_main(self, request: Request<Item, Kind>) -> Bool {
-  Request { item, slot, version, .. } = request
-  known = @profiles.active.get(item) else return false
-  slot is :main
-    and is_repaid(
-      @settings,
-      version,
-      known.installed?.version,
-      known.account.credit,
-      @price(item, version.tier),
-    )
-    and every assumption in version.assumptions {
-      known.inputs.bear_out(assumption)
-        and known.failures.count(assumption) < @settings.failure_limit
-        and not known.failures.rules_out(assumption, 1)
-        and not known.failures.is_kept_for_sides(assumption, @settings)
-    }
-}
-
-// The same, for a side version and its shape's work.
-spec fn Policy.has_earned_side(self, request: Request<Item, Kind>, shape: [Kind]) -> Bool {
-  Request { item, slot, version, .. } = request
-  known = @profiles.active.get(item) else return false
-  slot is :side(asked)
-    and asked == shape
-    and is_repaid(
-      @settings,
-      version,
-      @fastest_for(item, shape),
-      known.shapes.credit(shape),
-      @price(item, version.tier),
-    )
-    and known.failures.retreat_tier() == 0
-    and @settings.tiers.get(version.tier - 1)?.specializes() == true
-    and not version.assumptions.is_empty()
-    and every assumption: Assumption<Kind> {
-      version.assumptions.has(assumption)
-        == (assumption.holds_for(shape)
-          and known.failures.count(assumption) < @settings.failure_limit)
-    }
-}
-
-// Whether the item has made this request and spent its credit on it, if there is one, and has
-// otherwise only lost bids.
-spec fn Policy.only_asks(
-  self,
-  before: Policy<Item, Kind>,
-  item: read Item,
-  asked: Request<Item, Kind>?,
-) -> Bool {
-  was = before.profiles.active.get(item) else return false
-  now = @profiles.active.get(item) else return false
-  request = asked else return now.has_only_lost_bids_since(was)
-  was.pending is none
-    and request.item == item
-    and request.id == @uses
-    and identical(now.pending, some(Pending {
-      id: @uses,
-      slot: request.slot,
-      version: request.version,
-    }))
-    and identical(now.installed, was.installed)
-    and identical(now.sides, was.sides)
-    and identical(now.failures, was.failures)
-    and now.has_estimates_of(was)
-    and now.account.heat == was.account.heat
-    and now.account.credit == 0
-    and every shape: List<Kind> { now.shapes.credit(shape) == 0 }
-}
-
-spec fn Policy.evicts_only(
-  self,
-  before: Policy<Item, Kind>,
-  victims: [VersionKey<Item, Kind>],
-) -> Bool {
-  every item: Item {
-    if before.profiles.active.get(item) is some(was) {
-      @profiles.active.get(item) is some(now)
-        and identical(now.pending, was.pending)
-        and identical(now.failures, was.failures)
-        and identical(now.estimates, was.estimates)
-        and now.account.has_work_of(was.account)
-        and now.has_given_estimate == was.has_given_estimate
-        and now.shapes.have_gained_nothing(was.shapes)
-        and every slot: Slot<Kind> {
-          if victims.has(VersionKey<Item, Kind> { item, slot }) {
-            now.installed_in(slot) is none
-          } else {
-            identical(now.installed_in(slot), was.installed_in(slot))
-          }
-        }
-    } else {
-      not @profiles.active.has(item)
-    }
-  }
 }
