@@ -8,7 +8,7 @@ pub module
 must only panic explicitly
 must terminate
 
-part policy/promotion, policy/room, policy/terms, policy/use
+part policy/promotion, policy/room, policy/terms, policy/use, policy/use_rules
 
 import ./amount { Amount, Count, add_to, count_one, resize, savings_over }
 import ./failures { Lately }
@@ -168,313 +168,22 @@ pub fn Policy.record_use(
 ) -> Advice<Item, Kind> {
   claim never panics except [count_one, add_to, savings_over]
 
-  // A use runs its own shape's side version, unless the main one holds for it and is as fast.
-  claim result.is_side == (old self).runs_side(item, kinds)
+  // These rules are spelled out in policy/use_rules.stet.
+  claim @runs_a_version_that_holds(old self, item, kinds, result)
+  claim @drops_just_what_fails(old self, item, kinds, result)
+  claim @counts_each_failure_once(old self, item, kinds, result)
+  claim @retreats_after_a_failure(old self, item, kinds, result)
+  claim @ends_retreats_for_cause(old self, item, kinds)
+  claim @asks_for_one_at_a_time(old self, item, kinds, result)
+  claim @proposes_only_what_is_allowed(old self, item, kinds, result)
+  claim @asks_for_what_is_earned(old self, item, kinds, work, result)
+  claim @credits_work_once(old self, item, kinds, work, result)
+  claim @keeps_estimates_until_cold(old self)
 
-  // It's told the tier of an installed version, whose assumptions all hold for it.
-  claim if result.is_side {
-    @side(item, kinds) is some(side) and side.holds_for(kinds) and result.tier == side.tier
-  } else {
-    result.tier == (@installed(item)?.tier else 0)
-  }
-
-  claim if not result.is_side and (old self).installed(item) is some(version) {
-    result.is_demoted == not version.holds_for(kinds)
-      and result.is_demoted == (@installed(item) is none)
-  } else {
-    not result.is_demoted
-  }
-
-  // The versions that are dropped are just those with an assumption that fails, and all are named.
-  claim @drops_only(old self, item, result.dropped)
-  claim every slot: Slot<Kind> {
-    result.dropped.has(slot)
-      == ((old self).installed(item, slot) is some(version)
-        and (old self).is_lost_to(item, version, kinds))
-  }
-
-  // A preparation goes stale exactly when one of its assumptions fails. For a main one, that's
-  // whenever a use that doesn't run a side version breaks it.
-  claim every request: Request<Item, Kind> {
-    if (old self).is_wanted(request) {
-      @is_wanted(request)
-        == (request.item != item or not (old self).is_lost_to(item, request.version, kinds))
-    }
-  }
-
-  claim every request: Request<Item, Kind> {
-    if (old self).is_wanted(request) and request.slot is :main {
-      @is_wanted(request)
-        == (request.item != item or result.is_side or request.version.holds_for(kinds))
-    }
-  }
-
-  // An item is only given a request when it has none pending.
-  claim if result.request is some(request) {
-    request.item == item
-      and @is_wanted(request)
-      and request.version.holds_for(kinds)
-      and every other: Request<Item, Kind> {
-        other.item != item or not (old self).is_pending(other)
-      }
-  }
-
-  // No item is left waiting for the answer to a request that its user was never given.
-  claim every other: Item {
-    @has_pending(other)
-      == ((old self).has_pending(other) or (other == item and result.request is not none))
-  }
-
-  // Each assumption that it breaks in a main version or preparation has failed once more.
-  claim every assumption: Assumption<Kind> {
-    @failures(item, assumption)
-      == (old self).failures(item, assumption)
-        + if not result.is_side
-            and (old self).main_relies_on(item, assumption)
-            and not assumption.holds_for(kinds) {
-              1
-            } else {
-              0
-            }
-  }
-
-  claim every other: Item {
-    every assumption: Assumption<Kind> {
-      other == item or @failures(other, assumption) == (old self).failures(other, assumption)
-    }
-  }
-
-  // An assumption that has reached its limit isn't proposed.
-  claim if result.request is some(request) {
-    every assumption in request.version.assumptions {
-      @failures(item, assumption) < @settings.failure_limit
-    }
-  }
-
-  // A demotion rules out all but the lost version's other assumptions, and none of that is
-  // proposed.
-  claim if result.is_demoted and (old self).installed(item) is some(lost) {
-    every assumption: Assumption<Kind> {
-      if not (lost.assumptions.has(assumption) and assumption.holds_for(kinds)) {
-        @rules_out(item, assumption, lost.tier)
-      }
-    }
-  }
-
-  // So does a main preparation that goes stale.
-  claim every request: Request<Item, Kind> {
-    if request.slot is :main and (old self).is_wanted(request) and not @is_wanted(request) {
-      every assumption: Assumption<Kind> {
-        if not (request.version.assumptions.has(assumption) and assumption.holds_for(kinds)) {
-          @rules_out(item, assumption, request.version.tier)
-        }
-      }
-    }
-  }
-
-  claim if result.request is some(request) {
-    every assumption in request.version.assumptions { not @rules_out(item, assumption, 1) }
-  }
-
-  // The use that ends a half-life is still under a retreat that lapses then.
-  claim if result.request is some(request) {
-    every assumption in request.version.assumptions {
-      every tier: Int {
-        if tier >= 1 and (old self).rules_out(item, assumption, tier) {
-          (old self).has_nothing_to_gain(item, tier)
-        }
-      }
-    }
-  }
-
-  // A use only ends a retreat if what the item runs is as fast as any version that it allows, or by
-  // ending a half-life that was calm for the item.
-  claim every other: Item {
-    every tier: Int {
-      @keeps_retreat(old self, other, tier)
-        or (other == item and (old self).has_nothing_to_gain(item, tier))
-        or (@ended_half_life() and (old self).lately_with_use(other, item, kinds) is some(:calm))
-    }
-  }
-
-  // In both cases it does end.
-  claim every other: Item {
-    @lately(other) == @aged((old self).lately_with_use(other, item, kinds))
-  }
-
-  // A use that runs a side version asks for no main one, and no main one has an assumption's last
-  // chance.
-  claim if result.request is some(request) and request.slot is :main {
-    not result.is_side and every assumption in request.version.assumptions {
-      count = @failures(item, assumption)
-      @settings.shape_limit == 0 or count == 0 or count < @settings.failure_limit - 1
-    }
-  }
-
-  // A side version is for the use's own shape, and assumes each input that isn't at its limit. None
-  // is asked for during a retreat.
-  claim if result.request is some(request) and request.slot is :side(shape) {
-    shape == kinds
-      and @settings.tiers.get(request.version.tier - 1)?.specializes() == true
-      and not request.version.assumptions.is_empty()
-      and (old self).lately_with_use(item, item, kinds) is none
-      and every assumption: Assumption<Kind> {
-        request.version.assumptions.has(assumption)
-          == (assumption.holds_for(kinds) and @failures(item, assumption) < @settings.failure_limit)
-      }
-  }
-
-  // A version is only asked for if it's faster, and the work since the last request repays it.
-  claim if result.request is some(request) and request.slot is :main {
-    is_repaid(
-      @settings,
-      request.version,
-      @installed(item),
-      (old self).credit(item) + work,
-      (old self).price(item, request.version.tier),
-    )
-  }
-
-  // A side version has to be faster than what its shape runs, and repaid by that shape's work.
-  claim if result.request is some(request) and request.slot is not :main {
-    is_repaid(
-      @settings,
-      request.version,
-      @fastest_for(item, kinds),
-      (old self).shape_credit(item, kinds) + work,
-      (old self).price(item, request.version.tier),
-    )
-  }
-
-  // A tier that has been earned without any assumptions, and fits, is asked for, or a higher one
-  // is.
-  claim every tier: Int {
-    if not result.is_side
-        and not (old self).has_pending(item)
-        and (old self).is_ready_for(item, tier)
-        and is_earned(
-          @settings,
-          tier,
-          @installed(item),
-          (old self).credit(item) + work,
-          (old self).price(item, tier),
-        )
-        and @fits(item, :main, (old self).expected_size(item, tier)) {
-      result.request is some(request) and request.slot is :main and request.version.tier >= tier
-    }
-  }
-
-  // The work goes to this item alone, and not to its main version if it runs a side one. A request
-  // spends all of its credit, so no use pays twice.
-  claim @uses == old @uses + 1
-  claim every other: Item {
-    added = if other == item and not result.is_side { work } else { 0 }
-    is_spent = other == item and result.request is not none
-    @heat(other) == @faded((old self).heat(other) + added)
-      and @credit(other) == if is_spent { 0 } else { @faded((old self).credit(other) + added) }
-  }
-
-  // No other shape gains by it. A shape can also lose its work, by a failure or by being forgotten.
-  claim every other: Item {
-    every shape: List<Kind> {
-      added = if other == item and shape == kinds { work } else { 0 }
-      is_spent = other == item and result.request is not none
-      @shape_credit(other, shape)
-        <= if is_spent { 0 } else { @faded((old self).shape_credit(other, shape) + added) }
-    }
-  }
-
-  // An estimate is only lost with an item that has gone cold, and never if the user gave it.
-  claim every other: Item {
-    @keeps_estimates(old self, other)
-      or (@has_first_guesses(other)
-        and @heat(other) == 0
-        and not (old self).has_given_estimate(other))
-  }
-
-  count_one(edit @uses)
-  edit used = @profiles.activate(item, @settings)
-  before = used.footprint()
-  Run { tier, is_side, dropped } = used.record_use(kinds, work, @settings)
-  if not dropped.is_empty() {
-    update_totals(edit @total_size, edit @ranking, before, used.footprint(), @profiles, @settings)
-  }
-
-  prove @changes_only(old self, item)
-  prove @ranking.covers(@profiles.active)
-  prove @credit(item) == (old self).credit(item) + if is_side { 0 } else { work }
-  prove every each: Int { @price(item, each) == (old self).price(item, each) }
-  spec running = @installed(item)
-  prove every each: Int {
-    if not is_side
-        and not (old self).has_pending(item)
-        and (old self).is_ready_for(item, each)
-        and is_earned(
-          @settings,
-          each,
-          running,
-          (old self).credit(item) + work,
-          (old self).price(item, each),
-        ) {
-      @profiles.active[item].is_due(each, @settings)
-    }
-  } by {
-    earned_is_due(@profiles.active[item], each, @settings)
-  }
-
-  prove every each: Int {
-    @expected_size(item, each) == (old self).expected_size(item, each)
-  }
-
-  spec (fastest, credit) = (@fastest_for(item, kinds), @shape_credit(item, kinds))
-  spec most = (old self).shape_credit(item, kinds) + work
-  prove credit <= most
-  request = @ask(item, kinds, is_side)
-  prove if request is some(asked) and asked.slot is not :main {
-    is_repaid(@settings, asked.version, fastest, most, (old self).price(item, asked.version.tier))
-  } by {
-    if request is some(asked) {
-      more_work_repays(
-        @settings,
-        asked.version,
-        fastest,
-        credit,
-        most,
-        (old self).price(item, asked.version.tier),
-      )
-    }
-  }
-
-  // Saying these before the cooling makes the proof much quicker.
-  prove @changes_only(old self, item) and @uses == old @uses + 1
-  prove every other: Item {
-    added = if other == item and not is_side { work } else { 0 }
-    is_spent = other == item and request is not none
-    @heat(other) == (old self).heat(other) + added
-      and @credit(other) == if is_spent { 0 } else { (old self).credit(other) + added }
-  }
-
-  prove every other: Item {
-    @lately(other) == (old self).lately_with_use(other, item, kinds)
-  }
-
-  prove every other: Item {
-    every shape: List<Kind> {
-      added = if other == item and shape == kinds { work } else { 0 }
-      is_spent = other == item and request is not none
-      @shape_credit(other, shape)
-        <= if is_spent { 0 } else { (old self).shape_credit(other, shape) + added }
-    }
-  }
-
-  prove @keeps_all_estimates(old self)
-  prove @drops_only(old self, item, dropped) and @revives_nothing(old self)
-  prove every other: Request<Item, Kind> {
-    other.item == item or @is_wanted(other) == (old self).is_wanted(other)
-  }
-
-  if @uses % @settings.half_life == 0 { @cool() }
-  Advice { tier, is_side, is_demoted: dropped.has(:main), dropped, request }
+  var advice = @take_in(item, kinds, work)
+  advice.request = @ask(item, kinds, advice.is_side)
+  @cool_if_due()
+  advice
 }
 
 // Reports that a preparation is ready, with what it cost and its size.

@@ -560,6 +560,9 @@ pub fn Profile.is_idle(self) -> Bool {
 
 // Starts the item afresh, except for its failures and a pending preparation, which goes stale.
 pub fn Profile.retire(edit self, settings: Settings) {
+  claim @size() == 0 and @side_count() == 0 and @is_idle() == (@pending is none)
+  claim if (old self).is_sound(settings) { @is_sound(settings) }
+
   if edit @pending is some(pending) { (pending.is_stale, pending.is_retired) = (true, true) }
   self = Profile { ..Profile<Kind>.new(settings), failures: @failures, pending: @pending }
 }

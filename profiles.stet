@@ -43,6 +43,10 @@ pub fn Profiles.interrupt_dormant(edit self, item: read Item, broken: Assumption
 
 // Makes an idle item dormant if it has failures, and otherwise forgets it.
 pub fn Profiles.put_away_if_idle(edit self, item: read Item) {
+  claim never panics
+  claim @have_totals_of(old self) and @have_put_away_if_idle(old self, item)
+  claim every other: Item { other == item or @agree_on(old self, other) }
+
   edit known = @active.get(item) else return
   if not known.is_idle() { return }
   @dormant.take_if_failed(item, edit known)
@@ -72,19 +76,7 @@ pub fn Profiles.cool(edit self) {
 
 fn Profiles.put_away_all_idle(edit self) {
   claim never panics
-  claim every item: Item {
-    if (old @active).get(item) is some(was) and was.is_idle() {
-      not @active.has(item)
-        and identical(
-          @dormant.get(item),
-          if was.failures.is_empty() { (old @dormant).get(item) } else { some(was) },
-        )
-    } else {
-      identical(@active.get(item), (old @active).get(item))
-        and identical(@dormant.get(item), (old @dormant).get(item))
-    }
-  }
-
+  claim every item: Item { @have_put_away_if_idle(old self, item) }
   claim @have_totals_of(old self)
 
   for item, edit known in @active {
@@ -96,8 +88,7 @@ fn Profiles.put_away_all_idle(edit self) {
           and not _rest.has(other) {
         @active.get(other)?.is_idle() == true and identical(@dormant.get(other), some(was))
       } else {
-        identical(@active.get(other), (old @active).get(other))
-          and identical(@dormant.get(other), (old @dormant).get(other))
+        @agree_on(old self, other)
       }
     }
 
@@ -118,6 +109,24 @@ pub spec fn Profiles.dormant_are_bare(self, settings: Settings) -> Bool {
     if @dormant.get(item) is some(known) {
       not @active.has(item) and known.is_bare() and known.is_sound(settings)
     }
+  }
+}
+
+spec fn Profiles.agree_on(self, before: Profiles<Item, Kind>, item: read Item) -> Bool {
+  identical(@active.get(item), before.active.get(item))
+    and identical(@dormant.get(item), before.dormant.get(item))
+}
+
+spec fn Profiles.have_put_away_if_idle(
+  self,
+  before: Profiles<Item, Kind>,
+  item: read Item,
+) -> Bool {
+  if before.active.get(item) is some(was) and was.is_idle() {
+    kept = if was.failures.is_empty() { before.dormant.get(item) } else { some(was) }
+    not @active.has(item) and identical(@dormant.get(item), kept)
+  } else {
+    @agree_on(before, item)
   }
 }
 

@@ -4,19 +4,39 @@ part of hotpath
 // Asks for a main version, unless the use runs a side one, or else for a side version for its
 // shape.
 fn Policy.ask(edit self, item: read Item, kinds: [Kind], is_side: Bool) -> Request<Item, Kind>? {
-  proved require @profiles.active.has(item)
+  proved require @profiles.active.get(item) is some(known)
+    and (is_side or known.inputs.latest_are(kinds))
   claim never panics except [savings_over]
   claim @changes_only(old self, item) and @only_asks(old self, item, result)
+  claim @breaks_nothing(old self) and @keeps_retreats(old self) and @keeps_all_estimates(old self)
+  claim every other: Item { @lately(other) == (old self).lately(other) }
+  claim @spends_credit_on(old self, item, result)
+
+  // It asks for what's due and fits, and for nothing that hasn't been earned.
   claim every tier: Int {
     if not is_side and (old self).is_due_and_fits(item, tier) {
       result is some(request) and request.slot is :main and request.version.tier >= tier
     }
   }
 
-  claim @total_size == old @total_size
   claim if result is some(request) {
     (not is_side and (old self).has_earned_main(request))
       or (old self).has_earned_side(request, kinds)
+  }
+
+  claim if result is some(request) {
+    request.version.holds_for(kinds) and every assumption in request.version.assumptions {
+      @failures(item, assumption) < @settings.failure_limit and not @rules_out(item, assumption, 1)
+    }
+  }
+
+  // The only new request is the one that it returns.
+  claim every other: Item {
+    @has_pending(other) == ((old self).has_pending(other) or (other == item and result is not none))
+  }
+
+  claim every request: Request<Item, Kind> {
+    request.id == @uses or @is_wanted(request) == (old self).is_wanted(request)
   }
 
   if not is_side and @promote(item, shape: none) is some(request) { return request }
@@ -156,4 +176,21 @@ spec fn Policy.only_asks(
     and now.account.heat == was.account.heat
     and now.account.credit == 0
     and every shape: List<Kind> { now.shapes.credit(shape) == 0 }
+}
+
+// Whether all work is as it was, but that a request has spent all of its item's credit.
+spec fn Policy.spends_credit_on(
+  self,
+  before: Policy<Item, Kind>,
+  item: read Item,
+  asked: Request<Item, Kind>?,
+) -> Bool {
+  every other: Item {
+    is_spent = other == item and asked is not none
+    @heat(other) == before.heat(other)
+      and @credit(other) == if is_spent { 0 } else { before.credit(other) }
+      and every shape: List<Kind> {
+        @shape_credit(other, shape) == if is_spent { 0 } else { before.shape_credit(other, shape) }
+      }
+  }
 }

@@ -152,6 +152,10 @@ fn update_totals<Item: Key + Copy + Owned, Kind: Key + Copy + Owned>(
     == side_count_of(profiles.active)
   proved require every _, known in profiles.active { known.has_tiers_of(settings) }
   claim never panics except [savings_over]
+  claim total_size == old total_size - before.size + after.size
+  claim ranking.side_count == side_count_of(profiles.active)
+  claim ranking.size() <= 2 * (profiles.active.size + ranking.side_count)
+  claim if (old ranking).covers(profiles.active) { ranking.covers(profiles.active) }
 
   resize(edit total_size, before.size, after.size)
   ranking.note_change(before.side_count, after.side_count, profiles.active, settings)

@@ -152,6 +152,23 @@ spec fn Policy.is_lost_to(self, item: read Item, version: Version<Kind>, kinds: 
     and known.shares_a_break(version, kinds)
 }
 
+// Whether there's no sign of a break: no version dropped, preparation spoiled, failure counted or
+// retreat begun.
+spec fn Policy.breaks_nothing(self, before: Policy<Item, Kind>) -> Bool {
+  @keeps_versions(before)
+    and @total_size == before.total_size
+    and @keeps_pending(before)
+    and @spoils_nothing(before)
+    and @retires_nothing(before)
+    and @has_same_failures(before)
+    and before.keeps_retreats(self)
+    and every item: Item {
+      identical(@installed(item), before.installed(item)) and every shape: List<Kind> {
+        identical(@fastest_for(item, shape), before.fastest_for(item, shape))
+      }
+    }
+}
+
 spec fn Policy.keeps_failures(self, before: Policy<Item, Kind>) -> Bool {
   every item: Item {
     every assumption: Assumption<Kind> {
@@ -338,9 +355,17 @@ spec fn is_repaid<Kind: Key + Copy + Owned>(
   work: Int,
   cost: Int,
 ) -> Bool {
+  covers_cost(saving(settings, next) - saving(settings, installed), work, cost)
+}
+
+spec fn covers_cost(gain: Int, work: Int, cost: Int) -> Bool {
   opaque
-  gain = saving(settings, next) - saving(settings, installed)
   gain > 0 and gain * work >= cost
+}
+
+proof fn more_work_covers(gain: Int, work: Int, more: Int, cost: Int) {
+  about covers_cost(gain, work, cost), covers_cost(gain, more, cost)
+  claim if covers_cost(gain, work, cost) and more >= work { covers_cost(gain, more, cost) }
 }
 
 // Whether this tier, at or above the installed one, would repay its cost even with no assumptions.
