@@ -9,7 +9,7 @@ import ./hotpath {
 pub type Call =
   | record_use(Text, List<Int>, Work)
   | finish(Request<Text, Int>, Size, Size)
-  | abandon(Request<Text, Int>, Size)
+  | abandon(Request<Text, Int>, Size?)
   | record_break(Text, Assumption<Int>)
   | retire(Text)
   | set_estimate(Text, Int, Size, Size)
