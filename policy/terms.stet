@@ -164,7 +164,8 @@ spec fn Policy.breaks_nothing(self, before: Policy<Item, Kind>) -> Bool {
     and before.keeps_retreats(self)
     and every item: Item {
       identical(@installed(item), before.installed(item)) and every shape: List<Kind> {
-        identical(@fastest_for(item, shape), before.fastest_for(item, shape))
+        identical(@side(item, shape), before.side(item, shape))
+          and identical(@fastest_for(item, shape), before.fastest_for(item, shape))
       }
     }
 }
