@@ -9,11 +9,7 @@ fn gone_dormant(failure_limit: Int = 3) -> Trial {
   expect trial.requests[..3] == ["1: tier 1 main", "20: tier 2 main, 0=number", "21: tier 2 main"]
   expect trial.policy.set_size_budget(0).map(key => key.item) == ["a"]
   expect trial.policy.set_size_budget(10_000) == []
-  for _ in 101..=3000 {
-    expect trial.policy.record_use("b", [:number], work: 0).request is none
-  }
-
-  trial.uses = 3000
+  trial.use_quietly("b", 2900, [:number], work: 0)
   expect trial.policy.item_count() == 1
   trial
 }

@@ -1,86 +1,86 @@
 import hotpath { Policy, Settings, Tier }
-import ./helpers { TestPolicy, assume, next_request, promote, use_quietly }
+import ./trial { Kind, Trial, assume }
 
 const general = Tier { saving: 5, cost: 10, size: 1 }
 const specialized = Tier { saving: 10, saving_per_assumption: 5, cost: 200, size: 1 }
 
-fn with_tiers(tiers: List<Tier>) -> TestPolicy {
-  TestPolicy.new(Settings { size_budget: 10, tiers, stable_uses: 4, failure_limit: 2 })
+fn with_tiers(tiers: List<Tier>) -> Trial {
+  Trial.new(Settings { size_budget: 10, tiers, stable_uses: 4, failure_limit: 2 })
 }
 
 test "the next version only has what's left of the broken one" {
-  var policy = with_tiers([specialized])
-  promote(edit policy, "a", [:int, :text])
-  use_quietly(edit policy, "a", 1, [:float, :text])
-  expect policy.failures("a", assume(0, :int)) == 1 and policy.failures("a", assume(1, :text)) == 0
+  var trial = with_tiers([specialized])
+  trial.promote("a", [:number, :text])
+  trial.use_quietly("a", 1, [:date, :text])
+  expect trial.failures(0, :number) == 1 and trial.failures(1, :text) == 0
 
   // The first input and a new third one are stable by the time of the request.
-  kind = each(helpers.Kind.int, :float)
-  expect promote(edit policy, "a", [kind, :text, :int]).assumptions == [assume(1, :text)]
-  expect promote(edit policy, "a", [kind, :text, :int]).assumptions.size == 3
+  kind = each(Kind.number, :date)
+  expect trial.promote("a", [kind, :text, :number]).assumptions == [assume(1, :text)]
+  expect trial.promote("a", [kind, :text, :number]).assumptions.size == 3
 }
 
 test "passing through a lower tier doesn't end the retreat" {
-  var policy = with_tiers([general, specialized])
-  expect promote(edit policy, "a", [:int]).tier == 1
-  expect promote(edit policy, "a", [:int]).assumptions == [assume(0, :int)]
-  use_quietly(edit policy, "a", 1, [:text])
-  expect promote(edit policy, "a", [:int]).tier == 1
-  version = promote(edit policy, "a", [:int])
+  var trial = with_tiers([general, specialized])
+  expect trial.promote("a", [:number]).tier == 1
+  expect trial.promote("a", [:number]).assumptions == [assume(0, :number)]
+  trial.use_quietly("a", 1, [:text])
+  expect trial.promote("a", [:number]).tier == 1
+  version = trial.promote("a", [:number])
   expect version.tier == 2 and version.assumptions == []
 }
 
 test "an assumption at its limit is never proposed again, but only for that item and kind" {
-  var policy = with_tiers([specialized])
+  var trial = with_tiers([specialized])
   for _ in 0..2 {
-    expect promote(edit policy, "a", [:int]).assumptions == [assume(0, :int)]
-    use_quietly(edit policy, "a", 1, [:text])
-    expect promote(edit policy, "a", [:int]).assumptions == []
+    expect trial.promote("a", [:number]).assumptions == [assume(0, :number)]
+    trial.use_quietly("a", 1, [:text])
+    expect trial.promote("a", [:number]).assumptions == []
   }
 
-  use_quietly(edit policy, "a", 5000, [:int])
-  expect policy.failures("a", assume(0, :int)) == 2
-  expect promote(edit policy, "a", [:text]).assumptions == [assume(0, :text)]
-  expect promote(edit policy, "b", [:int]).assumptions == [assume(0, :int)]
+  trial.use_quietly("a", 5000, [:number])
+  expect trial.failures(0, :number) == 2
+  expect trial.promote("a", [:text]).assumptions == [assume(0, :text)]
+  expect trial.promote("b", [:number]).assumptions == [assume(0, :number)]
 }
 
 test "a stale preparation counts one failure, however often its assumption breaks" {
-  var policy = with_tiers([specialized])
-  (_, request) = next_request(edit policy, "a", [:int])
-  use_quietly(edit policy, "a", 5, [:text])
-  expect policy.failures("a", assume(0, :int)) == 1
-  expect policy.finish(request, 200, 1) is :stale
-  expect promote(edit policy, "a", [:int]).assumptions == []
+  var trial = with_tiers([specialized])
+  (_, request) = trial.next_request("a", [:number])
+  trial.use_quietly("a", 5, [:text])
+  expect trial.failures(0, :number) == 1
+  expect trial.policy.finish(request, 200, 1) is :stale
+  expect trial.promote("a", [:number]).assumptions == []
 }
 
 test "an assumption that two versions share fails once, and takes both with it" {
-  var policy = with_tiers([specialized])
-  promote(edit policy, "a", [:int])
-  (_, upgrade) = next_request(edit policy, "a", [:int, :text])
-  expect policy.record_use("a", [:float, :text]).is_demoted
-  expect policy.failures("a", assume(0, :int)) == 1
-  expect policy.finish(upgrade, 200, 1) is :stale
-  expect promote(edit policy, "a", [:int, :text]).assumptions == []
+  var trial = with_tiers([specialized])
+  trial.promote("a", [:number])
+  (_, upgrade) = trial.next_request("a", [:number, :text])
+  expect trial.use([:date, :text]).is_demoted
+  expect trial.failures(0, :number) == 1
+  expect trial.policy.finish(upgrade, 200, 1) is :stale
+  expect trial.promote("a", [:number, :text]).assumptions == []
 }
 
 test "a broken upgrade is tried again if all that's left of it is installed already" {
-  var policy = with_tiers([specialized])
-  first = promote(edit policy, "a", [:int])
-  (_, upgrade) = next_request(edit policy, "a", [:int, :text])
-  expect not policy.record_use("a", [:int, :float]).is_demoted
-  expect policy.finish(upgrade, 200, 1) is :stale and policy.installed("a") == first
-  expect promote(edit policy, "a", [:int, :text]) == upgrade.version
+  var trial = with_tiers([specialized])
+  first = trial.promote("a", [:number])
+  (_, upgrade) = trial.next_request("a", [:number, :text])
+  expect not trial.use([:number, :date]).is_demoted
+  expect trial.policy.finish(upgrade, 200, 1) is :stale and trial.policy.installed("a") == first
+  expect trial.promote("a", [:number, :text]) == upgrade.version
 }
 
 test "what's left of a broken upgrade is asked for next, if it's faster than the installed version" {
-  var policy = with_tiers([specialized])
-  promote(edit policy, "a", [:int])
-  (_, upgrade) = next_request(edit policy, "a", [:int, :text, :text])
-  use_quietly(edit policy, "a", 1, [:int, :float, :text])
-  expect policy.finish(upgrade, 200, 1) is :stale
-  expect promote(edit policy, "a", [:int, :text, :text]).assumptions
-    == [assume(0, :int), assume(2, :text)]
-  expect promote(edit policy, "a", [:int, :text, :text]) == upgrade.version
+  var trial = with_tiers([specialized])
+  trial.promote("a", [:number])
+  (_, upgrade) = trial.next_request("a", [:number, :text, :text])
+  trial.use_quietly("a", 1, [:number, :date, :text])
+  expect trial.policy.finish(upgrade, 200, 1) is :stale
+  expect trial.promote("a", [:number, :text, :text]).assumptions
+    == [assume(0, :number), assume(2, :text)]
+  expect trial.promote("a", [:number, :text, :text]) == upgrade.version
 }
 
 test "an input that keeps moving on to new kinds is soon left alone" {
@@ -101,28 +101,27 @@ test "an input that keeps moving on to new kinds is soon left alone" {
 const guarded = Tier { ..specialized, saving: general.saving }
 
 test "a tier that's only faster with assumptions can be regained after a demotion" {
-  var policy = with_tiers([general, guarded])
-  expect promote(edit policy, "a", [:int]).tier == 1
-  lost = promote(edit policy, "a", [:int])
-  expect policy.record_use("a", [:text]).is_demoted
-  expect promote(edit policy, "a", [:int]).tier == 1
-  expect promote(edit policy, "a", [:int]) == lost
+  var trial = with_tiers([general, guarded])
+  expect trial.promote("a", [:number]).tier == 1
+  lost = trial.promote("a", [:number])
+  expect trial.use([:text]).is_demoted
+  expect trial.promote("a", [:number]).tier == 1
+  expect trial.promote("a", [:number]) == lost
 }
 
 test "an item that has no more general version to get can be specialized for new kinds" {
-  var policy = with_tiers([Tier { ..specialized, saving: 0 }])
-  promote(edit policy, "a", [:int])
-  expect policy.record_use("a", [:text]).is_demoted
-  if each(false, true) { policy.retire("a") }
-  expect promote(edit policy, "a", [:float, :text]).assumptions
-    == [assume(0, :float), assume(1, :text)]
+  var trial = with_tiers([Tier { ..specialized, saving: 0 }])
+  trial.promote("a", [:number])
+  expect trial.use([:text]).is_demoted
+  if each(false, true) { trial.policy.retire("a") }
+  expect trial.promote("a", [:date, :text]).assumptions == [assume(0, :date), assume(1, :text)]
 }
 
 test "a tier that's only faster with assumptions is tried again after a stale preparation" {
-  var policy = with_tiers([general, guarded])
-  expect promote(edit policy, "a", [:int]).tier == 1
-  (_, request) = next_request(edit policy, "a", [:int])
-  use_quietly(edit policy, "a", 1, [:text])
-  expect policy.finish(request, 200, 1) is :stale
-  expect promote(edit policy, "a", [:float]).assumptions == [assume(0, :float)]
+  var trial = with_tiers([general, guarded])
+  expect trial.promote("a", [:number]).tier == 1
+  (_, request) = trial.next_request("a", [:number])
+  trial.use_quietly("a", 1, [:text])
+  expect trial.policy.finish(request, 200, 1) is :stale
+  expect trial.promote("a", [:date]).assumptions == [assume(0, :date)]
 }
