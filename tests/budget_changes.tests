@@ -1,37 +1,31 @@
 // Changing the size budget while the policy runs.
 import hotpath { Settings, VersionKey, Work }
-import ./trial { Kind, Trial, alternating, usual_settings }
-
-fn with_budget(size_budget: Size) -> Trial {
-  Trial.new(Settings { ..usual_settings, size_budget, shape_limit: 0 })
-}
+import ./trial { Kind, Trial, alternating, main_of, rarely_text, without_sides }
 
 fn numbers(_use: Int) -> List<Kind> { [:number] }
-
-fn main_of(item: Text) -> VersionKey<Text, Kind> { VersionKey { item, slot: :main } }
 
 const side_for_numbers = VersionKey<Text, Kind> { item: "a", slot: :side([:number]) }
 
 test "an item that was short of room asks at its first use after the budget is raised" {
-  var trial = with_budget(500)
+  var trial = Trial.new(Settings { ..without_sides, size_budget: 500 })
   trial.run_to(1000, numbers)
   expect trial.requests == ["100: tier 1 main"]
   expect trial.policy.set_size_budget(800) == []
-  expect trial.policy.settings == Settings { ..usual_settings, size_budget: 800, shape_limit: 0 }
+  expect trial.policy.settings == Settings { ..without_sides, size_budget: 800 }
 
   trial.run_to(1001, numbers)
   expect trial.requests[1..] == ["1001: tier 2 main, 0=number"] and trial.policy.total_size == 800
 }
 
 test "work that was done under a budget of 0 still counts" {
-  var trial = with_budget(0)
+  var trial = Trial.new(Settings { ..without_sides, size_budget: 0 })
   trial.run_to(5000, numbers)
   expect trial.requests == [] and trial.policy.set_size_budget(10_000) == []
   expect trial.use([:number]).tier == 0 and trial.requests == ["5001: tier 2 main, 0=number"]
 }
 
 test "a tier that no longer fits the budget isn't asked for" {
-  var trial = with_budget(10_000)
+  var trial = Trial.new(without_sides)
   trial.run_to(200, numbers)
   expect trial.policy.set_size_budget(799) == []
   trial.run_to(9999, numbers)
@@ -39,7 +33,7 @@ test "a tier that no longer fits the budget isn't asked for" {
 }
 
 test "a pending preparation is judged by the budget that's in force when it's finished" {
-  var trial = with_budget(10_000)
+  var trial = Trial.new(without_sides)
   trial.run_to(242, numbers)
   request = trial.use([:number]).request else panic("the item has earned it")
   trial.run_to(250, numbers)
@@ -67,7 +61,7 @@ test "a later version has to make room within the lower budget" {
 
 // The item "a" fills a budget of 800, and "b" has just been refused room for tier 1.
 fn after_a_refusal(work: Work) -> Trial {
-  var trial = with_budget(800)
+  var trial = Trial.new(Settings { ..without_sides, size_budget: 800 })
   trial.run_to(1000, numbers)
   expect trial.policy.installed("a")?.tier == 2
   expect trial.policy.record_use("b", [:number], work).request is none
@@ -91,7 +85,7 @@ test "its wait to evict goes on, whatever the budget is set to" {
 }
 
 test "a tier that was larger than the whole budget starts no wait" {
-  var trial = with_budget(500)
+  var trial = Trial.new(Settings { ..without_sides, size_budget: 500 })
   request = trial.policy.record_use("b", [:number], work: 100).request else panic("it's earned")
   expect trial.finish(request) is :installed([])
   trial.run_to(1000, numbers)
@@ -101,15 +95,11 @@ test "a tier that was larger than the whole budget starts no wait" {
   expect trial.finish(upgrade) == :installed([main_of("b")])
 }
 
-fn mostly_numbers(use: Int) -> List<Kind> {
-  if use % 1000 == 0 { [:text] } else { [:number] }
-}
-
 test "budgets that leave enough room change no answer" {
-  var trial = with_budget(10_000), untouched = with_budget(10_000)
+  var trial = Trial.new(without_sides), untouched = Trial.new(without_sides)
   for use in 1..=10_000 {
-    advice = trial.use(mostly_numbers(use))
-    expect advice == untouched.use(mostly_numbers(use))
+    advice = trial.use(rarely_text(use))
+    expect advice == untouched.use(rarely_text(use))
     if advice.request is some(request) { expect trial.finish(request) == untouched.finish(request) }
     if use % 500 == 0 {
       expect trial.policy.set_size_budget(if use % 1000 == 0 { 10_000 } else { 5000 }) == []
@@ -122,7 +112,7 @@ test "budgets that leave enough room change no answer" {
 }
 
 test "a budget below the total size evicts at once, and that isn't a failure" {
-  var trial = with_budget(10_000)
+  var trial = Trial.new(without_sides)
   trial.run_to(1000, numbers)
   expect trial.policy.set_size_budget(800) == []
   expect trial.policy.set_size_budget(799) == [main_of("a")]
@@ -144,7 +134,7 @@ test "main and side versions are evicted separately" {
 }
 
 test "an upgrade is still wanted after the version that it would replace is evicted" {
-  var trial = with_budget(10_000)
+  var trial = Trial.new(without_sides)
   trial.run_to(242, numbers)
   request = trial.use([:number]).request else panic("the item has earned it")
   expect trial.policy.set_size_budget(0) == [main_of("a")] and trial.policy.is_wanted(request)

@@ -1,17 +1,12 @@
-import hotpath { Outcome, Policy, Settings, Tier, VersionKey, Work }
+import hotpath { Outcome, Policy, Settings, Tier, Work }
 import random
-import ./trial { Kind, Trial }
+import ./trial { Kind, Trial, main_of }
 
 const only_tier = Tier { saving: 10, cost: 100, size: 4 }
-
-fn with_budget(size_budget: Size, half_life: Int = 100_000) -> Trial {
-  Trial.new(Settings { tiers: [only_tier], size_budget, half_life })
-}
+const room_for_two = Settings { tiers: [only_tier], size_budget: 8 }
 
 // The outcome of a version that evicts the main versions of these items.
-fn evicting(items: [Text]) -> Outcome<Text, Kind> {
-  :installed(items.map(item => VersionKey<Text, Kind> { item, slot: :main }))
-}
+fn evicting(items: [Text]) -> Outcome<Text, Kind> { :installed(items.map(item => main_of(item))) }
 
 // Gives an item a version, and then enough uses to reach this heat.
 fn install(edit trial: Trial, item: Text, size: Size, heat: Int) {
@@ -21,7 +16,7 @@ fn install(edit trial: Trial, item: Text, size: Size, heat: Int) {
 }
 
 test "a hotter item evicts a colder one, once it repays that as well as its preparation" {
-  var trial = with_budget(8)
+  var trial = Trial.new(room_for_two)
   install(edit trial, "hot", 4, heat: 500)
   install(edit trial, "cold", 4, heat: 20)
   expect trial.use_item("new", [], work: 30).request is none
@@ -34,7 +29,7 @@ test "a hotter item evicts a colder one, once it repays that as well as its prep
 }
 
 test "what saves the least for its size goes first, and only until there's room" {
-  var trial = with_budget(12)
+  var trial = Trial.new(Settings { ..room_for_two, size_budget: 12 })
   install(edit trial, "weightless", 0, heat: 10)
   install(edit trial, "large", 6, heat: 30)
   install(edit trial, "small", 1, heat: 10)
@@ -91,7 +86,7 @@ test "a lower budget takes and spares versions as a new version does" {
 }
 
 test "a lower budget goes by the work that has been done since a version was installed" {
-  var trial = with_budget(8)
+  var trial = Trial.new(room_for_two)
   install(edit trial, "first", 4, heat: 10)
   install(edit trial, "second", 4, heat: 20)
   trial.use_quietly("first", 11)
@@ -99,7 +94,7 @@ test "a lower budget goes by the work that has been done since a version was ins
 }
 
 test "nothing is evicted for a version that then doesn't get in" {
-  var trial = with_budget(4)
+  var trial = Trial.new(Settings { ..room_for_two, size_budget: 4 })
   install(edit trial, "old", 4, heat: 10)
   (_, request) = trial.next_request("new")
 
@@ -111,7 +106,7 @@ test "nothing is evicted for a version that then doesn't get in" {
 }
 
 test "two items that are as hot as each other don't keep swapping places" {
-  var trial = with_budget(4, half_life: 101)
+  var trial = Trial.new(Settings { ..room_for_two, size_budget: 4, half_life: 101 })
   trial.promote("a")
   for _ in 0..1000 {
     trial.use_quietly("b", 1)
@@ -120,7 +115,7 @@ test "two items that are as hot as each other don't keep swapping places" {
 }
 
 test "an item that was once very hot gives way after it has cooled" {
-  var trial = with_budget(4, half_life: 100)
+  var trial = Trial.new(Settings { ..room_for_two, size_budget: 4, half_life: 100 })
   trial.promote("old")
   trial.use_item("old", [], work: 100_000)
   (uses, request) = trial.next_request("new")

@@ -1,6 +1,6 @@
 // What a failure does to side versions, and what theirs do to the item.
 import hotpath { Settings, Slot }
-import ./trial { Kind, Trial, alternating, usual_settings }
+import ./trial { Kind, Trial, alternating, rarely_text, usual_settings }
 
 test "other shapes don't break a side preparation, and nothing else is asked for meanwhile" {
   var trial = Trial.new()
@@ -96,10 +96,6 @@ test "no side version is asked for until a retreat lapses, which a side's failur
   trial.run_to(lapse - 1, use => if use % 2 == 0 { [:text] } else { [:date] })
   expect trial.use([:text], work: 12_000).request is none
   expect trial.use([:date], work: 12_000).request?.slot is some(:side([:date]))
-}
-
-fn rarely_text(use: Int) -> List<Kind> {
-  if use % 1000 == 0 { [:text] } else { [:number] }
 }
 
 const requests_for_rare_text: List<Text> = [

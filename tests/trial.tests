@@ -103,8 +103,14 @@ pub fn Trial.report_break(edit self, input: Size, kind: Kind) -> List<Slot<Kind>
 
 pub fn assume(input: Size, kind: Kind) -> Assumption<Kind> { Assumption { input, kind } }
 
+pub fn main_of(item: Text) -> VersionKey<Text, Kind> { VersionKey { item, slot: :main } }
+
 pub fn alternating(use: Int) -> List<Kind> {
   if use % 2 == 1 { [:number] } else { [:text] }
+}
+
+pub fn rarely_text(use: Int) -> List<Kind> {
+  if use % 1000 == 0 { [:text] } else { [:number] }
 }
 
 fn describe(request: Request<Text, Kind>) -> Text {
