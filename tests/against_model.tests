@@ -1,3 +1,4 @@
+// Compares the policy with the plain model on random histories.
 import hotpath { Assumption, NotPending, Policy, Request, Settings, SideVersion, Slot, Tier }
 import random
 import ./model { Model }
@@ -6,10 +7,14 @@ const item_count = 5
 const input_count = 3
 const kind_count = 3
 
+// What now and then happens in a history, besides its ordinary calls.
+type Event = new_budget | steady_spell | lull
+
 // The policy and the model side by side, with the requests that are being worked on and the rest.
 type Run {
   policy: Policy<Int, Int>,
   model: Model,
+  rng: random.Rng,
   open: List<Request<Int, Int>> = [],
   closed: List<Request<Int, Int>> = [],
   // Counts what has happened, so that the test can tell that it reached each case.
@@ -64,11 +69,11 @@ fn Run.compare_drops(edit self, cause: Str, dropped: [Slot<Int>], expected: [Slo
   if dropped.any(slot => slot is not :main) { @seen.increment("side dropped by {cause}") }
 }
 
-fn Run.answer(edit self, edit rng: random.Rng) {
+fn Run.answer(edit self) {
   if @open.is_empty() { return }
-  request = @open.remove(rng.below(@open.size))
-  (cost, size) = (rng.below(40), rng.below(8))
-  choice = rng.below(8)
+  request = @open.remove(@rng.below(@open.size))
+  (cost, size) = (@rng.below(40), @rng.below(8))
+  choice = @rng.below(8)
   if choice == 0 {
     @policy.abandon(request, cost)
     @model.abandon(request.item, cost)
@@ -96,12 +101,12 @@ fn Run.answer(edit self, edit rng: random.Rng) {
 }
 
 // Repeats one use for about as long as it takes to bring a wait back.
-fn Run.stay_steady(edit self, item: Int, kinds: [Int], edit rng: random.Rng) {
+fn Run.stay_steady(edit self, item: Int, kinds: [Int]) {
   @record_use(item, kinds, 1)
   doublings = @model.items.get(item)?.doubled.size else 0
-  for _ in 0..1000 * @model.settings.stable_uses - rng.below(4) {
-    @record_use(item, kinds, u32(rng.below(2)))
-    if rng.below(100) == 0 { @answer(edit rng) }
+  for _ in 0..1000 * @model.settings.stable_uses - @rng.below(4) {
+    @record_use(item, kinds, u32(@rng.below(2)))
+    if @rng.below(100) == 0 { @answer() }
   }
 
   left = @model.items.get(item)?.doubled.size else 0
@@ -110,16 +115,16 @@ fn Run.stay_steady(edit self, item: Int, kinds: [Int], edit rng: random.Rng) {
 }
 
 // Takes away an item's versions, and then lets it rest for anything from a moment until it's cold.
-fn Run.have_a_lull(edit self, item: Int, edit rng: random.Rng) {
-  while not @open.is_empty() { @answer(edit rng) }
-  if rng.below(2) == 0 {
+fn Run.have_a_lull(edit self, item: Int) {
+  while not @open.is_empty() { @answer() }
+  if @rng.below(2) == 0 {
     @compare_drops("retiring", @policy.retire(item), @model.retire(item))
   } else {
     for size_budget in [0, @model.settings.size_budget] { @set_size_budget(size_budget) }
   }
 
-  half_lives = if rng.below(2) == 0 { 1 } else { 10 }
-  for _ in 0..rng.below(half_lives * @model.settings.half_life) { @record_use(item_count, [], 0) }
+  half_lives = if @rng.below(2) == 0 { 1 } else { 10 }
+  for _ in 0..@rng.below(half_lives * @model.settings.half_life) { @record_use(item_count, [], 0) }
   @compare()
 }
 
@@ -173,77 +178,86 @@ fn Run.compare_failures(edit self, item: Int) {
   }
 }
 
+// Makes one random call for an item, or gives one of its inputs another kind from now on.
+fn Run.take_step(edit self, item: Int, edit kinds: List<Int>, input: Size, kind: Int) {
+  match @rng.below(100) {
+    0..=59 => @record_use(item, kinds, u32(@rng.below(5)))
+    60..=61 => @record_use(item, kinds[..input], u32(@rng.below(51)))
+    62..=69 => kinds[input] = kind
+    70..=91 => @answer()
+    92..=95 => {
+      broken = Assumption<Int> { input, kind }
+      dropped = @policy.record_break(item, broken)
+      @compare_drops("a report", dropped, @model.record_break(item, broken))
+    }
+    96 => {
+      dropped = @policy.retire(item)
+      @compare_drops("retiring", dropped, @model.retire(item))
+    }
+    97 => {
+      (tier, cost, size) =
+        (1 + @rng.below(@model.settings.tiers.size), @rng.below(40), @rng.below(8))
+      @policy.set_estimate(item, tier, cost, size)
+      @model.set_estimate(item, tier, cost, size)
+    }
+    else => if @rng.choice(@closed) is some(request) {
+      expect @policy.finish(request, 0, 0) fails NotPending {}
+      expect @policy.abandon(request, 100) fails NotPending {}
+    }
+  }
+}
+
+fn Run.now_and_then(edit self, event: Event, item: Int, kinds: [Int]) {
+  match event {
+    :new_budget => if @rng.below(10) == 0 {
+      @set_size_budget(@rng.below(20))
+      @compare()
+    }
+    :steady_spell => if @rng.below(100) == 0 { @stay_steady(item, kinds) }
+    :lull => if @rng.below(30) == 0 { @have_a_lull(item) }
+  }
+}
+
 // Inputs mostly keep their kinds, or hardly any assumption would live long enough to be tested.
 // If there are side versions, each item also goes back to shapes that it had before, and some runs
 // have fewer items, so that one item's versions compete with each other.
-fn compare_run(
-  seed: u64,
-  shape_limit: Size = 0,
-  changes_budget: Bool = false,
-  has_steady_spells: Bool = false,
-  has_lulls: Bool = false,
-) -> Map<Text, Int> {
+fn compare_run(seed: u64, shape_limit: Size = 0, event: Event? = none) -> Map<Text, Int> {
   var rng = random.new(seed)
   settings = random_settings(edit rng, shape_limit)
-  var run = Run { policy: Policy.new(settings), model: Model { settings } }
+  crowd = if shape_limit > 0 { 1 + rng.below(item_count) } else { item_count }
+  var run = Run { policy: Policy.new(settings), model: Model { settings }, rng }
   var usual_kinds = List.filled(item_count, List.filled(input_count, 0))
   var other_kinds = List.filled(item_count, [[1, 0, 0], [0, 0, 2]].map(kinds => copy kinds[..]))
-  crowd = if shape_limit > 0 { 1 + rng.below(item_count) } else { item_count }
   for _ in 0..400 {
-    (item, input, kind) =
-      (rng.below(1 + rng.below(crowd)), rng.below(input_count), rng.below(kind_count))
-    if shape_limit > 0 and rng.below(2) == 0 {
-      swap(edit usual_kinds[item], edit other_kinds[item][rng.below(1 + rng.below(2))])
+    item = run.rng.below(1 + run.rng.below(crowd))
+    (input, kind) = (run.rng.below(input_count), run.rng.below(kind_count))
+    if shape_limit > 0 and run.rng.below(2) == 0 {
+      swap(edit usual_kinds[item], edit other_kinds[item][run.rng.below(1 + run.rng.below(2))])
     }
 
-    if changes_budget and rng.below(10) == 0 {
-      run.set_size_budget(rng.below(20))
-      run.compare()
-    }
-
-    if has_steady_spells and rng.below(100) == 0 {
-      run.stay_steady(item, usual_kinds[item][..=input], edit rng)
-    }
-
-    if has_lulls and rng.below(30) == 0 { run.have_a_lull(item, edit rng) }
-
-    match rng.below(100) {
-      0..=59 => run.record_use(item, usual_kinds[item], u32(rng.below(5)))
-      60..=61 => run.record_use(item, usual_kinds[item][..input], u32(rng.below(51)))
-      62..=69 => usual_kinds[item][input] = kind
-      70..=91 => run.answer(edit rng)
-      92..=95 => {
-        broken = Assumption<Int> { input, kind }
-        dropped = run.policy.record_break(item, broken)
-        run.compare_drops("a report", dropped, run.model.record_break(item, broken))
-      }
-      96 => {
-        dropped = run.policy.retire(item)
-        run.compare_drops("retiring", dropped, run.model.retire(item))
-      }
-      97 => {
-        (tier, cost, size) = (1 + rng.below(settings.tiers.size), rng.below(40), rng.below(8))
-        run.policy.set_estimate(item, tier, cost, size)
-        run.model.set_estimate(item, tier, cost, size)
-      }
-      else => if rng.choice(run.closed) is some(request) {
-        expect run.policy.finish(request, 0, 0) fails NotPending {}
-        expect run.policy.abandon(request, 100) fails NotPending {}
-      }
-    }
-
+    if event is some(chosen) { run.now_and_then(chosen, item, usual_kinds[item][..=input]) }
+    run.take_step(item, edit usual_kinds[item], input, kind)
     run.compare()
   }
 
   run.seen
 }
 
+// All that happens in this many runs, in alphabetical order.
+fn outcomes_of(runs: Int, shape_limit: Size = 0, event: Event? = none) -> List<Text> {
+  var seen = Set<Text>()
+  for seed in 0..runs {
+    seen.extend(compare_run(u64(seed), shape_limit, event).keys())
+  }
+
+  seen.keys().sorted()
+}
+
 test "it agrees with a plain model" (seed: u64) { _ = compare_run(seed) }
 
 test "the comparison reaches every outcome" {
-  var seen = Set<Text>()
-  for seed in 0..40 { seen.extend(compare_run(u64(seed)).keys()) }
-  expect seen.keys().sorted()
+  seen = outcomes_of(runs: 40)
+  expect seen
     == ["at the limit", "demoted", "evicted 0", "evicted 1", "evicted 2", "no room", "stale"]
 }
 
@@ -252,10 +266,9 @@ test "it agrees with the model when there are side versions" (seed: u64) {
 }
 
 test "that comparison reaches every outcome for a side version" {
-  var seen = Set<Text>()
-  for seed in 0..200 { seen.extend(compare_run(u64(seed), shape_limit: 2).keys()) }
+  seen = outcomes_of(runs: 200, shape_limit: 2)
   expect seen.has("evicted its own")
-  expect seen.keys().filter(outcome => outcome.starts_with("side ")).sorted() == [
+  expect seen.filter(outcome => outcome.starts_with("side ")) == [
     "side dropped by a report",
     "side dropped by a use",
     "side dropped by retiring",
@@ -269,16 +282,12 @@ test "that comparison reaches every outcome for a side version" {
 }
 
 test "it agrees with the model when the budget keeps changing" (seed: u64) {
-  for shape_limit in 0..=2 { _ = compare_run(seed, shape_limit, changes_budget: true) }
+  for shape_limit in 0..=2 { _ = compare_run(seed, shape_limit, event: :new_budget) }
 }
 
 test "that comparison reaches every outcome of a new budget" {
-  var seen = Set<Text>()
-  for seed in 0..100 {
-    seen.extend(compare_run(u64(seed), shape_limit: 2, changes_budget: true).keys())
-  }
-
-  expect seen.keys().filter(outcome => outcome.starts_with("budget ")).sorted() == [
+  seen = outcomes_of(runs: 100, shape_limit: 2, event: :new_budget)
+  expect seen.filter(outcome => outcome.starts_with("budget ")) == [
     "budget evicted 0",
     "budget evicted 1",
     "budget evicted 2",
@@ -289,18 +298,14 @@ test "that comparison reaches every outcome of a new budget" {
 
 test "it agrees with the model when inputs are steady for long spells" (seed: u64) {
   set_time_limit(120s)
-  _ = compare_run(seed, shape_limit: Size(seed % 3), has_steady_spells: true)
+  _ = compare_run(seed, shape_limit: Size(seed % 3), event: :steady_spell)
 }
 
 test "that comparison has spells that bring a wait back, and spells that don't" {
-  var seen = Set<Text>()
-  for seed in 0..10 {
-    seen.extend(compare_run(u64(seed), has_steady_spells: true).keys())
-  }
-
+  seen = outcomes_of(runs: 10, event: :steady_spell)
   expect seen.has("wait went back") and seen.has("wait stayed doubled")
 }
 
 test "it agrees with the model when items go away and come back" (seed: u64) {
-  for shape_limit in [0, 2] { _ = compare_run(seed, shape_limit, has_lulls: true) }
+  for shape_limit in [0, 2] { _ = compare_run(seed, shape_limit, event: :lull) }
 }
