@@ -24,7 +24,7 @@ test "a tier that always fails gives way to one that works" {
   expect requests_if_failing(tier: 1) == ["100: tier 1 main", "212: tier 2 main, 0=number"]
 }
 
-test "a cost of 0 cancels for free" {
+test "abandoning with a cost of 0 cancels for free" {
   expect requests_if_failing(tier: 1, cost: 0)
     == List.filled_by(100, at => "{100 * (at + 1)}: tier 1 main")
 }

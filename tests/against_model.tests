@@ -253,19 +253,19 @@ fn outcomes_of(runs: Int, shape_limit: Size = 0, event: Event? = none) -> List<T
   seen.keys().sorted()
 }
 
-test "it agrees with a plain model" (seed: u64) { _ = compare_run(seed) }
+test "the policy agrees with a plain model" (seed: u64) { _ = compare_run(seed) }
 
-test "the comparison reaches every outcome" {
+test "the model's random histories reach every outcome for a main version" {
   seen = outcomes_of(runs: 40)
   expect seen
     == ["at the limit", "demoted", "evicted 0", "evicted 1", "evicted 2", "no room", "stale"]
 }
 
-test "it agrees with the model when there are side versions" (seed: u64) {
+test "the policy agrees with the model when there are side versions" (seed: u64) {
   for shape_limit in 1..=4 { _ = compare_run(seed, shape_limit) }
 }
 
-test "that comparison reaches every outcome for a side version" {
+test "the model's random histories reach every outcome for a side version" {
   seen = outcomes_of(runs: 200, shape_limit: 2)
   expect seen.has("evicted its own")
   expect seen.filter(outcome => outcome.starts_with("side ")) == [
@@ -281,11 +281,11 @@ test "that comparison reaches every outcome for a side version" {
   ]
 }
 
-test "it agrees with the model when the budget keeps changing" (seed: u64) {
+test "the policy agrees with the model when the budget keeps changing" (seed: u64) {
   for shape_limit in 0..=2 { _ = compare_run(seed, shape_limit, event: :new_budget) }
 }
 
-test "that comparison reaches every outcome of a new budget" {
+test "the model's random histories reach every outcome of a new budget" {
   seen = outcomes_of(runs: 100, shape_limit: 2, event: :new_budget)
   expect seen.filter(outcome => outcome.starts_with("budget ")) == [
     "budget evicted 0",
@@ -296,16 +296,16 @@ test "that comparison reaches every outcome of a new budget" {
   ]
 }
 
-test "it agrees with the model when inputs are steady for long spells" (seed: u64) {
+test "the policy agrees with the model when inputs are steady for long spells" (seed: u64) {
   set_time_limit(120s)
   _ = compare_run(seed, shape_limit: Size(seed % 3), event: :steady_spell)
 }
 
-test "that comparison has spells that bring a wait back, and spells that don't" {
+test "the model's random histories have steady spells that bring a wait back, and ones that don't" {
   seen = outcomes_of(runs: 10, event: :steady_spell)
   expect seen.has("wait went back") and seen.has("wait stayed doubled")
 }
 
-test "it agrees with the model when items go away and come back" (seed: u64) {
+test "the policy agrees with the model when items go away and come back" (seed: u64) {
   for shape_limit in [0, 2] { _ = compare_run(seed, shape_limit, event: :lull) }
 }

@@ -125,11 +125,12 @@ fn work(worker: Int) {
   }
 }
 
-test "the rules hold however the tasks interleave" with SharedEngine = new_engine() {
+test "a shared policy keeps its rules however the tasks interleave"
+    with SharedEngine = new_engine() {
   simulate(() => { _ = tasks.map_index(4, work) })
 }
 
-test "some of those preparations are installed, and some go stale"
+test "tasks that share a policy have some preparations installed, and some go stale"
     with SharedEngine = new_engine() {
   _ = tasks.map_index(4, work)
   outcomes = SharedEngine.outcomes_so_far()
@@ -148,11 +149,13 @@ fn work_with_own_kind(worker: Int) {
   }
 }
 
-test "the rules hold for side versions too" with SharedEngine = new_engine(shape_limit: 3) {
+test "a shared policy keeps its rules when there are side versions"
+    with SharedEngine = new_engine(shape_limit: 3) {
   simulate(() => { _ = tasks.map_index(4, work_with_own_kind) })
 }
 
-test "some of those uses run one" with SharedEngine = new_engine(shape_limit: 3) {
+test "tasks that share a policy and each have their own kind run some side versions"
+    with SharedEngine = new_engine(shape_limit: 3) {
   _ = tasks.map_index(4, work_with_own_kind)
   expect SharedEngine.side_runs_so_far() > 0
 }
@@ -166,11 +169,13 @@ fn work_or_change_budget(worker: Int) {
   }
 }
 
-test "the rules hold while the budget changes" with SharedEngine = new_engine(shape_limit: 3) {
+test "a shared policy keeps its rules while one task changes the budget"
+    with SharedEngine = new_engine(shape_limit: 3) {
   simulate(() => { _ = tasks.map_index(5, work_or_change_budget) })
 }
 
-test "some of those changes evict" with SharedEngine = new_engine(shape_limit: 3) {
+test "a task that changes a shared policy's budget evicts some versions"
+    with SharedEngine = new_engine(shape_limit: 3) {
   _ = tasks.map_index(5, work_or_change_budget)
   expect SharedEngine.budget_evictions_so_far() > 0
 }

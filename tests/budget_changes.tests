@@ -76,7 +76,7 @@ test "an item that was refused room can take what a higher budget frees at once"
   expect trial.finish(request) is :installed([]) and trial.policy.total_size == 900
 }
 
-test "its wait to evict goes on, whatever the budget is set to" {
+test "an item that was refused room still waits to evict, whatever the budget is set to" {
   // One more unit of work would win the bid, but it has to grow by an eighth.
   var trial = after_a_refusal(work: 4600)
   expect trial.policy.set_size_budget(Size(each(800, 899))) == []

@@ -8,7 +8,7 @@ fn with_tiers(tiers: List<Tier>) -> Trial {
   Trial.new(Settings { size_budget: 10, tiers, stable_uses: 4, failure_limit: 2 })
 }
 
-test "the next version only has what's left of the broken one" {
+test "after a demotion, the next version only has what's left of the broken one" {
   var trial = with_tiers([specialized])
   trial.promote("a", [:number, :text])
   trial.use_quietly("a", 1, [:date, :text])

@@ -78,7 +78,7 @@ test "an item that isn't used keeps its retreat" {
   expect trial.requests == ["20: tier 1 main, 0=number", "1101: tier 1 main, 0=number"]
 }
 
-test "a preparation that breaks puts off the lapse" {
+test "a preparation that breaks puts off a retreat's lapse" {
   var trial = with_tier(barely_general, half_life: 100)
   trial.run_to(29, _ => [:number, :number])
   trial.run_to(30, _ => [:text, :number])
@@ -105,7 +105,7 @@ test "an item that has one use in 200 is promoted again, though it never earns a
   expect trial.requests == ["30601: tier 1 main, 0=number", "200001: tier 1 main, 0=number"]
 }
 
-test "a lapse keeps the failures, and the doubled wait for an input to be stable" {
+test "a retreat's lapse keeps the failures, and the doubled wait for an input to be stable" {
   var trial = broken_early()
   trial.run_to(189, _ => [:number])
   trial.run_to(190, _ => [:text])
@@ -114,7 +114,7 @@ test "a lapse keeps the failures, and the doubled wait for an input to be stable
   expect trial.failures(0, :number) == 1
 }
 
-test "a lapse doesn't bring back an assumption that's at its limit" {
+test "a retreat's lapse doesn't bring back an assumption that's at its limit" {
   var trial = with_tier(barely_general, half_life: 100)
   for odd in [1000, 2000, 3000] {
     trial.run_to(odd - 1, _ => [:number])
@@ -127,7 +127,7 @@ test "a lapse doesn't bring back an assumption that's at its limit" {
   expect trial.failures(0, :number) == 3
 }
 
-test "one use is enough for a lapse, but a request then has to be earned" {
+test "one use is enough for a retreat to lapse, but a request then has to be earned" {
   var trial = broken_early()
   trial.idle_to(1000)
   trial.run_to(1001, _ => [:number])
@@ -149,7 +149,7 @@ test "a reported break counts in the half-life that the next use is in" {
   expect trial.requests == ["20: tier 1 main, 0=number", "{next_request}: tier 1 main, 0=number"]
 }
 
-test "a reported break that isn't a failure doesn't put off the lapse" {
+test "a reported break that isn't a failure doesn't put off a retreat's lapse" {
   var trial = broken_early()
   trial.run_to(150, _ => [:number])
   expect trial.report_break(0, :number) == []

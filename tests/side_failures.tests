@@ -45,7 +45,7 @@ test "a use that breaks the main version drops a side one with the same assumpti
   ]
 }
 
-test "it makes a side preparation with that assumption stale too" {
+test "a use that breaks the main version makes a side preparation with the same assumption stale" {
   var trial = Trial.new()
   trial.run_to(575, two_inputs)
   request = trial.use([:text, :number]).request else panic("the shape has earned it")
@@ -114,7 +114,7 @@ test "an assumption's last chance goes to a side version, which odd uses don't b
   expect trial.side_runs == 97_735 and trial.failures(0, :number) == 2
 }
 
-test "a reported break takes that last chance, and leaves the main version" {
+test "a reported break takes an assumption's last chance, and leaves the main version" {
   var trial = Trial.new()
   trial.run_to(2500, rarely_text)
   expect trial.report_break(0, :number) == [:side([:number])]
@@ -147,7 +147,7 @@ test "a side version leaves out an assumption at its limit, and doesn't wait for
   expect trial.requests[3..] == ["283: tier 2 side (number, text), 1=text"]
 }
 
-test "otherwise a shape waits for as many uses as its least stable input would" {
+test "a shape with no assumption at its limit waits as long as its least stable input would" {
   var trial = recovered(failure_limit: 3)
   trial.run_to(323, use => if use % 2 == 1 { [:number, :text] } else { [] })
   expect trial.requests[3..] == ["323: tier 2 side (number, text), 0=number, 1=text"]

@@ -18,7 +18,7 @@ test "of two kinds that alternate, one gets a side version and the other the mai
   expect trial.policy.installed("a", :side([:number])) == version
 }
 
-test "with a shape limit of 0, they share a version with no assumptions" {
+test "with a shape limit of 0, two kinds that alternate share a version with no assumptions" {
   var trial = Trial.new(Settings { ..usual_settings, shape_limit: 0 })
   trial.run_to(2000, alternating)
   expect trial.requests == ["100: tier 1 main", "1100: tier 2 main"]
@@ -37,7 +37,7 @@ test "three shapes in turn each get a version, if the shape limit is 3" {
   ]
 }
 
-test "each is forgotten before its next use, if the shape limit is 2" {
+test "three shapes in turn are each forgotten before their next use, if the shape limit is 2" {
   var trial = Trial.new(Settings { ..usual_settings, shape_limit: 2 })
   trial.run_to(3000, three_in_turn)
   expect trial.requests == ["100: tier 1 main", "1100: tier 2 main"]

@@ -34,7 +34,7 @@ fn first_assumed(edit trial: Trial, kind: Kind, uses: Int) -> Int? {
   first
 }
 
-test "the wait goes back after 1,000 times the stable uses, and no sooner" {
+test "a doubled wait goes back after 1,000 times the stable uses, and no sooner" {
   (texts, first_date) = each((20_000, 22_040), (19_999, 22_079))
   var trial = Trial.new(without_sides)
   expect first_assumed(edit trial, :number, 2000) == 20
@@ -43,7 +43,7 @@ test "the wait goes back after 1,000 times the stable uses, and no sooner" {
   expect trial.failures(0, :number) == 1 and trial.failures(0, :text) == 1
 }
 
-test "a reported break or `retire` starts those uses again" {
+test "a reported break or `retire` restarts the steady uses that bring a wait back" {
   var trial = Trial.new(without_sides)
   _ = first_assumed(edit trial, :number, 2000)
   _ = first_assumed(edit trial, :text, 10)
