@@ -21,7 +21,7 @@ pub fn Account.add(edit self, work: u32) {
 }
 
 // Whether a version with this gain on each unit of work would have repaid its cost by now.
-pub fn Account.repays(self, gain: Amount, cost: Amount) -> Bool {
+pub inline fn Account.repays(self, gain: Amount, cost: Amount) -> Bool {
   claim result == (gain > 0 and gain * @credit >= cost)
 
   gain > 0 and savings_over(gain, @credit) >= cost

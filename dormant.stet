@@ -24,12 +24,6 @@ pub fn Dormant.new() -> Dormant<Item, Kind> {
 
 pub fn Dormant.size(self) -> Size { @entries.size }
 
-pub fn Dormant.has(self, item: read Item) -> Bool {
-  claim result == (@get(item) is not none)
-
-  @entries.has(item)
-}
-
 // Takes an idle item's profile if it has failures. Those are never forgotten, or an assumption
 // could come back after reaching its limit. A blank is left in its place, so that it needn't be
 // copied.

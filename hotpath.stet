@@ -415,8 +415,7 @@ pub fn Policy.retire(edit self, item: read Item) -> ignorable List<Slot<Kind>> {
   // Without a preparation, it's no longer visited.
   claim @profiles.active.has(item) == @has_pending(item)
 
-  if not @profiles.has(item) { return [] }
-  edit known = @profiles.activate(item, @settings)
+  edit known = @profiles.wake(item) else return []
   (dropped, before) = (known.slots(), known.footprint())
   known.retire(@settings)
   after = known.footprint()
@@ -438,7 +437,7 @@ pub fn Policy.set_estimate(edit self, item: read Item, tier: Int, cost: Size, si
   }
 
   if not (1 <= tier <= @settings.tiers.size) { fail NoSuchTier { tier } }
-  edit known = @profiles.activate(item, @settings)
+  edit known = @profiles.wake_or_add(item, @settings)
   known.set_estimate(tier, cost, size)
 }
 

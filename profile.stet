@@ -43,12 +43,12 @@ pub type Profile<Kind: Key + Copy + Owned> {
   pub readonly pending: Pending<Kind>? = none,
 }
 
-pub fn Profile.new(settings: Settings) -> Profile<Kind> {
+pub inline fn Profile.new(settings: Settings) -> Profile<Kind> {
   Profile.blank(settings.tiers.map(tier => Estimate { cost: tier.cost, size: tier.size }))
 }
 
 // With no estimates, it allocates nothing, and is only fit to be thrown away.
-pub fn Profile.blank(take estimates: List<Estimate> = []) -> Profile<Kind> {
+pub inline fn Profile.blank(take estimates: List<Estimate> = []) -> Profile<Kind> {
   Profile {
     estimates,
     inputs: Inputs.new(),
@@ -130,7 +130,7 @@ pub fn Profile.release(edit self, slot: Slot<Kind>) {
 }
 
 // Takes in one use.
-internal fn Profile.record_use(
+internal inline fn Profile.record_use(
   edit self,
   kinds: [Kind],
   work: u32,
@@ -641,7 +641,7 @@ fn Profile.gain(self, tier: Positive, assumption_count: Size, settings: Settings
 // The highest tier up to `highest` that would repay its preparation, and its gain. It's for a
 // shape's side version, or with no shape, for the main one. There's none while a preparation is
 // pending.
-internal fn Profile.best_offer(
+internal inline fn Profile.best_offer(
   self,
   shape: [Kind]?,
   highest: Int,
@@ -654,7 +654,7 @@ internal fn Profile.best_offer(
   @best_side_offer(kinds, highest, settings)
 }
 
-fn Profile.best_main_offer(self, highest: Int, settings: Settings) -> (Positive, Amount)? {
+inline fn Profile.best_main_offer(self, highest: Int, settings: Settings) -> (Positive, Amount)? {
   proved require @has_tiers_of(settings) and highest <= settings.tiers.size
   claim if result is some((tier, _)) { tier <= highest }
   claim if result is some((tier, gain)) {

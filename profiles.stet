@@ -16,8 +16,6 @@ pub fn Profiles.new() -> Profiles<Item, Kind> { Profiles { active: Map(), dorman
 
 pub fn Profiles.count(self) -> Size { @active.size + @dormant.size() }
 
-pub fn Profiles.has(self, item: read Item) -> Bool { @active.has(item) or @dormant.has(item) }
-
 pub fn Profiles.failures(self, item: read Item, assumption: Assumption<Kind>) -> Int {
   known = @active.get(item) else return @dormant.failures(item, assumption)
   known.failures.count(assumption)
@@ -31,8 +29,18 @@ pub fn Profiles.expect_active(self, item: read Item) -> edit Profile<Kind> {
   @active.get(item) else panic("an item that's in use is active")
 }
 
-// An item's profile, which is first woken if it's dormant, or made if there's none.
-pub fn Profiles.activate(edit self, item: read Item, settings: Settings) -> edit Profile<Kind> {
+// An item's profile, which is first made active if it's dormant.
+pub fn Profiles.wake(edit self, item: read Item) -> edit Profile<Kind>? {
+  if @dormant.remove(item) is some(woken) { @active[item] = woken }
+  @active.get(item)
+}
+
+// The same, but it makes one if there's none. An item that's already active takes one lookup.
+pub inline fn Profiles.wake_or_add(
+  edit self,
+  item: read Item,
+  settings: Settings,
+) -> edit Profile<Kind> {
   @active.get_or_insert_by(item, () => @dormant.remove(item) else Profile.new(settings))
 }
 

@@ -46,7 +46,7 @@ fn Policy.ask(edit self, item: read Item, kinds: [Kind], is_side: Bool) -> Reque
 // Asks for the highest tier that would repay its preparation and can expect to find room. That may
 // be the installed tier, with more assumptions. It's for a shape's side version, or with no shape,
 // for the main one.
-fn Policy.promote(edit self, item: read Item, shape: [Kind]?) -> Request<Item, Kind>? {
+inline fn Policy.promote(edit self, item: read Item, shape: [Kind]?) -> Request<Item, Kind>? {
   proved require @profiles.active.has(item) and (shape is none or @settings.shape_limit > 0)
   spec was = old @profiles.active[item]
   claim @changes_only(old self, item) and @total_size == old @total_size
