@@ -59,7 +59,7 @@ demo/main.stet is a longer example, in which an assumption keeps failing and a v
 | `is_wanted(request)` | Says whether a preparation is pending and isn't stale, so that a slow one can stop early. |
 | `record_break(item, assumption)` | Reports that an assumption stopped holding between uses or partway through one. It returns the versions to free. |
 | `retire(item)` | Reports that an item was deleted or rewritten. It returns the versions to free. The item keeps its failures, and has to earn its tiers again. |
-| `set_estimate(item, tier, cost, size)` | Gives one item its own expected cost and size. It fails with `NoSuchTier` if that tier doesn't exist. |
+| `set_estimate(item, tier, cost, size)` | Gives one item its own *estimate* for a tier, which is the expected cost and size. It fails with `NoSuchTier` if that tier doesn't exist. |
 | `set_size_budget(size_budget)` | Changes the budget at once, even to 0. It returns the versions that were evicted to fit it. |
 | `installed`, `installed_size`, `side_versions`, `is_pending`, `failures`, `item_count`, `total_size`, `settings` | These show the policy's state. |
 
@@ -80,7 +80,7 @@ Only build in the assumptions that a request lists, since no other change demote
 | `half_life` | 100,000 | A *half-life* ends after this many uses, of all items together, and past work then counts for half. What's left is *recent work*. |
 | `shape_limit` | 0 | Any higher number turns on side versions, which the next section explains. |
 
-**Promotion.** A version's *gain* is what it saves over the installed one for each unit of work. It *repays* its cost when that gain, times the item's recent work since its last request, reaches the expected cost. The policy asks for the highest tier that repays its cost and can find room. Raise `half_life` if a preparation should be repaid over a longer time.
+**Promotion.** A version's *gain* is what it saves over the installed one for each unit of work. It *repays* its cost when that gain, times the item's recent work since its last request, reaches the expected cost. The policy asks for the highest tier that repays its cost and can find room, though one that specializes has to wait until the item has had `stable_uses` uses. Raise `half_life` if a preparation should be repaid over a longer time.
 
 **Failure.** Each failure doubles that input's wait, until the input has kept its kind for 1,000 times `stable_uses` uses in a row. It also starts a *retreat*, during which the item is only offered the broken version's other assumptions. The retreat ends when the item gets a version at the broken tier or higher, or when nothing that it could be offered up to that tier is faster than what it runs. It also *lapses* at the end of a half-life in which the item was used and had no failure.
 
@@ -89,7 +89,7 @@ Only build in the assumptions that a request lists, since no other change demote
 NOTES.md has the finer rules.
 
 ## Side versions
-One version can't suit an item whose inputs alternate between kinds. A use's *shape* is its whole list of kinds. If `shape_limit` is above 0, an item counts work for that many of its most recently used shapes, and each can earn a *side version* beside the item's *main* one. A side version only runs uses of its own shape, so other shapes don't break it, though it's dropped if an assumption that it shares with the main one fails. A `Slot`, which is `:main` or `:side(shape)`, says which of an item's versions is meant, and a `VersionKey` adds the item.
+One version can't suit an item whose inputs alternate between kinds. A use's *shape* is its whole list of kinds. If `shape_limit` is above 0, an item counts work for that many of its most recently used shapes, and each can earn a *side version* beside the item's *main* one. A side version only runs uses of its own shape, so other shapes don't break it, though it's dropped if an assumption that it shares with the main one fails. A `Slot`, which is `:main` or `:side(shape)`, says which of an item's versions is meant, and a `VersionKey` adds the item. NOTES.md says how the rules above differ for side versions.
 
 ```stet
 import local/hotpath { Policy, Settings, Slot, Tier, VersionKey }
@@ -181,6 +181,7 @@ These rules are proved for Text and Int items, with Int or variant kinds, and fo
 - Each item has at most one preparation pending, and never waits for a request that you weren't given.
 - A preparation that finishes after one of its assumptions failed is never installed, even if they hold again by then. Only such a failure or `retire` makes one stale. One that isn't stale and fits the free room is always installed.
 - A version is only asked for if it repays its expected cost. That goes by the work that you reported, for the item or for a side version's shape, and no work from before one request pays for the next.
+- A side version is only asked for by a use of its own shape, and assumes just the inputs that aren't at their failure limit. With side versions on, no main one is asked for with an assumption that has failed and is one failure short of that limit.
 - `finish`, `abandon` and `set_estimate` change the expected cost just as this page and NOTES.md say. It only goes back to the tier's own if the item is retired, or has no recent work for its main version and no estimate from you.
 - A use asks for a tier, or a higher one, once its `saving` alone repays it and it's expected to fit the free room. That's for a main version, at a tier no lower than the item's own, on a use that runs no side version while nothing is pending. A tier that specializes first waits for `stable_uses` uses.
 
