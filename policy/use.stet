@@ -1,5 +1,5 @@
-// The steps of `record_use`, apart from promotion. The functions that every use calls, here and in
-// promotion.stet, are inline, which saves some 6% of a use's instructions.
+// The steps of `record_use`, apart from promotion. They're inline, as are some functions that they
+// call, since each use would otherwise run up to a tenth more instructions.
 part of hotpath
 
 // Counts a use and its work, drops the versions that it breaks, and says how it's to run. It asks
