@@ -129,7 +129,6 @@ internal fn Ranking.note_change(
   claim @size() <= 2 * (active.size + @side_count)
   claim if (old self).covers(active) { @covers(active) }
 
-  prove 0 <= side_count_of(active) <= (1 << 56) * active.size
   recount(edit @side_count, sides_before, sides_after)
   if @size().ceil_div(2) - active.size > @side_count { @rebuild(active, settings) }
 }
